@@ -2,3 +2,8 @@
 // their votes when it decides which of their conflicting claims to believe.
 
 pub module
+
+import ./src/claims
+
+pub type Claims = claims.Claims
+pub type Contradiction = claims.Contradiction

@@ -1,0 +1,76 @@
+// What the sources say, and what the user has confirmed. Names and values are compared byte for
+// byte.
+
+pub type Claims {
+  // For each source, its value for each subject that it mentions.
+  pub readonly by_source: Map<Text, Map<Text, Text>>,
+  // For each subject that the user has confirmed, its value.
+  pub readonly confirmed: Map<Text, Text>,
+}
+
+// A source gave two different values for one subject.
+pub data Contradiction { source: Text, subject: Text, earlier: Text, later: Text }
+
+pub Contradiction is Shown {
+  fn text(self) -> Text {
+    "{@source} gives both {@earlier} and {@later} for {@subject}"
+  }
+}
+
+pub fn Claims.new() -> Claims {
+  claim result.by_source.is_empty() and result.confirmed.is_empty()
+
+  Claims { by_source: Map(), confirmed: Map() }
+}
+
+// Returns what a source says about a subject, or none if it never mentioned it.
+pub fn Claims.value(self, source: Str, subject: Str) -> Str? {
+  values = try @by_source.get(source)
+  try values.get(subject)
+}
+
+// Records a claim. Repeating one changes nothing, so a source never gets two votes. It fails if the
+// source has already given another value, since keeping either would silently drop the other.
+pub fn Claims.add(edit self, source: Str, subject: Str, value: Str) fails Contradiction {
+  claim fails == ((old self).value(source, subject) is some(earlier) and earlier != value)
+  claim if succeeds { @value(source, subject) == value } else { identical(self, old self) }
+  claim has_same_claims_apart_from(self, old self, source, subject)
+  claim identical(@confirmed, old @confirmed)
+
+  if @value(source, subject) is some(earlier) and earlier != value {
+    fail Contradiction { source, subject, earlier, later: value }
+  }
+
+  @correct(source, subject, value)
+}
+
+// Records a claim, in place of whatever the source said about the subject before.
+pub fn Claims.correct(edit self, source: Str, subject: Str, value: Str) {
+  claim @value(source, subject) == value
+  claim has_same_claims_apart_from(self, old self, source, subject)
+  claim identical(@confirmed, old @confirmed)
+
+  edit values = @by_source.get_or_insert(source, Map())
+  values[subject] = value
+}
+
+// Records a subject's true value, which no source needs to have given. Confirming the subject again
+// replaces it.
+pub fn Claims.confirm(edit self, subject: Str, value: Str) {
+  claim @confirmed.get(subject) == value
+  claim every other: Text {
+    other == subject or @confirmed.get(other) == (old @confirmed).get(other)
+  }
+
+  claim identical(@by_source, old @by_source)
+
+  @confirmed[subject] = value
+}
+
+spec fn has_same_claims_apart_from(a: Claims, b: Claims, source: Str, subject: Str) -> Bool {
+  every who: Text {
+    every what: Text {
+      (who == source and what == subject) or a.value(who, what) == b.value(who, what)
+    }
+  }
+}
