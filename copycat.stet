@@ -4,6 +4,24 @@
 pub module
 
 import ./src/claims
+import ./src/options
+import ./src/report
+
+pub type Positive = options.Positive
 
 pub type Claims = claims.Claims
 pub type Contradiction = claims.Contradiction
+pub type Options = options.Options
+pub type Report = report.Report
+pub type Answer = report.Answer
+pub type Basis = report.Basis
+pub type Candidate = report.Candidate
+pub type Vote = report.Vote
+
+// Estimates the true values and each source's accuracy. The report keeps its own copy of the
+// claims, so analyze them again after a change.
+pub fn analyze(take given: Claims, settings: Options = Options {}) -> Report {
+  claim identical(result.claims, old given) and identical(result.options, settings)
+
+  Report.new(given, settings)
+}

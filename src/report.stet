@@ -1,0 +1,93 @@
+// What the estimate found, in terms of the caller's own names.
+import ./claims { Claims }
+import ./estimate { Estimate }
+import ./options { Options }
+import ./table { CandidateId, SubjectId, Table }
+
+// Chances that differ by less than this differ only by rounding.
+const rounding = 1e-9
+
+pub type Report {
+  pub readonly claims: Claims,
+  pub readonly options: Options,
+  table: Table,
+  estimate: Estimate,
+}
+
+// Why a value is the answer. With `tied`, another value is just as likely.
+pub type Basis = confirmed | favored | tied
+
+pub data Answer {
+  subject: Text,
+  value: Text,
+  basis: Basis,
+  // The chance that `value` is true.
+  chance: F64,
+  // Every value that was given, likeliest first. Their chances can add up to less than 1, since
+  // they may all be wrong.
+  candidates: List<Candidate>,
+}
+
+pub data Candidate { value: Text, chance: F64, votes: List<Vote> }
+pub data Vote { source: Text }
+
+pub fn Report.new(take claims: Claims, options: Options) -> Report {
+  claim identical(result.claims, old claims) and identical(result.options, options)
+
+  table = Table.new(claims)
+  estimate = Estimate.new(table, options)
+  Report { claims, options, table, estimate }
+}
+
+// False if the estimates were still moving after `max_rounds`.
+pub fn Report.has_settled(self) -> Bool { @estimate.has_settled }
+
+// Returns the sources' names, in order.
+pub fn Report.sources(self) -> List<Text> { @table.sources.map(source => source.name) }
+
+// Returns the chance that one of a source's claims is true, or none if it made no claim.
+pub fn Report.accuracy(self, source: Str) -> F64? {
+  @estimate.accuracies[try @table.find_source(source)]
+}
+
+// Returns the value to believe, or none if nobody has mentioned or confirmed the subject.
+pub fn Report.answer(self, subject: Str) -> Answer? {
+  claim if @claims.confirmed.get(subject) is some(value) {
+    result is some(answer) and answer.value == value and answer.basis == :confirmed
+  }
+
+  claim if result is some(answer) {
+    answer.subject == subject and (answer.basis == :confirmed) == @claims.confirmed.has(subject)
+  }
+
+  candidates = if @table.find_subject(subject) is some(id) { @candidates(id) } else { [] }
+  if @claims.confirmed.get(subject) is some(value) {
+    return Answer { subject, value, basis: :confirmed, chance: 1.0, candidates }
+  }
+
+  best = try candidates.first()
+  is_tied = candidates.get(1) is some(second) and best.chance - second.chance < rounding
+  basis: Basis = if is_tied { :tied } else { :favored }
+  Answer { subject, value: best.value, basis, chance: best.chance, candidates }
+}
+
+// Returns the answer for every subject, in order of subject.
+pub fn Report.answers(self) -> List<Answer> {
+  claim every answer in result {
+    if @claims.confirmed.get(answer.subject) is some(value) { answer.value == value }
+  }
+
+  @table.subjects.map(subject => @answer(subject.name) else panic("a subject has a candidate"))
+}
+
+fn Report.candidates(self, subject: SubjectId) -> List<Candidate> {
+  var candidates = @table.subjects[subject].candidates.map(id => @candidate(id))
+  candidates.sort_by(candidate => -candidate.chance)
+  candidates
+}
+
+fn Report.candidate(self, id: CandidateId) -> Candidate {
+  candidate = @table.candidates[id]
+  votes = candidate.voters.map(voter => Vote { source: @table.sources[voter].name })
+  Candidate { value: candidate.value, chance: @estimate.beliefs[id], votes }
+}

@@ -1,0 +1,69 @@
+// Estimates the true values from the sources' accuracy, and their accuracy from the true values.
+import ./options { Options }
+import ./table { CandidateId, SourceId, Table }
+
+// What a source is taken to be before its claims are looked at. That guess is worth a few claims,
+// which keeps every accuracy above 0 and below 1.
+pub const usual_accuracy = 0.8
+const usual_accuracy_weight = 4.0
+
+// For each source, the chance that one of its claims is true.
+pub type Accuracies = SideTable<SourceId, F64>
+
+// For each candidate, the chance that it's the true value.
+pub type Beliefs = SideTable<CandidateId, F64>
+
+// Returns the log of the factor by which one independent vote raises its value's odds. A source
+// that's worse than guessing is ignored, so that a vote never counts against its own value.
+pub fn vote_strength(accuracy: F64, options: Options) -> F64 {
+  max((F64(options.wrong_values) * accuracy / (1.0 - accuracy)).ln(), 0.0)
+}
+
+pub fn estimate_beliefs(table: Table, accuracies: Accuracies, options: Options) -> Beliefs {
+  var scores = SideTable<CandidateId, F64>.filled(table.candidates, 0.0)
+  for id: SourceId, source in table.sources {
+    strength = vote_strength(accuracies[id], options)
+    for pick in source.picks { scores[pick] += strength }
+  }
+
+  var beliefs = Beliefs.filled(table.candidates, 0.0)
+  for subject in table.subjects {
+    if subject.confirmed is some(truth) {
+      beliefs[truth] = 1.0
+      continue
+    }
+
+    // The truth may be a value that nobody gave. Each of those has a score of 0.
+    unclaimed = max(F64(options.wrong_values) + 1.0 - F64(subject.candidates.size), 0.0)
+
+    // Scores are taken relative to the highest, so that `exp` can't overflow.
+    var highest = 0.0
+    for id in subject.candidates { highest = max(highest, scores[id]) }
+    total =
+      subject.candidates.sum(id => (scores[id] - highest).exp()) + unclaimed * (-highest).exp()
+    for id in subject.candidates { beliefs[id] = (scores[id] - highest).exp() / total }
+  }
+
+  beliefs
+}
+
+// A source is judged only by its own claims, and only by those that can be checked.
+pub fn estimate_accuracies(table: Table, beliefs: Beliefs) -> Accuracies {
+  Accuracies.filled_by(table.sources, source => {
+    var right = usual_accuracy * usual_accuracy_weight, judged = usual_accuracy_weight
+    for pick in source.picks {
+      if not can_be_checked(table, pick) { continue }
+      right += beliefs[pick]
+      judged += 1.0
+    }
+
+    right / judged
+  })
+}
+
+// Whether the user or a second source has spoken about a candidate's subject.
+fn can_be_checked(table: Table, id: CandidateId) -> Bool {
+  candidate = table.candidates[id]
+  subject = table.subjects[candidate.subject]
+  candidate.voters.size > 1 or subject.candidates.size > 1 or subject.confirmed is not none
+}

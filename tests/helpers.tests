@@ -1,0 +1,39 @@
+import copycat { Claims, Report }
+
+// Reads lines such as "atlas a b - c", which has a source's name and then its value for the
+// subjects "0", "1", "2" and so on. A dash means that it doesn't mention the subject.
+pub fn grid(text: Str) -> Claims {
+  var claims = Claims.new()
+  for line in text.lines() {
+    words = line.words().list()
+    for subject, value in words[1..] {
+      if value != "-" { claims.correct(words[0], "{subject}", value) }
+    }
+  }
+
+  claims
+}
+
+// Returns the answers' values, in the form of one of `grid`'s lines.
+pub fn values(report: Report) -> Text {
+  var answers = report.answers()
+  answers.sort_by(answer => answer.subject.to_int() else panic("grid numbers its subjects"))
+  answers.map(answer => answer.value).join(" ")
+}
+
+pub fn accuracy(report: Report, source: Str) -> F64 {
+  report.accuracy(source) else panic("{source} made no claim")
+}
+
+type Small = u8 where it < 8
+type Value = u8 where it < 3
+
+// Claims for a test to generate. With so few names, they often overlap and often agree.
+pub data Sample { rows: List<(Small, Small, Value)>, confirmed: List<(Small, Value)> }
+
+pub fn Sample.claims(self) -> Claims {
+  var claims = Claims.new()
+  for (source, subject, value) in @rows { claims.correct("s{source}", "{subject}", "{value}") }
+  for (subject, value) in @confirmed { claims.confirm("{subject}", "{value}") }
+  claims
+}
