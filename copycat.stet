@@ -7,6 +7,8 @@ import ./src/claims
 import ./src/options
 import ./src/report
 
+pub type Chance = options.Chance
+
 pub type Positive = options.Positive
 
 pub type Claims = claims.Claims

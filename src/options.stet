@@ -1,6 +1,11 @@
 pub type Positive = Int where it >= 1
+pub type Chance = F64 where 0.0 < it < 1.0
 
 pub data Options {
+  // Two sources that have fewer subjects than this in common stay undecided.
+  min_overlap: Positive = 5,
+  // The chance that two sources are dependent, before their claims are looked at.
+  prior_dependence: Chance = 0.05,
   // About how many wrong values a subject could be given. It's 1 for a yes-or-no question.
   wrong_values: Positive = 10,
   // The estimate stops after this many rounds, even if it hasn't settled.

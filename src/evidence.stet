@@ -1,0 +1,72 @@
+// Weighs what two sources said about the same subjects, to find the chance that they're dependent.
+//
+// A copier repeats the other source's value at some rate, and otherwise works alone. So a shared
+// claim is evidence of copying to the extent that it would be unlikely by coincidence, and a
+// disagreement is evidence against.
+import arrays
+import ./options { Options }
+
+// The rate isn't known, so these stand for partial, heavy and wholesale copying. With a lower rate
+// among them, independent sources that share some outdated values get taken for copiers.
+const copy_rates = [0.5, 0.8, 0.98]
+
+// For each copy rate, the log of how much likelier some claims are with copying than without.
+pub type Support = [F64; 3]
+
+const disagreement: Support = arrays.map(copy_rates, rate => (1.0 - rate).ln())
+
+// `coincidence` is the chance that a source would have made the shared claim by itself.
+pub fn agreement(coincidence: F64) -> Support {
+  arrays.map(copy_rates, rate => (1.0 - rate + rate / coincidence).ln())
+}
+
+pub data Evidence {
+  // The number of subjects that both sources mention, and of those on which they agree.
+  overlap: Int = 0,
+  agreements: Int = 0,
+  from_agreements: Support = [0.0; 3],
+}
+
+// `copy_rate` is the likely rate of copying, supposing that the sources are dependent.
+pub data Suspicion { chance: F64, log_odds: F64, copy_rate: F64 }
+
+pub fn Evidence.add_agreement(edit self, support: Support) {
+  @overlap += 1
+  @agreements += 1
+  for at in 0..3 { @from_agreements[at] += support[at] }
+}
+
+pub fn Evidence.add_disagreements(edit self, count: Size) { @overlap += count }
+
+// Returns none if the sources have too little overlap to be judged.
+pub fn Evidence.judge(self, options: Options) -> Suspicion? {
+  claim (result is none) == (@overlap < options.min_overlap)
+
+  if @overlap < options.min_overlap { return none }
+  var support = @from_agreements
+  for at in 0..3 {
+    support[at] += F64(@overlap - @agreements) * disagreement[at]
+  }
+
+  // Likelihoods are taken relative to the highest, so that `exp` can't overflow.
+  highest = max(support[0], max(support[1], support[2]))
+  var total = 0.0, weighted_rates = 0.0
+  for at, rate in copy_rates {
+    likelihood = (support[at] - highest).exp()
+    total += likelihood
+    weighted_rates += likelihood * rate
+  }
+
+  prior = options.prior_dependence
+  log_odds = (prior / (1.0 - prior)).ln() + highest + (total / 3.0).ln()
+  Suspicion { chance: 1.0 / (1.0 + (-log_odds).exp()), log_odds, copy_rate: weighted_rates / total }
+}
+
+// Returns the share of its vote that a suspected copier keeps where the two sources agree.
+//
+// It works alone for `1 - copy_rate` of its claims, and keeps that to the power of 1.5. In
+// simulations, 1 let loose families keep their majority, and 2 silenced honest sources.
+pub fn Suspicion.kept_share(self) -> F64 {
+  own = 1.0 - @copy_rate
+  1.0 - @chance + @chance * own * own.sqrt()
+}

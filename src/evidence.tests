@@ -1,0 +1,30 @@
+fn chance(coincidences: [F64], disagreements: Size) -> F64? {
+  var evidence = Evidence {}
+  for coincidence in coincidences { evidence.add_agreement(agreement(coincidence)) }
+  evidence.add_disagreements(disagreements)
+  evidence.judge(Options {})?.chance
+}
+
+test "the chance follows Bayes' rule" {
+  // Four agreements that each had a chance of a half, and one disagreement.
+  ratio = (1.5.powi(4) * 0.5 + 1.8.powi(4) * 0.2 + 1.98.powi(4) * 0.02) / 3.0
+  expect chance([0.5; 4], 1) is some(found)
+    and found.is_near(0.05 * ratio / (0.05 * ratio + 0.95), 1e-12)
+}
+
+test "two rare mistakes count for more than twenty likely answers" {
+  expect chance([0.01, 0.01, 0.9, 0.9, 0.9], 0) is some(found) and found > 0.99
+  expect chance([0.9; 20], 0) is some(found) and found < 0.25
+}
+
+test "disagreements outweigh a chance mistake" {
+  expect chance([0.01, 0.9, 0.9, 0.9], 8) is some(found) and found < 0.01
+}
+
+test "four subjects are too few, whatever they show" {
+  expect chance([0.0001; 4], 0) is none and chance([], 4) is none
+}
+
+test "overwhelming evidence doesn't overflow" {
+  expect chance(List.filled(10_000, 1e-9), 0) == 1.0 and chance([], 1_000_000) == 0.0
+}
