@@ -20,8 +20,8 @@ pub type Basis = report.Basis
 pub type Candidate = report.Candidate
 pub type Vote = report.Vote
 
-// Estimates the true values and each source's accuracy. The report keeps its own copy of the
-// claims, so analyze them again after a change.
+// Estimates the true values, each source's accuracy and who copies whom. The report keeps its own
+// copy of the claims, so analyze them again after a change.
 pub fn analyze(take given: Claims, settings: Options = Options {}) -> Report {
   claim identical(result.claims, old given) and identical(result.options, settings)
 

@@ -1,31 +1,59 @@
 // Alternates between the estimates, each of which depends on the others, until they settle.
+import ./copying { Ranks }
 import ./options { Options }
+import ./rarity
 import ./table { Table }
-import ./voting { Accuracies, Beliefs }
+import ./voting { Accuracies, Beliefs, PerClaim, Shares }
 
 // A round that moves no estimate by more than this is the last.
 const tolerance = 0.0001
 
-pub data Estimate { accuracies: Accuracies, beliefs: Beliefs, has_settled: Bool = false }
+// After this many rounds the ranks stay as they are, or two sources of nearly the same accuracy
+// could trade places forever.
+const ranking_rounds = 10
+
+pub data Estimate {
+  // These two are what `shares` was worked out from.
+  ranks: Ranks,
+  coincidences: PerClaim,
+  shares: Shares,
+  beliefs: Beliefs,
+  accuracies: Accuracies,
+  has_settled: Bool = false,
+}
 
 pub fn Estimate.new(table: Table, options: Options) -> Estimate {
-  accuracies = Accuracies.filled(table.sources, voting.usual_accuracy)
-  beliefs = voting.estimate_beliefs(table, accuracies, options)
-  var estimate = Estimate { accuracies, beliefs }
-  for _ in 0..options.max_rounds {
-    estimate.improve(table, options)
+  var estimate = Estimate.start(table, options)
+  for round in 0..options.max_rounds {
+    estimate.improve(table, round, options)
     if estimate.has_settled { break }
   }
 
   estimate
 }
 
-fn Estimate.improve(edit self, table: Table, options: Options) {
-  beliefs = voting.estimate_beliefs(table, @accuracies, options)
-  accuracies = voting.estimate_accuracies(table, beliefs)
-  @has_settled =
-    are_close(accuracies.items, @accuracies.items) and are_close(beliefs.items, @beliefs.items)
+// To begin with, every source is taken to be independent and of the usual accuracy.
+fn Estimate.start(table: Table, options: Options) -> Estimate {
+  accuracies = Accuracies.filled(table.sources, voting.usual_accuracy)
+  shares = Shares.filled_by(table.sources, source => List.filled(source.picks.size, 1.0))
+  beliefs = voting.estimate_beliefs(table, accuracies, shares, options)
+  Estimate { ranks: Ranks.new(), coincidences: PerClaim.new(), shares, beliefs, accuracies }
+}
 
+fn Estimate.improve(edit self, table: Table, round: Int, options: Options) {
+  if round < ranking_rounds { @ranks = copying.rank(table, @accuracies) }
+  @coincidences = rarity.coincidences(table, @beliefs, round, options)
+  shares = copying.estimate_shares(table, @coincidences, @ranks, options)
+  beliefs = voting.estimate_beliefs(table, @accuracies, shares, options)
+  accuracies = voting.estimate_accuracies(table, beliefs)
+
+  // The first two rounds don't trust the vote in full, so they can't be the last word.
+  @has_settled = round >= 2
+    and are_close(accuracies.items, @accuracies.items)
+    and are_close(beliefs.items, @beliefs.items)
+    and are_close(shares.items.flat_map(own => own), @shares.items.flat_map(own => own))
+
+  @shares = shares
   @beliefs = beliefs
   @accuracies = accuracies
 }

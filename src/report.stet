@@ -29,7 +29,9 @@ pub data Answer {
 }
 
 pub data Candidate { value: Text, chance: F64, votes: List<Vote> }
-pub data Vote { source: Text }
+
+// `share` is how much of the vote counted: 1 if it's independent, and near 0 if it's copied.
+pub data Vote { source: Text, share: F64 }
 
 pub fn Report.new(take claims: Claims, options: Options) -> Report {
   claim identical(result.claims, old claims) and identical(result.options, options)
@@ -88,6 +90,10 @@ fn Report.candidates(self, subject: SubjectId) -> List<Candidate> {
 
 fn Report.candidate(self, id: CandidateId) -> Candidate {
   candidate = @table.candidates[id]
-  votes = candidate.voters.map(voter => Vote { source: @table.sources[voter].name })
+  votes = candidate.voters.map(voter => {
+    at = @table.find_pick(voter, candidate.subject) else panic("a voter has picked its candidate")
+    Vote { source: @table.sources[voter].name, share: @estimate.shares[voter][at] }
+  })
+
   Candidate { value: candidate.value, chance: @estimate.beliefs[id], votes }
 }

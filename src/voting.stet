@@ -13,17 +13,28 @@ pub type Accuracies = SideTable<SourceId, F64>
 // For each candidate, the chance that it's the true value.
 pub type Beliefs = SideTable<CandidateId, F64>
 
+// For each source, a number for each of its `picks`.
+pub type PerClaim = SideTable<SourceId, List<F64>>
+
+// For each claim, the share of its vote that counts: 1 if it's independent, and near 0 if copied.
+pub type Shares = PerClaim
+
 // Returns the log of the factor by which one independent vote raises its value's odds. A source
 // that's worse than guessing is ignored, so that a vote never counts against its own value.
 pub fn vote_strength(accuracy: F64, options: Options) -> F64 {
   max((F64(options.wrong_values) * accuracy / (1.0 - accuracy)).ln(), 0.0)
 }
 
-pub fn estimate_beliefs(table: Table, accuracies: Accuracies, options: Options) -> Beliefs {
+pub fn estimate_beliefs(
+  table: Table,
+  accuracies: Accuracies,
+  shares: Shares,
+  options: Options,
+) -> Beliefs {
   var scores = SideTable<CandidateId, F64>.filled(table.candidates, 0.0)
   for id: SourceId, source in table.sources {
     strength = vote_strength(accuracies[id], options)
-    for pick in source.picks { scores[pick] += strength }
+    for at, pick in source.picks { scores[pick] += shares[id][at] * strength }
   }
 
   var beliefs = Beliefs.filled(table.candidates, 0.0)

@@ -1,0 +1,88 @@
+// Compares every source with those that it overlaps, and discounts the votes that it may have
+// copied.
+//
+// The data can't say who copied whom. So the sources are ranked by accuracy, and of any two, the
+// lower is treated as the possible copier. A family then votes with its best member's full weight.
+import ./evidence { Evidence, Suspicion }
+import ./options { Options }
+import ./table { SourceId, Table }
+import ./voting { Accuracies, PerClaim, Shares }
+
+// Each source's place in order of accuracy, where 0 is the best. Ties go by name.
+pub type Ranks = SideTable<SourceId, Int>
+
+pub fn rank(table: Table, accuracies: Accuracies) -> Ranks {
+  var order = List.filled_by(table.sources.size, at => SourceId.at(table.sources, at))
+  order.sort_by(id => -accuracies[id])
+  var ranks = Ranks.filled(table.sources, 0)
+  for place, id in order { ranks[id] = place }
+  ranks
+}
+
+// A source that another one may have copied.
+pub data Original { source: SourceId, suspicion: Suspicion }
+
+// Scratch space for comparing one source with all the others. Pairs are never stored, so memory
+// grows with the number of claims and not with the square of the number of sources.
+pub type Comparer { evidence: SideTable<SourceId, Evidence>, met: List<SourceId> }
+
+pub fn Comparer.new(table: Table) -> Comparer {
+  Comparer { evidence: SideTable.filled(table.sources, Evidence {}), met: [] }
+}
+
+// Judges `copier` against each higher-ranked source that it overlaps enough.
+pub fn Comparer.originals(
+  edit self,
+  table: Table,
+  copier: SourceId,
+  coincidences: PerClaim,
+  ranks: Ranks,
+  options: Options,
+) -> List<Original> {
+  for at, pick in table.sources[copier].picks {
+    support = evidence.agreement(coincidences[copier][at])
+    for candidate in table.subjects[table.candidates[pick].subject].candidates {
+      for other in table.candidates[candidate].voters {
+        edit seen = @evidence[other]
+        if seen.overlap == 0 { @met.push(other) }
+        if candidate == pick { seen.add_agreement(support) } else { seen.add_disagreements(1) }
+      }
+    }
+  }
+
+  var originals = List<Original>()
+  for source in @met {
+    seen = replace(edit @evidence[source], Evidence {})
+    if ranks[source] < ranks[copier] and seen.judge(options) is some(suspicion) {
+      originals.push(Original { source, suspicion })
+    }
+  }
+
+  @met.clear()
+  originals
+}
+
+// Each claim is discounted once for each possible original that gave the same value. A claim that
+// no original shares is the source's own work, and keeps its whole vote.
+pub fn estimate_shares(
+  table: Table,
+  coincidences: PerClaim,
+  ranks: Ranks,
+  options: Options,
+) -> Shares {
+  var comparer = Comparer.new(table), shares = Shares.new()
+  var kept = SideTable<SourceId, F64>.filled(table.sources, 1.0)
+  for copier: SourceId, source in table.sources {
+    originals = comparer.originals(table, copier, coincidences, ranks, options)
+    for original in originals { kept[original.source] = original.suspicion.kept_share() }
+    shares.push(source.picks.map(pick => {
+      var share = 1.0
+      for voter in table.candidates[pick].voters { share *= kept[voter] }
+      share
+    }))
+
+    for original in originals { kept[original.source] = 1.0 }
+  }
+
+  shares
+}

@@ -1,0 +1,88 @@
+// Made-up sources whose truth is known, so that a report can be marked.
+import copycat { Claims, Report }
+import random
+
+// One original, and copiers that each repeat it at `copy_rate` and otherwise work alone.
+pub data Clan {
+  accuracy: F64 = 0.7,
+  copiers: Size = 9,
+  copy_rate: F64 = 0.9,
+  is_hidden: Bool = false,
+}
+
+pub data Plan {
+  subjects: Size = 60,
+  // The accuracy of each independent source.
+  loners: List<F64> = [0.85, 0.85, 0.85, 0.85],
+  clans: List<Clan> = [],
+  // The number of values that a subject can have.
+  values: Size = 20,
+  // The chance that a source mentions a subject.
+  coverage: F64 = 1.0,
+}
+
+// `clan_of` has a number for each source, which only the members of one clan share.
+pub data World { claims: Claims, truth: List<Int>, clan_of: Map<Text, Int> }
+
+pub fn Plan.world(self, seed: Int) -> World {
+  var rng = random.new(seed)
+  truth = List.filled_by(@subjects, _ => rng.below(@values))
+  var world = World { claims: Claims.new(), truth, clan_of: Map() }
+  for number, accuracy in @loners {
+    values = @observe(truth, accuracy, edit rng)
+    world.add_source(values, -1 - number, @coverage, edit rng)
+  }
+
+  for number, clan in @clans {
+    original = @observe(truth, clan.accuracy, edit rng)
+    if not clan.is_hidden { world.add_source(original, number, @coverage, edit rng) }
+    for _ in 0..clan.copiers {
+      var values = @observe(truth, 0.7, edit rng)
+      for at, edit value in values {
+        if rng.chance(clan.copy_rate) { value = original[at] }
+      }
+
+      world.add_source(values, number, @coverage, edit rng)
+    }
+  }
+
+  world
+}
+
+fn Plan.observe(self, truth: [Int], accuracy: F64, edit rng: random.Rng) -> List<Int> {
+  truth.map(value => {
+    if rng.chance(accuracy) { value } else { (value + 1 + rng.below(@values - 1)) % @values }
+  })
+}
+
+// The name is random, so that its place in the alphabet gives nothing away.
+fn World.add_source(edit self, values: [Int], clan: Int, coverage: F64, edit rng: random.Rng) {
+  name = "{rng.below(1000)}-{@clan_of.size}"
+  @clan_of[name] = clan
+  for subject, value in values {
+    if rng.chance(coverage) { @claims.correct(name, "{subject}", "{value}") }
+  }
+}
+
+pub fn World.right_answers(self, report: Report) -> Int {
+  var right = 0
+  for subject, value in @truth {
+    if report.answer("{subject}")?.value == "{value}" { right += 1 }
+  }
+
+  right
+}
+
+// The number of subjects on which the true value has as many votes as any other.
+pub fn World.right_by_counting(self, report: Report) -> Int {
+  var right = 0
+  for subject, value in @truth {
+    answer = report.answer("{subject}") else continue
+    most = answer.candidates.map(each => each.votes.size).max()
+    if answer.candidates.any(each => each.value == "{value}" and each.votes.size == most) {
+      right += 1
+    }
+  }
+
+  right
+}
