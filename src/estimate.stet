@@ -1,5 +1,6 @@
 // Alternates between the estimates, each of which depends on the others, until they settle.
 import ./copying { Ranks }
+import ./mixups { Mixups, estimate_mixups }
 import ./options { Options }
 import ./rarity
 import ./table { Table }
@@ -24,8 +25,9 @@ pub data Estimate {
 
 pub fn Estimate.new(table: Table, options: Options) -> Estimate {
   var estimate = Estimate.start(table, options)
+  mixups = estimate_mixups(table, options)
   for round in 0..options.max_rounds {
-    estimate.improve(table, round, options)
+    estimate.improve(table, mixups, round, options)
     if estimate.has_settled { break }
   }
 
@@ -40,9 +42,9 @@ fn Estimate.start(table: Table, options: Options) -> Estimate {
   Estimate { ranks: Ranks.new(), coincidences: PerClaim.new(), shares, beliefs, accuracies }
 }
 
-fn Estimate.improve(edit self, table: Table, round: Int, options: Options) {
+fn Estimate.improve(edit self, table: Table, mixups: Mixups, round: Int, options: Options) {
   if round < ranking_rounds { @ranks = copying.rank(table, @accuracies) }
-  @coincidences = rarity.coincidences(table, @beliefs, round, options)
+  @coincidences = rarity.coincidences(table, mixups, @beliefs, @shares, round)
   shares = copying.estimate_shares(table, @coincidences, @ranks, options)
   beliefs = voting.estimate_beliefs(table, @accuracies, shares, options)
   accuracies = voting.estimate_accuracies(table, beliefs)

@@ -4,9 +4,9 @@
 // Which values are true isn't known yet, and either error feeds on itself. With too much trust in
 // the vote, a family that has the majority looks as if it never makes a mistake. With too little,
 // honest sources look like copiers for agreeing on the truth. So trust is raised over three rounds.
-import ./options { Options }
-import ./table { SourceId, Table }
-import ./voting { Accuracies, Beliefs, PerClaim }
+import ./mixups { Mixups }
+import ./table { CandidateId, SourceId, SubjectId, Table }
+import ./voting { Accuracies, Beliefs, PerClaim, Shares }
 
 // In the first round, no source and no unconfirmed value is given a better chance than this.
 const opening_trust = 0.7
@@ -14,7 +14,17 @@ const opening_trust = 0.7
 // From the third round, the odds between a subject's values are raised to this power.
 const sharpness = 4
 
-pub fn coincidences(table: Table, beliefs: Beliefs, round: Int, options: Options) -> PerClaim {
+// How many sources' worth of weight a source's own record gets, against what the others said, in
+// deciding how tempting a mistake is.
+const record_weight = 4.0
+
+pub fn coincidences(
+  table: Table,
+  mixups: Mixups,
+  beliefs: Beliefs,
+  shares: Shares,
+  round: Int,
+) -> PerClaim {
   trusted = match round {
     0 => doubted(table, beliefs)
     1 => beliefs
@@ -27,14 +37,53 @@ pub fn coincidences(table: Table, beliefs: Beliefs, round: Int, options: Options
     voting.estimate_accuracies(table, trusted)
   }
 
+  crowd = Crowd.new(table, shares)
   var all = PerClaim.new()
   for id: SourceId, source in table.sources {
     accuracy = accuracies[id]
-    if_false = (1.0 - accuracy) / F64(options.wrong_values)
-    all.push(source.picks.map(pick => coincidence(trusted[pick], accuracy, if_false)))
+    var own = List<F64>()
+    for at, pick in source.picks {
+      var if_false = (1.0 - accuracy) * mixups[pick]
+
+      // In the first round no copy has been discounted, so a family would pass for a crowd.
+      if round > 0 {
+        if_false = crowd.temptation(table, pick, shares[id][at], if_false)
+      }
+
+      own.push(coincidence(trusted[pick], accuracy, if_false))
+    }
+
+    all.push(own)
   }
 
   all
+}
+
+// How many independent sources gave each value and mentioned each subject.
+type Crowd { voters: SideTable<CandidateId, F64>, mentions: SideTable<SubjectId, F64> }
+
+fn Crowd.new(table: Table, shares: Shares) -> Crowd {
+  var voters = SideTable<CandidateId, F64>.filled(table.candidates, 0.0)
+  for id: SourceId, source in table.sources {
+    for at, pick in source.picks { voters[pick] += shares[id][at] }
+  }
+
+  mentions = SideTable<SubjectId, F64>.filled_by(table.subjects, subject => {
+    subject.candidates.sum(id => voters[id])
+  })
+
+  Crowd { voters, mentions }
+}
+
+// Raises the chance of a mistake that other independent sources made too, such as last year's
+// opening time. `share` is the source's own part of the crowd, and `by_record` is the chance that
+// its accuracy alone gives.
+fn Crowd.temptation(self, table: Table, pick: CandidateId, share: F64, by_record: F64) -> F64 {
+  // Neither the source nor the one that it may have copied counts as another.
+  pair = share + 1.0
+  alike = max(@voters[pick] - pair, 0.0)
+  others = max(@mentions[table.candidates[pick].subject] - pair, 0.0)
+  max((alike + record_weight * by_record) / (others + record_weight), by_record)
 }
 
 // `if_false` is the chance that the source would give the value by mistake. It's held to the chance

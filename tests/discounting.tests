@@ -90,3 +90,24 @@ test "an independent source's accuracy is recovered" {
     }
   }
 }
+
+test "independent sources keep their votes, even when their mistakes often match" {
+  plan = each(
+    Plan { loners: [0.6, 0.7, 0.8, 0.9, 0.6, 0.7, 0.8, 0.9], subjects: 200 },
+    Plan { loners: [0.97, 0.97, 0.97, 0.7, 0.7], subjects: 200 },
+    Plan { loners: [0.7, 0.8, 0.9, 0.7, 0.8, 0.9, 0.7, 0.8, 0.9], subjects: 200, values: 2 },
+    Plan { loners: List.filled(15, 0.9), subjects: 150, outdated: 45 },
+  )
+
+  var votes = 0, shares = 0.0
+  for seed in 0..10 {
+    for answer in analyze(plan.world(seed).claims).answers() {
+      for candidate in answer.candidates {
+        votes += candidate.votes.size
+        shares += candidate.votes.sum(vote => vote.share)
+      }
+    }
+  }
+
+  expect shares > 0.97 * F64(votes)
+}

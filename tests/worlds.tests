@@ -19,6 +19,8 @@ pub data Plan {
   values: Size = 20,
   // The chance that a source mentions a subject.
   coverage: F64 = 1.0,
+  // Every source is drawn to the same outdated value for this many of the subjects.
+  outdated: Size = 0,
 }
 
 // `clan_of` has a number for each source, which only the members of one clan share.
@@ -50,8 +52,13 @@ pub fn Plan.world(self, seed: Int) -> World {
 }
 
 fn Plan.observe(self, truth: [Int], accuracy: F64, edit rng: random.Rng) -> List<Int> {
-  truth.map(value => {
-    if rng.chance(accuracy) { value } else { (value + 1 + rng.below(@values - 1)) % @values }
+  List.filled_by(truth.size, at => {
+    if at < @outdated and rng.chance(0.35) { return (truth[at] + 1 + at % (@values - 1)) % @values }
+    if rng.chance(accuracy) {
+      truth[at]
+    } else {
+      (truth[at] + 1 + rng.below(@values - 1)) % @values
+    }
   })
 }
 
