@@ -7,6 +7,8 @@ import ./src/claims
 import ./src/options
 import ./src/report
 
+pub type LikelyChance = options.LikelyChance
+
 pub type Chance = options.Chance
 
 pub type Positive = options.Positive
@@ -19,6 +21,9 @@ pub type Answer = report.Answer
 pub type Basis = report.Basis
 pub type Candidate = report.Candidate
 pub type Vote = report.Vote
+pub type Pair = report.Pair
+pub type Verdict = report.Verdict
+pub type SharedClaim = report.SharedClaim
 
 // Estimates the true values, each source's accuracy and who copies whom. The report keeps its own
 // copy of the claims, so analyze them again after a change.

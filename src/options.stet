@@ -1,11 +1,14 @@
 pub type Positive = Int where it >= 1
 pub type Chance = F64 where 0.0 < it < 1.0
+pub type LikelyChance = F64 where 0.5 < it < 1.0
 
 pub data Options {
   // Two sources that have fewer subjects than this in common stay undecided.
   min_overlap: Positive = 5,
   // The chance that two sources are dependent, before their claims are looked at.
   prior_dependence: Chance = 0.05,
+  // Two sources are called dependent when the chance reaches this, if they share a mistake.
+  dependent_at: LikelyChance = 0.9,
   // About how many wrong values a subject could be given. It's 1 for a yes-or-no question.
   wrong_values: Positive = 10,
   // The estimate stops after this many rounds, even if it hasn't settled.

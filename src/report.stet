@@ -1,8 +1,11 @@
 // What the estimate found, in terms of the caller's own names.
+part pairs
+
 import ./claims { Claims }
 import ./estimate { Estimate }
+import ./evidence { Evidence }
 import ./options { Options }
-import ./table { CandidateId, SubjectId, Table }
+import ./table { CandidateId, SourceId, SubjectId, Table }
 
 // Chances that differ by less than this differ only by rounding.
 const rounding = 1e-9

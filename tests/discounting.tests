@@ -1,19 +1,6 @@
-import copycat { Claims, Options, Report, analyze }
-import ./helpers { Sample, accuracy, grid, values }
+import copycat { Options, Report, analyze }
+import ./helpers { Sample, accuracy, values, with_copies }
 import ./worlds { Clan, Plan }
-
-// The truth is "a" throughout. Each independent source makes its own mistakes.
-fn with_copies(copies: Size) -> Claims {
-  var text = """
-    atlas   a a a a a b a a a a a c
-    beacon  a a a a d a a a a e a a
-    compass a a a a a a f a g a a a
-    first   x y z a a a a a a a a a
-    """
-
-  for number in 0..copies { text.add("\ncopy{number} x y z a a a a a a a a a") }
-  grid(text)
-}
 
 fn total_share(report: Report, subject: Str, value: Str) -> F64 {
   answer = report.answer(subject) else panic("no answer")

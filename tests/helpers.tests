@@ -14,6 +14,19 @@ pub fn grid(text: Str) -> Claims {
   claims
 }
 
+// The truth is "a" throughout. Each independent source makes its own mistakes.
+pub fn with_copies(copies: Size) -> Claims {
+  var text = """
+    atlas   a a a a a b a a a a a c
+    beacon  a a a a d a a a a e a a
+    compass a a a a a a f a g a a a
+    first   x y z a a a a a a a a a
+    """
+
+  for number in 0..copies { text.add("\ncopy{number} x y z a a a a a a a a a") }
+  grid(text)
+}
+
 // Returns the answers' values, in the form of one of `grid`'s lines.
 pub fn values(report: Report) -> Text {
   var answers = report.answers()

@@ -1,0 +1,127 @@
+// The verdict on two sources, and the claims behind it.
+part of report
+
+// - undecided: they have fewer than `min_overlap` subjects in common.
+// - independent: they probably aren't dependent.
+// - suspected: they probably are, but the chance is below `dependent_at` or they share no mistake.
+// - dependent: one copies the other, or both copy a third.
+pub type Verdict = undecided | independent | suspected | dependent
+
+// A subject to which two sources gave the same value.
+pub data SharedClaim {
+  subject: Text,
+  value: Text,
+  // Whether another value is confirmed, or is more than twice as likely.
+  is_mistake: Bool,
+  // The chance that they would agree on this without copying. The lower, the more telling.
+  coincidence: F64,
+}
+
+pub data Pair {
+  first: Text,
+  second: Text,
+  verdict: Verdict,
+  // The chance that they're dependent, or none if that's undecided.
+  chance: F64?,
+  // The number of subjects that both mention.
+  overlap: Int,
+  // Every claim that they share, the most telling first.
+  shared: List<SharedClaim>,
+}
+
+const suspected_at = 0.5
+
+// Compares two sources. Returns none if they're the same source, or if either made no claim.
+pub fn Report.pair(self, first: Str, second: Str) -> Pair? {
+  claim (result is not none)
+    == (first != second and @claims.by_source.has(first) and @claims.by_source.has(second))
+
+  claim if result is some(pair) {
+    pair.first == first and pair.second == second and is_sound(pair, @claims, @options)
+  }
+
+  if first == second { return none }
+  ours = try @claims.by_source.get(first)
+  theirs = try @claims.by_source.get(second)
+  overlap = ours.count((subject, _) => theirs.has(subject))
+  shared = @shared_claims(@possible_copier(first, second), ours, theirs)
+
+  // The chance comes from the listed claims and the number of disagreements, and nothing else.
+  var seen = Evidence {}
+  for each in shared { seen.add_agreement(evidence.agreement(each.coincidence)) }
+  seen.add_disagreements(overlap - shared.size)
+  chance = seen.judge(@options)?.chance
+  Pair { first, second, verdict: verdict(chance, shared, @options), chance, overlap, shared }
+}
+
+fn verdict(judged: F64?, shared: [SharedClaim], options: Options) -> Verdict {
+  chance = judged else return :undecided
+  if chance < suspected_at { return :independent }
+  if chance >= options.dependent_at and shared.any(each => each.is_mistake) { return :dependent }
+  :suspected
+}
+
+fn Report.possible_copier(self, first: Str, second: Str) -> SourceId {
+  a = @table.find_source(first) else panic("the table has every source")
+  b = @table.find_source(second) else panic("the table has every source")
+  if @estimate.ranks[a] < @estimate.ranks[b] { b } else { a }
+}
+
+fn Report.shared_claims(
+  self,
+  copier: SourceId,
+  ours: Map<Text, Text>,
+  theirs: Map<Text, Text>,
+) -> List<SharedClaim> {
+  claim lists_what_is_shared(result, ours, theirs)
+
+  agreed = ours.filter((subject, value) => theirs.get(subject) == value)
+  var shared = agreed.map((subject, value) => {
+    (is_mistake, coincidence) = @assess(copier, subject)
+    SharedClaim { subject, value, is_mistake, coincidence }
+  })
+
+  shared.sort_by(each => (each.coincidence, each.subject[..]))
+  shared
+}
+
+// Returns whether a source's claim about a subject is a mistake, and its coincidence.
+fn Report.assess(self, source: SourceId, subject: Str) -> (Bool, F64) {
+  id = @table.find_subject(subject) else panic("the table has every subject")
+  at = @table.find_pick(source, id) else panic("the table has every claim")
+  (@is_mistake(@table.sources[source].picks[at]), @estimate.coincidences[source][at])
+}
+
+// A value that only just lost isn't a mistake, since nobody should be accused over a toss-up.
+fn Report.is_mistake(self, id: CandidateId) -> Bool {
+  beliefs = @estimate.beliefs
+  rivals = @table.subjects[@table.candidates[id].subject].candidates
+  rivals.any(rival => beliefs[rival] > 2.0 * beliefs[id])
+}
+
+// What every Pair promises, in terms of the claims that the user gave.
+pub spec fn is_sound(pair: Pair, claims: Claims, options: Options) -> Bool {
+  ours = claims.by_source.get(pair.first) else return false
+  theirs = claims.by_source.get(pair.second) else return false
+  has_too_little = pair.overlap < options.min_overlap
+  pair.overlap == ours.count((subject, _) => theirs.has(subject))
+    and (pair.verdict == :undecided) == has_too_little
+    and (pair.chance is none) == has_too_little
+    and lists_what_is_shared(pair.shared, ours, theirs)
+    and (pair.verdict != :dependent or pair.shared.any(each => each.is_mistake))
+}
+
+// Nothing is made up, nothing is left out, and so by the count nothing is listed twice.
+spec fn lists_what_is_shared(
+  shared: [SharedClaim],
+  ours: Map<Text, Text>,
+  theirs: Map<Text, Text>,
+) -> Bool {
+  (every each in shared {
+    ours.get(each.subject) == each.value and theirs.get(each.subject) == each.value
+  })
+    and (every subject, value in ours {
+      if theirs.get(subject) == value { shared.any(each => each.subject == subject) }
+    })
+    and shared.size == ours.count((subject, value) => theirs.get(subject) == value)
+}
