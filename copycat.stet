@@ -21,6 +21,7 @@ pub type Answer = report.Answer
 pub type Basis = report.Basis
 pub type Candidate = report.Candidate
 pub type Vote = report.Vote
+pub type Family = report.Family
 pub type Pair = report.Pair
 pub type Verdict = report.Verdict
 pub type SharedClaim = report.SharedClaim

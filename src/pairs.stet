@@ -62,8 +62,7 @@ fn verdict(judged: F64?, shared: [SharedClaim], options: Options) -> Verdict {
 }
 
 fn Report.possible_copier(self, first: Str, second: Str) -> SourceId {
-  a = @table.find_source(first) else panic("the table has every source")
-  b = @table.find_source(second) else panic("the table has every source")
+  (a, b) = (@source_id(first), @source_id(second))
   if @estimate.ranks[a] < @estimate.ranks[b] { b } else { a }
 }
 

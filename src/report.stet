@@ -1,7 +1,9 @@
 // What the estimate found, in terms of the caller's own names.
-part pairs
+part families, pairs
 
+import graph { UnionFind }
 import ./claims { Claims }
+import ./copying { Comparer }
 import ./estimate { Estimate }
 import ./evidence { Evidence }
 import ./options { Options }
@@ -83,6 +85,10 @@ pub fn Report.answers(self) -> List<Answer> {
   }
 
   @table.subjects.map(subject => @answer(subject.name) else panic("a subject has a candidate"))
+}
+
+fn Report.source_id(self, name: Str) -> SourceId {
+  @table.find_source(name) else panic("the table has every source")
 }
 
 fn Report.candidates(self, subject: SubjectId) -> List<Candidate> {

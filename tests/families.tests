@@ -1,0 +1,90 @@
+import copycat { Claims, Options, Report, analyze }
+import ./helpers { Sample, grid, with_copies }
+import ./worlds { Clan, Plan, World }
+
+fn members(report: Report) -> List<List<Text>> { report.families().map(family => family.sources) }
+
+test "ten directories make one family, linked by their three mistakes" {
+  [family] = analyze(with_copies(9)).families() else panic("expected one family")
+  expect family.sources == List.filled_by(9, number => "copy{number}") + ["first"]
+  expect family.links.size == 9
+  for link in family.links {
+    expect link.shared.filter(each => each.is_mistake).map(each => each.value).sorted()
+      == ["x", "y", "z"]
+  }
+}
+
+test "there are no families without copying" {
+  expect analyze(with_copies(0)).families().is_empty()
+  expect analyze(Claims.new()).families().is_empty()
+}
+
+test "a source that copies two others joins them, though their own pair stays undecided" {
+  var claims = grid("""
+    east   p q r a a - - - - -
+    west   - - - - - s t u a a
+    merged p q r a a s t u a a
+    """)
+
+  for subject in 0..10 { claims.confirm("{subject}", "a") }
+  report = analyze(claims)
+  expect members(report) == [["east", "merged", "west"]]
+  expect report.pair("east", "west")?.verdict == :undecided
+}
+
+// Merges the groups at the ends of each pair, and returns those of two or more.
+fn connect(sources: [Text], pairs: [(Text, Text)]) -> List<List<Text>> {
+  var groups: List<List<Text>> = sources.map(source => [source])
+  for (first, second) in pairs {
+    merged = groups.filter(group => group.has(first) or group.has(second)).flat_map(group => group)
+    groups.retain(group => not merged.has(group[0]))
+    groups.push(merged.sorted())
+  }
+
+  groups.filter(group => group.size > 1).sorted()
+}
+
+fn expect_families_to_match_pairs(report: Report) {
+  var dependent = List<(Text, Text)>()
+  for first in report.sources() {
+    for second in report.sources() {
+      if report.pair(first, second)?.verdict == :dependent { dependent.push((first, second)) }
+    }
+  }
+
+  expect members(report) == connect(report.sources(), dependent)
+  for family in report.families() {
+    expect family.links.size == family.sources.size - 1
+    expect connect(report.sources(), family.links.map(link => (link.first, link.second)))
+      == [family.sources]
+  }
+}
+
+test "the families are exactly the groups that dependent pairs connect" (sample: Sample) {
+  options = Options { min_overlap: 1, prior_dependence: 0.3, dependent_at: 0.6 }
+  expect_families_to_match_pairs(analyze(sample.claims(), options))
+}
+
+test "that holds for loose families too" {
+  clans: List<Clan> = List.filled(3, Clan { copiers: 3, copy_rate: 0.6 })
+  world = Plan { clans, subjects: 40, coverage: 0.7 }.world(each(0..10))
+  expect_families_to_match_pairs(analyze(world.claims))
+}
+
+fn true_families(world: World) -> List<List<Text>> {
+  by_clan = world.clan_of.keys().sorted().group_by(source => world.clan_of[source])
+  by_clan.values().filter(group => group.size > 1).sorted()
+}
+
+test "the families that are found are the real ones" {
+  plan = each(
+    Plan { clans: [Clan {}] },
+    Plan { clans: [Clan { copiers: 5 }, Clan { copiers: 4, accuracy: 0.8 }] },
+    Plan { clans: [Clan { is_hidden: true }] },
+    Plan { clans: [Clan {}], loners: List.filled(6, 0.85), subjects: 150, values: 2 },
+    Plan { loners: [0.97, 0.97, 0.97, 0.7, 0.7], subjects: 200 },
+  )
+
+  world = plan.world(each(0..10))
+  expect members(analyze(world.claims)) == true_families(world)
+}
