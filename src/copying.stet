@@ -19,6 +19,33 @@ pub fn rank(table: Table, accuracies: Accuracies) -> Ranks {
   ranks
 }
 
+// For each source, the number of others that it overlaps enough to be judged against.
+pub type Peers = SideTable<SourceId, Int>
+
+pub fn count_peers(table: Table, options: Options) -> Peers {
+  var overlaps = SideTable<SourceId, Int>.filled(table.sources, 0), met = List<SourceId>()
+  var peers = Peers.filled(table.sources, 0)
+  for id: SourceId, source in table.sources {
+    for pick in source.picks {
+      for candidate in table.alternatives(pick) {
+        for other in table.candidates[candidate].voters {
+          if overlaps[other] == 0 { met.push(other) }
+          overlaps[other] += 1
+        }
+      }
+    }
+
+    peers[id] = met.count(other => other != id and overlaps[other] >= options.min_overlap)
+    for other in met { overlaps[other] = 0 }
+    met.clear()
+  }
+
+  peers
+}
+
+// All that it takes to judge a pair, apart from their claims.
+pub data Grounds { peers: Peers, ranks: Ranks, coincidences: PerClaim }
+
 // A source that another one may have copied.
 pub data Original { source: SourceId, suspicion: Suspicion }
 
@@ -35,13 +62,12 @@ pub fn Comparer.originals(
   edit self,
   table: Table,
   copier: SourceId,
-  coincidences: PerClaim,
-  ranks: Ranks,
+  grounds: Grounds,
   options: Options,
 ) -> List<Original> {
   for at, pick in table.sources[copier].picks {
-    support = evidence.agreement(coincidences[copier][at])
-    for candidate in table.subjects[table.candidates[pick].subject].candidates {
+    support = evidence.agreement(grounds.coincidences[copier][at])
+    for candidate in table.alternatives(pick) {
       for other in table.candidates[candidate].voters {
         edit seen = @evidence[other]
         if seen.overlap == 0 { @met.push(other) }
@@ -53,7 +79,8 @@ pub fn Comparer.originals(
   var originals = List<Original>()
   for source in @met {
     seen = replace(edit @evidence[source], Evidence {})
-    if ranks[source] < ranks[copier] and seen.judge(options) is some(suspicion) {
+    if grounds.ranks[source] >= grounds.ranks[copier] { continue }
+    if seen.judge(grounds.peers[copier], options) is some(suspicion) {
       originals.push(Original { source, suspicion })
     }
   }
@@ -64,16 +91,11 @@ pub fn Comparer.originals(
 
 // Each claim is discounted once for each possible original that gave the same value. A claim that
 // no original shares is the source's own work, and keeps its whole vote.
-pub fn estimate_shares(
-  table: Table,
-  coincidences: PerClaim,
-  ranks: Ranks,
-  options: Options,
-) -> Shares {
+pub fn estimate_shares(table: Table, grounds: Grounds, options: Options) -> Shares {
   var comparer = Comparer.new(table), shares = Shares.new()
   var kept = SideTable<SourceId, F64>.filled(table.sources, 1.0)
   for copier: SourceId, source in table.sources {
-    originals = comparer.originals(table, copier, coincidences, ranks, options)
+    originals = comparer.originals(table, copier, grounds, options)
     for original in originals { kept[original.source] = original.suspicion.kept_share() }
     shares.push(source.picks.map(pick => {
       var share = 1.0

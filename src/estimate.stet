@@ -1,5 +1,5 @@
 // Alternates between the estimates, each of which depends on the others, until they settle.
-import ./copying { Ranks }
+import ./copying { Grounds, Ranks }
 import ./mixups { Mixups, estimate_mixups }
 import ./options { Options }
 import ./rarity
@@ -14,9 +14,8 @@ const tolerance = 0.0001
 const ranking_rounds = 10
 
 pub data Estimate {
-  // These two are what `shares` was worked out from.
-  ranks: Ranks,
-  coincidences: PerClaim,
+  // What `shares` was worked out from.
+  grounds: Grounds,
   shares: Shares,
   beliefs: Beliefs,
   accuracies: Accuracies,
@@ -39,13 +38,15 @@ fn Estimate.start(table: Table, options: Options) -> Estimate {
   accuracies = Accuracies.filled(table.sources, voting.usual_accuracy)
   shares = Shares.filled_by(table.sources, source => List.filled(source.picks.size, 1.0))
   beliefs = voting.estimate_beliefs(table, accuracies, shares, options)
-  Estimate { ranks: Ranks.new(), coincidences: PerClaim.new(), shares, beliefs, accuracies }
+  peers = copying.count_peers(table, options)
+  grounds = Grounds { peers, ranks: Ranks.new(), coincidences: PerClaim.new() }
+  Estimate { grounds, shares, beliefs, accuracies }
 }
 
 fn Estimate.improve(edit self, table: Table, mixups: Mixups, round: Int, options: Options) {
-  if round < ranking_rounds { @ranks = copying.rank(table, @accuracies) }
-  @coincidences = rarity.coincidences(table, mixups, @beliefs, @shares, round)
-  shares = copying.estimate_shares(table, @coincidences, @ranks, options)
+  if round < ranking_rounds { @grounds.ranks = copying.rank(table, @accuracies) }
+  @grounds.coincidences = rarity.coincidences(table, mixups, @beliefs, @shares, round)
+  shares = copying.estimate_shares(table, @grounds, options)
   beliefs = voting.estimate_beliefs(table, @accuracies, shares, options)
   accuracies = voting.estimate_accuracies(table, beliefs)
 

@@ -10,6 +10,9 @@ import ./options { Options }
 // among them, independent sources that share some outdated values get taken for copiers.
 const copy_rates = [0.5, 0.8, 0.98]
 
+// A source with more peers than this has its prior spread over them.
+const few_peers = 10.0
+
 // For each copy rate, the log of how much likelier some claims are with copying than without.
 pub type Support = [F64; 3]
 
@@ -38,8 +41,9 @@ pub fn Evidence.add_agreement(edit self, support: Support) {
 
 pub fn Evidence.add_disagreements(edit self, count: Size) { @overlap += count }
 
-// Returns none if the sources have too little overlap to be judged.
-pub fn Evidence.judge(self, options: Options) -> Suspicion? {
+// Returns none if the sources have too little overlap to be judged. `peers` is the number of
+// sources that the possible copier overlaps enough.
+pub fn Evidence.judge(self, peers: Int, options: Options) -> Suspicion? {
   claim (result is none) == (@overlap < options.min_overlap)
 
   if @overlap < options.min_overlap { return none }
@@ -57,9 +61,15 @@ pub fn Evidence.judge(self, options: Options) -> Suspicion? {
     weighted_rates += likelihood * rate
   }
 
-  prior = options.prior_dependence
-  log_odds = (prior / (1.0 - prior)).ln() + highest + (total / 3.0).ln()
+  log_odds = prior_log_odds(peers, options) + highest + (total / 3.0).ln()
   Suspicion { chance: 1.0 / (1.0 + (-log_odds).exp()), log_odds, copy_rate: weighted_rates / total }
+}
+
+// A source copies from a few others, however many there are. If every pair in a crowd had the same
+// prior, some would be accused by luck, and the small doubts about the rest would add up.
+fn prior_log_odds(peers: Int, options: Options) -> F64 {
+  prior = options.prior_dependence
+  (prior / (1.0 - prior)).ln() - max(F64(peers) / few_peers, 1.0).ln()
 }
 
 // Returns the share of its vote that a suspected copier keeps where the two sources agree.

@@ -2,7 +2,7 @@ fn chance(coincidences: [F64], disagreements: Size) -> F64? {
   var evidence = Evidence {}
   for coincidence in coincidences { evidence.add_agreement(agreement(coincidence)) }
   evidence.add_disagreements(disagreements)
-  evidence.judge(Options {})?.chance
+  evidence.judge(1, Options {})?.chance
 }
 
 test "the chance follows Bayes' rule" {

@@ -48,7 +48,7 @@ fn Report.links(self, edit groups: UnionFind) -> List<Pair> {
 
   var comparer = Comparer.new(@table), links = List<Pair>()
   var order = List.filled_by(@table.sources.size, at => SourceId.at(@table.sources, at))
-  order.sort_by(id => @estimate.ranks[id])
+  order.sort_by(id => @estimate.grounds.ranks[id])
   for copier in order {
     for original in @likely_originals(copier, edit comparer) {
       if groups.find(Int(original)) == groups.find(Int(copier)) { continue }
@@ -73,9 +73,7 @@ fn Report.likely_originals(self, copier: SourceId, edit comparer: Comparer) -> L
     if @is_mistake(pick) { shares_a_mistake.extend(@table.candidates[pick].voters) }
   }
 
-  var originals =
-    comparer.originals(@table, copier, @estimate.coincidences, @estimate.ranks, @options)
-
+  var originals = comparer.originals(@table, copier, @estimate.grounds, @options)
   originals.retain(each => {
     each.suspicion.chance >= @options.dependent_at - rounding and shares_a_mistake.has(each.source)
   })

@@ -5,7 +5,8 @@ pub type LikelyChance = F64 where 0.5 < it < 1.0
 pub data Options {
   // Two sources that have fewer subjects than this in common stay undecided.
   min_overlap: Positive = 5,
-  // The chance that two sources are dependent, before their claims are looked at.
+  // The chance that two sources are dependent, before their claims are looked at. For a source
+  // that overlaps more than ten others, the odds are lowered in proportion.
   prior_dependence: Chance = 0.05,
   // Two sources are called dependent when the chance reaches this, if they share a mistake.
   dependent_at: LikelyChance = 0.9,

@@ -44,13 +44,14 @@ pub fn Report.pair(self, first: Str, second: Str) -> Pair? {
   ours = try @claims.by_source.get(first)
   theirs = try @claims.by_source.get(second)
   overlap = ours.count((subject, _) => theirs.has(subject))
-  shared = @shared_claims(@possible_copier(first, second), ours, theirs)
+  copier = @possible_copier(first, second)
+  shared = @shared_claims(copier, ours, theirs)
 
-  // The chance comes from the listed claims and the number of disagreements, and nothing else.
+  // The only evidence is the listed claims and the number of disagreements.
   var seen = Evidence {}
   for each in shared { seen.add_agreement(evidence.agreement(each.coincidence)) }
   seen.add_disagreements(overlap - shared.size)
-  chance = seen.judge(@options)?.chance
+  chance = seen.judge(@estimate.grounds.peers[copier], @options)?.chance
   Pair { first, second, verdict: verdict(chance, shared, @options), chance, overlap, shared }
 }
 
@@ -63,7 +64,7 @@ fn verdict(judged: F64?, shared: [SharedClaim], options: Options) -> Verdict {
 
 fn Report.possible_copier(self, first: Str, second: Str) -> SourceId {
   (a, b) = (@source_id(first), @source_id(second))
-  if @estimate.ranks[a] < @estimate.ranks[b] { b } else { a }
+  if @estimate.grounds.ranks[a] < @estimate.grounds.ranks[b] { b } else { a }
 }
 
 fn Report.shared_claims(
@@ -88,14 +89,13 @@ fn Report.shared_claims(
 fn Report.assess(self, source: SourceId, subject: Str) -> (Bool, F64) {
   id = @table.find_subject(subject) else panic("the table has every subject")
   at = @table.find_pick(source, id) else panic("the table has every claim")
-  (@is_mistake(@table.sources[source].picks[at]), @estimate.coincidences[source][at])
+  (@is_mistake(@table.sources[source].picks[at]), @estimate.grounds.coincidences[source][at])
 }
 
 // A value that only just lost isn't a mistake, since nobody should be accused over a toss-up.
 fn Report.is_mistake(self, id: CandidateId) -> Bool {
   beliefs = @estimate.beliefs
-  rivals = @table.subjects[@table.candidates[id].subject].candidates
-  rivals.any(rival => beliefs[rival] > 2.0 * beliefs[id])
+  @table.alternatives(id).any(rival => beliefs[rival] > 2.0 * beliefs[id])
 }
 
 // What every Pair promises, in terms of the claims that the user gave.

@@ -68,6 +68,11 @@ pub fn Table.find_subject(self, name: Str) -> SubjectId? {
   if @subjects.get(at)?.name == name { SubjectId.at(@subjects, at) } else { none }
 }
 
+// Returns all the candidates for a candidate's subject, including itself.
+pub fn Table.alternatives(self, id: CandidateId) -> [CandidateId] {
+  @subjects[@candidates[id].subject].candidates
+}
+
 // Returns the position in a source's `picks` of its claim about a subject.
 pub fn Table.find_pick(self, source: SourceId, subject: SubjectId) -> Size? {
   picks = @sources[source].picks

@@ -88,3 +88,16 @@ test "the families that are found are the real ones" {
   world = plan.world(each(0..10))
   expect members(analyze(world.claims)) == true_families(world)
 }
+
+// Among half a million pairs, some share a few mistakes by luck.
+test "a crowd of independent sources has no families, and keeps its votes" {
+  set_time_limit(120s)
+  report = analyze(Plan { loners: List.filled(1000, 0.75), subjects: 10 }.world(1).claims)
+  expect members(report).is_empty()
+
+  shares = report.answers().sum(answer => {
+    answer.candidates.sum(candidate => candidate.votes.sum(vote => vote.share))
+  })
+
+  expect shares > 0.5 * 10_000.0
+}
