@@ -1,6 +1,9 @@
 // Groups the sources that are dependent, directly or through others.
 part of report
 
+// `pair` adds up the same evidence in another order, so its chance can differ by rounding.
+const rounding = 1e-9
+
 pub data Family {
   // Two or more names, in order.
   sources: List<Text>,

@@ -9,8 +9,9 @@ import ./evidence { Evidence }
 import ./options { Options }
 import ./table { CandidateId, SourceId, SubjectId, Table }
 
-// Chances that differ by less than this differ only by rounding.
-const rounding = 1e-9
+// The estimate stops just short of its limit, so values that are equally likely end up a little
+// apart. A runner-up with this much of the leader's chance is tied with it.
+const tie_ratio = 0.99
 
 pub type Report {
   pub readonly claims: Claims,
@@ -19,7 +20,7 @@ pub type Report {
   estimate: Estimate,
 }
 
-// Why a value is the answer. With `tied`, another value is just as likely.
+// Why a value is the answer. With `tied`, another value is as likely, to within 1%.
 pub type Basis = confirmed | favored | tied
 
 pub data Answer {
@@ -73,7 +74,7 @@ pub fn Report.answer(self, subject: Str) -> Answer? {
   }
 
   best = try candidates.first()
-  is_tied = candidates.get(1) is some(second) and best.chance - second.chance < rounding
+  is_tied = candidates.get(1) is some(second) and second.chance >= tie_ratio * best.chance
   basis: Basis = if is_tied { :tied } else { :favored }
   Answer { subject, value: best.value, basis, chance: best.chance, candidates }
 }

@@ -1,0 +1,93 @@
+// Works each estimate out again in the plainest way, from the others as a report shows them. This
+// checks the tuned loops, and that the evidence which is listed is the evidence which was used.
+import copycat { Options, Pair, Report, analyze }
+import ./helpers { Sample, accuracy }
+import ./worlds { Clan, Plan }
+
+// The chance of dependence, and the share of a vote that it leaves.
+fn judge(pair: Pair, peers: Int, options: Options) -> (F64, F64) {
+  var total = 0.0, rates = 0.0
+  for rate in [0.5, 0.8, 0.98] {
+    var likelihood = (1.0 - rate).powi(pair.overlap - pair.shared.size)
+    for each in pair.shared { likelihood *= 1.0 - rate + rate / each.coincidence }
+    total += likelihood
+    rates += likelihood * rate
+  }
+
+  prior_odds = options.prior_dependence / (1.0 - options.prior_dependence)
+  odds = prior_odds * 10.0 / F64(max(peers, 10)) * total / 3.0
+  chance = odds / (1.0 + odds)
+  (chance, 1.0 - chance * (1.0 - (1.0 - rates / total).pow(1.5)))
+}
+
+// Everyone overlaps everyone here, so each source has the same number of peers.
+test "the discounts follow from the pairs that are reported" {
+  world = Plan { clans: [Clan { copy_rate: 0.7 }], subjects: 20 }.world(each(0..5))
+  report = analyze(world.claims)
+  for answer in report.answers() {
+    for candidate in answer.candidates {
+      // Each two voters cost one of them a discount, so the product doesn't depend on their ranks.
+      var expected = 1.0, found = 1.0
+      for at, vote in candidate.votes {
+        found *= vote.share
+        for other in candidate.votes[..at] {
+          pair = report.pair(vote.source, other.source) else panic("two voters make a pair")
+          (chance, share) = judge(pair, report.sources().size - 1, Options {})
+          expect pair.chance is some(reported) and reported.is_near(chance, 1e-9)
+          expected *= share
+        }
+      }
+
+      expect (found / expected).is_near(1.0, 1e-6)
+      expect candidate.votes.any(vote => vote.share == 1.0)
+    }
+  }
+}
+
+fn expect_chances_to_follow_from_votes(report: Report) {
+  for answer in report.answers() {
+    if answer.basis == :confirmed { continue }
+    odds = answer.candidates.map(candidate => {
+      var product = 1.0
+      for vote in candidate.votes {
+        right = accuracy(report, vote.source)
+        product *= max(10.0 * right / (1.0 - right), 1.0).pow(vote.share)
+      }
+
+      product
+    })
+
+    total = odds.sum() + F64(max(11 - odds.size, 0))
+    for at, candidate in answer.candidates {
+      // The accuracies moved a little in the last round, after the votes were counted.
+      expect (candidate.chance - odds[at] / total).abs() < 0.002
+    }
+  }
+}
+
+fn expect_accuracies_to_follow_from_chances(report: Report) {
+  for source in report.sources() {
+    var chances = List<F64>()
+    for answer in report.answers() {
+      value = report.claims.value(source, answer.subject) else continue
+      mentions = answer.candidates.sum(candidate => candidate.votes.size)
+      if mentions == 1 and answer.basis != :confirmed { continue }
+      chances.push(answer.candidates.filter(each => each.value == value).sum(each => each.chance))
+    }
+
+    expect accuracy(report, source).is_near((chances.sum() + 3.2) / F64(chances.size + 4), 1e-9)
+  }
+}
+
+test "chances and accuracies agree with each other" (sample: Sample) {
+  report = analyze(sample.claims(), Options { min_overlap: 2 })
+  expect_accuracies_to_follow_from_chances(report)
+  if report.has_settled() { expect_chances_to_follow_from_votes(report) }
+}
+
+test "they settle and agree where there's a family, and gaps" {
+  report = analyze(Plan { clans: [Clan {}], coverage: 0.6 }.world(each(0..5)).claims)
+  expect report.has_settled()
+  expect_accuracies_to_follow_from_chances(report)
+  expect_chances_to_follow_from_votes(report)
+}
