@@ -17,3 +17,18 @@
 5. A reported dependence lists every claim that the two sources share, and nothing else.
 6. Nobody is called a copier just for being right: it takes a shared mistake.
 7. A wrong value doesn't win by being copied.
+
+## Other rules
+- A claim counts toward its source's accuracy only if the subject is confirmed or another source
+  mentions it. Every source starts at 80%, and that start is worth four claims.
+- A source that's worse than guessing is ignored. Its vote never counts against its own value.
+- A shared value is a mistake if another value is confirmed, or is more than twice as likely.
+- Values whose chances are within 1% of each other are tied. The answer is then one of them.
+- Of two equally accurate dependent sources, the one whose name sorts first keeps its vote. So
+  renaming a source can change a borderline result.
+- A vote is discounted by the chance of dependence, whatever the verdict, unless it's undecided.
+- Subjects that a source never mentioned still teach the package about other sources and about
+  common mix-ups, so they can move its results indirectly.
+- Confirming a subject again replaces the earlier value. A confirmed value needs no source.
+- Two members of a family can be undecided or independent as a pair, if a third links them.
+- A source compared with itself, or with one that made no claim, gives no pair.
