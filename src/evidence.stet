@@ -3,7 +3,6 @@
 // A copier repeats the other source's value at some rate, and otherwise works alone. So a shared
 // claim is evidence of copying to the extent that it would be unlikely by coincidence, and a
 // disagreement is evidence against.
-import arrays
 import ./options { Options }
 
 // The rate isn't known, so these stand for partial, heavy and wholesale copying. With a lower rate
@@ -16,11 +15,16 @@ const few_peers = 10.0
 // For each copy rate, the log of how much likelier some claims are with copying than without.
 pub type Support = [F64; 3]
 
-const disagreement: Support = arrays.map(copy_rates, rate => (1.0 - rate).ln())
+// Sources can only disagree where the copier works alone.
+const disagreement: Support = at_each_rate(rate => (1.0 - rate).ln())
 
 // `coincidence` is the chance that a source would have made the shared claim by itself.
 pub fn agreement(coincidence: F64) -> Support {
-  arrays.map(copy_rates, rate => (1.0 - rate + rate / coincidence).ln())
+  at_each_rate(rate => (1.0 - rate + rate / coincidence).ln())
+}
+
+fn at_each_rate(support: fn(F64) -> F64) -> Support {
+  [support(copy_rates[0]), support(copy_rates[1]), support(copy_rates[2])]
 }
 
 pub data Evidence {
