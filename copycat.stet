@@ -3,19 +3,19 @@
 
 pub module
 
-import ./src/claims
-import ./src/options
+import ./src/claims as input
+import ./src/options as tuning
 import ./src/report
 
-pub type LikelyChance = options.LikelyChance
+pub type LikelyChance = tuning.LikelyChance
 
-pub type Chance = options.Chance
+pub type Chance = tuning.Chance
 
-pub type Positive = options.Positive
+pub type Positive = tuning.Positive
 
-pub type Claims = claims.Claims
-pub type Contradiction = claims.Contradiction
-pub type Options = options.Options
+pub type Claims = input.Claims
+pub type Contradiction = input.Contradiction
+pub type Options = tuning.Options
 pub type Report = report.Report
 pub type Answer = report.Answer
 pub type Basis = report.Basis
@@ -28,8 +28,8 @@ pub type SharedClaim = report.SharedClaim
 
 // Estimates the true values, each source's accuracy and who copies whom. The report keeps its own
 // copy of the claims, so analyze them again after a change.
-pub fn analyze(take given: Claims, settings: Options = Options {}) -> Report {
-  claim identical(result.claims, old given) and identical(result.options, settings)
+pub fn analyze(take claims: Claims, options: Options = Options {}) -> Report {
+  claim identical(result.claims, old claims) and identical(result.options, options)
 
-  Report.new(given, settings)
+  Report.new(claims, options)
 }
