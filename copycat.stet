@@ -7,15 +7,14 @@ import ./src/claims as input
 import ./src/options as tuning
 import ./src/report
 
-pub type LikelyChance = tuning.LikelyChance
-
-pub type Chance = tuning.Chance
-
-pub type Positive = tuning.Positive
-
 pub type Claims = input.Claims
 pub type Contradiction = input.Contradiction
+
 pub type Options = tuning.Options
+pub type Positive = tuning.Positive
+pub type Chance = tuning.Chance
+pub type LikelyChance = tuning.LikelyChance
+
 pub type Report = report.Report
 pub type Answer = report.Answer
 pub type Basis = report.Basis
