@@ -1,8 +1,6 @@
 import copycat { Claims, Options, Report, analyze }
-import ./helpers { Sample, grid, with_copies }
+import ./helpers { Sample, grid, members, with_copies }
 import ./worlds { Clan, Plan, World }
-
-fn members(report: Report) -> List<List<Text>> { report.families().map(family => family.sources) }
 
 test "ten directories make one family, linked by their three mistakes" {
   [family] = analyze(with_copies(9)).families() else panic("expected one family")

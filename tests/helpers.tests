@@ -38,6 +38,10 @@ pub fn accuracy(report: Report, source: Str) -> F64 {
   report.accuracy(source) else panic("{source} made no claim")
 }
 
+pub fn members(report: Report) -> List<List<Text>> {
+  report.families().map(family => family.sources)
+}
+
 type Small = u8 where it < 8
 type Value = u8 where it < 3
 
