@@ -1,0 +1,68 @@
+// One source's word, however often it's copied exactly, doesn't make copiers of others.
+import copycat { Options, Report, analyze }
+import ./helpers { Sample, members }
+import ./plain { is_cleared }
+import ./worlds { Clan, Plan }
+
+fn expect_cleared_pairs_to_lose_nothing(report: Report) {
+  var unweighed = Set<(Text, Text)>()
+  for first in report.sources() {
+    for second in report.sources() {
+      pair = report.pair(first, second) else continue
+      if pair.overlap < report.options.min_overlap {
+        expect pair.verdict == :undecided
+        unweighed.add((first, second))
+      } else if is_cleared(report.claims, first, second) {
+        expect pair.verdict == :independent
+        unweighed.add((first, second))
+      }
+    }
+  }
+
+  for answer in report.answers() {
+    for candidate in answer.candidates {
+      for vote in candidate.votes {
+        others = candidate.votes.filter(other => other.source != vote.source)
+        if others.all(other => unweighed.has((vote.source, other.source))) {
+          expect vote.share == 1.0
+        }
+      }
+    }
+  }
+}
+
+test "sources that differ and share no opposed value lose nothing to each other" (sample: Sample) {
+  options = Options { min_overlap: 2, prior_dependence: each(0.05, 0.99), max_rounds: each(1, 100) }
+
+  expect_cleared_pairs_to_lose_nothing(analyze(sample.claims(), options))
+}
+
+type Few = u8 where it < 4
+
+test "that holds among careful sources and copies" (seed: Int, loners: Few, copiers: Few) {
+  plan = Plan {
+    loners: List.filled(Size(loners) + 1, 0.95),
+    clans: [Clan { copiers, copy_rate: each(0.9, 1.0) }],
+    subjects: 30,
+    coverage: each(0.7, 1.0),
+  }
+
+  expect_cleared_pairs_to_lose_nothing(analyze(plan.world(seed).claims))
+}
+
+// With this many subjects, a careful source now and then makes the sloppy one's mistake. The true
+// value is then opposed, so the other careful sources aren't cleared by the rule alone.
+test "careful sources beat a sloppy one and its exact copies, and aren't accused" {
+  set_time_limit(120s)
+  plan = Plan {
+    loners: List.filled(each(3, 5, 10), 0.99),
+    clans: [Clan { copiers: each(0, 3), copy_rate: 1.0 }],
+    subjects: 1000,
+    values: each(2, 5, 20),
+  }
+
+  world = plan.world(each(0..2))
+  report = analyze(world.claims)
+  expect world.right_answers(report) * 100 >= 99 * plan.subjects
+  expect members(report).all(family => family.all(source => world.clan_of[source] == 0))
+}
