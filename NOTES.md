@@ -1,15 +1,14 @@
 # Notes
 
 ## Open questions about the spec
-- **How little overlap is too little?** The spec gives no number. It's fewer than 5 subjects, and
-  the caller can change that.
-- **Can a source give two values for one subject?** We take it that a subject has one true value,
-  so a second value is refused unless the caller says that it's a correction.
-- **What if two sources agree suspiciously often, but share no known mistake?** Their votes are
-  discounted, but they're only called suspected, and don't make a family.
+None.
 
 ## Rules that must always hold
-1. A value that I confirmed is the answer, however many sources say otherwise.
+Two sources *differ* if they give different values for some subject that both mention. A value is
+*opposed* if I confirmed another, or if two sources that differ both give the same other value.
+
+1. A value that I confirmed is the answer, however many sources say otherwise, and it exposes those
+   who share a mistake about it.
 2. Any other answer is a value that some source really gave for that subject.
 3. A source is neither rewarded nor punished for a subject that it never mentioned.
 4. Two sources with too little overlap stay undecided, and neither loses any of its vote to the
@@ -17,8 +16,12 @@
 5. A reported dependence lists every claim that the two sources share, and nothing else.
 6. Nobody is called a copier just for being right: it takes a shared mistake.
 7. A wrong value doesn't win by being copied.
+8. Two sources that differ, and share no opposed value, are never suspected or dependent, and
+   neither loses any of its vote to the other.
 
 ## Other rules
+- Two sources differ even if they overlap too little to be judged.
+- Confirming a value opposes its rivals, but doesn't stop it from being opposed itself.
 - A claim counts toward its source's accuracy only if the subject is confirmed or another source
   mentions it. Every source starts at 80%, and that start is worth four claims.
 - A source that's worse than guessing is ignored. Its vote never counts against its own value.

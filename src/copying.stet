@@ -4,6 +4,7 @@
 // The data can't say who copied whom. So the sources are ranked by accuracy, and of any two, the
 // lower is treated as the possible copier. A family then votes with its best member's full weight.
 import ./evidence { Evidence, Suspicion }
+import ./opposition { Standings }
 import ./options { Options }
 import ./table { SourceId, Table }
 import ./voting { Accuracies, PerClaim, Shares }
@@ -44,7 +45,7 @@ pub fn count_peers(table: Table, options: Options) -> Peers {
 }
 
 // All that it takes to judge a pair, apart from their claims.
-pub data Grounds { peers: Peers, ranks: Ranks, coincidences: PerClaim }
+pub data Grounds { peers: Peers, standings: Standings, ranks: Ranks, coincidences: PerClaim }
 
 // A source that another one may have copied.
 pub data Original { source: SourceId, suspicion: Suspicion }
@@ -67,11 +68,16 @@ pub fn Comparer.originals(
 ) -> List<Original> {
   for at, pick in table.sources[copier].picks {
     support = evidence.agreement(grounds.coincidences[copier][at])
+    is_opposed = grounds.standings[pick] == :opposed
     for candidate in table.alternatives(pick) {
       for other in table.candidates[candidate].voters {
         edit seen = @evidence[other]
         if seen.overlap == 0 { @met.push(other) }
-        if candidate == pick { seen.add_agreement(support) } else { seen.add_disagreements(1) }
+        if candidate == pick {
+          seen.add_agreement(support, is_opposed)
+        } else {
+          seen.add_disagreements(1)
+        }
       }
     }
   }

@@ -1,6 +1,7 @@
 // Alternates between the estimates, each of which depends on the others, until they settle.
 import ./copying { Grounds, Ranks }
 import ./mixups { Mixups, estimate_mixups }
+import ./opposition
 import ./options { Options }
 import ./rarity
 import ./table { Table }
@@ -39,7 +40,8 @@ fn Estimate.start(table: Table, options: Options) -> Estimate {
   shares = Shares.filled_by(table.sources, source => List.filled(source.picks.size, 1.0))
   beliefs = voting.estimate_beliefs(table, accuracies, shares, options)
   peers = copying.count_peers(table, options)
-  grounds = Grounds { peers, ranks: Ranks.new(), coincidences: PerClaim.new() }
+  standings = opposition.standings(table)
+  grounds = Grounds { peers, standings, ranks: Ranks.new(), coincidences: PerClaim.new() }
   Estimate { grounds, shares, beliefs, accuracies }
 }
 

@@ -2,7 +2,8 @@
 //
 // A copier repeats the other source's value at some rate, and otherwise works alone. So a shared
 // claim is evidence of copying to the extent that it would be unlikely by coincidence, and a
-// disagreement is evidence against.
+// disagreement is evidence against. Sources that differ, and share no opposed value, are cleared
+// without being weighed.
 import ./options { Options }
 
 // The rate isn't known, so these stand for partial, heavy and wholesale copying. With a lower rate
@@ -32,14 +33,19 @@ pub data Evidence {
   overlap: Int = 0,
   agreements: Int = 0,
   from_agreements: Support = [0.0; 3],
+  shares_opposed_value: Bool = false,
 }
 
 // `copy_rate` is the likely rate of copying, supposing that the sources are dependent.
 pub data Suspicion { chance: F64, log_odds: F64, copy_rate: F64 }
 
-pub fn Evidence.add_agreement(edit self, support: Support) {
+// With no chance of dependence, the rate doesn't matter.
+const cleared = Suspicion { chance: 0.0, log_odds: -F64.infinity(), copy_rate: 0.0 }
+
+pub fn Evidence.add_agreement(edit self, support: Support, is_opposed: Bool) {
   @overlap += 1
   @agreements += 1
+  if is_opposed { @shares_opposed_value = true }
   for at in 0..3 { @from_agreements[at] += support[at] }
 }
 
@@ -51,6 +57,7 @@ pub fn Evidence.judge(self, peers: Int, options: Options) -> Suspicion? {
   claim (result is none) == (@overlap < options.min_overlap)
 
   if @overlap < options.min_overlap { return none }
+  if @agreements < @overlap and not @shares_opposed_value { return cleared }
   var support = @from_agreements
   for at in 0..3 {
     support[at] += F64(@overlap - @agreements) * disagreement[at]

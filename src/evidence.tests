@@ -1,6 +1,9 @@
 fn chance(coincidences: [F64], disagreements: Size) -> F64? {
   var evidence = Evidence {}
-  for coincidence in coincidences { evidence.add_agreement(agreement(coincidence)) }
+  for coincidence in coincidences {
+    evidence.add_agreement(agreement(coincidence), is_opposed: true)
+  }
+
   evidence.add_disagreements(disagreements)
   evidence.judge(1, Options {})?.chance
 }

@@ -1,11 +1,13 @@
 // Works each estimate out again in the plainest way, from the others as a report shows them. This
 // checks the tuned loops, and that the evidence which is listed is the evidence which was used.
-import copycat { Options, Pair, Report, analyze }
+import copycat { Claims, Options, Pair, Report, analyze }
 import ./helpers { Sample, accuracy }
+import ./plain { is_cleared }
 import ./worlds { Clan, Plan }
 
 // The chance of dependence, and the share of a vote that it leaves.
-fn judge(pair: Pair, peers: Int, options: Options) -> (F64, F64) {
+fn judge(claims: Claims, pair: Pair, peers: Int, options: Options) -> (F64, F64) {
+  if is_cleared(claims, pair.first, pair.second) { return (0.0, 1.0) }
   var total = 0.0, rates = 0.0
   for rate in [0.5, 0.8, 0.98] {
     var likelihood = (1.0 - rate).powi(pair.overlap - pair.shared.size)
@@ -32,7 +34,7 @@ test "the discounts follow from the pairs that are reported" {
         found *= vote.share
         for other in candidate.votes[..at] {
           pair = report.pair(vote.source, other.source) else panic("two voters make a pair")
-          (chance, share) = judge(pair, report.sources().size - 1, Options {})
+          (chance, share) = judge(world.claims, pair, report.sources().size - 1, Options {})
           expect pair.chance is some(reported) and reported.is_near(chance, 1e-9)
           expected *= share
         }
@@ -40,6 +42,20 @@ test "the discounts follow from the pairs that are reported" {
 
       expect (found / expected).is_near(1.0, 1e-6)
       expect candidate.votes.any(vote => vote.share == 1.0)
+    }
+  }
+}
+
+test "a pair is weighed on its evidence, unless it's cleared" (sample: Sample) {
+  report = analyze(sample.claims(), Options { min_overlap: 1 })
+  for first in report.sources() {
+    for second in report.sources() {
+      pair = report.pair(first, second) else continue
+      reported = pair.chance else continue
+
+      // A sample has too few sources for their number to change the prior.
+      (chance, _) = judge(report.claims, pair, report.sources().size - 1, report.options)
+      expect reported.is_near(chance, 1e-9)
     }
   }
 }

@@ -12,17 +12,15 @@ fn is_opposed(claims: Claims, subject: Str, value: Str) -> Bool {
   sources = claims.by_source.keys()
   sources.any(first => {
     other = claims.value(first, subject) else return false
-    other != value
-      and sources.any(second => {
-        claims.value(second, subject) == other and differ(claims, first, second)
-      })
+    other != value and sources.any(second => {
+      claims.value(second, subject) == other and differ(claims, first, second)
+    })
   })
 }
 
 // Whether two sources differ, and share no opposed value.
 pub fn is_cleared(claims: Claims, first: Str, second: Str) -> Bool {
-  differ(claims, first, second)
-    and not claims.by_source[first].any((subject, value) => {
-      claims.value(second, subject) == value and is_opposed(claims, subject, value)
-    })
+  differ(claims, first, second) and not claims.by_source[first].any((subject, value) => {
+    claims.value(second, subject) == value and is_opposed(claims, subject, value)
+  })
 }

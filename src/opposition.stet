@@ -1,0 +1,49 @@
+// Finds the values that have more than one source's word against them.
+//
+// Sources that never differ may be exact copies, so together they only have one source's word. That
+// could just as well be the mistake, so it's no reason to accuse those who agree on another value.
+import ./table { CandidateId, SourceId, Table }
+
+// - opposed: the user confirmed another value, or two sources that differ both give another.
+// - open: it isn't opposed.
+pub type Standing = opposed | open
+
+pub type Standings = SideTable<CandidateId, Standing>
+
+pub fn standings(table: Table) -> Standings {
+  is_seconded = find_seconded(table)
+  var all = Standings.filled(table.candidates, :open)
+  for subject in table.subjects {
+    seconded = subject.candidates.count(id => is_seconded[id])
+    for id in subject.candidates {
+      is_overruled = subject.confirmed is some(truth) and truth != id
+      seconded_rivals = seconded - Int(is_seconded[id])
+      if is_overruled or seconded_rivals > 0 { all[id] = :opposed }
+    }
+  }
+
+  all
+}
+
+// For each candidate, whether two of its voters differ, on any subject.
+fn find_seconded(table: Table) -> SideTable<CandidateId, Bool> {
+  var is_seconded = SideTable<CandidateId, Bool>.filled(table.candidates, false)
+
+  // For each source, the latest one that was found to differ from it.
+  var differs_from = SideTable<SourceId, SourceId?>.filled(table.sources, none)
+  for id: SourceId, source in table.sources {
+    for pick in source.picks {
+      for rival in table.alternatives(pick) {
+        if rival == pick { continue }
+        for other in table.candidates[rival].voters { differs_from[other] = id }
+      }
+    }
+
+    for pick in source.picks {
+      is_seconded[pick] =
+        is_seconded[pick] or table.candidates[pick].voters.any(other => differs_from[other] == id)
+    }
+  }
+
+  is_seconded
+}

@@ -1,0 +1,39 @@
+import ./claims { Claims }
+
+// Each row is a source's values for the subjects "0", "1" and so on, with a dash for a gap. Returns
+// the standing of each value of subject "0", in order of value.
+fn first_subject(rows: [Str], confirmed: Str? = none) -> List<Standing> {
+  var claims = Claims.new()
+  for source, row in rows {
+    for subject, value in row.words().list() {
+      if value != "-" { claims.correct("{source}", "{subject}", value) }
+    }
+  }
+
+  if confirmed is some(value) { claims.confirm("0", value) }
+  table = Table.new(claims)
+  all = standings(table)
+  table.subjects[0].candidates.map(id => all[id])
+}
+
+test "exact copies oppose nothing, whatever their gaps" {
+  expect first_subject(["a p q", "x p q", "x p -", "x - q"]) == [:open, :open]
+}
+
+test "two sources that differ oppose the other values" {
+  expect first_subject(["a p", "a q", "x p"]) == [:open, :opposed]
+  expect first_subject(["a p", "a q", "x p", "x q"]) == [:opposed, :opposed]
+}
+
+test "they have to give the same other value" {
+  expect first_subject(["a p", "b q", "x p"]) == [:open, :open, :open]
+}
+
+test "any two of a value's voters can be the ones that differ" {
+  expect first_subject(["a -", "a p", "a q", "x -"]) == [:open, :opposed]
+}
+
+test "a confirmation opposes the other values" {
+  expect first_subject(["a", "x"], confirmed: "a") == [:open, :opposed]
+  expect first_subject(["x p", "x q"], confirmed: "a") == [:opposed, :opposed]
+}
