@@ -48,7 +48,7 @@ pub fn count_peers(table: Table, options: Options) -> Peers {
 pub data Grounds { peers: Peers, standings: Standings, ranks: Ranks, coincidences: PerClaim }
 
 // A source that another one may have copied.
-pub data Original { source: SourceId, suspicion: Suspicion }
+pub data Original { source: SourceId, suspicion: Suspicion, is_thin: Bool }
 
 // Scratch space for comparing one source with all the others. Pairs are never stored, so memory
 // grows with the number of claims and not with the square of the number of sources.
@@ -68,13 +68,13 @@ pub fn Comparer.originals(
 ) -> List<Original> {
   for at, pick in table.sources[copier].picks {
     support = evidence.agreement(grounds.coincidences[copier][at])
-    is_opposed = grounds.standings[pick] == :opposed
+    standing = grounds.standings[pick]
     for candidate in table.alternatives(pick) {
       for other in table.candidates[candidate].voters {
         edit seen = @evidence[other]
         if seen.overlap == 0 { @met.push(other) }
         if candidate == pick {
-          seen.add_agreement(support, is_opposed)
+          seen.add_agreement(support, standing)
         } else {
           seen.add_disagreements(1)
         }
@@ -87,7 +87,7 @@ pub fn Comparer.originals(
     seen = replace(edit @evidence[source], Evidence {})
     if grounds.ranks[source] >= grounds.ranks[copier] { continue }
     if seen.judge(grounds.peers[copier], options) is some(suspicion) {
-      originals.push(Original { source, suspicion })
+      originals.push(Original { source, suspicion, is_thin: seen.is_thin() })
     }
   }
 
@@ -97,11 +97,21 @@ pub fn Comparer.originals(
 
 // Each claim is discounted once for each possible original that gave the same value. A claim that
 // no original shares is the source's own work, and keeps its whole vote.
-pub fn estimate_shares(table: Table, grounds: Grounds, options: Options) -> Shares {
+//
+// In the opening rounds, any long agreement looks like copying. Careful sources that were
+// discounted for it could lose to one sloppy source, and their right answers would then pass for
+// shared mistakes in every later round. So a thin case has to wait until the vote is trusted.
+pub fn estimate_shares(
+  table: Table,
+  grounds: Grounds,
+  is_opening: Bool,
+  options: Options,
+) -> Shares {
   var comparer = Comparer.new(table), shares = Shares.new()
   var kept = SideTable<SourceId, F64>.filled(table.sources, 1.0)
   for copier: SourceId, source in table.sources {
-    originals = comparer.originals(table, copier, grounds, options)
+    var originals = comparer.originals(table, copier, grounds, options)
+    if is_opening { originals.retain(each => not each.is_thin) }
     for original in originals { kept[original.source] = original.suspicion.kept_share() }
     shares.push(source.picks.map(pick => {
       var share = 1.0

@@ -10,6 +10,9 @@ import ./voting { Accuracies, Beliefs, PerClaim, Shares }
 // A round that moves no estimate by more than this is the last.
 const tolerance = 0.0001
 
+// These rounds don't trust the vote in full, so they can't be the last word.
+const opening_rounds = 2
+
 // After this many rounds the ranks stay as they are, or two sources of nearly the same accuracy
 // could trade places forever.
 const ranking_rounds = 10
@@ -46,14 +49,14 @@ fn Estimate.start(table: Table, options: Options) -> Estimate {
 }
 
 fn Estimate.improve(edit self, table: Table, mixups: Mixups, round: Int, options: Options) {
+  is_opening = round < opening_rounds
   if round < ranking_rounds { @grounds.ranks = copying.rank(table, @accuracies) }
   @grounds.coincidences = rarity.coincidences(table, mixups, @beliefs, @shares, round)
-  shares = copying.estimate_shares(table, @grounds, options)
+  shares = copying.estimate_shares(table, @grounds, is_opening, options)
   beliefs = voting.estimate_beliefs(table, @accuracies, shares, options)
   accuracies = voting.estimate_accuracies(table, beliefs)
 
-  // The first two rounds don't trust the vote in full, so they can't be the last word.
-  @has_settled = round >= 2
+  @has_settled = not is_opening
     and are_close(accuracies.items, @accuracies.items)
     and are_close(beliefs.items, @beliefs.items)
     and are_close(shares.items.flat_map(own => own), @shares.items.flat_map(own => own))

@@ -4,6 +4,7 @@
 // claim is evidence of copying to the extent that it would be unlikely by coincidence, and a
 // disagreement is evidence against. Sources that differ, and share no opposed value, are cleared
 // without being weighed.
+import ./opposition { Standing }
 import ./options { Options }
 
 // The rate isn't known, so these stand for partial, heavy and wholesale copying. With a lower rate
@@ -12,6 +13,10 @@ const copy_rates = [0.5, 0.8, 0.98]
 
 // A source with more peers than this has its prior spread over them.
 const few_peers = 10.0
+
+// A case is thin if it has more disagreements than this for each disputed value. In simulations, 1
+// let loose families keep their majority, and 3 had more careful sources accused.
+const thin_ratio = 2
 
 // For each copy rate, the log of how much likelier some claims are with copying than without.
 pub type Support = [F64; 3]
@@ -33,7 +38,9 @@ pub data Evidence {
   overlap: Int = 0,
   agreements: Int = 0,
   from_agreements: Support = [0.0; 3],
-  shares_opposed_value: Bool = false,
+  // How many of the agreements are on each kind of opposed value.
+  disputed: Int = 0,
+  refuted: Int = 0,
 }
 
 // `copy_rate` is the likely rate of copying, supposing that the sources are dependent.
@@ -42,10 +49,11 @@ pub data Suspicion { chance: F64, log_odds: F64, copy_rate: F64 }
 // With no chance of dependence, the rate doesn't matter.
 const cleared = Suspicion { chance: 0.0, log_odds: -F64.infinity(), copy_rate: 0.0 }
 
-pub fn Evidence.add_agreement(edit self, support: Support, is_opposed: Bool) {
+pub fn Evidence.add_agreement(edit self, support: Support, standing: Standing) {
   @overlap += 1
   @agreements += 1
-  if is_opposed { @shares_opposed_value = true }
+  @disputed += Int(standing == :disputed)
+  @refuted += Int(standing == :refuted)
   for at in 0..3 { @from_agreements[at] += support[at] }
 }
 
@@ -57,7 +65,7 @@ pub fn Evidence.judge(self, peers: Int, options: Options) -> Suspicion? {
   claim (result is none) == (@overlap < options.min_overlap)
 
   if @overlap < options.min_overlap { return none }
-  if @agreements < @overlap and not @shares_opposed_value { return cleared }
+  if @agreements < @overlap and @disputed == 0 and @refuted == 0 { return cleared }
   var support = @from_agreements
   for at in 0..3 {
     support[at] += F64(@overlap - @agreements) * disagreement[at]
@@ -74,6 +82,12 @@ pub fn Evidence.judge(self, peers: Int, options: Options) -> Suspicion? {
 
   log_odds = prior_log_odds(peers, options) + highest + (total / 3.0).ln()
   Suspicion { chance: 1.0 / (1.0 + (-log_odds).exp()), log_odds, copy_rate: weighted_rates / total }
+}
+
+// Whether the opposed values that the sources share could be luck. Careful sources come to share a
+// few, where one of their number makes a sloppy source's mistake, but they differ far more often.
+pub fn Evidence.is_thin(self) -> Bool {
+  @refuted == 0 and @overlap - @agreements > thin_ratio * @disputed
 }
 
 // A source copies from a few others, however many there are. If every pair in a crowd had the same

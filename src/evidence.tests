@@ -1,8 +1,6 @@
 fn chance(coincidences: [F64], disagreements: Size) -> F64? {
   var evidence = Evidence {}
-  for coincidence in coincidences {
-    evidence.add_agreement(agreement(coincidence), is_opposed: true)
-  }
+  for coincidence in coincidences { evidence.add_agreement(agreement(coincidence), :refuted) }
 
   evidence.add_disagreements(disagreements)
   evidence.judge(1, Options {})?.chance
@@ -30,4 +28,17 @@ test "four subjects are too few, whatever they show" {
 
 test "overwhelming evidence doesn't overflow" {
   expect chance(List.filled(10_000, 1e-9), 0) == 1.0 and chance([], 1_000_000) == 0.0
+}
+
+fn is_thin(shared: [Standing], disagreements: Size) -> Bool {
+  var evidence = Evidence {}
+  for standing in shared { evidence.add_agreement(agreement(0.5), standing) }
+  evidence.add_disagreements(disagreements)
+  evidence.is_thin()
+}
+
+test "a case is thin with over two disagreements for each disputed value, and none refuted" {
+  expect is_thin([:disputed, :disputed, :unopposed], 5)
+  expect not is_thin([:disputed, :disputed, :unopposed], 4)
+  expect not is_thin([:refuted], 1000) and not is_thin([:unopposed], 0)
 }

@@ -4,21 +4,25 @@
 // could just as well be the mistake, so it's no reason to accuse those who agree on another value.
 import ./table { CandidateId, SourceId, Table }
 
-// - opposed: the user confirmed another value, or two sources that differ both give another.
-// - open: it isn't opposed.
-pub type Standing = opposed | open
+// A value is opposed in either of two ways.
+// - refuted: the user confirmed another.
+// - disputed: two sources that differ both give the same other value.
+pub type Standing = unopposed | disputed | refuted
 
 pub type Standings = SideTable<CandidateId, Standing>
 
 pub fn standings(table: Table) -> Standings {
   is_seconded = find_seconded(table)
-  var all = Standings.filled(table.candidates, :open)
+  var all = Standings.filled(table.candidates, :unopposed)
   for subject in table.subjects {
     seconded = subject.candidates.count(id => is_seconded[id])
     for id in subject.candidates {
-      is_overruled = subject.confirmed is some(truth) and truth != id
       seconded_rivals = seconded - Int(is_seconded[id])
-      if is_overruled or seconded_rivals > 0 { all[id] = :opposed }
+      if subject.confirmed is some(truth) and truth != id {
+        all[id] = :refuted
+      } else if seconded_rivals > 0 {
+        all[id] = :disputed
+      }
     }
   }
 

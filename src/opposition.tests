@@ -17,23 +17,23 @@ fn first_subject(rows: [Str], confirmed: Str? = none) -> List<Standing> {
 }
 
 test "exact copies oppose nothing, whatever their gaps" {
-  expect first_subject(["a p q", "x p q", "x p -", "x - q"]) == [:open, :open]
+  expect first_subject(["a p q", "x p q", "x p -", "x - q"]) == [:unopposed, :unopposed]
 }
 
 test "two sources that differ oppose the other values" {
-  expect first_subject(["a p", "a q", "x p"]) == [:open, :opposed]
-  expect first_subject(["a p", "a q", "x p", "x q"]) == [:opposed, :opposed]
+  expect first_subject(["a p", "a q", "x p"]) == [:unopposed, :disputed]
+  expect first_subject(["a p", "a q", "x p", "x q"]) == [:disputed, :disputed]
 }
 
 test "they have to give the same other value" {
-  expect first_subject(["a p", "b q", "x p"]) == [:open, :open, :open]
+  expect first_subject(["a p", "b q", "x p"]) == [:unopposed, :unopposed, :unopposed]
 }
 
 test "any two of a value's voters can be the ones that differ" {
-  expect first_subject(["a -", "a p", "a q", "x -"]) == [:open, :opposed]
+  expect first_subject(["a -", "a p", "a q", "x -"]) == [:unopposed, :disputed]
 }
 
 test "a confirmation opposes the other values" {
-  expect first_subject(["a", "x"], confirmed: "a") == [:open, :opposed]
-  expect first_subject(["x p", "x q"], confirmed: "a") == [:opposed, :opposed]
+  expect first_subject(["a", "x"], confirmed: "a") == [:unopposed, :refuted]
+  expect first_subject(["x p", "x q"], confirmed: "a") == [:disputed, :refuted]
 }

@@ -50,7 +50,7 @@ pub fn Report.pair(self, first: Str, second: Str) -> Pair? {
   // The only evidence is the listed claims and the number of disagreements.
   var seen = Evidence {}
   for each in shared {
-    seen.add_agreement(evidence.agreement(each.coincidence), @is_opposed(each.subject, each.value))
+    seen.add_agreement(evidence.agreement(each.coincidence), @standing(each.subject, each.value))
   }
 
   seen.add_disagreements(overlap - shared.size)
@@ -95,11 +95,11 @@ fn Report.assess(self, source: SourceId, subject: Str) -> (Bool, F64) {
   (@is_mistake(@table.sources[source].picks[at]), @estimate.grounds.coincidences[source][at])
 }
 
-fn Report.is_opposed(self, subject: Str, value: Str) -> Bool {
+fn Report.standing(self, subject: Str, value: Str) -> Standing {
   id = @table.find_subject(subject) else panic("the table has every subject")
   candidates = @table.subjects[id].candidates
   at = candidates.partition_point(each => @table.candidates[each].value < value)
-  @estimate.grounds.standings[candidates[at]] == :opposed
+  @estimate.grounds.standings[candidates[at]]
 }
 
 // A value that only just lost isn't a mistake, since nobody should be accused over a toss-up.

@@ -6,6 +6,7 @@ import ./claims { Claims }
 import ./copying { Comparer }
 import ./estimate { Estimate }
 import ./evidence { Evidence }
+import ./opposition { Standing }
 import ./options { Options }
 import ./table { CandidateId, SourceId, SubjectId, Table }
 

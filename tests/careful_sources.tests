@@ -74,6 +74,18 @@ test "confirmations expose sources that only looked careful" {
   expect answers(report) == listing(35) and members(report) == [careful]
 }
 
+test "they're exposed even if they differ far more often than they share a confirmed mistake" {
+  var claims = contest(careful_sources: 5, wrong_to: 35, mirrors: 0)
+  for at, source in careful {
+    for slip in 0..5 {
+      claims.correct(source, "{50 + 5 * at + slip}", "{source}'s own")
+    }
+  }
+
+  confirm_five(edit claims, "x")
+  expect members(analyze(claims)) == [careful]
+}
+
 test "loose copies are exposed where one of them sides with a lone dissenter" {
   var claims = lone_dissenter(mirrors: 0)
   for number in 1..=4 {

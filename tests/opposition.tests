@@ -54,15 +54,40 @@ test "that holds among careful sources and copies" (seed: Int, loners: Few, copi
 // value is then opposed, so the other careful sources aren't cleared by the rule alone.
 test "careful sources beat a sloppy one and its exact copies, and aren't accused" {
   set_time_limit(120s)
+  (careful, values) = each((3, 2), (3, 5), (3, 20), (5, 2), (5, 5), (5, 20), (10, 5), (10, 20))
   plan = Plan {
-    loners: List.filled(each(3, 5, 10), 0.99),
+    loners: List.filled(careful, 0.99),
     clans: [Clan { copiers: each(0, 3), copy_rate: 1.0 }],
     subjects: 1000,
-    values: each(2, 5, 20),
+    values,
   }
 
   world = plan.world(each(0..2))
   report = analyze(world.claims)
   expect world.right_answers(report) * 100 >= 99 * plan.subjects
   expect members(report).all(family => family.all(source => world.clan_of[source] == 0))
+}
+
+// With only one way to be wrong, every slip on a disputed subject seconds the sloppy source.
+test "ten careful sources can lose on yes-or-no questions, until enough are confirmed" {
+  set_time_limit(120s)
+  plan = Plan {
+    loners: List.filled(10, 0.99),
+    clans: [Clan { copiers: each(0, 3), copy_rate: 1.0 }],
+    subjects: 1000,
+    values: 2,
+  }
+
+  var world = plan.world(each(0..2))
+  before = analyze(world.claims)
+  expect world.right_answers(before) * 100 < 75 * plan.subjects
+
+  for subject, value in world.truth[..150] {
+    if before.answer("{subject}")?.value != "{value}" {
+      world.claims.confirm("{subject}", "{value}")
+    }
+  }
+
+  // They may still be taken for a family, and then their few slips win.
+  expect world.right_answers(analyze(world.claims)) * 100 >= 97 * plan.subjects
 }
