@@ -63,9 +63,10 @@ pub fn Evidence.add_disagreements(edit self, count: Size) { @overlap += count }
 // sources that the possible copier overlaps enough.
 pub fn Evidence.judge(self, peers: Int, options: Options) -> Suspicion? {
   claim (result is none) == (@overlap < options.min_overlap)
+  claim if result is some(suspicion) and @is_cleared() { suspicion.chance == 0.0 }
 
   if @overlap < options.min_overlap { return none }
-  if @agreements < @overlap and @disputed == 0 and @refuted == 0 { return cleared }
+  if @is_cleared() { return cleared }
   var support = @from_agreements
   for at in 0..3 {
     support[at] += F64(@overlap - @agreements) * disagreement[at]
@@ -82,6 +83,11 @@ pub fn Evidence.judge(self, peers: Int, options: Options) -> Suspicion? {
 
   log_odds = prior_log_odds(peers, options) + highest + (total / 3.0).ln()
   Suspicion { chance: 1.0 / (1.0 + (-log_odds).exp()), log_odds, copy_rate: weighted_rates / total }
+}
+
+// Whether the sources differ, and share no opposed value.
+pub fn Evidence.is_cleared(self) -> Bool {
+  @agreements < @overlap and @disputed == 0 and @refuted == 0
 }
 
 // Whether the opposed values that the sources share could be luck. Careful sources come to share a

@@ -40,6 +40,13 @@ pub fn Report.pair(self, first: Str, second: Str) -> Pair? {
     pair.first == first and pair.second == second and is_sound(pair, @claims, @options)
   }
 
+  // Sources that differ, and share no opposed value, are never accused.
+  claim if result is some(pair) and pair.shared.size < pair.overlap {
+    if every each in pair.shared { @standing(each.subject, each.value) == :unopposed } {
+      pair.verdict is :independent | :undecided
+    }
+  }
+
   if first == second { return none }
   ours = try @claims.by_source.get(first)
   theirs = try @claims.by_source.get(second)
@@ -49,7 +56,12 @@ pub fn Report.pair(self, first: Str, second: Str) -> Pair? {
 
   // The only evidence is the listed claims and the number of disagreements.
   var seen = Evidence {}
-  for each in shared {
+  for at, each in shared {
+    invariant seen.agreements == at
+    invariant if every done in shared[..at] { @standing(done.subject, done.value) == :unopposed } {
+      seen.disputed == 0 and seen.refuted == 0
+    }
+
     seen.add_agreement(evidence.agreement(each.coincidence), @standing(each.subject, each.value))
   }
 
