@@ -70,14 +70,11 @@ pub fn Comparer.originals(
     support = evidence.agreement(grounds.coincidences[copier][at])
     standing = grounds.standings[pick]
     for candidate in table.alternatives(pick) {
-      for other in table.candidates[candidate].voters {
-        edit seen = @evidence[other]
-        if seen.overlap == 0 { @met.push(other) }
-        if candidate == pick {
-          seen.add_agreement(support, standing)
-        } else {
-          seen.add_disagreements(1)
-        }
+      voters = table.candidates[candidate].voters
+      if candidate == pick {
+        for other in voters { @meet(other).add_agreement(support, standing) }
+      } else {
+        for other in voters { @meet(other).add_disagreements(1) }
       }
     }
   }
@@ -93,6 +90,12 @@ pub fn Comparer.originals(
 
   @met.clear()
   originals
+}
+
+// Returns the evidence about another source, and notes that source the first time.
+fn Comparer.meet(edit self, other: SourceId) -> edit Evidence {
+  if @evidence[other].overlap == 0 { @met.push(other) }
+  @evidence[other]
 }
 
 // Each claim is discounted once for each possible original that gave the same value. A claim that

@@ -38,9 +38,9 @@ pub data Evidence {
   overlap: Int = 0,
   agreements: Int = 0,
   from_agreements: Support = [0.0; 3],
-  // How many of the agreements are on each kind of opposed value.
+  // How many of the agreements are on a disputed value, and whether any is on a refuted one.
   disputed: Int = 0,
-  refuted: Int = 0,
+  has_refuted: Bool = false,
 }
 
 // `copy_rate` is the likely rate of copying, supposing that the sources are dependent.
@@ -53,7 +53,7 @@ pub fn Evidence.add_agreement(edit self, support: Support, standing: Standing) {
   @overlap += 1
   @agreements += 1
   @disputed += Int(standing == :disputed)
-  @refuted += Int(standing == :refuted)
+  if standing == :refuted { @has_refuted = true }
   for at in 0..3 { @from_agreements[at] += support[at] }
 }
 
@@ -87,13 +87,13 @@ pub fn Evidence.judge(self, peers: Int, options: Options) -> Suspicion? {
 
 // Whether the sources differ, and share no opposed value.
 pub fn Evidence.is_cleared(self) -> Bool {
-  @agreements < @overlap and @disputed == 0 and @refuted == 0
+  @agreements < @overlap and @disputed == 0 and not @has_refuted
 }
 
 // Whether the opposed values that the sources share could be luck. Careful sources come to share a
 // few, where one of their number makes a sloppy source's mistake, but they differ far more often.
 pub fn Evidence.is_thin(self) -> Bool {
-  @refuted == 0 and @overlap - @agreements > thin_ratio * @disputed
+  not @has_refuted and @overlap - @agreements > thin_ratio * @disputed
 }
 
 // A source copies from a few others, however many there are. If every pair in a crowd had the same

@@ -36,6 +36,11 @@ fn find_seconded(table: Table) -> SideTable<CandidateId, Bool> {
   // For each source, the latest one that was found to differ from it.
   var differs_from = SideTable<SourceId, SourceId?>.filled(table.sources, none)
   for id: SourceId, source in table.sources {
+    // This only saves time, where many sources give the same values.
+    if source.picks.all(pick => is_seconded[pick] or table.candidates[pick].voters.size == 1) {
+      continue
+    }
+
     for pick in source.picks {
       for rival in table.alternatives(pick) {
         if rival == pick { continue }

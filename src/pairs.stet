@@ -59,7 +59,7 @@ pub fn Report.pair(self, first: Str, second: Str) -> Pair? {
   for at, each in shared {
     invariant seen.agreements == at
     invariant if every done in shared[..at] { @standing(done.subject, done.value) == :unopposed } {
-      seen.disputed == 0 and seen.refuted == 0
+      seen.disputed == 0 and not seen.has_refuted
     }
 
     seen.add_agreement(evidence.agreement(each.coincidence), @standing(each.subject, each.value))
