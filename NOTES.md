@@ -15,7 +15,13 @@ Two sources *differ* if they give different values for some subject that both me
    other.
 5. A reported dependence lists every claim that the two sources share, and nothing else.
 6. Nobody is called a copier just for being right: it takes a shared mistake.
-7. A wrong value doesn't win by being copied.
+7. A wrong value doesn't win by being copied, except within these limits, which README.md explains:
+   - exact or loose copies face a single dissenter, or dissenters that never differ;
+   - nearly perfect sources face a family that isn't exact;
+   - many nearly perfect sources answer questions with few possible values;
+   - there are few subjects, or the copies overlap too little to be judged.
+
+   Confirming a few disputed subjects settles all but too little overlap.
 8. Two sources that differ, and share no opposed value, are never suspected or dependent, and
    neither loses any of its vote to the other.
 

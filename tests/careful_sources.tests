@@ -110,6 +110,17 @@ test "ten sources that never differ beat a lone dissenter, until some subjects a
   expect answers(after) == listing(0) and members(after) == [sloppy(9)]
 }
 
+test "a copy with one slip is a second source's word, until some subjects are confirmed" {
+  var claims = contest(careful_sources: 3, wrong_to: 40, mirrors: 9)
+  claims.correct("mirror1", "50", "a slip")
+  before = analyze(claims)
+  expect answers(before) == listing(40) and members(before) == [careful[..3]]
+
+  confirm_five(edit claims, "t")
+  after = analyze(claims)
+  expect answers(after) == listing(0) and members(after) == [sloppy(9)]
+}
+
 test "five drawn sources that are 99% right beat one that's 70% right" {
   set_time_limit(120s)
   plan = Plan { loners: [0.99, 0.99, 0.99, 0.99, 0.99, 0.7], subjects: 1000 }
