@@ -19,7 +19,8 @@ Two sources *differ* if they give different values for some subject that both me
    - exact or loose copies face a single dissenter, or dissenters that never differ;
    - nearly perfect sources face a family that isn't exact;
    - many nearly perfect sources answer questions with few possible values;
-   - there are few subjects, or the copies overlap too little to be judged.
+   - there are few subjects, or the copies overlap too little to be judged;
+   - dozens of sources copy one that hardly errs.
 
    Confirming a few disputed subjects settles all but too little overlap.
 8. Two sources that differ, and share no opposed value, are never suspected or dependent, and
@@ -38,8 +39,8 @@ Two sources *differ* if they give different values for some subject that both me
 - A vote is discounted by the chance of dependence, whatever the verdict, unless it's undecided.
 - For the first two rounds, a pair isn't discounted if it differs more than twice as often as it
   shares an opposed value, and shares no mistake about a confirmed subject.
-- Subjects that a source never mentioned still teach the package about other sources and about
-  common mix-ups, so they can move its results indirectly.
+- Subjects that a source never mentioned still teach the package about other sources, such as
+  which of them differ, and about common mix-ups, so they can move its results indirectly.
 - Confirming a subject again replaces the earlier value. A confirmed value needs no source.
 - Two members of a family can be undecided or independent as a pair, if a third links them.
 - A source compared with itself, or with one that made no claim, gives no pair.

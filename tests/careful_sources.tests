@@ -121,6 +121,11 @@ test "a copy with one slip is a second source's word, until some subjects are co
   expect answers(after) == listing(0) and members(after) == [sloppy(9)]
 }
 
+test "forty mirrors outvote three careful sources on their one mistake" {
+  report = analyze(contest(careful_sources: 3, wrong_to: 1, mirrors: 40))
+  expect answers(report) == listing(1) and members(report).is_empty()
+}
+
 test "five drawn sources that are 99% right beat one that's 70% right" {
   set_time_limit(120s)
   plan = Plan { loners: [0.99, 0.99, 0.99, 0.99, 0.99, 0.7], subjects: 1000 }
