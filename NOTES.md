@@ -37,8 +37,9 @@ Two sources *differ* if they give different values for some subject that both me
 - Of two equally accurate dependent sources, the one whose name sorts first keeps its vote. So
   renaming a source can change a borderline result.
 - A vote is discounted by the chance of dependence, whatever the verdict, unless it's undecided.
-- For the first two rounds, a pair isn't discounted if it differs more than twice as often as it
-  shares an opposed value, and shares no mistake about a confirmed subject.
+- For the first two rounds, a pair isn't discounted if its case is thin: it shares no mistake about
+  a confirmed subject, under a seventh of what it shares is opposed, and it differs more than twice
+  as often as it shares an opposed value.
 - Subjects that a source never mentioned still teach the package about other sources, such as
   which of them differ, and about common mix-ups, so they can move its results indirectly.
 - Confirming a subject again replaces the earlier value. A confirmed value needs no source.

@@ -14,9 +14,13 @@ const copy_rates = [0.5, 0.8, 0.98]
 // A source with more peers than this has its prior spread over them.
 const few_peers = 10.0
 
-// A case is thin if it has more disagreements than this for each disputed value. In simulations, 1
-// let loose families keep their majority, and 3 had more careful sources accused.
+// A thin case has more disagreements than this for each disputed value. In simulations, 1 let loose
+// families keep their majority, and 3 had more careful sources accused.
 const thin_ratio = 2
+
+// It also has more agreements than this for each. In simulations, 4 let chains of copies keep their
+// majority, and 10 had careful sources lose to very loose families.
+const rare_ratio = 7
 
 // For each copy rate, the log of how much likelier some claims are with copying than without.
 pub type Support = [F64; 3]
@@ -92,8 +96,10 @@ pub fn Evidence.is_cleared(self) -> Bool {
 
 // Whether the opposed values that the sources share could be luck. Careful sources come to share a
 // few, where one of their number makes a sloppy source's mistake, but they differ far more often.
+// The far ends of a chain of copies differ often too, but much of what they share is disputed.
 pub fn Evidence.is_thin(self) -> Bool {
-  not @has_refuted and @overlap - @agreements > thin_ratio * @disputed
+  if @has_refuted or @agreements <= rare_ratio * @disputed { return false }
+  @overlap - @agreements > thin_ratio * @disputed
 }
 
 // A source copies from a few others, however many there are. If every pair in a crowd had the same

@@ -30,15 +30,25 @@ test "overwhelming evidence doesn't overflow" {
   expect chance(List.filled(10_000, 1e-9), 0) == 1.0 and chance([], 1_000_000) == 0.0
 }
 
-fn is_thin(shared: [Standing], disagreements: Size) -> Bool {
+// `opposed` has the standings of the agreements that aren't unopposed.
+fn is_thin(opposed: [Standing], agreements: Size, disagreements: Size) -> Bool {
   var evidence = Evidence {}
-  for standing in shared { evidence.add_agreement(agreement(0.5), standing) }
+  for at in 0..agreements {
+    evidence.add_agreement(agreement(0.5), opposed.get(at) else :unopposed)
+  }
+
   evidence.add_disagreements(disagreements)
   evidence.is_thin()
 }
 
-test "a case is thin with over two disagreements for each disputed value, and none refuted" {
-  expect is_thin([:disputed, :disputed, :unopposed], 5)
-  expect not is_thin([:disputed, :disputed, :unopposed], 4)
-  expect not is_thin([:refuted], 1000) and not is_thin([:unopposed], 0)
+test "a thin case has over two disagreements for each disputed value, and none refuted" {
+  expect is_thin([:disputed, :disputed], agreements: 100, disagreements: 5)
+  expect not is_thin([:disputed, :disputed], agreements: 100, disagreements: 4)
+  expect not is_thin([:refuted], agreements: 100, disagreements: 1000)
+  expect not is_thin([], agreements: 1, disagreements: 0)
+}
+
+test "it also has over seven agreements for each disputed value" {
+  expect is_thin([:disputed, :disputed], agreements: 15, disagreements: 1000)
+  expect not is_thin([:disputed, :disputed], agreements: 14, disagreements: 1000)
 }

@@ -1,13 +1,15 @@
 // Made-up sources whose truth is known, so that a report can be marked.
-import copycat { Claims, Report }
+import copycat { Claims, Report, analyze }
 import random
 
-// One original, and copiers that each repeat it at `copy_rate` and otherwise work alone.
+// One original, and copiers that each repeat it at `copy_rate` and otherwise work alone. In a
+// chain, each repeats the one before it.
 pub data Clan {
   accuracy: F64 = 0.7,
   copiers: Size = 9,
   copy_rate: F64 = 0.9,
   is_hidden: Bool = false,
+  is_chain: Bool = false,
 }
 
 pub data Plan {
@@ -36,7 +38,7 @@ pub fn Plan.world(self, seed: Int) -> World {
   }
 
   for number, clan in @clans {
-    original = @observe(truth, clan.accuracy, edit rng)
+    var original = @observe(truth, clan.accuracy, edit rng)
     if not clan.is_hidden { world.add_source(original, number, @coverage, edit rng) }
     for _ in 0..clan.copiers {
       var values = @observe(truth, 0.7, edit rng)
@@ -45,6 +47,7 @@ pub fn Plan.world(self, seed: Int) -> World {
       }
 
       world.add_source(values, number, @coverage, edit rng)
+      if clan.is_chain { original = values }
     }
   }
 
@@ -92,4 +95,24 @@ pub fn World.right_by_counting(self, report: Report) -> Int {
   }
 
   right
+}
+
+// How the reports on many of a plan's worlds did.
+pub data Score {
+  percent_right: F64,
+  // The number of worlds in which an independent source was put in a family.
+  false_accusations: Int,
+}
+
+pub fn Plan.score(self, worlds: Size) -> Score {
+  var right = 0, false_accusations = 0
+  for seed in 0..worlds {
+    world = @world(seed)
+    report = analyze(world.claims)
+    right += world.right_answers(report)
+    accused = report.families().flat_map(family => family.sources)
+    if accused.any(source => world.clan_of[source] < 0) { false_accusations += 1 }
+  }
+
+  Score { percent_right: 100.0 * F64(right) / F64(worlds * @subjects), false_accusations }
 }

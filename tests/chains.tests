@@ -1,0 +1,21 @@
+// Copies of copies. The ends of a chain differ far more than its neighbors do, but they still share
+// the first source's mistakes.
+import ./worlds { Clan, Plan }
+
+fn chain_against(loners: Size) -> Plan {
+  Plan { loners: List.filled(loners, 0.9), clans: [Clan { is_chain: true }], subjects: 200 }
+}
+
+test "three independent sources beat a chain of ten, and are seldom accused" {
+  set_time_limit(120s)
+  score = chain_against(3).score(worlds: 200)
+  expect score.percent_right >= 99.1 and score.false_accusations <= 2
+}
+
+test "so do two, and three on subjects with few possible values" {
+  set_time_limit(120s)
+  (plan, least_right) =
+    each((chain_against(2), 96.5), (Plan { ..chain_against(3), values: 5 }, 98.5))
+  score = plan.score(worlds: 100)
+  expect score.percent_right >= least_right and score.false_accusations <= 2
+}
