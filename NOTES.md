@@ -31,6 +31,8 @@ Two sources *differ* if they give different values for some subject that both me
 - Confirming a value opposes its rivals, but doesn't stop it from being opposed itself.
 - A claim counts toward its source's accuracy only if the subject is confirmed or another source
   mentions it. Every source starts at 80%, and that start is worth four claims.
+- In the first vote, a source's accuracy comes from that start and from the confirmed subjects for
+  which some source gave another value.
 - A source that's worse than guessing is ignored. Its vote never counts against its own value.
 - A shared value is a mistake if another value is confirmed, or is more than twice as likely.
 - Values whose chances are within 1% of each other are tied. The answer is then one of them.

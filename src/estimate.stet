@@ -37,9 +37,10 @@ pub fn Estimate.new(table: Table, options: Options) -> Estimate {
   estimate
 }
 
-// To begin with, every source is taken to be independent and of the usual accuracy.
+// To begin with, every source is taken to be independent, and only the user's word tells them
+// apart.
 fn Estimate.start(table: Table, options: Options) -> Estimate {
-  accuracies = Accuracies.filled(table.sources, voting.usual_accuracy)
+  accuracies = voting.starting_accuracies(table)
   shares = Shares.filled_by(table.sources, source => List.filled(source.picks.size, 1.0))
   beliefs = voting.estimate_beliefs(table, accuracies, shares, options)
   peers = copying.count_peers(table, options)

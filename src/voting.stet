@@ -4,7 +4,7 @@ import ./table { CandidateId, SourceId, Table }
 
 // What a source is taken to be before its claims are looked at. That guess is worth a few claims,
 // which keeps every accuracy above 0 and below 1.
-pub const usual_accuracy = 0.8
+const usual_accuracy = 0.8
 const usual_accuracy_weight = 4.0
 
 // For each source, the chance that one of its claims is true.
@@ -56,6 +56,24 @@ pub fn estimate_beliefs(
   }
 
   beliefs
+}
+
+// Judges each source by the disputes that the user has settled. Later rounds count those like any
+// other subject, and by then a few of them are lost among the many that the first vote decided. So
+// this is how a few confirmations choose between two camps.
+pub fn starting_accuracies(table: Table) -> Accuracies {
+  Accuracies.filled_by(table.sources, source => {
+    var right = usual_accuracy * usual_accuracy_weight, judged = usual_accuracy_weight
+    for pick in source.picks {
+      subject = table.subjects[table.candidates[pick].subject]
+      truth = subject.confirmed else continue
+      if subject.candidates.size == 1 { continue }
+      if pick == truth { right += 1.0 }
+      judged += 1.0
+    }
+
+    right / judged
+  })
 }
 
 // A source is judged only by its own claims, and only by those that can be checked.

@@ -126,6 +126,12 @@ test "forty mirrors outvote three careful sources on their one mistake" {
   expect answers(report) == listing(1) and members(report).is_empty()
 }
 
+test "confirming one of their two mistakes puts the other right" {
+  var claims = contest(careful_sources: 3, wrong_to: 2, mirrors: 40)
+  claims.confirm("1", "t1")
+  expect answers(analyze(claims)) == listing(0)
+}
+
 test "five drawn sources that are 99% right beat one that's 70% right" {
   set_time_limit(120s)
   plan = Plan { loners: [0.99, 0.99, 0.99, 0.99, 0.99, 0.7], subjects: 1000 }

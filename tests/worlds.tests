@@ -74,6 +74,19 @@ fn World.add_source(edit self, values: [Int], clan: Int, coverage: F64, edit rng
   }
 }
 
+// Confirms the first subjects for which the sources give more than one value.
+pub fn World.confirm_disputed(edit self, count: Size) {
+  for subject, value in @truth {
+    if @claims.confirmed.size == count { return }
+    var given = Set<Text>()
+    for _, values in @claims.by_source {
+      if values.get("{subject}") is some(each) { given.add(each) }
+    }
+
+    if given.size > 1 { @claims.confirm("{subject}", "{value}") }
+  }
+}
+
 pub fn World.right_answers(self, report: Report) -> Int {
   var right = 0
   for subject, value in @truth {
@@ -104,10 +117,11 @@ pub data Score {
   false_accusations: Int,
 }
 
-pub fn Plan.score(self, worlds: Size) -> Score {
+pub fn Plan.score(self, worlds: Size, confirmed: Size = 0) -> Score {
   var right = 0, false_accusations = 0
   for seed in 0..worlds {
-    world = @world(seed)
+    var world = @world(seed)
+    world.confirm_disputed(confirmed)
     report = analyze(world.claims)
     right += world.right_answers(report)
     accused = report.families().flat_map(family => family.sources)

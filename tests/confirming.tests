@@ -1,0 +1,72 @@
+// Confirming the first few disputed subjects settles each of the limits in README.md.
+import copycat { analyze }
+import ./worlds { Clan, Plan }
+
+fn contest(loners: Size, accuracy: F64, clan: Clan, subjects: Size = 200) -> Plan {
+  Plan { loners: List.filled(loners, accuracy), clans: [clan], subjects }
+}
+
+// The first check is that the plan really is one of the limits.
+fn expect_five_to_settle(plan: Plan, percent_right: F64, false_accusations: Int) {
+  worlds = min(20_000 / plan.subjects, 100)
+  expect plan.score(worlds).percent_right < percent_right - 3.0
+  after = plan.score(worlds, confirmed: 5)
+  expect after.percent_right >= percent_right and after.false_accusations <= false_accusations
+}
+
+test "five settle exact copies against a single dissenter" {
+  set_time_limit(120s)
+  plan = contest(1, 1.0, Clan { copy_rate: 1.0 }, subjects: each(100, 1000))
+  expect_five_to_settle(plan, percent_right: 100.0, false_accusations: 0)
+}
+
+test "five settle loose copies against a single dissenter" {
+  set_time_limit(120s)
+  plan = contest(1, each(0.99, 1.0), Clan { copiers: 4 }, subjects: each(200, 1000))
+  expect_five_to_settle(plan, percent_right: 98.0, false_accusations: 0)
+}
+
+test "five settle nearly perfect sources against a sloppy one and its loose copy" {
+  set_time_limit(120s)
+  clan = Clan { copiers: 1, copy_rate: each(0.95, 0.8) }
+  plan = contest(5, 0.99, clan, subjects: each(200, 1000))
+  expect_five_to_settle(plan, percent_right: 99.9, false_accusations: 0)
+}
+
+test "five settle nearly perfect sources against a chain" {
+  set_time_limit(120s)
+  plan = contest(3, 0.97, Clan { is_chain: true })
+  expect_five_to_settle(plan, percent_right: 99.5, false_accusations: 1)
+}
+
+test "five settle a contest over few subjects" {
+  set_time_limit(120s)
+  plan = contest(4, 0.85, Clan {}, subjects: 15)
+  expect_five_to_settle(plan, percent_right: 99.0, false_accusations: 4)
+}
+
+test "five don't bring back the accusations against a chain's rivals" {
+  set_time_limit(120s)
+  score = contest(3, 0.9, Clan { is_chain: true }).score(worlds: 200, confirmed: 5)
+  expect score.percent_right >= 99.3 and score.false_accusations <= 1
+}
+
+// These copies disagree on nearly every subject, so most disputes say nothing about their original.
+test "a large and very loose family takes twenty" {
+  set_time_limit(120s)
+  plan = contest(3, 0.99, Clan { copy_rate: 0.6 })
+  expect plan.score(worlds: 100, confirmed: 5).percent_right < 95.0
+  expect plan.score(worlds: 100, confirmed: 20).percent_right >= 99.0
+}
+
+test "confirming what nobody disputes doesn't dilute the rest" {
+  var world = contest(5, 0.99, Clan { copiers: 1, copy_rate: 0.8 }).world(each(0..20))
+  world.confirm_disputed(5)
+  for subject, value in world.truth {
+    if world.clan_of.all((source, _) => world.claims.value(source, "{subject}") == "{value}") {
+      world.claims.confirm("{subject}", "{value}")
+    }
+  }
+
+  expect world.right_answers(analyze(world.claims)) == 200
+}
