@@ -44,8 +44,24 @@ pub fn count_peers(table: Table, options: Options) -> Peers {
   peers
 }
 
+// For each source, whether it has done well on the disputes that the user settled.
+pub type Vouched = SideTable<SourceId, Bool>
+
+// It takes three confirmed disputes without a miss to start above this, or twelve with one.
+const vouched_above = 0.885
+
+pub fn vouch(starting: Accuracies) -> Vouched {
+  Vouched { items: starting.items.map(accuracy => accuracy > vouched_above) }
+}
+
 // All that it takes to judge a pair, apart from their claims.
-pub data Grounds { peers: Peers, standings: Standings, ranks: Ranks, coincidences: PerClaim }
+pub data Grounds {
+  peers: Peers,
+  standings: Standings,
+  vouched: Vouched,
+  ranks: Ranks,
+  coincidences: PerClaim,
+}
 
 // A source that another one may have copied.
 pub data Original { source: SourceId, suspicion: Suspicion, is_thin: Bool }
@@ -84,7 +100,8 @@ pub fn Comparer.originals(
     seen = replace(edit @evidence[source], Evidence {})
     if grounds.ranks[source] >= grounds.ranks[copier] { continue }
     if seen.judge(grounds.peers[copier], options) is some(suspicion) {
-      originals.push(Original { source, suspicion, is_thin: seen.is_thin() })
+      is_thin = seen.is_thin(are_vouched_for: grounds.vouched[copier] and grounds.vouched[source])
+      originals.push(Original { source, suspicion, is_thin })
     }
   }
 

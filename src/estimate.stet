@@ -45,7 +45,8 @@ fn Estimate.start(table: Table, options: Options) -> Estimate {
   beliefs = voting.estimate_beliefs(table, accuracies, shares, options)
   peers = copying.count_peers(table, options)
   standings = opposition.standings(table)
-  grounds = Grounds { peers, standings, ranks: Ranks.new(), coincidences: PerClaim.new() }
+  vouched = copying.vouch(accuracies)
+  grounds = Grounds { peers, standings, vouched, ranks: Ranks.new(), coincidences: PerClaim.new() }
   Estimate { grounds, shares, beliefs, accuracies }
 }
 

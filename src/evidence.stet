@@ -97,9 +97,12 @@ pub fn Evidence.is_cleared(self) -> Bool {
 // Whether the opposed values that the sources share could be luck. Careful sources come to share a
 // few, where one of their number makes a sloppy source's mistake, but they differ far more often.
 // The far ends of a chain of copies differ often too, but much of what they share is disputed.
-pub fn Evidence.is_thin(self) -> Bool {
+//
+// With few possible values, careful sources share a disputed one about as often as they differ,
+// just as loose copies do. Only confirmations tell those apart, so with them it's enough to differ.
+pub fn Evidence.is_thin(self, are_vouched_for: Bool) -> Bool {
   if @has_refuted or @agreements <= rare_ratio * @disputed { return false }
-  @overlap - @agreements > thin_ratio * @disputed
+  @overlap - @agreements > if are_vouched_for { 0 } else { thin_ratio * @disputed }
 }
 
 // A source copies from a few others, however many there are. If every pair in a crowd had the same

@@ -31,14 +31,19 @@ test "overwhelming evidence doesn't overflow" {
 }
 
 // `opposed` has the standings of the agreements that aren't unopposed.
-fn is_thin(opposed: [Standing], agreements: Size, disagreements: Size) -> Bool {
+fn is_thin(
+  opposed: [Standing],
+  agreements: Size,
+  disagreements: Size,
+  are_vouched_for: Bool = false,
+) -> Bool {
   var evidence = Evidence {}
   for at in 0..agreements {
     evidence.add_agreement(agreement(0.5), opposed.get(at) else :unopposed)
   }
 
   evidence.add_disagreements(disagreements)
-  evidence.is_thin()
+  evidence.is_thin(are_vouched_for)
 }
 
 test "a thin case has over two disagreements for each disputed value, and none refuted" {
@@ -51,4 +56,11 @@ test "a thin case has over two disagreements for each disputed value, and none r
 test "it also has over seven agreements for each disputed value" {
   expect is_thin([:disputed, :disputed], agreements: 15, disagreements: 1000)
   expect not is_thin([:disputed, :disputed], agreements: 14, disagreements: 1000)
+}
+
+test "sources that are vouched for only have to differ once" {
+  expect is_thin([:disputed, :disputed], agreements: 15, disagreements: 1, are_vouched_for: true)
+  expect not is_thin([], agreements: 15, disagreements: 0, are_vouched_for: true)
+  expect not is_thin([:disputed], agreements: 7, disagreements: 1, are_vouched_for: true)
+  expect not is_thin([:refuted], agreements: 15, disagreements: 1, are_vouched_for: true)
 }

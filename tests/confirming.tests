@@ -16,7 +16,7 @@ fn expect_five_to_settle(plan: Plan, percent_right: F64, false_accusations: Int)
 
 test "five settle exact copies against a single dissenter" {
   set_time_limit(120s)
-  plan = contest(1, 1.0, Clan { copy_rate: 1.0 }, subjects: each(100, 1000))
+  plan = contest(1, 1.0, Clan { copiers: 4, copy_rate: 1.0 }, subjects: each(200, 1000))
   expect_five_to_settle(plan, percent_right: 100.0, false_accusations: 0)
 }
 
@@ -37,6 +37,16 @@ test "five settle nearly perfect sources against a chain" {
   set_time_limit(120s)
   plan = contest(3, 0.97, Clan { is_chain: true })
   expect_five_to_settle(plan, percent_right: 99.5, false_accusations: 1)
+}
+
+// In two of the smaller worlds, two careful sources happen to give all the same values, including
+// one slip. Nothing could tell those from copies.
+test "five settle many nearly perfect sources on yes-or-no questions" {
+  set_time_limit(120s)
+  clan = Clan { copiers: each(0, 3), copy_rate: 1.0 }
+  (subjects, twins) = each((200, 2), (1000, 0))
+  plan = Plan { ..contest(10, 0.99, clan, subjects), values: 2 }
+  expect_five_to_settle(plan, percent_right: 99.9, false_accusations: twins)
 }
 
 test "five settle a contest over few subjects" {

@@ -88,6 +88,7 @@ test "ten careful sources can lose on yes-or-no questions, until enough are conf
     }
   }
 
-  // They may still be taken for a family, and then their few slips win.
-  expect world.right_answers(analyze(world.claims)) * 100 >= 97 * plan.subjects
+  after = analyze(world.claims)
+  expect world.right_answers(after) == plan.subjects
+  expect members(after).all(family => family.all(source => world.clan_of[source] == 0))
 }
