@@ -1,5 +1,7 @@
 // The claims with numbers in place of names, for the estimate's loops. Everything is numbered in
 // order of name, so that no result depends on the order in which the claims arrived.
+part ballots, numbering, proofs/table
+
 import ./claims { Claims }
 
 pub type SourceId = index of Table.sources
@@ -21,49 +23,37 @@ pub type Table {
 }
 
 pub fn Table.new(claims: Claims) -> Table {
-  var table = Table {
-    sources: claims.by_source.keys().sorted().map(name => Source { name }),
-    subjects: [],
-    candidates: [],
-  }
+  claim result.lists(claims)
 
-  // For each subject, the voters for each of its values.
-  var ballots = Map<Text, Map<Text, List<SourceId>>>()
-  for id: SourceId, source in table.sources {
-    for subject, value in claims.by_source[source.name] {
-      ballots.get_or_insert(subject, Map()).get_or_insert(value, []).push(id)
-    }
-  }
-
-  for subject, value in claims.confirmed {
-    _ = ballots.get_or_insert(subject, Map()).get_or_insert(value, [])
-  }
-
-  for name in ballots.keys().sorted() {
-    table.add_subject(name, ballots[name], claims.confirmed.get(name))
-  }
-
+  names = claims.by_source.keys().sorted()
+  ballots = collect_ballots(claims, names)
+  var table = Table { sources: [], subjects: [], candidates: [] }
+  table.add_subjects(ballots, claims.confirmed)
+  proof voters_made_their_claims(table, ballots, claims, names)
+  table.add_sources(names)
+  prove table.is_grouped()
+  prove table.has_ballots(ballots, claims.confirmed)
+  prove table.has_ordered_names()
+  proof ballots_list_the_claims(table, ballots, claims, names)
   table
 }
 
-fn Table.add_subject(edit self, name: Str, ballot: Map<Text, List<SourceId>>, confirmed: Str?) {
-  @subjects.push(Subject { name })
-  subject = SubjectId.at(@subjects, @subjects.size - 1)
-  for value in ballot.keys().sorted() {
-    @candidates.push(Candidate { subject, value, voters: ballot[value] })
-    id = CandidateId.at(@candidates, @candidates.size - 1)
-    @subjects[subject].candidates.push(id)
-    if confirmed == value { @subjects[subject].confirmed = id }
-    for voter in ballot[value] { @sources[voter].picks.push(id) }
-  }
-}
-
 pub fn Table.find_source(self, name: Str) -> SourceId? {
+  claim if result is some(id) { Int(id) < @sources.size and @sources[id].name == name }
+  claim if @has_ordered_names() and result is none {
+    every source in @sources { source.name != name }
+  }
+
   at = @sources.partition_point(source => source.name < name)
   if @sources.get(at)?.name == name { SourceId.at(@sources, at) } else { none }
 }
 
 pub fn Table.find_subject(self, name: Str) -> SubjectId? {
+  claim if result is some(id) { Int(id) < @subjects.size and @subjects[id].name == name }
+  claim if @has_ordered_names() and result is none {
+    every subject in @subjects { subject.name != name }
+  }
+
   at = @subjects.partition_point(subject => subject.name < name)
   if @subjects.get(at)?.name == name { SubjectId.at(@subjects, at) } else { none }
 }
@@ -75,7 +65,111 @@ pub fn Table.alternatives(self, id: CandidateId) -> [CandidateId] {
 
 // Returns the position in a source's `picks` of its claim about a subject.
 pub fn Table.find_pick(self, source: SourceId, subject: SubjectId) -> Size? {
+  claim if result is some(at) { @candidates[@sources[source].picks[at]].subject == subject }
+  claim if @is_whole() and result is none {
+    every pick in @sources[source].picks { @candidates[pick].subject != subject }
+  }
+
   picks = @sources[source].picks
   at = picks.partition_point(pick => @candidates[pick].subject < subject)
   if @candidates[try picks.get(at)].subject == subject { at } else { none }
+}
+
+// The three lists agree with each other, and a source has one vote for each subject at most.
+pub spec fn Table.is_whole(self) -> Bool {
+  @has_ordered_names() and @is_grouped() and @has_picks(@candidates.size) and @has_single_votes()
+}
+
+pub spec fn Table.has_ordered_names(self) -> Bool {
+  (every j in 0..@sources.size {
+    every i in 0..j { @sources[i].name < @sources[j].name }
+  })
+    and (every j in 0..@subjects.size {
+      every i in 0..j { @subjects[i].name < @subjects[j].name }
+    })
+}
+
+// Each subject lists its own candidates, which have different values and come after those of the
+// subjects before it.
+pub spec fn Table.is_grouped(self) -> Bool {
+  @subjects.size <= 1 << 32
+    and @candidates.size <= 1 << 32
+    and (every id: SubjectId, subject in @subjects {
+      subject.candidates.size > 0
+        and subject.candidates.strictly_sorted((a, b) => a < b)
+        and (every each in subject.candidates {
+          Int(each) < @candidates.size and @candidates[each].subject == id
+        })
+        and (if subject.confirmed is some(truth) { subject.candidates.has(truth) })
+    })
+    and (every id: CandidateId, candidate in @candidates {
+      Int(candidate.subject) < @subjects.size and @subjects[candidate.subject].candidates.has(id)
+    })
+    and (every j, later in @candidates {
+      every i in 0..j {
+        @candidates[i].subject < later.subject
+          or (@candidates[i].subject == later.subject and @candidates[i].value != later.value)
+      }
+    })
+}
+
+// The sources' picks are the votes for the first `count` candidates, each once and in order.
+pub spec fn Table.has_picks(self, count: Int) -> Bool {
+  count <= @candidates.size
+    and @sources.size <= 1 << 32
+    and (every id: SourceId, source in @sources {
+      source.picks.strictly_sorted((a, b) => a < b)
+        and every pick in source.picks { Int(pick) < count and @candidates[pick].voters.has(id) }
+    })
+    and (every id: CandidateId, candidate in @candidates {
+      if Int(id) < count {
+        candidate.voters.strictly_sorted((a, b) => a < b) and every voter in candidate.voters {
+          Int(voter) < @sources.size and @sources[voter].picks.has(id)
+        }
+      }
+    })
+}
+
+pub spec fn Table.has_single_votes(self) -> Bool {
+  every j, later in @candidates {
+    every i in 0..j {
+      if @candidates[i].subject == later.subject {
+        every voter in later.voters { not @candidates[i].voters.has(voter) }
+      }
+    }
+  }
+}
+
+// The table has all of the claims and confirmations, and nothing else.
+pub spec fn Table.lists(self, claims: Claims) -> Bool {
+  @is_whole() and @invents_nothing(claims) and @omits_nothing(claims)
+}
+
+spec fn Table.invents_nothing(self, claims: Claims) -> Bool {
+  (every source in @sources { claims.by_source.has(source.name) })
+    and (every id: CandidateId, candidate in @candidates {
+      @subjects.get(Int(candidate.subject)) is some(subject)
+        and (subject.confirmed == id) == (claims.confirmed.get(subject.name) == candidate.value)
+        and (candidate.voters.size > 0 or subject.confirmed == id)
+        and every voter in candidate.voters {
+          Int(voter) < @sources.size
+            and claims.value(@sources[voter].name, subject.name) == candidate.value
+        }
+    })
+}
+
+spec fn Table.omits_nothing(self, claims: Claims) -> Bool {
+  (every name, _ in claims.by_source { @sources.any(source => source.name == name) })
+    and (every name, _ in claims.confirmed {
+      @subjects.any(subject => subject.name == name and subject.confirmed is not none)
+    })
+    and (every id: SourceId, source in @sources {
+      every name: Text {
+        if claims.value(source.name, name) is not none {
+          any candidate in @candidates {
+            candidate.voters.has(id) and @subjects.get(Int(candidate.subject))?.name == name
+          }
+        }
+      }
+    })
 }

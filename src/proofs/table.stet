@@ -1,0 +1,64 @@
+// Why a table that's numbered from the ballots lists the claims.
+part of table
+
+proof fn voters_made_their_claims(table: Table, ballots: Ballots, claims: Claims, names: [Text]) {
+  require table.is_grouped(), table.has_ballots(ballots, claims.confirmed)
+  require invents_nothing(ballots, claims, names, names.size)
+  claim every candidate in table.candidates {
+    name = table.subjects[candidate.subject].name
+    voters_in(ballots, name, candidate.value) == candidate.voters
+  }
+
+  claim every candidate in table.candidates {
+    candidate.voters.strictly_sorted((a, b) => a < b) and every voter in candidate.voters {
+      Int(voter) < names.size
+        and claims.value(names[Int(voter)], table.subjects[candidate.subject].name)
+          == candidate.value
+    }
+  }
+
+  prove every id: CandidateId, candidate in table.candidates {
+    voters_in(ballots, table.subjects[candidate.subject].name, candidate.value) == candidate.voters
+  } by {
+    prove table.subjects[candidate.subject].candidates.has(id)
+  }
+}
+
+proof fn ballots_list_the_claims(table: Table, ballots: Ballots, claims: Claims, names: [Text]) {
+  require table.is_grouped(), table.has_ballots(ballots, claims.confirmed)
+  require invents_nothing(ballots, claims, names, names.size),
+    has_votes_of(ballots, claims, names, names.size)
+  require table.sources.size == names.size,
+    every at, source in table.sources { source.name == names[at] }
+  require every name in names { claims.by_source.has(name) },
+    every name, _ in claims.by_source { names.has(name) }
+  require every name, _ in ballots { table.subjects.any(subject => subject.name == name) }
+  require every name, value in claims.confirmed { voters_in(ballots, name, value) is not none }
+  claim table.has_single_votes()
+  claim table.invents_nothing(claims)
+  claim table.omits_nothing(claims)
+
+  voters_made_their_claims(table, ballots, claims, names)
+  prove every id: SourceId, source in table.sources {
+    every name: Text {
+      if claims.value(source.name, name) is not none {
+        any candidate in table.candidates {
+          candidate.voters.has(id) and table.subjects.get(Int(candidate.subject))?.name == name
+        }
+      }
+    }
+  } by {
+    if claims.value(source.name, name) is some(value) {
+      prove voters_in(ballots, name, value) is some(voters) and voters.has(id)
+      prove ballots.has(name)
+      if table.subjects.first_where(subject => subject.name == name) is some(subject) {
+        prove any each in subject.candidates { table.candidates[each].value == value }
+        if subject.candidates.first_where(each => table.candidates[each].value == value)
+            is some(found) {
+          prove table.candidates[found].voters.has(id)
+          prove table.subjects[table.candidates[found].subject].name == name
+        }
+      }
+    }
+  }
+}
