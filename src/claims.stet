@@ -67,6 +67,11 @@ pub fn Claims.confirm(edit self, subject: Str, value: Str) {
   @confirmed[subject] = value
 }
 
+// Whether the user or any source has spoken about a subject.
+pub spec fn Claims.is_known(self, subject: Str) -> Bool {
+  @confirmed.has(subject) or any source, _ in @by_source { @value(source, subject) is not none }
+}
+
 spec fn has_same_claims_apart_from(a: Claims, b: Claims, source: Str, subject: Str) -> Bool {
   every who: Text {
     every what: Text {

@@ -20,6 +20,7 @@ pub type Report {
   table: Table,
   estimate: Estimate,
 }
+  claim @table.lists(@claims)
 
 // Why a value is the answer. With `tied`, another value is as likely, to within 1%.
 pub type Basis = confirmed | favored | tied
@@ -65,9 +66,8 @@ pub fn Report.answer(self, subject: Str) -> Answer? {
     result is some(answer) and answer.value == value and answer.basis == :confirmed
   }
 
-  claim if result is some(answer) {
-    answer.subject == subject and (answer.basis == :confirmed) == @claims.confirmed.has(subject)
-  }
+  claim (result is not none) == @claims.is_known(subject)
+  claim if result is some(answer) { answer.subject == subject and is_backed(answer, @claims) }
 
   candidates = if @table.find_subject(subject) is some(id) { @candidates(id) } else { [] }
   if @claims.confirmed.get(subject) is some(value) {
@@ -75,6 +75,8 @@ pub fn Report.answer(self, subject: Str) -> Answer? {
   }
 
   best = try candidates.first()
+  prove best.votes.size > 0 and @claims.value(best.votes[0].source, subject) == best.value
+  prove @claims.by_source.has(best.votes[0].source)
   is_tied = candidates.get(1) is some(second) and second.chance >= tie_ratio * best.chance
   basis: Basis = if is_tied { :tied } else { :favored }
   Answer { subject, value: best.value, basis, chance: best.chance, candidates }
@@ -82,8 +84,18 @@ pub fn Report.answer(self, subject: Str) -> Answer? {
 
 // Returns the answer for every subject, in order of subject.
 pub fn Report.answers(self) -> List<Answer> {
+  claim every subject, value in @claims.confirmed {
+    any answer in result { answer.subject == subject and answer.value == value }
+  }
+
+  claim every subject: Text {
+    @claims.is_known(subject) == any answer in result { answer.subject == subject }
+  }
+
+  claim result.strictly_sorted((a, b) => a.subject < b.subject)
+  claim every answer in result { is_backed(answer, @claims) }
   claim every answer in result {
-    if @claims.confirmed.get(answer.subject) is some(value) { answer.value == value }
+    @answer(answer.subject) is some(single) and identical(single, answer)
   }
 
   @table.subjects.map(subject => @answer(subject.name) else panic("a subject has a candidate"))
@@ -94,12 +106,38 @@ fn Report.source_id(self, name: Str) -> SourceId {
 }
 
 fn Report.candidates(self, subject: SubjectId) -> List<Candidate> {
+  proved require Int(subject) < @table.subjects.size
+  claim result.size > 0 and lists_the_votes(result, @claims, @table.subjects[subject].name)
+
   var candidates = @table.subjects[subject].candidates.map(id => @candidate(id))
+  prove every source, _ in @claims.by_source {
+    if @claims.value(source, @table.subjects[subject].name) is not none {
+      any candidate in candidates {
+        any vote in candidate.votes { vote.source == source }
+      }
+    }
+  } by {
+    if @table.sources.find_where(each => each.name == source) is some(voter) {
+      table.claims_are_votes(@table, @claims, SourceId(voter), subject)
+      if @table.subjects[subject].candidates.find_where(
+        id => @table.candidates[id].voters.has(SourceId(voter))
+      ) is some(at) {
+        prove any vote in candidates[at].votes { vote.source == source }
+      }
+    }
+  }
+
   candidates.sort_by(candidate => -candidate.chance)
   candidates
 }
 
 fn Report.candidate(self, id: CandidateId) -> Candidate {
+  claim result.value == @table.candidates[id].value
+  claim result.votes.size == @table.candidates[id].voters.size
+  claim every at, voter in @table.candidates[id].voters {
+    result.votes[at].source == @table.sources[voter].name
+  }
+
   candidate = @table.candidates[id]
   votes = candidate.voters.map(voter => {
     at = @table.find_pick(voter, candidate.subject) else panic("a voter has picked its candidate")
@@ -107,4 +145,31 @@ fn Report.candidate(self, id: CandidateId) -> Candidate {
   })
 
   Candidate { value: candidate.value, chance: @estimate.beliefs[id], votes }
+}
+
+// What every Answer promises, in terms of the claims that the user gave.
+pub spec fn is_backed(answer: Answer, claims: Claims) -> Bool {
+  lists_the_votes(answer.candidates, claims, answer.subject)
+    and if claims.confirmed.get(answer.subject) is some(value) {
+      answer.value == value and answer.basis == :confirmed
+    } else {
+      answer.basis != :confirmed and any source, _ in claims.by_source {
+        claims.value(source, answer.subject) == answer.value
+      }
+    }
+}
+
+// The votes are exactly the claims about the subject, and only a confirmed value can have none.
+spec fn lists_the_votes(candidates: [Candidate], claims: Claims, subject: Str) -> Bool {
+  (every candidate in candidates {
+    (candidate.votes.size > 0 or claims.confirmed.get(subject) == candidate.value)
+      and every vote in candidate.votes { claims.value(vote.source, subject) == candidate.value }
+  })
+    and (every source, _ in claims.by_source {
+      if claims.value(source, subject) is not none {
+        any candidate in candidates {
+          any vote in candidate.votes { vote.source == source }
+        }
+      }
+    })
 }

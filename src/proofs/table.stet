@@ -62,3 +62,16 @@ proof fn ballots_list_the_claims(table: Table, ballots: Ballots, claims: Claims,
     }
   }
 }
+
+// A source votes for a candidate exactly if it gave that value, and for one of a subject's exactly
+// if it mentions the subject.
+pub proof fn claims_are_votes(table: Table, claims: Claims, source: SourceId, subject: SubjectId) {
+  require table.lists(claims), Int(source) < table.sources.size, Int(subject) < table.subjects.size
+
+  spec given = claims.value(table.sources[source].name, table.subjects[subject].name)
+  claim (given is not none)
+    == table.subjects[subject].candidates.any(id => table.candidates[id].voters.has(source))
+  claim every id in table.subjects[subject].candidates {
+    table.candidates[id].voters.has(source) == (given == table.candidates[id].value)
+  }
+}
