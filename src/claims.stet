@@ -72,6 +72,32 @@ pub spec fn Claims.is_known(self, subject: Str) -> Bool {
   @confirmed.has(subject) or any source, _ in @by_source { @value(source, subject) is not none }
 }
 
+// Whether two sources give different values for some subject that both mention.
+pub spec fn Claims.differ(self, first: Str, second: Str) -> Bool {
+  any subject: Text {
+    @value(first, subject) is some(ours)
+      and @value(second, subject) is some(theirs)
+      and ours != theirs
+  }
+}
+
+// Whether the user confirmed another value.
+pub spec fn Claims.is_refuted(self, subject: Str, value: Str) -> Bool {
+  @confirmed.get(subject) is some(truth) and truth != value
+}
+
+// Whether it's refuted, or two sources that differ both give the same other value.
+pub spec fn Claims.is_opposed(self, subject: Str, value: Str) -> Bool {
+  @is_refuted(subject, value) or any first: Text {
+    any second: Text {
+      @value(first, subject) is some(other)
+        and other != value
+        and @value(second, subject) == other
+        and @differ(first, second)
+    }
+  }
+}
+
 spec fn has_same_claims_apart_from(a: Claims, b: Claims, source: Str, subject: Str) -> Bool {
   every who: Text {
     every what: Text {

@@ -27,6 +27,9 @@ pub data Estimate {
 }
 
 pub fn Estimate.new(table: Table, options: Options) -> Estimate {
+  proved require table.is_whole()
+  claim opposition.are_standings(result.grounds.standings, table)
+
   var estimate = Estimate.start(table, options)
   mixups = estimate_mixups(table, options)
   for round in 0..options.max_rounds {
@@ -40,6 +43,8 @@ pub fn Estimate.new(table: Table, options: Options) -> Estimate {
 // To begin with, every source is taken to be independent, and only the user's word tells them
 // apart.
 fn Estimate.start(table: Table, options: Options) -> Estimate {
+  proved require table.is_whole()
+
   accuracies = voting.starting_accuracies(table)
   shares = Shares.filled_by(table.sources, source => List.filled(source.picks.size, 1.0))
   beliefs = voting.estimate_beliefs(table, accuracies, shares, options)

@@ -2,7 +2,10 @@
 //
 // Sources that never differ may be exact copies, so together they only have one source's word. That
 // could just as well be the mistake, so it's no reason to accuse those who agree on another value.
-import ./table { CandidateId, SourceId, Table }
+part proofs/opposition
+
+import ./claims { Claims }
+import ./table as tables { CandidateId, SourceId, SubjectId, Table }
 
 // A value is opposed in either of two ways.
 // - refuted: the user confirmed another.
@@ -12,16 +15,37 @@ pub type Standing = unopposed | disputed | refuted
 pub type Standings = SideTable<CandidateId, Standing>
 
 pub fn standings(table: Table) -> Standings {
+  proved require table.is_whole()
+  claim are_standings(result, table)
+
   is_seconded = find_seconded(table)
   var all = Standings.filled(table.candidates, :unopposed)
-  for subject in table.subjects {
-    seconded = subject.candidates.count(id => is_seconded[id])
-    for id in subject.candidates {
-      seconded_rivals = seconded - Int(is_seconded[id])
-      if subject.confirmed is some(truth) and truth != id {
-        all[id] = :refuted
-      } else if seconded_rivals > 0 {
-        all[id] = :disputed
+  for done: SubjectId, subject in table.subjects {
+    invariant all.items.size == table.candidates.size
+    invariant every id: CandidateId, candidate in table.candidates {
+      if Int(candidate.subject) < done { all[id] == standing_of(table, id) }
+    }
+
+    // Two are enough to give every candidate a rival that's seconded.
+    first = subject.candidates.first_where(id => is_seconded[id])
+    second = subject.candidates.first_where(id => is_seconded[id] and first != id)
+    for at, id in subject.candidates {
+      invariant all.items.size == table.candidates.size
+      invariant every each: CandidateId, candidate in table.candidates {
+        if candidate.subject < done or subject.candidates[..at].has(each) {
+          all[each] == standing_of(table, each)
+        }
+      }
+
+      seconded_rival = if first == id { second } else { first }
+      prove (seconded_rival is not none)
+        == subject.candidates.any(rival => rival != id and is_seconded[rival])
+      all[id] = if subject.confirmed is some(truth) and truth != id {
+        :refuted
+      } else if seconded_rival is not none {
+        :disputed
+      } else {
+        :unopposed
       }
     }
   }
@@ -31,28 +55,124 @@ pub fn standings(table: Table) -> Standings {
 
 // For each candidate, whether two of its voters differ, on any subject.
 fn find_seconded(table: Table) -> SideTable<CandidateId, Bool> {
+  proved require table.is_whole()
+  claim result.items.size == table.candidates.size
+  claim every id: CandidateId, _ in table.candidates {
+    result[id] == has_voters_that_differ(table, id)
+  }
+
   var is_seconded = SideTable<CandidateId, Bool>.filled(table.candidates, false)
 
   // For each source, the latest one that was found to differ from it.
   var differs_from = SideTable<SourceId, SourceId?>.filled(table.sources, none)
   for id: SourceId, source in table.sources {
-    // This only saves time, where many sources give the same values.
-    if source.picks.all(pick => is_seconded[pick] or table.candidates[pick].voters.size == 1) {
-      continue
+    invariant is_seconded.items.size == table.candidates.size
+      and differs_from.items.size == table.sources.size
+    invariant every latest in differs_from.items {
+      if latest is some(earlier) { Int(earlier) < id }
     }
 
-    for pick in source.picks {
-      for rival in table.alternatives(pick) {
-        if rival == pick { continue }
-        for other in table.candidates[rival].voters { differs_from[other] = id }
+    invariant every each: CandidateId, candidate in table.candidates {
+      is_seconded[each] == any voter in candidate.voters {
+        Int(voter) < id and differs_from_a_voter(table, voter, each)
       }
     }
 
-    for pick in source.picks {
+    // This only saves time, where many sources give the same values.
+    if source.picks.all(pick => is_seconded[pick] or table.candidates[pick].voters.size == 1) {
+      proof nobody_differs_from_itself(table, id)
+      continue
+    }
+
+    mark_those_that_differ(table, id, edit differs_from)
+    spec before = is_seconded
+    for at, pick in source.picks {
+      invariant is_seconded.items.size == table.candidates.size
+      invariant every each: CandidateId, _ in table.candidates {
+        is_seconded[each]
+          == (before[each]
+            or (source.picks[..at].has(each) and differs_from_a_voter(table, id, each)))
+      }
+
       is_seconded[pick] =
         is_seconded[pick] or table.candidates[pick].voters.any(other => differs_from[other] == id)
     }
   }
 
   is_seconded
+}
+
+fn mark_those_that_differ(table: Table, id: SourceId, edit marks: SideTable<SourceId, SourceId?>) {
+  proved require table.is_whole()
+    and Int(id) < table.sources.size
+    and marks.items.size == table.sources.size
+  claim marks.items.size == table.sources.size
+  claim every other: SourceId, _ in table.sources {
+    if differ(table, id, other) { marks[other] == id } else { marks[other] == (old marks)[other] }
+  }
+
+  picks = table.sources[id].picks
+  for at, pick in picks {
+    invariant marks.items.size == table.sources.size
+    invariant every other: SourceId, _ in table.sources {
+      if picks[..at].any(each => table.votes_against(other, each)) {
+        marks[other] == id
+      } else {
+        marks[other] == (old marks)[other]
+      }
+    }
+
+    spec before = marks
+    rivals = table.alternatives(pick)
+    for done, rival in rivals {
+      invariant marks.items.size == table.sources.size
+      invariant every other: SourceId, _ in table.sources {
+        if rivals[..done].any(each => each != pick and table.votes_for(other, each)) {
+          marks[other] == id
+        } else {
+          marks[other] == before[other]
+        }
+      }
+
+      if rival == pick { continue }
+      spec earlier = marks
+      voters = table.candidates[rival].voters
+      for seen, voter in voters {
+        invariant marks.items.size == table.sources.size
+        invariant every other: SourceId, _ in table.sources {
+          if voters[..seen].has(other) {
+            marks[other] == id
+          } else {
+            marks[other] == earlier[other]
+          }
+        }
+
+        marks[voter] = id
+      }
+    }
+  }
+}
+
+pub spec fn are_standings(standings: Standings, table: Table) -> Bool {
+  standings.items.size == table.candidates.size
+    and every id: CandidateId, _ in table.candidates { standings[id] == standing_of(table, id) }
+}
+
+pub spec fn standing_of(table: Table, id: CandidateId) -> Standing {
+  if table.is_refuted(id) { return :refuted }
+  is_disputed =
+    table.alternatives_of(id).any(rival => rival != id and has_voters_that_differ(table, rival))
+  if is_disputed { :disputed } else { :unopposed }
+}
+
+spec fn has_voters_that_differ(table: Table, id: CandidateId) -> Bool {
+  table.voters_of(id).any(voter => differs_from_a_voter(table, voter, id))
+}
+
+spec fn differs_from_a_voter(table: Table, source: SourceId, id: CandidateId) -> Bool {
+  table.voters_of(id).any(voter => differ(table, source, voter))
+}
+
+pub spec fn differ(table: Table, first: SourceId, second: SourceId) -> Bool {
+  table.picks_of(first).any(pick => table.votes_against(second, pick))
 }

@@ -21,6 +21,7 @@ pub type Report {
   estimate: Estimate,
 }
   claim @table.lists(@claims)
+  claim opposition.are_standings(@estimate.grounds.standings, @table)
 
 // Why a value is the answer. With `tied`, another value is as likely, to within 1%.
 pub type Basis = confirmed | favored | tied

@@ -75,6 +75,37 @@ pub fn Table.find_pick(self, source: SourceId, subject: SubjectId) -> Size? {
   if @candidates[try picks.get(at)].subject == subject { at } else { none }
 }
 
+// These lookups give claims an answer for any id.
+
+pub spec fn Table.picks_of(self, id: SourceId) -> [CandidateId] {
+  if Int(id) < @sources.size { @sources[id].picks } else { [] }
+}
+
+pub spec fn Table.voters_of(self, id: CandidateId) -> [SourceId] {
+  if Int(id) < @candidates.size { @candidates[id].voters } else { [] }
+}
+
+pub spec fn Table.alternatives_of(self, id: CandidateId) -> [CandidateId] {
+  candidate = @candidates.get(Int(id)) else return []
+  subject = @subjects.get(Int(candidate.subject)) else return []
+  subject.candidates
+}
+
+// Whether the user confirmed another value for a candidate's subject.
+pub spec fn Table.is_refuted(self, id: CandidateId) -> Bool {
+  candidate = @candidates.get(Int(id)) else return false
+  subject = @subjects.get(Int(candidate.subject)) else return false
+  subject.confirmed is some(truth) and truth != id
+}
+
+pub spec fn Table.votes_for(self, source: SourceId, id: CandidateId) -> Bool {
+  @voters_of(id).has(source)
+}
+
+pub spec fn Table.votes_against(self, source: SourceId, id: CandidateId) -> Bool {
+  @alternatives_of(id).any(rival => rival != id and @votes_for(source, rival))
+}
+
 // The three lists agree with each other, and a source has one vote for each subject at most.
 pub spec fn Table.is_whole(self) -> Bool {
   @has_ordered_names() and @is_grouped() and @has_picks(@candidates.size) and @has_single_votes()

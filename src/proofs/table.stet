@@ -75,3 +75,19 @@ pub proof fn claims_are_votes(table: Table, claims: Claims, source: SourceId, su
     table.candidates[id].voters.has(source) == (given == table.candidates[id].value)
   }
 }
+
+// Finds the candidate that stands for a source's claim.
+pub spec fn candidate_for(table: Table, claims: Claims, source: Str, subject: Str) -> CandidateId {
+  require table.lists(claims), claims.value(source, subject) is not none
+  claim Int(result) < table.candidates.size
+  claim table.subjects[table.candidates[result].subject].name == subject
+  claim claims.value(source, subject) == table.candidates[result].value
+  claim any voter in table.candidates[result].voters { table.sources[voter].name == source }
+
+  CandidateId(
+    table.candidates.find_where(candidate => {
+      table.subjects[candidate.subject].name == subject
+        and candidate.voters.any(voter => table.sources[voter].name == source)
+    }) else 0
+  )
+}
