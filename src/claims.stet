@@ -98,6 +98,22 @@ pub spec fn Claims.is_opposed(self, subject: Str, value: Str) -> Bool {
   }
 }
 
+// Whether two sources differ, and share no opposed value.
+pub spec fn Claims.is_cleared(self, first: Str, second: Str) -> Bool {
+  @differ(first, second) and every subject: Text {
+    if @value(first, subject) is some(value) and @value(second, subject) == value {
+      not @is_opposed(subject, value)
+    }
+  }
+}
+
+// The number of subjects that two sources both mention.
+pub spec fn Claims.overlap(self, first: Str, second: Str) -> Int {
+  ours = @by_source.get(first) else return 0
+  theirs = @by_source.get(second) else return 0
+  ours.count((subject, _) => theirs.has(subject))
+}
+
 spec fn has_same_claims_apart_from(a: Claims, b: Claims, source: Str, subject: Str) -> Bool {
   every who: Text {
     every what: Text {

@@ -3,10 +3,13 @@
 //
 // The data can't say who copied whom. So the sources are ranked by accuracy, and of any two, the
 // lower is treated as the possible copier. A family then votes with its best member's full weight.
-import ./evidence { Evidence, Suspicion }
-import ./opposition { Standings }
+part comparing, proofs/copying
+
+import ./claims { Claims }
+import ./evidence { Evidence, Support, Suspicion }
+import ./opposition { Standing, Standings }
 import ./options { Options }
-import ./table { SourceId, Table }
+import ./table as tables { CandidateId, SourceId, Table }
 import ./voting { Accuracies, PerClaim, Shares }
 
 // Each source's place in order of accuracy, where 0 is the best. Ties go by name.
@@ -63,58 +66,6 @@ pub data Grounds {
   coincidences: PerClaim,
 }
 
-// A source that another one may have copied.
-pub data Original { source: SourceId, suspicion: Suspicion, is_thin: Bool }
-
-// Scratch space for comparing one source with all the others. Pairs are never stored, so memory
-// grows with the number of claims and not with the square of the number of sources.
-pub type Comparer { evidence: SideTable<SourceId, Evidence>, met: List<SourceId> }
-
-pub fn Comparer.new(table: Table) -> Comparer {
-  Comparer { evidence: SideTable.filled(table.sources, Evidence {}), met: [] }
-}
-
-// Judges `copier` against each higher-ranked source that it overlaps enough.
-pub fn Comparer.originals(
-  edit self,
-  table: Table,
-  copier: SourceId,
-  grounds: Grounds,
-  options: Options,
-) -> List<Original> {
-  for at, pick in table.sources[copier].picks {
-    support = evidence.agreement(grounds.coincidences[copier][at])
-    standing = grounds.standings[pick]
-    for candidate in table.alternatives(pick) {
-      voters = table.candidates[candidate].voters
-      if candidate == pick {
-        for other in voters { @meet(other).add_agreement(support, standing) }
-      } else {
-        for other in voters { @meet(other).add_disagreements(1) }
-      }
-    }
-  }
-
-  var originals = List<Original>()
-  for source in @met {
-    seen = replace(edit @evidence[source], Evidence {})
-    if grounds.ranks[source] >= grounds.ranks[copier] { continue }
-    if seen.judge(grounds.peers[copier], options) is some(suspicion) {
-      is_thin = seen.is_thin(are_vouched_for: grounds.vouched[copier] and grounds.vouched[source])
-      originals.push(Original { source, suspicion, is_thin })
-    }
-  }
-
-  @met.clear()
-  originals
-}
-
-// Returns the evidence about another source, and notes that source the first time.
-fn Comparer.meet(edit self, other: SourceId) -> edit Evidence {
-  if @evidence[other].overlap == 0 { @met.push(other) }
-  @evidence[other]
-}
-
 // Each claim is discounted once for each possible original that gave the same value. A claim that
 // no original shares is the source's own work, and keeps its whole vote.
 //
@@ -127,6 +78,8 @@ pub fn estimate_shares(
   is_opening: Bool,
   options: Options,
 ) -> Shares {
+  proved require table.is_whole()
+
   var comparer = Comparer.new(table), shares = Shares.new()
   var kept = SideTable<SourceId, F64>.filled(table.sources, 1.0)
   for copier: SourceId, source in table.sources {

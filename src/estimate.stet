@@ -56,6 +56,8 @@ fn Estimate.start(table: Table, options: Options) -> Estimate {
 }
 
 fn Estimate.improve(edit self, table: Table, mixups: Mixups, round: Int, options: Options) {
+  proved require table.is_whole()
+
   is_opening = round < opening_rounds
   if round < ranking_rounds { @grounds.ranks = copying.rank(table, @accuracies) }
   @grounds.coincidences = rarity.coincidences(table, mixups, @beliefs, @shares, round)

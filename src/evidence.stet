@@ -58,8 +58,29 @@ pub fn Evidence.add_agreement(edit self, support: Support, standing: Standing) {
   @agreements += 1
   @disputed += Int(standing == :disputed)
   if standing == :refuted { @has_refuted = true }
-  for at in 0..3 { @from_agreements[at] += support[at] }
+  @from_agreements = added(@from_agreements, support)
 }
+
+// Whether `next` is this evidence after one more claim, which the other source may not mention.
+pub spec fn Evidence.leads_to(
+  self,
+  next: Evidence,
+  agrees: Bool,
+  disagrees: Bool,
+  support: Support,
+  standing: Standing,
+) -> Bool {
+  next.overlap == @overlap + Int(agrees or disagrees)
+    and next.agreements == @agreements + Int(agrees)
+    and next.disputed == @disputed + Int(agrees and standing == :disputed)
+    and next.has_refuted == (@has_refuted or (agrees and standing == :refuted))
+    and identical(
+      next.from_agreements,
+      if agrees { added(@from_agreements, support) } else { @from_agreements },
+    )
+}
+
+pub fn added(a: Support, b: Support) -> Support { [a[0] + b[0], a[1] + b[1], a[2] + b[2]] }
 
 pub fn Evidence.add_disagreements(edit self, count: Size) { @overlap += count }
 

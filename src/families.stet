@@ -1,9 +1,6 @@
 // Groups the sources that are dependent, directly or through others.
 part of report
 
-// `pair` adds up the same evidence in another order, so its chance can differ by rounding.
-const rounding = 1e-9
-
 pub data Family {
   // Two or more names, in order.
   sources: List<Text>,
@@ -71,6 +68,9 @@ fn Report.links(self, edit groups: UnionFind) -> List<Pair> {
 // Returns every higher-ranked source that `pair` could call dependent, the likeliest first. This
 // only saves time, since listing a pair's claims costs far more than ruling the pair out.
 fn Report.likely_originals(self, copier: SourceId, edit comparer: Comparer) -> List<SourceId> {
+  proved require comparer.fits(@table)
+  claim comparer.fits(@table)
+
   var shares_a_mistake = Set<SourceId>()
   for pick in @table.sources[copier].picks {
     if @is_mistake(pick) { shares_a_mistake.extend(@table.candidates[pick].voters) }
@@ -78,7 +78,7 @@ fn Report.likely_originals(self, copier: SourceId, edit comparer: Comparer) -> L
 
   var originals = comparer.originals(@table, copier, @estimate.grounds, @options)
   originals.retain(each => {
-    each.suspicion.chance >= @options.dependent_at - rounding and shares_a_mistake.has(each.source)
+    each.suspicion.chance >= @options.dependent_at and shares_a_mistake.has(each.source)
   })
 
   originals.sort_by(each => -each.suspicion.log_odds)

@@ -41,33 +41,26 @@ pub fn Report.pair(self, first: Str, second: Str) -> Pair? {
   }
 
   // Sources that differ, and share no opposed value, are never accused.
-  claim if result is some(pair) and pair.shared.size < pair.overlap {
-    if every each in pair.shared { @standing(each.subject, each.value) == :unopposed } {
-      pair.verdict is :independent | :undecided
-    }
+  claim if result is some(pair) and @claims.is_cleared(first, second) {
+    pair.verdict == :undecided or (pair.verdict == :independent and pair.chance == 0.0)
   }
 
   if first == second { return none }
   ours = try @claims.by_source.get(first)
   theirs = try @claims.by_source.get(second)
-  overlap = ours.count((subject, _) => theirs.has(subject))
-  copier = @possible_copier(first, second)
+  (original, copier) = @by_rank(@source_id(first), @source_id(second))
   shared = @shared_claims(copier, ours, theirs)
-
-  // The only evidence is the listed claims and the number of disagreements.
-  var seen = Evidence {}
-  for at, each in shared {
-    invariant seen.agreements == at
-    invariant if every done in shared[..at] { @standing(done.subject, done.value) == :unopposed } {
-      seen.disputed == 0 and not seen.has_refuted
-    }
-
-    seen.add_agreement(evidence.agreement(each.coincidence), @standing(each.subject, each.value))
-  }
-
-  seen.add_disagreements(overlap - shared.size)
+  seen = copying.compare(@table, @estimate.grounds, copier, original)
+  proof copying.evidence_matches_claims(@table, @claims, @estimate.grounds, copier, original)
   chance = seen.judge(@estimate.grounds.peers[copier], @options)?.chance
-  Pair { first, second, verdict: verdict(chance, shared, @options), chance, overlap, shared }
+  Pair {
+    first,
+    second,
+    verdict: verdict(chance, shared, @options),
+    chance,
+    overlap: seen.overlap,
+    shared,
+  }
 }
 
 fn verdict(judged: F64?, shared: [SharedClaim], options: Options) -> Verdict {
@@ -77,9 +70,9 @@ fn verdict(judged: F64?, shared: [SharedClaim], options: Options) -> Verdict {
   :suspected
 }
 
-fn Report.possible_copier(self, first: Str, second: Str) -> SourceId {
-  (a, b) = (@source_id(first), @source_id(second))
-  if @estimate.grounds.ranks[a] < @estimate.grounds.ranks[b] { b } else { a }
+// Returns the possible original, and then the possible copier.
+fn Report.by_rank(self, a: SourceId, b: SourceId) -> (SourceId, SourceId) {
+  if @estimate.grounds.ranks[a] < @estimate.grounds.ranks[b] { (a, b) } else { (b, a) }
 }
 
 fn Report.shared_claims(
@@ -107,13 +100,6 @@ fn Report.assess(self, source: SourceId, subject: Str) -> (Bool, F64) {
   (@is_mistake(@table.sources[source].picks[at]), @estimate.grounds.coincidences[source][at])
 }
 
-fn Report.standing(self, subject: Str, value: Str) -> Standing {
-  id = @table.find_subject(subject) else panic("the table has every subject")
-  candidates = @table.subjects[id].candidates
-  at = candidates.partition_point(each => @table.candidates[each].value < value)
-  @estimate.grounds.standings[candidates[at]]
-}
-
 // A value that only just lost isn't a mistake, since nobody should be accused over a toss-up.
 fn Report.is_mistake(self, id: CandidateId) -> Bool {
   beliefs = @estimate.beliefs
@@ -125,7 +111,7 @@ pub spec fn is_sound(pair: Pair, claims: Claims, options: Options) -> Bool {
   ours = claims.by_source.get(pair.first) else return false
   theirs = claims.by_source.get(pair.second) else return false
   has_too_little = pair.overlap < options.min_overlap
-  pair.overlap == ours.count((subject, _) => theirs.has(subject))
+  pair.overlap == claims.overlap(pair.first, pair.second)
     and (pair.verdict == :undecided) == has_too_little
     and (pair.chance is none) == has_too_little
     and lists_what_is_shared(pair.shared, ours, theirs)

@@ -5,8 +5,7 @@ import graph { UnionFind }
 import ./claims { Claims }
 import ./copying { Comparer }
 import ./estimate { Estimate }
-import ./evidence { Evidence }
-import ./opposition { Standing }
+import ./opposition
 import ./options { Options }
 import ./table { CandidateId, SourceId, SubjectId, Table }
 

@@ -91,6 +91,12 @@ pub spec fn Table.alternatives_of(self, id: CandidateId) -> [CandidateId] {
   subject.candidates
 }
 
+pub spec fn Table.subject_name(self, id: CandidateId) -> Text {
+  candidate = @candidates.get(Int(id)) else return ""
+  subject = @subjects.get(Int(candidate.subject)) else return ""
+  subject.name
+}
+
 // Whether the user confirmed another value for a candidate's subject.
 pub spec fn Table.is_refuted(self, id: CandidateId) -> Bool {
   candidate = @candidates.get(Int(id)) else return false

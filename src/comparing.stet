@@ -1,0 +1,284 @@
+// Gathers the evidence about pairs of sources. The discounts use `Comparer`, which takes all of a
+// source's pairs at once, and the verdicts use `compare`. Both are proved to find the same
+// evidence.
+part of copying
+
+// A source that another one may have copied.
+pub data Original { source: SourceId, suspicion: Suspicion, is_thin: Bool }
+
+// Scratch space for comparing one source with all the others. Pairs are never stored, so memory
+// grows with the number of claims and not with the square of the number of sources.
+pub type Comparer { tally: Tally }
+  claim @tally.met.is_empty()
+    and every seen in @tally.evidence.items { identical(seen, Evidence {}) }
+
+pub fn Comparer.new(table: Table) -> Comparer {
+  claim result.fits(table)
+
+  Comparer { tally: Tally { evidence: SideTable.filled(table.sources, Evidence {}), met: [] } }
+}
+
+pub spec fn Comparer.fits(self, table: Table) -> Bool {
+  @tally.evidence.items.size == table.sources.size
+}
+
+// Judges `copier` against each higher-ranked source that it overlaps enough.
+pub fn Comparer.originals(
+  edit self,
+  table: Table,
+  copier: SourceId,
+  grounds: Grounds,
+  options: Options,
+) -> List<Original> {
+  proved require table.is_whole() and @fits(table)
+  claim @fits(table)
+  claim every original in result {
+    Int(original.source) < table.sources.size
+      and identical(
+        evidence_between(table, grounds, copier, original.source)
+          .judge(grounds.peers[copier], options),
+        some(original.suspicion),
+      )
+  }
+
+  claim every other: SourceId, _ in table.sources {
+    if evidence_between(table, grounds, copier, other).overlap >= options.min_overlap
+        and grounds.ranks[other] < grounds.ranks[copier] {
+      result.any(original => original.source == other)
+    }
+  }
+
+  edit tally = @tally
+  for at, pick in table.sources[copier].picks {
+    invariant tally.is_tidy() and tally.evidence.items.size == table.sources.size
+    invariant every other: SourceId, _ in table.sources {
+      identical(tally.evidence[other], evidence_after(table, grounds, copier, other, at))
+    }
+
+    support = evidence.agreement(grounds.coincidences[copier][at])
+    tally.add_claim(table, pick, support, grounds.standings[pick])
+  }
+
+  var originals = List<Original>()
+  for at, source in tally.met {
+    invariant tally.evidence.items.size == table.sources.size
+    invariant every other: SourceId, _ in table.sources {
+      identical(
+        tally.evidence[other],
+        if tally.met[at..].has(other) {
+          evidence_between(table, grounds, copier, other)
+        } else {
+          Evidence {}
+        },
+      )
+    }
+
+    invariant every original in originals {
+      Int(original.source) < table.sources.size
+        and identical(
+          evidence_between(table, grounds, copier, original.source)
+            .judge(grounds.peers[copier], options),
+          some(original.suspicion),
+        )
+    }
+
+    invariant every other in tally.met[..at] {
+      if evidence_between(table, grounds, copier, other).overlap >= options.min_overlap
+          and grounds.ranks[other] < grounds.ranks[copier] {
+        originals.any(original => original.source == other)
+      }
+    }
+
+    seen = replace(edit tally.evidence[source], Evidence {})
+    if grounds.ranks[source] >= grounds.ranks[copier] { continue }
+    if seen.judge(grounds.peers[copier], options) is some(suspicion) {
+      is_thin = seen.is_thin(are_vouched_for: grounds.vouched[copier] and grounds.vouched[source])
+      originals.push(Original { source, suspicion, is_thin })
+    }
+  }
+
+  tally.met.clear()
+  originals
+}
+
+// The evidence so far about each other source, and a list of those that have any.
+type Tally { evidence: SideTable<SourceId, Evidence>, met: List<SourceId> }
+
+spec fn Tally.is_tidy(self) -> Bool {
+  @evidence.items.size <= 1 << 32
+    and @met.all_distinct(id => id)
+    and (every id in @met { Int(id) < @evidence.items.size and @evidence[id].overlap > 0 })
+    and (every at, seen in @evidence.items {
+      @met.has(SourceId(at)) or identical(seen, Evidence {})
+    })
+}
+
+// Counts one of the copier's claims for or against everyone who mentions its subject.
+fn Tally.add_claim(
+  edit self,
+  table: Table,
+  pick: CandidateId,
+  support: Support,
+  standing: Standing,
+) {
+  proved require table.is_whole() and @is_tidy() and @evidence.items.size == table.sources.size
+  claim @is_tidy() and @evidence.items.size == table.sources.size
+  claim every other: SourceId, _ in table.sources {
+    (old @evidence)[other].leads_to(
+      @evidence[other],
+      table.votes_for(other, pick),
+      table.votes_against(other, pick),
+      support,
+      standing,
+    )
+  }
+
+  candidates = table.alternatives(pick)
+  for at, candidate in candidates {
+    invariant @is_tidy() and @evidence.items.size == table.sources.size
+    invariant every other: SourceId, _ in table.sources {
+      (old @evidence)[other].leads_to(
+        @evidence[other],
+        candidates[..at].has(pick) and table.votes_for(other, pick),
+        candidates[..at].any(rival => rival != pick and table.votes_for(other, rival)),
+        support,
+        standing,
+      )
+    }
+
+    voters = table.candidates[candidate].voters
+    if candidate == pick {
+      @add_agreements(voters, support, standing)
+    } else {
+      @add_disagreements(voters)
+    }
+  }
+}
+
+fn Tally.add_agreements(edit self, voters: [SourceId], support: Support, standing: Standing) {
+  proved require @is_tidy() and voters.strictly_sorted((a, b) => a < b)
+  claim @is_tidy() and @evidence.items.size == (old @evidence).items.size
+  claim every other, seen in @evidence.items {
+    (old @evidence).items[other].leads_to(
+      seen,
+      voters.has(SourceId(other)),
+      false,
+      support,
+      standing,
+    )
+  }
+
+  for at, voter in voters {
+    invariant @is_tidy() and @evidence.items.size == (old @evidence).items.size
+    invariant every other, seen in @evidence.items {
+      (old @evidence).items[other].leads_to(
+        seen,
+        voters[..at].has(SourceId(other)),
+        false,
+        support,
+        standing,
+      )
+    }
+
+    @meet(voter).add_agreement(support, standing)
+  }
+}
+
+fn Tally.add_disagreements(edit self, voters: [SourceId]) {
+  proved require @is_tidy() and voters.strictly_sorted((a, b) => a < b)
+  claim @is_tidy() and @evidence.items.size == (old @evidence).items.size
+  claim every other, seen in @evidence.items {
+    (old @evidence).items[other].leads_to(
+      seen,
+      false,
+      voters.has(SourceId(other)),
+      [0.0; 3],
+      :unopposed,
+    )
+  }
+
+  for at, voter in voters {
+    invariant @is_tidy() and @evidence.items.size == (old @evidence).items.size
+    invariant every other, seen in @evidence.items {
+      (old @evidence).items[other].leads_to(
+        seen,
+        false,
+        voters[..at].has(SourceId(other)),
+        [0.0; 3],
+        :unopposed,
+      )
+    }
+
+    @meet(voter).add_disagreements(1)
+  }
+}
+
+// Returns the evidence about another source, and notes that source the first time.
+fn Tally.meet(edit self, other: SourceId) -> edit Evidence {
+  if @evidence[other].overlap == 0 { @met.push(other) }
+  @evidence[other]
+}
+
+// Gathers the evidence about a single pair.
+pub fn compare(table: Table, grounds: Grounds, copier: SourceId, other: SourceId) -> Evidence {
+  proved require table.is_whole() and Int(other) < table.sources.size
+  claim identical(result, evidence_between(table, grounds, copier, other))
+
+  var seen = Evidence {}
+  for at, pick in table.sources[copier].picks {
+    invariant identical(seen, evidence_after(table, grounds, copier, other, at))
+
+    found = table.find_pick(other, table.candidates[pick].subject)
+    prove (found is some(i) and table.sources[other].picks[i] == pick)
+      == table.votes_for(other, pick)
+    prove (found is some(i) and table.sources[other].picks[i] != pick)
+      == table.votes_against(other, pick)
+    if table.sources[other].picks[found else continue] == pick {
+      seen.add_agreement(
+        evidence.agreement(grounds.coincidences[copier][at]),
+        grounds.standings[pick],
+      )
+    } else {
+      seen.add_disagreements(1)
+    }
+  }
+
+  seen
+}
+
+pub spec fn evidence_between(
+  table: Table,
+  grounds: Grounds,
+  copier: SourceId,
+  other: SourceId,
+) -> Evidence {
+  evidence_after(table, grounds, copier, other, table.picks_of(copier).size)
+}
+
+// The evidence in the first `count` of the copier's claims.
+spec fn evidence_after(
+  table: Table,
+  grounds: Grounds,
+  copier: SourceId,
+  other: SourceId,
+  count: Int,
+) -> Evidence {
+  claim 0 <= result.disputed <= result.agreements <= result.overlap <= max(count, 0)
+
+  if not 0 < count <= table.picks_of(copier).size { return Evidence {} }
+  pick = table.picks_of(copier)[count - 1]
+  before = evidence_after(table, grounds, copier, other, count - 1)
+  if table.votes_against(other, pick) { return Evidence { ..before, overlap: before.overlap + 1 } }
+  if not table.votes_for(other, pick) { return before }
+  support = evidence.agreement(
+    (grounds.coincidences.items.get(Int(copier)) else []).get(count - 1) else 1.0
+  )
+  standing = grounds.standings.items.get(Int(pick)) else :unopposed
+  Evidence {
+    overlap: before.overlap + 1,
+    agreements: before.agreements + 1,
+    from_agreements: evidence.added(before.from_agreements, support),
+    disputed: before.disputed + Int(standing == :disputed),
+    has_refuted: before.has_refuted or standing == :refuted,
+  }
+}

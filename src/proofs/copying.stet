@@ -1,0 +1,155 @@
+// Why the evidence about a pair says what the rules do about their claims.
+part of copying
+
+pub proof fn evidence_matches_claims(
+  table: Table,
+  claims: Claims,
+  grounds: Grounds,
+  copier: SourceId,
+  other: SourceId,
+) {
+  require table.lists(claims), opposition.are_standings(grounds.standings, table)
+  require Int(copier) < table.sources.size, Int(other) < table.sources.size
+
+  spec seen = evidence_between(table, grounds, copier, other)
+  spec ours = table.sources[copier].name
+  spec theirs = table.sources[other].name
+  claim seen.overlap == claims.overlap(ours, theirs)
+    and seen.overlap == claims.overlap(theirs, ours)
+  claim seen.is_cleared() == claims.is_cleared(ours, theirs)
+  claim seen.is_cleared() == claims.is_cleared(theirs, ours)
+
+  spec picks = table.picks_of(copier)
+  evidence_counts_picks(table, grounds, copier, other, picks.size)
+  prove picks[..picks.size] == picks
+  overlap_counts_picks(table, claims, copier, other, ours, theirs)
+  overlap_counts_picks(table, claims, copier, other, theirs, ours)
+  opposition.differing_matches_claims(table, claims, copier, other)
+  shared_picks_match_claims(table, claims, copier, other)
+  clearing_is_mutual(claims, ours, theirs)
+}
+
+proof fn clearing_is_mutual(claims: Claims, first: Str, second: Str) {
+  claim claims.is_cleared(first, second) == claims.is_cleared(second, first)
+}
+
+proof fn evidence_counts_picks(
+  table: Table,
+  grounds: Grounds,
+  copier: SourceId,
+  other: SourceId,
+  count: Int,
+) {
+  require table.is_whole(), opposition.are_standings(grounds.standings, table)
+  require 0 <= count <= table.picks_of(copier).size
+
+  spec seen = evidence_after(table, grounds, copier, other, count)
+  spec picks = table.picks_of(copier)[..count]
+  claim seen.overlap == picks.count(pick => mentions(table, other, pick))
+  claim (seen.agreements < seen.overlap) == picks.any(pick => table.votes_against(other, pick))
+  claim (seen.disputed > 0 or seen.has_refuted)
+    == picks.any(pick => shares_opposed(table, other, pick))
+
+  if count > 0 {
+    evidence_counts_picks(table, grounds, copier, other, count - 1)
+    prove not (table.votes_for(other, picks[count - 1])
+      and table.votes_against(other, picks[count - 1]))
+    prove picks == table.picks_of(copier)[..count - 1] + [picks[count - 1]]
+  }
+}
+
+spec fn mentions(table: Table, source: SourceId, pick: CandidateId) -> Bool {
+  table.votes_for(source, pick) or table.votes_against(source, pick)
+}
+
+spec fn shares_opposed(table: Table, source: SourceId, pick: CandidateId) -> Bool {
+  table.votes_for(source, pick) and opposition.standing_of(table, pick) != :unopposed
+}
+
+proof fn shared_picks_match_claims(
+  table: Table,
+  claims: Claims,
+  copier: SourceId,
+  other: SourceId,
+) {
+  require table.lists(claims), Int(copier) < table.sources.size, Int(other) < table.sources.size
+
+  spec ours = table.sources[copier].name
+  spec theirs = table.sources[other].name
+  spec shares_one = table.picks_of(copier).any(pick => shares_opposed(table, other, pick))
+  claim shares_one == any subject: Text {
+    claims.value(ours, subject) is some(value)
+      and claims.value(theirs, subject) == value
+      and claims.is_opposed(subject, value)
+  }
+
+  if table.picks_of(copier).first_where(pick => shares_opposed(table, other, pick)) is some(found) {
+    opposition.standings_match_claims(table, claims, found)
+    spec name = table.subjects[table.candidates[found].subject].name
+    prove claims.value(ours, name) == table.candidates[found].value
+      and claims.value(theirs, name) == table.candidates[found].value
+  }
+
+  prove every subject: Text {
+    if claims.value(ours, subject) is some(value)
+        and claims.value(theirs, subject) == value
+        and claims.is_opposed(subject, value) {
+      shares_one
+    }
+  } by {
+    if claims.value(ours, subject) is some(value) and claims.value(theirs, subject) == value {
+      pick = tables.candidate_for(table, claims, ours, subject)
+      tables.claims_are_votes(table, claims, copier, table.candidates[pick].subject)
+      tables.claims_are_votes(table, claims, other, table.candidates[pick].subject)
+      opposition.standings_match_claims(table, claims, pick)
+      prove table.picks_of(copier).has(pick) and table.votes_for(other, pick)
+    }
+  }
+}
+
+// The copier's picks and the subjects in common are matched one to one, so each side has at least
+// as many as the other. `first` and `second` are the two sources' names, in either order.
+proof fn overlap_counts_picks(
+  table: Table,
+  claims: Claims,
+  copier: SourceId,
+  other: SourceId,
+  first: Text,
+  second: Text,
+) {
+  require table.lists(claims), Int(copier) < table.sources.size, Int(other) < table.sources.size
+
+  spec ours = table.sources[copier].name
+  spec theirs = table.sources[other].name
+
+  require (first == ours and second == theirs) or (first == theirs and second == ours)
+
+  claim claims.overlap(first, second)
+    == table.picks_of(copier).count(pick => mentions(table, other, pick))
+
+  spec picks = table.picks_of(copier).filter(pick => mentions(table, other, pick))
+  spec names = claims.by_source[first].keys().filter(name => claims.by_source[second].has(name))
+  prove names.size == claims.overlap(first, second)
+  prove names.all_distinct(name => name)
+  prove table.picks_of(copier).all_distinct(pick => table.subject_name(pick))
+  prove picks.all_distinct(pick => table.subject_name(pick))
+  prove every pick in picks { names.has(table.subject_name(pick)) } by {
+    tables.claims_are_votes(table, claims, copier, table.candidates[pick].subject)
+    tables.claims_are_votes(table, claims, other, table.candidates[pick].subject)
+    prove claims.by_source[first].has(table.subject_name(pick))
+      and claims.by_source[second].has(table.subject_name(pick))
+  }
+
+  spec subjects = picks.map(pick => table.subject_name(pick))
+  prove every name in names { subjects.has(name) } by {
+    prove claims.value(ours, name) is not none and claims.value(theirs, name) is not none
+    pick = tables.candidate_for(table, claims, ours, name)
+    tables.claims_are_votes(table, claims, copier, table.candidates[pick].subject)
+    tables.claims_are_votes(table, claims, other, table.candidates[pick].subject)
+    prove table.picks_of(copier).has(pick) and mentions(table, other, pick)
+    prove picks.has(pick)
+  }
+
+  pigeonhole(picks, pick => table.subject_name(pick), names)
+  pigeonhole(names, name => name, subjects)
+}
