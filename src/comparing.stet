@@ -32,18 +32,10 @@ pub fn Comparer.originals(
 ) -> List<Original> {
   proved require table.is_whole() and @fits(table)
   claim @fits(table)
-  claim every original in result {
-    Int(original.source) < table.sources.size
-      and identical(
-        evidence_between(table, grounds, copier, original.source)
-          .judge(grounds.peers[copier], options),
-        some(original.suspicion),
-      )
-  }
-
+  claim every original in result { is_original(original, table, grounds, copier, options) }
   claim every other: SourceId, _ in table.sources {
     if evidence_between(table, grounds, copier, other).overlap >= options.min_overlap
-        and grounds.ranks[other] < grounds.ranks[copier] {
+        and grounds.outranks(other, copier) {
       result.any(original => original.source == other)
     }
   }
@@ -73,18 +65,10 @@ pub fn Comparer.originals(
       )
     }
 
-    invariant every original in originals {
-      Int(original.source) < table.sources.size
-        and identical(
-          evidence_between(table, grounds, copier, original.source)
-            .judge(grounds.peers[copier], options),
-          some(original.suspicion),
-        )
-    }
-
+    invariant every original in originals { is_original(original, table, grounds, copier, options) }
     invariant every other in tally.met[..at] {
       if evidence_between(table, grounds, copier, other).overlap >= options.min_overlap
-          and grounds.ranks[other] < grounds.ranks[copier] {
+          and grounds.outranks(other, copier) {
         originals.any(original => original.source == other)
       }
     }
@@ -99,6 +83,21 @@ pub fn Comparer.originals(
 
   tally.met.clear()
   originals
+}
+
+pub spec fn is_original(
+  original: Original,
+  table: Table,
+  grounds: Grounds,
+  copier: SourceId,
+  options: Options,
+) -> Bool {
+  seen = evidence_between(table, grounds, copier, original.source)
+  Int(original.source) < table.sources.size
+    and grounds.outranks(original.source, copier)
+    and identical(seen.judge(grounds.peers_of(copier), options), some(original.suspicion))
+    and original.is_thin
+      == seen.is_thin(grounds.vouches_for(copier) and grounds.vouches_for(original.source))
 }
 
 // The evidence so far about each other source, and a list of those that have any.

@@ -66,6 +66,16 @@ pub data Grounds {
   coincidences: PerClaim,
 }
 
+// These lookups give claims an answer for any id.
+
+pub spec fn Grounds.outranks(self, a: SourceId, b: SourceId) -> Bool {
+  (@ranks.items.get(Int(a)) else 0) < (@ranks.items.get(Int(b)) else 0)
+}
+
+pub spec fn Grounds.peers_of(self, id: SourceId) -> Int { @peers.items.get(Int(id)) else 0 }
+
+spec fn Grounds.vouches_for(self, id: SourceId) -> Bool { @vouched.items.get(Int(id)) else false }
+
 // Each claim is discounted once for each possible original that gave the same value. A claim that
 // no original shares is the source's own work, and keeps its whole vote.
 //
@@ -79,21 +89,189 @@ pub fn estimate_shares(
   options: Options,
 ) -> Shares {
   proved require table.is_whole()
+  claim are_shares(result, table, table.sources.size, grounds, is_opening, options)
 
   var comparer = Comparer.new(table), shares = Shares.new()
-  var kept = SideTable<SourceId, F64>.filled(table.sources, 1.0)
-  for copier: SourceId, source in table.sources {
+  var kept = Kept.filled(table.sources, 1.0)
+  for copier: SourceId, _ in table.sources {
+    invariant comparer.fits(table) and is_blank(kept, table)
+    invariant are_shares(shares, table, copier, grounds, is_opening, options)
+
     var originals = comparer.originals(table, copier, grounds, options)
     if is_opening { originals.retain(each => not each.is_thin) }
-    for original in originals { kept[original.source] = original.suspicion.kept_share() }
-    shares.push(source.picks.map(pick => {
-      var share = 1.0
-      for voter in table.candidates[pick].voters { share *= kept[voter] }
-      share
-    }))
+    note_discounts(edit kept, originals)
+    prove every other: SourceId, _ in table.sources {
+      identical(kept[other], kept_against(table, grounds, copier, other, is_opening, options))
+    }
 
-    for original in originals { kept[original.source] = 1.0 }
+    prove every pick in table.picks_of(copier) {
+      identical(
+        product(kept, table.voters_of(pick)),
+        share_left(table, grounds, copier, table.voters_of(pick), is_opening, options),
+      )
+    } by {
+      product_is_share_left(
+        table,
+        grounds,
+        copier,
+        table.voters_of(pick),
+        is_opening,
+        options,
+        kept,
+      )
+    }
+
+    shares.push(own_shares(table, copier, kept))
+    clear_discounts(edit kept, originals)
   }
 
   shares
+}
+
+// For each other source, the share of a vote that one copier keeps where they agree. It's reused,
+// so that a source only takes time for those that it overlaps.
+type Kept = SideTable<SourceId, F64>
+
+spec fn is_blank(kept: Kept, table: Table) -> Bool {
+  kept.items.size == table.sources.size and every share in kept.items { identical(share, 1.0) }
+}
+
+fn note_discounts(edit kept: Kept, originals: [Original]) {
+  claim kept.items.size == (old kept).items.size
+  claim every other, share in kept.items {
+    if originals.any(each => Int(each.source) == other) {
+      originals.any(
+        each => Int(each.source) == other and identical(share, each.suspicion.kept_share())
+      )
+    } else {
+      identical(share, (old kept).items[other])
+    }
+  }
+
+  for at, original in originals {
+    invariant kept.items.size == (old kept).items.size
+    invariant every other, share in kept.items {
+      if originals[..at].any(each => Int(each.source) == other) {
+        originals.any(
+          each => Int(each.source) == other and identical(share, each.suspicion.kept_share())
+        )
+      } else {
+        identical(share, (old kept).items[other])
+      }
+    }
+
+    kept[original.source] = original.suspicion.kept_share()
+  }
+}
+
+fn clear_discounts(edit kept: Kept, originals: [Original]) {
+  claim kept.items.size == (old kept).items.size
+  claim every other, share in kept.items {
+    identical(
+      share,
+      if originals.any(each => Int(each.source) == other) { 1.0 } else { (old kept).items[other] },
+    )
+  }
+
+  for at, original in originals {
+    invariant kept.items.size == (old kept).items.size
+    invariant every other, share in kept.items {
+      identical(
+        share,
+        if originals[..at].any(each => Int(each.source) == other) {
+          1.0
+        } else {
+          (old kept).items[other]
+        },
+      )
+    }
+
+    kept[original.source] = 1.0
+  }
+}
+
+fn own_shares(table: Table, copier: SourceId, kept: Kept) -> List<F64> {
+  claim result.size == table.picks_of(copier).size
+  claim every at, pick in table.picks_of(copier) {
+    identical(result[at], product(kept, table.voters_of(pick)))
+  }
+
+  table.sources[copier].picks.map(pick => {
+    voters = table.candidates[pick].voters
+    var share = 1.0
+    for at, voter in voters {
+      invariant identical(share, product(kept, voters[..at]))
+
+      share *= kept[voter]
+    }
+
+    share
+  })
+}
+
+spec fn product(kept: Kept, voters: [SourceId]) -> F64 {
+  last = voters.last() else return 1.0
+  product(kept, voters[..voters.size - 1]) * (kept.items.get(Int(last)) else 1.0)
+}
+
+// Whether `shares` has the shares of the first `count` sources.
+pub spec fn are_shares(
+  shares: Shares,
+  table: Table,
+  count: Int,
+  grounds: Grounds,
+  is_opening: Bool,
+  options: Options,
+) -> Bool {
+  shares.items.size == count and every copier: SourceId, source in table.sources {
+    if Int(copier) < count {
+      shares[copier].size == source.picks.size and every at, pick in source.picks {
+        identical(
+          shares[copier][at],
+          share_left(table, grounds, copier, table.voters_of(pick), is_opening, options),
+        )
+      }
+    }
+  }
+}
+
+// What's left of a vote, after the discount for each of the voters that agree with it.
+pub spec fn share_left(
+  table: Table,
+  grounds: Grounds,
+  copier: SourceId,
+  voters: [SourceId],
+  is_opening: Bool,
+  options: Options,
+) -> F64 {
+  last = voters.last() else return 1.0
+  before = share_left(table, grounds, copier, voters[..voters.size - 1], is_opening, options)
+  before * kept_against(table, grounds, copier, last, is_opening, options)
+}
+
+// The share of a vote that's kept where one other source agrees with it.
+spec fn kept_against(
+  table: Table,
+  grounds: Grounds,
+  copier: SourceId,
+  other: SourceId,
+  is_opening: Bool,
+  options: Options,
+) -> F64 {
+  opaque
+  seen = evidence_between(table, grounds, copier, other)
+  if seen.overlap < options.min_overlap or seen.is_cleared() { return 1.0 }
+  if not grounds.outranks(other, copier) { return 1.0 }
+  if is_opening and seen.is_thin(grounds.vouches_for(copier) and grounds.vouches_for(other)) {
+    return 1.0
+  }
+
+  seen.judge(grounds.peers_of(copier), options)?.kept_share() else 1.0
+}
+
+// Whether the rules forbid either source to lose any of its vote to the other.
+pub spec fn are_spared(first: Str, second: Str, claims: Claims, options: Options) -> Bool {
+  first == second
+    or claims.overlap(first, second) < options.min_overlap
+    or claims.is_cleared(first, second)
 }

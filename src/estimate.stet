@@ -26,13 +26,23 @@ pub data Estimate {
   has_settled: Bool = false,
 }
 
+// What's true of the estimate after any round.
+pub spec fn Estimate.follows_from(self, table: Table, options: Options) -> Bool {
+  opposition.are_standings(@grounds.standings, table) and any is_opening: Bool {
+    copying.are_shares(@shares, table, table.sources.size, @grounds, is_opening, options)
+  }
+}
+
 pub fn Estimate.new(table: Table, options: Options) -> Estimate {
   proved require table.is_whole()
-  claim opposition.are_standings(result.grounds.standings, table)
+  claim result.follows_from(table, options)
 
   var estimate = Estimate.start(table, options)
   mixups = estimate_mixups(table, options)
   for round in 0..options.max_rounds {
+    invariant opposition.are_standings(estimate.grounds.standings, table)
+    invariant round == 0 or estimate.follows_from(table, options)
+
     estimate.improve(table, mixups, round, options)
     if estimate.has_settled { break }
   }
@@ -56,7 +66,8 @@ fn Estimate.start(table: Table, options: Options) -> Estimate {
 }
 
 fn Estimate.improve(edit self, table: Table, mixups: Mixups, round: Int, options: Options) {
-  proved require table.is_whole()
+  proved require table.is_whole() and opposition.are_standings(@grounds.standings, table)
+  claim @follows_from(table, options)
 
   is_opening = round < opening_rounds
   if round < ranking_rounds { @grounds.ranks = copying.rank(table, @accuracies) }

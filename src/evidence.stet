@@ -88,7 +88,9 @@ pub fn Evidence.add_disagreements(edit self, count: Size) { @overlap += count }
 // sources that the possible copier overlaps enough.
 pub fn Evidence.judge(self, peers: Int, options: Options) -> Suspicion? {
   claim (result is none) == (@overlap < options.min_overlap)
-  claim if result is some(suspicion) and @is_cleared() { suspicion.chance == 0.0 }
+  claim if result is some(suspicion) and @is_cleared() {
+    suspicion.chance == 0.0 and identical(suspicion.kept_share(), 1.0)
+  }
 
   if @overlap < options.min_overlap { return none }
   if @is_cleared() { return cleared }

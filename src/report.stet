@@ -1,11 +1,10 @@
 // What the estimate found, in terms of the caller's own names.
-part families, pairs
+part families, pairs, proofs/report
 
 import graph { UnionFind }
 import ./claims { Claims }
 import ./copying { Comparer }
 import ./estimate { Estimate }
-import ./opposition
 import ./options { Options }
 import ./table { CandidateId, SourceId, SubjectId, Table }
 
@@ -20,7 +19,7 @@ pub type Report {
   estimate: Estimate,
 }
   claim @table.lists(@claims)
-  claim opposition.are_standings(@estimate.grounds.standings, @table)
+  claim @estimate.follows_from(@table, @options)
 
 // Why a value is the answer. With `tied`, another value is as likely, to within 1%.
 pub type Basis = confirmed | favored | tied
@@ -68,6 +67,9 @@ pub fn Report.answer(self, subject: Str) -> Answer? {
 
   claim (result is not none) == @claims.is_known(subject)
   claim if result is some(answer) { answer.subject == subject and is_backed(answer, @claims) }
+  claim if result is some(answer) {
+    every candidate in answer.candidates { spares_votes(candidate, @claims, @options) }
+  }
 
   candidates = if @table.find_subject(subject) is some(id) { @candidates(id) } else { [] }
   if @claims.confirmed.get(subject) is some(value) {
@@ -108,6 +110,7 @@ fn Report.source_id(self, name: Str) -> SourceId {
 fn Report.candidates(self, subject: SubjectId) -> List<Candidate> {
   proved require Int(subject) < @table.subjects.size
   claim result.size > 0 and lists_the_votes(result, @claims, @table.subjects[subject].name)
+  claim every candidate in result { spares_votes(candidate, @claims, @options) }
 
   var candidates = @table.subjects[subject].candidates.map(id => @candidate(id))
   prove every source, _ in @claims.by_source {
@@ -138,13 +141,28 @@ fn Report.candidate(self, id: CandidateId) -> Candidate {
     result.votes[at].source == @table.sources[voter].name
   }
 
-  candidate = @table.candidates[id]
-  votes = candidate.voters.map(voter => {
-    at = @table.find_pick(voter, candidate.subject) else panic("a voter has picked its candidate")
-    Vote { source: @table.sources[voter].name, share: @estimate.shares[voter][at] }
-  })
+  claim spares_votes(result, @claims, @options)
 
+  candidate = @table.candidates[id]
+  votes = candidate.voters.map(voter => @vote(voter, id))
+  prove every at, voter in candidate.voters { votes[at].source == @table.sources[voter].name }
   Candidate { value: candidate.value, chance: @estimate.beliefs[id], votes }
+}
+
+fn Report.vote(self, voter: SourceId, id: CandidateId) -> Vote {
+  proved require @table.votes_for(voter, id)
+  claim result.source == @table.sources[voter].name
+  claim if every other in @table.voters_of(id) {
+    copying.are_spared(result.source, @table.sources[other].name, @claims, @options)
+  } {
+    result.share == 1.0
+  }
+
+  at = @table.find_pick(voter, @table.candidates[id].subject)
+    else panic("a voter has picked its candidate")
+  prove @table.sources[voter].picks[at] == id
+  proof @spared_vote_is_whole(voter, at)
+  Vote { source: @table.sources[voter].name, share: @estimate.shares[voter][at] }
 }
 
 // What every Answer promises, in terms of the claims that the user gave.
@@ -172,4 +190,16 @@ spec fn lists_the_votes(candidates: [Candidate], claims: Claims, subject: Str) -
         }
       }
     })
+}
+
+// A vote counts in full if its source is undecided or cleared with everyone else who gave the
+// value.
+pub spec fn spares_votes(candidate: Candidate, claims: Claims, options: Options) -> Bool {
+  every vote in candidate.votes {
+    if candidate.votes.all(
+      other => copying.are_spared(vote.source, other.source, claims, options)
+    ) {
+      vote.share == 1.0
+    }
+  }
 }

@@ -153,3 +153,114 @@ proof fn overlap_counts_picks(
   pigeonhole(picks, pick => table.subject_name(pick), names)
   pigeonhole(names, name => name, subjects)
 }
+
+proof fn product_is_share_left(
+  table: Table,
+  grounds: Grounds,
+  copier: SourceId,
+  voters: [SourceId],
+  is_opening: Bool,
+  options: Options,
+  kept: Kept,
+) {
+  require every voter in voters {
+    Int(voter) < kept.items.size
+      and identical(kept[voter], kept_against(table, grounds, copier, voter, is_opening, options))
+  }
+
+  claim identical(
+    product(kept, voters),
+    share_left(table, grounds, copier, voters, is_opening, options),
+  )
+
+  if voters.size > 0 {
+    product_is_share_left(
+      table,
+      grounds,
+      copier,
+      voters[..voters.size - 1],
+      is_opening,
+      options,
+      kept,
+    )
+  }
+}
+
+// A voter that's undecided or cleared with the copier takes nothing from its vote, whoever else
+// does.
+pub proof fn spared_voter_takes_nothing(
+  table: Table,
+  claims: Claims,
+  grounds: Grounds,
+  copier: SourceId,
+  other: SourceId,
+  is_opening: Bool,
+  options: Options,
+) {
+  require table.lists(claims), opposition.are_standings(grounds.standings, table)
+  require Int(copier) < table.sources.size, Int(other) < table.sources.size
+  claim if are_spared(table.sources[copier].name, table.sources[other].name, claims, options) {
+    identical(kept_against(table, grounds, copier, other, is_opening, options), 1.0)
+  }
+
+  evidence_matches_claims(table, claims, grounds, copier, other)
+}
+
+proof fn one_times_one(a: F64, b: F64) {
+  require a == 1.0, b == 1.0
+  claim a * b == 1.0
+}
+
+proof fn product_of_ones(
+  table: Table,
+  grounds: Grounds,
+  copier: SourceId,
+  voters: [SourceId],
+  is_opening: Bool,
+  options: Options,
+) {
+  require every voter in voters {
+    identical(kept_against(table, grounds, copier, voter, is_opening, options), 1.0)
+  }
+
+  claim share_left(table, grounds, copier, voters, is_opening, options) == 1.0
+
+  if voters.last() is some(last) {
+    product_of_ones(table, grounds, copier, voters[..voters.size - 1], is_opening, options)
+    one_times_one(
+      share_left(table, grounds, copier, voters[..voters.size - 1], is_opening, options),
+      kept_against(table, grounds, copier, last, is_opening, options),
+    )
+  }
+}
+
+pub proof fn spared_voters_take_nothing(
+  table: Table,
+  claims: Claims,
+  grounds: Grounds,
+  copier: SourceId,
+  voters: [SourceId],
+  is_opening: Bool,
+  options: Options,
+) {
+  require table.lists(claims), opposition.are_standings(grounds.standings, table)
+  require Int(copier) < table.sources.size,
+    every voter in voters { Int(voter) < table.sources.size }
+  claim if every voter in voters {
+    are_spared(table.sources[copier].name, table.sources[voter].name, claims, options)
+  } {
+    share_left(table, grounds, copier, voters, is_opening, options) == 1.0
+  }
+
+  if every voter in voters {
+    are_spared(table.sources[copier].name, table.sources[voter].name, claims, options)
+  } {
+    prove every voter in voters {
+      identical(kept_against(table, grounds, copier, voter, is_opening, options), 1.0)
+    } by {
+      spared_voter_takes_nothing(table, claims, grounds, copier, voter, is_opening, options)
+    }
+
+    product_of_ones(table, grounds, copier, voters, is_opening, options)
+  }
+}
