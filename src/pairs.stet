@@ -81,7 +81,15 @@ fn Report.shared_claims(
   ours: Map<Text, Text>,
   theirs: Map<Text, Text>,
 ) -> List<SharedClaim> {
+  proved require Int(copier) < @table.sources.size
+  proved require every subject, value in ours {
+    if theirs.get(subject) == value { @claims.value(@table.sources[copier].name, subject) == value }
+  }
+
   claim lists_what_is_shared(result, ours, theirs)
+  claim every each in result {
+    is_fairly_marked(each.is_mistake, each.subject, each.value, @claims)
+  }
 
   agreed = ours.filter((subject, value) => theirs.get(subject) == value)
   var shared = agreed.map((subject, value) => {
@@ -95,6 +103,10 @@ fn Report.shared_claims(
 
 // Returns whether a source's claim about a subject is a mistake, and its coincidence.
 fn Report.assess(self, source: SourceId, subject: Str) -> (Bool, F64) {
+  claim if @claims.value(@table.sources[source].name, subject) is some(value) {
+    is_fairly_marked(result.0, subject, value, @claims)
+  }
+
   id = @table.find_subject(subject) else panic("the table has every subject")
   at = @table.find_pick(source, id) else panic("the table has every claim")
   (@is_mistake(@table.sources[source].picks[at]), @estimate.grounds.coincidences[source][at])
@@ -102,8 +114,12 @@ fn Report.assess(self, source: SourceId, subject: Str) -> (Bool, F64) {
 
 // A value that only just lost isn't a mistake, since nobody should be accused over a toss-up.
 fn Report.is_mistake(self, id: CandidateId) -> Bool {
+  proved require Int(id) < @table.candidates.size
+  claim is_fairly_marked(result, @table.subject_name(id), @table.candidates[id].value, @claims)
+
   beliefs = @estimate.beliefs
-  @table.alternatives(id).any(rival => beliefs[rival] > 2.0 * beliefs[id])
+  proof @rivals_were_given(id)
+  @table.alternatives(id).any(rival => rival != id and beliefs[rival] > 2.0 * beliefs[id])
 }
 
 // What every Pair promises, in terms of the claims that the user gave.
@@ -115,7 +131,18 @@ pub spec fn is_sound(pair: Pair, claims: Claims, options: Options) -> Bool {
     and (pair.verdict == :undecided) == has_too_little
     and (pair.chance is none) == has_too_little
     and lists_what_is_shared(pair.shared, ours, theirs)
+    and (every each in pair.shared {
+      is_fairly_marked(each.is_mistake, each.subject, each.value, claims)
+    })
     and (pair.verdict != :dependent or pair.shared.any(each => each.is_mistake))
+}
+
+// The user's word decides what's a mistake. Without it, some source has to have said otherwise.
+spec fn is_fairly_marked(is_mistake: Bool, subject: Str, value: Str, claims: Claims) -> Bool {
+  if claims.confirmed.get(subject) is some(truth) { return is_mistake == (value != truth) }
+  not is_mistake or any source: Text {
+    claims.value(source, subject) is some(other) and other != value
+  }
 }
 
 // Nothing is made up, nothing is left out, and so by the count nothing is listed twice.

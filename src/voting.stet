@@ -31,6 +31,9 @@ pub fn estimate_beliefs(
   shares: Shares,
   options: Options,
 ) -> Beliefs {
+  proved require table.is_whole()
+  claim honors_confirmations(result, table)
+
   var scores = SideTable<CandidateId, F64>.filled(table.candidates, 0.0)
   for id: SourceId, source in table.sources {
     strength = vote_strength(accuracies[id], options)
@@ -38,7 +41,14 @@ pub fn estimate_beliefs(
   }
 
   var beliefs = Beliefs.filled(table.candidates, 0.0)
-  for subject in table.subjects {
+  for at, subject in table.subjects {
+    invariant beliefs.items.size == table.candidates.size
+    invariant every id: CandidateId, candidate in table.candidates {
+      if table.subjects[candidate.subject].confirmed is some(truth) {
+        beliefs[id] == if id == truth and Int(candidate.subject) < at { 1.0 } else { 0.0 }
+      }
+    }
+
     if subject.confirmed is some(truth) {
       beliefs[truth] = 1.0
       continue
@@ -52,10 +62,28 @@ pub fn estimate_beliefs(
     for id in subject.candidates { highest = max(highest, scores[id]) }
     total =
       subject.candidates.sum(id => (scores[id] - highest).exp()) + unclaimed * (-highest).exp()
-    for id in subject.candidates { beliefs[id] = (scores[id] - highest).exp() / total }
+    spec before = beliefs
+    for id in subject.candidates {
+      invariant beliefs.items.size == table.candidates.size
+      invariant every other: CandidateId, candidate in table.candidates {
+        Int(candidate.subject) == at or identical(beliefs[other], before[other])
+      }
+
+      beliefs[id] = (scores[id] - highest).exp() / total
+    }
   }
 
   beliefs
+}
+
+// A confirmed value is certain, and its rivals have no chance.
+pub spec fn honors_confirmations(beliefs: Beliefs, table: Table) -> Bool {
+  beliefs.items.size == table.candidates.size
+    and every id: CandidateId, candidate in table.candidates {
+      if table.subjects.get(Int(candidate.subject))?.confirmed is some(truth) {
+        beliefs[id] == if id == truth { 1.0 } else { 0.0 }
+      }
+    }
 }
 
 // Judges each source by the disputes that the user has settled. Later rounds count those like any
