@@ -72,6 +72,12 @@ pub spec fn Claims.is_known(self, subject: Str) -> Bool {
   @confirmed.has(subject) or any source, _ in @by_source { @value(source, subject) is not none }
 }
 
+// Whether the user or another source has spoken about a subject.
+pub spec fn Claims.can_check(self, source: Str, subject: Str) -> Bool {
+  @confirmed.has(subject)
+    or any other: Text { other != source and @value(other, subject) is not none }
+}
+
 // Whether two sources give different values for some subject that both mention.
 pub spec fn Claims.differ(self, first: Str, second: Str) -> Bool {
   any subject: Text {

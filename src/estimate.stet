@@ -29,6 +29,7 @@ pub data Estimate {
 // What's true of the estimate after any round.
 pub spec fn Estimate.follows_from(self, table: Table, options: Options) -> Bool {
   opposition.are_standings(@grounds.standings, table)
+    and voting.are_accuracies(@accuracies, table, @beliefs)
     and voting.honors_confirmations(@beliefs, table)
     and any is_opening: Bool {
       copying.are_shares(@shares, table, table.sources.size, @grounds, is_opening, options)

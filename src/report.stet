@@ -6,6 +6,7 @@ import ./claims { Claims }
 import ./copying { Comparer }
 import ./estimate { Estimate }
 import ./options { Options }
+import ./voting
 import ./table { CandidateId, SourceId, SubjectId, Table }
 
 // The estimate stops just short of its limit, so values that are equally likely end up a little
@@ -56,7 +57,18 @@ pub fn Report.sources(self) -> List<Text> { @table.sources.map(source => source.
 
 // Returns the chance that one of a source's claims is true, or none if it made no claim.
 pub fn Report.accuracy(self, source: Str) -> F64? {
-  @estimate.accuracies[try @table.find_source(source)]
+  claim (result is not none) == @claims.by_source.has(source)
+
+  // It's the mean chance of the source's own claims, so no other subject has a term in it.
+  claim if result is some(found) and @table.find_source(source) is some(id) {
+    judged =
+      @table.picks_of(id).filter(pick => @claims.can_check(source, @table.subject_name(pick)))
+    identical(found, voting.accuracy_over(judged, @estimate.beliefs))
+  }
+
+  id = try @table.find_source(source)
+  proof @checks_match_claims(id)
+  @estimate.accuracies[id]
 }
 
 // Returns the value to believe, or none if nobody has mentioned or confirmed the subject.

@@ -106,21 +106,60 @@ pub fn starting_accuracies(table: Table) -> Accuracies {
 
 // A source is judged only by its own claims, and only by those that can be checked.
 pub fn estimate_accuracies(table: Table, beliefs: Beliefs) -> Accuracies {
-  Accuracies.filled_by(table.sources, source => {
-    var right = usual_accuracy * usual_accuracy_weight, judged = usual_accuracy_weight
-    for pick in source.picks {
-      if not can_be_checked(table, pick) { continue }
-      right += beliefs[pick]
-      judged += 1.0
-    }
+  claim are_accuracies(result, table, beliefs)
 
-    right / judged
-  })
+  Accuracies.filled_by(table.sources, source => accuracy(table, beliefs, source.picks))
+}
+
+fn accuracy(table: Table, beliefs: Beliefs, picks: [CandidateId]) -> F64 {
+  claim identical(result, accuracy_over(checked(table, picks), beliefs))
+
+  var right = usual_accuracy * usual_accuracy_weight, judged = 0
+  for at, pick in picks {
+    invariant judged == checked(table, picks[..at]).size
+    invariant identical(right, total_right(checked(table, picks[..at]), beliefs))
+
+    prove picks[..at + 1] == picks[..at] + [pick]
+    if not can_be_checked(table, pick) { continue }
+    prove checked(table, picks[..at + 1]) == checked(table, picks[..at]) + [pick]
+    right += beliefs[pick]
+    judged += 1
+  }
+
+  right / (usual_accuracy_weight + F64(judged))
 }
 
 // Whether the user or a second source has spoken about a candidate's subject.
 fn can_be_checked(table: Table, id: CandidateId) -> Bool {
+  claim result == is_checked(table, id)
+
   candidate = table.candidates[id]
   subject = table.subjects[candidate.subject]
+  candidate.voters.size > 1 or subject.candidates.size > 1 or subject.confirmed is not none
+}
+
+pub spec fn are_accuracies(accuracies: Accuracies, table: Table, beliefs: Beliefs) -> Bool {
+  accuracies.items.size == table.sources.size and every at, source in table.sources {
+    identical(accuracies.items[at], accuracy_over(checked(table, source.picks), beliefs))
+  }
+}
+
+// The mean chance of some claims, after those that every source starts with.
+pub spec fn accuracy_over(picks: [CandidateId], beliefs: Beliefs) -> F64 {
+  total_right(picks, beliefs) / (usual_accuracy_weight + F64(min(picks.size, 1 << 48)))
+}
+
+spec fn total_right(picks: [CandidateId], beliefs: Beliefs) -> F64 {
+  last = picks.last() else return usual_accuracy * usual_accuracy_weight
+  total_right(picks[..picks.size - 1], beliefs) + (beliefs.items.get(Int(last)) else 0.0)
+}
+
+pub spec fn checked(table: Table, picks: [CandidateId]) -> [CandidateId] {
+  picks.filter(pick => is_checked(table, pick))
+}
+
+pub spec fn is_checked(table: Table, id: CandidateId) -> Bool {
+  candidate = table.candidates.get(Int(id)) else return false
+  subject = table.subjects.get(Int(candidate.subject)) else return false
   candidate.voters.size > 1 or subject.candidates.size > 1 or subject.confirmed is not none
 }
