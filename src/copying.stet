@@ -16,10 +16,23 @@ import ./voting { Accuracies, PerClaim, Shares }
 pub type Ranks = SideTable<SourceId, Int>
 
 pub fn rank(table: Table, accuracies: Accuracies) -> Ranks {
+  claim result.items.size == table.sources.size and result.items.all_distinct(place => place)
+
   var order = List.filled_by(table.sources.size, at => SourceId.at(table.sources, at))
   order.sort_by(id => -accuracies[id])
   var ranks = Ranks.filled(table.sources, 0)
-  for place, id in order { ranks[id] = place }
+  for place, id in order {
+    invariant ranks.items.size == table.sources.size
+    invariant every at in 0..place { ranks[order[at]] == at }
+
+    ranks[id] = place
+  }
+
+  prove every at in 0..table.sources.size { order.has(SourceId(at)) }
+  prove every at in 0..table.sources.size {
+    0 <= ranks.items[at] < order.size and Int(order[ranks.items[at]]) == at
+  }
+
   ranks
 }
 
@@ -64,6 +77,11 @@ pub data Grounds {
   vouched: Vouched,
   ranks: Ranks,
   coincidences: PerClaim,
+}
+
+// No two sources have the same rank.
+pub spec fn Grounds.ranks_all(self, table: Table) -> Bool {
+  @ranks.items.size == table.sources.size and @ranks.items.all_distinct(place => place)
 }
 
 // These lookups give claims an answer for any id.

@@ -29,6 +29,7 @@ pub data Estimate {
 // What's true of the estimate after any round.
 pub spec fn Estimate.follows_from(self, table: Table, options: Options) -> Bool {
   opposition.are_standings(@grounds.standings, table)
+    and @grounds.ranks_all(table)
     and voting.are_accuracies(@accuracies, table, @beliefs)
     and voting.honors_confirmations(@beliefs, table)
     and any is_opening: Bool {
@@ -70,6 +71,7 @@ fn Estimate.start(table: Table, options: Options) -> Estimate {
 
 fn Estimate.improve(edit self, table: Table, mixups: Mixups, round: Int, options: Options) {
   proved require table.is_whole() and opposition.are_standings(@grounds.standings, table)
+  proved require round == 0 or @grounds.ranks_all(table)
   claim @follows_from(table, options)
 
   is_opening = round < opening_rounds

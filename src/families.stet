@@ -9,82 +9,215 @@ pub data Family {
   links: List<Pair>,
 }
 
+// A link, before its claims are listed.
+data Edge { original: SourceId, copier: SourceId }
+
 // Returns the families, in order of their first source. A source that's in none was not found to
 // depend on any other.
 pub fn Report.families(self) -> List<Family> {
-  claim every family in result {
-    every link in family.links { is_link(link, @claims, @options) }
+  claim every family in result { is_family(family, @claims, @options) }
+
+  // No source is in two families.
+  claim every at, family in result {
+    every other in result[..at] { not family.sources.any(source => other.sources.has(source)) }
   }
 
-  var groups = UnionFind.new()
-  links = @links(edit groups)
-
-  var families = Map<Size, Family>()
-  for id, source in @table.sources {
-    invariant every _, family in families { family.links.is_empty() }
-
-    edit family = families.get_or_insert(groups.find(id), Family { sources: [], links: [] })
-    family.sources.push(source.name)
-  }
-
-  for link in links {
-    invariant every _, family in families {
-      every each in family.links { is_link(each, @claims, @options) }
-    }
-
-    root = groups.find(Int(@source_id(link.first)))
-    families[root].links.push(link)
-  }
-
-  var found = families.values()
-  found.retain(family => family.sources.size > 1)
-  found
-}
-
-// Joins each source to those that it's dependent on, strongest first, and returns the pairs that
-// joined two groups.
-fn Report.links(self, edit groups: UnionFind) -> List<Pair> {
-  claim every link in result { is_link(link, @claims, @options) }
-
-  var comparer = Comparer.new(@table), links = List<Pair>()
-  var order = List.filled_by(@table.sources.size, at => SourceId.at(@table.sources, at))
-  order.sort_by(id => @estimate.grounds.ranks[id])
-  for copier in order {
-    for original in @likely_originals(copier, edit comparer) {
-      if groups.find(Int(original)) == groups.find(Int(copier)) { continue }
-      pair = @pair(@table.sources[original].name, @table.sources[copier].name)
-        else panic("an original is another source")
-
-      if pair.verdict == :dependent {
-        _ = groups.union(Int(original), Int(copier))
-        links.push(pair)
+  // No dependence is left out.
+  claim every first: Text {
+    every second: Text {
+      if @pair(first, second) returns some(pair) and pair.verdict == :dependent {
+        any family in result { family.sources.has(first) and family.sources.has(second) }
       }
     }
   }
 
-  links
-}
+  (labels, edges) = @join_dependents()
+  groups = @groups(labels)
+  by_label = edges.group_by(edge => labels[Int(edge.copier)])
+  families = groups.map(group => {
+    label = labels[Int(group[0])]
+    own = by_label[label]
+    prove every edge in own { edges.has(edge) and labels[Int(edge.copier)] == label }
+    prove every edge in edges {
+      if labels[Int(edge.copier)] == label { own.has(edge) }
+    }
 
-// Returns every higher-ranked source that `pair` could call dependent, the likeliest first. This
-// only saves time, since listing a pair's claims costs far more than ruling the pair out.
-fn Report.likely_originals(self, copier: SourceId, edit comparer: Comparer) -> List<SourceId> {
-  proved require comparer.fits(@table)
-  claim comparer.fits(@table)
+    proof @group_is_connected(labels, edges, group, own)
+    @family(group, own)
+  })
 
-  var shares_a_mistake = Set<SourceId>()
-  for pick in @table.sources[copier].picks {
-    if @is_mistake(pick) { shares_a_mistake.extend(@table.candidates[pick].voters) }
+  proof @families_are_apart(labels, groups, families)
+  prove every first: Text {
+    every second: Text {
+      if @pair(first, second) returns some(pair) and pair.verdict == :dependent {
+        any family in families { family.sources.has(first) and family.sources.has(second) }
+      }
+    }
+  } by {
+    @dependent_pair_has_a_family(labels, groups, families, first, second)
   }
 
+  families
+}
+
+// Returns each group of two or more sources that have the same label.
+fn Report.groups(self, labels: [Size]) -> List<List<SourceId>> {
+  proved require labels.size == @table.sources.size
+  claim @are_labeled(result, labels)
+
+  ids = List.filled_by(@table.sources.size, at => SourceId.at(@table.sources, at))
+  prove every id: SourceId, _ in @table.sources { ids[Int(id)] == id }
+  prove ids.strictly_sorted((a, b) => a < b)
+  by_label = ids.group_by(id => labels[Int(id)])
+  prove every label, group in by_label {
+    @is_labeled(group, labels) and labels[Int(group[0])] == label
+  } by {
+    prove group == ids.filter(id => labels[Int(id)] == label)
+    prove group.strictly_sorted((a, b) => a < b)
+    prove every id in group { Int(id) < labels.size and labels[Int(id)] == label }
+    prove every id: SourceId, _ in @table.sources {
+      if labels[Int(id)] == label { group.has(id) }
+    }
+  }
+
+  var groups = by_label.values()
+  prove every group in groups { @is_labeled(group, labels) }
+  prove groups.all_distinct(group => label_of(group, labels))
+  prove every id: SourceId, _ in @table.sources { groups.any(group => group.has(id)) } by {
+    prove by_label.has(labels[Int(id)])
+    prove by_label[labels[Int(id)]].has(id)
+  }
+
+  groups.retain(group => group.size > 1)
+  groups
+}
+
+fn Report.family(self, members: [SourceId], edges: [Edge]) -> Family {
+  proved require @is_spanned(members, edges)
+  claim @names(result, members)
+  claim is_family(result, @claims, @options)
+
+  sources = members.map(id => @table.sources[id].name)
+  links = edges.map(edge => @link(edge))
+  prove every at, edge in edges {
+    links[at].first == @table.sources[edge.original].name
+      and links[at].second == @table.sources[edge.copier].name
+  }
+
+  prove every at, id in members { sources[at] == @table.sources[id].name }
+  prove every link in links { sources.has(link.first) and sources.has(link.second) }
+  Family { sources, links }
+}
+
+fn Report.link(self, edge: Edge) -> Pair {
+  proved require @depends_on(edge.copier, edge.original)
+  claim result.first == @table.sources[edge.original].name
+    and result.second == @table.sources[edge.copier].name
+  claim result.verdict == :dependent and is_sound(result, @claims, @options)
+
+  @pair(@table.sources[edge.original].name, @table.sources[edge.copier].name)
+    else panic("an original is another source")
+}
+
+// Joins each source to those that it's dependent on, strongest first. Returns a label for each
+// source, which is the same throughout a group, and the pairs that joined two groups.
+fn Report.join_dependents(self) -> (List<Size>, List<Edge>) {
+  claim result.0.size == @table.sources.size and @are_groups(result.0, result.1)
+  claim every copier: SourceId, _ in @table.sources { @is_joined(result.0, copier) }
+
+  var comparer = Comparer.new(@table), groups = UnionFind.new(), edges = List<Edge>()
+  var order = List.filled_by(@table.sources.size, at => SourceId.at(@table.sources, at))
+  prove every id: SourceId, _ in @table.sources { order[Int(id)] == id }
+  order.sort_by(id => @estimate.grounds.ranks[id])
+  for at, copier in order {
+    invariant comparer.fits(@table) and @are_groups(@labels(groups), edges)
+    invariant every done in order[..at] { @is_joined(@labels(groups), done) }
+
+    originals = @originals(copier, edit comparer)
+    for next, original in originals {
+      invariant @are_groups(@labels(groups), edges)
+      invariant every done in order[..at] { @is_joined(@labels(groups), done) }
+      invariant every done in originals[..next] {
+        groups.smallest_in_set(Int(done)) == groups.smallest_in_set(Int(copier))
+      }
+
+      spec before = @labels(groups)
+      if groups.union(Int(original), Int(copier)) {
+        proof @join_keeps_groups(before, @labels(groups), edges, Edge { original, copier })
+        edges.push(Edge { original, copier })
+      } else {
+        prove @labels(groups) == before
+      }
+    }
+  }
+
+  labels = groups.labels(@table.sources.size)
+  prove labels == @labels(groups)
+  (labels, edges)
+}
+
+// Returns the higher-ranked sources that `pair` would call dependent, the likeliest first. This
+// saves time, since listing a pair's claims costs far more than ruling the pair out.
+fn Report.originals(self, copier: SourceId, edit comparer: Comparer) -> List<SourceId> {
+  proved require comparer.fits(@table)
+  claim comparer.fits(@table)
+  claim every other in result {
+    Int(other) < @table.sources.size and @depends_on(copier, other)
+  }
+
+  claim every other: SourceId, _ in @table.sources {
+    if @depends_on(copier, other) { result.has(other) }
+  }
+
+  accomplices = @share_a_mistake_with(copier)
   var originals = comparer.originals(@table, copier, @estimate.grounds, @options)
-  originals.retain(each => {
-    each.suspicion.chance >= @options.dependent_at and shares_a_mistake.has(each.source)
-  })
+  originals.retain(
+    each => each.suspicion.chance >= @options.dependent_at and accomplices.has(each.source)
+  )
+  prove every other: SourceId, _ in @table.sources {
+    if @depends_on(copier, other) { originals.any(each => each.source == other) }
+  }
 
   originals.sort_by(each => -each.suspicion.log_odds)
   originals.map(each => each.source)
 }
 
-pub spec fn is_link(pair: Pair, claims: Claims, options: Options) -> Bool {
-  pair.verdict == :dependent and is_sound(pair, claims, options)
+fn Report.share_a_mistake_with(self, copier: SourceId) -> Set<SourceId> {
+  claim every other: SourceId { result.has(other) == @share_a_mistake(copier, other) }
+
+  var others = Set<SourceId>()
+  picks = @table.sources[copier].picks
+  for at, pick in picks {
+    invariant every other: SourceId {
+      others.has(other)
+        == picks[..at].any(each => @table.votes_for(other, each) and @is_outvoted(each))
+    }
+
+    if @is_mistake(pick) { others.extend(@table.candidates[pick].voters) }
+  }
+
+  others
+}
+
+// What every Family promises, in terms of the claims that the user gave.
+pub spec fn is_family(family: Family, claims: Claims, options: Options) -> Bool {
+  family.sources.size > 1
+    and family.sources.strictly_sorted((a, b) => a < b)
+    and (every link in family.links {
+      link.verdict == :dependent
+        and is_sound(link, claims, options)
+        and family.sources.has(link.first)
+        and family.sources.has(link.second)
+    })
+    and is_connected(family)
+}
+
+// However the sources are split in two, some link has an end on each side.
+spec fn is_connected(family: Family) -> Bool {
+  every side: Set<Text> {
+    if family.sources.any(source => side.has(source))
+        and family.sources.any(source => not side.has(source)) {
+      family.links.any(link => side.has(link.first) != side.has(link.second))
+    }
+  }
 }

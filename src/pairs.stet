@@ -45,6 +45,16 @@ pub fn Report.pair(self, first: Str, second: Str) -> Pair? {
     pair.verdict == :undecided or (pair.verdict == :independent and pair.chance == 0.0)
   }
 
+  claim if result is some(pair) {
+    every a: SourceId, ours in @table.sources {
+      every b: SourceId, theirs in @table.sources {
+        if ours.name == first and theirs.name == second {
+          (pair.verdict == :dependent) == (@depends_on(a, b) or @depends_on(b, a))
+        }
+      }
+    }
+  }
+
   if first == second { return none }
   ours = try @claims.by_source.get(first)
   theirs = try @claims.by_source.get(second)
@@ -52,6 +62,7 @@ pub fn Report.pair(self, first: Str, second: Str) -> Pair? {
   shared = @shared_claims(copier, ours, theirs)
   seen = copying.compare(@table, @estimate.grounds, copier, original)
   proof copying.evidence_matches_claims(@table, @claims, @estimate.grounds, copier, original)
+  proof @shared_mistakes_match(copier, original, shared, ours, theirs)
   chance = seen.judge(@estimate.grounds.peers[copier], @options)?.chance
   Pair {
     first,
@@ -91,6 +102,8 @@ fn Report.shared_claims(
     is_fairly_marked(each.is_mistake, each.subject, each.value, @claims)
   }
 
+  claim every each in result { each.is_mistake == @errs_about(copier, each.subject) }
+
   agreed = ours.filter((subject, value) => theirs.get(subject) == value)
   var shared = agreed.map((subject, value) => {
     (is_mistake, coincidence) = @assess(copier, subject)
@@ -103,6 +116,7 @@ fn Report.shared_claims(
 
 // Returns whether a source's claim about a subject is a mistake, and its coincidence.
 fn Report.assess(self, source: SourceId, subject: Str) -> (Bool, F64) {
+  claim result.0 == @errs_about(source, subject)
   claim if @claims.value(@table.sources[source].name, subject) is some(value) {
     is_fairly_marked(result.0, subject, value, @claims)
   }
@@ -117,9 +131,37 @@ fn Report.is_mistake(self, id: CandidateId) -> Bool {
   proved require Int(id) < @table.candidates.size
   claim is_fairly_marked(result, @table.subject_name(id), @table.candidates[id].value, @claims)
 
+  claim result == @is_outvoted(id)
+
   beliefs = @estimate.beliefs
   proof @rivals_were_given(id)
   @table.alternatives(id).any(rival => rival != id and beliefs[rival] > 2.0 * beliefs[id])
+}
+
+spec fn Report.is_outvoted(self, id: CandidateId) -> Bool {
+  beliefs = @estimate.beliefs.items
+  @table.alternatives_of(id).any(
+    rival => rival != id
+      and (beliefs.get(Int(rival)) else 0.0) > 2.0 * (beliefs.get(Int(id)) else 0.0)
+  )
+}
+
+spec fn Report.errs_about(self, source: SourceId, subject: Str) -> Bool {
+  @table.picks_of(source).any(pick => @table.subject_name(pick) == subject and @is_outvoted(pick))
+}
+
+spec fn Report.share_a_mistake(self, copier: SourceId, other: SourceId) -> Bool {
+  @table.picks_of(copier).any(pick => @table.votes_for(other, pick) and @is_outvoted(pick))
+}
+
+// Whether a pair is dependent, with `copier` as the lower in rank.
+spec fn Report.depends_on(self, copier: SourceId, original: SourceId) -> Bool {
+  grounds = @estimate.grounds
+  seen = copying.evidence_between(@table, grounds, copier, original)
+  grounds.outranks(original, copier)
+    and @share_a_mistake(copier, original)
+    and seen.judge(grounds.peers_of(copier), @options) is some(suspicion)
+    and suspicion.chance >= @options.dependent_at
 }
 
 // What every Pair promises, in terms of the claims that the user gave.

@@ -87,3 +87,39 @@ proof fn Report.check_matches_claims(self, id: SourceId, pick: CandidateId) {
     }
   }
 }
+
+proof fn Report.shared_mistakes_match(
+  self,
+  copier: SourceId,
+  other: SourceId,
+  shared: [SharedClaim],
+  ours: Map<Text, Text>,
+  theirs: Map<Text, Text>,
+) {
+  require Int(copier) < @table.sources.size, Int(other) < @table.sources.size
+
+  spec a = @table.sources[copier].name
+  spec b = @table.sources[other].name
+
+  require @claims.by_source.get(a) is some(x)
+    and @claims.by_source.get(b) is some(y)
+    and ((identical(ours, x) and identical(theirs, y))
+      or (identical(ours, y) and identical(theirs, x)))
+  require lists_what_is_shared(shared, ours, theirs)
+  require every each in shared { each.is_mistake == @errs_about(copier, each.subject) }
+
+  claim shared.any(each => each.is_mistake) == @share_a_mistake(copier, other)
+
+  prove every pick in @table.picks_of(copier) {
+    @table.votes_for(other, pick) == shared.any(each => each.subject == @table.subject_name(pick))
+  } by {
+    table.claims_are_votes(@table, @claims, copier, @table.candidates[pick].subject)
+    table.claims_are_votes(@table, @claims, other, @table.candidates[pick].subject)
+    spec subject = @table.subject_name(pick)
+    spec value = @table.candidates[pick].value
+    prove @claims.value(a, subject) == value
+    prove @table.votes_for(other, pick) == (@claims.value(b, subject) == value)
+    prove @table.votes_for(other, pick)
+      == (ours.get(subject) == value and theirs.get(subject) == value)
+  }
+}

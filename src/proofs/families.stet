@@ -1,0 +1,181 @@
+// Why the groups that dependent pairs join are the families.
+part of report
+
+spec fn Report.are_labeled(self, groups: [List<SourceId>], labels: [Int]) -> Bool {
+  labels.size == @table.sources.size
+    and (every group in groups { group.size > 1 and @is_labeled(group, labels) })
+    and groups.all_distinct(group => label_of(group, labels))
+    and every a: SourceId, _ in @table.sources {
+      every b: SourceId, _ in @table.sources {
+        if a != b and labels[Int(a)] == labels[Int(b)] {
+          groups.any(group => group.has(a) and group.has(b))
+        }
+      }
+    }
+}
+
+// Whether a group has all the sources with one label, in order.
+spec fn Report.is_labeled(self, group: [SourceId], labels: [Int]) -> Bool {
+  group.size > 0
+    and group.strictly_sorted((a, b) => a < b)
+    and (every id in group {
+      Int(id) < labels.size and labels[Int(id)] == label_of(group, labels)
+    })
+    and every id: SourceId, _ in @table.sources {
+      if labels.get(Int(id)) == label_of(group, labels) { group.has(id) }
+    }
+}
+
+spec fn label_of(group: [SourceId], labels: [Int]) -> Int? { labels.get(Int(try group.first())) }
+
+// Whether the edges are dependences among the members, and connect them.
+spec fn Report.is_spanned(self, members: [SourceId], edges: [Edge]) -> Bool {
+  members.size > 1
+    and members.strictly_sorted((a, b) => a < b)
+    and (every edge in edges {
+      @depends_on(edge.copier, edge.original)
+        and members.has(edge.original)
+        and members.has(edge.copier)
+    })
+    and every side: Set<Text> {
+      if every edge in edges { @is_on(side, edge.original) == @is_on(side, edge.copier) } {
+        every id in members { @is_on(side, id) == @is_on(side, members[0]) }
+      }
+    }
+}
+
+spec fn Report.names(self, family: Family, members: [SourceId]) -> Bool {
+  family.sources.size == members.size
+    and every at, id in members { @table.sources.get(Int(id))?.name == family.sources[at] }
+}
+
+spec fn Report.labels(self, groups: UnionFind) -> [Int] {
+  claim result.size == @table.sources.size
+    and every at, label in result { label == groups.smallest_in_set(at) }
+
+  range_list(0, @table.sources.size).map(at => groups.smallest_in_set(at))
+}
+
+// Whether a source has the same label as all of its originals.
+spec fn Report.is_joined(self, labels: [Int], copier: SourceId) -> Bool {
+  every other: SourceId, _ in @table.sources {
+    if @depends_on(copier, other) { labels.get(Int(other)) == labels.get(Int(copier)) }
+  }
+}
+
+// Each edge is a dependence inside a group, and each group's own edges connect it.
+spec fn Report.are_groups(self, labels: [Int], edges: [Edge]) -> Bool {
+  labels.size == @table.sources.size
+    and (every edge in edges {
+      Int(edge.original) < labels.size
+        and Int(edge.copier) < labels.size
+        and @depends_on(edge.copier, edge.original)
+        and labels[Int(edge.original)] == labels[Int(edge.copier)]
+    })
+    and every a: SourceId, _ in @table.sources {
+      every b: SourceId, _ in @table.sources {
+        every side: Set<Text> {
+          if labels[Int(a)] == labels[Int(b)] and @is_on(side, a) != @is_on(side, b) {
+            any edge in edges {
+              labels[Int(edge.copier)] == labels[Int(a)]
+                and @is_on(side, edge.original) != @is_on(side, edge.copier)
+            }
+          }
+        }
+      }
+    }
+}
+
+spec fn Report.is_on(self, side: Set<Text>, id: SourceId) -> Bool {
+  @table.sources.get(Int(id)) is some(source) and side.has(source.name)
+}
+
+proof fn Report.join_keeps_groups(self, before: [Int], after: [Int], edges: [Edge], edge: Edge) {
+  require @are_groups(before, edges), after.size == before.size
+  require Int(edge.original) < before.size,
+    Int(edge.copier) < before.size,
+    @depends_on(edge.copier, edge.original)
+
+  spec x = before[Int(edge.original)]
+  spec y = before[Int(edge.copier)]
+
+  require every at, label in before {
+    after[at] == if label == x or label == y { min(x, y) } else { label }
+  }
+
+  claim @are_groups(after, edges + [edge])
+}
+
+proof fn Report.group_is_connected(
+  self,
+  labels: [Int],
+  edges: [Edge],
+  group: [SourceId],
+  own: [Edge],
+) {
+  require @are_groups(labels, edges), @is_labeled(group, labels), group.size > 1
+  require every edge in own {
+    edges.has(edge) and labels.get(Int(edge.copier)) == label_of(group, labels)
+  }
+
+  require every edge in edges {
+    if labels.get(Int(edge.copier)) == label_of(group, labels) { own.has(edge) }
+  }
+
+  claim @is_spanned(group, own)
+}
+
+proof fn Report.families_are_apart(
+  self,
+  labels: [Int],
+  groups: [List<SourceId>],
+  families: [Family],
+) {
+  require @are_labeled(groups, labels), families.size == groups.size
+  require every at, family in families { @names(family, groups[at]) }
+  claim every at, family in families {
+    every other in families[..at] { not family.sources.any(source => other.sources.has(source)) }
+  }
+}
+
+proof fn Report.label_has_a_family(
+  self,
+  labels: [Int],
+  groups: [List<SourceId>],
+  families: [Family],
+  a: SourceId,
+  b: SourceId,
+) {
+  require @are_labeled(groups, labels), families.size == groups.size
+  require every at, family in families { @names(family, groups[at]) }
+  require a != b, Int(a) < labels.size, Int(b) < labels.size, labels[Int(a)] == labels[Int(b)]
+  claim any family in families {
+    family.sources.has(@table.sources[a].name) and family.sources.has(@table.sources[b].name)
+  }
+}
+
+proof fn Report.dependent_pair_has_a_family(
+  self,
+  labels: [Int],
+  groups: [List<SourceId>],
+  families: [Family],
+  first: Text,
+  second: Text,
+) {
+  require @are_labeled(groups, labels), families.size == groups.size
+  require every at, family in families { @names(family, groups[at]) }
+  require every copier: SourceId, _ in @table.sources { @is_joined(labels, copier) }
+  claim if @pair(first, second) returns some(pair) and pair.verdict == :dependent {
+    any family in families { family.sources.has(first) and family.sources.has(second) }
+  }
+
+  if @pair(first, second) returns some(pair) and pair.verdict == :dependent {
+    if @table.sources.find_where(each => each.name == first) is some(a)
+        and @table.sources.find_where(each => each.name == second) is some(b) {
+      prove @depends_on(SourceId(a), SourceId(b)) or @depends_on(SourceId(b), SourceId(a))
+      prove @is_joined(labels, SourceId(a)) and @is_joined(labels, SourceId(b))
+      prove a != b and labels[a] == labels[b]
+      @label_has_a_family(labels, groups, families, SourceId(a), SourceId(b))
+    }
+  }
+}
