@@ -45,6 +45,7 @@ pub fn Report.pair(self, first: Str, second: Str) -> Pair? {
     pair.verdict == :undecided or (pair.verdict == :independent and pair.chance == 0.0)
   }
 
+  // `families` finds the same dependences without calling this for every pair.
   claim if result is some(pair) {
     every a: SourceId, ours in @table.sources {
       every b: SourceId, theirs in @table.sources {
@@ -104,14 +105,26 @@ fn Report.shared_claims(
 
   claim every each in result { each.is_mistake == @errs_about(copier, each.subject) }
 
-  agreed = ours.filter((subject, value) => theirs.get(subject) == value)
-  var shared = agreed.map((subject, value) => {
+  var shared = agreements(ours, theirs).map(((subject, value)) => {
     (is_mistake, coincidence) = @assess(copier, subject)
     SharedClaim { subject, value, is_mistake, coincidence }
   })
 
   shared.sort_by(each => (each.coincidence, each.subject[..]))
   shared
+}
+
+// Returns each subject to which both give the same value, with that value.
+fn agreements(ours: Map<Text, Text>, theirs: Map<Text, Text>) -> List<(Text, Text)> {
+  claim result.size == ours.count((subject, value) => theirs.get(subject) == value)
+  claim every each in result { ours.get(each.0) == each.1 and theirs.get(each.0) == each.1 }
+  claim every subject, value in ours {
+    if theirs.get(subject) == value { result.any(each => each.0 == subject) }
+  }
+
+  ours.filter_map((subject, value) => {
+    if theirs.get(subject) == value { (subject, value) } else { none }
+  })
 }
 
 // Returns whether a source's claim about a subject is a mistake, and its coincidence.
