@@ -134,7 +134,6 @@ fn Tally.add_claim(
 
   candidates = table.alternatives(pick)
   for at, candidate in candidates {
-    invariant @is_tidy() and @evidence.items.size == table.sources.size
     invariant every other: SourceId, _ in table.sources {
       (old @evidence)[other].leads_to(
         @evidence[other],
@@ -167,20 +166,7 @@ fn Tally.add_agreements(edit self, voters: [SourceId], support: Support, standin
     )
   }
 
-  for at, voter in voters {
-    invariant @is_tidy() and @evidence.items.size == (old @evidence).items.size
-    invariant every other, seen in @evidence.items {
-      (old @evidence).items[other].leads_to(
-        seen,
-        voters[..at].has(SourceId(other)),
-        false,
-        support,
-        standing,
-      )
-    }
-
-    @meet(voter).add_agreement(support, standing)
-  }
+  for voter in voters { @meet(voter).add_agreement(support, standing) }
 }
 
 fn Tally.add_disagreements(edit self, voters: [SourceId]) {
@@ -196,20 +182,7 @@ fn Tally.add_disagreements(edit self, voters: [SourceId]) {
     )
   }
 
-  for at, voter in voters {
-    invariant @is_tidy() and @evidence.items.size == (old @evidence).items.size
-    invariant every other, seen in @evidence.items {
-      (old @evidence).items[other].leads_to(
-        seen,
-        false,
-        voters[..at].has(SourceId(other)),
-        [0.0; 3],
-        :unopposed,
-      )
-    }
-
-    @meet(voter).add_disagreements(1)
-  }
+  for voter in voters { @meet(voter).add_disagreements(1) }
 }
 
 // Returns the evidence about another source, and notes that source the first time.
@@ -228,8 +201,6 @@ pub fn compare(table: Table, grounds: Grounds, copier: SourceId, other: SourceId
     invariant identical(seen, evidence_after(table, grounds, copier, other, at))
 
     found = table.find_pick(other, table.candidates[pick].subject)
-    prove (found is some(i) and table.sources[other].picks[i] == pick)
-      == table.votes_for(other, pick)
     prove (found is some(i) and table.sources[other].picks[i] != pick)
       == table.votes_against(other, pick)
     if table.sources[other].picks[found else continue] == pick {

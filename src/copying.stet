@@ -23,14 +23,8 @@ pub fn rank(table: Table, accuracies: Accuracies) -> Ranks {
   var ranks = Ranks.filled(table.sources, 0)
   for place, id in order {
     invariant ranks.items.size == table.sources.size
-    invariant every at in 0..place { ranks[order[at]] == at }
 
     ranks[id] = place
-  }
-
-  prove every at in 0..table.sources.size { order.has(SourceId(at)) }
-  prove every at in 0..table.sources.size {
-    0 <= ranks.items[at] < order.size and Int(order[ranks.items[at]]) == at
   }
 
   ranks
@@ -166,20 +160,7 @@ fn note_discounts(edit kept: Kept, originals: [Original]) {
     }
   }
 
-  for at, original in originals {
-    invariant kept.items.size == (old kept).items.size
-    invariant every other, share in kept.items {
-      if originals[..at].any(each => Int(each.source) == other) {
-        originals.any(
-          each => Int(each.source) == other and identical(share, each.suspicion.kept_share())
-        )
-      } else {
-        identical(share, (old kept).items[other])
-      }
-    }
-
-    kept[original.source] = original.suspicion.kept_share()
-  }
+  for original in originals { kept[original.source] = original.suspicion.kept_share() }
 }
 
 fn clear_discounts(edit kept: Kept, originals: [Original]) {
@@ -191,21 +172,7 @@ fn clear_discounts(edit kept: Kept, originals: [Original]) {
     )
   }
 
-  for at, original in originals {
-    invariant kept.items.size == (old kept).items.size
-    invariant every other, share in kept.items {
-      identical(
-        share,
-        if originals[..at].any(each => Int(each.source) == other) {
-          1.0
-        } else {
-          (old kept).items[other]
-        },
-      )
-    }
-
-    kept[original.source] = 1.0
-  }
+  for original in originals { kept[original.source] = 1.0 }
 }
 
 fn own_shares(table: Table, copier: SourceId, kept: Kept) -> List<F64> {
@@ -217,11 +184,7 @@ fn own_shares(table: Table, copier: SourceId, kept: Kept) -> List<F64> {
   table.sources[copier].picks.map(pick => {
     voters = table.candidates[pick].voters
     var share = 1.0
-    for at, voter in voters {
-      invariant identical(share, product(kept, voters[..at]))
-
-      share *= kept[voter]
-    }
+    for voter in voters { share *= kept[voter] }
 
     share
   })

@@ -44,9 +44,6 @@ pub fn Estimate.new(table: Table, options: Options) -> Estimate {
   var estimate = Estimate.start(table, options)
   mixups = estimate_mixups(table, options)
   for round in 0..options.max_rounds {
-    invariant opposition.are_standings(estimate.grounds.standings, table)
-    invariant round == 0 or estimate.follows_from(table, options)
-
     estimate.improve(table, mixups, round, options)
     if estimate.has_settled { break }
   }

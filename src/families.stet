@@ -66,27 +66,16 @@ fn Report.groups(self, labels: [Size]) -> List<List<SourceId>> {
   claim @are_labeled(result, labels)
 
   ids = List.filled_by(@table.sources.size, at => SourceId.at(@table.sources, at))
-  prove every id: SourceId, _ in @table.sources { ids[Int(id)] == id }
-  prove ids.strictly_sorted((a, b) => a < b)
   by_label = ids.group_by(id => labels[Int(id)])
   prove every label, group in by_label {
     @is_labeled(group, labels) and labels[Int(group[0])] == label
   } by {
     prove group == ids.filter(id => labels[Int(id)] == label)
-    prove group.strictly_sorted((a, b) => a < b)
-    prove every id in group { Int(id) < labels.size and labels[Int(id)] == label }
-    prove every id: SourceId, _ in @table.sources {
-      if labels[Int(id)] == label { group.has(id) }
-    }
   }
 
   var groups = by_label.values()
-  prove every group in groups { @is_labeled(group, labels) }
   prove groups.all_distinct(group => label_of(group, labels))
-  prove every id: SourceId, _ in @table.sources { groups.any(group => group.has(id)) } by {
-    prove by_label.has(labels[Int(id)])
-    prove by_label[labels[Int(id)]].has(id)
-  }
+  prove every id: SourceId, _ in @table.sources { groups.any(group => group.has(id)) }
 
   groups.retain(group => group.size > 1)
   groups
@@ -104,7 +93,6 @@ fn Report.family(self, members: [SourceId], edges: [Edge]) -> Family {
       and links[at].second == @table.sources[edge.copier].name
   }
 
-  prove every at, id in members { sources[at] == @table.sources[id].name }
   prove every link in links { sources.has(link.first) and sources.has(link.second) }
   Family { sources, links }
 }
@@ -127,15 +115,12 @@ fn Report.join_dependents(self) -> (List<Size>, List<Edge>) {
 
   var comparer = Comparer.new(@table), groups = UnionFind.new(), edges = List<Edge>()
   var order = List.filled_by(@table.sources.size, at => SourceId.at(@table.sources, at))
-  prove every id: SourceId, _ in @table.sources { order[Int(id)] == id }
   order.sort_by(id => @estimate.grounds.ranks[id])
   for at, copier in order {
-    invariant comparer.fits(@table) and @are_groups(@labels(groups), edges)
     invariant every done in order[..at] { @is_joined(@labels(groups), done) }
 
     originals = @originals(copier, edit comparer)
     for next, original in originals {
-      invariant @are_groups(@labels(groups), edges)
       invariant every done in order[..at] { @is_joined(@labels(groups), done) }
       invariant every done in originals[..next] {
         groups.smallest_in_set(Int(done)) == groups.smallest_in_set(Int(copier))

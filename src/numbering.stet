@@ -61,13 +61,8 @@ fn Table.add_sources(edit self, names: [Text]) {
 
   @sources = names.map(name => Source { name })
   for id: CandidateId, candidate in @candidates {
-    invariant @sources.size == names.size
-      and every at, source in @sources { source.name == names[at] }
-    invariant @has_picks(Int(id))
-
     spec before = @sources
     for done, voter in candidate.voters {
-      invariant @sources.size == before.size
       invariant every at: SourceId, source in @sources {
         source.name == before[Int(at)].name
           and source.picks

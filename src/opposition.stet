@@ -21,16 +21,10 @@ pub fn standings(table: Table) -> Standings {
   is_seconded = find_seconded(table)
   var all = Standings.filled(table.candidates, :unopposed)
   for done: SubjectId, subject in table.subjects {
-    invariant all.items.size == table.candidates.size
-    invariant every id: CandidateId, candidate in table.candidates {
-      if Int(candidate.subject) < done { all[id] == standing_of(table, id) }
-    }
-
     // Two are enough to give every candidate a rival that's seconded.
     first = subject.candidates.first_where(id => is_seconded[id])
     second = subject.candidates.first_where(id => is_seconded[id] and first != id)
     for at, id in subject.candidates {
-      invariant all.items.size == table.candidates.size
       invariant every each: CandidateId, candidate in table.candidates {
         if candidate.subject < done or subject.candidates[..at].has(each) {
           all[each] == standing_of(table, each)
@@ -38,8 +32,6 @@ pub fn standings(table: Table) -> Standings {
       }
 
       seconded_rival = if first == id { second } else { first }
-      prove (seconded_rival is not none)
-        == subject.candidates.any(rival => rival != id and is_seconded[rival])
       all[id] = if subject.confirmed is some(truth) and truth != id {
         :refuted
       } else if seconded_rival is not none {
@@ -66,8 +58,6 @@ fn find_seconded(table: Table) -> SideTable<CandidateId, Bool> {
   // For each source, the latest one that was found to differ from it.
   var differs_from = SideTable<SourceId, SourceId?>.filled(table.sources, none)
   for id: SourceId, source in table.sources {
-    invariant is_seconded.items.size == table.candidates.size
-      and differs_from.items.size == table.sources.size
     invariant every latest in differs_from.items {
       if latest is some(earlier) { Int(earlier) < id }
     }
@@ -87,7 +77,6 @@ fn find_seconded(table: Table) -> SideTable<CandidateId, Bool> {
     mark_those_that_differ(table, id, edit differs_from)
     spec before = is_seconded
     for at, pick in source.picks {
-      invariant is_seconded.items.size == table.candidates.size
       invariant every each: CandidateId, _ in table.candidates {
         is_seconded[each]
           == (before[each]
@@ -112,20 +101,12 @@ fn mark_those_that_differ(table: Table, id: SourceId, edit marks: SideTable<Sour
   }
 
   picks = table.sources[id].picks
-  for at, pick in picks {
+  for pick in picks {
     invariant marks.items.size == table.sources.size
-    invariant every other: SourceId, _ in table.sources {
-      if picks[..at].any(each => table.votes_against(other, each)) {
-        marks[other] == id
-      } else {
-        marks[other] == (old marks)[other]
-      }
-    }
 
     spec before = marks
     rivals = table.alternatives(pick)
     for done, rival in rivals {
-      invariant marks.items.size == table.sources.size
       invariant every other: SourceId, _ in table.sources {
         if rivals[..done].any(each => each != pick and table.votes_for(other, each)) {
           marks[other] == id
@@ -138,7 +119,6 @@ fn mark_those_that_differ(table: Table, id: SourceId, edit marks: SideTable<Sour
       spec earlier = marks
       voters = table.candidates[rival].voters
       for seen, voter in voters {
-        invariant marks.items.size == table.sources.size
         invariant every other: SourceId, _ in table.sources {
           if voters[..seen].has(other) {
             marks[other] == id

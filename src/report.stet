@@ -90,7 +90,6 @@ pub fn Report.answer(self, subject: Str) -> Answer? {
 
   best = try candidates.first()
   prove best.votes.size > 0 and @claims.value(best.votes[0].source, subject) == best.value
-  prove @claims.by_source.has(best.votes[0].source)
   is_tied = candidates.get(1) is some(second) and second.chance >= tie_ratio * best.chance
   basis: Basis = if is_tied { :tied } else { :favored }
   Answer { subject, value: best.value, basis, chance: best.chance, candidates }
@@ -134,11 +133,6 @@ fn Report.candidates(self, subject: SubjectId) -> List<Candidate> {
   } by {
     if @table.sources.find_where(each => each.name == source) is some(voter) {
       table.claims_are_votes(@table, @claims, SourceId(voter), subject)
-      if @table.subjects[subject].candidates.find_where(
-        id => @table.candidates[id].voters.has(SourceId(voter))
-      ) is some(at) {
-        prove any vote in candidates[at].votes { vote.source == source }
-      }
     }
   }
 

@@ -42,7 +42,6 @@ pub fn estimate_beliefs(
 
   var beliefs = Beliefs.filled(table.candidates, 0.0)
   for at, subject in table.subjects {
-    invariant beliefs.items.size == table.candidates.size
     invariant every id: CandidateId, candidate in table.candidates {
       if table.subjects[candidate.subject].confirmed is some(truth) {
         beliefs[id] == if id == truth and Int(candidate.subject) < at { 1.0 } else { 0.0 }
@@ -62,15 +61,7 @@ pub fn estimate_beliefs(
     for id in subject.candidates { highest = max(highest, scores[id]) }
     total =
       subject.candidates.sum(id => (scores[id] - highest).exp()) + unclaimed * (-highest).exp()
-    spec before = beliefs
-    for id in subject.candidates {
-      invariant beliefs.items.size == table.candidates.size
-      invariant every other: CandidateId, candidate in table.candidates {
-        Int(candidate.subject) == at or identical(beliefs[other], before[other])
-      }
-
-      beliefs[id] = (scores[id] - highest).exp() / total
-    }
+    for id in subject.candidates { beliefs[id] = (scores[id] - highest).exp() / total }
   }
 
   beliefs
@@ -119,9 +110,7 @@ fn accuracy(table: Table, beliefs: Beliefs, picks: [CandidateId]) -> F64 {
     invariant judged == checked(table, picks[..at]).size
     invariant identical(right, total_right(checked(table, picks[..at]), beliefs))
 
-    prove picks[..at + 1] == picks[..at] + [pick]
     if not can_be_checked(table, pick) { continue }
-    prove checked(table, picks[..at + 1]) == checked(table, picks[..at]) + [pick]
     right += beliefs[pick]
     judged += 1
   }

@@ -21,16 +21,10 @@ pub proof fn evidence_matches_claims(
 
   spec picks = table.picks_of(copier)
   evidence_counts_picks(table, grounds, copier, other, picks.size)
-  prove picks[..picks.size] == picks
   overlap_counts_picks(table, claims, copier, other, ours, theirs)
   overlap_counts_picks(table, claims, copier, other, theirs, ours)
   opposition.differing_matches_claims(table, claims, copier, other)
   shared_picks_match_claims(table, claims, copier, other)
-  clearing_is_mutual(claims, ours, theirs)
-}
-
-proof fn clearing_is_mutual(claims: Claims, first: Str, second: Str) {
-  claim claims.is_cleared(first, second) == claims.is_cleared(second, first)
 }
 
 proof fn evidence_counts_picks(
@@ -54,7 +48,6 @@ proof fn evidence_counts_picks(
     evidence_counts_picks(table, grounds, copier, other, count - 1)
     prove not (table.votes_for(other, picks[count - 1])
       and table.votes_against(other, picks[count - 1]))
-    prove picks == table.picks_of(copier)[..count - 1] + [picks[count - 1]]
   }
 }
 
@@ -206,11 +199,6 @@ pub proof fn spared_voter_takes_nothing(
   evidence_matches_claims(table, claims, grounds, copier, other)
 }
 
-proof fn one_times_one(a: F64, b: F64) {
-  require a == 1.0, b == 1.0
-  claim a * b == 1.0
-}
-
 proof fn product_of_ones(
   table: Table,
   grounds: Grounds,
@@ -227,10 +215,6 @@ proof fn product_of_ones(
 
   if voters.last() is some(last) {
     product_of_ones(table, grounds, copier, voters[..voters.size - 1], is_opening, options)
-    one_times_one(
-      share_left(table, grounds, copier, voters[..voters.size - 1], is_opening, options),
-      kept_against(table, grounds, copier, last, is_opening, options),
-    )
   }
 }
 

@@ -172,9 +172,6 @@ proof fn Report.dependent_pair_has_a_family(
   if @pair(first, second) returns some(pair) and pair.verdict == :dependent {
     if @table.sources.find_where(each => each.name == first) is some(a)
         and @table.sources.find_where(each => each.name == second) is some(b) {
-      prove @depends_on(SourceId(a), SourceId(b)) or @depends_on(SourceId(b), SourceId(a))
-      prove @is_joined(labels, SourceId(a)) and @is_joined(labels, SourceId(b))
-      prove a != b and labels[a] == labels[b]
       @label_has_a_family(labels, groups, families, SourceId(a), SourceId(b))
     }
   }

@@ -16,12 +16,6 @@ proof fn voters_made_their_claims(table: Table, ballots: Ballots, claims: Claims
           == candidate.value
     }
   }
-
-  prove every id: CandidateId, candidate in table.candidates {
-    voters_in(ballots, table.subjects[candidate.subject].name, candidate.value) == candidate.voters
-  } by {
-    prove table.subjects[candidate.subject].candidates.has(id)
-  }
 }
 
 proof fn ballots_list_the_claims(table: Table, ballots: Ballots, claims: Claims, names: [Text]) {
@@ -37,30 +31,6 @@ proof fn ballots_list_the_claims(table: Table, ballots: Ballots, claims: Claims,
   claim table.has_single_votes()
   claim table.invents_nothing(claims)
   claim table.omits_nothing(claims)
-
-  voters_made_their_claims(table, ballots, claims, names)
-  prove every id: SourceId, source in table.sources {
-    every name: Text {
-      if claims.value(source.name, name) is not none {
-        any candidate in table.candidates {
-          candidate.voters.has(id) and table.subjects.get(Int(candidate.subject))?.name == name
-        }
-      }
-    }
-  } by {
-    if claims.value(source.name, name) is some(value) {
-      prove voters_in(ballots, name, value) is some(voters) and voters.has(id)
-      prove ballots.has(name)
-      if table.subjects.first_where(subject => subject.name == name) is some(subject) {
-        prove any each in subject.candidates { table.candidates[each].value == value }
-        if subject.candidates.first_where(each => table.candidates[each].value == value)
-            is some(found) {
-          prove table.candidates[found].voters.has(id)
-          prove table.subjects[table.candidates[found].subject].name == name
-        }
-      }
-    }
-  }
 }
 
 // A source votes for a candidate exactly if it gave that value, and for one of a subject's exactly
