@@ -126,8 +126,10 @@ test "forty mirrors outvote three careful sources on their one mistake" {
   expect answers(report) == listing(1) and members(report).is_empty()
 }
 
-test "confirming one of their two mistakes puts the other right" {
+test "a second mistake gives them away, with or without a confirmation" {
   var claims = contest(careful_sources: 3, wrong_to: 2, mirrors: 40)
+  expect answers(analyze(claims)) == listing(0)
+
   claims.confirm("1", "t1")
   expect answers(analyze(claims)) == listing(0)
 }
