@@ -1,7 +1,11 @@
 # Notes
 
 ## Open questions about the spec
-None.
+- Is it acceptable that rule 7 holds for most sets of claims, and not for all? Outside its limits,
+  three sources that are 90% right still lose to a chain of ten copies in about one drawn set in a
+  hundred. I took that as bad luck, and added no limit.
+- How many confirmations are "a few" in rule 7? Five do in most cases, but ten sources that copy
+  only 60% of the time take about twenty. README.md has the figures.
 
 ## Rules that must always hold
 Two sources *differ* if they give different values for some subject that both mention. A value is
@@ -41,8 +45,8 @@ Two sources *differ* if they give different values for some subject that both me
 - A vote is discounted by the chance of dependence, whatever the verdict, unless it's undecided.
 - For the first two rounds, a pair isn't discounted if its case is thin: it shares no mistake about
   a confirmed subject, under a seventh of what it shares is opposed, and it differs more than twice
-  as often as it shares an opposed value. If confirmations start both sources above 88.5%, it's enough
-  that they differ once.
+  as often as it shares an opposed value. If confirmations start both sources above 88.5%, it's
+  enough that they differ once.
 - Subjects that a source never mentioned still teach the package about other sources, such as
   which of them differ, and about common mix-ups, so they can move its results indirectly.
 - Confirming a subject again replaces the earlier value. A confirmed value needs no source.
