@@ -83,6 +83,10 @@ pub fn Report.answer(self, subject: Str) -> Answer? {
     every candidate in answer.candidates { spares_votes(candidate, @claims, @options) }
   }
 
+  claim if result is some(answer) {
+    every candidate in answer.candidates { @is_estimated(candidate, subject) }
+  }
+
   candidates = if @table.find_subject(subject) is some(id) { @candidates(id) } else { [] }
   if @claims.confirmed.get(subject) is some(value) {
     return Answer { subject, value, basis: :confirmed, chance: 1.0, candidates }
@@ -122,6 +126,7 @@ fn Report.candidates(self, subject: SubjectId) -> List<Candidate> {
   proved require Int(subject) < @table.subjects.size
   claim result.size > 0 and lists_the_votes(result, @claims, @table.subjects[subject].name)
   claim every candidate in result { spares_votes(candidate, @claims, @options) }
+  claim every candidate in result { @is_estimated(candidate, @table.subjects[subject].name) }
 
   var candidates = @table.subjects[subject].candidates.map(id => @candidate(id))
   prove every source, _ in @claims.by_source {
@@ -147,7 +152,7 @@ fn Report.candidate(self, id: CandidateId) -> Candidate {
     result.votes[at].source == @table.sources[voter].name
   }
 
-  claim spares_votes(result, @claims, @options)
+  claim spares_votes(result, @claims, @options) and @describes(result, id)
 
   candidate = @table.candidates[id]
   votes = candidate.voters.map(voter => @vote(voter, id))
@@ -157,7 +162,7 @@ fn Report.candidate(self, id: CandidateId) -> Candidate {
 
 fn Report.vote(self, voter: SourceId, id: CandidateId) -> Vote {
   proved require @table.votes_for(voter, id)
-  claim result.source == @table.sources[voter].name
+  claim result.source == @table.sources[voter].name and @is_share(result.share, voter, id)
   claim if every other in @table.voters_of(id) {
     copying.are_spared(result.source, @table.sources[other].name, @claims, @options)
   } {
@@ -169,6 +174,34 @@ fn Report.vote(self, voter: SourceId, id: CandidateId) -> Vote {
   prove @table.sources[voter].picks[at] == id
   proof @spared_vote_is_whole(voter, at)
   Vote { source: @table.sources[voter].name, share: @estimate.shares[voter][at] }
+}
+
+// Whether a candidate shows the estimate's own chance and shares, which the other claims are about.
+spec fn Report.is_estimated(self, candidate: Candidate, subject: Str) -> Bool {
+  any id: CandidateId, _ in @table.candidates {
+    @table.subject_name(id) == subject and @describes(candidate, id)
+  }
+}
+
+spec fn Report.describes(self, candidate: Candidate, id: CandidateId) -> Bool {
+  voters = @table.voters_of(id)
+  @table.candidates.get(Int(id))?.value == candidate.value
+    and identical(candidate.chance, @estimate.beliefs.items.get(Int(id)) else 0.0)
+    and candidate.votes.size == voters.size
+    and every at, vote in candidate.votes {
+      @table.sources.get(Int(voters[at]))?.name == vote.source
+        and @is_share(vote.share, voters[at], id)
+    }
+}
+
+spec fn Report.is_share(self, share: F64, voter: SourceId, id: CandidateId) -> Bool {
+  voters = @table.voters_of(id)
+  any is_opening: Bool {
+    identical(
+      share,
+      copying.share_left(@table, @estimate.grounds, voter, voters, is_opening, @options),
+    )
+  }
 }
 
 // What every Answer promises, in terms of the claims that the user gave.
