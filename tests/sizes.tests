@@ -12,3 +12,21 @@ test "a directory with twenty thousand small copiers has its family listed in go
 
   expect analyze(claims).families().map(family => family.sources.size) == [20_001]
 }
+
+test "comparing two sources takes time for the smaller one's claims only" {
+  // The source with a mistake of its own is taken for the copier.
+  worse = each("large", "small")
+  var claims = Claims.new()
+  for subject in 0..50_000 {
+    claims.add("large", "{subject}", "a")
+    if subject % 10_000 == 0 { claims.add("small", "{subject}", "a") }
+  }
+
+  claims.add(worse, "known", "x")
+  claims.confirm("known", "a")
+  report = analyze(claims)
+  for _ in 0..50_000 {
+    expect report.pair("large", "small")?.overlap == 5
+    expect report.pair("small", "large")?.overlap == 5
+  }
+}
