@@ -191,29 +191,33 @@ fn Tally.meet(edit self, other: SourceId) -> edit Evidence {
   @evidence[other]
 }
 
-// Gathers the evidence about a single pair.
+// Gathers the evidence about a single pair, in time for the smaller source's claims.
 pub fn compare(table: Table, grounds: Grounds, copier: SourceId, other: SourceId) -> Evidence {
-  proved require table.is_whole() and Int(other) < table.sources.size
+  proved require table.is_whole()
+    and Int(copier) < table.sources.size
+    and Int(other) < table.sources.size
   claim identical(result, evidence_between(table, grounds, copier, other))
 
-  var seen = Evidence {}
-  for at, pick in table.sources[copier].picks {
+  picks = table.sources[copier].picks
+  var seen = Evidence {}, at = 0
+  loop {
+    invariant 0 <= at <= picks.size
     invariant identical(seen, evidence_after(table, grounds, copier, other, at))
 
-    found = table.find_pick(other, table.candidates[pick].subject)
-    prove (found is some(i) and table.sources[other].picks[i] != pick)
-      == table.votes_against(other, pick)
-    if table.sources[other].picks[found else continue] == pick {
+    next = table.next_in_common(copier, other, at)
+    proof gaps_add_nothing(table, grounds, copier, other, at, next)
+    pick = picks.get(next) else return seen
+    if table.has_voted(other, pick) {
       seen.add_agreement(
-        evidence.agreement(grounds.coincidences[copier][at]),
+        evidence.agreement(grounds.coincidences[copier][next]),
         grounds.standings[pick],
       )
     } else {
       seen.add_disagreements(1)
     }
-  }
 
-  seen
+    at = next + 1
+  }
 }
 
 pub spec fn evidence_between(

@@ -116,14 +116,17 @@ fn Report.shared_claims(
 
 // Returns each subject to which both give the same value, with that value.
 fn agreements(ours: Map<Text, Text>, theirs: Map<Text, Text>) -> List<(Text, Text)> {
-  claim result.size == ours.count((subject, value) => theirs.get(subject) == value)
+  claim result.all_distinct(each => each.0)
   claim every each in result { ours.get(each.0) == each.1 and theirs.get(each.0) == each.1 }
   claim every subject, value in ours {
     if theirs.get(subject) == value { result.any(each => each.0 == subject) }
   }
 
-  ours.filter_map((subject, value) => {
-    if theirs.get(subject) == value { (subject, value) } else { none }
+  // Only the smaller is walked, since one source can be far larger than each of its many copiers.
+  fewer = if ours.size <= theirs.size { ours } else { theirs }
+  more = if ours.size <= theirs.size { theirs } else { ours }
+  fewer.filter_map((subject, value) => {
+    if more.get(subject) == value { (subject, value) } else { none }
   })
 }
 
@@ -200,7 +203,7 @@ spec fn is_fairly_marked(is_mistake: Bool, subject: Str, value: Str, claims: Cla
   }
 }
 
-// Nothing is made up, nothing is left out, and so by the count nothing is listed twice.
+// Nothing is made up, nothing is left out, and nothing is listed twice.
 spec fn lists_what_is_shared(
   shared: [SharedClaim],
   ours: Map<Text, Text>,
@@ -212,5 +215,5 @@ spec fn lists_what_is_shared(
     and (every subject, value in ours {
       if theirs.get(subject) == value { shared.any(each => each.subject == subject) }
     })
-    and shared.size == ours.count((subject, value) => theirs.get(subject) == value)
+    and shared.all_distinct(each => each.subject)
 }

@@ -71,8 +71,53 @@ pub fn Table.find_pick(self, source: SourceId, subject: SubjectId) -> Size? {
   }
 
   picks = @sources[source].picks
-  at = picks.partition_point(pick => @candidates[pick].subject < subject)
+  at = @picks_before(source, subject)
   if @candidates[try picks.get(at)].subject == subject { at } else { none }
+}
+
+pub fn Table.has_voted(self, source: SourceId, id: CandidateId) -> Bool {
+  proved require @is_whole() and Int(source) < @sources.size and Int(id) < @candidates.size
+  claim result == @votes_for(source, id)
+
+  @find_pick(source, @candidates[id].subject) is some(at) and @sources[source].picks[at] == id
+}
+
+// Returns the first position in a source's `picks`, from `start` on, whose subject the other source
+// mentions too, or else the end. Each list leaps to the other's next subject, so the steps are
+// limited by the shorter one.
+pub fn Table.next_in_common(self, source: SourceId, other: SourceId, start: Size) -> Size {
+  proved require @is_whole() and Int(source) < @sources.size and Int(other) < @sources.size
+  proved require start <= @picks_of(source).size
+  claim start <= result <= @picks_of(source).size
+  claim every at in start..result { not @mentions(other, @picks_of(source)[at]) }
+  claim if @picks_of(source).get(result) is some(pick) { @mentions(other, pick) }
+
+  ours = @sources[source].picks
+  theirs = @sources[other].picks
+  var at = start
+  while at < ours.size {
+    invariant start <= at <= ours.size
+    invariant every done in start..at { not @mentions(other, ours[done]) }
+
+    subject = @candidates[ours[at]].subject
+    next = theirs.get(@picks_before(other, subject)) else return ours.size
+    if @candidates[next].subject == subject { return at }
+    at = @picks_before(source, @candidates[next].subject)
+  }
+
+  at
+}
+
+// Returns how many of a source's claims are about earlier subjects.
+fn Table.picks_before(self, source: SourceId, subject: SubjectId) -> Size {
+  claim result <= @sources[source].picks.size
+  claim if @is_whole() {
+    every at, pick in @sources[source].picks {
+      (at < result) == (@candidates[pick].subject < subject)
+    }
+  }
+
+  @sources[source].picks.partition_point(pick => @candidates[pick].subject < subject)
 }
 
 // These lookups give claims an answer for any id.
@@ -110,6 +155,11 @@ pub spec fn Table.votes_for(self, source: SourceId, id: CandidateId) -> Bool {
 
 pub spec fn Table.votes_against(self, source: SourceId, id: CandidateId) -> Bool {
   @alternatives_of(id).any(rival => rival != id and @votes_for(source, rival))
+}
+
+// Whether a source gives any value for a candidate's subject.
+pub spec fn Table.mentions(self, source: SourceId, id: CandidateId) -> Bool {
+  @votes_for(source, id) or @votes_against(source, id)
 }
 
 // The three lists agree with each other, and a source has one vote for each subject at most.

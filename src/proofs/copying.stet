@@ -39,7 +39,7 @@ proof fn evidence_counts_picks(
 
   spec seen = evidence_after(table, grounds, copier, other, count)
   spec picks = table.picks_of(copier)[..count]
-  claim seen.overlap == picks.count(pick => mentions(table, other, pick))
+  claim seen.overlap == picks.count(pick => table.mentions(other, pick))
   claim (seen.agreements < seen.overlap) == picks.any(pick => table.votes_against(other, pick))
   claim (seen.disputed > 0 or seen.has_refuted)
     == picks.any(pick => shares_opposed(table, other, pick))
@@ -51,8 +51,24 @@ proof fn evidence_counts_picks(
   }
 }
 
-spec fn mentions(table: Table, source: SourceId, pick: CandidateId) -> Bool {
-  table.votes_for(source, pick) or table.votes_against(source, pick)
+proof fn gaps_add_nothing(
+  table: Table,
+  grounds: Grounds,
+  copier: SourceId,
+  other: SourceId,
+  start: Int,
+  end: Int,
+) {
+  require 0 <= start <= end <= table.picks_of(copier).size
+  require every at in start..end { not table.mentions(other, table.picks_of(copier)[at]) }
+  claim identical(
+    evidence_after(table, grounds, copier, other, end),
+    evidence_after(table, grounds, copier, other, start),
+  )
+
+  if start < end {
+    gaps_add_nothing(table, grounds, copier, other, start, end - 1)
+  }
 }
 
 spec fn shares_opposed(table: Table, source: SourceId, pick: CandidateId) -> Bool {
@@ -118,9 +134,9 @@ proof fn overlap_counts_picks(
   require (first == ours and second == theirs) or (first == theirs and second == ours)
 
   claim claims.overlap(first, second)
-    == table.picks_of(copier).count(pick => mentions(table, other, pick))
+    == table.picks_of(copier).count(pick => table.mentions(other, pick))
 
-  spec picks = table.picks_of(copier).filter(pick => mentions(table, other, pick))
+  spec picks = table.picks_of(copier).filter(pick => table.mentions(other, pick))
   spec names = claims.by_source[first].keys().filter(name => claims.by_source[second].has(name))
   prove names.size == claims.overlap(first, second)
   prove names.all_distinct(name => name)
@@ -139,7 +155,7 @@ proof fn overlap_counts_picks(
     pick = tables.candidate_for(table, claims, ours, name)
     tables.claims_are_votes(table, claims, copier, table.candidates[pick].subject)
     tables.claims_are_votes(table, claims, other, table.candidates[pick].subject)
-    prove table.picks_of(copier).has(pick) and mentions(table, other, pick)
+    prove table.picks_of(copier).has(pick) and table.mentions(other, pick)
     prove picks.has(pick)
   }
 
