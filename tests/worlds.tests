@@ -23,6 +23,8 @@ pub data Plan {
   coverage: F64 = 1.0,
   // Every source is drawn to the same outdated value for this many of the subjects.
   outdated: Size = 0,
+  // The clans also mention this many more subjects, which nobody else does and which aren't marked.
+  private: Size = 0,
 }
 
 // `clan_of` has a number for each source, which only the members of one clan share.
@@ -30,10 +32,10 @@ pub data World { claims: Claims, truth: List<Int>, clan_of: Map<Text, Int> }
 
 pub fn Plan.world(self, seed: Int) -> World {
   var rng = random.new(seed)
-  truth = List.filled_by(@subjects, _ => rng.below(@values))
-  var world = World { claims: Claims.new(), truth, clan_of: Map() }
+  truth = List.filled_by(@subjects + @private, _ => rng.below(@values))
+  var world = World { claims: Claims.new(), truth: truth[..@subjects], clan_of: Map() }
   for number, accuracy in @loners {
-    values = @observe(truth, accuracy, edit rng)
+    values = @observe(world.truth, accuracy, edit rng)
     world.add_source(values, -1 - number, @coverage, edit rng)
   }
 

@@ -1,0 +1,26 @@
+// A family's agreement on subjects that nobody else mentions says nothing about its accuracy.
+import copycat { analyze }
+import ./helpers { accuracy, members, with_copies }
+import ./worlds { Clan, Plan }
+
+test "a source isn't made accurate by a copy that repeats it where nobody else looks" {
+  var claims = with_copies(1)
+  for subject in 0..12 { claims.confirm("{subject}", "a") }
+  for subject in 0..300 {
+    claims.add("first", "private {subject}", "v")
+    claims.add("copy0", "private {subject}", if subject % 100 == 0 { "w" } else { "v" })
+  }
+
+  // It has nine of the twelve right.
+  report = analyze(claims)
+  expect members(report) == [["copy0", "first"]]
+  expect accuracy(report, "first").is_near((9.0 + 3.2) / (12.0 + 4.0), 1e-9)
+}
+
+test "two independent sources aren't beaten and accused by a pair that lists more subjects" {
+  set_time_limit(120s)
+  clan = Clan { accuracy: 0.65, copiers: 1 }
+  plan = Plan { loners: [0.85, 0.85], clans: [clan], subjects: 100, private: 300 }
+  score = plan.score(worlds: 100)
+  expect score.percent_right >= 92.5 and score.false_accusations <= 1
+}
