@@ -24,3 +24,19 @@ test "two independent sources aren't beaten and accused by a pair that lists mor
   score = plan.score(worlds: 100)
   expect score.percent_right >= 92.5 and score.false_accusations <= 1
 }
+
+test "an accuracy is near the source's true record, however many subjects only its family lists" {
+  set_time_limit(120s)
+  clan = Clan { copiers: each(1, 3, 9), copy_rate: each(1.0, 0.9, 0.8) }
+  var world = Plan { clans: [clan], subjects: 100, private: each(300, 3000) }.world(each(0..2))
+  world.confirm_disputed(20)
+  report = analyze(world.claims)
+  for source in report.sources() {
+    var right = 0
+    for subject, value in world.truth {
+      if world.claims.value(source, "{subject}") == "{value}" { right += 1 }
+    }
+
+    expect (accuracy(report, source) - F64(right) / 100.0).abs() < 0.05
+  }
+}
