@@ -33,8 +33,9 @@ Two sources *differ* if they give different values for some subject that both me
 ## Other rules
 - Two sources differ even if they overlap too little to be judged.
 - Confirming a value opposes its rivals, but doesn't stop it from being opposed itself.
-- A claim counts toward its source's accuracy only if the subject is confirmed or another source
-  mentions it. Every source starts at 80%, and that start is worth four claims.
+- Every source starts at 80%, and that start is worth four claims.
+- In weighing a pair, a source with fewer than ten witnessed claims is taken to be as accurate as it
+  would be if nobody copied.
 - In the first vote, a source's accuracy comes from that start and from the confirmed subjects for
   which some source gave another value.
 - A source that's worse than guessing is ignored. Its vote never counts against its own value.

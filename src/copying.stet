@@ -3,14 +3,14 @@
 //
 // The data can't say who copied whom. So the sources are ranked by accuracy, and of any two, the
 // lower is treated as the possible copier. A family then votes with its best member's full weight.
-part comparing, proofs/copying
+part comparing, witnesses, proofs/copying
 
 import ./claims { Claims }
 import ./evidence { Evidence, Support, Suspicion }
 import ./opposition { Standing, Standings }
 import ./options { Options }
-import ./table as tables { CandidateId, SourceId, Table }
-import ./voting { Accuracies, PerClaim, Shares }
+import ./table as tables { CandidateId, SourceId, SubjectId, Table }
+import ./voting { Accuracies, PerClaim, Shares, Witnessed }
 
 // Each source's place in order of accuracy, where 0 is the best. Ties go by name.
 pub type Ranks = SideTable<SourceId, Int>
@@ -94,20 +94,24 @@ spec fn Grounds.vouches_for(self, id: SourceId) -> Bool { @vouched.items.get(Int
 // In the opening rounds, any long agreement looks like copying. Careful sources that were
 // discounted for it could lose to one sloppy source, and their right answers would then pass for
 // shared mistakes in every later round. So a thin case has to wait until the vote is trusted.
+//
+// Pairs aren't stored, so this also finds which subjects are witnessed, while they're at hand.
 pub fn estimate_shares(
   table: Table,
   grounds: Grounds,
   is_opening: Bool,
   options: Options,
-) -> Shares {
-  proved require table.is_whole()
-  claim are_shares(result, table, table.sources.size, grounds, is_opening, options)
+) -> (Shares, Witnessed) {
+  proved require table.is_whole() and grounds.ranks_all(table)
+  claim are_shares(result.0, table, table.sources.size, grounds, is_opening, options)
+  claim are_witnessed(result.1, table, table.sources.size, grounds, is_opening, options)
 
   var comparer = Comparer.new(table), shares = Shares.new()
-  var kept = Kept.filled(table.sources, 1.0)
+  var kept = Kept.filled(table.sources, 1.0), witnessed = Witnessed.filled(table.subjects, false)
   for copier: SourceId, _ in table.sources {
     invariant comparer.fits(table) and is_blank(kept, table)
     invariant are_shares(shares, table, copier, grounds, is_opening, options)
+    invariant are_witnessed(witnessed, table, copier, grounds, is_opening, options)
 
     var originals = comparer.originals(table, copier, grounds, options)
     if is_opening { originals.retain(each => not each.is_thin) }
@@ -134,10 +138,11 @@ pub fn estimate_shares(
     }
 
     shares.push(own_shares(table, copier, kept))
+    note_witnesses(edit witnessed, table, grounds, copier, kept)
     clear_discounts(edit kept, originals)
   }
 
-  shares
+  (shares, witnessed)
 }
 
 // For each other source, the share of a vote that one copier keeps where they agree. It's reused,

@@ -5,7 +5,7 @@ import ./opposition
 import ./options { Options }
 import ./rarity
 import ./table { Table }
-import ./voting { Accuracies, Beliefs, PerClaim, Shares }
+import ./voting { Accuracies, Beliefs, PerClaim, Shares, Witnessed }
 
 // A round that moves no estimate by more than this is the last.
 const tolerance = 0.0001
@@ -18,9 +18,10 @@ const opening_rounds = 2
 const ranking_rounds = 10
 
 pub data Estimate {
-  // What `shares` was worked out from.
+  // What `shares` and `witnessed` were worked out from.
   grounds: Grounds,
   shares: Shares,
+  witnessed: Witnessed,
   beliefs: Beliefs,
   accuracies: Accuracies,
   has_settled: Bool = false,
@@ -30,10 +31,13 @@ pub data Estimate {
 pub spec fn Estimate.follows_from(self, table: Table, options: Options) -> Bool {
   opposition.are_standings(@grounds.standings, table)
     and @grounds.ranks_all(table)
-    and voting.are_accuracies(@accuracies, table, @beliefs)
+    and voting.are_accuracies(@accuracies, table, @beliefs, @witnessed)
     and voting.honors_confirmations(@beliefs, table)
     and any is_opening: Bool {
       copying.are_shares(@shares, table, table.sources.size, @grounds, is_opening, options)
+        and copying.are_witnessed(
+          @witnessed, table, table.sources.size, @grounds, is_opening, options,
+        )
     }
 }
 
@@ -63,7 +67,7 @@ fn Estimate.start(table: Table, options: Options) -> Estimate {
   standings = opposition.standings(table)
   vouched = copying.vouch(accuracies)
   grounds = Grounds { peers, standings, vouched, ranks: Ranks.new(), coincidences: PerClaim.new() }
-  Estimate { grounds, shares, beliefs, accuracies }
+  Estimate { grounds, shares, witnessed: voting.mentioned_twice(table), beliefs, accuracies }
 }
 
 fn Estimate.improve(edit self, table: Table, mixups: Mixups, round: Int, options: Options) {
@@ -73,10 +77,10 @@ fn Estimate.improve(edit self, table: Table, mixups: Mixups, round: Int, options
 
   is_opening = round < opening_rounds
   if round < ranking_rounds { @grounds.ranks = copying.rank(table, @accuracies) }
-  @grounds.coincidences = rarity.coincidences(table, mixups, @beliefs, @shares, round)
-  shares = copying.estimate_shares(table, @grounds, is_opening, options)
+  @grounds.coincidences = rarity.coincidences(table, mixups, @beliefs, @shares, @witnessed, round)
+  (shares, witnessed) = copying.estimate_shares(table, @grounds, is_opening, options)
   beliefs = voting.estimate_beliefs(table, @accuracies, shares, options)
-  accuracies = voting.estimate_accuracies(table, beliefs)
+  accuracies = voting.estimate_accuracies(table, beliefs, witnessed)
 
   @has_settled = not is_opening
     and are_close(accuracies.items, @accuracies.items)
@@ -84,6 +88,7 @@ fn Estimate.improve(edit self, table: Table, mixups: Mixups, round: Int, options
     and are_close(shares.items.flat_map(own => own), @shares.items.flat_map(own => own))
 
   @shares = shares
+  @witnessed = witnessed
   @beliefs = beliefs
   @accuracies = accuracies
 }

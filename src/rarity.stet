@@ -6,7 +6,7 @@
 // honest sources look like copiers for agreeing on the truth. So trust is raised over three rounds.
 import ./mixups { Mixups }
 import ./table { CandidateId, SourceId, SubjectId, Table }
-import ./voting { Accuracies, Beliefs, PerClaim, Shares }
+import ./voting { Accuracies, Beliefs, PerClaim, Shares, Witnessed }
 
 // In the first round, no source and no unconfirmed value is given a better chance than this.
 const opening_trust = 0.7
@@ -18,11 +18,15 @@ const sharpness = 4
 // deciding how tempting a mistake is.
 const record_weight = 4.0
 
+// It takes this many witnessed claims to judge a source by those alone.
+const enough_witnessed = 10
+
 pub fn coincidences(
   table: Table,
   mixups: Mixups,
   beliefs: Beliefs,
   shares: Shares,
+  witnessed: Witnessed,
   round: Int,
 ) -> PerClaim {
   trusted = match round {
@@ -34,7 +38,7 @@ pub fn coincidences(
   accuracies = if round == 0 {
     Accuracies.filled(table.sources, opening_trust)
   } else {
-    voting.estimate_accuracies(table, trusted)
+    records(table, trusted, witnessed)
   }
 
   crowd = Crowd.new(table, shares)
@@ -57,6 +61,20 @@ pub fn coincidences(
   }
 
   all
+}
+
+// Returns the accuracy that each source is taken to have by itself. Careful sources can be
+// discounted in the opening rounds, and if nobody else checks them, only their own long agreement
+// can clear them. So a source with few witnessed claims is judged as if nobody copied.
+fn records(table: Table, trusted: Beliefs, witnessed: Witnessed) -> Accuracies {
+  var records = voting.estimate_accuracies(table, trusted, witnessed)
+  if_independent = voting.estimate_accuracies(table, trusted, voting.mentioned_twice(table))
+  for id: SourceId, source in table.sources {
+    count = source.picks.count(pick => witnessed[table.candidates[pick].subject])
+    if count < enough_witnessed { records[id] = if_independent[id] }
+  }
+
+  records
 }
 
 // How many independent sources gave each value and mentioned each subject.

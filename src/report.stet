@@ -61,9 +61,14 @@ pub fn Report.accuracy(self, source: Str) -> F64? {
 
   // It's the mean chance of the source's own claims, so no other subject has a term in it.
   claim if result is some(found) and @table.find_source(source) is some(id) {
-    judged =
-      @table.picks_of(id).filter(pick => @claims.can_check(source, @table.subject_name(pick)))
+    judged = voting.checked(@table, @estimate.witnessed, @table.picks_of(id))
     identical(found, voting.accuracy_over(judged, @estimate.beliefs))
+  }
+
+  // A claim only counts if the user or another source has spoken about its subject. It always does
+  // if the user has, or a source that's undecided or cleared with this one.
+  claim if @table.find_source(source) is some(id) {
+    every pick in @table.picks_of(id) { @is_fairly_counted(source, pick) }
   }
 
   id = try @table.find_source(source)
@@ -174,6 +179,19 @@ fn Report.vote(self, voter: SourceId, id: CandidateId) -> Vote {
   prove @table.sources[voter].picks[at] == id
   proof @spared_vote_is_whole(voter, at)
   Vote { source: @table.sources[voter].name, share: @estimate.shares[voter][at] }
+}
+
+spec fn Report.is_fairly_counted(self, source: Str, pick: CandidateId) -> Bool {
+  subject = @table.subject_name(pick)
+  if voting.is_checked(@table, @estimate.witnessed, pick) {
+    return @claims.can_check(source, subject)
+  }
+
+  not @claims.confirmed.has(subject) and every other: Text {
+    if other != source and @claims.value(other, subject) is not none {
+      not copying.are_spared(source, other, @claims, @options)
+    }
+  }
 }
 
 // Whether a candidate shows the estimate's own chance and shares, which the other claims are about.

@@ -162,6 +162,11 @@ pub spec fn Table.mentions(self, source: SourceId, id: CandidateId) -> Bool {
   @votes_for(source, id) or @votes_against(source, id)
 }
 
+pub spec fn Table.speaks_of(self, source: SourceId, id: SubjectId) -> Bool {
+  subject = @subjects.get(Int(id)) else return false
+  subject.candidates.any(each => @votes_for(source, each))
+}
+
 // The three lists agree with each other, and a source has one vote for each subject at most.
 pub spec fn Table.is_whole(self) -> Bool {
   @has_ordered_names() and @is_grouped() and @has_picks(@candidates.size) and @has_single_votes()

@@ -1,6 +1,6 @@
 // Estimates the true values from the sources' accuracy, and their accuracy from the true values.
 import ./options { Options }
-import ./table { CandidateId, SourceId, Table }
+import ./table { CandidateId, SourceId, SubjectId, Table }
 
 // What a source is taken to be before its claims are looked at. That guess is worth a few claims,
 // which keeps every accuracy above 0 and below 1.
@@ -18,6 +18,17 @@ pub type PerClaim = SideTable<SourceId, List<F64>>
 
 // For each claim, the share of its vote that counts: 1 if it's independent, and near 0 if copied.
 pub type Shares = PerClaim
+
+// For each subject, whether two sources mention it that don't copy each other. If none do, their
+// agreement says nothing about how accurate they are.
+pub type Witnessed = SideTable<SubjectId, Bool>
+
+// What's witnessed if nobody copies.
+pub fn mentioned_twice(table: Table) -> Witnessed {
+  Witnessed.filled_by(table.subjects, subject => {
+    subject.candidates.sum(id => table.candidates[id].voters.size) > 1
+  })
+}
 
 // Returns the log of the factor by which one independent vote raises its value's odds. A source
 // that's worse than guessing is ignored, so that a vote never counts against its own value.
@@ -96,21 +107,21 @@ pub fn starting_accuracies(table: Table) -> Accuracies {
 }
 
 // A source is judged only by its own claims, and only by those that can be checked.
-pub fn estimate_accuracies(table: Table, beliefs: Beliefs) -> Accuracies {
-  claim are_accuracies(result, table, beliefs)
+pub fn estimate_accuracies(table: Table, beliefs: Beliefs, witnessed: Witnessed) -> Accuracies {
+  claim are_accuracies(result, table, beliefs, witnessed)
 
-  Accuracies.filled_by(table.sources, source => accuracy(table, beliefs, source.picks))
+  Accuracies.filled_by(table.sources, source => accuracy(table, beliefs, witnessed, source.picks))
 }
 
-fn accuracy(table: Table, beliefs: Beliefs, picks: [CandidateId]) -> F64 {
-  claim identical(result, accuracy_over(checked(table, picks), beliefs))
+fn accuracy(table: Table, beliefs: Beliefs, witnessed: Witnessed, picks: [CandidateId]) -> F64 {
+  claim identical(result, accuracy_over(checked(table, witnessed, picks), beliefs))
 
   var right = usual_accuracy * usual_accuracy_weight, judged = 0
   for at, pick in picks {
-    invariant judged == checked(table, picks[..at]).size
-    invariant identical(right, total_right(checked(table, picks[..at]), beliefs))
+    invariant judged == checked(table, witnessed, picks[..at]).size
+    invariant identical(right, total_right(checked(table, witnessed, picks[..at]), beliefs))
 
-    if not can_be_checked(table, pick) { continue }
+    if not can_be_checked(table, witnessed, pick) { continue }
     right += beliefs[pick]
     judged += 1
   }
@@ -118,18 +129,22 @@ fn accuracy(table: Table, beliefs: Beliefs, picks: [CandidateId]) -> F64 {
   right / (usual_accuracy_weight + F64(judged))
 }
 
-// Whether the user or a second source has spoken about a candidate's subject.
-fn can_be_checked(table: Table, id: CandidateId) -> Bool {
-  claim result == is_checked(table, id)
+// Whether a candidate's subject is confirmed or witnessed.
+fn can_be_checked(table: Table, witnessed: Witnessed, id: CandidateId) -> Bool {
+  claim result == is_checked(table, witnessed, id)
 
-  candidate = table.candidates[id]
-  subject = table.subjects[candidate.subject]
-  candidate.voters.size > 1 or subject.candidates.size > 1 or subject.confirmed is not none
+  subject = table.candidates[id].subject
+  table.subjects[subject].confirmed is not none or witnessed[subject]
 }
 
-pub spec fn are_accuracies(accuracies: Accuracies, table: Table, beliefs: Beliefs) -> Bool {
+pub spec fn are_accuracies(
+  accuracies: Accuracies,
+  table: Table,
+  beliefs: Beliefs,
+  witnessed: Witnessed,
+) -> Bool {
   accuracies.items.size == table.sources.size and every at, source in table.sources {
-    identical(accuracies.items[at], accuracy_over(checked(table, source.picks), beliefs))
+    identical(accuracies.items[at], accuracy_over(checked(table, witnessed, source.picks), beliefs))
   }
 }
 
@@ -143,12 +158,12 @@ spec fn total_right(picks: [CandidateId], beliefs: Beliefs) -> F64 {
   total_right(picks[..picks.size - 1], beliefs) + (beliefs.items.get(Int(last)) else 0.0)
 }
 
-pub spec fn checked(table: Table, picks: [CandidateId]) -> [CandidateId] {
-  picks.filter(pick => is_checked(table, pick))
+pub spec fn checked(table: Table, witnessed: Witnessed, picks: [CandidateId]) -> [CandidateId] {
+  picks.filter(pick => is_checked(table, witnessed, pick))
 }
 
-pub spec fn is_checked(table: Table, id: CandidateId) -> Bool {
+pub spec fn is_checked(table: Table, witnessed: Witnessed, id: CandidateId) -> Bool {
   candidate = table.candidates.get(Int(id)) else return false
   subject = table.subjects.get(Int(candidate.subject)) else return false
-  candidate.voters.size > 1 or subject.candidates.size > 1 or subject.confirmed is not none
+  (witnessed.items.get(Int(candidate.subject)) else false) or subject.confirmed is not none
 }

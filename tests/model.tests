@@ -1,6 +1,6 @@
 // Works each estimate out again in the plainest way, from the others as a report shows them. This
 // checks the tuned loops, and that the evidence which is listed is the evidence which was used.
-import copycat { Claims, Options, Pair, Report, analyze }
+import copycat { Answer, Claims, Options, Pair, Report, analyze }
 import ./helpers { Sample, accuracy }
 import ./plain { is_cleared }
 import ./worlds { Clan, Plan }
@@ -81,13 +81,22 @@ fn expect_chances_to_follow_from_votes(report: Report) {
   }
 }
 
+// Whether two sources mention the subject, and neither loses half of its vote to the other.
+fn is_witnessed(report: Report, answer: Answer) -> Bool {
+  sources = answer.candidates.flat_map(candidate => candidate.votes.map(vote => vote.source))
+  sources.any(first => sources.any(second => {
+    pair = report.pair(first, second) else return false
+    pair.verdict == :undecided
+      or judge(report.claims, pair, report.sources().size - 1, report.options).1 > 0.5
+  }))
+}
+
 fn expect_accuracies_to_follow_from_chances(report: Report) {
   for source in report.sources() {
     var chances = List<F64>()
     for answer in report.answers() {
       value = report.claims.value(source, answer.subject) else continue
-      mentions = answer.candidates.sum(candidate => candidate.votes.size)
-      if mentions == 1 and answer.basis != :confirmed { continue }
+      if answer.basis != :confirmed and not is_witnessed(report, answer) { continue }
       chances.push(answer.candidates.filter(each => each.value == value).sum(each => each.chance))
     }
 

@@ -264,3 +264,30 @@ pub proof fn spared_voters_take_nothing(
     product_of_ones(table, grounds, copier, voters, is_opening, options)
   }
 }
+
+pub proof fn spared_pair_are_witnesses(
+  table: Table,
+  claims: Claims,
+  grounds: Grounds,
+  first: SourceId,
+  second: SourceId,
+  subject: SubjectId,
+  witnessed: Witnessed,
+  is_opening: Bool,
+  options: Options,
+) {
+  require table.lists(claims), opposition.are_standings(grounds.standings, table)
+  require Int(first) < table.sources.size, Int(second) < table.sources.size
+  require grounds.ranks_all(table), Int(subject) < table.subjects.size
+  claim if are_witnessed(witnessed, table, table.sources.size, grounds, is_opening, options)
+      and first != second
+      and table.speaks_of(first, subject)
+      and table.speaks_of(second, subject)
+      and are_spared(table.sources[first].name, table.sources[second].name, claims, options) {
+    witnessed[subject]
+  }
+
+  evidence_matches_claims(table, claims, grounds, first, second)
+  spared_voter_takes_nothing(table, claims, grounds, first, second, is_opening, options)
+  spared_voter_takes_nothing(table, claims, grounds, second, first, is_opening, options)
+}

@@ -42,15 +42,7 @@ proof fn Report.rivals_were_given(self, id: CandidateId) {
 
 proof fn Report.checks_match_claims(self, id: SourceId) {
   require Int(id) < @table.sources.size
-
-  spec picks = @table.picks_of(id)
-  claim voting.checked(@table, picks)
-    == picks.filter(pick => @claims.can_check(@table.sources[id].name, @table.subject_name(pick)))
-
-  prove every pick in picks {
-    voting.is_checked(@table, pick)
-      == @claims.can_check(@table.sources[id].name, @table.subject_name(pick))
-  } by {
+  claim every pick in @table.picks_of(id) { @is_fairly_counted(@table.sources[id].name, pick) } by {
     @check_matches_claims(id, pick)
   }
 }
@@ -59,32 +51,30 @@ proof fn Report.check_matches_claims(self, id: SourceId, pick: CandidateId) {
   require @table.votes_for(id, pick)
 
   spec source = @table.sources[id].name
-  spec subject = @table.subject_name(pick)
-  claim voting.is_checked(@table, pick) == @claims.can_check(source, subject)
+  claim @is_fairly_counted(source, pick)
 
-  spec voters = @table.voters_of(pick)
-  if voters.size > 1 {
-    spec second = if voters[0] == id { voters[1] } else { voters[0] }
-    prove @table.sources[second].name != source
-      and @claims.value(@table.sources[second].name, subject) is not none
+  spec subject = @table.candidates[pick].subject
+  spec name = @table.subject_name(pick)
+  prove every other: SourceId, each in @table.sources {
+    @table.speaks_of(other, subject) == (@claims.value(each.name, name) is not none)
+  } by {
+    table.claims_are_votes(@table, @claims, other, subject)
   }
 
-  spec alternatives = @table.alternatives_of(pick)
-  if alternatives.size > 1 {
-    prove alternatives[0] != pick or alternatives[1] != pick
-    @rivals_were_given(pick)
-  }
-
-  prove if voting.is_checked(@table, pick) { @claims.can_check(source, subject) }
-  prove every other: Text {
-    if other != source and @claims.value(other, subject) is not none {
-      voting.is_checked(@table, pick)
+  prove if @estimate.witnessed[subject] { @claims.can_check(source, name) }
+  prove every other: SourceId, each in @table.sources {
+    if other != id
+        and @table.speaks_of(other, subject)
+        and copying.are_spared(source, each.name, @claims, @options) {
+      @estimate.witnessed[subject]
     }
   } by {
-    if @claims.value(other, subject) is not none {
-      theirs = table.candidate_for(@table, @claims, other, subject)
-      prove alternatives.has(theirs) and alternatives.has(pick)
-    }
+    copying.spared_pair_are_witnesses(
+      @table, @claims, @estimate.grounds, id, other, subject, @estimate.witnessed, true, @options,
+    )
+    copying.spared_pair_are_witnesses(
+      @table, @claims, @estimate.grounds, id, other, subject, @estimate.witnessed, false, @options,
+    )
   }
 }
 

@@ -1,0 +1,107 @@
+// Finds the subjects on which sources can check each other. A copy can't check its original, or a
+// family would come to look perfect by agreeing wherever nobody else has spoken.
+part of copying
+
+// Two sources check each other if the lower in rank keeps more than this much of its vote.
+const witness_share = 0.5
+
+// Marks the copier's subjects that a higher-ranked source mentions too, which it doesn't copy.
+fn note_witnesses(
+  edit witnessed: Witnessed,
+  table: Table,
+  grounds: Grounds,
+  copier: SourceId,
+  kept: Kept,
+) {
+  proved require table.is_whole() and grounds.ranks_all(table) and Int(copier) < table.sources.size
+  proved require witnessed.items.size == table.subjects.size
+    and kept.items.size == table.sources.size
+  claim witnessed.items.size == table.subjects.size
+  claim every id: SubjectId, _ in table.subjects {
+    witnessed[id]
+      == ((old witnessed)[id]
+        or (table.speaks_of(copier, id) and is_seen_by_another(table, grounds, copier, id, kept)))
+  }
+
+  picks = table.sources[copier].picks
+  for at, pick in picks {
+    invariant witnessed.items.size == table.subjects.size
+    invariant every id: SubjectId, _ in table.subjects {
+      witnessed[id]
+        == ((old witnessed)[id]
+          or (picks[..at].any(each => table.candidates[each].subject == id)
+            and is_seen_by_another(table, grounds, copier, id, kept)))
+    }
+
+    subject = table.candidates[pick].subject
+    if not witnessed[subject] {
+      witnessed[subject] = finds_witness(table, grounds, copier, subject, kept)
+    }
+  }
+}
+
+fn finds_witness(
+  table: Table,
+  grounds: Grounds,
+  copier: SourceId,
+  subject: SubjectId,
+  kept: Kept,
+) -> Bool {
+  proved require table.is_whole()
+    and grounds.ranks_all(table)
+    and kept.items.size == table.sources.size
+  proved require Int(copier) < table.sources.size and Int(subject) < table.subjects.size
+  claim result == is_seen_by_another(table, grounds, copier, subject, kept)
+
+  table.subjects[subject].candidates.any(id => {
+    table.candidates[id].voters.any(other => {
+      grounds.ranks[other] < grounds.ranks[copier] and kept[other] > witness_share
+    })
+  })
+}
+
+spec fn is_seen_by_another(
+  table: Table,
+  grounds: Grounds,
+  copier: SourceId,
+  subject: SubjectId,
+  kept: Kept,
+) -> Bool {
+  any other: SourceId, _ in table.sources {
+    table.speaks_of(other, subject)
+      and grounds.outranks(other, copier)
+      and (kept.items.get(Int(other)) else 1.0) > witness_share
+  }
+}
+
+// Whether `witnessed` has just the subjects on which one of the first `count` sources has a
+// witness.
+pub spec fn are_witnessed(
+  witnessed: Witnessed,
+  table: Table,
+  count: Int,
+  grounds: Grounds,
+  is_opening: Bool,
+  options: Options,
+) -> Bool {
+  witnessed.items.size == table.subjects.size and every id: SubjectId, _ in table.subjects {
+    witnessed[id] == any copier: SourceId, _ in table.sources {
+      Int(copier) < count and has_witness(table, grounds, copier, id, is_opening, options)
+    }
+  }
+}
+
+spec fn has_witness(
+  table: Table,
+  grounds: Grounds,
+  copier: SourceId,
+  subject: SubjectId,
+  is_opening: Bool,
+  options: Options,
+) -> Bool {
+  table.speaks_of(copier, subject) and any other: SourceId, _ in table.sources {
+    table.speaks_of(other, subject)
+      and grounds.outranks(other, copier)
+      and kept_against(table, grounds, copier, other, is_opening, options) > witness_share
+  }
+}
