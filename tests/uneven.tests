@@ -1,6 +1,7 @@
 // A source can be good on some subjects and poor on others. Its right answers on the first kind are
 // no surprise, and no reason to accuse those who give them too.
 import copycat { Claims, analyze }
+import random
 import ./helpers { members }
 
 test "a source isn't accused because another is poor on subjects that it never mentioned" {
@@ -22,4 +23,29 @@ test "a source isn't accused because another is poor on subjects that it never m
 
   report = analyze(claims)
   expect report.pair("atlas", "wide")?.verdict == :independent and members(report).is_empty()
+}
+
+test "independent sources are never suspected for being better on some subjects than on others" {
+  values = each(2, 5, 20)
+  (near, far) = (each(0.85, 0.93, 0.98), each(0.5, 0.7))
+  var rng = random.new(each(0..2)), claims = Claims.new()
+  for (source, subjects, accuracy) in [
+    ("wide", (0, 300), near),
+    ("atlas", (0, 300), near),
+    ("beacon", (0, 300), near),
+    ("compass", (0, 300), near),
+    ("wide", (300, 1000), far),
+    ("digest", (300, 1000), 0.85),
+    ("echo", (300, 1000), 0.85),
+  ] {
+    for subject in subjects.0..subjects.1 {
+      error = if rng.chance(accuracy) { 0 } else { 1 + rng.below(values - 1) }
+      claims.add(source, "{subject}", "{(subject + error) % values}")
+    }
+  }
+
+  report = analyze(claims)
+  for source in report.sources() {
+    if report.pair("wide", source) is some(pair) { expect pair.verdict == :independent }
+  }
 }
