@@ -47,8 +47,7 @@ pub fn Comparer.originals(
       identical(tally.evidence[other], evidence_after(table, grounds, copier, other, at))
     }
 
-    support = evidence.agreement(grounds.coincidences[copier][at])
-    tally.add_claim(table, pick, support, grounds.standings[pick])
+    tally.add_claim(table, pick, grounds.clue(copier, at, pick))
   }
 
   var originals = List<Original>()
@@ -75,7 +74,7 @@ pub fn Comparer.originals(
 
     seen = replace(edit tally.evidence[source], Evidence {})
     if grounds.ranks[source] >= grounds.ranks[copier] { continue }
-    if seen.judge(grounds.peers[copier], options) is some(suspicion) {
+    if seen.judge(grounds.suspect(copier), options) is some(suspicion) {
       is_thin = seen.is_thin(are_vouched_for: grounds.vouched[copier] and grounds.vouched[source])
       originals.push(Original { source, suspicion, is_thin })
     }
@@ -95,7 +94,7 @@ pub spec fn is_original(
   seen = evidence_between(table, grounds, copier, original.source)
   Int(original.source) < table.sources.size
     and grounds.outranks(original.source, copier)
-    and identical(seen.judge(grounds.peers_of(copier), options), some(original.suspicion))
+    and identical(seen.judge(grounds.suspect_of(copier), options), some(original.suspicion))
     and original.is_thin
       == seen.is_thin(grounds.vouches_for(copier) and grounds.vouches_for(original.source))
 }
@@ -113,13 +112,7 @@ spec fn Tally.is_tidy(self) -> Bool {
 }
 
 // Counts one of the copier's claims for or against everyone who mentions its subject.
-fn Tally.add_claim(
-  edit self,
-  table: Table,
-  pick: CandidateId,
-  support: Support,
-  standing: Standing,
-) {
+fn Tally.add_claim(edit self, table: Table, pick: CandidateId, clue: Clue) {
   proved require table.is_whole() and @is_tidy() and @evidence.items.size == table.sources.size
   claim @is_tidy() and @evidence.items.size == table.sources.size
   claim every other: SourceId, _ in table.sources {
@@ -127,8 +120,7 @@ fn Tally.add_claim(
       @evidence[other],
       table.votes_for(other, pick),
       table.votes_against(other, pick),
-      support,
-      standing,
+      clue,
     )
   }
 
@@ -139,50 +131,33 @@ fn Tally.add_claim(
         @evidence[other],
         candidates[..at].has(pick) and table.votes_for(other, pick),
         candidates[..at].any(rival => rival != pick and table.votes_for(other, rival)),
-        support,
-        standing,
+        clue,
       )
     }
 
     voters = table.candidates[candidate].voters
-    if candidate == pick {
-      @add_agreements(voters, support, standing)
-    } else {
-      @add_disagreements(voters)
-    }
+    if candidate == pick { @add_agreements(voters, clue) } else { @add_disagreements(voters, clue) }
   }
 }
 
-fn Tally.add_agreements(edit self, voters: [SourceId], support: Support, standing: Standing) {
+fn Tally.add_agreements(edit self, voters: [SourceId], clue: Clue) {
   proved require @is_tidy() and voters.strictly_sorted((a, b) => a < b)
   claim @is_tidy() and @evidence.items.size == (old @evidence).items.size
   claim every other, seen in @evidence.items {
-    (old @evidence).items[other].leads_to(
-      seen,
-      voters.has(SourceId(other)),
-      false,
-      support,
-      standing,
-    )
+    (old @evidence).items[other].leads_to(seen, voters.has(SourceId(other)), false, clue)
   }
 
-  for voter in voters { @meet(voter).add_agreement(support, standing) }
+  for voter in voters { @meet(voter).add_agreement(clue) }
 }
 
-fn Tally.add_disagreements(edit self, voters: [SourceId]) {
+fn Tally.add_disagreements(edit self, voters: [SourceId], clue: Clue) {
   proved require @is_tidy() and voters.strictly_sorted((a, b) => a < b)
   claim @is_tidy() and @evidence.items.size == (old @evidence).items.size
   claim every other, seen in @evidence.items {
-    (old @evidence).items[other].leads_to(
-      seen,
-      false,
-      voters.has(SourceId(other)),
-      [0.0; 3],
-      :unopposed,
-    )
+    (old @evidence).items[other].leads_to(seen, false, voters.has(SourceId(other)), clue)
   }
 
-  for voter in voters { @meet(voter).add_disagreements(1) }
+  for voter in voters { @meet(voter).add_disagreement(clue) }
 }
 
 // Returns the evidence about another source, and notes that source the first time.
@@ -207,13 +182,11 @@ pub fn compare(table: Table, grounds: Grounds, copier: SourceId, other: SourceId
     next = table.next_in_common(copier, other, at)
     proof gaps_add_nothing(table, grounds, copier, other, at, next)
     pick = picks.get(next) else return seen
+    clue = grounds.clue(copier, next, pick)
     if table.has_voted(other, pick) {
-      seen.add_agreement(
-        evidence.agreement(grounds.coincidences[copier][next]),
-        grounds.standings[pick],
-      )
+      seen.add_agreement(clue)
     } else {
-      seen.add_disagreements(1)
+      seen.add_disagreement(clue)
     }
 
     at = next + 1
@@ -238,21 +211,29 @@ spec fn evidence_after(
   count: Int,
 ) -> Evidence {
   claim 0 <= result.disputed <= result.agreements <= result.overlap <= max(count, 0)
+  claim 0 <= result.right <= result.agreements and 0 <= result.right_alone <= result.overlap
 
   if not 0 < count <= table.picks_of(copier).size { return Evidence {} }
   pick = table.picks_of(copier)[count - 1]
   before = evidence_after(table, grounds, copier, other, count - 1)
-  if table.votes_against(other, pick) { return Evidence { ..before, overlap: before.overlap + 1 } }
+  clue = grounds.clue_of(copier, count - 1, pick)
+  if table.votes_against(other, pick) {
+    right_alone = before.right_alone + Int(clue.is_right)
+    return Evidence { ..before, overlap: before.overlap + 1, right_alone }
+  }
+
   if not table.votes_for(other, pick) { return before }
-  support = evidence.agreement(
-    (grounds.coincidences.items.get(Int(copier)) else []).get(count - 1) else 1.0
-  )
-  standing = grounds.standings.items.get(Int(pick)) else :unopposed
   Evidence {
     overlap: before.overlap + 1,
     agreements: before.agreements + 1,
-    from_agreements: evidence.added(before.from_agreements, support),
-    disputed: before.disputed + Int(standing == :disputed),
-    has_refuted: before.has_refuted or standing == :refuted,
+    right: before.right + Int(clue.is_right),
+    right_alone: before.right_alone,
+    from_rest: if clue.is_right {
+      before.from_rest
+    } else {
+      evidence.added(before.from_rest, clue.support)
+    },
+    disputed: before.disputed + Int(clue.standing == :disputed),
+    has_refuted: before.has_refuted or clue.standing == :refuted,
   }
 }

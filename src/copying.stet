@@ -6,11 +6,12 @@
 part comparing, witnesses, proofs/copying
 
 import ./claims { Claims }
-import ./evidence { Evidence, Support, Suspicion }
-import ./opposition { Standing, Standings }
+import ./evidence { Clue, Evidence, Suspect, Suspicion }
+import ./opposition { Standings }
 import ./options { Options }
+import ./rarity { Rarity }
 import ./table as tables { CandidateId, SourceId, SubjectId, Table }
-import ./voting { Accuracies, PerClaim, Shares, Witnessed }
+import ./voting { Accuracies, Shares, Witnessed }
 
 // Each source's place in order of accuracy, where 0 is the best. Ties go by name.
 pub type Ranks = SideTable<SourceId, Int>
@@ -70,7 +71,24 @@ pub data Grounds {
   standings: Standings,
   vouched: Vouched,
   ranks: Ranks,
-  coincidences: PerClaim,
+  rarity: Rarity,
+}
+
+pub fn Grounds.suspect(self, id: SourceId) -> Suspect {
+  claim identical(result, @suspect_of(id))
+
+  Suspect { peers: @peers[id], accuracy: @rarity.accuracies[id] }
+}
+
+// `pick` is the copier's claim at `at`.
+fn Grounds.clue(self, copier: SourceId, at: Size, pick: CandidateId) -> Clue {
+  claim identical(result, @clue_of(copier, at, pick))
+
+  Clue {
+    support: evidence.agreement(@rarity.coincidences[copier][at]),
+    standing: @standings[pick],
+    is_right: @rarity.are_right[pick],
+  }
 }
 
 // No two sources have the same rank.
@@ -84,7 +102,21 @@ pub spec fn Grounds.outranks(self, a: SourceId, b: SourceId) -> Bool {
   (@ranks.items.get(Int(a)) else 0) < (@ranks.items.get(Int(b)) else 0)
 }
 
-pub spec fn Grounds.peers_of(self, id: SourceId) -> Int { @peers.items.get(Int(id)) else 0 }
+pub spec fn Grounds.suspect_of(self, id: SourceId) -> Suspect {
+  Suspect {
+    peers: @peers.items.get(Int(id)) else 0,
+    accuracy: @rarity.accuracies.items.get(Int(id)) else 1.0,
+  }
+}
+
+spec fn Grounds.clue_of(self, copier: SourceId, at: Int, pick: CandidateId) -> Clue {
+  coincidence = (@rarity.coincidences.items.get(Int(copier)) else []).get(at) else 1.0
+  Clue {
+    support: evidence.agreement(coincidence),
+    standing: @standings.items.get(Int(pick)) else :unopposed,
+    is_right: @rarity.are_right.items.get(Int(pick)) else false,
+  }
+}
 
 spec fn Grounds.vouches_for(self, id: SourceId) -> Bool { @vouched.items.get(Int(id)) else false }
 
@@ -252,7 +284,7 @@ spec fn kept_against(
     return 1.0
   }
 
-  seen.judge(grounds.peers_of(copier), options)?.kept_share() else 1.0
+  seen.judge(grounds.suspect_of(copier), options)?.kept_share() else 1.0
 }
 
 // Whether the rules forbid either source to lose any of its vote to the other.

@@ -3,9 +3,9 @@ import ./copying { Grounds, Ranks }
 import ./mixups { Mixups, estimate_mixups }
 import ./opposition
 import ./options { Options }
-import ./rarity
+import ./rarity { Rarity }
 import ./table { Table }
-import ./voting { Accuracies, Beliefs, PerClaim, Shares, Witnessed }
+import ./voting { Accuracies, Beliefs, Shares, Witnessed }
 
 // A round that moves no estimate by more than this is the last.
 const tolerance = 0.0001
@@ -66,7 +66,7 @@ fn Estimate.start(table: Table, options: Options) -> Estimate {
   peers = copying.count_peers(table, options)
   standings = opposition.standings(table)
   vouched = copying.vouch(accuracies)
-  grounds = Grounds { peers, standings, vouched, ranks: Ranks.new(), coincidences: PerClaim.new() }
+  grounds = Grounds { peers, standings, vouched, ranks: Ranks.new(), rarity: Rarity {} }
   Estimate { grounds, shares, witnessed: voting.mentioned_twice(table), beliefs, accuracies }
 }
 
@@ -77,7 +77,7 @@ fn Estimate.improve(edit self, table: Table, mixups: Mixups, round: Int, options
 
   is_opening = round < opening_rounds
   if round < ranking_rounds { @grounds.ranks = copying.rank(table, @accuracies) }
-  @grounds.coincidences = rarity.coincidences(table, mixups, @beliefs, @shares, @witnessed, round)
+  @grounds.rarity = Rarity.new(table, mixups, @beliefs, @shares, @witnessed, round)
   (shares, witnessed) = copying.estimate_shares(table, @grounds, is_opening, options)
   beliefs = voting.estimate_beliefs(table, @accuracies, shares, options)
   accuracies = voting.estimate_accuracies(table, beliefs, witnessed)

@@ -37,11 +37,26 @@ fn at_each_rate(support: fn(F64) -> F64) -> Support {
   [support(copy_rates[0]), support(copy_rates[1]), support(copy_rates[2])]
 }
 
+// What one of a possible copier's claims shows if another source shares it. Right answers are
+// weighed all together, and not by `support`.
+pub data Clue {
+  support: Support = [0.0; 3],
+  standing: Standing = :unopposed,
+  is_right: Bool = false,
+}
+
+// What's known of a possible copier: how many sources it overlaps enough, and how accurate it is.
+pub data Suspect { peers: Int, accuracy: F64 }
+
 pub data Evidence {
   // The number of subjects that both sources mention, and of those on which they agree.
   overlap: Int = 0,
   agreements: Int = 0,
-  from_agreements: Support = [0.0; 3],
+  // How many of the agreements are on a right answer, and the support from the rest.
+  right: Int = 0,
+  from_rest: Support = [0.0; 3],
+  // On how many of the disagreements the possible copier has the right answer.
+  right_alone: Int = 0,
   // How many of the agreements are on a disputed value, and whether any is on a refuted one.
   disputed: Int = 0,
   has_refuted: Bool = false,
@@ -53,12 +68,12 @@ pub data Suspicion { chance: F64, log_odds: F64, copy_rate: F64 }
 // With no chance of dependence, the rate doesn't matter.
 const cleared = Suspicion { chance: 0.0, log_odds: -F64.infinity(), copy_rate: 0.0 }
 
-pub fn Evidence.add_agreement(edit self, support: Support, standing: Standing) {
+pub fn Evidence.add_agreement(edit self, clue: Clue) {
   @overlap += 1
   @agreements += 1
-  @disputed += Int(standing == :disputed)
-  if standing == :refuted { @has_refuted = true }
-  @from_agreements = added(@from_agreements, support)
+  @disputed += Int(clue.standing == :disputed)
+  if clue.standing == :refuted { @has_refuted = true }
+  if clue.is_right { @right += 1 } else { @from_rest = added(@from_rest, clue.support) }
 }
 
 // Whether `next` is this evidence after one more claim, which the other source may not mention.
@@ -67,26 +82,35 @@ pub spec fn Evidence.leads_to(
   next: Evidence,
   agrees: Bool,
   disagrees: Bool,
-  support: Support,
-  standing: Standing,
+  clue: Clue,
 ) -> Bool {
   next.overlap == @overlap + Int(agrees or disagrees)
     and next.agreements == @agreements + Int(agrees)
-    and next.disputed == @disputed + Int(agrees and standing == :disputed)
-    and next.has_refuted == (@has_refuted or (agrees and standing == :refuted))
+    and next.disputed == @disputed + Int(agrees and clue.standing == :disputed)
+    and next.has_refuted == (@has_refuted or (agrees and clue.standing == :refuted))
+    and next.right == @right + Int(agrees and clue.is_right)
+    and next.right_alone == @right_alone + Int(disagrees and not agrees and clue.is_right)
     and identical(
-      next.from_agreements,
-      if agrees { added(@from_agreements, support) } else { @from_agreements },
+      next.from_rest,
+      if agrees and not clue.is_right { added(@from_rest, clue.support) } else { @from_rest },
     )
 }
 
 pub fn added(a: Support, b: Support) -> Support { [a[0] + b[0], a[1] + b[1], a[2] + b[2]] }
 
-pub fn Evidence.add_disagreements(edit self, count: Size) { @overlap += count }
+pub fn Evidence.add_disagreement(edit self, clue: Clue) {
+  @overlap += 1
+  @right_alone += Int(clue.is_right)
+}
 
-// Returns none if the sources have too little overlap to be judged. `peers` is the number of
-// sources that the possible copier overlaps enough.
-pub fn Evidence.judge(self, peers: Int, options: Options) -> Suspicion? {
+// Returns the chance that the suspect would give a right answer by itself, on these subjects. It
+// may be better on them than on its others, so that's at least its record here.
+pub fn Evidence.right_coincidence(self, suspect: Suspect) -> F64 {
+  max(suspect.accuracy, (F64(@right) + F64(@right_alone)) / (F64(@overlap) + 1.0))
+}
+
+// Returns none if the sources have too little overlap to be judged.
+pub fn Evidence.judge(self, suspect: Suspect, options: Options) -> Suspicion? {
   claim (result is none) == (@overlap < options.min_overlap)
   claim if result is some(suspicion) and @is_cleared() {
     suspicion.chance == 0.0 and identical(suspicion.kept_share(), 1.0)
@@ -94,9 +118,11 @@ pub fn Evidence.judge(self, peers: Int, options: Options) -> Suspicion? {
 
   if @overlap < options.min_overlap { return none }
   if @is_cleared() { return cleared }
-  var support = @from_agreements
+  from_each_right = agreement(@right_coincidence(suspect))
+  var support = @from_rest
   for at in 0..3 {
-    support[at] += F64(@overlap - @agreements) * disagreement[at]
+    support[at] += F64(@right) * from_each_right[at]
+      + F64(@overlap - @agreements) * disagreement[at]
   }
 
   // Likelihoods are taken relative to the highest, so that `exp` can't overflow.
@@ -108,7 +134,7 @@ pub fn Evidence.judge(self, peers: Int, options: Options) -> Suspicion? {
     weighted_rates += likelihood * rate
   }
 
-  log_odds = prior_log_odds(peers, options) + highest + (total / 3.0).ln()
+  log_odds = prior_log_odds(suspect.peers, options) + highest + (total / 3.0).ln()
   Suspicion { chance: 1.0 / (1.0 + (-log_odds).exp()), log_odds, copy_rate: weighted_rates / total }
 }
 

@@ -1,9 +1,11 @@
 fn chance(coincidences: [F64], disagreements: Size) -> F64? {
   var evidence = Evidence {}
-  for coincidence in coincidences { evidence.add_agreement(agreement(coincidence), :refuted) }
+  for coincidence in coincidences {
+    evidence.add_agreement(Clue { support: agreement(coincidence), standing: :disputed })
+  }
 
-  evidence.add_disagreements(disagreements)
-  evidence.judge(1, Options {})?.chance
+  evidence.overlap += disagreements
+  evidence.judge(Suspect { peers: 1, accuracy: 0.8 }, Options {})?.chance
 }
 
 test "the chance follows Bayes' rule" {
@@ -20,6 +22,17 @@ test "two rare mistakes count for more than twenty likely answers" {
 
 test "disagreements outweigh a chance mistake" {
   expect chance([0.01, 0.9, 0.9, 0.9], 8) is some(found) and found < 0.01
+}
+
+test "right answers can't raise the odds by more than a factor of e, however many" (
+  right: u16,
+  disagreements: u16,
+) {
+  seen = Evidence { overlap: Int(right) + disagreements, agreements: right, right, disputed: 1 }
+  suspect = Suspect { peers: 1, accuracy: each(0.01, 0.5, 0.99) }
+  if seen.judge(suspect, Options { prior_dependence: 0.5 }) is some(found) {
+    expect found.log_odds <= 1.0
+  }
 }
 
 test "four subjects are too few, whatever they show" {
@@ -39,10 +52,10 @@ fn is_thin(
 ) -> Bool {
   var evidence = Evidence {}
   for at in 0..agreements {
-    evidence.add_agreement(agreement(0.5), opposed.get(at) else :unopposed)
+    evidence.add_agreement(Clue { standing: opposed.get(at) else :unopposed })
   }
 
-  evidence.add_disagreements(disagreements)
+  evidence.overlap += disagreements
   evidence.is_thin(are_vouched_for)
 }
 

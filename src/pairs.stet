@@ -60,11 +60,12 @@ pub fn Report.pair(self, first: Str, second: Str) -> Pair? {
   ours = try @claims.by_source.get(first)
   theirs = try @claims.by_source.get(second)
   (original, copier) = @by_rank(@source_id(first), @source_id(second))
-  shared = @shared_claims(copier, ours, theirs)
+  suspect = @estimate.grounds.suspect(copier)
   seen = copying.compare(@table, @estimate.grounds, copier, original)
+  shared = @shared_claims(copier, ours, theirs, seen.right_coincidence(suspect))
   proof copying.evidence_matches_claims(@table, @claims, @estimate.grounds, copier, original)
   proof @shared_mistakes_match(copier, original, shared, ours, theirs)
-  chance = seen.judge(@estimate.grounds.peers[copier], @options)?.chance
+  chance = seen.judge(suspect, @options)?.chance
   Pair {
     first,
     second,
@@ -92,6 +93,7 @@ fn Report.shared_claims(
   copier: SourceId,
   ours: Map<Text, Text>,
   theirs: Map<Text, Text>,
+  if_right: F64,
 ) -> List<SharedClaim> {
   proved require Int(copier) < @table.sources.size
   proved require every subject, value in ours {
@@ -106,7 +108,7 @@ fn Report.shared_claims(
   claim every each in result { each.is_mistake == @errs_about(copier, each.subject) }
 
   var shared = agreements(ours, theirs).map(((subject, value)) => {
-    (is_mistake, coincidence) = @assess(copier, subject)
+    (is_mistake, coincidence) = @assess(copier, subject, if_right)
     SharedClaim { subject, value, is_mistake, coincidence }
   })
 
@@ -130,8 +132,9 @@ fn agreements(ours: Map<Text, Text>, theirs: Map<Text, Text>) -> List<(Text, Tex
   })
 }
 
-// Returns whether a source's claim about a subject is a mistake, and its coincidence.
-fn Report.assess(self, source: SourceId, subject: Str) -> (Bool, F64) {
+// Returns whether a source's claim about a subject is a mistake, and its coincidence, which is
+// `if_right` for a right answer.
+fn Report.assess(self, source: SourceId, subject: Str, if_right: F64) -> (Bool, F64) {
   claim result.0 == @errs_about(source, subject)
   claim if @claims.value(@table.sources[source].name, subject) is some(value) {
     is_fairly_marked(result.0, subject, value, @claims)
@@ -139,7 +142,12 @@ fn Report.assess(self, source: SourceId, subject: Str) -> (Bool, F64) {
 
   id = @table.find_subject(subject) else panic("the table has every subject")
   at = @table.find_pick(source, id) else panic("the table has every claim")
-  (@is_mistake(@table.sources[source].picks[at]), @estimate.grounds.coincidences[source][at])
+  pick = @table.sources[source].picks[at]
+  rarity = @estimate.grounds.rarity
+  (
+    @is_mistake(pick),
+    if rarity.are_right[pick] { if_right } else { rarity.coincidences[source][at] },
+  )
 }
 
 // A value that only just lost isn't a mistake, since nobody should be accused over a toss-up.
@@ -176,7 +184,7 @@ spec fn Report.depends_on(self, copier: SourceId, original: SourceId) -> Bool {
   seen = copying.evidence_between(@table, grounds, copier, original)
   grounds.outranks(original, copier)
     and @share_a_mistake(copier, original)
-    and seen.judge(grounds.peers_of(copier), @options) is some(suspicion)
+    and seen.judge(grounds.suspect_of(copier), @options) is some(suspicion)
     and suspicion.chance >= @options.dependent_at
 }
 

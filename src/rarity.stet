@@ -21,14 +21,25 @@ const record_weight = 4.0
 // It takes this many witnessed claims to judge a source by those alone.
 const enough_witnessed = 10
 
-pub fn coincidences(
+// A value that's trusted this much is a right answer, if its subject is confirmed or witnessed.
+const right_at = 0.99
+
+pub data Rarity {
+  coincidences: PerClaim = PerClaim.new(),
+  // For each candidate, whether it's taken to be a right answer.
+  are_right: SideTable<CandidateId, Bool> = SideTable.new(),
+  // The accuracy that each source is taken to have by itself.
+  accuracies: Accuracies = Accuracies.new(),
+}
+
+pub fn Rarity.new(
   table: Table,
   mixups: Mixups,
   beliefs: Beliefs,
   shares: Shares,
   witnessed: Witnessed,
   round: Int,
-) -> PerClaim {
+) -> Rarity {
   trusted = match round {
     0 => doubted(table, beliefs)
     1 => beliefs
@@ -42,7 +53,7 @@ pub fn coincidences(
   }
 
   crowd = Crowd.new(table, shares)
-  var all = PerClaim.new()
+  var coincidences = PerClaim.new()
   for id: SourceId, source in table.sources {
     accuracy = accuracies[id]
     var own = List<F64>()
@@ -57,15 +68,20 @@ pub fn coincidences(
       own.push(coincidence(trusted[pick], accuracy, if_false))
     }
 
-    all.push(own)
+    coincidences.push(own)
   }
 
-  all
+  var are_right = SideTable<CandidateId, Bool>.new()
+  for id: CandidateId, _ in table.candidates {
+    are_right.push(trusted[id] >= right_at and voting.can_be_checked(table, witnessed, id))
+  }
+
+  Rarity { coincidences, are_right, accuracies }
 }
 
-// Returns the accuracy that each source is taken to have by itself. Careful sources can be
-// discounted in the opening rounds, and if nobody else checks them, only their own long agreement
-// can clear them. So a source with few witnessed claims is judged as if nobody copied.
+// Careful sources can be discounted in the opening rounds, and if nobody else checks them, only
+// their own long agreement can clear them. So a source with few witnessed claims is judged as if
+// nobody copied.
 fn records(table: Table, trusted: Beliefs, witnessed: Witnessed) -> Accuracies {
   var records = voting.estimate_accuracies(table, trusted, witnessed)
   if_independent = voting.estimate_accuracies(table, trusted, voting.mentioned_twice(table))

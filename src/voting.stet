@@ -130,7 +130,7 @@ fn accuracy(table: Table, beliefs: Beliefs, witnessed: Witnessed, picks: [Candid
 }
 
 // Whether a candidate's subject is confirmed or witnessed.
-fn can_be_checked(table: Table, witnessed: Witnessed, id: CandidateId) -> Bool {
+pub fn can_be_checked(table: Table, witnessed: Witnessed, id: CandidateId) -> Bool {
   claim result == is_checked(table, witnessed, id)
 
   subject = table.candidates[id].subject
