@@ -1,5 +1,7 @@
 // A confirmed value exposes those who share a mistake about it.
 import copycat { Claims, analyze }
+import ./helpers { members }
+import ./worlds { Clan, Plan }
 
 test "twenty confirmed mistakes expose a copy, though nobody else speaks about 10,000 subjects" {
   var claims = Claims.new()
@@ -10,4 +12,35 @@ test "twenty confirmed mistakes expose a copy, though nobody else speaks about 1
 
   for subject in 0..20 { claims.confirm("{17 * subject}", "a") }
   expect analyze(claims).pair("first", "copy")?.verdict == :dependent
+}
+
+test "they expose a drawn copy, however many subjects it lists" {
+  set_time_limit(120s)
+  clan = Clan { accuracy: each(0.7, 0.85), copiers: 1, copy_rate: each(1.0, 0.95, 0.9, 0.8) }
+  var world =
+    Plan { loners: [], clans: [clan], subjects: each(200, 2000, 10_000) }.world(each(0..2))
+  sources = world.clan_of.keys()
+  for subject, value in world.truth {
+    given = sources.map(source => world.claims.by_source[source]["{subject}"])
+    if world.claims.confirmed.size < 20
+        and given.all(each => each == given[0] and each != "{value}") {
+      world.claims.confirm("{subject}", "{value}")
+    }
+  }
+
+  expect members(analyze(world.claims)) == [sources.sorted()]
+}
+
+test "correcting every wrong answer doesn't expose sources that share mistakes by luck" {
+  set_time_limit(120s)
+  loners = List.filled(each(2, 3, 4), each(0.8, 0.95))
+  var world = Plan { loners, subjects: 3000, values: each(5, 20) }.world(each(0..2))
+  before = analyze(world.claims)
+  for subject, value in world.truth {
+    if before.answer("{subject}")?.value != "{value}" {
+      world.claims.confirm("{subject}", "{value}")
+    }
+  }
+
+  expect members(analyze(world.claims)).is_empty()
 }
