@@ -39,6 +39,10 @@ Two sources *differ* if they give different values for some subject that both me
 - In the first vote, a source's accuracy comes from that start and from the confirmed subjects for
   which some source gave another value.
 - A source that's worse than guessing is ignored. Its vote never counts against its own value.
+- Five or more shared mistakes about confirmed subjects are also weighed by themselves, against how
+  often the two sources differ. It takes ten to twenty among 10,000 subjects that nobody else lists.
+- Confirmed subjects are taken to be a fair sample. A source, or a family, that nobody else checks
+  gets a low accuracy if only its mistakes are confirmed.
 - A shared value is a mistake if another value is confirmed, or is more than twice as likely.
 - Values whose chances are within 1% of each other are tied. The answer is then one of them.
 - Of two equally accurate dependent sources, the one whose name sorts first keeps its vote. So

@@ -211,6 +211,7 @@ spec fn evidence_after(
   count: Int,
 ) -> Evidence {
   claim 0 <= result.disputed <= result.agreements <= result.overlap <= max(count, 0)
+  claim 0 <= result.refuted <= result.agreements
   claim 0 <= result.right <= result.agreements and 0 <= result.right_alone <= result.overlap
 
   if not 0 < count <= table.picks_of(copier).size { return Evidence {} }
@@ -234,6 +235,11 @@ spec fn evidence_after(
       evidence.added(before.from_rest, clue.support)
     },
     disputed: before.disputed + Int(clue.standing == :disputed),
-    has_refuted: before.has_refuted or clue.standing == :refuted,
+    refuted: before.refuted + Int(clue.standing == :refuted),
+    from_refuted: if clue.standing == :refuted {
+      before.from_refuted + clue.support[2]
+    } else {
+      before.from_refuted
+    },
   }
 }

@@ -22,6 +22,9 @@ const thin_ratio = 2
 // majority, and 10 had careful sources lose to very loose families.
 const rare_ratio = 7
 
+// It takes this many shared mistakes about confirmed subjects to make a case by themselves.
+const enough_refuted = 5
+
 // For each copy rate, the log of how much likelier some claims are with copying than without.
 pub type Support = [F64; 3]
 
@@ -57,9 +60,11 @@ pub data Evidence {
   from_rest: Support = [0.0; 3],
   // On how many of the disagreements the possible copier has the right answer.
   right_alone: Int = 0,
-  // How many of the agreements are on a disputed value, and whether any is on a refuted one.
+  // How many of the agreements are on a disputed value and on a refuted one, and the support
+  // from the refuted ones if those were copied wholesale.
   disputed: Int = 0,
-  has_refuted: Bool = false,
+  refuted: Int = 0,
+  from_refuted: F64 = 0.0,
 }
 
 // `copy_rate` is the likely rate of copying, supposing that the sources are dependent.
@@ -72,7 +77,11 @@ pub fn Evidence.add_agreement(edit self, clue: Clue) {
   @overlap += 1
   @agreements += 1
   @disputed += Int(clue.standing == :disputed)
-  if clue.standing == :refuted { @has_refuted = true }
+  if clue.standing == :refuted {
+    @refuted += 1
+    @from_refuted += clue.support[2]
+  }
+
   if clue.is_right { @right += 1 } else { @from_rest = added(@from_rest, clue.support) }
 }
 
@@ -87,7 +96,15 @@ pub spec fn Evidence.leads_to(
   next.overlap == @overlap + Int(agrees or disagrees)
     and next.agreements == @agreements + Int(agrees)
     and next.disputed == @disputed + Int(agrees and clue.standing == :disputed)
-    and next.has_refuted == (@has_refuted or (agrees and clue.standing == :refuted))
+    and next.refuted == @refuted + Int(agrees and clue.standing == :refuted)
+    and identical(
+      next.from_refuted,
+      if agrees and clue.standing == :refuted {
+        @from_refuted + clue.support[2]
+      } else {
+        @from_refuted
+      },
+    )
     and next.right == @right + Int(agrees and clue.is_right)
     and next.right_alone == @right_alone + Int(disagrees and not agrees and clue.is_right)
     and identical(
@@ -125,6 +142,9 @@ pub fn Evidence.judge(self, suspect: Suspect, options: Options) -> Suspicion? {
       + F64(@overlap - @agreements) * disagreement[at]
   }
 
+  // A case that rests on confirmations alone counts as partial copying.
+  support[0] = max(support[0], @support_from_confirmations())
+
   // Likelihoods are taken relative to the highest, so that `exp` can't overflow.
   highest = max(support[0], max(support[1], support[2]))
   var total = 0.0, weighted_rates = 0.0
@@ -138,9 +158,20 @@ pub fn Evidence.judge(self, suspect: Suspect, options: Options) -> Suspicion? {
   Suspicion { chance: 1.0 / (1.0 + (-log_odds).exp()), log_odds, copy_rate: weighted_rates / total }
 }
 
+// Where nobody else has spoken, a shared mistake passes for a right answer, and only disagreements
+// show. Enough such subjects would outweigh any number of confirmed mistakes. So those are also
+// weighed by themselves, against the disagreements, at whatever low rate of copying fits them best.
+fn Evidence.support_from_confirmations(self) -> F64 {
+  shared = F64(@refuted)
+  differing = F64(@overlap) - F64(@agreements)
+  if @refuted < enough_refuted or differing <= shared { return -F64.infinity() }
+  rate = shared / (shared + differing)
+  @from_refuted + shared * rate.ln() + differing * (1.0 - rate).ln()
+}
+
 // Whether the sources differ, and share no opposed value.
 pub fn Evidence.is_cleared(self) -> Bool {
-  @agreements < @overlap and @disputed == 0 and not @has_refuted
+  @agreements < @overlap and @disputed == 0 and @refuted == 0
 }
 
 // Whether the opposed values that the sources share could be luck. Careful sources come to share a
@@ -150,7 +181,7 @@ pub fn Evidence.is_cleared(self) -> Bool {
 // With few possible values, careful sources share a disputed one about as often as they differ,
 // just as loose copies do. Only confirmations tell those apart, so with them it's enough to differ.
 pub fn Evidence.is_thin(self, are_vouched_for: Bool) -> Bool {
-  if @has_refuted or @agreements <= rare_ratio * @disputed { return false }
+  if @refuted > 0 or @agreements <= rare_ratio * @disputed { return false }
   @overlap - @agreements > if are_vouched_for { 0 } else { thin_ratio * @disputed }
 }
 

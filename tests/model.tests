@@ -5,6 +5,17 @@ import ./helpers { Sample, accuracy }
 import ./plain { is_cleared }
 import ./worlds { Clan, Plan }
 
+// The likelihood from the confirmed mistakes and the disagreements alone, or 0 if it isn't used.
+fn by_confirmations(claims: Claims, pair: Pair) -> F64 {
+  refuted = pair.shared.filter(each => each.is_mistake and claims.confirmed.has(each.subject))
+  differing = pair.overlap - pair.shared.size
+  if not 5 <= refuted.size < differing { return 0.0 }
+  rate = F64(refuted.size) / F64(refuted.size + differing)
+  var likelihood = (1.0 - rate).powi(differing)
+  for each in refuted { likelihood *= rate * (0.02 + 0.98 / each.coincidence) }
+  likelihood
+}
+
 // The chance of dependence, and the share of a vote that it leaves.
 fn judge(claims: Claims, pair: Pair, peers: Int, options: Options) -> (F64, F64) {
   if is_cleared(claims, pair.first, pair.second) { return (0.0, 1.0) }
@@ -12,6 +23,7 @@ fn judge(claims: Claims, pair: Pair, peers: Int, options: Options) -> (F64, F64)
   for rate in [0.5, 0.8, 0.98] {
     var likelihood = (1.0 - rate).powi(pair.overlap - pair.shared.size)
     for each in pair.shared { likelihood *= 1.0 - rate + rate / each.coincidence }
+    if rate == 0.5 { likelihood = max(likelihood, by_confirmations(claims, pair)) }
     total += likelihood
     rates += likelihood * rate
   }
@@ -58,6 +70,19 @@ test "a pair is weighed on its evidence, unless it's cleared" (sample: Sample) {
       expect reported.is_near(chance, 1e-9)
     }
   }
+}
+
+test "that holds where confirmed mistakes are weighed by themselves" {
+  var claims = Claims.new()
+  for subject in 0..600 {
+    claims.add("first", "{subject}", "x{subject}")
+    claims.add("copy", "{subject}", if subject >= 400 { "own" } else { "x{subject}" })
+  }
+
+  for subject in 0..each(4, 5, 12) { claims.confirm("{subject}", "a") }
+  pair = analyze(claims).pair("first", "copy") else panic("two sources make a pair")
+  (chance, _) = judge(claims, pair, 1, Options {})
+  expect pair.chance is some(reported) and (reported / chance).is_near(1.0, 1e-6)
 }
 
 fn expect_chances_to_follow_from_votes(report: Report) {

@@ -41,7 +41,7 @@ proof fn evidence_counts_picks(
   spec picks = table.picks_of(copier)[..count]
   claim seen.overlap == picks.count(pick => table.mentions(other, pick))
   claim (seen.agreements < seen.overlap) == picks.any(pick => table.votes_against(other, pick))
-  claim (seen.disputed > 0 or seen.has_refuted)
+  claim (seen.disputed > 0 or seen.refuted > 0)
     == picks.any(pick => shares_opposed(table, other, pick))
 
   if count > 0 {
