@@ -16,3 +16,20 @@ test "one sloppy source doesn't beat fifteen that are 90% right, on yes or no" {
   report = analyze(world.claims)
   expect world.right_answers(report) == 200 and members(report).is_empty()
 }
+
+// Checks that the answers are as good as counting votes, and each accuracy is the source's record.
+fn expect_a_fair_report(plan: Plan, seed: Int) {
+  world = plan.world(seed)
+  report = analyze(world.claims)
+  expect world.right_answers(report) * 100 >= world.right_by_counting(report) * 99
+  for source in report.sources() {
+    expect (accuracy(report, source) - world.record(source)).abs() < 0.03
+  }
+}
+
+test "where nobody copies, a crowd of any size does as well as counting its votes" {
+  set_time_limit(120s)
+  crowd = List.filled(each(15, 30, 60), each(0.85, 0.9, 0.95))
+  sloppy = List.filled(each(0, 1), 0.7)
+  expect_a_fair_report(Plan { loners: crowd + sloppy, subjects: 200, values: each(2, 5, 20) }, 0)
+}

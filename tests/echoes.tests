@@ -32,11 +32,6 @@ test "an accuracy is near the source's true record, however many subjects only i
   world.confirm_disputed(20)
   report = analyze(world.claims)
   for source in report.sources() {
-    var right = 0
-    for subject, value in world.truth {
-      if world.claims.value(source, "{subject}") == "{value}" { right += 1 }
-    }
-
-    expect (accuracy(report, source) - F64(right) / 100.0).abs() < 0.05
+    expect (accuracy(report, source) - world.record(source)).abs() < 0.05
   }
 }

@@ -98,6 +98,16 @@ pub fn World.right_answers(self, report: Report) -> Int {
   right
 }
 
+// The share of the marked subjects for which a source gives the true value.
+pub fn World.record(self, source: Str) -> F64 {
+  var right = 0
+  for subject, value in @truth {
+    if @claims.value(source, "{subject}") == "{value}" { right += 1 }
+  }
+
+  F64(right) / F64(@truth.size)
+}
+
 // The number of subjects on which the true value has as many votes as any other.
 pub fn World.right_by_counting(self, report: Report) -> Int {
   var right = 0
