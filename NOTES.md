@@ -48,7 +48,7 @@ Two sources *differ* if they give different values for some subject that both me
 - Of two equally accurate dependent sources, the one whose name sorts first keeps its vote. So
   renaming a source can change a borderline result.
 - A vote is discounted by the chance of dependence, whatever the verdict, unless it's undecided.
-- For the first two rounds, a pair isn't discounted if its case is thin: it shares no mistake about
+- While the vote is doubted, a pair isn't discounted if its case is thin: it shares no mistake about
   a confirmed subject, under a seventh of what it shares is opposed, and it differs more than twice
   as often as it shares an opposed value. If confirmations start both sources above 88.5%, it's
   enough that they differ once.

@@ -1,6 +1,7 @@
 // Alternates between the estimates, each of which depends on the others, until they settle.
 import ./copying { Grounds, Ranks }
 import ./mixups { Mixups, estimate_mixups }
+import ./opening { Opening }
 import ./opposition
 import ./options { Options }
 import ./rarity { Rarity }
@@ -10,7 +11,7 @@ import ./voting { Accuracies, Beliefs, Shares, Witnessed }
 // A round that moves no estimate by more than this is the last.
 const tolerance = 0.0001
 
-// These rounds don't trust the vote in full, so they can't be the last word.
+// In a wary opening, these rounds don't trust the vote in full, so they can't be the last word.
 const opening_rounds = 2
 
 // After this many rounds the ranks stay as they are, or two sources of nearly the same accuracy
@@ -47,8 +48,9 @@ pub fn Estimate.new(table: Table, options: Options) -> Estimate {
 
   var estimate = Estimate.start(table, options)
   mixups = estimate_mixups(table, options)
+  opening = Opening.choose(table, mixups, estimate.beliefs)
   for round in 0..options.max_rounds {
-    estimate.improve(table, mixups, round, options)
+    estimate.improve(table, mixups, opening, round, options)
     if estimate.has_settled { break }
   }
 
@@ -70,14 +72,21 @@ fn Estimate.start(table: Table, options: Options) -> Estimate {
   Estimate { grounds, shares, witnessed: voting.mentioned_twice(table), beliefs, accuracies }
 }
 
-fn Estimate.improve(edit self, table: Table, mixups: Mixups, round: Int, options: Options) {
+fn Estimate.improve(
+  edit self,
+  table: Table,
+  mixups: Mixups,
+  opening: Opening,
+  round: Int,
+  options: Options,
+) {
   proved require table.is_whole() and opposition.are_standings(@grounds.standings, table)
   proved require round == 0 or @grounds.ranks_all(table)
   claim @follows_from(table, options)
 
-  is_opening = round < opening_rounds
+  is_opening = opening == :wary and round < opening_rounds
   if round < ranking_rounds { @grounds.ranks = copying.rank(table, @accuracies) }
-  @grounds.rarity = Rarity.new(table, mixups, @beliefs, @shares, @witnessed, round)
+  @grounds.rarity = Rarity.new(table, mixups, @beliefs, @shares, @witnessed, opening, round)
   (shares, witnessed) = copying.estimate_shares(table, @grounds, is_opening, options)
   beliefs = voting.estimate_beliefs(table, @accuracies, shares, options)
   accuracies = voting.estimate_accuracies(table, beliefs, witnessed)

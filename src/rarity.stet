@@ -3,15 +3,17 @@
 //
 // Which values are true isn't known yet, and either error feeds on itself. With too much trust in
 // the vote, a family that has the majority looks as if it never makes a mistake. With too little,
-// honest sources look like copiers for agreeing on the truth. So trust is raised over three rounds.
+// honest sources look like copiers for agreeing on the truth. So a wary opening raises its trust
+// over three rounds.
 import ./mixups { Mixups }
+import ./opening { Opening }
 import ./table { CandidateId, SourceId, SubjectId, Table }
 import ./voting { Accuracies, Beliefs, PerClaim, Shares, Witnessed }
 
-// In the first round, no source and no unconfirmed value is given a better chance than this.
+// In a wary first round, no source and no unconfirmed value is given a better chance than this.
 const opening_trust = 0.7
 
-// From the third round, the odds between a subject's values are raised to this power.
+// Once the vote is trusted, the odds between a subject's values are raised to this power.
 const sharpness = 4
 
 // How many sources' worth of weight a source's own record gets, against what the others said, in
@@ -38,15 +40,16 @@ pub fn Rarity.new(
   beliefs: Beliefs,
   shares: Shares,
   witnessed: Witnessed,
+  opening: Opening,
   round: Int,
 ) -> Rarity {
-  trusted = match round {
-    0 => doubted(table, beliefs)
-    1 => beliefs
+  trusted = match (opening, round) {
+    (:wary, 0) => doubted(table, beliefs)
+    (:wary, 1) => beliefs
     else => sharpened(table, beliefs)
   }
 
-  accuracies = if round == 0 {
+  accuracies = if opening == :wary and round == 0 {
     Accuracies.filled(table.sources, opening_trust)
   } else {
     records(table, trusted, witnessed)

@@ -1,6 +1,6 @@
 // Estimates the true values from the sources' accuracy, and their accuracy from the true values.
 import ./options { Options }
-import ./table { CandidateId, SourceId, SubjectId, Table }
+import ./table { CandidateId, SourceId, Subject, SubjectId, Table }
 
 // What a source is taken to be before its claims are looked at. That guess is worth a few claims,
 // which keeps every accuracy above 0 and below 1.
@@ -76,6 +76,10 @@ pub fn estimate_beliefs(
   }
 
   beliefs
+}
+
+pub fn highest_belief(subject: Subject, beliefs: Beliefs) -> F64 {
+  subject.candidates.map(id => beliefs[id]).max() else panic("a subject has a candidate")
 }
 
 // A confirmed value is certain, and its rivals have no chance.

@@ -46,7 +46,16 @@ test "five settle many nearly perfect sources on yes-or-no questions" {
   clan = Clan { copiers: each(0, 3), copy_rate: 1.0 }
   (subjects, twins) = each((200, 2), (1000, 0))
   plan = Plan { ..contest(10, 0.99, clan, subjects), values: 2 }
-  expect_five_to_settle(plan, percent_right: 99.9, false_accusations: twins)
+  if clan.copiers > 0 {
+    expect_five_to_settle(plan, percent_right: 99.9, false_accusations: twins)
+    return
+  }
+
+  // A single sloppy source seldom wins even without them.
+  worlds = 20_000 / subjects
+  expect plan.score(worlds).percent_right >= 94.0
+  after = plan.score(worlds, confirmed: 5)
+  expect after.percent_right >= 99.9 and after.false_accusations <= twins
 }
 
 test "five settle a contest over few subjects" {

@@ -69,18 +69,23 @@ test "careful sources beat a sloppy one and its exact copies, and aren't accused
 }
 
 // With only one way to be wrong, every slip on a disputed subject seconds the sloppy source.
-test "ten careful sources can lose on yes-or-no questions, until enough are confirmed" {
+test "on yes-or-no questions, ten careful sources can lose to a family until enough are confirmed" {
   set_time_limit(120s)
+  copiers = each(0, 3)
   plan = Plan {
     loners: List.filled(10, 0.99),
-    clans: [Clan { copiers: each(0, 3), copy_rate: 1.0 }],
+    clans: [Clan { copiers, copy_rate: 1.0 }],
     subjects: 1000,
     values: 2,
   }
 
   var world = plan.world(each(0..2))
   before = analyze(world.claims)
-  expect world.right_answers(before) * 100 < 75 * plan.subjects
+  if copiers == 0 {
+    expect world.right_answers(before) == plan.subjects
+  } else {
+    expect world.right_answers(before) * 100 < 75 * plan.subjects
+  }
 
   for subject, value in world.truth[..150] {
     if before.answer("{subject}")?.value != "{value}" {

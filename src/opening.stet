@@ -1,0 +1,43 @@
+// Chooses whether the first rounds doubt the plain vote.
+//
+// Doubt is how a family that has the majority gets found. But it also merges a crowd of good
+// sources into one vote, which any dissenter can then match. So it needs a reason. A family's
+// mistakes are opposed by sources that agree with each other, and a crowd's slips only match by
+// luck.
+import ./mixups { Mixups }
+import ./table { Table }
+import ./voting { Beliefs }
+
+pub type Opening = wary | trusting
+
+// Losing values match by luck if they do so less than this many times as often as expected. In
+// simulations, 1.4 let very loose families keep their majority on yes-or-no questions.
+const luck_ratio = 1.25
+
+// `beliefs` are from a vote in which nobody is discounted.
+pub fn Opening.choose(table: Table, mixups: Mixups, beliefs: Beliefs) -> Opening {
+  accuracies = voting.estimate_accuracies(table, beliefs, voting.mentioned_twice(table))
+
+  // These count the pairs of sources that give the same losing value. Each is weighted by both
+  // sources' rates of error, since a family's rivals are the ones that lose most often.
+  var matches = 0.0, by_luck = 0.0
+  for subject in table.subjects {
+    highest = voting.highest_belief(subject, beliefs)
+    all_slips = subject.candidates.sum(id => {
+      table.candidates[id].voters.sum(voter => (1.0 - accuracies[voter]).powi(2))
+    })
+
+    for id in subject.candidates {
+      if highest <= 2.0 * beliefs[id] { continue }
+      errors = table.candidates[id].voters.map(voter => 1.0 - accuracies[voter])
+      total = errors.sum()
+      for error in errors {
+        matches += error * (total - error)
+        by_luck += error * (all_slips - error.powi(2)) * mixups[id]
+      }
+    }
+  }
+
+  // With no match at all, the rule on opposed values already protects the sources that differ.
+  if 0.0 < matches < luck_ratio * by_luck { :trusting } else { :wary }
+}
