@@ -33,3 +33,10 @@ test "where nobody copies, a crowd of any size does as well as counting its vote
   sloppy = List.filled(each(0, 1), 0.7)
   expect_a_fair_report(Plan { loners: crowd + sloppy, subjects: 200, values: each(2, 5, 20) }, 0)
 }
+
+test "a crowd that shares a few outdated values isn't worth just one vote" {
+  world = Plan { loners: List.filled(100, 0.95), subjects: 100, outdated: 5 }.world(1)
+  report = analyze(world.claims)
+  expect report.answers().all(answer => answer.chance > 0.99)
+  expect world.right_answers(report) == 100
+}
