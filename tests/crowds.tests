@@ -40,3 +40,16 @@ test "a crowd that shares a few outdated values isn't worth just one vote" {
   expect report.answers().all(answer => answer.chance > 0.99)
   expect world.right_answers(report) == 100
 }
+
+test "no crowd's vote collapses, whatever its members are drawn to" {
+  set_time_limit(120s)
+  loners = List.filled(each(30, 60), each(0.9, 0.95, 0.99))
+  var world = Plan { loners, subjects: 200, values: each(5, 20), outdated: 10 }.world(each(0..3))
+  if each(false, true) {
+    for source in ["north", "south"] { world.claims.add(source, "far", "a") }
+  }
+
+  report = analyze(world.claims)
+  expect report.answers().sum(answer => answer.chance) > 0.9 * 200.0
+  expect report.sources().all(source => accuracy(report, source) > 0.7)
+}
