@@ -18,6 +18,10 @@ const opening_rounds = 2
 // could trade places forever.
 const ranking_rounds = 10
 
+// A vote has collapsed if, for most sources, the answers that they're judged by have less chance
+// than this on average.
+const least_lead = 0.7
+
 pub data Estimate {
   // What `shares` and `witnessed` were worked out from.
   grounds: Grounds,
@@ -46,15 +50,49 @@ pub fn Estimate.new(table: Table, options: Options) -> Estimate {
   proved require table.is_whole()
   claim result.follows_from(table, options)
 
-  var estimate = Estimate.start(table, options)
+  start = Estimate.start(table, options)
   mixups = estimate_mixups(table, options)
-  opening = Opening.choose(table, mixups, estimate.beliefs)
-  for round in 0..options.max_rounds {
-    estimate.improve(table, mixups, opening, round, options)
-    if estimate.has_settled { break }
+  if Opening.choose(table, mixups, start.beliefs) == :wary {
+    wary = start.settled(table, mixups, :wary, options)
+    if not wary.has_collapsed(table) { return wary }
   }
 
-  estimate
+  start.settled(table, mixups, :trusting, options)
+}
+
+fn Estimate.settled(
+  take self,
+  table: Table,
+  mixups: Mixups,
+  opening: Opening,
+  options: Options,
+) -> Estimate {
+  proved require table.is_whole() and opposition.are_standings(@grounds.standings, table)
+  claim result.follows_from(table, options)
+
+  for round in 0..options.max_rounds {
+    @improve(table, mixups, opening, round, options)
+    if @has_settled { break }
+  }
+
+  self
+}
+
+// Whether nearly everyone is taken for a copy of everyone else, so that what most sources say
+// counts for no more than any one's slip. That makes them all look inaccurate, and so all the more
+// like copies, and no later round recovers.
+fn Estimate.has_collapsed(self, table: Table) -> Bool {
+  if not @witnessed.items.has(true) { return true }
+
+  // For each candidate, the chance of its subject's likeliest value.
+  var leads = Beliefs.filled(table.candidates, 0.0)
+  for subject in table.subjects {
+    lead = voting.highest_belief(subject, @beliefs)
+    for id in subject.candidates { leads[id] = lead }
+  }
+
+  mean_leads = rarity.records(table, leads, @witnessed).items
+  2 * mean_leads.count(lead => lead < least_lead) > mean_leads.size
 }
 
 // To begin with, every source is taken to be independent, and only the user's word tells them

@@ -85,7 +85,7 @@ pub fn Rarity.new(
 // Careful sources can be discounted in the opening rounds, and if nobody else checks them, only
 // their own long agreement can clear them. So a source with few witnessed claims is judged as if
 // nobody copied.
-fn records(table: Table, trusted: Beliefs, witnessed: Witnessed) -> Accuracies {
+pub fn records(table: Table, trusted: Beliefs, witnessed: Witnessed) -> Accuracies {
   var records = voting.estimate_accuracies(table, trusted, witnessed)
   if_independent = voting.estimate_accuracies(table, trusted, voting.mentioned_twice(table))
   for id: SourceId, source in table.sources {
