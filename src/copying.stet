@@ -84,11 +84,9 @@ pub fn Grounds.suspect(self, id: SourceId) -> Suspect {
 fn Grounds.clue(self, copier: SourceId, at: Size, pick: CandidateId) -> Clue {
   claim identical(result, @clue_of(copier, at, pick))
 
-  Clue {
-    support: evidence.agreement(@rarity.coincidences[copier][at]),
-    standing: @standings[pick],
-    is_right: @rarity.are_right[pick],
-  }
+  standing = @standings[pick]
+  if @rarity.are_right[pick] { return Clue { standing, is_right: true } }
+  Clue { support: evidence.agreement(@rarity.coincidences[copier][at]), standing }
 }
 
 // No two sources have the same rank.
@@ -110,12 +108,10 @@ pub spec fn Grounds.suspect_of(self, id: SourceId) -> Suspect {
 }
 
 spec fn Grounds.clue_of(self, copier: SourceId, at: Int, pick: CandidateId) -> Clue {
+  standing = @standings.items.get(Int(pick)) else :unopposed
+  if @rarity.are_right.items.get(Int(pick)) == true { return Clue { standing, is_right: true } }
   coincidence = (@rarity.coincidences.items.get(Int(copier)) else []).get(at) else 1.0
-  Clue {
-    support: evidence.agreement(coincidence),
-    standing: @standings.items.get(Int(pick)) else :unopposed,
-    is_right: @rarity.are_right.items.get(Int(pick)) else false,
-  }
+  Clue { support: evidence.agreement(coincidence), standing }
 }
 
 spec fn Grounds.vouches_for(self, id: SourceId) -> Bool { @vouched.items.get(Int(id)) else false }

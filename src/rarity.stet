@@ -86,14 +86,12 @@ pub fn Rarity.new(
 // their own long agreement can clear them. So a source with few witnessed claims is judged as if
 // nobody copied.
 pub fn records(table: Table, trusted: Beliefs, witnessed: Witnessed) -> Accuracies {
-  var records = voting.estimate_accuracies(table, trusted, witnessed)
-  if_independent = voting.estimate_accuracies(table, trusted, voting.mentioned_twice(table))
-  for id: SourceId, source in table.sources {
+  if_independent = voting.mentioned_twice(table)
+  Accuracies.filled_by(table.sources, source => {
     count = source.picks.count(pick => witnessed[table.candidates[pick].subject])
-    if count < enough_witnessed { records[id] = if_independent[id] }
-  }
-
-  records
+    checks = if count >= enough_witnessed { witnessed } else { if_independent }
+    voting.accuracy(table, trusted, checks, source.picks)
+  })
 }
 
 // How many independent sources gave each value and mentioned each subject.

@@ -117,7 +117,7 @@ pub fn estimate_accuracies(table: Table, beliefs: Beliefs, witnessed: Witnessed)
   Accuracies.filled_by(table.sources, source => accuracy(table, beliefs, witnessed, source.picks))
 }
 
-fn accuracy(table: Table, beliefs: Beliefs, witnessed: Witnessed, picks: [CandidateId]) -> F64 {
+pub fn accuracy(table: Table, beliefs: Beliefs, witnessed: Witnessed, picks: [CandidateId]) -> F64 {
   claim identical(result, accuracy_over(checked(table, witnessed, picks), beliefs))
 
   var right = usual_accuracy * usual_accuracy_weight, judged = 0
@@ -138,7 +138,7 @@ pub fn can_be_checked(table: Table, witnessed: Witnessed, id: CandidateId) -> Bo
   claim result == is_checked(table, witnessed, id)
 
   subject = table.candidates[id].subject
-  table.subjects[subject].confirmed is not none or witnessed[subject]
+  witnessed[subject] or table.subjects[subject].confirmed is not none
 }
 
 pub spec fn are_accuracies(
@@ -168,6 +168,6 @@ pub spec fn checked(table: Table, witnessed: Witnessed, picks: [CandidateId]) ->
 
 pub spec fn is_checked(table: Table, witnessed: Witnessed, id: CandidateId) -> Bool {
   candidate = table.candidates.get(Int(id)) else return false
-  subject = table.subjects.get(Int(candidate.subject)) else return false
-  (witnessed.items.get(Int(candidate.subject)) else false) or subject.confirmed is not none
+  witnessed.items.get(Int(candidate.subject)) == true
+    or table.subjects.get(Int(candidate.subject))?.confirmed is not none
 }
