@@ -200,7 +200,11 @@ pub spec fn is_sound(pair: Pair, claims: Claims, options: Options) -> Bool {
     and (every each in pair.shared {
       is_fairly_marked(each.is_mistake, each.subject, each.value, claims)
     })
-    and (pair.verdict != :dependent or pair.shared.any(each => each.is_mistake))
+    and (pair.verdict == :independent) == (pair.chance is some(low) and low < 0.5)
+    and (pair.verdict == :dependent)
+      == (pair.chance is some(high)
+        and high >= options.dependent_at
+        and pair.shared.any(each => each.is_mistake))
 }
 
 // The user's word decides what's a mistake. Without it, some source has to have said otherwise.

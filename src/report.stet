@@ -53,7 +53,12 @@ pub fn Report.new(take claims: Claims, options: Options) -> Report {
 pub fn Report.has_settled(self) -> Bool { @estimate.has_settled }
 
 // Returns the sources' names, in order.
-pub fn Report.sources(self) -> List<Text> { @table.sources.map(source => source.name) }
+pub fn Report.sources(self) -> List<Text> {
+  claim every name: Text { result.has(name) == @claims.by_source.has(name) }
+  claim result.strictly_sorted((a, b) => a < b)
+
+  @table.sources.map(source => source.name)
+}
 
 // Returns the chance that one of a source's claims is true, or none if it made no claim.
 pub fn Report.accuracy(self, source: Str) -> F64? {
@@ -226,11 +231,15 @@ spec fn Report.is_share(self, share: F64, voter: SourceId, id: CandidateId) -> B
 pub spec fn is_backed(answer: Answer, claims: Claims) -> Bool {
   lists_the_votes(answer.candidates, claims, answer.subject)
     and if claims.confirmed.get(answer.subject) is some(value) {
-      answer.value == value and answer.basis == :confirmed
+      answer.value == value and answer.basis == :confirmed and answer.chance == 1.0
     } else {
-      answer.basis != :confirmed and any source, _ in claims.by_source {
-        claims.value(source, answer.subject) == answer.value
-      }
+      answer.basis != :confirmed
+        and answer.candidates.first() is some(best)
+        and answer.value == best.value
+        and identical(answer.chance, best.chance)
+        and any source, _ in claims.by_source {
+          claims.value(source, answer.subject) == answer.value
+        }
     }
 }
 

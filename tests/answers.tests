@@ -66,6 +66,8 @@ test "an answer is confirmed, or else the likeliest value that was given" (sampl
     expect answer.basis == :confirmed or given.has(answer.value)
     expect answer.value == answer.candidates[0].value
     expect answer.candidates.all(each => 0.0 <= each.chance <= answer.chance)
+    rivals = answer.candidates.count(each => each.chance >= 0.99 * answer.chance) - 1
+    expect (answer.basis == :tied) == (rivals > 0)
     expect answer.candidates.sum(each => each.chance) <= 1.0 + 1e-9
     expect answer.candidates.sum(each => each.votes.size) == given.size
     for candidate in answer.candidates {
