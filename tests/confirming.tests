@@ -1,4 +1,4 @@
-// Confirming the first few disputed subjects settles each of the limits in README.md.
+// Confirming the first few disputed subjects settles most of the limits in README.md.
 import copycat { analyze }
 import ./worlds { Clan, Plan }
 
@@ -88,4 +88,32 @@ test "confirming what nobody disputes doesn't dilute the rest" {
   }
 
   expect world.right_answers(analyze(world.claims)) == 200
+}
+
+test "five settle a hundred loose copies" {
+  set_time_limit(120s)
+  plan = contest(4, 0.85, Clan { copiers: 100, copy_rate: 0.7 }, subjects: 100)
+  expect plan.score(worlds: 20).percent_right < 85.0
+  after = plan.score(worlds: 20, confirmed: 5)
+  expect after.percent_right >= 98.0 and after.false_accusations <= 1
+}
+
+test "a loose family that lists twenty times as many subjects takes twenty" {
+  set_time_limit(120s)
+  plan = Plan { ..contest(3, 0.85, Clan { copiers: 3 }, subjects: 100), private: 2000 }
+  expect plan.score(worlds: 20).percent_right < 75.0
+  expect plan.score(worlds: 20, confirmed: 5).percent_right >= 90.0
+  after = plan.score(worlds: 20, confirmed: 20)
+  expect after.percent_right >= 98.0 and after.false_accusations == 0
+}
+
+// README.md warns of these two. If a change settles one, take it off the list.
+test "twenty don't settle a large crowd against a family, or sources that seldom meet" {
+  set_time_limit(120s)
+  plan = each(
+    Plan { ..contest(40, 0.95, Clan { copiers: 3, copy_rate: 1.0 }), values: 2 },
+    Plan { ..contest(4, 0.85, Clan {}, subjects: 1000), coverage: 0.2 },
+  )
+
+  expect plan.score(worlds: 10, confirmed: 20).false_accusations >= 5
 }
