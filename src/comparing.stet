@@ -52,7 +52,6 @@ pub fn Comparer.originals(
 
   var originals = List<Original>()
   for at, source in tally.met {
-    invariant tally.evidence.items.size == table.sources.size
     invariant every other: SourceId, _ in table.sources {
       identical(
         tally.evidence[other],
@@ -64,7 +63,6 @@ pub fn Comparer.originals(
       )
     }
 
-    invariant every original in originals { is_original(original, table, grounds, copier, options) }
     invariant every other in tally.met[..at] {
       if evidence_between(table, grounds, copier, other).overlap >= options.min_overlap
           and grounds.outranks(other, copier) {
@@ -176,7 +174,6 @@ pub fn compare(table: Table, grounds: Grounds, copier: SourceId, other: SourceId
   picks = table.sources[copier].picks
   var seen = Evidence {}, at = 0
   loop {
-    invariant 0 <= at <= picks.size
     invariant identical(seen, evidence_after(table, grounds, copier, other, at))
 
     next = table.next_in_common(copier, other, at)

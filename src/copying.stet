@@ -138,6 +138,8 @@ pub fn estimate_shares(
   var kept = Kept.filled(table.sources, 1.0), witnessed = Witnessed.filled(table.subjects, false)
   for copier: SourceId, _ in table.sources {
     invariant comparer.fits(table) and is_blank(kept, table)
+
+    // Both results are complete for the sources so far.
     invariant are_shares(shares, table, copier, grounds, is_opening, options)
     invariant are_witnessed(witnessed, table, copier, grounds, is_opening, options)
 

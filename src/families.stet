@@ -117,8 +117,6 @@ fn Report.join_dependents(self) -> (List<Size>, List<Edge>) {
   var order = List.filled_by(@table.sources.size, at => SourceId.at(@table.sources, at))
   order.sort_by(id => @estimate.grounds.ranks[id])
   for at, copier in order {
-    invariant every done in order[..at] { @is_joined(@labels(groups), done) }
-
     originals = @originals(copier, edit comparer)
     for next, original in originals {
       invariant every done in order[..at] { @is_joined(@labels(groups), done) }
