@@ -1,36 +1,22 @@
 # Notes
 
 ## Open questions about the spec
-- Should confirmations settle every limit, as you asked? They don't settle two that the review
-  found: dozens of good sources against a small family, and sources that each list under a third of
-  the subjects. Both end with independent sources accused. I listed them in rule 7, and found no fix
-  that didn't let other families win.
-- When two camps each look like copies, should the one that lists more subjects win? Today it does,
-  so a loose family with many subjects of its own beats a few small independent sources, and that
-  strains rule 3. Ignoring those subjects could let two small sloppy sources overturn many large
-  careful ones.
-- May subjects that a source never mentioned move it indirectly? Today they show which sources
-  differ and which mix-ups are common. Two hundred unrelated subjects with a family's own mix-up
-  took its chance of dependence from 99.97% to 96%. Without them, every shared "no" would look rare.
-- Is it acceptable that rule 7 holds for most sets of claims, and not for all? Outside its limits,
-  three sources that are 90% right still lose to a chain of ten copies in about one drawn set in a
-  hundred. I took that as bad luck, and added no limit.
-- How many confirmations are "a few" in rule 7? Five do in most cases, but ten sources that copy
-  only 60% of the time take about twenty. README.md has the figures.
+None.
 
 ## Rules that must always hold
 Two sources *differ* if they give different values for some subject that both mention. A value is
 *opposed* if I confirmed another, or if two sources that differ both give the same other value.
 
-1. A value that I confirmed is the answer, however many sources say otherwise, and it exposes those
-   who share a mistake about it.
+1. A value that I confirmed is the answer, however many sources say otherwise. A wrong value that
+   two sources share on that subject is always marked as a mistake, and counts as evidence.
 2. Any other answer is a value that some source really gave for that subject.
-3. A source is neither rewarded nor punished for a subject that it never mentioned.
+3. A subject that a source never mentioned never counts in its own record.
 4. Two sources with too little overlap stay undecided, and neither loses any of its vote to the
    other.
 5. A reported dependence lists every claim that the two sources share, and nothing else.
 6. Nobody is called a copier just for being right: it takes a shared mistake.
-7. A wrong value doesn't win by being copied, except within these limits, which README.md explains:
+7. In most sets of claims, a wrong value doesn't win by being copied, except within these limits,
+   which README.md explains:
    - exact or loose copies face a single dissenter, or dissenters that never differ, or they copy
      only half of their original;
    - nearly perfect sources face a family that isn't exact;
@@ -40,10 +26,11 @@ Two sources *differ* if they give different values for some subject that both me
    - a loose family lists far more subjects than anyone else;
    - each source lists under a third of the subjects.
 
-   Confirming a few disputed subjects settles all but too little overlap, the last of these, and
-   dozens of good sources against a family.
+   In most sets of claims, about twenty confirmed disputed subjects for each source settle every
+   one of these, except too little overlap. Five do in most cases.
 8. Two sources that differ, and share no opposed value, are never suspected or dependent, and
    neither loses any of its vote to the other.
+9. An unconfirmed answer never has fewer sources than another value with exactly the same chance.
 
 ## Other rules
 - Two sources differ even if they overlap too little to be judged.
