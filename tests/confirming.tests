@@ -107,13 +107,18 @@ test "a loose family that lists twenty times as many subjects takes twenty" {
   expect after.percent_right >= 98.0 and after.false_accusations == 0
 }
 
-// README.md warns of these two. If a change settles one, take it off the list.
-test "twenty don't settle a large crowd against a family, or sources that seldom meet" {
+// Each source lists a fifth of the subjects, so a hundred in all is about twenty for each.
+test "sources that seldom meet take twenty for each source" {
   set_time_limit(120s)
-  plan = each(
-    Plan { ..contest(40, 0.95, Clan { copiers: 3, copy_rate: 1.0 }), values: 2 },
-    Plan { ..contest(4, 0.85, Clan {}, subjects: 1000), coverage: 0.2 },
-  )
+  plan = Plan { ..contest(4, 0.85, Clan {}, subjects: 1000), coverage: 0.2 }
+  expect plan.score(worlds: 10, confirmed: 20).false_accusations >= 5
+  after = plan.score(worlds: 40, confirmed: 100)
+  expect after.percent_right >= 78.0 and after.false_accusations == 0
+}
 
+// README.md warns of this. If a change settles it, take it off the list.
+test "twenty don't settle a large crowd against a family" {
+  set_time_limit(120s)
+  plan = Plan { ..contest(40, 0.95, Clan { copiers: 3, copy_rate: 1.0 }), values: 2 }
   expect plan.score(worlds: 10, confirmed: 20).false_accusations >= 5
 }

@@ -1,7 +1,26 @@
-// A confirmed value exposes those who share a mistake about it.
-import copycat { Claims, analyze }
-import ./helpers { members }
+// A shared mistake about a confirmed subject counts as evidence, and enough of them expose a copy.
+import copycat { Claims, Options, analyze }
+import ./helpers { Sample, members }
 import ./worlds { Clan, Plan }
+
+// model.tests checks that a pair's chance follows from the coincidences that it lists.
+test "a shared wrong value on a confirmed subject is a mistake, and evidence" (sample: Sample) {
+  report = analyze(sample.claims(), Options { min_overlap: 1 })
+  for subject, truth in report.claims.confirmed {
+    answer = report.answer(subject) else panic("a confirmed subject has an answer")
+    for wrong in answer.candidates.filter(each => each.value != truth) {
+      for at, first in wrong.votes {
+        for second in wrong.votes[..at] {
+          pair = report.pair(first.source, second.source) else panic("two voters make a pair")
+          expect pair.chance is some(chance) and chance > 0.0
+          expect pair.shared.any(
+            each => each.subject == subject and each.is_mistake and each.coincidence < 1.0
+          )
+        }
+      }
+    }
+  }
+}
 
 test "twenty confirmed mistakes expose a copy, though nobody else speaks about 10,000 subjects" {
   var claims = Claims.new()
