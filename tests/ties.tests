@@ -1,0 +1,50 @@
+// Sources that are no better than guessing are ignored, so all of their values are equally likely.
+// The number of sources then decides the order.
+import copycat { Answer, Claims, analyze }
+
+// Eight guides all have the same outdated value for the first forty subjects. On the rest, at most
+// one of them slips.
+fn guides(corrected: Size) -> Claims {
+  var claims = Claims.new()
+  for subject in 0..2000 {
+    for guide in 0..8 {
+      value = if subject < 40 { "old" } else if subject % 20 == guide { "slip" } else { "true" }
+      claims.add("{guide}", "{subject}", "{value}{subject}")
+    }
+
+    if subject < corrected { claims.confirm("{subject}", "true{subject}") }
+  }
+
+  claims
+}
+
+test "correcting outdated values doesn't hand other answers to one guide's slip" {
+  answers = analyze(guides(corrected: 40)).answers()
+  expect answers.size == 2000
+  expect answers.count(answer => answer.value != "true{answer.subject}") == 0
+}
+
+// Returns the answer about an opening time, from three sources that have always been wrong.
+fn opening_time(times: [(Str, Str)]) -> Answer {
+  var claims = Claims.new()
+  for subject in 0..60 {
+    claims.confirm("{subject}", "right")
+    for source in ["a", "b", "c"] { claims.add(source, "{subject}", "{source}'s own") }
+  }
+
+  for (source, time) in times { claims.add(source, "opening", time) }
+  analyze(claims).answer("opening") else panic("no answer")
+}
+
+test "of equally likely values, the one that more sources gave comes first, and is still tied" {
+  answer = opening_time([("a", "8:00"), ("b", "9:00"), ("c", "9:00")])
+  expect answer.value == "9:00" and answer.basis == :tied
+  expect answer.candidates.map(each => each.value) == ["9:00", "8:00"]
+  expect answer.chance.is_near(1.0 / 11.0, 1e-12) and answer.candidates[1].chance == answer.chance
+}
+
+test "if as many gave each, they're in order of value" {
+  (first, second) = each(("8:00", "9:00"), ("9:00", "8:00"))
+  answer = opening_time([("a", first), ("b", second)])
+  expect answer.value == "8:00" and answer.basis == :tied
+}
