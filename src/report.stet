@@ -89,6 +89,7 @@ pub fn Report.answer(self, subject: Str) -> Answer? {
 
   claim (result is not none) == @claims.is_known(subject)
   claim if result is some(answer) { answer.subject == subject and is_backed(answer, @claims) }
+  claim if result is some(answer) { breaks_ties_by_sources(answer.candidates) }
   claim if result is some(answer) {
     every candidate in answer.candidates { spares_votes(candidate, @claims, @options) }
   }
@@ -137,6 +138,7 @@ fn Report.candidates(self, subject: SubjectId) -> List<Candidate> {
   claim result.size > 0 and lists_the_votes(result, @claims, @table.subjects[subject].name)
   claim every candidate in result { spares_votes(candidate, @claims, @options) }
   claim every candidate in result { @is_estimated(candidate, @table.subjects[subject].name) }
+  claim breaks_ties_by_sources(result)
 
   var candidates = @table.subjects[subject].candidates.map(id => @candidate(id))
   prove every source, _ in @claims.by_source {
@@ -241,6 +243,15 @@ pub spec fn is_backed(answer: Answer, claims: Claims) -> Bool {
           claims.value(source, answer.subject) == answer.value
         }
     }
+}
+
+// No candidate comes before one that has exactly the same chance, and more sources.
+pub spec fn breaks_ties_by_sources(candidates: [Candidate]) -> Bool {
+  every at, later in candidates {
+    every earlier in candidates[..at] {
+      if earlier.chance == later.chance { earlier.votes.size >= later.votes.size }
+    }
+  }
 }
 
 // The votes are exactly the claims about the subject, and only a confirmed value can have none.

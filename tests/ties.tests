@@ -1,6 +1,7 @@
 // Sources that are no better than guessing are ignored, so all of their values are equally likely.
 // The number of sources then decides the order.
 import copycat { Answer, Claims, analyze }
+import ./helpers { Sample }
 
 // Eight guides all have the same outdated value for the first forty subjects. On the rest, at most
 // one of them slips.
@@ -47,4 +48,20 @@ test "if as many gave each, they're in order of value" {
   (first, second) = each(("8:00", "9:00"), ("9:00", "8:00"))
   answer = opening_time([("a", first), ("b", second)])
   expect answer.value == "8:00" and answer.basis == :tied
+}
+
+test "equal candidates go by their number of sources, and then by value" (sample: Sample) {
+  // A long record of mistakes silences every source, so that ties are common.
+  var claims = sample.claims()
+  for subject in 0..each(0, 60) {
+    claims.confirm("past {subject}", "right")
+    for source in 0..8 {
+      claims.add("s{source}", "past {subject}", "wrong {source / 3}")
+    }
+  }
+
+  for answer in analyze(claims).answers() {
+    order = answer.candidates.map(each => (-each.chance, -each.votes.size, each.value))
+    expect order.is_sorted() and answer.value == answer.candidates[0].value
+  }
 }
