@@ -46,7 +46,8 @@ Two sources *differ* if they give different values for some subject that both me
 - Confirmed subjects are taken to be a fair sample. A source, or a family, that nobody else checks
   gets a low accuracy if only its mistakes are confirmed.
 - A shared value is a mistake if another value is confirmed, or is more than twice as likely.
-- Values whose chances are within 1% of each other are tied. The answer is then one of them.
+- Values whose chances are within 1% of each other are tied. The answer is then the likeliest. If
+  the chances are exactly equal, it's the one with more sources, and then the one that sorts first.
 - Of two equally accurate dependent sources, the one whose name sorts first keeps its vote. So
   renaming a source can change a borderline result.
 - A vote is discounted by the chance of dependence, whatever the verdict, unless it's undecided.

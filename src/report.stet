@@ -31,8 +31,8 @@ pub data Answer {
   basis: Basis,
   // The chance that `value` is true.
   chance: F64,
-  // Every value that was given, likeliest first. Their chances can add up to less than 1, since
-  // they may all be wrong.
+  // Every value that was given, likeliest first. Of two with exactly the same chance, the one that
+  // more sources gave is first. The chances can add up to less than 1, since all may be wrong.
   candidates: List<Candidate>,
 }
 
@@ -153,7 +153,7 @@ fn Report.candidates(self, subject: SubjectId) -> List<Candidate> {
     }
   }
 
-  candidates.sort_by(candidate => -candidate.chance)
+  candidates.sort_by(candidate => (-candidate.chance, -candidate.votes.size))
   candidates
 }
 
