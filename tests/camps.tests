@@ -2,6 +2,7 @@
 // confirms shows which camp to believe.
 import copycat { Claims, Options, Report, analyze }
 import ./helpers { accuracy, members }
+import ./worlds { Clan, Plan }
 
 const mirrors: List<Text> = ["mirror0", "mirror1", "mirror2", "mirror3"]
 
@@ -50,4 +51,61 @@ test "forty beat them once twenty are confirmed, and the report settles" {
   report = contest(careful: 40, confirmed: 20)
   expect_the_careful_to_win(report)
   expect report.has_settled()
+}
+
+const four_mirrors = Clan { copiers: 3, copy_rate: 1.0 }
+
+fn crowd(size: Size, right: F64, clan: Clan, values: Size, subjects: Size = 200) -> Plan {
+  Plan { loners: List.filled(size, right), clans: [clan], subjects, values }
+}
+
+test "twenty disputes settle forty drawn sources against four mirrors, and so do a hundred" {
+  set_time_limit(300s)
+  plan = crowd(40, 0.95, four_mirrors, values: 2, subjects: 1000)
+  score = plan.score(worlds: 20, confirmed: each(20, 100), options: Options { wrong_values: 1 })
+  expect score.percent_right >= 97.0 and score.false_accusations <= 2
+}
+
+// Now and then two of a crowd share enough slips by luck to be accused, even with no family there.
+test "they settle crowds of any size, against any family" {
+  set_time_limit(300s)
+  (size, right) = each((15, 0.9), (40, 0.95), (100, 0.97))
+  clan = each(four_mirrors, Clan {}, Clan { copiers: 40, copy_rate: 1.0 })
+  plan = crowd(size, right, clan, values: each(2, 5), subjects: 400)
+  score = plan.score(worlds: 4, confirmed: each(20, 100))
+  expect score.percent_right >= 99.5 and score.false_accusations <= 1
+}
+
+// In a crowd this large, some source is right on all sixty by luck.
+test "a crowd's answers don't rest on its luckiest member" {
+  set_time_limit(300s)
+  score = crowd(300, 0.95, four_mirrors, values: 20).score(worlds: 5, confirmed: 60)
+  expect score.percent_right == 100.0 and score.false_accusations == 0
+}
+
+test "correcting twenty wrong answers settles a crowd too, in nine sets of ten" {
+  set_time_limit(120s)
+  var settled = 0
+  for seed in 0..10 {
+    var world = crowd(40, 0.95, four_mirrors, values: 2, subjects: 400).world(seed)
+    world.correct_answers(analyze(world.claims), 20)
+    report = analyze(world.claims)
+    if world.right_answers(report) == 400 and not world.has_false_accusation(report) {
+      settled += 1
+    }
+  }
+
+  expect settled >= 9
+}
+
+// The family is right on most of these subjects, and its rivals on none, so they're no fair sample.
+test "correcting a good report's few errors doesn't hand the rest to a family" {
+  set_time_limit(120s)
+  (size, right) = each((3, 0.9), (4, 0.8))
+  var world = crowd(size, right, Clan {}, values: each(5, 20), subjects: 1000).world(each(0..5))
+  before = analyze(world.claims)
+  world.correct_answers(before, each(2, 8, 20))
+  after = analyze(world.claims)
+  expect world.right_answers(after) >= world.right_answers(before)
+  expect not world.has_false_accusation(after)
 }

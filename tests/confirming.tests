@@ -98,6 +98,17 @@ test "five settle a hundred loose copies" {
   expect after.percent_right >= 98.0 and after.false_accusations <= 1
 }
 
+test "twenty settle dozens of very loose copies, and a few that only copy half" {
+  set_time_limit(120s)
+  (plan, percent_right) = each(
+    (contest(3, 0.99, Clan { copiers: 30, copy_rate: 0.6 }), 97.5),
+    (contest(2, 0.9, Clan { copy_rate: 0.5 }), 96.0),
+  )
+
+  score = plan.score(worlds: 20, confirmed: 20)
+  expect score.percent_right >= percent_right and score.false_accusations <= 2
+}
+
 test "a loose family that lists twenty times as many subjects takes twenty" {
   set_time_limit(120s)
   plan = Plan { ..contest(3, 0.85, Clan { copiers: 3 }, subjects: 100), private: 2000 }

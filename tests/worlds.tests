@@ -1,5 +1,5 @@
 // Made-up sources whose truth is known, so that a report can be marked.
-import copycat { Claims, Report, analyze }
+import copycat { Claims, Options, Report, analyze }
 import random
 
 // One original, and copiers that each repeat it at `copy_rate` and otherwise work alone. In a
@@ -89,6 +89,22 @@ pub fn World.confirm_disputed(edit self, count: Size) {
   }
 }
 
+// Confirms the first subjects that a report got wrong.
+pub fn World.correct_answers(edit self, report: Report, count: Size) {
+  var corrected = 0
+  for subject, value in @truth {
+    if corrected == count { return }
+    if report.answer("{subject}")?.value == "{value}" { continue }
+    @claims.confirm("{subject}", "{value}")
+    corrected += 1
+  }
+}
+
+// Whether a report puts an independent source in a family.
+pub fn World.has_false_accusation(self, report: Report) -> Bool {
+  report.families().any(family => family.sources.any(source => @clan_of[source] < 0))
+}
+
 pub fn World.right_answers(self, report: Report) -> Int {
   var right = 0
   for subject, value in @truth {
@@ -129,15 +145,14 @@ pub data Score {
   false_accusations: Int,
 }
 
-pub fn Plan.score(self, worlds: Size, confirmed: Size = 0) -> Score {
+pub fn Plan.score(self, worlds: Size, confirmed: Size = 0, options: Options = Options {}) -> Score {
   var right = 0, false_accusations = 0
   for seed in 0..worlds {
     var world = @world(seed)
     world.confirm_disputed(confirmed)
-    report = analyze(world.claims)
+    report = analyze(world.claims, options)
     right += world.right_answers(report)
-    accused = report.families().flat_map(family => family.sources)
-    if accused.any(source => world.clan_of[source] < 0) { false_accusations += 1 }
+    if world.has_false_accusation(report) { false_accusations += 1 }
   }
 
   Score { percent_right: 100.0 * F64(right) / F64(worlds * @subjects), false_accusations }
