@@ -1,7 +1,13 @@
 # Notes
 
 ## Open questions about the spec
-None.
+- Must twenty confirmations settle dozens of copies that each repeat only half of their original?
+  Rule 7 says so, and they often don't: a hundred such copies still beat four good sources. They
+  look like independent sources that are drawn to the same outdated values, which have to keep their
+  votes. README.md has the figures.
+- Which matters more, twice the time or a settled report? I kept the time: a second opinion gets
+  only as many rounds as the first estimate took. Against very loose families it can run out, and
+  then `has_settled` is false whatever `max_rounds` is.
 
 ## Rules that must always hold
 Two sources *differ* if they give different values for some subject that both mention. A value is
@@ -40,11 +46,17 @@ Two sources *differ* if they give different values for some subject that both me
   would be if nobody copied.
 - In the first vote, a source's accuracy comes from that start and from the confirmed subjects for
   which some source gave another value.
+- A second opinion takes six confirmed subjects on which one source gave the true value and another
+  didn't. It's used if the chance that it gives to wrong values on those adds up to under a third of
+  the first estimate's, with half a subject to spare, and its vote hasn't collapsed.
+- If the first estimate got under ten of those right, or under half, I may only have corrected its
+  errors. It then gets no second opinion unless it was nearly as sure of those errors as of the
+  other answers that would change.
 - A source that's worse than guessing is ignored. Its vote never counts against its own value.
 - Five or more shared mistakes about confirmed subjects are also weighed by themselves, against how
   often the two sources differ. It takes ten to twenty among 10,000 subjects that nobody else lists.
-- Confirmed subjects are taken to be a fair sample. A source, or a family, that nobody else checks
-  gets a low accuracy if only its mistakes are confirmed.
+- For accuracy, confirmed subjects are taken to be a fair sample. A source, or a family, that nobody
+  else checks gets a low accuracy if only its mistakes are confirmed.
 - A shared value is a mistake if another value is confirmed, or is more than twice as likely.
 - Values whose chances are within 1% of each other are tied. The answer is then the likeliest. If
   the chances are exactly equal, it's the one with more sources, and then the one that sorts first.

@@ -1,12 +1,13 @@
 // Alternates between the estimates, each of which depends on the others, until they settle.
 import ./copying { Grounds, Ranks }
+import ./hindsight { Hindsight }
 import ./mixups { Mixups, estimate_mixups }
 import ./opening { Opening }
 import ./opposition
-import ./options { Options }
+import ./options { Options, Positive }
 import ./rarity { Rarity }
 import ./table { Table }
-import ./voting { Accuracies, Beliefs, Shares, Witnessed }
+import ./voting { Accuracies, Beliefs, Scores, Shares, Witnessed }
 
 // A round that moves no estimate by more than this is the last.
 const tolerance = 0.0001
@@ -30,6 +31,8 @@ pub data Estimate {
   beliefs: Beliefs,
   accuracies: Accuracies,
   has_settled: Bool = false,
+  // How many rounds it took.
+  rounds: Positive = 1,
 }
 
 // What's true of the estimate after any round.
@@ -50,14 +53,48 @@ pub fn Estimate.new(table: Table, options: Options) -> Estimate {
   proved require table.is_whole()
   claim result.follows_from(table, options)
 
-  start = Estimate.start(table, options)
   mixups = estimate_mixups(table, options)
+  first = Estimate.first(table, mixups, options)
+  first.second_opinion(table, mixups, options) else first
+}
+
+fn Estimate.first(table: Table, mixups: Mixups, options: Options) -> Estimate {
+  proved require table.is_whole()
+  claim result.follows_from(table, options)
+
+  start = Estimate.start(table, options)
   if Opening.choose(table, mixups, start.beliefs) == :wary {
-    wary = start.settled(table, mixups, :wary, options)
+    wary = start.settled(table, mixups, :wary, options.max_rounds, options)
     if not wary.has_collapsed(table) { return wary }
   }
 
-  start.settled(table, mixups, :trusting, options)
+  start.settled(table, mixups, :trusting, options.max_rounds, options)
+}
+
+// If this estimate's vote gets confirmed subjects wrong, starts again from the sources that got
+// them right. Returns the new estimate if its vote does far better.
+fn Estimate.second_opinion(self, table: Table, mixups: Mixups, options: Options) -> Estimate? {
+  proved require table.is_whole() and opposition.are_standings(@grounds.standings, table)
+  claim if result is some(second) { second.follows_from(table, options) }
+  claim if table.subjects.all(subject => subject.confirmed is none) { result is none }
+
+  disputes = hindsight.settled_disputes(table)
+  if disputes.size < hindsight.enough_disputes { return none }
+  ours = Hindsight.new(table, disputes, @scores(table, options))
+  if not ours.can_be_overturned() { return none }
+
+  start = @restarted(table, ours.better_shares(table), options)
+  at_first = Hindsight.new(table, disputes, start.scores(table, options))
+  if not ours.is_challenged_by(at_first, table) { return none }
+
+  // It gets no more rounds than this one took, so that the time is doubled at most.
+  second = start.settled(table, mixups, :trusting, @rounds, options)
+  theirs = Hindsight.new(table, disputes, second.scores(table, options))
+  if ours.is_overturned_by(theirs) and not second.has_collapsed(table) { second } else { none }
+}
+
+fn Estimate.scores(self, table: Table, options: Options) -> Scores {
+  voting.count_votes(table, @accuracies, @shares, options)
 }
 
 fn Estimate.settled(
@@ -65,12 +102,13 @@ fn Estimate.settled(
   table: Table,
   mixups: Mixups,
   opening: Opening,
+  max_rounds: Positive,
   options: Options,
 ) -> Estimate {
   proved require table.is_whole() and opposition.are_standings(@grounds.standings, table)
-  claim result.follows_from(table, options)
+  claim result.follows_from(table, options) and result.rounds <= max_rounds
 
-  for round in 0..options.max_rounds {
+  for round in 0..max_rounds {
     @improve(table, mixups, opening, round, options)
     if @has_settled { break }
   }
@@ -110,6 +148,16 @@ fn Estimate.start(table: Table, options: Options) -> Estimate {
   Estimate { grounds, shares, witnessed: voting.mentioned_twice(table), beliefs, accuracies }
 }
 
+// Goes back to the first vote, with these shares in place of whole votes.
+fn Estimate.restarted(self, table: Table, take shares: Shares, options: Options) -> Estimate {
+  proved require table.is_whole()
+
+  accuracies = voting.starting_accuracies(table)
+  beliefs = voting.estimate_beliefs(table, accuracies, shares, options)
+  witnessed = voting.mentioned_twice(table)
+  Estimate { grounds: @grounds, shares, witnessed, beliefs, accuracies }
+}
+
 fn Estimate.improve(
   edit self,
   table: Table,
@@ -120,7 +168,7 @@ fn Estimate.improve(
 ) {
   proved require table.is_whole() and opposition.are_standings(@grounds.standings, table)
   proved require round == 0 or @grounds.ranks_all(table)
-  claim @follows_from(table, options)
+  claim @follows_from(table, options) and @rounds == round + 1
 
   is_opening = opening == :wary and round < opening_rounds
   if round < ranking_rounds { @grounds.ranks = copying.rank(table, @accuracies) }
@@ -134,6 +182,7 @@ fn Estimate.improve(
     and are_close(beliefs.items, @beliefs.items)
     and are_close(shares.items.flat_map(own => own), @shares.items.flat_map(own => own))
 
+  @rounds = round + 1
   @shares = shares
   @witnessed = witnessed
   @beliefs = beliefs

@@ -12,6 +12,7 @@ pub data Options {
   dependent_at: LikelyChance = 0.9,
   // About how many wrong values a subject could be given. It's 1 for a yes-or-no question.
   wrong_values: Positive = 10,
-  // The estimate stops after this many rounds, even if it hasn't settled. It may start again once.
+  // The estimate stops after this many rounds, even if it hasn't settled. It may start again once,
+  // and once more if it gets confirmed subjects wrong.
   max_rounds: Positive = 100,
 }

@@ -13,6 +13,9 @@ pub type Accuracies = SideTable<SourceId, F64>
 // For each candidate, the chance that it's the true value.
 pub type Beliefs = SideTable<CandidateId, F64>
 
+// For each candidate, the log of the factor by which its votes raise its odds.
+pub type Scores = SideTable<CandidateId, F64>
+
 // For each source, a number for each of its `picks`.
 pub type PerClaim = SideTable<SourceId, List<F64>>
 
@@ -36,6 +39,21 @@ pub fn vote_strength(accuracy: F64, options: Options) -> F64 {
   max((F64(options.wrong_values) * accuracy / (1.0 - accuracy)).ln(), 0.0)
 }
 
+pub fn count_votes(
+  table: Table,
+  accuracies: Accuracies,
+  shares: Shares,
+  options: Options,
+) -> Scores {
+  var scores = Scores.filled(table.candidates, 0.0)
+  for id: SourceId, source in table.sources {
+    strength = vote_strength(accuracies[id], options)
+    for at, pick in source.picks { scores[pick] += shares[id][at] * strength }
+  }
+
+  scores
+}
+
 pub fn estimate_beliefs(
   table: Table,
   accuracies: Accuracies,
@@ -45,12 +63,7 @@ pub fn estimate_beliefs(
   proved require table.is_whole()
   claim honors_confirmations(result, table)
 
-  var scores = SideTable<CandidateId, F64>.filled(table.candidates, 0.0)
-  for id: SourceId, source in table.sources {
-    strength = vote_strength(accuracies[id], options)
-    for at, pick in source.picks { scores[pick] += shares[id][at] * strength }
-  }
-
+  scores = count_votes(table, accuracies, shares, options)
   var beliefs = Beliefs.filled(table.candidates, 0.0)
   for at, subject in table.subjects {
     invariant every id: CandidateId, candidate in table.candidates {

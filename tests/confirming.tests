@@ -128,8 +128,8 @@ test "sources that seldom meet take twenty for each source" {
 }
 
 // README.md warns of this. If a change settles it, take it off the list.
-test "twenty don't settle a large crowd against a family" {
+test "twenty don't settle a hundred copies that each repeat only half" {
   set_time_limit(120s)
-  plan = Plan { ..contest(40, 0.95, Clan { copiers: 3, copy_rate: 1.0 }), values: 2 }
-  expect plan.score(worlds: 10, confirmed: 20).false_accusations >= 5
+  plan = contest(4, 0.85, Clan { copiers: 100, copy_rate: 0.5 })
+  expect plan.score(worlds: 4, confirmed: 20).false_accusations == 4
 }
