@@ -76,6 +76,14 @@ test "they settle crowds of any size, against any family" {
   expect score.percent_right >= 99.5 and score.false_accusations <= 1
 }
 
+test "they settle a crowd against several families at once" {
+  set_time_limit(120s)
+  clans: List<Clan> = [four_mirrors, Clan { copiers: 2, accuracy: 0.8 }, Clan { accuracy: 0.6 }]
+  plan = Plan { loners: List.filled(40, 0.95), clans, subjects: 400, values: 2 }
+  score = plan.score(worlds: 5, confirmed: each(20, 100))
+  expect score.percent_right >= 99.5 and score.false_accusations == 0
+}
+
 // In a crowd this large, some source is right on all sixty by luck.
 test "a crowd's answers don't rest on its luckiest member" {
   set_time_limit(300s)

@@ -141,3 +141,17 @@ test "they settle and agree where there's a family, and gaps" {
   expect_accuracies_to_follow_from_chances(report)
   expect_chances_to_follow_from_votes(report)
 }
+
+// Without the confirmations, the mirrors win each of these worlds.
+test "they agree in a second opinion too" {
+  clans: List<Clan> = [Clan { copiers: 3, copy_rate: 1.0 }]
+  var world =
+    Plan { loners: List.filled(20, 0.9), clans, subjects: 200, values: 2 }.world(each(0..3))
+  expect world.right_answers(analyze(world.claims)) < 160
+
+  world.confirm_disputed(20)
+  report = analyze(world.claims)
+  expect report.has_settled() and world.right_answers(report) == 200
+  expect_accuracies_to_follow_from_chances(report)
+  expect_chances_to_follow_from_votes(report)
+}

@@ -38,6 +38,21 @@ test "every chance is a number from 0 to 1, whatever the options" (sample: Sampl
   }
 }
 
+test "that holds with enough confirmed disputes for a second opinion" {
+  clans: List<Clan> = [Clan { copiers: 3, copy_rate: 1.0 }]
+  plan = Plan { loners: List.filled(20, 0.9), clans, subjects: 100, values: 2, coverage: 0.9 }
+  var world = plan.world(1)
+  world.confirm_disputed(each(6, 20, 100))
+  report = analyze(world.claims, Options {
+    prior_dependence: each(1e-300, 0.05, 1.0 - F64.epsilon()),
+    wrong_values: each(1, Int.max_value()),
+    max_rounds: each(1, 20),
+  })
+
+  expect report.answers().all(answer => answer.candidates.all(each => 0.0 <= each.chance <= 1.0))
+  expect report.sources().all(source => 0.0 < accuracy(report, source) < 1.0)
+}
+
 test "an empty name or value is like any other" {
   var claims = Claims.new()
   claims.add("", "", "")
