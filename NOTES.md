@@ -1,26 +1,26 @@
 # Notes
 
 ## Open questions about the spec
-- Must twenty confirmations settle dozens of copies that each repeat only half of their original?
-  Rule 7 says so, and they often don't: a hundred such copies still beat four good sources. They
-  look like independent sources that are drawn to the same outdated values, which have to keep their
-  votes. README.md has the figures.
-- Which matters more, twice the time or a settled report? I kept the time: a second opinion gets
-  only as many rounds as the first estimate took. Against very loose families it can run out, and
-  then `has_settled` is false whatever `max_rounds` is.
+- Should a declared copier break an exact tie? The ticket says that it adds nothing to a value that
+  its original gave, but rule 9 puts the value with more sources first. I kept rule 9, so the copier
+  still counts as a source there. It moves no chance, and the answer is marked as tied.
 
 ## Rules that must always hold
+I can declare that a source *copies* others, or that it's *first-hand*. Two sources are *kin* if, by
+my declarations, one copies the other or both copy a third, directly or through others.
+
 Two sources *differ* if they give different values for some subject that both mention. A value is
-*opposed* if I confirmed another, or if two sources that differ both give the same other value.
+*opposed* if I confirmed another, or if the same other value is given by two first-hand sources, or
+by two that differ and aren't kin.
 
 1. A value that I confirmed is the answer, however many sources say otherwise. A wrong value that
    two sources share on that subject is always marked as a mistake, and counts as evidence.
 2. Any other answer is a value that some source really gave for that subject.
 3. A subject that a source never mentioned never counts in its own record.
-4. Two sources with too little overlap stay undecided, and neither loses any of its vote to the
-   other.
+4. Two sources with too little overlap stay undecided, whatever I declared. Unless they're kin,
+   neither loses any of its vote to the other.
 5. A reported dependence lists every claim that the two sources share, and nothing else.
-6. Nobody is called a copier just for being right: it takes a shared mistake.
+6. No verdict is dependent just because two sources are right, or are kin: it takes a shared mistake.
 7. In most sets of claims, a wrong value doesn't win by being copied, except within these limits,
    which README.md explains:
    - exact or loose copies face a single dissenter, or dissenters that never differ, or they copy
@@ -33,10 +33,17 @@ Two sources *differ* if they give different values for some subject that both me
    - each source lists under a third of the subjects.
 
    In most sets of claims, about twenty confirmed disputed subjects for each source settle every
-   one of these, except too little overlap. Five do in most cases.
-8. Two sources that differ, and share no opposed value, are never suspected or dependent, and
-   neither loses any of its vote to the other.
+   one of these, except too little overlap, and dozens of copies that repeat only half of their
+   original, which confirmations may not settle. Five do in most cases.
+8. Two sources that differ, and share no opposed value, are never suspected or dependent. Unless
+   they're kin, neither loses any of its vote to the other.
 9. An unconfirmed answer never has fewer sources than another value with exactly the same chance.
+10. A declared copier adds nothing to a value that its original gave, directly or through others.
+    Of any two kin that give the same value, at least one's vote counts for nothing. Every value
+    that was given still has a whole vote.
+11. A first-hand source never loses any of its vote.
+12. My declarations never contradict each other: no source copies itself, directly or through
+    others, and none is both first-hand and a copier. One that's refused changes nothing.
 
 ## Other rules
 - Two sources differ even if they overlap too little to be judged.
@@ -45,10 +52,11 @@ Two sources *differ* if they give different values for some subject that both me
 - In weighing a pair, a source with fewer than ten witnessed claims is taken to be as accurate as it
   would be if nobody copied.
 - In the first vote, a source's accuracy comes from that start and from the confirmed subjects for
-  which some source gave another value.
+  which some source gave another value. A first-hand source leaves out those that nobody got right.
 - A second opinion takes six confirmed subjects on which one source gave the true value and another
   didn't. It's used if the chance that it gives to wrong values on those adds up to under a third of
-  the first estimate's, with half a subject to spare, and its vote hasn't collapsed.
+  the first estimate's, with half a subject to spare, and its vote hasn't collapsed. It gets only as
+  many rounds as the first estimate took, so it may not settle.
 - If the first estimate got under ten of those right, or under half, I may only have corrected its
   errors. It then gets no second opinion unless it was nearly as sure of those errors as of the
   other answers that would change.
@@ -56,13 +64,17 @@ Two sources *differ* if they give different values for some subject that both me
 - Five or more shared mistakes about confirmed subjects are also weighed by themselves, against how
   often the two sources differ. It takes ten to twenty among 10,000 subjects that nobody else lists.
 - For accuracy, confirmed subjects are taken to be a fair sample. A source, or a family, that nobody
-  else checks gets a low accuracy if only its mistakes are confirmed.
+  else checks gets a low accuracy if only its mistakes are confirmed, unless it's first-hand.
 - A shared value is a mistake if another value is confirmed, or is more than twice as likely.
 - Values whose chances are within 1% of each other are tied. The answer is then the likeliest. If
   the chances are exactly equal, it's the one with more sources, and then the one that sorts first.
-- Of two equally accurate dependent sources, the one whose name sorts first keeps its vote. So
-  renaming a source can change a borderline result.
-- A vote is discounted by the chance of dependence, whatever the verdict, unless it's undecided.
+- Of two equally accurate sources that are dependent, or are kin and don't copy each other, the one
+  whose name sorts first keeps its vote. So renaming a source can change a borderline result.
+- A vote is discounted by the chance of dependence, whatever the verdict, unless it's undecided or
+  first-hand. That holds against a first-hand source too, even for a more accurate one.
+- A vote that counts for nothing because of its kin costs no other source any of its vote, except
+  for those that are declared to copy it.
+- Two kin don't witness a subject, and two first-hand sources always do.
 - While the vote is doubted, a pair isn't discounted if its case is thin: it shares no mistake about
   a confirmed subject, under a seventh of what it shares is opposed, and it differs more than twice
   as often as it shares an opposed value. If confirmations start both sources above 88.5%, it's
@@ -70,5 +82,9 @@ Two sources *differ* if they give different values for some subject that both me
 - Subjects that a source never mentioned still teach the package about other sources, such as
   which of them differ, and about common mix-ups, so they can move its results indirectly.
 - Confirming a subject again replaces the earlier value. A confirmed value needs no source.
-- Two members of a family can be undecided or independent as a pair, if a third links them.
+- Two members of a family can be undecided or independent as a pair, if they're kin or a third
+  links them. Two first-hand sources are only in one family through a third.
+- Two sources aren't kin just because a third copies both. If that third made no claim, it doesn't
+  put them in one family either.
+- Withdrawing a source that has no declaration changes nothing.
 - A source compared with itself, or with one that made no claim, gives no pair.
