@@ -4,11 +4,18 @@
 pub module
 
 import ./src/claims as input
+import ./src/declarations
+import ./src/links
 import ./src/options as tuning
 import ./src/report
 
 pub type Claims = input.Claims
 pub type Contradiction = input.Contradiction
+
+pub type Declarations = declarations.Declarations
+pub type Links = links.Links
+pub type Refusal = declarations.Refusal
+pub type Reason = declarations.Reason
 
 pub type Options = tuning.Options
 pub type Positive = tuning.Positive

@@ -1,11 +1,13 @@
-// What the sources say, and what the user has confirmed. Names and values are compared byte for
-// byte.
+// What the sources say, and what the user has confirmed and declared. Names and values are compared
+// byte for byte.
+import ./declarations { Declarations, Refusal }
 
 pub type Claims {
   // For each source, its value for each subject that it mentions.
   pub readonly by_source: Map<Text, Map<Text, Text>>,
   // For each subject that the user has confirmed, its value.
   pub readonly confirmed: Map<Text, Text>,
+  pub readonly declared: Declarations,
 }
 
 // A source gave two different values for one subject.
@@ -19,8 +21,9 @@ pub Contradiction is Shown {
 
 pub fn Claims.new() -> Claims {
   claim result.by_source.is_empty() and result.confirmed.is_empty()
+  claim result.declared.first_hand.is_empty() and result.declared.originals.targets.is_empty()
 
-  Claims { by_source: Map(), confirmed: Map() }
+  Claims { by_source: Map(), confirmed: Map(), declared: Declarations.new() }
 }
 
 // Returns what a source says about a subject, or none if it never mentioned it.
@@ -35,7 +38,7 @@ pub fn Claims.add(edit self, source: Str, subject: Str, value: Str) fails Contra
   claim fails == ((old self).value(source, subject) is some(earlier) and earlier != value)
   claim if succeeds { @value(source, subject) == value } else { identical(self, old self) }
   claim has_same_claims_apart_from(self, old self, source, subject)
-  claim identical(@confirmed, old @confirmed)
+  claim identical(@confirmed, old @confirmed) and identical(@declared, old @declared)
 
   if @value(source, subject) is some(earlier) and earlier != value {
     fail Contradiction { source, subject, earlier, later: value }
@@ -48,7 +51,7 @@ pub fn Claims.add(edit self, source: Str, subject: Str, value: Str) fails Contra
 pub fn Claims.correct(edit self, source: Str, subject: Str, value: Str) {
   claim @value(source, subject) == value
   claim has_same_claims_apart_from(self, old self, source, subject)
-  claim identical(@confirmed, old @confirmed)
+  claim identical(@confirmed, old @confirmed) and identical(@declared, old @declared)
 
   edit values = @by_source.get_or_insert(source, Map())
   values[subject] = value
@@ -62,9 +65,39 @@ pub fn Claims.confirm(edit self, subject: Str, value: Str) {
     other == subject or @confirmed.get(other) == (old @confirmed).get(other)
   }
 
-  claim identical(@by_source, old @by_source)
+  claim identical(@by_source, old @by_source) and identical(@declared, old @declared)
 
   @confirmed[subject] = value
+}
+
+// Declares that a source copies another, besides any that it's already declared to copy. It fails
+// if the source would copy itself, directly or through others, or is first-hand.
+pub fn Claims.declare_copier(edit self, source: Str, original: Str) fails Refusal {
+  claim fails == (old @declared).refuses_copier(source, original)
+  claim if fails { identical(self, old self) }
+  claim if succeeds { @declared.is_with_copier(old @declared, source, original) }
+  claim identical(@by_source, old @by_source) and identical(@confirmed, old @confirmed)
+
+  @declared.add_copier(source, original)
+}
+
+// Declares that a source copies nobody, though others may copy it. It fails for a declared copier.
+pub fn Claims.declare_first_hand(edit self, source: Str) fails Refusal {
+  claim fails == (old @declared).originals.has_any(source)
+  claim if fails { identical(self, old self) }
+  claim if succeeds { @declared.is_with_first_hand(old @declared, source) }
+  claim identical(@by_source, old @by_source) and identical(@confirmed, old @confirmed)
+
+  @declared.add_first_hand(source)
+}
+
+// Makes a source neither first-hand nor a declared copier. Those that copy it still do, and its
+// claims stay.
+pub fn Claims.withdraw_declarations(edit self, source: Str) {
+  claim @declared.is_without(old @declared, source)
+  claim identical(@by_source, old @by_source) and identical(@confirmed, old @confirmed)
+
+  @declared.withdraw(source)
 }
 
 // Whether the user or any source has spoken about a subject.

@@ -1,0 +1,129 @@
+// What the user has declared about where sources get their data. A name needn't have made a claim.
+import ./links { Links }
+
+pub type Declarations {
+  pub readonly first_hand: Set<Text>,
+  // From each copier to its originals, and the same links the other way round.
+  pub readonly originals: Links,
+  pub readonly copiers: Links,
+}
+  claim every source: Text {
+    every original: Text {
+      @originals.has(source, original) == @copiers.has(original, source)
+    }
+  }
+
+  // The declarations never contradict each other.
+  claim @originals.has_no_cycle()
+  claim every source in @first_hand { not @originals.has_any(source) }
+
+// A declaration that would contradict the others.
+pub data Refusal { source: Text, reason: Reason }
+
+pub type Reason = copies_itself | first_hand_and_copier
+
+pub Refusal is Shown {
+  fn text(self) -> Text {
+    match @reason {
+      :copies_itself => "{@source} would copy itself"
+      :first_hand_and_copier => "{@source} would be both first-hand and a copier"
+    }
+  }
+}
+
+pub fn Declarations.new() -> Declarations {
+  claim result.first_hand.is_empty() and result.originals.targets.is_empty()
+
+  Declarations { first_hand: Set(), originals: Links.new(), copiers: Links.new() }
+}
+
+pub fn Declarations.add_copier(edit self, source: Str, original: Str) fails Refusal {
+  claim fails == (old self).refuses_copier(source, original)
+  claim if fails { identical(self, old self) }
+  claim if succeeds { @is_with_copier(old self, source, original) }
+
+  if @would_copy_itself(source, original) { fail Refusal { source, reason: :copies_itself } }
+  if @first_hand.has(source) { fail Refusal { source, reason: :first_hand_and_copier } }
+  @originals.add(source, original)
+  @copiers.add(original, source)
+  proof @originals.no_new_cycle(old @originals, source, original)
+}
+
+fn Declarations.would_copy_itself(self, source: Str, original: Str) -> Bool {
+  claim result == @originals.reaches(original, source)
+
+  proof @originals.last_step(original, source)
+
+  // This only saves time, or a long chain would be searched again for each new link.
+  if not @copiers.has_any(source) { return source == original }
+  @originals.search(original, source)
+}
+
+pub fn Declarations.add_first_hand(edit self, source: Str) fails Refusal {
+  claim fails == (old @originals).has_any(source)
+  claim if fails { identical(self, old self) }
+  claim if succeeds { @is_with_first_hand(old self, source) }
+
+  if @originals.has_any(source) { fail Refusal { source, reason: :first_hand_and_copier } }
+
+  @first_hand.add(source)
+}
+
+pub fn Declarations.withdraw(edit self, source: Str) {
+  claim @is_without(old self, source)
+
+  _ = @first_hand.swap_remove(source)
+  originals = @originals.of(source)
+  for at, original in originals {
+    invariant every a: Text {
+      every b: Text {
+        @originals.has(a, b)
+            == ((old @originals).has(a, b) and not (a == source and originals[..at].has(b)))
+          and @copiers.has(b, a) == @originals.has(a, b)
+      }
+    }
+
+    @originals.remove(source, original)
+    @copiers.remove(original, source)
+  }
+
+  proof @originals.no_new_cycle(old @originals, source, source)
+}
+
+// Whether a source copies another, directly or through others.
+pub spec fn Declarations.copies(self, source: Str, original: Str) -> Bool {
+  any next: Text {
+    @originals.has(source, next) and @originals.reaches(next, original)
+  }
+}
+
+pub spec fn Declarations.refuses_copier(self, source: Str, original: Str) -> Bool {
+  @originals.reaches(original, source) or @first_hand.has(source)
+}
+
+// These say what each change does to the declarations that there were before it.
+
+pub spec fn Declarations.is_with_copier(
+  self,
+  before: Declarations,
+  source: Str,
+  original: Str,
+) -> Bool {
+  @originals.is_with(before.originals, source, original)
+    and identical(@first_hand, before.first_hand)
+}
+
+pub spec fn Declarations.is_with_first_hand(self, before: Declarations, source: Str) -> Bool {
+  identical(@originals, before.originals) and every name: Text {
+    @first_hand.has(name) == (name == source or before.first_hand.has(name))
+  }
+}
+
+pub spec fn Declarations.is_without(self, before: Declarations, source: Str) -> Bool {
+  every name: Text {
+    @first_hand.has(name) == (name != source and before.first_hand.has(name))
+      and every original: Text {
+        @originals.has(name, original) == (name != source and before.originals.has(name, original))
+      }
+  }
+}
