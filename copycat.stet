@@ -29,6 +29,7 @@ pub type Candidate = report.Candidate
 pub type Vote = report.Vote
 pub type Family = report.Family
 pub type Pair = report.Pair
+pub type Relation = report.Relation
 pub type Verdict = report.Verdict
 pub type SharedClaim = report.SharedClaim
 

@@ -90,11 +90,29 @@ pub fn Declarations.withdraw(edit self, source: Str) {
   proof @originals.no_new_cycle(old @originals, source, source)
 }
 
+// Whether a name is declared as a copier or as an original.
+pub fn Declarations.links(self, name: Str) -> Bool {
+  @originals.has_any(name) or @copiers.has_any(name)
+}
+
 // Whether a source copies another, directly or through others.
 pub spec fn Declarations.copies(self, source: Str, original: Str) -> Bool {
   any next: Text {
     @originals.has(source, next) and @originals.reaches(next, original)
   }
+}
+
+// Whether one of two sources copies the other, or both copy a third.
+pub spec fn Declarations.are_kin(self, first: Str, second: Str) -> Bool {
+  first != second and @have_one_origin(first, second)
+}
+
+pub spec fn Declarations.have_one_origin(self, first: Str, second: Str) -> Bool {
+  any origin: Text { @originals.reaches(first, origin) and @originals.reaches(second, origin) }
+}
+
+pub spec fn Declarations.are_both_first_hand(self, first: Str, second: Str) -> Bool {
+  first != second and @first_hand.has(first) and @first_hand.has(second)
 }
 
 pub spec fn Declarations.refuses_copier(self, source: Str, original: Str) -> Bool {

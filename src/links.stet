@@ -62,6 +62,19 @@ pub fn Links.search(self, from: Str, to: Str) -> Bool {
   found.has(to)
 }
 
+// Returns each name at either end of a link, after all that it's linked to.
+pub fn Links.targets_first(self) -> List<Text> {
+  var names = Set<Text>(), all = List<(Text, Text)>()
+  for from, targets in @targets {
+    names.add(from)
+    names.add_all(targets)
+    for to in targets { all.push((from, to)) }
+  }
+
+  :sorted(order) = graph.dependency_order(names.keys(), all) else panic("the links have no cycle")
+  order
+}
+
 // Whether these are the links in `before`, and one from `from` to `to`.
 pub spec fn Links.is_with(self, before: Links, from: Str, to: Str) -> Bool {
   every a: Text {

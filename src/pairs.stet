@@ -7,6 +7,10 @@ part of report
 // - dependent: one copies the other, or both copy a third.
 pub type Verdict = undecided | independent | suspected | dependent
 
+// What the user's declarations make of two sources. They're kin if one copies the other or both
+// copy a third, directly or through others.
+pub type Relation = kin | both_first_hand | neither
+
 // A subject to which two sources gave the same value.
 pub data SharedClaim {
   subject: Text,
@@ -20,6 +24,8 @@ pub data SharedClaim {
 pub data Pair {
   first: Text,
   second: Text,
+  // This is the user's word. The rest is what the claims show, which may say otherwise.
+  relation: Relation,
   verdict: Verdict,
   // The chance that they're dependent, or none if that's undecided.
   chance: F64?,
@@ -69,6 +75,7 @@ pub fn Report.pair(self, first: Str, second: Str) -> Pair? {
   Pair {
     first,
     second,
+    relation: @relation(original, copier),
     verdict: verdict(chance, shared, @options),
     chance,
     overlap: seen.overlap,
@@ -81,6 +88,11 @@ fn verdict(judged: F64?, shared: [SharedClaim], options: Options) -> Verdict {
   if chance < suspected_at { return :independent }
   if chance >= options.dependent_at and shared.any(each => each.is_mistake) { return :dependent }
   :suspected
+}
+
+fn Report.relation(self, a: SourceId, b: SourceId) -> Relation {
+  if @table.kinship.are_kin(a, b) { return :kin }
+  if @table.kinship.are_both_first_hand(a, b) { :both_first_hand } else { :neither }
 }
 
 // Returns the possible original, and then the possible copier.
@@ -194,6 +206,8 @@ pub spec fn is_sound(pair: Pair, claims: Claims, options: Options) -> Bool {
   theirs = claims.by_source.get(pair.second) else return false
   has_too_little = pair.overlap < options.min_overlap
   pair.overlap == claims.overlap(pair.first, pair.second)
+    and (pair.relation == :kin) == claims.declared.are_kin(pair.first, pair.second)
+    and (pair.relation == :both_first_hand) == claims.declared.are_both_first_hand(pair.first, pair.second)
     and (pair.verdict == :undecided) == has_too_little
     and (pair.chance is none) == has_too_little
     and lists_what_is_shared(pair.shared, ours, theirs)

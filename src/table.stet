@@ -3,6 +3,7 @@
 part ballots, numbering, proofs/table
 
 import ./claims { Claims }
+import ./kinship { Kinship }
 
 pub type SourceId = index of Table.sources
 pub type SubjectId = index of Table.subjects
@@ -20,6 +21,7 @@ pub type Table {
   pub readonly sources: List<Source>,
   pub readonly subjects: List<Subject>,
   pub readonly candidates: List<Candidate>,
+  pub readonly kinship: Kinship,
 }
 
 pub fn Table.new(claims: Claims) -> Table {
@@ -27,7 +29,8 @@ pub fn Table.new(claims: Claims) -> Table {
 
   names = claims.by_source.keys().sorted()
   ballots = collect_ballots(claims, names)
-  var table = Table { sources: [], subjects: [], candidates: [] }
+  kinship = Kinship.new(claims.declared, names)
+  var table = Table { sources: [], subjects: [], candidates: [], kinship }
   table.add_subjects(ballots, claims.confirmed)
   proof voters_made_their_claims(table, ballots, claims, names)
   table.add_sources(names)
@@ -232,9 +235,13 @@ pub spec fn Table.has_single_votes(self) -> Bool {
   }
 }
 
-// The table has all of the claims and confirmations, and nothing else.
+// The table has all of the claims, confirmations and declarations, and nothing else.
 pub spec fn Table.lists(self, claims: Claims) -> Bool {
-  @is_whole() and @invents_nothing(claims) and @omits_nothing(claims)
+  @is_whole() and @invents_nothing(claims) and @omits_nothing(claims) and @has_kinship(claims)
+}
+
+pub spec fn Table.has_kinship(self, claims: Claims) -> Bool {
+  @kinship.matches(claims.declared, @sources.map(source => source.name))
 }
 
 spec fn Table.invents_nothing(self, claims: Claims) -> Bool {

@@ -1,4 +1,4 @@
-import copycat { Claims, Report }
+import copycat { Claims, Pair, Report }
 
 // Reads lines such as "atlas a b - c", which has a source's name and then its value for the
 // subjects "0", "1", "2" and so on. A dash means that it doesn't mention the subject.
@@ -38,6 +38,10 @@ pub fn accuracy(report: Report, source: Str) -> F64 {
   report.accuracy(source) else panic("{source} made no claim")
 }
 
+pub fn pair(report: Report, first: Str, second: Str) -> Pair {
+  report.pair(first, second) else panic("{first} and {second} aren't a pair")
+}
+
 pub fn members(report: Report) -> List<List<Text>> {
   report.families().map(family => family.sources)
 }
@@ -52,5 +56,19 @@ pub fn Sample.claims(self) -> Claims {
   var claims = Claims.new()
   for (source, subject, value) in @rows { claims.correct("s{source}", "{subject}", "{value}") }
   for (subject, value) in @confirmed { claims.confirm("{subject}", "{value}") }
+  claims
+}
+
+// The same, with declarations. Those that are refused are left out, and some of their names make no
+// claim.
+pub data Declared { sample: Sample, copiers: List<(Small, Small)>, first_hand: List<Small> }
+
+pub fn Declared.claims(self) -> Claims {
+  var claims = @sample.claims()
+  for source in @first_hand.first_items(3) { claims.declare_first_hand("s{source}") }
+  for (source, original) in @copiers {
+    claims.declare_copier("s{source}", "s{original}") catch _ {}
+  }
+
   claims
 }

@@ -1,9 +1,5 @@
-import copycat { Options, Pair, Report, analyze }
-import ./helpers { Sample, grid, with_copies }
-
-fn pair(report: Report, first: Str, second: Str) -> Pair {
-  report.pair(first, second) else panic("{first} and {second} aren't a pair")
-}
+import copycat { Options, Pair, analyze }
+import ./helpers { Sample, grid, pair, with_copies }
 
 test "a copier is found, and its shared mistakes are listed first" {
   found = pair(analyze(with_copies(1)), "first", "copy0")

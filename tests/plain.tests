@@ -1,5 +1,25 @@
-// The rule on opposed values, worked out from the claims in the plainest way.
+// The rules on kin and on opposed values, worked out from the claims in the plainest way.
 import copycat { Claims }
+
+// Returns all that a source copies, directly or through others.
+pub fn originals(claims: Claims, source: Str) -> List<Text> {
+  var found = claims.declared.originals.of(source), at = 0
+  while at < found.size {
+    for original in claims.declared.originals.of(found[at]) { found.push_unique(original) }
+    at += 1
+  }
+
+  found
+}
+
+pub fn are_kin(claims: Claims, first: Str, second: Str) -> Bool {
+  (ours, theirs) = (originals(claims, first), originals(claims, second))
+  first != second and (ours.has(second) or theirs.has(first) or ours.any(each => theirs.has(each)))
+}
+
+pub fn are_both_first_hand(claims: Claims, first: Str, second: Str) -> Bool {
+  first != second and claims.declared.first_hand.has(first) and claims.declared.first_hand.has(second)
+}
 
 fn differ(claims: Claims, first: Str, second: Str) -> Bool {
   claims.by_source[first].any((subject, ours) => {

@@ -1,0 +1,108 @@
+// What the declarations say about the sources that made claims. It's worked out once, so that the
+// estimate's loops can ask about any two sources without a search.
+import bitset { BitSet }
+import ./declarations { Declarations }
+import ./table { SourceId }
+
+pub type Kinship {
+  first_hand: BitSet,
+  // For each source, those that copy it, directly or through others.
+  copiers: List<BitSet>,
+  // For each source, its kin, among which it may be itself. Those with one original share its set,
+  // so a large family needs only one.
+  kin: List<Frozen<BitSet>>,
+}
+
+// `names` has the sources in the order of their ids.
+pub fn Kinship.new(declared: Declarations, names: [Text]) -> Kinship {
+  proved require names.strictly_sorted((a, b) => a < b)
+  claim result.matches(declared, names)
+
+  order = declared.originals.targets_first()
+  copiers = gather_copiers(declared, names, order)
+  kin = gather_kin(declared, names, order, copiers)
+
+  var first_hand = BitSet.new()
+  for id, name in names {
+    if declared.first_hand.has(name) { first_hand.add(id) }
+  }
+
+  nobody = Frozen.of(BitSet.new())
+  Kinship {
+    first_hand,
+    copiers: names.map(name => if declared.links(name) { copiers[name] } else { BitSet.new() }),
+    kin: names.map(name => if declared.links(name) { kin[name] } else { nobody }),
+  }
+}
+
+pub fn Kinship.is_first_hand(self, id: SourceId) -> Bool { @first_hand.has(Int(id)) }
+
+pub fn Kinship.are_both_first_hand(self, a: SourceId, b: SourceId) -> Bool {
+  a != b and @is_first_hand(a) and @is_first_hand(b)
+}
+
+pub fn Kinship.copies(self, source: SourceId, original: SourceId) -> Bool {
+  @copiers.get(Int(original)) is some(copiers) and copiers.has(Int(source))
+}
+
+pub fn Kinship.are_kin(self, a: SourceId, b: SourceId) -> Bool {
+  a != b and @kin.get(Int(a)) is some(kin) and kin.has(Int(b))
+}
+
+// For each name in `order`, the sources that copy it. `order` has originals before their copiers.
+fn gather_copiers(declared: Declarations, names: [Text], order: [Text]) -> Map<Text, BitSet> {
+  var gathered = Map<Text, BitSet>()
+  for name in reverse order {
+    var found = BitSet.new()
+    for copier in declared.copiers.of(name) {
+      found.add_all(gathered[copier])
+      if find(names, copier) is some(id) { found.add(id) }
+    }
+
+    gathered[name] = found
+  }
+
+  gathered
+}
+
+// For each name in `order`, the sources that are it or its kin.
+fn gather_kin(
+  declared: Declarations,
+  names: [Text],
+  order: [Text],
+  copiers: Map<Text, BitSet>,
+) -> Map<Text, Frozen<BitSet>> {
+  var gathered = Map<Text, Frozen<BitSet>>()
+  for name in order {
+    originals = declared.originals.of(name)
+    if originals is [only] {
+      gathered[name] = gathered[only]
+      continue
+    }
+
+    var found = copy copiers[name]
+    if find(names, name) is some(id) { found.add(id) }
+    for original in originals { found.add_all(gathered[original]) }
+    gathered[name] = Frozen.of(found)
+  }
+
+  gathered
+}
+
+fn find(names: [Text], name: Str) -> Size? {
+  at = names.partition_point(each => each < name)
+  if names.get(at) == name { at } else { none }
+}
+
+// Whether this says just what the declarations do.
+pub spec fn Kinship.matches(self, declared: Declarations, names: [Text]) -> Bool {
+  every a: SourceId {
+    every b: SourceId {
+      if names.get(Int(a)) is some(ours) and names.get(Int(b)) is some(theirs) {
+        @is_first_hand(a) == declared.first_hand.has(ours)
+          and @copies(a, b) == declared.copies(ours, theirs)
+          and @are_kin(a, b) == declared.are_kin(ours, theirs)
+      }
+    }
+  }
+}
