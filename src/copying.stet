@@ -7,6 +7,7 @@ part comparing, witnesses, proofs/copying
 
 import ./claims { Claims }
 import ./evidence { Clue, Evidence, Suspect, Suspicion }
+import ./hearing { Hearing }
 import ./opposition { Standings }
 import ./options { Options }
 import ./rarity { Rarity }
@@ -71,6 +72,7 @@ pub data Grounds {
   standings: Standings,
   vouched: Vouched,
   ranks: Ranks,
+  hearing: Hearing,
   rarity: Rarity,
 }
 
@@ -116,8 +118,8 @@ spec fn Grounds.clue_of(self, copier: SourceId, at: Int, pick: CandidateId) -> C
 
 spec fn Grounds.vouches_for(self, id: SourceId) -> Bool { @vouched.items.get(Int(id)) else false }
 
-// Each claim is discounted once for each possible original that gave the same value. A claim that
-// no original shares is the source's own work, and keeps its whole vote.
+// Each claim that's heard is discounted once for each possible original that's heard for the same
+// value. A claim that no original shares is the source's own work, and keeps its whole vote.
 //
 // In the opening rounds, any long agreement looks like copying. Careful sources that were
 // discounted for it could lose to one sloppy source, and their right answers would then pass for
@@ -167,7 +169,7 @@ pub fn estimate_shares(
       )
     }
 
-    shares.push(own_shares(table, copier, kept))
+    shares.push(own_shares(table, grounds.hearing, copier, kept))
     note_witnesses(edit witnessed, table, grounds, copier, kept)
     clear_discounts(edit kept, originals)
   }
@@ -210,14 +212,15 @@ fn clear_discounts(edit kept: Kept, originals: [Original]) {
   for original in originals { kept[original.source] = 1.0 }
 }
 
-fn own_shares(table: Table, copier: SourceId, kept: Kept) -> List<F64> {
+fn own_shares(table: Table, hearing: Hearing, copier: SourceId, kept: Kept) -> List<F64> {
   claim result.size == table.picks_of(copier).size
   claim every at, pick in table.picks_of(copier) {
     identical(result[at], product(kept, table.voters_of(pick)))
   }
 
   table.sources[copier].picks.map(pick => {
-    voters = table.candidates[pick].voters
+    if hearing.silences(table, copier, pick) { return 0.0 }
+    voters = hearing.voters(table, pick)
     var share = 1.0
     for voter in voters { share *= kept[voter] }
 

@@ -108,7 +108,9 @@ pub spec fn Declarations.are_kin(self, first: Str, second: Str) -> Bool {
 }
 
 pub spec fn Declarations.have_one_origin(self, first: Str, second: Str) -> Bool {
-  any origin: Text { @originals.reaches(first, origin) and @originals.reaches(second, origin) }
+  any origin: Text {
+    @originals.reaches(first, origin) and @originals.reaches(second, origin)
+  }
 }
 
 pub spec fn Declarations.are_both_first_hand(self, first: Str, second: Str) -> Bool {

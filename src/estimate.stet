@@ -1,5 +1,6 @@
 // Alternates between the estimates, each of which depends on the others, until they settle.
-import ./copying { Grounds, Ranks }
+import ./copying { Grounds }
+import ./hearing { Hearing }
 import ./hindsight { Hindsight }
 import ./mixups { Mixups, estimate_mixups }
 import ./opening { Opening }
@@ -133,26 +134,29 @@ fn Estimate.has_collapsed(self, table: Table) -> Bool {
   2 * mean_leads.count(lead => lead < least_lead) > mean_leads.size
 }
 
-// To begin with, every source is taken to be independent, and only the user's word tells them
-// apart.
+// To begin with, only the user's word tells the sources apart, or makes any of them a copier.
 fn Estimate.start(table: Table, options: Options) -> Estimate {
   proved require table.is_whole()
 
   accuracies = voting.starting_accuracies(table)
-  shares = Shares.filled_by(table.sources, source => List.filled(source.picks.size, 1.0))
+  ranks = copying.rank(table, accuracies)
+  hearing = Hearing.new(table, ranks)
+  whole = Shares.filled_by(table.sources, source => List.filled(source.picks.size, 1.0))
+  shares = hearing.applied_to(table, whole)
   beliefs = voting.estimate_beliefs(table, accuracies, shares, options)
   peers = copying.count_peers(table, options)
   standings = opposition.standings(table)
   vouched = copying.vouch(accuracies)
-  grounds = Grounds { peers, standings, vouched, ranks: Ranks.new(), rarity: Rarity {} }
+  grounds = Grounds { peers, standings, vouched, ranks, hearing, rarity: Rarity {} }
   Estimate { grounds, shares, witnessed: voting.mentioned_twice(table), beliefs, accuracies }
 }
 
 // Goes back to the first vote, with these shares in place of whole votes.
-fn Estimate.restarted(self, table: Table, take shares: Shares, options: Options) -> Estimate {
+fn Estimate.restarted(self, table: Table, take weights: Shares, options: Options) -> Estimate {
   proved require table.is_whole()
 
   accuracies = voting.starting_accuracies(table)
+  shares = @grounds.hearing.applied_to(table, weights)
   beliefs = voting.estimate_beliefs(table, accuracies, shares, options)
   witnessed = voting.mentioned_twice(table)
   Estimate { grounds: @grounds, shares, witnessed, beliefs, accuracies }
@@ -171,7 +175,11 @@ fn Estimate.improve(
   claim @follows_from(table, options) and @rounds == round + 1
 
   is_opening = opening == :wary and round < opening_rounds
-  if round < ranking_rounds { @grounds.ranks = copying.rank(table, @accuracies) }
+  if round < ranking_rounds {
+    @grounds.ranks = copying.rank(table, @accuracies)
+    @grounds.hearing = Hearing.new(table, @grounds.ranks)
+  }
+
   @grounds.rarity = Rarity.new(table, mixups, @beliefs, @shares, @witnessed, opening, round)
   (shares, witnessed) = copying.estimate_shares(table, @grounds, is_opening, options)
   beliefs = voting.estimate_beliefs(table, @accuracies, shares, options)

@@ -6,6 +6,8 @@ import ./table { SourceId }
 
 pub type Kinship {
   first_hand: BitSet,
+  // The declared copiers and originals. No other source has kin.
+  linked: BitSet,
   // For each source, those that copy it, directly or through others.
   copiers: List<BitSet>,
   // For each source, its kin, among which it may be itself. Those with one original share its set,
@@ -22,14 +24,16 @@ pub fn Kinship.new(declared: Declarations, names: [Text]) -> Kinship {
   copiers = gather_copiers(declared, names, order)
   kin = gather_kin(declared, names, order, copiers)
 
-  var first_hand = BitSet.new()
+  var first_hand = BitSet.new(), linked = BitSet.new()
   for id, name in names {
     if declared.first_hand.has(name) { first_hand.add(id) }
+    if declared.links(name) { linked.add(id) }
   }
 
   nobody = Frozen.of(BitSet.new())
   Kinship {
     first_hand,
+    linked,
     copiers: names.map(name => if declared.links(name) { copiers[name] } else { BitSet.new() }),
     kin: names.map(name => if declared.links(name) { kin[name] } else { nobody }),
   }
@@ -40,6 +44,10 @@ pub fn Kinship.is_first_hand(self, id: SourceId) -> Bool { @first_hand.has(Int(i
 pub fn Kinship.are_both_first_hand(self, a: SourceId, b: SourceId) -> Bool {
   a != b and @is_first_hand(a) and @is_first_hand(b)
 }
+
+pub fn Kinship.is_linked(self, id: SourceId) -> Bool { @linked.has(Int(id)) }
+
+pub fn Kinship.is_all_unlinked(self) -> Bool { @linked.first_from(0) is none }
 
 pub fn Kinship.copies(self, source: SourceId, original: SourceId) -> Bool {
   @copiers.get(Int(original)) is some(copiers) and copiers.has(Int(source))

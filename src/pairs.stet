@@ -207,7 +207,8 @@ pub spec fn is_sound(pair: Pair, claims: Claims, options: Options) -> Bool {
   has_too_little = pair.overlap < options.min_overlap
   pair.overlap == claims.overlap(pair.first, pair.second)
     and (pair.relation == :kin) == claims.declared.are_kin(pair.first, pair.second)
-    and (pair.relation == :both_first_hand) == claims.declared.are_both_first_hand(pair.first, pair.second)
+    and (pair.relation == :both_first_hand)
+      == claims.declared.are_both_first_hand(pair.first, pair.second)
     and (pair.verdict == :undecided) == has_too_little
     and (pair.chance is none) == has_too_little
     and lists_what_is_shared(pair.shared, ours, theirs)

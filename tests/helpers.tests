@@ -42,6 +42,12 @@ pub fn pair(report: Report, first: Str, second: Str) -> Pair {
   report.pair(first, second) else panic("{first} and {second} aren't a pair")
 }
 
+pub fn share(report: Report, source: Str, subject: Str) -> F64 {
+  answer = report.answer(subject) else panic("nobody mentioned {subject}")
+  votes = answer.candidates.flat_map(candidate => candidate.votes)
+  votes.first_where(vote => vote.source == source)?.share else panic("{source} didn't vote")
+}
+
 pub fn members(report: Report) -> List<List<Text>> {
   report.families().map(family => family.sources)
 }

@@ -1,7 +1,22 @@
 // Sources that are declared to copy each other, or to copy the same original.
-import copycat { Claims, analyze }
-import ./helpers { Declared, pair }
-import ./plain { are_both_first_hand, are_kin }
+import copycat { Claims, Options, analyze }
+import ./helpers { Declared, accuracy, grid, pair, share }
+import ./plain { are_both_first_hand, are_kin, originals }
+
+const mirrors: List<Text> = ["Mirror1", "Mirror2", "Mirror3"]
+
+fn bakery(has_original: Bool) -> Claims {
+  var claims = Claims.new()
+  if has_original { claims.add("CityList", "bakery", "6:15") }
+  for source in mirrors { claims.add(source, "bakery", "6:15") }
+  for source in ["TownHall", "Gazette"] { claims.add(source, "bakery", "7:00") }
+  claims
+}
+
+fn with_mirrors_declared(take claims: Claims) -> Claims {
+  for mirror in mirrors { claims.declare_copier(mirror, "CityList") }
+  claims
+}
 
 // Digest copies TownHall, and CityList through Relay.
 fn digest() -> Claims {
@@ -33,6 +48,105 @@ test "a pair's relation follows from the declarations" (declared: Declared) {
       found = report.pair(first, second) else continue
       expect (found.relation == :kin) == are_kin(claims, first, second)
       expect (found.relation == :both_first_hand) == are_both_first_hand(claims, first, second)
+    }
+  }
+}
+
+test "declared copies add nothing to their original, though they share just one subject" {
+  claims = bakery(has_original: true)
+  expect analyze(claims).answer("bakery")?.value == "6:15"
+
+  report = analyze(with_mirrors_declared(claims))
+  expect report.answer("bakery") is some(answer)
+    and answer.value == "7:00"
+    and answer.basis == :favored
+  for source in report.sources() {
+    expect share(report, source, "bakery") == if mirrors.has(source) { 0.0 } else { 1.0 }
+  }
+}
+
+test "copies of an original that made no claim have one vote between them" {
+  report = analyze(with_mirrors_declared(bakery(has_original: false)))
+  expect report.answer("bakery")?.value == "7:00"
+  expect mirrors.map(mirror => share(report, mirror, "bakery")).sorted_by(each => each)
+    == [0.0, 0.0, 1.0]
+  expect not report.sources().has("CityList") and report.accuracy("CityList") is none
+}
+
+test "a copier only loses its vote while it's declared, and where it agrees" {
+  var claims = digest()
+  report = analyze(claims)
+  expect share(report, "Digest", "bakery") == 0.0
+  expect share(report, "CityList", "bakery") == 1.0 and share(report, "TownHall", "bakery") == 1.0
+
+  if each(false, true) {
+    claims.correct("Digest", "bakery", "7:30")
+  } else {
+    claims.withdraw_declarations("Digest")
+  }
+
+  expect share(analyze(claims), "Digest", "bakery") == 1.0
+}
+
+// The more mistakes of its own a source has, the less accurate it is.
+fn uneven() -> Claims {
+  var claims = grid("""
+    best   a a a a a a v -
+    middle a a a a a x v w
+    worst  a a a y y y - w
+    """)
+
+  for subject in 0..6 { claims.confirm("{subject}", "a") }
+  claims
+}
+
+test "a copier gives way to its original, even if it's more accurate and they're dependent" {
+  var claims = uneven()
+  for subject in 0..3 { claims.confirm("{subject}", "b") }
+  claims.declare_copier("best", "middle")
+  report = analyze(claims)
+  expect accuracy(report, "best") > accuracy(report, "middle")
+  expect pair(report, "best", "middle").verdict == :dependent
+  expect share(report, "best", "6") == 0.0 and share(report, "middle", "6") == 1.0
+}
+
+test "of other kin the more accurate is kept, however poor its own original is" {
+  var claims = uneven()
+  claims.declare_copier("best", "worst")
+  for source in ["middle", "worst"] { claims.declare_copier(source, "unseen") }
+  report = analyze(claims)
+  expect share(report, "best", "6") == 1.0 and share(report, "middle", "6") == 0.0
+  expect share(report, "middle", "7") == 1.0 and share(report, "worst", "7") == 0.0
+}
+
+test "a source doesn't give way to kin that counts for nothing itself" {
+  var claims = grid("digest v\nhall v\nrelay v")
+  for original in ["hall", "unseen"] { claims.declare_copier("digest", original) }
+  claims.declare_copier("relay", "unseen")
+  report = analyze(claims)
+  expect report.sources().map(source => share(report, source, "0")) == [0.0, 1.0, 1.0]
+}
+
+// Rule 9 in NOTES.md comes first here.
+test "a declared copier moves no chance, but still counts as a source in an exact tie" {
+  var claims = grid("atlas a\nfirst x\ncopy x")
+  claims.declare_copier("copy", "first")
+  answer = analyze(claims).answer("0") else panic("the subject has an answer")
+  expect answer.candidates[0].chance == answer.candidates[1].chance
+  expect answer.basis == :tied and answer.value == "x"
+}
+
+test "kin never both count for a value, and each value has a whole vote" (declared: Declared) {
+  claims = declared.claims()
+  options = Options { min_overlap: 1, prior_dependence: each(0.05, 0.99), max_rounds: each(1, 100) }
+  for answer in analyze(claims, options).answers() {
+    for candidate in answer.candidates {
+      expect candidate.votes.is_empty() or candidate.votes.any(vote => vote.share == 1.0)
+      for vote in candidate.votes {
+        kin = candidate.votes.filter(other => are_kin(claims, vote.source, other.source))
+        copies_one = kin.any(other => originals(claims, vote.source).has(other.source))
+        expect (vote.share == 0.0) == (copies_one or kin.any(other => other.share > 0.0))
+      }
     }
   }
 }

@@ -18,7 +18,9 @@ pub fn are_kin(claims: Claims, first: Str, second: Str) -> Bool {
 }
 
 pub fn are_both_first_hand(claims: Claims, first: Str, second: Str) -> Bool {
-  first != second and claims.declared.first_hand.has(first) and claims.declared.first_hand.has(second)
+  first != second
+    and claims.declared.first_hand.has(first)
+    and claims.declared.first_hand.has(second)
 }
 
 fn differ(claims: Claims, first: Str, second: Str) -> Bool {
