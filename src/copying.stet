@@ -3,6 +3,7 @@
 //
 // The data can't say who copied whom. So the sources are ranked by accuracy, and of any two, the
 // lower is treated as the possible copier. A family then votes with its best member's full weight.
+// First-hand sources come before all the rest, since they copy nobody.
 part comparing, witnesses, proofs/copying
 
 import ./claims { Claims }
@@ -14,14 +15,15 @@ import ./rarity { Rarity }
 import ./table as tables { CandidateId, SourceId, SubjectId, Table }
 import ./voting { Accuracies, Shares, Witnessed }
 
-// Each source's place in order of accuracy, where 0 is the best. Ties go by name.
+// Each source's place in order of accuracy, first-hand ones first, where 0 is the best. Ties go by
+// name.
 pub type Ranks = SideTable<SourceId, Int>
 
 pub fn rank(table: Table, accuracies: Accuracies) -> Ranks {
   claim result.items.size == table.sources.size and result.items.all_distinct(place => place)
 
   var order = List.filled_by(table.sources.size, at => SourceId.at(table.sources, at))
-  order.sort_by(id => -accuracies[id])
+  order.sort_by(id => (not table.kinship.is_first_hand(id), -accuracies[id]))
   var ranks = Ranks.filled(table.sources, 0)
   for place, id in order {
     invariant ranks.items.size == table.sources.size

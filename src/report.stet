@@ -38,7 +38,8 @@ pub data Answer {
 
 pub data Candidate { value: Text, chance: F64, votes: List<Vote> }
 
-// `share` is how much of the vote counted: 1 if it's independent, and near 0 if it's copied.
+// `share` is how much of the vote counted: 1 if it's independent or first-hand, near 0 if it looks
+// copied, and 0 if it gave way to its kin.
 pub data Vote { source: Text, share: F64 }
 
 pub fn Report.new(take claims: Claims, options: Options) -> Report {
@@ -186,7 +187,8 @@ fn Report.vote(self, voter: SourceId, id: CandidateId) -> Vote {
     else panic("a voter has picked its candidate")
   prove @table.sources[voter].picks[at] == id
   proof @spared_vote_is_whole(voter, at)
-  Vote { source: @table.sources[voter].name, share: @estimate.shares[voter][at] }
+  share = voting.counted(@table.kinship.is_first_hand(voter), @estimate.shares[voter][at])
+  Vote { source: @table.sources[voter].name, share }
 }
 
 spec fn Report.is_fairly_counted(self, source: Str, pick: CandidateId) -> Bool {

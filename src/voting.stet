@@ -19,8 +19,16 @@ pub type Scores = SideTable<CandidateId, F64>
 // For each source, a number for each of its `picks`.
 pub type PerClaim = SideTable<SourceId, List<F64>>
 
-// For each claim, the share of its vote that counts: 1 if it's independent, and near 0 if copied.
+// For each claim, the share of it that looks like its source's own work: 1 if it's independent, and
+// near 0 if copied.
 pub type Shares = PerClaim
+
+// Returns how much of a vote counts, given the claim's share.
+//
+// A first-hand source's shares are still worked out from the claims. Otherwise a family that's
+// wrongly declared first-hand would pass for a crowd, which makes its shared mistakes look like
+// common ones, and so would never be doubted.
+pub fn counted(is_first_hand: Bool, share: F64) -> F64 { if is_first_hand { 1.0 } else { share } }
 
 // For each subject, whether two sources mention it that don't copy each other. If none do, their
 // agreement says nothing about how accurate they are.
@@ -48,7 +56,8 @@ pub fn count_votes(
   var scores = Scores.filled(table.candidates, 0.0)
   for id: SourceId, source in table.sources {
     strength = vote_strength(accuracies[id], options)
-    for at, pick in source.picks { scores[pick] += shares[id][at] * strength }
+    is_first_hand = table.kinship.is_first_hand(id)
+    for at, pick in source.picks { scores[pick] += counted(is_first_hand, shares[id][at]) * strength }
   }
 
   scores
