@@ -105,10 +105,11 @@ pub spec fn Claims.is_known(self, subject: Str) -> Bool {
   @confirmed.has(subject) or any source, _ in @by_source { @value(source, subject) is not none }
 }
 
-// Whether the user or another source has spoken about a subject.
+// Whether the user has spoken about a subject, or another source that isn't this one's kin.
 pub spec fn Claims.can_check(self, source: Str, subject: Str) -> Bool {
-  @confirmed.has(subject)
-    or any other: Text { other != source and @value(other, subject) is not none }
+  @confirmed.has(subject) or any other: Text {
+    other != source and not @declared.are_kin(source, other) and @value(other, subject) is not none
+  }
 }
 
 // Whether two sources give different values for some subject that both mention.
@@ -125,14 +126,20 @@ pub spec fn Claims.is_refuted(self, subject: Str, value: Str) -> Bool {
   @confirmed.get(subject) is some(truth) and truth != value
 }
 
-// Whether it's refuted, or two sources that differ both give the same other value.
+// Whether two sources that give the same value have more than one source's word for it.
+pub spec fn Claims.can_second(self, first: Str, second: Str) -> Bool {
+  @declared.are_both_first_hand(first, second)
+    or (@differ(first, second) and not @declared.are_kin(first, second))
+}
+
+// Whether it's refuted, or two sources that can second each other both give the same other value.
 pub spec fn Claims.is_opposed(self, subject: Str, value: Str) -> Bool {
   @is_refuted(subject, value) or any first: Text {
     any second: Text {
       @value(first, subject) is some(other)
         and other != value
         and @value(second, subject) == other
-        and @differ(first, second)
+        and @can_second(first, second)
     }
   }
 }

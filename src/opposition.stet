@@ -2,6 +2,7 @@
 //
 // Sources that never differ may be exact copies, so together they only have one source's word. That
 // could just as well be the mistake, so it's no reason to accuse those who agree on another value.
+// The user's word comes first: kin only have one source's, and two first-hand sources have two.
 part proofs/opposition
 
 import ./claims { Claims }
@@ -9,7 +10,7 @@ import ./table as tables { CandidateId, SourceId, SubjectId, Table }
 
 // A value is opposed in either of two ways.
 // - refuted: the user confirmed another.
-// - disputed: two sources that differ both give the same other value.
+// - disputed: two sources that can second each other both give the same other value.
 pub type Standing = unopposed | disputed | refuted
 
 pub type Standings = SideTable<CandidateId, Standing>
@@ -45,7 +46,7 @@ pub fn standings(table: Table) -> Standings {
   all
 }
 
-// For each candidate, whether two of its voters differ, on any subject.
+// For each candidate, whether two of its voters are first-hand, or differ and aren't kin.
 fn find_seconded(table: Table) -> SideTable<CandidateId, Bool> {
   proved require table.is_whole()
   claim result.items.size == table.candidates.size
@@ -53,7 +54,9 @@ fn find_seconded(table: Table) -> SideTable<CandidateId, Bool> {
     result[id] == has_voters_that_differ(table, id)
   }
 
-  var is_seconded = SideTable<CandidateId, Bool>.filled(table.candidates, false)
+  var is_seconded = SideTable<CandidateId, Bool>.filled_by(table.candidates, candidate => {
+    candidate.voters.count(voter => table.kinship.is_first_hand(voter)) > 1
+  })
 
   // For each source, the latest one that was found to differ from it.
   var differs_from = SideTable<SourceId, SourceId?>.filled(table.sources, none)
@@ -83,8 +86,10 @@ fn find_seconded(table: Table) -> SideTable<CandidateId, Bool> {
             or (source.picks[..at].has(each) and differs_from_a_voter(table, id, each)))
       }
 
-      is_seconded[pick] =
-        is_seconded[pick] or table.candidates[pick].voters.any(other => differs_from[other] == id)
+      is_seconded[pick] = is_seconded[pick]
+        or table.candidates[pick].voters.any(
+          other => differs_from[other] == id and not table.kinship.are_kin(id, other)
+        )
     }
   }
 

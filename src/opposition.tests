@@ -1,9 +1,12 @@
 import ./claims { Claims }
 
 // Each row is a source's values for the subjects "0", "1" and so on, with a dash for a gap. Returns
-// the standing of each value of subject "0", in order of value.
-fn first_subject(rows: [Str], confirmed: Str? = none) -> List<Standing> {
-  var claims = Claims.new()
+// the standing of each value of subject "0", in order of value. `claims` has any declarations.
+fn first_subject(
+  rows: [Str],
+  confirmed: Str? = none,
+  take claims: Claims = Claims.new(),
+) -> List<Standing> {
   for source, row in rows {
     for subject, value in row.words().list() {
       if value != "-" { claims.correct("{source}", "{subject}", value) }
@@ -36,4 +39,20 @@ test "any two of a value's voters can be the ones that differ" {
 test "a confirmation opposes the other values" {
   expect first_subject(["a", "x"], confirmed: "a") == [:unopposed, :refuted]
   expect first_subject(["x p", "x q"], confirmed: "a") == [:disputed, :refuted]
+}
+
+test "two kin oppose nothing, however they differ" {
+  var claims = Claims.new()
+  claims.declare_copier("0", "unseen")
+  claims.declare_copier("1", each("0", "unseen"))
+  expect first_subject(["a p", "a q", "x p"], claims: claims) == [:unopposed, :unopposed]
+  expect first_subject(["a p", "a q", "a r", "x p"], claims: claims) == [:unopposed, :disputed]
+}
+
+test "two first-hand sources oppose the other values, though they never differ" {
+  var claims = Claims.new()
+  claims.declare_first_hand("0")
+  expect first_subject(["a p", "a p", "x p"], claims: claims) == [:unopposed, :unopposed]
+  claims.declare_first_hand("1")
+  expect first_subject(["a p", "a p", "x p"], claims: claims) == [:unopposed, :disputed]
 }

@@ -28,7 +28,9 @@ pub type Shares = PerClaim
 // A first-hand source's shares are still worked out from the claims. Otherwise a family that's
 // wrongly declared first-hand would pass for a crowd, which makes its shared mistakes look like
 // common ones, and so would never be doubted.
-pub fn counted(is_first_hand: Bool, share: F64) -> F64 { if is_first_hand { 1.0 } else { share } }
+pub fn counted(is_first_hand: Bool, share: F64) -> F64 {
+  if is_first_hand { 1.0 } else { share }
+}
 
 // For each subject, whether two sources mention it that don't copy each other. If none do, their
 // agreement says nothing about how accurate they are.
@@ -57,7 +59,9 @@ pub fn count_votes(
   for id: SourceId, source in table.sources {
     strength = vote_strength(accuracies[id], options)
     is_first_hand = table.kinship.is_first_hand(id)
-    for at, pick in source.picks { scores[pick] += counted(is_first_hand, shares[id][at]) * strength }
+    for at, pick in source.picks {
+      scores[pick] += counted(is_first_hand, shares[id][at]) * strength
+    }
   }
 
   scores

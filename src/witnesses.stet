@@ -2,7 +2,8 @@
 // family would come to look perfect by agreeing wherever nobody else has spoken.
 part of copying
 
-// Two sources check each other if the lower in rank keeps more than this much of its vote.
+// Two sources check each other if the lower in rank keeps more than this much of its vote. Kin
+// never do, and two first-hand sources always do.
 const witness_share = 0.5
 
 // Marks the copier's subjects that a higher-ranked source mentions too, which it doesn't copy.
@@ -55,9 +56,15 @@ fn finds_witness(
 
   table.subjects[subject].candidates.any(id => {
     table.candidates[id].voters.any(other => {
-      grounds.ranks[other] < grounds.ranks[copier] and kept[other] > witness_share
+      grounds.ranks[other] < grounds.ranks[copier]
+        and can_witness(table, copier, other, kept[other])
     })
   })
+}
+
+fn can_witness(table: Table, copier: SourceId, other: SourceId, kept: F64) -> Bool {
+  (kept > witness_share or table.kinship.are_both_first_hand(copier, other))
+    and not table.kinship.are_kin(copier, other)
 }
 
 spec fn is_seen_by_another(
@@ -70,7 +77,7 @@ spec fn is_seen_by_another(
   any other: SourceId, _ in table.sources {
     table.speaks_of(other, subject)
       and grounds.outranks(other, copier)
-      and (kept.items.get(Int(other)) else 1.0) > witness_share
+      and can_witness(table, copier, other, kept.items.get(Int(other)) else 1.0)
   }
 }
 
@@ -102,6 +109,11 @@ spec fn has_witness(
   table.speaks_of(copier, subject) and any other: SourceId, _ in table.sources {
     table.speaks_of(other, subject)
       and grounds.outranks(other, copier)
-      and kept_against(table, grounds, copier, other, is_opening, options) > witness_share
+      and can_witness(
+        table,
+        copier,
+        other,
+        kept_against(table, grounds, copier, other, is_opening, options),
+      )
   }
 }

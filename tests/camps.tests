@@ -12,8 +12,12 @@ fn value(subject: Int, is_wrong: Bool = false) -> Str {
 
 // The mirrors are wrong on two subjects in seven. The careful sources take turns to slip, so no two
 // of them share a mistake.
-fn contest(careful: Size, confirmed: Size) -> Report {
+fn contest(careful: Size, confirmed: Size, are_first_hand: Bool = false) -> Report {
   var claims = Claims.new()
+  if are_first_hand {
+    for number in 0..careful { claims.declare_first_hand("careful{number}") }
+  }
+
   for subject in 0..1000 {
     for mirror in mirrors {
       claims.add(mirror, "{subject}", value(subject, subject % 7 < 2))
@@ -51,6 +55,16 @@ test "forty beat them once twenty are confirmed, and the report settles" {
   report = contest(careful: 40, confirmed: 20)
   expect_the_careful_to_win(report)
   expect report.has_settled()
+}
+
+test "forty beat them with nothing confirmed, if they're declared first-hand" {
+  before = contest(careful: 40, confirmed: 0)
+  expect List
+      .filled_by(1000, at => at)
+      .count(subject => before.answer("{subject}")?.value != value(subject))
+    == 286
+
+  expect_the_careful_to_win(contest(careful: 40, confirmed: 0, are_first_hand: true))
 }
 
 const four_mirrors = Clan { copiers: 3, copy_rate: 1.0 }

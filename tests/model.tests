@@ -1,8 +1,8 @@
 // Works each estimate out again in the plainest way, from the others as a report shows them. This
 // checks the tuned loops, and that the evidence which is listed is the evidence which was used.
 import copycat { Answer, Claims, Options, Pair, Report, analyze }
-import ./helpers { Sample, accuracy }
-import ./plain { is_cleared }
+import ./helpers { Declared, Sample, accuracy }
+import ./plain { are_both_first_hand, are_kin, is_cleared }
 import ./worlds { Clan, Plan }
 
 // The likelihood from the confirmed mistakes and the disagreements alone, or 0 if it isn't used.
@@ -36,15 +36,22 @@ fn judge(claims: Claims, pair: Pair, peers: Int, options: Options) -> (F64, F64)
 
 // Everyone overlaps everyone here, so each source has the same number of peers.
 test "the discounts follow from the pairs that are reported" {
-  world = Plan { clans: [Clan { copy_rate: 0.7 }], subjects: 20 }.world(each(0..5))
+  var world = Plan { clans: [Clan { copy_rate: 0.7 }], subjects: 20 }.world(each(0..5))
+
+  // Declaring part of the family silences some votes, and those discount nobody.
+  family = world.clan_of.keys().filter(source => world.clan_of[source] == 0)
+  for source in family[1..each(1, 5)] { world.claims.declare_copier(source, family[0]) }
   report = analyze(world.claims)
   for answer in report.answers() {
     for candidate in answer.candidates {
       // Each two voters cost one of them a discount, so the product doesn't depend on their ranks.
       var expected = 1.0, found = 1.0
-      for at, vote in candidate.votes {
+      heard = candidate.votes.filter(
+        vote => vote.share > 0.0 or not world.claims.declared.originals.has_any(vote.source)
+      )
+      for at, vote in heard {
         found *= vote.share
-        for other in candidate.votes[..at] {
+        for other in heard[..at] {
           pair = report.pair(vote.source, other.source) else panic("two voters make a pair")
           (chance, share) = judge(world.claims, pair, report.sources().size - 1, Options {})
           expect pair.chance is some(reported) and reported.is_near(chance, 1e-9)
@@ -58,8 +65,8 @@ test "the discounts follow from the pairs that are reported" {
   }
 }
 
-test "a pair is weighed on its evidence, unless it's cleared" (sample: Sample) {
-  report = analyze(sample.claims(), Options { min_overlap: 1 })
+fn expect_pairs_to_follow_from_evidence(claims: Claims) {
+  report = analyze(claims, Options { min_overlap: 1 })
   for first in report.sources() {
     for second in report.sources() {
       pair = report.pair(first, second) else continue
@@ -70,6 +77,14 @@ test "a pair is weighed on its evidence, unless it's cleared" (sample: Sample) {
       expect reported.is_near(chance, 1e-9)
     }
   }
+}
+
+test "a pair is weighed on its evidence, unless it's cleared" (sample: Sample) {
+  expect_pairs_to_follow_from_evidence(sample.claims())
+}
+
+test "a declaration is no part of that evidence" (declared: Declared) {
+  expect_pairs_to_follow_from_evidence(declared.claims())
 }
 
 test "that holds where confirmed mistakes are weighed by themselves" {
@@ -106,11 +121,14 @@ fn expect_chances_to_follow_from_votes(report: Report) {
   }
 }
 
-// Whether two sources mention the subject, and neither loses half of its vote to the other.
+// Whether two sources mention the subject that are both first-hand, or else aren't kin and wouldn't
+// lose half of a vote to each other.
 fn is_witnessed(report: Report, answer: Answer) -> Bool {
   sources = answer.candidates.flat_map(candidate => candidate.votes.map(vote => vote.source))
   sources.any(first => sources.any(second => {
     pair = report.pair(first, second) else return false
+    if are_both_first_hand(report.claims, first, second) { return true }
+    if are_kin(report.claims, first, second) { return false }
     pair.verdict == :undecided
       or judge(report.claims, pair, report.sources().size - 1, report.options).1 > 0.5
   }))
@@ -131,6 +149,12 @@ fn expect_accuracies_to_follow_from_chances(report: Report) {
 
 test "chances and accuracies agree with each other" (sample: Sample) {
   report = analyze(sample.claims(), Options { min_overlap: 2 })
+  expect_accuracies_to_follow_from_chances(report)
+  if report.has_settled() { expect_chances_to_follow_from_votes(report) }
+}
+
+test "they agree whatever is declared" (declared: Declared) {
+  report = analyze(declared.claims(), Options { min_overlap: 2 })
   expect_accuracies_to_follow_from_chances(report)
   if report.has_settled() { expect_chances_to_follow_from_votes(report) }
 }

@@ -1,7 +1,7 @@
 // One source's word, however often it's copied exactly, doesn't make copiers of others.
 import copycat { Options, Report, analyze }
-import ./helpers { Sample, members }
-import ./plain { is_cleared }
+import ./helpers { Declared, Sample, members }
+import ./plain { are_kin, is_cleared }
 import ./worlds { Clan, Plan }
 
 fn expect_cleared_pairs_to_lose_nothing(report: Report) {
@@ -23,7 +23,10 @@ fn expect_cleared_pairs_to_lose_nothing(report: Report) {
     for candidate in answer.candidates {
       for vote in candidate.votes {
         others = candidate.votes.filter(other => other.source != vote.source)
-        if others.all(other => unweighed.has((vote.source, other.source))) {
+        if others.all(
+          other => unweighed.has((vote.source, other.source))
+            and not are_kin(report.claims, vote.source, other.source)
+        ) {
           expect vote.share == 1.0
         }
       }
@@ -35,6 +38,12 @@ test "sources that differ and share no opposed value lose nothing to each other"
   options = Options { min_overlap: 2, prior_dependence: each(0.05, 0.99), max_rounds: each(1, 100) }
 
   expect_cleared_pairs_to_lose_nothing(analyze(sample.claims(), options))
+}
+
+test "that holds whatever is declared, unless they're kin" (declared: Declared) {
+  options = Options { min_overlap: 2, prior_dependence: each(0.05, 0.99), max_rounds: each(1, 100) }
+
+  expect_cleared_pairs_to_lose_nothing(analyze(declared.claims(), options))
 }
 
 type Few = u8 where it < 4

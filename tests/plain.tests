@@ -29,13 +29,18 @@ fn differ(claims: Claims, first: Str, second: Str) -> Bool {
   })
 }
 
+fn can_second(claims: Claims, first: Str, second: Str) -> Bool {
+  are_both_first_hand(claims, first, second)
+    or (differ(claims, first, second) and not are_kin(claims, first, second))
+}
+
 fn is_opposed(claims: Claims, subject: Str, value: Str) -> Bool {
   if claims.confirmed.get(subject) is some(truth) and truth != value { return true }
   sources = claims.by_source.keys()
   sources.any(first => {
     other = claims.value(first, subject) else return false
     other != value and sources.any(second => {
-      claims.value(second, subject) == other and differ(claims, first, second)
+      claims.value(second, subject) == other and can_second(claims, first, second)
     })
   })
 }

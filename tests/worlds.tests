@@ -89,6 +89,21 @@ pub fn World.confirm_disputed(edit self, count: Size) {
   }
 }
 
+// Declares that each clan's copiers copy its first source, which is its original unless that's
+// hidden.
+pub fn World.declare_copiers(edit self) {
+  for clan, sources in @clan_of.keys().group_by(source => @clan_of[source]) {
+    if clan < 0 { continue }
+    for source in sources[1..] { @claims.declare_copier(source, sources[0]) }
+  }
+}
+
+pub fn World.declare_first_hand(edit self) {
+  for source, clan in @clan_of {
+    if clan < 0 { @claims.declare_first_hand(source) }
+  }
+}
+
 // Confirms the first subjects that a report got wrong.
 pub fn World.correct_answers(edit self, report: Report, count: Size) {
   var corrected = 0
@@ -145,11 +160,22 @@ pub data Score {
   false_accusations: Int,
 }
 
-pub fn Plan.score(self, worlds: Size, confirmed: Size = 0, options: Options = Options {}) -> Score {
+// What the user declares, all of it true.
+pub type Declaring = nothing | copiers | first_hand | both
+
+pub fn Plan.score(
+  self,
+  worlds: Size,
+  confirmed: Size = 0,
+  options: Options = Options {},
+  declaring: Declaring = :nothing,
+) -> Score {
   var right = 0, false_accusations = 0
   for seed in 0..worlds {
     var world = @world(seed)
     world.confirm_disputed(confirmed)
+    if declaring is :copiers | :both { world.declare_copiers() }
+    if declaring is :first_hand | :both { world.declare_first_hand() }
     report = analyze(world.claims, options)
     right += world.right_answers(report)
     if world.has_false_accusation(report) { false_accusations += 1 }
