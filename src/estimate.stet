@@ -64,7 +64,7 @@ fn Estimate.first(table: Table, mixups: Mixups, options: Options) -> Estimate {
   claim result.follows_from(table, options)
 
   start = Estimate.start(table, options)
-  if Opening.choose(table, mixups, start.beliefs) == :wary {
+  if Opening.choose(table, start.grounds.hearing, mixups, start.beliefs) == :wary {
     wary = start.settled(table, mixups, :wary, options.max_rounds, options)
     if not wary.has_collapsed(table) { return wary }
   }

@@ -4,6 +4,7 @@
 // sources into one vote, which any dissenter can then match. So it needs a reason. A family's
 // mistakes are opposed by sources that agree with each other, and a crowd's slips only match by
 // luck.
+import ./hearing { Hearing }
 import ./mixups { Mixups }
 import ./table { Table }
 import ./voting { Beliefs }
@@ -14,8 +15,9 @@ pub type Opening = wary | trusting
 // simulations, 1.4 let very loose families keep their majority on yes-or-no questions.
 const luck_ratio = 1.25
 
-// `beliefs` are from a vote in which nobody is discounted.
-pub fn Opening.choose(table: Table, mixups: Mixups, beliefs: Beliefs) -> Opening {
+// `beliefs` are from a vote in which only kin are discounted. Their matches are no reason for doubt,
+// since a declared family doesn't have to be found.
+pub fn Opening.choose(table: Table, hearing: Hearing, mixups: Mixups, beliefs: Beliefs) -> Opening {
   accuracies = voting.estimate_accuracies(table, beliefs, voting.mentioned_twice(table))
 
   // These count the pairs of sources that give the same losing value. Each is weighted by both
@@ -24,12 +26,12 @@ pub fn Opening.choose(table: Table, mixups: Mixups, beliefs: Beliefs) -> Opening
   for subject in table.subjects {
     highest = voting.highest_belief(subject, beliefs)
     all_slips = subject.candidates.sum(id => {
-      table.candidates[id].voters.sum(voter => (1.0 - accuracies[voter]).powi(2))
+      hearing.voters(table, id).sum(voter => (1.0 - accuracies[voter]).powi(2))
     })
 
     for id in subject.candidates {
       if highest <= 2.0 * beliefs[id] { continue }
-      errors = table.candidates[id].voters.map(voter => 1.0 - accuracies[voter])
+      errors = hearing.voters(table, id).map(voter => 1.0 - accuracies[voter])
       total = errors.sum()
       for error in errors {
         matches += error * (total - error)
