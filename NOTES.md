@@ -4,6 +4,13 @@
 - Should a declared copier break an exact tie? The ticket says that it adds nothing to a value that
   its original gave, but rule 9 puts the value with more sources first. I kept rule 9, so the copier
   still counts as a source there. It moves no chance, and the answer is marked as tied.
+- May a first-hand source lose more than the mistakes that every source made are worth, if they
+  expose its only witnesses? Rule 1 makes them evidence, and I kept it. So if just one of eight
+  guides is first-hand, correcting forty of 2,000 subjects makes the others its copies. Nobody checks
+  it then, and it falls from 95% to 78%: the usual start, less the forty. With two it keeps its witness.
+- Is a mistake one that "every source made" if only one source, or only its kin, mention the subject?
+  I took it to be. So confirmations can hardly lower the accuracy of a first-hand source that lists
+  many subjects which nobody else does, even if they're a fair sample.
 
 ## Rules that must always hold
 I can declare that a source *copies* others, or that it's *first-hand*. Two sources are *kin* if, by
@@ -65,6 +72,8 @@ by two that differ and aren't kin.
   often the two sources differ. It takes ten to twenty among 10,000 subjects that nobody else lists.
 - For accuracy, confirmed subjects are taken to be a fair sample. A source, or a family, that nobody
   else checks gets a low accuracy if only its mistakes are confirmed, unless it's first-hand.
+- For a first-hand source, confirmed subjects that nobody got right are left out of that sample.
+  Its accuracy is then lowered by their part of all its claims, checked or not.
 - A shared value is a mistake if another value is confirmed, or is more than twice as likely.
 - Values whose chances are within 1% of each other are tied. The answer is then the likeliest. If
   the chances are exactly equal, it's the one with more sources, and then the one that sorts first.

@@ -122,25 +122,65 @@ pub spec fn honors_confirmations(beliefs: Beliefs, table: Table) -> Bool {
 // other subject, and by then a few of them are lost among the many that the first vote decided. So
 // this is how a few confirmations choose between two camps.
 pub fn starting_accuracies(table: Table) -> Accuracies {
-  Accuracies.filled_by(table.sources, source => {
+  var accuracies = Accuracies.new()
+  for id: SourceId, source in table.sources {
     var right = usual_accuracy * usual_accuracy_weight, judged = usual_accuracy_weight
     for pick in source.picks {
       subject = table.subjects[table.candidates[pick].subject]
       truth = subject.confirmed else continue
       if subject.candidates.size == 1 { continue }
+
+      // A few of these would start it so low that its vote is ignored, and it might never recover.
+      if table.kinship.is_first_hand(id) and is_missed_by_all(table, pick) { continue }
       if pick == truth { right += 1.0 }
       judged += 1.0
     }
 
-    right / judged
-  })
+    accuracies.push(right / judged)
+  }
+
+  accuracies
 }
 
 // A source is judged only by its own claims, and only by those that can be checked.
 pub fn estimate_accuracies(table: Table, beliefs: Beliefs, witnessed: Witnessed) -> Accuracies {
   claim are_accuracies(result, table, beliefs, witnessed)
 
-  Accuracies.filled_by(table.sources, source => accuracy(table, beliefs, witnessed, source.picks))
+  var accuracies = Accuracies.new()
+  for id: SourceId, source in table.sources {
+    accuracies.push(
+      if table.kinship.is_first_hand(id) {
+        first_hand_accuracy(table, beliefs, witnessed, source.picks)
+      } else {
+        accuracy(table, beliefs, witnessed, source.picks)
+      }
+    )
+  }
+
+  accuracies
+}
+
+// Mistakes that every source made are no fair sample, and may be all that can be checked. So they
+// only cost their part of all the source's claims. If all can be checked, that's the usual mean.
+fn first_hand_accuracy(
+  table: Table,
+  beliefs: Beliefs,
+  witnessed: Witnessed,
+  picks: [CandidateId],
+) -> F64 {
+  rest = picks.filter(pick => not is_missed_by_all(table, pick))
+  accuracy(table, beliefs, witnessed, rest) * part_of(rest.size, picks.size)
+}
+
+// The part that some of a source's claims make of all of them, with those that it starts with.
+fn part_of(some_claims: Int, all_claims: Int) -> F64 {
+  (usual_accuracy_weight + F64(some_claims)) / (usual_accuracy_weight + F64(all_claims))
+}
+
+// Whether a candidate's subject has a confirmed value that no source gave.
+fn is_missed_by_all(table: Table, id: CandidateId) -> Bool {
+  subject = table.subjects[table.candidates[id].subject]
+  subject.confirmed is some(truth) and table.candidates[truth].voters.is_empty()
 }
 
 pub fn accuracy(table: Table, beliefs: Beliefs, witnessed: Witnessed, picks: [CandidateId]) -> F64 {

@@ -54,3 +54,59 @@ test "a first-hand source never loses any of its vote" (declared: Declared) {
     }
   }
 }
+
+// Eight guides carry the same outdated value for forty subjects, and otherwise slip by turns. The
+// first `first_hand` of them are declared so.
+fn guides(first_hand: Size, corrected: Size) -> Claims {
+  var claims = Claims.new()
+  for guide in 0..8 {
+    if guide < first_hand { claims.declare_first_hand("guide{guide}") }
+    for subject in 0..2000 {
+      kind = if subject < 40 { "old" } else if subject % 20 == guide { "slip" } else { "true" }
+      claims.add("guide{guide}", "{subject}", "{kind}{subject}")
+    }
+  }
+
+  for subject in 0..corrected { claims.confirm("{subject}", "true{subject}") }
+  claims
+}
+
+test "correcting what every guide got wrong doesn't sink first-hand guides" {
+  corrected = each(20, 40)
+  expect accuracy(analyze(guides(first_hand: 0, corrected: corrected)), "guide0") < 0.14
+
+  report = analyze(guides(first_hand: 8, corrected: corrected))
+  expect report.sources().all(source => accuracy(report, source) > 0.9)
+  for subject in 40..2000 {
+    answer = report.answer("{subject}") else panic("the subject has an answer")
+    expect answer.value == "true{subject}" and answer.chance > 0.99
+  }
+}
+
+test "it costs them no more than those mistakes are worth" {
+  first_hand = each(2, 3, 8)
+  before = accuracy(analyze(guides(first_hand, corrected: 0)), "guide0")
+  after = accuracy(analyze(guides(first_hand, corrected: 40)), "guide0")
+  expect before - 40.0 / 2000.0 <= after < before
+}
+
+// By rule 1 in NOTES.md the shared mistakes are evidence, and they make the others its copies.
+test "if only one guide is first-hand, it loses its witnesses and goes back to the usual start" {
+  report = analyze(guides(first_hand: 1, corrected: 40))
+  expect pair(report, "guide0", "guide1").verdict == :dependent
+  expect accuracy(report, "guide0").is_near(0.8 * (1.0 - 40.0 / 2004.0), 1e-9)
+}
+
+test "a first-hand source that nobody else checks only loses what its mistakes are worth" {
+  var claims = Claims.new()
+  claims.declare_first_hand("hall")
+  claims.declare_copier("mirror", "hall")
+  for source in ["hall", "mirror"][..each(1, 2)] {
+    for subject in 0..2000 { claims.add(source, "{subject}", "old") }
+  }
+
+  before = accuracy(analyze(claims), "hall")
+  for subject in 0..40 { claims.confirm("{subject}", "new") }
+  after = accuracy(analyze(claims), "hall")
+  expect before - 40.0 / 2000.0 <= after < before
+}

@@ -136,14 +136,22 @@ fn is_witnessed(report: Report, answer: Answer) -> Bool {
 
 fn expect_accuracies_to_follow_from_chances(report: Report) {
   for source in report.sources() {
-    var chances = List<F64>()
+    var chances = List<F64>(), missed_by_all = 0
     for answer in report.answers() {
       value = report.claims.value(source, answer.subject) else continue
+      was_given = answer.candidates.any(each => each.value == answer.value and each.votes.size > 0)
+      if report.claims.declared.first_hand.has(source) and not was_given {
+        missed_by_all += 1
+        continue
+      }
+
       if answer.basis != :confirmed and not is_witnessed(report, answer) { continue }
       chances.push(answer.candidates.filter(each => each.value == value).sum(each => each.chance))
     }
 
-    expect accuracy(report, source).is_near((chances.sum() + 3.2) / F64(chances.size + 4), 1e-9)
+    mean = (chances.sum() + 3.2) / F64(chances.size + 4)
+    worth = F64(missed_by_all) / F64(report.claims.by_source[source].size + 4)
+    expect accuracy(report, source).is_near(mean * (1.0 - worth), 1e-9)
   }
 }
 
