@@ -1,19 +1,19 @@
-// Groups the sources that are dependent, directly or through others.
+// Groups the sources that are kin or dependent, directly or through others.
 part of report
 
 pub data Family {
   // Two or more names, in order.
   sources: List<Text>,
-  // Just enough dependent pairs to connect them, which is one fewer than there are sources. Listing
-  // every pair would repeat the same claims many times over, and `Report.pair` has the rest.
+  // Just enough pairs to connect them, which is one fewer than there are sources. Each is kin, or else
+  // is dependent and not both first-hand. Listing every pair would repeat the same claims many times over, and `Report.pair` has the rest.
   links: List<Pair>,
 }
 
 // A link, before its claims are listed.
 data Edge { original: SourceId, copier: SourceId }
 
-// Returns the families, in order of their first source. A source that's in none was not found to
-// depend on any other.
+// Returns the families, in order of their first source. A source that's in none has no kin, and was
+// not found to depend on any other, unless both are first-hand.
 pub fn Report.families(self) -> List<Family> {
   claim every family in result { is_family(family, @claims, @options) }
 
@@ -22,10 +22,10 @@ pub fn Report.families(self) -> List<Family> {
     every other in result[..at] { not family.sources.any(source => other.sources.has(source)) }
   }
 
-  // No dependence is left out.
+  // No two kin are left out, and no dependence that the user hasn't denied.
   claim every first: Text {
     every second: Text {
-      if @pair(first, second) returns some(pair) and pair.verdict == :dependent {
+      if @pair(first, second) returns some(pair) and can_link(pair) {
         any family in result { family.sources.has(first) and family.sources.has(second) }
       }
     }
@@ -49,12 +49,12 @@ pub fn Report.families(self) -> List<Family> {
   proof @families_are_apart(labels, groups, families)
   prove every first: Text {
     every second: Text {
-      if @pair(first, second) returns some(pair) and pair.verdict == :dependent {
+      if @pair(first, second) returns some(pair) and can_link(pair) {
         any family in families { family.sources.has(first) and family.sources.has(second) }
       }
     }
   } by {
-    @dependent_pair_has_a_family(labels, groups, families, first, second)
+    @linked_pair_has_a_family(labels, groups, families, first, second)
   }
 
   families
@@ -98,45 +98,54 @@ fn Report.family(self, members: [SourceId], edges: [Edge]) -> Family {
 }
 
 fn Report.link(self, edge: Edge) -> Pair {
-  proved require @depends_on(edge.copier, edge.original)
+  proved require @is_edge(edge.copier, edge.original)
   claim result.first == @table.sources[edge.original].name
     and result.second == @table.sources[edge.copier].name
-  claim result.verdict == :dependent and is_sound(result, @claims, @options)
+  claim can_link(result) and is_sound(result, @claims, @options)
 
   @pair(@table.sources[edge.original].name, @table.sources[edge.copier].name)
     else panic("an original is another source")
 }
 
-// Joins each source to those that it's dependent on, strongest first. Returns a label for each
+// Joins kin, and then each source to those that it's dependent on, strongest first. Returns a label for each
 // source, which is the same throughout a group, and the pairs that joined two groups.
 fn Report.join_dependents(self) -> (List<Size>, List<Edge>) {
   claim result.0.size == @table.sources.size and @are_groups(result.0, result.1)
   claim every copier: SourceId, _ in @table.sources { @is_joined(result.0, copier) }
 
   var comparer = Comparer.new(@table), groups = UnionFind.new(), edges = List<Edge>()
+  for (original, copier) in @table.kinship.ties {
+    @join(Edge { original, copier }, edit groups, edit edges)
+  }
+
   var order = List.filled_by(@table.sources.size, at => SourceId.at(@table.sources, at))
   order.sort_by(id => @estimate.grounds.ranks[id])
   for at, copier in order {
-    originals = @originals(copier, edit comparer)
+    originals = @originals(copier, edit comparer).filter(each => not @table.kinship.are_both_first_hand(copier, each))
     for next, original in originals {
       invariant every done in order[..at] { @is_joined(@labels(groups), done) }
       invariant every done in originals[..next] {
         groups.smallest_in_set(Int(done)) == groups.smallest_in_set(Int(copier))
       }
 
-      spec before = @labels(groups)
-      if groups.union(Int(original), Int(copier)) {
-        proof @join_keeps_groups(before, @labels(groups), edges, Edge { original, copier })
-        edges.push(Edge { original, copier })
-      } else {
-        prove @labels(groups) == before
-      }
+      @join(Edge { original, copier }, edit groups, edit edges)
     }
   }
 
   labels = groups.labels(@table.sources.size)
   prove labels == @labels(groups)
   (labels, edges)
+}
+
+// Merges the groups at an edge's ends, and keeps the edge if they were apart.
+fn Report.join(self, edge: Edge, edit groups: UnionFind, edit edges: List<Edge>) {
+  spec before = @labels(groups)
+  if groups.union(Int(edge.original), Int(edge.copier)) {
+    proof @join_keeps_groups(before, @labels(groups), edges, edge)
+    edges.push(edge)
+  } else {
+    prove @labels(groups) == before
+  }
 }
 
 // Returns the higher-ranked sources that `pair` would call dependent, the likeliest first. This
@@ -182,12 +191,16 @@ fn Report.share_a_mistake_with(self, copier: SourceId) -> Set<SourceId> {
   others
 }
 
+pub spec fn can_link(pair: Pair) -> Bool {
+  pair.relation == :kin or (pair.relation == :neither and pair.verdict == :dependent)
+}
+
 // What every Family promises, in terms of the claims that the user gave.
 pub spec fn is_family(family: Family, claims: Claims, options: Options) -> Bool {
   family.sources.size > 1
     and family.sources.strictly_sorted((a, b) => a < b)
     and (every link in family.links {
-      link.verdict == :dependent
+      can_link(link)
         and is_sound(link, claims, options)
         and family.sources.has(link.first)
         and family.sources.has(link.second)

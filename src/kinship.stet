@@ -13,7 +13,12 @@ pub type Kinship {
   // For each source, its kin, among which it may be itself. Those with one original share its set,
   // so a large family needs only one.
   kin: List<Frozen<BitSet>>,
+  // Enough pairs of kin to connect any two kin, in order.
+  pub readonly ties: List<Tie>,
 }
+
+// The sources that stand for a declared original and for its copier.
+pub type Tie = (SourceId, SourceId)
 
 // `names` has the sources in the order of their ids.
 pub fn Kinship.new(declared: Declarations, names: [Text]) -> Kinship {
@@ -36,6 +41,7 @@ pub fn Kinship.new(declared: Declarations, names: [Text]) -> Kinship {
     linked,
     copiers: names.map(name => if declared.links(name) { copiers[name] } else { BitSet.new() }),
     kin: names.map(name => if declared.links(name) { kin[name] } else { nobody }),
+    ties: find_ties(declared, names, copiers),
   }
 }
 
@@ -95,6 +101,25 @@ fn gather_kin(
   }
 
   gathered
+}
+
+// Makes a tie of each declaration. A name that made no claim is replaced by its first copier that did.
+fn find_ties(declared: Declarations, names: [Text], copiers: Map<Text, BitSet>) -> List<Tie> {
+  var ties = List<Tie>()
+  for name, originals in declared.originals.targets {
+    ours = stand_in(names, copiers, name) else continue
+    for original in originals {
+      theirs = stand_in(names, copiers, original) else panic("it has a copier that made a claim")
+      if theirs != ours { ties.push((SourceId(theirs), SourceId(ours))) }
+    }
+  }
+
+  ties.sort()
+  ties
+}
+
+fn stand_in(names: [Text], copiers: Map<Text, BitSet>, name: Str) -> Size? {
+  find(names, name) else copiers[name].first_from(0)
 }
 
 fn find(names: [Text], name: Str) -> Size? {

@@ -1,5 +1,5 @@
-import copycat { Claims, Options, Report, analyze }
-import ./helpers { Sample, grid, members, with_copies }
+import copycat { Claims, Options, Pair, Report, analyze }
+import ./helpers { Declared, Sample, grid, members, with_copies }
 import ./worlds { Clan, Plan, World }
 
 test "ten directories make one family, linked by their three mistakes" {
@@ -42,17 +42,21 @@ fn connect(sources: [Text], pairs: [(Text, Text)]) -> List<List<Text>> {
   groups.filter(group => group.size > 1).sorted()
 }
 
+fn is_link(pair: Pair) -> Bool {
+  pair.relation == :kin or (pair.verdict == :dependent and pair.relation != :both_first_hand)
+}
+
 fn expect_families_to_match_pairs(report: Report) {
-  var dependent = List<(Text, Text)>()
+  var linked = List<(Text, Text)>()
   for first in report.sources() {
     for second in report.sources() {
-      if report.pair(first, second)?.verdict == :dependent { dependent.push((first, second)) }
+      if report.pair(first, second) is some(pair) and is_link(pair) { linked.push((first, second)) }
     }
   }
 
-  expect members(report) == connect(report.sources(), dependent)
+  expect members(report) == connect(report.sources(), linked)
   for family in report.families() {
-    expect family.links.size == family.sources.size - 1
+    expect family.links.size == family.sources.size - 1 and family.links.all(is_link)
     expect connect(report.sources(), family.links.map(link => (link.first, link.second)))
       == [family.sources]
   }
@@ -61,6 +65,11 @@ fn expect_families_to_match_pairs(report: Report) {
 test "the families are exactly the groups that dependent pairs connect" (sample: Sample) {
   options = Options { min_overlap: 1, prior_dependence: 0.3, dependent_at: 0.6 }
   expect_families_to_match_pairs(analyze(sample.claims(), options))
+}
+
+test "kin join them too, and two first-hand sources don't" (declared: Declared) {
+  options = Options { min_overlap: 1, prior_dependence: 0.3, dependent_at: 0.6 }
+  expect_families_to_match_pairs(analyze(declared.claims(), options))
 }
 
 test "that holds for loose families too" {

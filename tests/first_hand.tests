@@ -1,6 +1,6 @@
 // Sources that are declared to copy nobody.
 import copycat { Claims, Options, Report, analyze }
-import ./helpers { Declared, accuracy, pair, share }
+import ./helpers { Declared, accuracy, members, pair, share }
 
 // a and b give the same wrong value for ten of forty subjects, which are all confirmed.
 fn twins(first_hand: [Str]) -> Claims {
@@ -26,12 +26,14 @@ test "two first-hand sources keep their votes, though the claims show that they'
   expect found.verdict == :dependent and found.relation == :both_first_hand
   expect found.shared.size == 40 and found.shared.count(each => each.is_mistake) == 10
   expect (shares(report, "a") + shares(report, "b")).all(each => each == 1.0)
+  expect members(report).is_empty()
 }
 
 test "of two dependent sources, the one that isn't first-hand is discounted" {
   expect shares(analyze(twins([])), "b").all(each => each < 0.1)
 
   report = analyze(twins(["b"]))
+  expect members(report) == [["a", "b"]]
   expect shares(report, "b").all(each => each == 1.0)
     and shares(report, "a").all(each => each < 0.1)
 }
@@ -76,6 +78,7 @@ test "correcting what every guide got wrong doesn't sink first-hand guides" {
   expect accuracy(analyze(guides(first_hand: 0, corrected: corrected)), "guide0") < 0.14
 
   report = analyze(guides(first_hand: 8, corrected: corrected))
+  expect members(report).is_empty()
   expect report.sources().all(source => accuracy(report, source) > 0.9)
   for subject in 40..2000 {
     answer = report.answer("{subject}") else panic("the subject has an answer")

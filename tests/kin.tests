@@ -1,6 +1,6 @@
 // Sources that are declared to copy each other, or to copy the same original.
 import copycat { Claims, Options, analyze }
-import ./helpers { Declared, accuracy, grid, pair, share }
+import ./helpers { Declared, accuracy, grid, members, pair, share }
 import ./plain { are_both_first_hand, are_kin, originals }
 
 const mirrors: List<Text> = ["Mirror1", "Mirror2", "Mirror3"]
@@ -86,6 +86,32 @@ test "a copier only loses its vote while it's declared, and where it agrees" {
   }
 
   expect share(analyze(claims), "Digest", "bakery") == 1.0
+}
+
+test "kin are a family, whatever their verdicts" {
+  has_original = each(true, false)
+  [family] = analyze(with_mirrors_declared(bakery(has_original))).families()
+    else panic("expected one family")
+  expect family.sources == if has_original { ["CityList"] + mirrors } else { mirrors }
+  expect family.links.size == family.sources.size - 1
+  expect family.links.all(link => link.relation == :kin and link.verdict == :undecided)
+}
+
+test "a source that copies two others joins their families" {
+  var claims = digest()
+  expect members(analyze(claims)) == [["CityList", "Digest", "Relay", "TownHall"]]
+  claims.withdraw_declarations("Digest")
+  expect members(analyze(claims)) == [["CityList", "Relay"]]
+}
+
+test "a name that made no claim joins its copiers, but not its originals" {
+  var claims = grid("east a\nwest a")
+  for original in ["east", "west"] { claims.declare_copier("unseen", original) }
+  expect members(analyze(claims)).is_empty()
+
+  claims.add("copy", "1", "a")
+  claims.declare_copier("copy", "unseen")
+  expect members(analyze(claims)) == [["copy", "east", "west"]]
 }
 
 // The more mistakes of its own a source has, the less accurate it is.

@@ -1,5 +1,5 @@
 import copycat { Claims, Options, analyze }
-import ./helpers { Sample, accuracy, grid, values, with_copies }
+import ./helpers { Declared, Sample, accuracy, grid, values, with_copies }
 import ./worlds { Clan, Plan }
 
 test "the order in which claims arrive changes nothing" {
@@ -11,6 +11,20 @@ test "the order in which claims arrive changes nothing" {
     }
   }
 
+  (a, b) = (analyze(claims), analyze(backward))
+  expect a.answers() == b.answers() and a.families() == b.families()
+}
+
+test "nor does the order of the declarations" (declared: Declared) {
+  claims = declared.claims()
+  var backward = declared.sample.claims()
+  for source in claims.declared.originals.targets.keys().reversed() {
+    for original in claims.declared.originals.of(source).reversed() {
+      backward.declare_copier(source, original)
+    }
+  }
+
+  for source in claims.declared.first_hand.keys().reversed() { backward.declare_first_hand(source) }
   (a, b) = (analyze(claims), analyze(backward))
   expect a.answers() == b.answers() and a.families() == b.families()
 }

@@ -1,5 +1,10 @@
-// Why the groups that dependent pairs join are the families.
+// Why the groups that kin and dependent pairs join are the families.
 part of report
+
+spec fn Report.is_edge(self, copier: SourceId, original: SourceId) -> Bool {
+  @table.kinship.are_kin(copier, original)
+    or (@depends_on(copier, original) and not @table.kinship.are_both_first_hand(copier, original))
+}
 
 spec fn Report.are_labeled(self, groups: [List<SourceId>], labels: [Int]) -> Bool {
   labels.size == @table.sources.size
@@ -28,12 +33,12 @@ spec fn Report.is_labeled(self, group: [SourceId], labels: [Int]) -> Bool {
 
 spec fn label_of(group: [SourceId], labels: [Int]) -> Int? { labels.get(Int(try group.first())) }
 
-// Whether the edges are dependences among the members, and connect them.
+// Whether the edges are links among the members, and connect them.
 spec fn Report.is_spanned(self, members: [SourceId], edges: [Edge]) -> Bool {
   members.size > 1
     and members.strictly_sorted((a, b) => a < b)
     and (every edge in edges {
-      @depends_on(edge.copier, edge.original)
+      @is_edge(edge.copier, edge.original)
         and members.has(edge.original)
         and members.has(edge.copier)
     })
@@ -56,20 +61,20 @@ spec fn Report.labels(self, groups: UnionFind) -> [Int] {
   range_list(0, @table.sources.size).map(at => groups.smallest_in_set(at))
 }
 
-// Whether a source has the same label as all of its originals.
+// Whether a source has the same label as its kin, and all of its originals.
 spec fn Report.is_joined(self, labels: [Int], copier: SourceId) -> Bool {
   every other: SourceId, _ in @table.sources {
-    if @depends_on(copier, other) { labels.get(Int(other)) == labels.get(Int(copier)) }
+    if @is_edge(copier, other) { labels.get(Int(other)) == labels.get(Int(copier)) }
   }
 }
 
-// Each edge is a dependence inside a group, and each group's own edges connect it.
+// Each edge is a link inside a group, and each group's own edges connect it.
 spec fn Report.are_groups(self, labels: [Int], edges: [Edge]) -> Bool {
   labels.size == @table.sources.size
     and (every edge in edges {
       Int(edge.original) < labels.size
         and Int(edge.copier) < labels.size
-        and @depends_on(edge.copier, edge.original)
+        and @is_edge(edge.copier, edge.original)
         and labels[Int(edge.original)] == labels[Int(edge.copier)]
     })
     and every a: SourceId, _ in @table.sources {
@@ -94,7 +99,7 @@ proof fn Report.join_keeps_groups(self, before: [Int], after: [Int], edges: [Edg
   require @are_groups(before, edges), after.size == before.size
   require Int(edge.original) < before.size,
     Int(edge.copier) < before.size,
-    @depends_on(edge.copier, edge.original)
+    @is_edge(edge.copier, edge.original)
 
   spec x = before[Int(edge.original)]
   spec y = before[Int(edge.copier)]
@@ -154,7 +159,7 @@ proof fn Report.label_has_a_family(
   }
 }
 
-proof fn Report.dependent_pair_has_a_family(
+proof fn Report.linked_pair_has_a_family(
   self,
   labels: [Int],
   groups: [List<SourceId>],
@@ -165,11 +170,11 @@ proof fn Report.dependent_pair_has_a_family(
   require @are_labeled(groups, labels), families.size == groups.size
   require every at, family in families { @names(family, groups[at]) }
   require every copier: SourceId, _ in @table.sources { @is_joined(labels, copier) }
-  claim if @pair(first, second) returns some(pair) and pair.verdict == :dependent {
+  claim if @pair(first, second) returns some(pair) and can_link(pair) {
     any family in families { family.sources.has(first) and family.sources.has(second) }
   }
 
-  if @pair(first, second) returns some(pair) and pair.verdict == :dependent {
+  if @pair(first, second) returns some(pair) and can_link(pair) {
     if @table.sources.find_where(each => each.name == first) is some(a)
         and @table.sources.find_where(each => each.name == second) is some(b) {
       @label_has_a_family(labels, groups, families, SourceId(a), SourceId(b))
