@@ -4,8 +4,9 @@ part of report
 pub data Family {
   // Two or more names, in order.
   sources: List<Text>,
-  // Just enough pairs to connect them, which is one fewer than there are sources. Each is kin, or else
-  // is dependent and not both first-hand. Listing every pair would repeat the same claims many times over, and `Report.pair` has the rest.
+  // Just enough pairs to connect them, which is one fewer than there are sources. Each is kin, or
+  // else is dependent and not both first-hand. Listing every pair would repeat the same claims many
+  // times over, and `Report.pair` has the rest.
   links: List<Pair>,
 }
 
@@ -107,8 +108,8 @@ fn Report.link(self, edge: Edge) -> Pair {
     else panic("an original is another source")
 }
 
-// Joins kin, and then each source to those that it's dependent on, strongest first. Returns a label for each
-// source, which is the same throughout a group, and the pairs that joined two groups.
+// Joins kin, and then each source to those that it's dependent on, strongest first. Returns a label
+// for each source, which is the same throughout a group, and the pairs that joined two groups.
 fn Report.join_dependents(self) -> (List<Size>, List<Edge>) {
   claim result.0.size == @table.sources.size and @are_groups(result.0, result.1)
   claim every copier: SourceId, _ in @table.sources { @is_joined(result.0, copier) }
@@ -121,7 +122,8 @@ fn Report.join_dependents(self) -> (List<Size>, List<Edge>) {
   var order = List.filled_by(@table.sources.size, at => SourceId.at(@table.sources, at))
   order.sort_by(id => @estimate.grounds.ranks[id])
   for at, copier in order {
-    originals = @originals(copier, edit comparer).filter(each => not @table.kinship.are_both_first_hand(copier, each))
+    originals = @originals(copier, edit comparer)
+      .filter(each => not @table.kinship.are_both_first_hand(copier, each))
     for next, original in originals {
       invariant every done in order[..at] { @is_joined(@labels(groups), done) }
       invariant every done in originals[..next] {

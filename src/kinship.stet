@@ -103,7 +103,8 @@ fn gather_kin(
   gathered
 }
 
-// Makes a tie of each declaration. A name that made no claim is replaced by its first copier that did.
+// Makes a tie of each declaration. A name that made no claim is replaced by its first copier that
+// did.
 fn find_ties(declared: Declarations, names: [Text], copiers: Map<Text, BitSet>) -> List<Tie> {
   var ties = List<Tie>()
   for name, originals in declared.originals.targets {

@@ -15,8 +15,8 @@ pub type Opening = wary | trusting
 // simulations, 1.4 let very loose families keep their majority on yes-or-no questions.
 const luck_ratio = 1.25
 
-// `beliefs` are from a vote in which only kin are discounted. Their matches are no reason for doubt,
-// since a declared family doesn't have to be found.
+// `beliefs` are from a vote in which only kin are discounted. Their matches are no reason for
+// doubt, since a declared family doesn't have to be found.
 pub fn Opening.choose(table: Table, hearing: Hearing, mixups: Mixups, beliefs: Beliefs) -> Opening {
   accuracies = voting.estimate_accuracies(table, beliefs, voting.mentioned_twice(table))
 

@@ -1,5 +1,5 @@
 // What the estimate found, in terms of the caller's own names.
-part families, pairs, proofs/families, proofs/report
+part doubts, families, pairs, proofs/families, proofs/report
 
 import graph { UnionFind }
 import ./claims { Claims }

@@ -64,7 +64,9 @@ test "forty beat them with nothing confirmed, if they're declared first-hand" {
       .count(subject => before.answer("{subject}")?.value != value(subject))
     == 286
 
-  expect_the_careful_to_win(contest(careful: 40, confirmed: 0, are_first_hand: true))
+  after = contest(careful: 40, confirmed: 0, are_first_hand: true)
+  expect_the_careful_to_win(after)
+  expect after.doubts().is_empty()
 }
 
 const four_mirrors = Clan { copiers: 3, copy_rate: 1.0 }

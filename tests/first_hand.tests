@@ -1,6 +1,8 @@
 // Sources that are declared to copy nobody.
 import copycat { Claims, Options, Report, analyze }
-import ./helpers { Declared, accuracy, members, pair, share }
+import ./helpers { Declared, Sample, accuracy, members, pair, share }
+import ./plain { are_both_first_hand }
+import ./worlds { Clan, Plan }
 
 // a and b give the same wrong value for ten of forty subjects, which are all confirmed.
 fn twins(first_hand: [Str]) -> Claims {
@@ -26,14 +28,14 @@ test "two first-hand sources keep their votes, though the claims show that they'
   expect found.verdict == :dependent and found.relation == :both_first_hand
   expect found.shared.size == 40 and found.shared.count(each => each.is_mistake) == 10
   expect (shares(report, "a") + shares(report, "b")).all(each => each == 1.0)
-  expect members(report).is_empty()
+  expect members(report).is_empty() and report.doubts() == [("a", "b")]
 }
 
 test "of two dependent sources, the one that isn't first-hand is discounted" {
   expect shares(analyze(twins([])), "b").all(each => each < 0.1)
 
   report = analyze(twins(["b"]))
-  expect members(report) == [["a", "b"]]
+  expect members(report) == [["a", "b"]] and report.doubts().is_empty()
   expect shares(report, "b").all(each => each == 1.0)
     and shares(report, "a").all(each => each < 0.1)
 }
@@ -55,6 +57,34 @@ test "a first-hand source never loses any of its vote" (declared: Declared) {
       expect vote.share == 1.0 or not claims.declared.first_hand.has(vote.source)
     }
   }
+}
+
+test "the doubts are the dependent first-hand pairs, once each and in order" (sample: Sample) {
+  var claims = sample.claims()
+  for source in 0..each(4, 8) { claims.declare_first_hand("s{source}") }
+  report = analyze(claims, Options { min_overlap: 1, prior_dependence: 0.5, dependent_at: 0.6 })
+  var expected = List<(Text, Text)>()
+  for at, first in report.sources() {
+    for second in report.sources()[at + 1..] {
+      if are_both_first_hand(claims, first, second)
+          and pair(report, first, second).verdict == :dependent {
+        expected.push((first, second))
+      }
+    }
+  }
+
+  expect report.doubts() == expected
+}
+
+// The family keeps its votes and wins, so only the confirmations show its mistakes. Its rivals'
+// right answers pass for shared mistakes, and they can be doubted too.
+test "a loose family that's wrongly declared first-hand is doubted" {
+  var world = Plan { clans: [Clan {}], subjects: 200 }.world(each(0..5))
+  for source in world.clan_of.keys() { world.claims.declare_first_hand(source) }
+  world.confirm_disputed(40)
+  report = analyze(world.claims)
+  inside = report.doubts().count(((a, b)) => world.clan_of[a] == 0 and world.clan_of[b] == 0)
+  expect inside == 10 * 9 / 2
 }
 
 // Eight guides carry the same outdated value for forty subjects, and otherwise slip by turns. The
