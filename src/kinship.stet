@@ -9,7 +9,7 @@ pub type Kinship {
   // The declared copiers and originals. No other source has kin.
   linked: BitSet,
   // For each source, those that copy it, directly or through others.
-  copiers: List<BitSet>,
+  copiers: List<Frozen<BitSet>>,
   // For each source, its kin, among which it may be itself. Those with one original share its set,
   // so a large family needs only one.
   kin: List<Frozen<BitSet>>,
@@ -39,7 +39,7 @@ pub fn Kinship.new(declared: Declarations, names: [Text]) -> Kinship {
   Kinship {
     first_hand,
     linked,
-    copiers: names.map(name => if declared.links(name) { copiers[name] } else { BitSet.new() }),
+    copiers: names.map(name => if declared.links(name) { copiers[name] } else { nobody }),
     kin: names.map(name => if declared.links(name) { kin[name] } else { nobody }),
     ties: find_ties(declared, names, copiers),
   }
@@ -63,9 +63,12 @@ pub fn Kinship.are_kin(self, a: SourceId, b: SourceId) -> Bool {
   a != b and @kin.get(Int(a)) is some(kin) and kin.has(Int(b))
 }
 
+// A set of sources for each declared name.
+type Gathered = Map<Text, Frozen<BitSet>>
+
 // For each name in `order`, the sources that copy it. `order` has originals before their copiers.
-fn gather_copiers(declared: Declarations, names: [Text], order: [Text]) -> Map<Text, BitSet> {
-  var gathered = Map<Text, BitSet>()
+fn gather_copiers(declared: Declarations, names: [Text], order: [Text]) -> Gathered {
+  var gathered = Gathered()
   for name in reverse order {
     var found = BitSet.new()
     for copier in declared.copiers.of(name) {
@@ -73,20 +76,15 @@ fn gather_copiers(declared: Declarations, names: [Text], order: [Text]) -> Map<T
       if find(names, copier) is some(id) { found.add(id) }
     }
 
-    gathered[name] = found
+    gathered[name] = Frozen.of(found)
   }
 
   gathered
 }
 
 // For each name in `order`, the sources that are it or its kin.
-fn gather_kin(
-  declared: Declarations,
-  names: [Text],
-  order: [Text],
-  copiers: Map<Text, BitSet>,
-) -> Map<Text, Frozen<BitSet>> {
-  var gathered = Map<Text, Frozen<BitSet>>()
+fn gather_kin(declared: Declarations, names: [Text], order: [Text], copiers: Gathered) -> Gathered {
+  var gathered = Gathered()
   for name in order {
     originals = declared.originals.of(name)
     if originals is [only] {
@@ -94,7 +92,8 @@ fn gather_kin(
       continue
     }
 
-    var found = copy copiers[name]
+    var found = BitSet.new()
+    found.add_all(copiers[name])
     if find(names, name) is some(id) { found.add(id) }
     for original in originals { found.add_all(gathered[original]) }
     gathered[name] = Frozen.of(found)
@@ -105,7 +104,7 @@ fn gather_kin(
 
 // Makes a tie of each declaration. A name that made no claim is replaced by its first copier that
 // did.
-fn find_ties(declared: Declarations, names: [Text], copiers: Map<Text, BitSet>) -> List<Tie> {
+fn find_ties(declared: Declarations, names: [Text], copiers: Gathered) -> List<Tie> {
   var ties = List<Tie>()
   for name, originals in declared.originals.targets {
     ours = stand_in(names, copiers, name) else continue
@@ -119,7 +118,7 @@ fn find_ties(declared: Declarations, names: [Text], copiers: Map<Text, BitSet>) 
   ties
 }
 
-fn stand_in(names: [Text], copiers: Map<Text, BitSet>, name: Str) -> Size? {
+fn stand_in(names: [Text], copiers: Gathered, name: Str) -> Size? {
   find(names, name) else copiers[name].first_from(0)
 }
 

@@ -30,3 +30,19 @@ test "comparing two sources takes time for the smaller one's claims only" {
     expect report.pair("small", "large")?.overlap == 5
   }
 }
+
+test "ten thousand declarations are analyzed in good time, whatever their shape" {
+  shape = each(0..3)
+  var claims = Claims.new()
+  for source in 0..10_000 {
+    for step in 0..3 { claims.add("{source}", "{source / 5 + step}", "a") }
+    match shape {
+      0 => claims.declare_copier("{source}", "unseen")
+      1 => claims.declare_copier("{source}", "{source + 1}")
+      _ if source % 2 == 0 => claims.declare_copier("{source}", "digest")
+      else => claims.declare_copier("digest", "{source}")
+    }
+  }
+
+  expect analyze(claims).families().map(family => family.sources.size) == [10_000]
+}
