@@ -1,4 +1,6 @@
 // What the user has declared about where sources get their data. A name needn't have made a claim.
+part proofs/declarations
+
 import ./links { Links }
 
 pub type Declarations {
@@ -97,6 +99,7 @@ pub fn Declarations.links(self, name: Str) -> Bool {
 
 // Whether a source copies another, directly or through others.
 pub spec fn Declarations.copies(self, source: Str, original: Str) -> Bool {
+  opaque
   any next: Text {
     @originals.has(source, next) and @originals.reaches(next, original)
   }
@@ -108,6 +111,7 @@ pub spec fn Declarations.are_kin(self, first: Str, second: Str) -> Bool {
 }
 
 pub spec fn Declarations.have_one_origin(self, first: Str, second: Str) -> Bool {
+  opaque
   any origin: Text {
     @originals.reaches(first, origin) and @originals.reaches(second, origin)
   }

@@ -54,7 +54,7 @@ pub fn Links.search(self, from: Str, to: Str) -> Bool {
 
   start: List<Text> = [from]
   found = graph.reachable(start, name => @of(name))
-  proof @stays_inside(found, from, to)
+  proof @stays_inside(name => found.has(name), from, to)
   prove every at, name in found.keys() { @reaches(from, name) } by {
     @found_is_reached(found.keys(), from, at)
   }

@@ -98,37 +98,43 @@ proof fn Links.last_of_steps(self, from: Str, to: Str, steps: Int) {
 }
 
 // No way leads out of a set that no link does.
-pub proof fn Links.stays_inside(self, names: Set<Text>, from: Str, to: Str) {
+pub proof fn Links.stays_inside(self, is_inside: fn(Text) -> Bool, from: Str, to: Str) {
   require every a: Text {
     every b: Text {
-      if names.has(a) and @has(a, b) { names.has(b) }
+      if is_inside(a) and @has(a, b) { is_inside(b) }
     }
   }
 
-  claim if names.has(from) and @reaches(from, to) { names.has(to) }
+  claim if is_inside(from) and @reaches(from, to) { is_inside(to) }
 
   prove every steps: Steps {
-    if names.has(from) and @reaches_within(from, to, steps.count) { names.has(to) }
+    if is_inside(from) and @reaches_within(from, to, steps.count) { is_inside(to) }
   } by {
-    @steps_stay_inside(names, from, to, steps.count)
+    @steps_stay_inside(is_inside, from, to, steps.count)
   }
 }
 
-proof fn Links.steps_stay_inside(self, names: Set<Text>, from: Str, to: Str, steps: Int) {
+proof fn Links.steps_stay_inside(
+  self,
+  is_inside: fn(Text) -> Bool,
+  from: Str,
+  to: Str,
+  steps: Int,
+) {
   require every a: Text {
     every b: Text {
-      if names.has(a) and @has(a, b) { names.has(b) }
+      if is_inside(a) and @has(a, b) { is_inside(b) }
     }
   }
 
   decreases steps
-  claim if names.has(from) and @reaches_within(from, to, steps) { names.has(to) }
+  claim if is_inside(from) and @reaches_within(from, to, steps) { is_inside(to) }
 
   if steps > 0 {
     prove every next: Text {
-      if names.has(next) and @reaches_within(next, to, steps - 1) { names.has(to) }
+      if is_inside(next) and @reaches_within(next, to, steps - 1) { is_inside(to) }
     } by {
-      @steps_stay_inside(names, next, to, steps - 1)
+      @steps_stay_inside(is_inside, next, to, steps - 1)
     }
   }
 }
