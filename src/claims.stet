@@ -105,10 +105,15 @@ pub spec fn Claims.is_known(self, subject: Str) -> Bool {
   @confirmed.has(subject) or any source, _ in @by_source { @value(source, subject) is not none }
 }
 
-// Whether the user has spoken about a subject, or another source that isn't this one's kin.
-pub spec fn Claims.can_check(self, source: Str, subject: Str) -> Bool {
-  @confirmed.has(subject) or any other: Text {
-    other != source and not @declared.are_kin(source, other) and @value(other, subject) is not none
+// Whether the user has spoken about a subject, or two sources that aren't kin.
+pub spec fn Claims.can_check(self, subject: Str) -> Bool {
+  @confirmed.has(subject) or any first: Text {
+    any second: Text {
+      first != second
+        and not @declared.are_kin(first, second)
+        and @value(first, subject) is not none
+        and @value(second, subject) is not none
+    }
   }
 }
 

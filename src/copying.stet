@@ -134,7 +134,7 @@ pub fn estimate_shares(
   is_opening: Bool,
   options: Options,
 ) -> (Shares, Witnessed) {
-  proved require table.is_whole() and grounds.ranks_all(table)
+  proved require table.is_whole() and grounds.ranks_all(table) and grounds.hearing.is_fair(table)
   claim are_shares(result.0, table, table.sources.size, grounds, is_opening, options)
   claim are_witnessed(result.1, table, table.sources.size, grounds, is_opening, options)
 
@@ -156,15 +156,22 @@ pub fn estimate_shares(
 
     prove every pick in table.picks_of(copier) {
       identical(
-        product(kept, table.voters_of(pick)),
-        share_left(table, grounds, copier, table.voters_of(pick), is_opening, options),
+        product(kept, grounds.hearing.voters_of(table, pick)),
+        share_left(
+          table,
+          grounds,
+          copier,
+          grounds.hearing.voters_of(table, pick),
+          is_opening,
+          options,
+        ),
       )
     } by {
       product_is_share_left(
         table,
         grounds,
         copier,
-        table.voters_of(pick),
+        grounds.hearing.voters_of(table, pick),
         is_opening,
         options,
         kept,
@@ -217,7 +224,14 @@ fn clear_discounts(edit kept: Kept, originals: [Original]) {
 fn own_shares(table: Table, hearing: Hearing, copier: SourceId, kept: Kept) -> List<F64> {
   claim result.size == table.picks_of(copier).size
   claim every at, pick in table.picks_of(copier) {
-    identical(result[at], product(kept, table.voters_of(pick)))
+    identical(
+      result[at],
+      if hearing.leaves_out(table, copier, pick) {
+        0.0
+      } else {
+        product(kept, hearing.voters_of(table, pick))
+      },
+    )
   }
 
   table.sources[copier].picks.map(pick => {
@@ -247,13 +261,22 @@ pub spec fn are_shares(
   shares.items.size == count and every copier: SourceId, source in table.sources {
     if Int(copier) < count {
       shares[copier].size == source.picks.size and every at, pick in source.picks {
-        identical(
-          shares[copier][at],
-          share_left(table, grounds, copier, table.voters_of(pick), is_opening, options),
-        )
+        identical(shares[copier][at], share_of(table, grounds, copier, pick, is_opening, options))
       }
     }
   }
+}
+
+pub spec fn share_of(
+  table: Table,
+  grounds: Grounds,
+  copier: SourceId,
+  pick: CandidateId,
+  is_opening: Bool,
+  options: Options,
+) -> F64 {
+  if grounds.hearing.leaves_out(table, copier, pick) { return 0.0 }
+  share_left(table, grounds, copier, grounds.hearing.voters_of(table, pick), is_opening, options)
 }
 
 // What's left of a vote, after the discount for each of the voters that agree with it.
@@ -293,6 +316,6 @@ spec fn kept_against(
 // Whether the rules forbid either source to lose any of its vote to the other.
 pub spec fn are_spared(first: Str, second: Str, claims: Claims, options: Options) -> Bool {
   first == second
-    or claims.overlap(first, second) < options.min_overlap
-    or claims.is_cleared(first, second)
+    or (not claims.declared.are_kin(first, second)
+      and (claims.overlap(first, second) < options.min_overlap or claims.is_cleared(first, second)))
 }

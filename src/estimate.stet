@@ -40,6 +40,7 @@ pub data Estimate {
 pub spec fn Estimate.follows_from(self, table: Table, options: Options) -> Bool {
   opposition.are_standings(@grounds.standings, table)
     and @grounds.ranks_all(table)
+    and @grounds.hearing.is_fair(table)
     and voting.are_accuracies(@accuracies, table, @beliefs, @witnessed)
     and voting.honors_confirmations(@beliefs, table)
     and any is_opening: Bool {
@@ -171,7 +172,7 @@ fn Estimate.improve(
   options: Options,
 ) {
   proved require table.is_whole() and opposition.are_standings(@grounds.standings, table)
-  proved require round == 0 or @grounds.ranks_all(table)
+  proved require round == 0 or (@grounds.ranks_all(table) and @grounds.hearing.is_fair(table))
   claim @follows_from(table, options) and @rounds == round + 1
 
   is_opening = opening == :wary and round < opening_rounds

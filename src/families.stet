@@ -100,10 +100,12 @@ fn Report.family(self, members: [SourceId], edges: [Edge]) -> Family {
 
 fn Report.link(self, edge: Edge) -> Pair {
   proved require @is_edge(edge.copier, edge.original)
+  proved require Int(edge.original) < @table.sources.size and Int(edge.copier) < @table.sources.size
   claim result.first == @table.sources[edge.original].name
     and result.second == @table.sources[edge.copier].name
   claim can_link(result) and is_sound(result, @claims, @options)
 
+  proof table.kinship_matches_claims(@table, @claims, edge.original, edge.copier)
   @pair(@table.sources[edge.original].name, @table.sources[edge.copier].name)
     else panic("an original is another source")
 }
@@ -113,18 +115,38 @@ fn Report.link(self, edge: Edge) -> Pair {
 fn Report.join_dependents(self) -> (List<Size>, List<Edge>) {
   claim result.0.size == @table.sources.size and @are_groups(result.0, result.1)
   claim every copier: SourceId, _ in @table.sources { @is_joined(result.0, copier) }
+  claim kinship.agree_for_kin(result.0, @claims.declared, @table.names())
 
   var comparer = Comparer.new(@table), groups = UnionFind.new(), edges = List<Edge>()
-  for (original, copier) in @table.kinship.ties {
+  ties = @table.kinship.ties
+  proof @ties_are_edges()
+  for at, (original, copier) in ties {
+    invariant @are_groups(@labels(groups), edges)
+    invariant every tie in ties[..at] {
+      groups.smallest_in_set(Int(tie.0)) == groups.smallest_in_set(Int(tie.1))
+    }
+
     @join(Edge { original, copier }, edit groups, edit edges)
   }
 
   var order = List.filled_by(@table.sources.size, at => SourceId.at(@table.sources, at))
   order.sort_by(id => @estimate.grounds.ranks[id])
   for at, copier in order {
+    invariant @are_groups(@labels(groups), edges)
+    invariant every tie in ties {
+      groups.smallest_in_set(Int(tie.0)) == groups.smallest_in_set(Int(tie.1))
+    }
+
+    invariant every done in order[..at] { @is_joined(@labels(groups), done) }
+
     originals = @originals(copier, edit comparer)
       .filter(each => not @table.kinship.are_both_first_hand(copier, each))
     for next, original in originals {
+      invariant @are_groups(@labels(groups), edges)
+      invariant every tie in ties {
+        groups.smallest_in_set(Int(tie.0)) == groups.smallest_in_set(Int(tie.1))
+      }
+
       invariant every done in order[..at] { @is_joined(@labels(groups), done) }
       invariant every done in originals[..next] {
         groups.smallest_in_set(Int(done)) == groups.smallest_in_set(Int(copier))
@@ -136,11 +158,25 @@ fn Report.join_dependents(self) -> (List<Size>, List<Edge>) {
 
   labels = groups.labels(@table.sources.size)
   prove labels == @labels(groups)
+  prove kinship.agree_across(labels, ties)
+  prove kinship.are_ties(ties, @claims.declared, @table.names())
   (labels, edges)
 }
 
 // Merges the groups at an edge's ends, and keeps the edge if they were apart.
 fn Report.join(self, edge: Edge, edit groups: UnionFind, edit edges: List<Edge>) {
+  proved require @are_groups(@labels(groups), edges) and @is_edge(edge.copier, edge.original)
+  proved require Int(edge.original) < @table.sources.size and Int(edge.copier) < @table.sources.size
+  claim @are_groups(@labels(groups), edges)
+  claim groups.smallest_in_set(Int(edge.original)) == groups.smallest_in_set(Int(edge.copier))
+  claim every a: Int {
+    every b: Int {
+      if (old groups).smallest_in_set(a) == (old groups).smallest_in_set(b) {
+        groups.smallest_in_set(a) == groups.smallest_in_set(b)
+      }
+    }
+  }
+
   spec before = @labels(groups)
   if groups.union(Int(edge.original), Int(edge.copier)) {
     proof @join_keeps_groups(before, @labels(groups), edges, edge)

@@ -261,11 +261,11 @@ pub spec fn is_tie(tie: Tie, declared: Declarations, names: [Text]) -> Bool {
     and declared.are_kin(copier, original)
 }
 
-pub spec fn agree_across(labels: [Size], ties: [Tie]) -> Bool {
+pub spec fn agree_across(labels: [Int], ties: [Tie]) -> Bool {
   every tie in ties { labels.get(Int(tie.0)) == labels.get(Int(tie.1)) }
 }
 
-pub spec fn agree_for_kin(labels: [Size], declared: Declarations, names: [Text]) -> Bool {
+pub spec fn agree_for_kin(labels: [Int], declared: Declarations, names: [Text]) -> Bool {
   every a, ours in names {
     every b, theirs in names {
       if declared.are_kin(ours, theirs) { labels.get(a) == labels.get(b) }

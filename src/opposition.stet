@@ -50,12 +50,12 @@ pub fn standings(table: Table) -> Standings {
 fn find_seconded(table: Table) -> SideTable<CandidateId, Bool> {
   proved require table.is_whole()
   claim result.items.size == table.candidates.size
-  claim every id: CandidateId, _ in table.candidates {
-    result[id] == has_voters_that_differ(table, id)
-  }
+  claim every id: CandidateId, _ in table.candidates { result[id] == has_seconder(table, id) }
 
   var is_seconded = SideTable<CandidateId, Bool>.filled_by(table.candidates, candidate => {
-    candidate.voters.count(voter => table.kinship.is_first_hand(voter)) > 1
+    first =
+      candidate.voters.first_where(voter => table.kinship.is_first_hand(voter)) else return false
+    candidate.voters.any(other => table.kinship.are_both_first_hand(first, other))
   })
 
   // For each source, the latest one that was found to differ from it.
@@ -66,9 +66,10 @@ fn find_seconded(table: Table) -> SideTable<CandidateId, Bool> {
     }
 
     invariant every each: CandidateId, candidate in table.candidates {
-      is_seconded[each] == any voter in candidate.voters {
-        Int(voter) < id and differs_from_a_voter(table, voter, each)
-      }
+      is_seconded[each]
+        == (has_two_first_hand(table, each) or any voter in candidate.voters {
+          Int(voter) < id and differs_from_a_voter(table, voter, each)
+        })
     }
 
     // This only saves time, where many sources give the same values.
@@ -145,17 +146,24 @@ pub spec fn are_standings(standings: Standings, table: Table) -> Bool {
 
 pub spec fn standing_of(table: Table, id: CandidateId) -> Standing {
   if table.is_refuted(id) { return :refuted }
-  is_disputed =
-    table.alternatives_of(id).any(rival => rival != id and has_voters_that_differ(table, rival))
+  is_disputed = table.alternatives_of(id).any(rival => rival != id and has_seconder(table, rival))
   if is_disputed { :disputed } else { :unopposed }
 }
 
-spec fn has_voters_that_differ(table: Table, id: CandidateId) -> Bool {
-  table.voters_of(id).any(voter => differs_from_a_voter(table, voter, id))
+spec fn has_two_first_hand(table: Table, id: CandidateId) -> Bool {
+  table.voters_of(id)
+    .any(a => table.voters_of(id).any(b => table.kinship.are_both_first_hand(a, b)))
 }
 
+spec fn has_seconder(table: Table, id: CandidateId) -> Bool {
+  has_two_first_hand(table, id)
+    or table.voters_of(id).any(voter => differs_from_a_voter(table, voter, id))
+}
+
+// Kin don't count.
 spec fn differs_from_a_voter(table: Table, source: SourceId, id: CandidateId) -> Bool {
-  table.voters_of(id).any(voter => differ(table, source, voter))
+  table.voters_of(id)
+    .any(voter => differ(table, source, voter) and not table.kinship.are_kin(source, voter))
 }
 
 pub spec fn differ(table: Table, first: SourceId, second: SourceId) -> Bool {

@@ -70,6 +70,7 @@ pub fn Report.pair(self, first: Str, second: Str) -> Pair? {
   seen = copying.compare(@table, @estimate.grounds, copier, original)
   shared = @shared_claims(copier, ours, theirs, seen.right_coincidence(suspect))
   proof copying.evidence_matches_claims(@table, @claims, @estimate.grounds, copier, original)
+  proof table.kinship_matches_claims(@table, @claims, original, copier)
   proof @shared_mistakes_match(copier, original, shared, ours, theirs)
   chance = seen.judge(suspect, @options)?.chance
   Pair {

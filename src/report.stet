@@ -4,7 +4,10 @@ part doubts, families, pairs, proofs/families, proofs/report
 import graph { UnionFind }
 import ./claims { Claims }
 import ./copying { Comparer }
+import ./declarations { Declarations }
 import ./estimate { Estimate }
+import ./hearing
+import ./kinship
 import ./options { Options }
 import ./voting
 import ./table { CandidateId, SourceId, SubjectId, Table }
@@ -66,14 +69,15 @@ pub fn Report.sources(self) -> List<Text> {
 pub fn Report.accuracy(self, source: Str) -> F64? {
   claim (result is not none) == @claims.by_source.has(source)
 
-  // It's the mean chance of the source's own claims, so no other subject has a term in it.
+  // It's the mean chance of the source's own claims, so no other subject has a term in it. For a
+  // first-hand source, the mistakes that every source made are weighed apart.
   claim if result is some(found) and @table.find_source(source) is some(id) {
-    judged = voting.checked(@table, @estimate.witnessed, @table.picks_of(id))
-    identical(found, voting.accuracy_over(judged, @estimate.beliefs))
+    identical(found, voting.accuracy_of(id, @table, @estimate.beliefs, @estimate.witnessed))
   }
 
-  // A claim only counts if the user or another source has spoken about its subject. It always does
-  // if the user has, or a source that's undecided or cleared with this one.
+  // A claim is only checked if the user has spoken about its subject, or two sources that aren't
+  // kin. It always is if the user has, or a source that's undecided or cleared with this one and
+  // isn't its kin, or one that's first-hand like this one.
   claim if @table.find_source(source) is some(id) {
     every pick in @table.picks_of(id) { @is_fairly_counted(source, pick) }
   }
@@ -94,6 +98,10 @@ pub fn Report.answer(self, subject: Str) -> Answer? {
   claim if result is some(answer) { breaks_ties_by_sources(answer.candidates) }
   claim if result is some(answer) {
     every candidate in answer.candidates { spares_votes(candidate, @claims, @options) }
+  }
+
+  claim if result is some(answer) {
+    every candidate in answer.candidates { honors_declarations(candidate, @claims.declared) }
   }
 
   claim if result is some(answer) {
@@ -139,6 +147,7 @@ fn Report.candidates(self, subject: SubjectId) -> List<Candidate> {
   proved require Int(subject) < @table.subjects.size
   claim result.size > 0 and lists_the_votes(result, @claims, @table.subjects[subject].name)
   claim every candidate in result { spares_votes(candidate, @claims, @options) }
+  claim every candidate in result { honors_declarations(candidate, @claims.declared) }
   claim every candidate in result { @is_estimated(candidate, @table.subjects[subject].name) }
   claim breaks_ties_by_sources(result)
 
@@ -167,10 +176,18 @@ fn Report.candidate(self, id: CandidateId) -> Candidate {
   }
 
   claim spares_votes(result, @claims, @options) and @describes(result, id)
+  claim honors_declarations(result, @claims.declared)
 
   candidate = @table.candidates[id]
   votes = candidate.voters.map(voter => @vote(voter, id))
   prove every at, voter in candidate.voters { votes[at].source == @table.sources[voter].name }
+  prove every at, voter in candidate.voters { @is_share(votes[at].share, voter, id) }
+  prove every i, vote in votes {
+    every j, other in votes { honors_declarations_of(vote, other, @claims.declared) }
+  } by {
+    @shares_honor_declarations(id, candidate.voters[i], candidate.voters[j], vote, other)
+  }
+
   Candidate { value: candidate.value, chance: @estimate.beliefs[id], votes }
 }
 
@@ -193,13 +210,12 @@ fn Report.vote(self, voter: SourceId, id: CandidateId) -> Vote {
 
 spec fn Report.is_fairly_counted(self, source: Str, pick: CandidateId) -> Bool {
   subject = @table.subject_name(pick)
-  if voting.is_checked(@table, @estimate.witnessed, pick) {
-    return @claims.can_check(source, subject)
-  }
+  if voting.is_checked(@table, @estimate.witnessed, pick) { return @claims.can_check(subject) }
 
   not @claims.confirmed.has(subject) and every other: Text {
     if other != source and @claims.value(other, subject) is not none {
       not copying.are_spared(source, other, @claims, @options)
+        and not @claims.declared.are_both_first_hand(source, other)
     }
   }
 }
@@ -223,12 +239,9 @@ spec fn Report.describes(self, candidate: Candidate, id: CandidateId) -> Bool {
 }
 
 spec fn Report.is_share(self, share: F64, voter: SourceId, id: CandidateId) -> Bool {
-  voters = @table.voters_of(id)
+  if @table.kinship.is_first_hand(voter) { return identical(share, 1.0) }
   any is_opening: Bool {
-    identical(
-      share,
-      copying.share_left(@table, @estimate.grounds, voter, voters, is_opening, @options),
-    )
+    identical(share, copying.share_of(@table, @estimate.grounds, voter, id, is_opening, @options))
   }
 }
 
@@ -272,8 +285,22 @@ spec fn lists_the_votes(candidates: [Candidate], claims: Claims, subject: Str) -
     })
 }
 
-// A vote counts in full if its source is undecided or cleared with everyone else who gave the
-// value.
+// A first-hand vote counts in full, a copier's is nothing beside its original's, and two kin never
+// both count.
+pub spec fn honors_declarations(candidate: Candidate, declared: Declarations) -> Bool {
+  every vote in candidate.votes {
+    every other in candidate.votes { honors_declarations_of(vote, other, declared) }
+  }
+}
+
+spec fn honors_declarations_of(vote: Vote, other: Vote, declared: Declarations) -> Bool {
+  (if declared.first_hand.has(vote.source) { vote.share == 1.0 })
+    and (if declared.copies(vote.source, other.source) { vote.share == 0.0 })
+    and (if declared.are_kin(vote.source, other.source) { vote.share == 0.0 or other.share == 0.0 })
+}
+
+// A vote counts in full if everyone else who gave the value is undecided or cleared with its
+// source, and isn't its kin.
 pub spec fn spares_votes(candidate: Candidate, claims: Claims, options: Options) -> Bool {
   every vote in candidate.votes {
     if candidate.votes.all(

@@ -29,14 +29,21 @@ pub fn Table.new(claims: Claims) -> Table {
 
   names = claims.by_source.keys().sorted()
   ballots = collect_ballots(claims, names)
-  kinship = Kinship.new(claims.declared, names)
-  var table = Table { sources: [], subjects: [], candidates: [], kinship }
+  var table = Table {
+    sources: [],
+    subjects: [],
+    candidates: [],
+    kinship: Kinship.new(claims.declared, names),
+  }
+
   table.add_subjects(ballots, claims.confirmed)
   proof voters_made_their_claims(table, ballots, claims, names)
   table.add_sources(names)
   prove table.is_grouped()
   prove table.has_ballots(ballots, claims.confirmed)
   prove table.has_ordered_names()
+  prove table.names() == names
+  prove table.has_kinship(claims)
   proof ballots_list_the_claims(table, ballots, claims, names)
   table
 }
@@ -123,6 +130,14 @@ fn Table.picks_before(self, source: SourceId, subject: SubjectId) -> Size {
   @sources[source].picks.partition_point(pick => @candidates[pick].subject < subject)
 }
 
+// Whether a candidate's subject has a confirmed value that no source gave.
+pub fn Table.is_missed_by_all(self, id: CandidateId) -> Bool {
+  claim result == @has_unclaimed_truth(id)
+
+  subject = @subjects[@candidates[id].subject]
+  subject.confirmed is some(truth) and @candidates[truth].voters.is_empty()
+}
+
 // These lookups give claims an answer for any id.
 
 pub spec fn Table.picks_of(self, id: SourceId) -> [CandidateId] {
@@ -150,6 +165,12 @@ pub spec fn Table.is_refuted(self, id: CandidateId) -> Bool {
   candidate = @candidates.get(Int(id)) else return false
   subject = @subjects.get(Int(candidate.subject)) else return false
   subject.confirmed is some(truth) and truth != id
+}
+
+pub spec fn Table.has_unclaimed_truth(self, id: CandidateId) -> Bool {
+  candidate = @candidates.get(Int(id)) else return false
+  subject = @subjects.get(Int(candidate.subject)) else return false
+  subject.confirmed is some(truth) and @voters_of(truth).is_empty()
 }
 
 pub spec fn Table.votes_for(self, source: SourceId, id: CandidateId) -> Bool {
@@ -241,8 +262,12 @@ pub spec fn Table.lists(self, claims: Claims) -> Bool {
 }
 
 pub spec fn Table.has_kinship(self, claims: Claims) -> Bool {
-  @kinship.matches(claims.declared, @sources.map(source => source.name))
+  opaque
+  @kinship.matches(claims.declared, @names())
+    and kinship.are_ties(@kinship.ties, claims.declared, @names())
 }
+
+pub spec fn Table.names(self) -> [Text] { @sources.map(source => source.name) }
 
 spec fn Table.invents_nothing(self, claims: Claims) -> Bool {
   (every source in @sources { claims.by_source.has(source.name) })

@@ -131,7 +131,7 @@ pub fn starting_accuracies(table: Table) -> Accuracies {
       if subject.candidates.size == 1 { continue }
 
       // A few of these would start it so low that its vote is ignored, and it might never recover.
-      if table.kinship.is_first_hand(id) and is_missed_by_all(table, pick) { continue }
+      if table.kinship.is_first_hand(id) and table.is_missed_by_all(pick) { continue }
       if pick == truth { right += 1.0 }
       judged += 1.0
     }
@@ -168,19 +168,13 @@ fn first_hand_accuracy(
   witnessed: Witnessed,
   picks: [CandidateId],
 ) -> F64 {
-  rest = picks.filter(pick => not is_missed_by_all(table, pick))
-  accuracy(table, beliefs, witnessed, rest) * part_of(rest.size, picks.size)
-}
+  claim identical(result, first_hand_accuracy_over(picks, table, beliefs, witnessed))
 
-// The part that some of a source's claims make of all of them, with those that it starts with.
-fn part_of(some_claims: Int, all_claims: Int) -> F64 {
-  (usual_accuracy_weight + F64(some_claims)) / (usual_accuracy_weight + F64(all_claims))
-}
-
-// Whether a candidate's subject has a confirmed value that no source gave.
-fn is_missed_by_all(table: Table, id: CandidateId) -> Bool {
-  subject = table.subjects[table.candidates[id].subject]
-  subject.confirmed is some(truth) and table.candidates[truth].voters.is_empty()
+  rest = picks.filter(pick => not table.is_missed_by_all(pick))
+  prove rest == picks.filter(pick => not table.has_unclaimed_truth(pick))
+  part = (usual_accuracy_weight + F64(rest.size)) / (usual_accuracy_weight + F64(picks.size))
+  prove identical(part, with_start(rest) / with_start(picks))
+  accuracy(table, beliefs, witnessed, rest) * part
 }
 
 pub fn accuracy(table: Table, beliefs: Beliefs, witnessed: Witnessed, picks: [CandidateId]) -> F64 {
@@ -213,14 +207,39 @@ pub spec fn are_accuracies(
   beliefs: Beliefs,
   witnessed: Witnessed,
 ) -> Bool {
-  accuracies.items.size == table.sources.size and every at, source in table.sources {
-    identical(accuracies.items[at], accuracy_over(checked(table, witnessed, source.picks), beliefs))
+  accuracies.items.size == table.sources.size and every id: SourceId, _ in table.sources {
+    identical(accuracies[id], accuracy_of(id, table, beliefs, witnessed))
   }
+}
+
+pub spec fn accuracy_of(id: SourceId, table: Table, beliefs: Beliefs, witnessed: Witnessed) -> F64 {
+  picks = table.picks_of(id)
+  if table.kinship.is_first_hand(id) {
+    return first_hand_accuracy_over(picks, table, beliefs, witnessed)
+  }
+
+  accuracy_over(checked(table, witnessed, picks), beliefs)
+}
+
+spec fn first_hand_accuracy_over(
+  picks: [CandidateId],
+  table: Table,
+  beliefs: Beliefs,
+  witnessed: Witnessed,
+) -> F64 {
+  rest = picks.filter(pick => not table.has_unclaimed_truth(pick))
+  part = with_start(rest) / with_start(picks)
+  accuracy_over(checked(table, witnessed, rest), beliefs) * part
+}
+
+// The number of some claims, and of those that every source starts with.
+spec fn with_start(picks: [CandidateId]) -> F64 {
+  usual_accuracy_weight + F64(min(picks.size, 1 << 48))
 }
 
 // The mean chance of some claims, after those that every source starts with.
 pub spec fn accuracy_over(picks: [CandidateId], beliefs: Beliefs) -> F64 {
-  total_right(picks, beliefs) / (usual_accuracy_weight + F64(min(picks.size, 1 << 48)))
+  total_right(picks, beliefs) / with_start(picks)
 }
 
 spec fn total_right(picks: [CandidateId], beliefs: Beliefs) -> F64 {

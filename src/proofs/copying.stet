@@ -279,14 +279,19 @@ pub proof fn spared_pair_are_witnesses(
   require table.lists(claims), opposition.are_standings(grounds.standings, table)
   require Int(first) < table.sources.size, Int(second) < table.sources.size
   require grounds.ranks_all(table), Int(subject) < table.subjects.size
+
+  spec ours = table.sources[first].name
+  spec theirs = table.sources[second].name
   claim if are_witnessed(witnessed, table, table.sources.size, grounds, is_opening, options)
       and first != second
       and table.speaks_of(first, subject)
       and table.speaks_of(second, subject)
-      and are_spared(table.sources[first].name, table.sources[second].name, claims, options) {
+      and (are_spared(ours, theirs, claims, options)
+        or claims.declared.are_both_first_hand(ours, theirs)) {
     witnessed[subject]
   }
 
+  tables.kinship_matches_claims(table, claims, first, second)
   evidence_matches_claims(table, claims, grounds, first, second)
   spared_voter_takes_nothing(table, claims, grounds, first, second, is_opening, options)
   spared_voter_takes_nothing(table, claims, grounds, second, first, is_opening, options)

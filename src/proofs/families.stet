@@ -36,6 +36,7 @@ spec fn label_of(group: [SourceId], labels: [Int]) -> Int? { labels.get(Int(try 
 // Whether the edges are links among the members, and connect them.
 spec fn Report.is_spanned(self, members: [SourceId], edges: [Edge]) -> Bool {
   members.size > 1
+    and (every id in members { Int(id) < @table.sources.size })
     and members.strictly_sorted((a, b) => a < b)
     and (every edge in edges {
       @is_edge(edge.copier, edge.original)
@@ -61,10 +62,12 @@ spec fn Report.labels(self, groups: UnionFind) -> [Int] {
   range_list(0, @table.sources.size).map(at => groups.smallest_in_set(at))
 }
 
-// Whether a source has the same label as its kin, and all of its originals.
+// Whether a source has the same label as all of its originals, unless both are first-hand.
 spec fn Report.is_joined(self, labels: [Int], copier: SourceId) -> Bool {
   every other: SourceId, _ in @table.sources {
-    if @is_edge(copier, other) { labels.get(Int(other)) == labels.get(Int(copier)) }
+    if @depends_on(copier, other) and not @table.kinship.are_both_first_hand(copier, other) {
+      labels.get(Int(other)) == labels.get(Int(copier))
+    }
   }
 }
 
@@ -93,6 +96,17 @@ spec fn Report.are_groups(self, labels: [Int], edges: [Edge]) -> Bool {
 
 spec fn Report.is_on(self, side: Set<Text>, id: SourceId) -> Bool {
   @table.sources.get(Int(id)) is some(source) and side.has(source.name)
+}
+
+proof fn Report.ties_are_edges(self) {
+  claim every tie in @table.kinship.ties {
+    Int(tie.0) < @table.sources.size
+      and Int(tie.1) < @table.sources.size
+      and @table.kinship.are_kin(tie.1, tie.0)
+  } by {
+    prove kinship.is_tie(tie, @claims.declared, @table.names())
+    table.kinship_matches_claims(@table, @claims, tie.1, tie.0)
+  }
 }
 
 proof fn Report.join_keeps_groups(self, before: [Int], after: [Int], edges: [Edge], edge: Edge) {
@@ -170,6 +184,7 @@ proof fn Report.linked_pair_has_a_family(
   require @are_labeled(groups, labels), families.size == groups.size
   require every at, family in families { @names(family, groups[at]) }
   require every copier: SourceId, _ in @table.sources { @is_joined(labels, copier) }
+  require kinship.agree_for_kin(labels, @claims.declared, @table.names())
   claim if @pair(first, second) returns some(pair) and can_link(pair) {
     any family in families { family.sources.has(first) and family.sources.has(second) }
   }
@@ -177,6 +192,8 @@ proof fn Report.linked_pair_has_a_family(
   if @pair(first, second) returns some(pair) and can_link(pair) {
     if @table.sources.find_where(each => each.name == first) is some(a)
         and @table.sources.find_where(each => each.name == second) is some(b) {
+      table.kinship_matches_claims(@table, @claims, SourceId(a), SourceId(b))
+      prove @table.names()[a] == first and @table.names()[b] == second
       @label_has_a_family(labels, groups, families, SourceId(a), SourceId(b))
     }
   }

@@ -65,6 +65,6 @@ proof fn ties_connect_kin(ties: [Tie], declared: Declarations, names: [Text], co
 }
 
 // Whether a name's stand-in has the same label as the source at `at`.
-spec fn has_label(labels: [Size], names: [Text], copiers: Gathered, name: Str, at: Int) -> Bool {
+spec fn has_label(labels: [Int], names: [Text], copiers: Gathered, name: Str, at: Int) -> Bool {
   stand_in_for(names, copiers, name) is some(id) and labels.get(id) == labels.get(at)
 }

@@ -49,10 +49,13 @@ pub proof fn standings_match_claims(table: Table, claims: Claims, id: CandidateI
 
   prove every first: SourceId, ours in table.sources {
     every second: SourceId, theirs in table.sources {
-      differ(table, first, second) == claims.differ(ours.name, theirs.name)
+      (table.kinship.are_both_first_hand(first, second)
+          or (differ(table, first, second) and not table.kinship.are_kin(first, second)))
+        == claims.can_second(ours.name, theirs.name)
     }
   } by {
     differing_matches_claims(table, claims, first, second)
+    tables.kinship_matches_claims(table, claims, first, second)
   }
 
   prove if standing_of(table, id) == :disputed { claims.is_opposed(subject, value) }
@@ -61,7 +64,7 @@ pub proof fn standings_match_claims(table: Table, claims: Claims, id: CandidateI
       if claims.value(first, subject) is some(other)
           and other != value
           and claims.value(second, subject) == other
-          and claims.differ(first, second) {
+          and claims.can_second(first, second) {
         standing_of(table, id) != :unopposed
       }
     }
@@ -69,11 +72,11 @@ pub proof fn standings_match_claims(table: Table, claims: Claims, id: CandidateI
     if claims.value(first, subject) is some(other)
         and other != value
         and claims.value(second, subject) == other
-        and claims.differ(first, second) {
+        and claims.can_second(first, second) {
       rival = tables.candidate_for(table, claims, first, subject)
       prove tables.candidate_for(table, claims, second, subject) == rival
       prove table.alternatives_of(id).has(rival) and rival != id
-      prove has_voters_that_differ(table, rival)
+      prove has_seconder(table, rival)
     }
   }
 }

@@ -11,11 +11,66 @@ proof fn Report.spared_vote_is_whole(self, voter: SourceId, at: Size) {
     @estimate.shares[voter][at] == 1.0
   }
 
+  spec pick = @table.sources[voter].picks[at]
+  spec heard = @estimate.grounds.hearing.voters_of(@table, pick)
+  prove hearing.are_heard(heard, voters, @table.kinship)
+  prove every other in voters {
+    if @table.kinship.copies(voter, other) or @table.kinship.are_kin(voter, other) {
+      @claims.declared.are_kin(@table.sources[voter].name, @table.sources[other].name)
+    }
+  } by {
+    table.kinship_matches_claims(@table, @claims, voter, other)
+    @claims.declared.kin_facts(@table.sources[voter].name, @table.sources[other].name)
+  }
+
+  spec is_spared = every other in voters {
+    copying.are_spared(@table.sources[voter].name, @table.sources[other].name, @claims, @options)
+  }
+
+  prove @table.votes_for(voter, pick)
+  prove if is_spared { heard.has(voter) }
+  prove if is_spared {
+    every other in heard {
+      copying.are_spared(@table.sources[voter].name, @table.sources[other].name, @claims, @options)
+    }
+  }
+
+  prove any is_opening: Bool {
+    identical(
+      @estimate.shares[voter][at],
+      copying.share_of(@table, @estimate.grounds, voter, pick, is_opening, @options),
+    )
+  }
+
   copying.spared_voters_take_nothing(
-    @table, @claims, @estimate.grounds, voter, voters, true, @options,
+    @table, @claims, @estimate.grounds, voter, heard, true, @options,
   )
   copying.spared_voters_take_nothing(
-    @table, @claims, @estimate.grounds, voter, voters, false, @options,
+    @table, @claims, @estimate.grounds, voter, heard, false, @options,
+  )
+}
+
+proof fn Report.shares_honor_declarations(
+  self,
+  id: CandidateId,
+  a: SourceId,
+  b: SourceId,
+  ours: Vote,
+  theirs: Vote,
+) {
+  require @table.votes_for(a, id), @table.votes_for(b, id)
+  require ours.source == @table.sources[a].name, @is_share(ours.share, a, id)
+  require theirs.source == @table.sources[b].name, @is_share(theirs.share, b, id)
+  claim honors_declarations_of(ours, theirs, @claims.declared)
+
+  table.kinship_matches_claims(@table, @claims, a, b)
+  table.kinship_matches_claims(@table, @claims, b, a)
+  @claims.declared.kin_facts(ours.source, theirs.source)
+  @claims.declared.kin_facts(theirs.source, ours.source)
+  prove hearing.are_heard(
+    @estimate.grounds.hearing.voters_of(@table, id),
+    @table.voters_of(id),
+    @table.kinship,
   )
 }
 
@@ -61,11 +116,32 @@ proof fn Report.check_matches_claims(self, id: SourceId, pick: CandidateId) {
     table.claims_are_votes(@table, @claims, other, subject)
   }
 
-  prove if @estimate.witnessed[subject] { @claims.can_check(source, name) }
+  prove every a: SourceId, ours in @table.sources {
+    every b: SourceId, theirs in @table.sources {
+      @table.kinship.are_kin(a, b) == @claims.declared.are_kin(ours.name, theirs.name)
+        and @table.kinship.are_kin(b, a) == @claims.declared.are_kin(ours.name, theirs.name)
+    }
+  } by {
+    table.kinship_matches_claims(@table, @claims, a, b)
+  }
+
+  prove if @estimate.witnessed[subject] {
+    any a: SourceId, _ in @table.sources {
+      any b: SourceId, _ in @table.sources {
+        a != b
+          and @table.speaks_of(a, subject)
+          and @table.speaks_of(b, subject)
+          and not @table.kinship.are_kin(a, b)
+      }
+    }
+  }
+
+  prove if @estimate.witnessed[subject] { @claims.can_check(name) }
   prove every other: SourceId, each in @table.sources {
     if other != id
         and @table.speaks_of(other, subject)
-        and copying.are_spared(source, each.name, @claims, @options) {
+        and (copying.are_spared(source, each.name, @claims, @options)
+          or @claims.declared.are_both_first_hand(source, each.name)) {
       @estimate.witnessed[subject]
     }
   } by {

@@ -61,3 +61,27 @@ pub spec fn candidate_for(table: Table, claims: Claims, source: Str, subject: St
     }) else 0
   )
 }
+
+pub proof fn kinship_matches_claims(table: Table, claims: Claims, a: SourceId, b: SourceId) {
+  require table.lists(claims), Int(a) < table.sources.size, Int(b) < table.sources.size
+
+  spec ours = table.sources[a].name
+  spec theirs = table.sources[b].name
+  spec declared = claims.declared
+  claim table.kinship.is_first_hand(a) == declared.first_hand.has(ours)
+  claim table.kinship.are_both_first_hand(a, b) == declared.are_both_first_hand(ours, theirs)
+  claim table.kinship.copies(a, b) == declared.copies(ours, theirs)
+  claim table.kinship.are_kin(a, b) == declared.are_kin(ours, theirs)
+  claim table.kinship.are_kin(b, a) == declared.are_kin(ours, theirs)
+  claim declared.are_kin(theirs, ours) == declared.are_kin(ours, theirs)
+  claim if declared.are_kin(ours, theirs) {
+    table.kinship.is_linked(a)
+      and table.kinship.is_linked(b)
+      and not declared.are_both_first_hand(ours, theirs)
+  }
+
+  declared.kin_facts(ours, theirs)
+  declared.kin_facts(theirs, ours)
+  prove table.kinship.matches(declared, table.names())
+  prove table.names()[Int(a)] == ours and table.names()[Int(b)] == theirs
+}
