@@ -38,7 +38,6 @@ fn Report.doubted_ids(self) -> List<(SourceId, SourceId)> {
 
   var comparer = Comparer.new(@table), doubts = List<(SourceId, SourceId)>()
   for id: SourceId, _ in @table.sources {
-    invariant comparer.fits(@table)
     invariant every a: SourceId {
       every b: SourceId {
         doubts.has((a, b))

@@ -89,10 +89,6 @@ fn Report.family(self, members: [SourceId], edges: [Edge]) -> Family {
 
   sources = members.map(id => @table.sources[id].name)
   links = edges.map(edge => @link(edge))
-  prove every at, edge in edges {
-    links[at].first == @table.sources[edge.original].name
-      and links[at].second == @table.sources[edge.copier].name
-  }
 
   prove every link in links { sources.has(link.first) and sources.has(link.second) }
   Family { sources, links }
@@ -142,11 +138,6 @@ fn Report.join_dependents(self) -> (List<Size>, List<Edge>) {
     originals = @originals(copier, edit comparer)
       .filter(each => not @table.kinship.are_both_first_hand(copier, each))
     for next, original in originals {
-      invariant @are_groups(@labels(groups), edges)
-      invariant every tie in ties {
-        groups.smallest_in_set(Int(tie.0)) == groups.smallest_in_set(Int(tie.1))
-      }
-
       invariant every done in order[..at] { @is_joined(@labels(groups), done) }
       invariant every done in originals[..next] {
         groups.smallest_in_set(Int(done)) == groups.smallest_in_set(Int(copier))
@@ -157,9 +148,7 @@ fn Report.join_dependents(self) -> (List<Size>, List<Edge>) {
   }
 
   labels = groups.labels(@table.sources.size)
-  prove labels == @labels(groups)
   prove kinship.agree_across(labels, ties)
-  prove kinship.are_ties(ties, @claims.declared, @table.names())
   (labels, edges)
 }
 
@@ -181,8 +170,6 @@ fn Report.join(self, edge: Edge, edit groups: UnionFind, edit edges: List<Edge>)
   if groups.union(Int(edge.original), Int(edge.copier)) {
     proof @join_keeps_groups(before, @labels(groups), edges, edge)
     edges.push(edge)
-  } else {
-    prove @labels(groups) == before
   }
 }
 

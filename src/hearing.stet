@@ -53,12 +53,12 @@ fn hear(kinship: Kinship, voters: [SourceId], ranks: Ranks) -> List<SourceId> {
 
   linked = voters.filter(voter => kinship.is_linked(voter)).sorted_by(voter => ranks[voter])
   var kept = List<SourceId>()
-  prove every voter in voters { linked.has(voter) == kinship.is_linked(voter) }
   for at, voter in linked {
     invariant every each in kept {
       linked.has(each) and not linked.any(other => kinship.copies(each, other))
     }
 
+    // No two kin are both kept.
     invariant every a in kept {
       every b in kept { not (kinship.are_kin(a, b) and kinship.are_kin(b, a)) }
     }

@@ -215,25 +215,6 @@ pub proof fn spared_voter_takes_nothing(
   evidence_matches_claims(table, claims, grounds, copier, other)
 }
 
-proof fn product_of_ones(
-  table: Table,
-  grounds: Grounds,
-  copier: SourceId,
-  voters: [SourceId],
-  is_opening: Bool,
-  options: Options,
-) {
-  require every voter in voters {
-    identical(kept_against(table, grounds, copier, voter, is_opening, options), 1.0)
-  }
-
-  claim share_left(table, grounds, copier, voters, is_opening, options) == 1.0
-
-  if voters.last() is some(last) {
-    product_of_ones(table, grounds, copier, voters[..voters.size - 1], is_opening, options)
-  }
-}
-
 pub proof fn spared_voters_take_nothing(
   table: Table,
   claims: Claims,
@@ -260,8 +241,6 @@ pub proof fn spared_voters_take_nothing(
     } by {
       spared_voter_takes_nothing(table, claims, grounds, copier, voter, is_opening, options)
     }
-
-    product_of_ones(table, grounds, copier, voters, is_opening, options)
   }
 }
 

@@ -36,7 +36,6 @@ pub proof fn Declarations.origins_are_inherited(self, name: Str, source: Str) {
   prove every original: Text {
     if is_below and @originals.has(name, original) { @have_one_origin(original, source) }
   } by {
-    @originals.first_step(original, original)
     @originals.last_step(source, original)
   }
 }
@@ -48,7 +47,6 @@ pub proof fn Declarations.kin_facts(self, a: Str, b: Str) {
   claim if @are_kin(a, b) and @first_hand.has(b) { @copies(a, b) }
 
   @origins_are_inherited(b, a)
-  @origins_are_inherited(a, b)
   @copies_through_a_copier(a, b)
   @copies_through_a_copier(b, a)
 }

@@ -103,9 +103,6 @@ proof fn Report.ties_are_edges(self) {
     Int(tie.0) < @table.sources.size
       and Int(tie.1) < @table.sources.size
       and @table.kinship.are_kin(tie.1, tie.0)
-  } by {
-    prove kinship.is_tie(tie, @claims.declared, @table.names())
-    table.kinship_matches_claims(@table, @claims, tie.1, tie.0)
   }
 }
 
@@ -193,7 +190,6 @@ proof fn Report.linked_pair_has_a_family(
     if @table.sources.find_where(each => each.name == first) is some(a)
         and @table.sources.find_where(each => each.name == second) is some(b) {
       table.kinship_matches_claims(@table, @claims, SourceId(a), SourceId(b))
-      prove @table.names()[a] == first and @table.names()[b] == second
       @label_has_a_family(labels, groups, families, SourceId(a), SourceId(b))
     }
   }

@@ -54,7 +54,6 @@ proof fn ties_connect_kin(ties: [Tie], declared: Declarations, names: [Text], co
         }
       }
     } by {
-      prove stand_in_for(names, copiers, source) == at
       declared.originals.stays_inside(
         name => has_label(labels, names, copiers, name, at),
         source,

@@ -69,7 +69,6 @@ pub proof fn Links.last_step(self, from: Str, to: Str) {
   prove every last: Text {
     if @reaches(from, last) and @has(last, to) { @reaches(from, to) }
   } by {
-    @first_step(last, to)
     @ways_join(from, last, to)
   }
 }
@@ -88,11 +87,6 @@ proof fn Links.last_of_steps(self, from: Str, to: Str, steps: Int) {
       }
     } by {
       @last_of_steps(next, to, steps - 1)
-      prove every last: Text {
-        if @reaches(next, last) { @reaches(from, last) }
-      } by {
-        @first_step(from, last)
-      }
     }
   }
 }
@@ -190,7 +184,6 @@ proof fn Links.new_steps(
   claim if @reaches_within(from, to, steps) { is_explained }
 
   before.first_step(from, to)
-  before.first_step(from, start)
   if steps > 0 {
     prove every next: Text {
       if @has(from, next) and @reaches_within(next, to, steps - 1) { is_explained }

@@ -35,13 +35,6 @@ proof fn Report.spared_vote_is_whole(self, voter: SourceId, at: Size) {
     }
   }
 
-  prove any is_opening: Bool {
-    identical(
-      @estimate.shares[voter][at],
-      copying.share_of(@table, @estimate.grounds, voter, pick, is_opening, @options),
-    )
-  }
-
   copying.spared_voters_take_nothing(
     @table, @claims, @estimate.grounds, voter, heard, true, @options,
   )

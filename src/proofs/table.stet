@@ -81,7 +81,5 @@ pub proof fn kinship_matches_claims(table: Table, claims: Claims, a: SourceId, b
   }
 
   declared.kin_facts(ours, theirs)
-  declared.kin_facts(theirs, ours)
-  prove table.kinship.matches(declared, table.names())
   prove table.names()[Int(a)] == ours and table.names()[Int(b)] == theirs
 }
