@@ -81,8 +81,8 @@ by two that differ and aren't kin.
   whose name sorts first keeps its vote. So renaming a source can change a borderline result.
 - A vote is discounted by the chance of dependence, whatever the verdict, unless it's undecided or
   first-hand. That holds against a first-hand source too, even for a more accurate one.
-- A vote that counts for nothing because of its kin costs no other source any of its vote, except
-  for those that are declared to copy it.
+- A vote that counts for nothing because of its kin only silences its own copiers. It still
+  discounts a source that isn't its kin, if the kin that kept its vote outranks that source too.
 - Two kin don't witness a subject, and two first-hand sources always do.
 - While the vote is doubted, a pair isn't discounted if its case is thin: it shares no mistake about
   a confirmed subject, under a seventh of what it shares is opposed, and it differs more than twice

@@ -118,9 +118,18 @@ spec fn Grounds.clue_of(self, copier: SourceId, at: Int, pick: CandidateId) -> C
   Clue { support: evidence.agreement(coincidence), standing }
 }
 
+pub spec fn Grounds.silenced_over(
+  self,
+  table: Table,
+  voter: SourceId,
+  id: CandidateId,
+) -> [SourceId] {
+  @hearing.silenced_over(table, voter, @ranks.items.get(Int(voter)) else 0, id)
+}
+
 spec fn Grounds.vouches_for(self, id: SourceId) -> Bool { @vouched.items.get(Int(id)) else false }
 
-// Each claim that's heard is discounted once for each possible original that's heard for the same
+// Each claim that's heard is discounted once for each possible original that gave the same
 // value. A claim that no original shares is the source's own work, and keeps its whole vote.
 //
 // In the opening rounds, any long agreement looks like copying. Careful sources that were
@@ -156,29 +165,14 @@ pub fn estimate_shares(
 
     prove every pick in table.picks_of(copier) {
       identical(
-        product(kept, grounds.hearing.voters_of(table, pick)),
-        share_left(
-          table,
-          grounds,
-          copier,
-          grounds.hearing.voters_of(table, pick),
-          is_opening,
-          options,
-        ),
+        share_by(kept, table, grounds, copier, pick),
+        share_of(table, grounds, copier, pick, is_opening, options),
       )
     } by {
-      product_is_share_left(
-        table,
-        grounds,
-        copier,
-        grounds.hearing.voters_of(table, pick),
-        is_opening,
-        options,
-        kept,
-      )
+      share_by_is_share_of(kept, table, grounds, copier, pick, is_opening, options)
     }
 
-    shares.push(own_shares(table, grounds.hearing, copier, kept))
+    shares.push(own_shares(table, grounds, copier, kept))
     note_witnesses(edit witnessed, table, grounds, copier, kept)
     clear_discounts(edit kept, originals)
   }
@@ -221,27 +215,41 @@ fn clear_discounts(edit kept: Kept, originals: [Original]) {
   for original in originals { kept[original.source] = 1.0 }
 }
 
-fn own_shares(table: Table, hearing: Hearing, copier: SourceId, kept: Kept) -> List<F64> {
+fn own_shares(table: Table, grounds: Grounds, copier: SourceId, kept: Kept) -> List<F64> {
   claim result.size == table.picks_of(copier).size
   claim every at, pick in table.picks_of(copier) {
-    identical(
-      result[at],
-      if hearing.leaves_out(table, copier, pick) {
-        0.0
-      } else {
-        product(kept, hearing.voters_of(table, pick))
-      },
-    )
+    identical(result[at], share_by(kept, table, grounds, copier, pick))
   }
 
+  hearing = grounds.hearing
   table.sources[copier].picks.map(pick => {
     if hearing.silences(table, copier, pick) { return 0.0 }
-    voters = hearing.voters(table, pick)
-    var share = 1.0
-    for voter in voters { share *= kept[voter] }
-
-    share
+    share = multiply(kept, hearing.voters(table, pick))
+    if not hearing.silences_any(pick) { return share }
+    share * multiply(kept, hearing.silenced_above(table, copier, grounds.ranks[copier], pick))
   })
+}
+
+fn multiply(kept: Kept, voters: [SourceId]) -> F64 {
+  claim identical(result, product(kept, voters))
+
+  var share = 1.0
+  for voter in voters { share *= kept[voter] }
+
+  share
+}
+
+spec fn share_by(
+  kept: Kept,
+  table: Table,
+  grounds: Grounds,
+  copier: SourceId,
+  pick: CandidateId,
+) -> F64 {
+  if grounds.hearing.leaves_out(table, copier, pick) { return 0.0 }
+  share = product(kept, grounds.hearing.voters_of(table, pick))
+  if not grounds.hearing.silences_any(pick) { return share }
+  share * product(kept, grounds.silenced_over(table, copier, pick))
 }
 
 spec fn product(kept: Kept, voters: [SourceId]) -> F64 {
@@ -276,7 +284,17 @@ pub spec fn share_of(
   options: Options,
 ) -> F64 {
   if grounds.hearing.leaves_out(table, copier, pick) { return 0.0 }
-  share_left(table, grounds, copier, grounds.hearing.voters_of(table, pick), is_opening, options)
+  share =
+    share_left(table, grounds, copier, grounds.hearing.voters_of(table, pick), is_opening, options)
+  if not grounds.hearing.silences_any(pick) { return share }
+  share * share_left(
+    table,
+    grounds,
+    copier,
+    grounds.silenced_over(table, copier, pick),
+    is_opening,
+    options,
+  )
 }
 
 // What's left of a vote, after the discount for each of the voters that agree with it.

@@ -1,5 +1,4 @@
-// Decides which kin are heard where they give the same value. The others' votes count for nothing,
-// and cost nobody else anything.
+// Decides which kin are heard where they give the same value. The others' votes count for nothing.
 //
 // It's decided for each value, since no one order of the sources would do: a copier gives way to
 // its original, however accurate it is, but only where that gave the same value.
@@ -8,15 +7,24 @@ import ./kinship { Kinship }
 import ./table { CandidateId, SourceId, Table }
 import ./voting { Shares }
 
-// `heard` is left empty if no source has kin.
-pub type Hearing { heard: SideTable<CandidateId, List<SourceId>> }
+// It's left empty if no source has kin.
+pub type Hearing { rolls: SideTable<CandidateId, Roll> }
+
+// One candidate's voters.
+data Roll { heard: List<SourceId>, silenced: List<Silenced> }
+
+// `place` is the rank of the best of its kin that's heard, whose vote stands for its own.
+data Silenced { source: SourceId, place: Int }
 
 pub fn Hearing.new(table: Table, ranks: Ranks) -> Hearing {
   claim result.is_fair(table)
 
-  if table.kinship.is_all_unlinked() { return Hearing { heard: SideTable.new() } }
+  if table.kinship.is_all_unlinked() { return Hearing { rolls: SideTable.new() } }
   Hearing {
-    heard: SideTable.filled_by(table.candidates, each => hear(table.kinship, each.voters, ranks)),
+    rolls: SideTable.filled_by(
+      table.candidates,
+      each => call_roll(table.kinship, each.voters, ranks),
+    ),
   }
 }
 
@@ -24,7 +32,7 @@ pub fn Hearing.new(table: Table, ranks: Ranks) -> Hearing {
 pub fn Hearing.voters(self, table: Table, id: CandidateId) -> [SourceId] {
   claim result == @voters_of(table, id)
 
-  if @heard.is_empty() { table.candidates[id].voters } else { @heard[id] }
+  if @rolls.is_empty() { table.candidates[id].voters } else { @rolls[id].heard }
 }
 
 // `voter` has to have voted for the candidate.
@@ -32,6 +40,28 @@ pub fn Hearing.silences(self, table: Table, voter: SourceId, id: CandidateId) ->
   claim result == @leaves_out(table, voter, id)
 
   table.kinship.is_linked(voter) and not @voters(table, id).has(voter)
+}
+
+pub fn Hearing.silences_any(self, id: CandidateId) -> Bool {
+  @rolls.get(id) is some(roll) and not roll.silenced.is_empty()
+}
+
+// Returns the silenced voters that a voter of rank `place` may still lose its vote to, or a copy of
+// a declared copier would go free. The vote that stands for them has to outrank it. Otherwise it
+// could lose to the copier while the original lost to it, and none of the three would count.
+pub fn Hearing.silenced_above(
+  self,
+  table: Table,
+  voter: SourceId,
+  place: Int,
+  id: CandidateId,
+) -> List<SourceId> {
+  claim result == @silenced_over(table, voter, place, id)
+
+  roll = @rolls.get(id) else return []
+  roll.silenced
+    .filter(each => each.place < place and not table.kinship.are_kin(voter, each.source))
+    .map(each => each.source)
 }
 
 // Returns `shares` without the votes that aren't heard.
@@ -46,8 +76,24 @@ pub fn Hearing.applied_to(self, table: Table, take shares: Shares) -> Shares {
   shares
 }
 
+fn call_roll(kinship: Kinship, voters: [SourceId], ranks: Ranks) -> Roll {
+  claim is_roll(result, voters, kinship)
+
+  heard = hear(kinship, voters, ranks)
+  linked = heard.filter(voter => kinship.is_linked(voter))
+  silenced = voters
+    .filter(voter => kinship.is_linked(voter) and not linked.has(voter))
+    .map(source => {
+      kin = linked.first_where(other => kinship.are_kin(source, other))
+        else panic("one of its kin is heard")
+      Silenced { source, place: ranks[kin] }
+    })
+
+  Roll { heard, silenced }
+}
+
 // Takes the voters from the best down, and keeps each that has no original among them and no kin
-// that was kept.
+// that was kept. Those that have kin are returned best first.
 fn hear(kinship: Kinship, voters: [SourceId], ranks: Ranks) -> List<SourceId> {
   claim are_heard(result, voters, kinship)
 
@@ -85,7 +131,20 @@ fn hear(kinship: Kinship, voters: [SourceId], ranks: Ranks) -> List<SourceId> {
 }
 
 pub spec fn Hearing.voters_of(self, table: Table, id: CandidateId) -> [SourceId] {
-  if Int(id) < @heard.items.size { @heard[id] } else { table.voters_of(id) }
+  if Int(id) < @rolls.items.size { @rolls[id].heard } else { table.voters_of(id) }
+}
+
+pub spec fn Hearing.silenced_over(
+  self,
+  table: Table,
+  voter: SourceId,
+  place: Int,
+  id: CandidateId,
+) -> [SourceId] {
+  roll = @rolls.items.get(Int(id)) else return []
+  roll.silenced
+    .filter(each => each.place < place and not table.kinship.are_kin(voter, each.source))
+    .map(each => each.source)
 }
 
 pub spec fn Hearing.leaves_out(self, table: Table, voter: SourceId, id: CandidateId) -> Bool {
@@ -96,7 +155,14 @@ pub spec fn Hearing.is_fair(self, table: Table) -> Bool {
   opaque
   every id: CandidateId, candidate in table.candidates {
     are_heard(@voters_of(table, id), candidate.voters, table.kinship)
+      and if @rolls.items.get(Int(id)) is some(roll) {
+        is_roll(roll, candidate.voters, table.kinship)
+      }
   }
+}
+
+spec fn is_roll(roll: Roll, voters: [SourceId], kinship: Kinship) -> Bool {
+  are_heard(roll.heard, voters, kinship) and every each in roll.silenced { voters.has(each.source) }
 }
 
 // No voter that's heard copies another voter, or is kin with another that's heard. A voter is only
@@ -118,4 +184,16 @@ pub spec fn are_heard(heard: [SourceId], voters: [SourceId], kinship: Kinship) -
         kinship.copies(voter, other) or (heard.has(other) and kinship.are_kin(voter, other))
       }
     }
+}
+
+pub proof fn Hearing.lists_only_voters(
+  self,
+  table: Table,
+  voter: SourceId,
+  place: Int,
+  id: CandidateId,
+) {
+  require @is_fair(table), Int(id) < table.candidates.size
+  claim every other in @voters_of(table, id) { table.votes_for(other, id) }
+  claim every other in @silenced_over(table, voter, place, id) { table.votes_for(other, id) }
 }

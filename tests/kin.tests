@@ -1,6 +1,6 @@
 // Sources that are declared to copy each other, or to copy the same original.
 import copycat { Claims, Options, analyze }
-import ./helpers { Declared, accuracy, grid, members, pair, share }
+import ./helpers { Declared, accuracy, grid, members, pair, share, with_copies }
 import ./plain { are_both_first_hand, are_kin, originals }
 
 const mirrors: List<Text> = ["Mirror1", "Mirror2", "Mirror3"]
@@ -151,6 +151,36 @@ test "a source doesn't give way to kin that counts for nothing itself" {
   claims.declare_copier("relay", "unseen")
   report = analyze(claims)
   expect report.sources().map(source => share(report, source, "0")) == [0.0, 1.0, 1.0]
+}
+
+// The digest has each subject from another small original, which overlaps the copy too little.
+test "an undeclared copy of a declared copier is still discounted" {
+  var claims = Claims.new()
+  for subject in 0..20 {
+    for source in ["digest", "its copy", "shop{subject}"] {
+      claims.add(source, "{subject}", "x{subject}")
+    }
+
+    claims.declare_first_hand("shop{subject}")
+    claims.declare_copier("digest", "shop{subject}")
+    if subject < 5 { claims.confirm("{subject}", "a") }
+  }
+
+  report = analyze(claims)
+  expect pair(report, "digest", "its copy").verdict == :dependent
+  expect share(report, "digest", "9") == 0.0 and share(report, "its copy", "9") < 0.1
+}
+
+test "a family that's partly declared has one vote, whichever of it ranks best" {
+  var claims = with_copies(2)
+  claims.declare_first_hand("atlas")
+  family = ["copy0", "copy1", "first"]
+  copier = each(0..3)
+  claims.declare_copier(family[copier], family[(copier + each(1, 2)) % 3])
+  report = analyze(claims)
+  for subject in ["0", "3"] {
+    expect 1.0 <= family.sum(source => share(report, source, subject)) < 1.1
+  }
 }
 
 // Rule 9 in NOTES.md comes first here.

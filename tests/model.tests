@@ -1,6 +1,6 @@
 // Works each estimate out again in the plainest way, from the others as a report shows them. This
 // checks the tuned loops, and that the evidence which is listed is the evidence which was used.
-import copycat { Answer, Claims, Options, Pair, Report, analyze }
+import copycat { Answer, Claims, Options, Pair, Report, Vote, analyze }
 import ./helpers { Declared, Sample, accuracy }
 import ./plain { are_both_first_hand, are_kin, is_cleared }
 import ./worlds { Clan, Plan }
@@ -34,24 +34,32 @@ fn judge(claims: Claims, pair: Pair, peers: Int, options: Options) -> (F64, F64)
   (chance, 1.0 - chance * (1.0 - (1.0 - rates / total).pow(1.5)))
 }
 
+fn is_better(report: Report, a: Vote, b: Vote) -> Bool {
+  accuracy(report, a.source) > accuracy(report, b.source)
+}
+
 // Everyone overlaps everyone here, so each source has the same number of peers.
 test "the discounts follow from the pairs that are reported" {
   var world = Plan { clans: [Clan { copy_rate: 0.7 }], subjects: 20 }.world(each(0..5))
 
-  // Declaring part of the family silences some votes, and those discount nobody.
+  // Declaring part of the family silences some votes.
   family = world.clan_of.keys().filter(source => world.clan_of[source] == 0)
-  for source in family[1..each(1, 5)] { world.claims.declare_copier(source, family[0]) }
+  kin = family[..each(1, 5)]
+  for source in kin[1..] { world.claims.declare_copier(source, kin[0]) }
   report = analyze(world.claims)
   for answer in report.answers() {
     for candidate in answer.candidates {
       // Each two voters cost one of them a discount, so the product doesn't depend on their ranks.
       var expected = 1.0, found = 1.0
-      heard = candidate.votes.filter(
-        vote => vote.share > 0.0 or not world.claims.declared.originals.has_any(vote.source)
-      )
+      silenced = candidate.votes.filter(vote => kin.has(vote.source) and vote.share == 0.0)
+      heard = candidate.votes.filter(vote => not silenced.has(vote))
       for at, vote in heard {
         found *= vote.share
-        for other in heard[..at] {
+
+        // A silenced vote only costs those that both it and the kin that's heard are better than.
+        is_below = heard.any(other => kin.has(other.source) and is_better(report, other, vote))
+        for other in heard[..at]
+            + silenced.filter(each => is_below and is_better(report, each, vote)) {
           pair = report.pair(vote.source, other.source) else panic("two voters make a pair")
           (chance, share) = judge(world.claims, pair, report.sources().size - 1, Options {})
           expect pair.chance is some(reported) and reported.is_near(chance, 1e-9)

@@ -195,6 +195,82 @@ proof fn product_is_share_left(
   }
 }
 
+proof fn share_by_is_share_of(
+  kept: Kept,
+  table: Table,
+  grounds: Grounds,
+  copier: SourceId,
+  pick: CandidateId,
+  is_opening: Bool,
+  options: Options,
+) {
+  require table.is_whole(), grounds.hearing.is_fair(table), Int(pick) < table.candidates.size
+  require kept.items.size == table.sources.size,
+    every other: SourceId, _ in table.sources {
+      identical(kept[other], kept_against(table, grounds, copier, other, is_opening, options))
+    }
+
+  claim identical(
+    share_by(kept, table, grounds, copier, pick),
+    share_of(table, grounds, copier, pick, is_opening, options),
+  )
+
+  spec heard = grounds.hearing.voters_of(table, pick)
+  spec silenced = grounds.silenced_over(table, copier, pick)
+  grounds.hearing.lists_only_voters(
+    table,
+    copier,
+    grounds.ranks.items.get(Int(copier)) else 0,
+    pick,
+  )
+  prove every other in heard { Int(other) < table.sources.size }
+  prove every other in silenced { Int(other) < table.sources.size }
+  product_is_share_left(table, grounds, copier, heard, is_opening, options, kept)
+  product_is_share_left(table, grounds, copier, silenced, is_opening, options, kept)
+}
+
+// A vote that's heard is whole if it's spared by everyone who gave the same value.
+pub proof fn spared_vote_is_whole(
+  table: Table,
+  claims: Claims,
+  grounds: Grounds,
+  copier: SourceId,
+  pick: CandidateId,
+  is_opening: Bool,
+  options: Options,
+) {
+  require table.lists(claims), opposition.are_standings(grounds.standings, table)
+  require grounds.hearing.is_fair(table), table.votes_for(copier, pick)
+
+  spec is_spared = every other in table.voters_of(pick) {
+    are_spared(table.sources[copier].name, table.sources[other].name, claims, options)
+  }
+
+  claim if is_spared and not grounds.hearing.leaves_out(table, copier, pick) {
+    share_of(table, grounds, copier, pick, is_opening, options) == 1.0
+  }
+
+  spec heard = grounds.hearing.voters_of(table, pick)
+  spec silenced = grounds.silenced_over(table, copier, pick)
+  grounds.hearing.lists_only_voters(
+    table,
+    copier,
+    grounds.ranks.items.get(Int(copier)) else 0,
+    pick,
+  )
+  prove every other in heard { Int(other) < table.sources.size }
+  prove every other in silenced { Int(other) < table.sources.size }
+  spared_voters_take_nothing(table, claims, grounds, copier, heard, is_opening, options)
+  spared_voters_take_nothing(table, claims, grounds, copier, silenced, is_opening, options)
+  prove if is_spared {
+    share_left(table, grounds, copier, heard, is_opening, options) == 1.0
+  }
+
+  prove if is_spared {
+    share_left(table, grounds, copier, silenced, is_opening, options) == 1.0
+  }
+}
+
 // A voter that's undecided or cleared with the copier takes nothing from its vote, whoever else
 // does.
 pub proof fn spared_voter_takes_nothing(
@@ -215,7 +291,7 @@ pub proof fn spared_voter_takes_nothing(
   evidence_matches_claims(table, claims, grounds, copier, other)
 }
 
-pub proof fn spared_voters_take_nothing(
+proof fn spared_voters_take_nothing(
   table: Table,
   claims: Claims,
   grounds: Grounds,

@@ -29,18 +29,8 @@ proof fn Report.spared_vote_is_whole(self, voter: SourceId, at: Size) {
 
   prove @table.votes_for(voter, pick)
   prove if is_spared { heard.has(voter) }
-  prove if is_spared {
-    every other in heard {
-      copying.are_spared(@table.sources[voter].name, @table.sources[other].name, @claims, @options)
-    }
-  }
-
-  copying.spared_voters_take_nothing(
-    @table, @claims, @estimate.grounds, voter, heard, true, @options,
-  )
-  copying.spared_voters_take_nothing(
-    @table, @claims, @estimate.grounds, voter, heard, false, @options,
-  )
+  copying.spared_vote_is_whole(@table, @claims, @estimate.grounds, voter, pick, true, @options)
+  copying.spared_vote_is_whole(@table, @claims, @estimate.grounds, voter, pick, false, @options)
 }
 
 proof fn Report.shares_honor_declarations(
