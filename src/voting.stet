@@ -96,9 +96,9 @@ pub fn estimate_beliefs(
     // Scores are taken relative to the highest, so that `exp` can't overflow.
     var highest = 0.0
     for id in subject.candidates { highest = max(highest, scores[id]) }
-    total =
-      subject.candidates.sum(id => (scores[id] - highest).exp()) + unclaimed * (-highest).exp()
-    for id in subject.candidates { beliefs[id] = (scores[id] - highest).exp() / total }
+    for id in subject.candidates { beliefs[id] = (scores[id] - highest).exp() }
+    total = subject.candidates.sum(id => beliefs[id]) + unclaimed * (-highest).exp()
+    for id in subject.candidates { beliefs[id] /= total }
   }
 
   beliefs
