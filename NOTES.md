@@ -6,11 +6,15 @@
   still counts as a source there. It moves no chance, and the answer is marked as tied.
 - May a first-hand source lose more than the mistakes that every source made are worth, if they
   expose its only witnesses? Rule 1 makes them evidence, and I kept it. So if just one of eight
-  guides is first-hand, correcting forty of 2,000 subjects makes the others its copies. Nobody checks
-  it then, and it falls from 95% to 78%: the usual start, less the forty. With two it keeps its witness.
-- Is a mistake one that "every source made" if only one source, or only its kin, mention the subject?
-  I took it to be. So confirmations can hardly lower the accuracy of a first-hand source that lists
-  many subjects which nobody else does, even if they're a fair sample.
+  guides is first-hand, correcting forty of 2,000 subjects makes the others its copies. Nobody
+  checks it then, and it falls from 95% to 78%: the usual start, less the forty. With two it keeps
+  its witness.
+- Is a mistake one that "every source made" if only one source, or only its kin, mention the
+  subject? I took it to be. So confirmations can hardly lower the accuracy of a first-hand source
+  that lists many subjects which nobody else does, even if they're a fair sample.
+- Must declarations keep within twice the time if the estimate then needs more rounds? I let it
+  settle. A round costs up to about twice as much, and there are usually fewer. But a close contest
+  took three times as long in all, and copies that were wrongly declared first-hand five times.
 
 ## Rules that must always hold
 I can declare that a source *copies* others, or that it's *first-hand*. Two sources are *kin* if, by
@@ -27,7 +31,8 @@ by two that differ and aren't kin.
 4. Two sources with too little overlap stay undecided, whatever I declared. Unless they're kin,
    neither loses any of its vote to the other.
 5. A reported dependence lists every claim that the two sources share, and nothing else.
-6. No verdict is dependent just because two sources are right, or are kin: it takes a shared mistake.
+6. No verdict is dependent just because two sources are right, or are kin: it takes a shared
+   mistake.
 7. In most sets of claims, a wrong value doesn't win by being copied, except within these limits,
    which README.md explains:
    - exact or loose copies face a single dissenter, or dissenters that never differ, or they copy
@@ -83,6 +88,8 @@ by two that differ and aren't kin.
   first-hand. That holds against a first-hand source too, even for a more accurate one.
 - A vote that counts for nothing because of its kin only silences its own copiers. It still
   discounts a source that isn't its kin, if the kin that kept its vote outranks that source too.
+- In weighing a pair, the possible copier is the less accurate source, unless only it is first-hand.
+  So that declaration can move the pair's chance.
 - Two kin don't witness a subject, and two first-hand sources always do.
 - While the vote is doubted, a pair isn't discounted if its case is thin: it shares no mistake about
   a confirmed subject, under a seventh of what it shares is opposed, and it differs more than twice

@@ -1,6 +1,6 @@
 // Which of the limits in README.md each kind of declaration settles, with nothing confirmed.
 import copycat { Options, analyze }
-import ./worlds { Clan, Plan }
+import ./worlds { Clan, Declaring, Plan }
 
 fn contest(loners: Size, accuracy: F64, clan: Clan, subjects: Size = 200) -> Plan {
   Plan { loners: List.filled(loners, accuracy), clans: [clan], subjects }
@@ -38,4 +38,42 @@ test "declaring one family doesn't stop another from being found" {
 
   report = analyze(world.claims)
   expect world.right_answers(report) >= 195 and not world.has_false_accusation(report)
+}
+
+// A single source is left, and its vote ties with the dissenter's.
+test "neither kind settles exact copies against a single dissenter" {
+  plan = contest(1, 1.0, Clan { copy_rate: 1.0 })
+  expect plan.score(worlds: 10, declaring: each(Declaring.all)).percent_right < 75.0
+}
+
+test "either kind settles nearly perfect sources, few subjects, and dozens of copies" {
+  set_time_limit(120s)
+  plan = each(
+    contest(3, 0.99, Clan { copy_rate: 0.6 }),
+    contest(4, 0.85, Clan {}, subjects: 15),
+    contest(4, 0.85, Clan { copiers: 100, copy_rate: 0.7 }, subjects: 100),
+  )
+
+  score = plan.score(worlds: 1500 / plan.subjects, declaring: each(:copiers, :first_hand))
+  expect score.percent_right >= 99.0 and score.false_accusations <= 1
+}
+
+test "it takes declared copiers to settle loose copies that the first-hand don't expose" {
+  set_time_limit(120s)
+  (plan, percent_right) = each(
+    (contest(1, 1.0, Clan { copiers: 4 }), 100.0),
+    (Plan { ..contest(3, 0.85, Clan { copiers: 3 }, subjects: 100), private: 2000 }, 97.0),
+    (Plan { ..contest(4, 0.85, Clan {}, subjects: 1000), coverage: 0.2 }, 76.0),
+  )
+
+  expect plan.score(worlds: 10, declaring: :first_hand).percent_right < 75.0
+  score = plan.score(worlds: 10, declaring: :copiers)
+  expect score.percent_right >= percent_right and score.false_accusations == 0
+}
+
+// README.md warns of this.
+test "loose copies that are declared no longer correct their original" {
+  plan = contest(1, 0.7, Clan { copiers: 20, copy_rate: 0.7 })
+  expect plan.score(worlds: 10).percent_right > 85.0
+  expect plan.score(worlds: 10, declaring: :copiers).percent_right < 75.0
 }
