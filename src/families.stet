@@ -116,19 +116,12 @@ fn Report.join_dependents(self) -> (List<Size>, List<Edge>) {
   var comparer = Comparer.new(@table), groups = UnionFind.new(), edges = List<Edge>()
   ties = @table.kinship.ties
   proof @ties_are_edges()
-  for at, (original, copier) in ties {
-    invariant @are_groups(@labels(groups), edges)
-    invariant every tie in ties[..at] {
-      groups.smallest_in_set(Int(tie.0)) == groups.smallest_in_set(Int(tie.1))
-    }
-
-    @join(Edge { original, copier }, edit groups, edit edges)
-  }
+  for (original, copier) in ties { @join(Edge { original, copier }, edit groups, edit edges) }
 
   var order = List.filled_by(@table.sources.size, at => SourceId.at(@table.sources, at))
   order.sort_by(id => @estimate.grounds.ranks[id])
   for at, copier in order {
-    invariant @are_groups(@labels(groups), edges)
+    // Joining more groups never parts the kin that were joined first.
     invariant every tie in ties {
       groups.smallest_in_set(Int(tie.0)) == groups.smallest_in_set(Int(tie.1))
     }

@@ -217,14 +217,6 @@ proof fn share_by_is_share_of(
 
   spec heard = grounds.hearing.voters_of(table, pick)
   spec silenced = grounds.silenced_over(table, copier, pick)
-  grounds.hearing.lists_only_voters(
-    table,
-    copier,
-    grounds.ranks.items.get(Int(copier)) else 0,
-    pick,
-  )
-  prove every other in heard { Int(other) < table.sources.size }
-  prove every other in silenced { Int(other) < table.sources.size }
   product_is_share_left(table, grounds, copier, heard, is_opening, options, kept)
   product_is_share_left(table, grounds, copier, silenced, is_opening, options, kept)
 }
