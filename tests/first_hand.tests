@@ -107,7 +107,7 @@ test "correcting what every guide got wrong doesn't sink first-hand guides" {
   corrected = each(20, 40)
   expect accuracy(analyze(guides(first_hand: 0, corrected: corrected)), "guide0") < 0.14
 
-  report = analyze(guides(first_hand: 8, corrected: corrected))
+  report = analyze(guides(first_hand: each(2, 8), corrected: corrected))
   expect members(report).is_empty()
   expect report.sources().all(source => accuracy(report, source) > 0.9)
   for subject in 40..2000 {
@@ -121,6 +121,13 @@ test "it costs them no more than those mistakes are worth" {
   before = accuracy(analyze(guides(first_hand, corrected: 0)), "guide0")
   after = accuracy(analyze(guides(first_hand, corrected: 40)), "guide0")
   expect before - 40.0 / 2000.0 <= after < before
+}
+
+// README.md gives this limit.
+test "if only one guide is first-hand, the corrections sink it like the rest, and its slips lose" {
+  report = analyze(guides(first_hand: 1, corrected: 40))
+  expect report.answers().count(answer => answer.value != "true{answer.subject}") == 0
+  expect report.sources().all(source => (accuracy(report, source) - 0.07).abs() < 0.005)
 }
 
 // By rule 1 in NOTES.md the shared mistakes are evidence, and they make the others its copies.

@@ -1,0 +1,102 @@
+// What the user's checks do to the accuracy of a first-hand source.
+import copycat { Claims, Report, analyze }
+import random
+import ./helpers { accuracy, members }
+
+// The accuracy of a source that got thirty of fifty checks right, after the usual start.
+const by_the_checks = 33.2 / 54.0
+
+// Adds the hall's values for the first `subjects`. Two in five are `mistake`, and the rest true.
+fn add_register(edit claims: Claims, source: Str, subjects: Size, mistake: Str = "wrong") {
+  for subject in 0..subjects {
+    claims.add(source, "{subject}", "{if subject % 5 < 2 { mistake } else { "true" }}{subject}")
+  }
+}
+
+// A first-hand hall lists 1,000 subjects, and the first fifty are confirmed.
+fn checked_hall() -> Claims {
+  var claims = Claims.new()
+  claims.declare_first_hand("Hall")
+  add_register(edit claims, "Hall", 1000)
+  for subject in 0..50 { claims.confirm("{subject}", "true{subject}") }
+  claims
+}
+
+fn is_rated_by_the_checks(report: Report, source: Str) -> Bool {
+  accuracy(report, source).is_near(by_the_checks, 1e-9)
+}
+
+test "a first-hand source that's the only one is rated by the checks" {
+  report = analyze(checked_hall())
+  expect is_rated_by_the_checks(report, "Hall")
+  answer = report.answer("100") else panic("the subject has an answer")
+  expect answer.value == "wrong100" and answer.chance.is_near(by_the_checks, 1e-9)
+}
+
+test "a mirror doesn't excuse its mistakes" {
+  var claims = checked_hall()
+  add_register(edit claims, "Mirror", 1000)
+  if each(false, true) { claims.declare_copier("Mirror", "Hall") }
+  report = analyze(claims)
+  expect members(report) == [["Hall", "Mirror"]]
+  expect is_rated_by_the_checks(report, "Hall") and is_rated_by_the_checks(report, "Mirror")
+}
+
+test "a first-hand source that fails the checks loses its disputes with a better one" {
+  var claims = checked_hall()
+  for subject in 900..1000 {
+    claims.add("Gazette", "{subject}", "{if subject % 10 == 9 { "slip" } else { "true" }}{subject}")
+  }
+
+  if each(false, true) { claims.declare_first_hand("Gazette") }
+  report = analyze(claims)
+  for subject, value in claims.by_source["Gazette"] {
+    expect report.answer(subject)?.value == value
+  }
+
+  expect 0.6 < accuracy(report, "Hall") < 0.63
+  expect 0.78 < accuracy(report, "Gazette") < 0.82
+}
+
+test "first-hand sources that give different wrong values aren't excused" {
+  var claims = checked_hall()
+  claims.declare_first_hand("Gazette")
+  add_register(edit claims, "Gazette", 50, mistake: "slip")
+  report = analyze(claims)
+  expect is_rated_by_the_checks(report, "Hall") and is_rated_by_the_checks(report, "Gazette")
+}
+
+// README.md gives this limit, with these figures.
+test "a first-hand source is overrated if another repeats the very mistakes that were checked" {
+  var claims = checked_hall()
+  claims.declare_first_hand("Gazette")
+  add_register(edit claims, "Gazette", 50)
+  report = analyze(claims)
+  expect (accuracy(report, "Hall") - 0.957).abs() < 0.0005
+  expect is_rated_by_the_checks(report, "Gazette")
+}
+
+// The true value is 0, of twenty.
+fn observe(right: F64, edit rng: random.Rng) -> Text {
+  "{if rng.chance(right) { 0 } else { 1 + rng.below(19) }}"
+}
+
+// The hall is 60% right about 1,000 subjects, and the gazette 90% about a tenth of them. Both are
+// first-hand, and a hundred subjects are confirmed at random.
+fn sampled(seed: Int) -> Claims {
+  var rng = random.new(seed), claims = Claims.new()
+  for source in ["Hall", "Gazette"] { claims.declare_first_hand(source) }
+  for subject in 0..1000 {
+    claims.add("Hall", "{subject}", observe(0.6, edit rng))
+    if rng.chance(0.1) { claims.add("Gazette", "{subject}", observe(0.9, edit rng)) }
+  }
+
+  while claims.confirmed.size < 100 { claims.confirm("{rng.below(1000)}", "0") }
+  claims
+}
+
+test "a fair sample of checks rates first-hand sources about as they deserve" {
+  reports = List.filled_by(40, seed => analyze(sampled(seed)))
+  expect 0.57 < reports.sum(report => accuracy(report, "Hall")) / 40.0 < 0.67
+  expect reports.sum(report => accuracy(report, "Gazette")) / 40.0 > 0.8
+}
