@@ -131,6 +131,20 @@ pub spec fn Claims.is_refuted(self, subject: Str, value: Str) -> Bool {
   @confirmed.get(subject) is some(truth) and truth != value
 }
 
+// Whether the user confirmed a value that no source gave, and two first-hand sources gave the same
+// wrong one.
+pub spec fn Claims.is_common_mistake(self, subject: Str) -> Bool {
+  @confirmed.get(subject) is some(truth)
+    and (every source: Text { @value(source, subject) != truth })
+    and any first: Text {
+      any second: Text {
+        @declared.are_both_first_hand(first, second)
+          and @value(first, subject) is some(wrong)
+          and @value(second, subject) == wrong
+      }
+    }
+}
+
 // Whether two sources that give the same value have more than one source's word for it.
 pub spec fn Claims.can_second(self, first: Str, second: Str) -> Bool {
   @declared.are_both_first_hand(first, second)

@@ -70,9 +70,9 @@ pub fn Report.accuracy(self, source: Str) -> F64? {
   claim (result is not none) == @claims.by_source.has(source)
 
   // It's the mean chance of the source's own claims, so no other subject has a term in it. For a
-  // first-hand source, the mistakes that every source made are weighed apart.
+  // first-hand source, the common mistakes are weighed apart, and no others.
   claim if result is some(found) and @table.find_source(source) is some(id) {
-    identical(found, voting.accuracy_of(id, @table, @estimate.beliefs, @estimate.witnessed))
+    identical(found, @accuracy_of(source, @table.picks_of(id)))
   }
 
   // A claim is only checked if the user has spoken about its subject, or two sources that aren't
@@ -206,6 +206,16 @@ fn Report.vote(self, voter: SourceId, id: CandidateId) -> Vote {
   proof @spared_vote_is_whole(voter, at)
   share = voting.counted(@table.kinship.is_first_hand(voter), @estimate.shares[voter][at])
   Vote { source: @table.sources[voter].name, share }
+}
+
+spec fn Report.accuracy_of(self, source: Str, picks: [CandidateId]) -> F64 {
+  if not @claims.declared.first_hand.has(source) {
+    checked = voting.checked(@table, @estimate.witnessed, picks)
+    return voting.accuracy_over(checked, @estimate.beliefs)
+  }
+
+  rest = picks.filter(pick => not @claims.is_common_mistake(@table.subject_name(pick)))
+  voting.accuracy_by_part(rest, picks, @table, @estimate.beliefs, @estimate.witnessed)
 }
 
 spec fn Report.is_fairly_counted(self, source: Str, pick: CandidateId) -> Bool {

@@ -228,6 +228,17 @@ spec fn first_hand_accuracy_over(
   witnessed: Witnessed,
 ) -> F64 {
   rest = picks.filter(pick => not table.has_unclaimed_truth(pick))
+  accuracy_by_part(rest, picks, table, beliefs, witnessed)
+}
+
+// The mean chance of those of `rest` that can be checked, times the part of `picks` that it makes.
+pub spec fn accuracy_by_part(
+  rest: [CandidateId],
+  picks: [CandidateId],
+  table: Table,
+  beliefs: Beliefs,
+  witnessed: Witnessed,
+) -> F64 {
   part = with_start(rest) / with_start(picks)
   accuracy_over(checked(table, witnessed, rest), beliefs) * part
 }

@@ -1,7 +1,7 @@
 // What the user's checks do to the accuracy of a first-hand source.
 import copycat { Claims, Report, analyze }
 import random
-import ./helpers { accuracy, members }
+import ./helpers { Checked, accuracy, members }
 
 // The accuracy of a source that got thirty of fifty checks right, after the usual start.
 const by_the_checks = 33.2 / 54.0
@@ -99,4 +99,14 @@ test "a fair sample of checks rates first-hand sources about as they deserve" {
   reports = List.filled_by(40, seed => analyze(sampled(seed)))
   expect 0.57 < reports.sum(report => accuracy(report, "Hall")) / 40.0 < 0.67
   expect reports.sum(report => accuracy(report, "Gazette")) / 40.0 > 0.8
+}
+
+// Nobody else mentions its unconfirmed subjects, so the checks are all there is to go by.
+test "declaring a single source first-hand never changes what its checks show" (checked: Checked) {
+  rows = checked.rows.filter(((_, truth)) => truth is not none)
+  var claims = Checked { rows }.claims(first_hand: 0)
+  for subject in 0..100 { claims.add("s0", "own {subject}", "x") }
+  before = accuracy(analyze(claims), "s0")
+  claims.declare_first_hand("s0")
+  expect accuracy(analyze(claims), "s0") == before
 }

@@ -78,3 +78,21 @@ pub fn Declared.claims(self) -> Claims {
 
   claims
 }
+
+// Four sources that often share a mistake about a confirmed subject. Each row has their values for
+// one subject, and then the confirmed one.
+pub data Checked { rows: List<([Value?; 4], Value?)> }
+
+// The first `first_hand` of the sources are declared so.
+pub fn Checked.claims(self, first_hand: Size) -> Claims {
+  var claims = Claims.new()
+  for source in 0..first_hand { claims.declare_first_hand("s{source}") }
+  for subject, (values, truth) in @rows {
+    if truth is some(value) { claims.confirm("{subject}", "{value}") }
+    for source, given in values {
+      if given is some(value) { claims.correct("s{source}", "{subject}", "{value}") }
+    }
+  }
+
+  claims
+}

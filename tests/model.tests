@@ -1,8 +1,8 @@
 // Works each estimate out again in the plainest way, from the others as a report shows them. This
 // checks the tuned loops, and that the evidence which is listed is the evidence which was used.
 import copycat { Answer, Claims, Options, Pair, Report, Vote, analyze }
-import ./helpers { Declared, Sample, accuracy }
-import ./plain { are_both_first_hand, are_kin, is_cleared }
+import ./helpers { Checked, Declared, Sample, accuracy }
+import ./plain { are_both_first_hand, are_kin, is_cleared, is_common_mistake }
 import ./worlds { Clan, Plan }
 
 // The likelihood from the confirmed mistakes and the disagreements alone, or 0 if it isn't used.
@@ -109,12 +109,16 @@ test "that holds where confirmed mistakes are weighed by themselves" {
 }
 
 fn expect_chances_to_follow_from_votes(report: Report) {
+  expect_chances_to_follow_from(report, source => accuracy(report, source))
+}
+
+fn expect_chances_to_follow_from(report: Report, accuracy_of: fn(Str) -> F64) {
   for answer in report.answers() {
     if answer.basis == :confirmed { continue }
     odds = answer.candidates.map(candidate => {
       var product = 1.0
       for vote in candidate.votes {
-        right = accuracy(report, vote.source)
+        right = accuracy_of(vote.source)
         product *= max(10.0 * right / (1.0 - right), 1.0).pow(vote.share)
       }
 
@@ -142,14 +146,17 @@ fn is_witnessed(report: Report, answer: Answer) -> Bool {
   }))
 }
 
+fn is_weighed_apart(claims: Claims, source: Str, subject: Str) -> Bool {
+  claims.declared.first_hand.has(source) and is_common_mistake(claims, subject)
+}
+
 fn expect_accuracies_to_follow_from_chances(report: Report) {
   for source in report.sources() {
-    var chances = List<F64>(), missed_by_all = 0
+    var chances = List<F64>(), common_mistakes = 0
     for answer in report.answers() {
       value = report.claims.value(source, answer.subject) else continue
-      was_given = answer.candidates.any(each => each.value == answer.value and each.votes.size > 0)
-      if report.claims.declared.first_hand.has(source) and not was_given {
-        missed_by_all += 1
+      if is_weighed_apart(report.claims, source, answer.subject) {
+        common_mistakes += 1
         continue
       }
 
@@ -158,7 +165,7 @@ fn expect_accuracies_to_follow_from_chances(report: Report) {
     }
 
     mean = (chances.sum() + 3.2) / F64(chances.size + 4)
-    worth = F64(missed_by_all) / F64(report.claims.by_source[source].size + 4)
+    worth = F64(common_mistakes) / F64(report.claims.by_source[source].size + 4)
     expect accuracy(report, source).is_near(mean * (1.0 - worth), 1e-9)
   }
 }
@@ -173,6 +180,32 @@ test "they agree whatever is declared" (declared: Declared) {
   report = analyze(declared.claims(), Options { min_overlap: 2 })
   expect_accuracies_to_follow_from_chances(report)
   if report.has_settled() { expect_chances_to_follow_from_votes(report) }
+}
+
+test "they agree where first-hand sources fail many checks" (checked: Checked) {
+  report = analyze(checked.claims(first_hand: each(1..=4)))
+  expect_accuracies_to_follow_from_chances(report)
+  if report.has_settled() { expect_chances_to_follow_from_votes(report) }
+}
+
+// A source's record on the confirmed subjects for which some source gave another value.
+fn starting_accuracy(claims: Claims, source: Str) -> F64 {
+  var right = 3.2, judged = 4.0
+  for subject, truth in claims.confirmed {
+    value = claims.value(source, subject) else continue
+    if claims.by_source.all((_, values) => (values.get(subject) else truth) == truth) { continue }
+    if is_weighed_apart(claims, source, subject) { continue }
+    if value == truth { right += 1.0 }
+    judged += 1.0
+  }
+
+  right / judged
+}
+
+test "the first vote follows from the checks, whoever is first-hand" (checked: Checked) {
+  claims = checked.claims(first_hand: each(0..=4))
+  report = analyze(claims, Options { max_rounds: 1 })
+  expect_chances_to_follow_from(report, source => starting_accuracy(claims, source))
 }
 
 test "they settle and agree where there's a family, and gaps" {

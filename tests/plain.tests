@@ -1,4 +1,5 @@
-// The rules on kin and on opposed values, worked out from the claims in the plainest way.
+// The rules on kin, common mistakes and opposed values, worked out from the claims in the plainest
+// way.
 import copycat { Claims }
 
 // Returns all that a source copies, directly or through others.
@@ -21,6 +22,17 @@ pub fn are_both_first_hand(claims: Claims, first: Str, second: Str) -> Bool {
   first != second
     and claims.declared.first_hand.has(first)
     and claims.declared.first_hand.has(second)
+}
+
+pub fn is_common_mistake(claims: Claims, subject: Str) -> Bool {
+  truth = claims.confirmed.get(subject) else return false
+  sources = claims.by_source.keys()
+  sources.all(source => claims.value(source, subject) != truth) and sources.any(first => {
+    wrong = claims.value(first, subject) else return false
+    sources.any(second => {
+      claims.value(second, subject) == wrong and are_both_first_hand(claims, first, second)
+    })
+  })
 }
 
 fn differ(claims: Claims, first: Str, second: Str) -> Bool {
