@@ -66,6 +66,11 @@ pub fn Kinship.are_both_first_hand(self, a: SourceId, b: SourceId) -> Bool {
   a != b and @is_first_hand(a) and @is_first_hand(b)
 }
 
+pub fn Kinship.has_two_first_hand(self, ids: [SourceId]) -> Bool {
+  first = ids.first_where(id => @is_first_hand(id)) else return false
+  ids.any(other => @are_both_first_hand(first, other))
+}
+
 pub fn Kinship.is_linked(self, id: SourceId) -> Bool { @linked.has(Int(id)) }
 
 pub fn Kinship.is_all_unlinked(self) -> Bool { @linked.first_from(0) is none }

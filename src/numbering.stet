@@ -78,6 +78,18 @@ fn Table.add_sources(edit self, names: [Text]) {
   }
 }
 
+// A confirmed subject is a common mistake if no source gave its value, and two first-hand sources
+// gave the same wrong one.
+fn Table.find_common_mistakes(self) -> SideTable<SubjectId, Bool> {
+  claim @are_common_mistakes(result)
+
+  SideTable.filled_by(@subjects, subject => {
+    subject.confirmed is some(truth)
+      and @candidates[truth].voters.is_empty()
+      and subject.candidates.any(id => @kinship.has_two_first_hand(@candidates[id].voters))
+  })
+}
+
 // Each subject has the values, voters and confirmation of its ballot.
 spec fn Table.has_ballots(self, ballots: Ballots, confirmed: Map<Text, Text>) -> Bool {
   every subject in @subjects {

@@ -53,9 +53,7 @@ fn find_seconded(table: Table) -> SideTable<CandidateId, Bool> {
   claim every id: CandidateId, _ in table.candidates { result[id] == has_seconder(table, id) }
 
   var is_seconded = SideTable<CandidateId, Bool>.filled_by(table.candidates, candidate => {
-    first =
-      candidate.voters.first_where(voter => table.kinship.is_first_hand(voter)) else return false
-    candidate.voters.any(other => table.kinship.are_both_first_hand(first, other))
+    table.kinship.has_two_first_hand(candidate.voters)
   })
 
   // For each source, the latest one that was found to differ from it.
@@ -67,7 +65,7 @@ fn find_seconded(table: Table) -> SideTable<CandidateId, Bool> {
 
     invariant every each: CandidateId, candidate in table.candidates {
       is_seconded[each]
-        == (has_two_first_hand(table, each) or any voter in candidate.voters {
+        == (table.has_two_first_hand(each) or any voter in candidate.voters {
           Int(voter) < id and differs_from_a_voter(table, voter, each)
         })
     }
@@ -150,13 +148,8 @@ pub spec fn standing_of(table: Table, id: CandidateId) -> Standing {
   if is_disputed { :disputed } else { :unopposed }
 }
 
-spec fn has_two_first_hand(table: Table, id: CandidateId) -> Bool {
-  table.voters_of(id)
-    .any(a => table.voters_of(id).any(b => table.kinship.are_both_first_hand(a, b)))
-}
-
 spec fn has_seconder(table: Table, id: CandidateId) -> Bool {
-  has_two_first_hand(table, id)
+  table.has_two_first_hand(id)
     or table.voters_of(id).any(voter => differs_from_a_voter(table, voter, id))
 }
 

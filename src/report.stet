@@ -83,6 +83,7 @@ pub fn Report.accuracy(self, source: Str) -> F64? {
   }
 
   id = try @table.find_source(source)
+  proof @accuracy_matches_claims(id)
   proof @checks_match_claims(id)
   @estimate.accuracies[id]
 }

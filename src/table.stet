@@ -22,6 +22,8 @@ pub type Table {
   pub readonly subjects: List<Subject>,
   pub readonly candidates: List<Candidate>,
   pub readonly kinship: Kinship,
+  // For each subject, whether it's a common mistake.
+  common_mistakes: SideTable<SubjectId, Bool>,
 }
 
 pub fn Table.new(claims: Claims) -> Table {
@@ -34,11 +36,13 @@ pub fn Table.new(claims: Claims) -> Table {
     subjects: [],
     candidates: [],
     kinship: Kinship.new(claims.declared, names),
+    common_mistakes: SideTable.new(),
   }
 
   table.add_subjects(ballots, claims.confirmed)
   proof voters_made_their_claims(table, ballots, claims, names)
   table.add_sources(names)
+  table.common_mistakes = table.find_common_mistakes()
   prove table.is_grouped()
   prove table.has_ballots(ballots, claims.confirmed)
   prove table.has_ordered_names()
@@ -130,12 +134,11 @@ fn Table.picks_before(self, source: SourceId, subject: SubjectId) -> Size {
   @sources[source].picks.partition_point(pick => @candidates[pick].subject < subject)
 }
 
-// Whether a candidate's subject has a confirmed value that no source gave.
-pub fn Table.is_missed_by_all(self, id: CandidateId) -> Bool {
-  claim result == @has_unclaimed_truth(id)
+// Whether a candidate's subject is a common mistake.
+pub fn Table.is_common_mistake(self, id: CandidateId) -> Bool {
+  claim result == @is_marked_common(id)
 
-  subject = @subjects[@candidates[id].subject]
-  subject.confirmed is some(truth) and @candidates[truth].voters.is_empty()
+  @common_mistakes[@candidates[id].subject]
 }
 
 // These lookups give claims an answer for any id.
@@ -167,10 +170,13 @@ pub spec fn Table.is_refuted(self, id: CandidateId) -> Bool {
   subject.confirmed is some(truth) and truth != id
 }
 
-pub spec fn Table.has_unclaimed_truth(self, id: CandidateId) -> Bool {
+pub spec fn Table.is_marked_common(self, id: CandidateId) -> Bool {
   candidate = @candidates.get(Int(id)) else return false
-  subject = @subjects.get(Int(candidate.subject)) else return false
-  subject.confirmed is some(truth) and @voters_of(truth).is_empty()
+  @common_mistakes.items.get(Int(candidate.subject)) == true
+}
+
+pub spec fn Table.has_two_first_hand(self, id: CandidateId) -> Bool {
+  @voters_of(id).any(a => @voters_of(id).any(b => @kinship.are_both_first_hand(a, b)))
 }
 
 pub spec fn Table.votes_for(self, source: SourceId, id: CandidateId) -> Bool {
@@ -258,7 +264,21 @@ pub spec fn Table.has_single_votes(self) -> Bool {
 
 // The table has all of the claims, confirmations and declarations, and nothing else.
 pub spec fn Table.lists(self, claims: Claims) -> Bool {
-  @is_whole() and @invents_nothing(claims) and @omits_nothing(claims) and @has_kinship(claims)
+  @is_whole()
+    and @invents_nothing(claims)
+    and @omits_nothing(claims)
+    and @has_kinship(claims)
+    and @are_common_mistakes(@common_mistakes)
+}
+
+spec fn Table.are_common_mistakes(self, marks: SideTable<SubjectId, Bool>) -> Bool {
+  opaque
+  marks.items.size == @subjects.size and every id: SubjectId, subject in @subjects {
+    marks[id]
+      == (subject.confirmed is some(truth)
+        and @voters_of(truth).is_empty()
+        and subject.candidates.any(each => @has_two_first_hand(each)))
+  }
 }
 
 pub spec fn Table.has_kinship(self, claims: Claims) -> Bool {

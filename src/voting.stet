@@ -131,7 +131,7 @@ pub fn starting_accuracies(table: Table) -> Accuracies {
       if subject.candidates.size == 1 { continue }
 
       // A few of these would start it so low that its vote is ignored, and it might never recover.
-      if table.kinship.is_first_hand(id) and table.is_missed_by_all(pick) { continue }
+      if table.kinship.is_first_hand(id) and table.is_common_mistake(pick) { continue }
       if pick == truth { right += 1.0 }
       judged += 1.0
     }
@@ -160,8 +160,8 @@ pub fn estimate_accuracies(table: Table, beliefs: Beliefs, witnessed: Witnessed)
   accuracies
 }
 
-// Mistakes that every source made are no fair sample, and may be all that can be checked. So they
-// only cost their part of all the source's claims. If all can be checked, that's the usual mean.
+// Common mistakes are taken for corrections, which are no fair sample. So they only cost their part
+// of all the source's claims. If all can be checked, or none is common, that's the usual mean.
 fn first_hand_accuracy(
   table: Table,
   beliefs: Beliefs,
@@ -170,8 +170,8 @@ fn first_hand_accuracy(
 ) -> F64 {
   claim identical(result, first_hand_accuracy_over(picks, table, beliefs, witnessed))
 
-  rest = picks.filter(pick => not table.is_missed_by_all(pick))
-  prove rest == picks.filter(pick => not table.has_unclaimed_truth(pick))
+  rest = picks.filter(pick => not table.is_common_mistake(pick))
+  prove rest == picks.filter(pick => not table.is_marked_common(pick))
   part = (usual_accuracy_weight + F64(rest.size)) / (usual_accuracy_weight + F64(picks.size))
   prove identical(part, with_start(rest) / with_start(picks))
   accuracy(table, beliefs, witnessed, rest) * part
@@ -227,7 +227,7 @@ spec fn first_hand_accuracy_over(
   beliefs: Beliefs,
   witnessed: Witnessed,
 ) -> F64 {
-  rest = picks.filter(pick => not table.has_unclaimed_truth(pick))
+  rest = picks.filter(pick => not table.is_marked_common(pick))
   accuracy_by_part(rest, picks, table, beliefs, witnessed)
 }
 

@@ -130,14 +130,18 @@ test "if only one guide is first-hand, the corrections sink it like the rest, an
   expect report.sources().all(source => (accuracy(report, source) - 0.07).abs() < 0.005)
 }
 
-// By rule 1 in NOTES.md the shared mistakes are evidence, and they make the others its copies.
-test "if only one guide is first-hand, it loses its witnesses and goes back to the usual start" {
-  report = analyze(guides(first_hand: 1, corrected: 40))
+// By rule 1 in NOTES.md the common mistakes are evidence, and they make the other guides its
+// copies.
+test "a first-hand guide that loses all its witnesses goes back to the usual start" {
+  var claims = guides(first_hand: 1, corrected: 40)
+  claims.declare_first_hand("leaflet")
+  for subject in 0..40 { claims.add("leaflet", "{subject}", "old{subject}") }
+  report = analyze(claims)
   expect pair(report, "guide0", "guide1").verdict == :dependent
   expect accuracy(report, "guide0").is_near(0.8 * (1.0 - 40.0 / 2004.0), 1e-9)
 }
 
-test "a first-hand source that nobody else checks only loses what its mistakes are worth" {
+test "a first-hand source that nobody else checks only loses what common mistakes are worth" {
   var claims = Claims.new()
   claims.declare_first_hand("hall")
   claims.declare_copier("mirror", "hall")
@@ -147,6 +151,11 @@ test "a first-hand source that nobody else checks only loses what its mistakes a
 
   before = accuracy(analyze(claims), "hall")
   for subject in 0..40 { claims.confirm("{subject}", "new") }
+  expect accuracy(analyze(claims), "hall").is_near(3.2 / 44.0, 1e-9)
+
+  // It takes a second first-hand source to make them common.
+  claims.declare_first_hand("gazette")
+  for subject in 0..40 { claims.add("gazette", "{subject}", "old") }
   after = accuracy(analyze(claims), "hall")
   expect before - 40.0 / 2000.0 <= after < before
 }

@@ -78,6 +78,23 @@ proof fn Report.rivals_were_given(self, id: CandidateId) {
   }
 }
 
+proof fn Report.accuracy_matches_claims(self, id: SourceId) {
+  require Int(id) < @table.sources.size
+
+  spec picks = @table.picks_of(id)
+  claim identical(@estimate.accuracies[id], @accuracy_of(@table.sources[id].name, picks))
+
+  table.kinship_matches_claims(@table, @claims, id, id)
+  prove every pick in picks {
+    @table.is_marked_common(pick) == @claims.is_common_mistake(@table.subject_name(pick))
+  } by {
+    table.common_mistakes_match_claims(@table, @claims, pick)
+  }
+
+  prove picks.filter(pick => not @table.is_marked_common(pick))
+    == picks.filter(pick => not @claims.is_common_mistake(@table.subject_name(pick)))
+}
+
 proof fn Report.checks_match_claims(self, id: SourceId) {
   require Int(id) < @table.sources.size
   claim every pick in @table.picks_of(id) { @is_fairly_counted(@table.sources[id].name, pick) } by {

@@ -83,3 +83,60 @@ pub proof fn kinship_matches_claims(table: Table, claims: Claims, a: SourceId, b
   declared.kin_facts(ours, theirs)
   prove table.names()[Int(a)] == ours and table.names()[Int(b)] == theirs
 }
+
+pub proof fn common_mistakes_match_claims(table: Table, claims: Claims, id: CandidateId) {
+  require table.lists(claims), Int(id) < table.candidates.size
+
+  spec subject = table.candidates[id].subject
+  spec name = table.subjects[subject].name
+  claim table.is_marked_common(id) == claims.is_common_mistake(name)
+
+  prove every a: SourceId, ours in table.sources {
+    every b: SourceId, theirs in table.sources {
+      table.kinship.are_both_first_hand(a, b)
+        == claims.declared.are_both_first_hand(ours.name, theirs.name)
+    }
+  } by {
+    kinship_matches_claims(table, claims, a, b)
+  }
+
+  prove every source: SourceId, each in table.sources {
+    every pick in table.subjects[subject].candidates {
+      table.votes_for(source, pick)
+        == (claims.value(each.name, name) == table.candidates[pick].value)
+    }
+  } by {
+    claims_are_votes(table, claims, source, subject)
+  }
+
+  prove if table.is_marked_common(id) { claims.is_common_mistake(name) }
+  prove if claims.is_common_mistake(name) { table.subjects[subject].confirmed is not none }
+  prove if table.subjects[subject].confirmed is some(truth) {
+    if table.voters_of(truth).first() is some(voter) {
+      claims.value(table.sources[voter].name, name) == claims.confirmed.get(name)
+    }
+  }
+
+  prove if claims.is_common_mistake(name) {
+    table.subjects[subject].confirmed is some(truth) and table.voters_of(truth).is_empty()
+  }
+
+  prove every first: Text {
+    every second: Text {
+      if claims.declared.are_both_first_hand(first, second)
+          and claims.value(first, name) is some(wrong)
+          and claims.value(second, name) == wrong {
+        table.subjects[subject].candidates.any(each => table.has_two_first_hand(each))
+      }
+    }
+  } by {
+    if claims.declared.are_both_first_hand(first, second)
+        and claims.value(first, name) is some(wrong)
+        and claims.value(second, name) == wrong {
+      pick = candidate_for(table, claims, first, name)
+      prove candidate_for(table, claims, second, name) == pick
+      prove table.subjects[subject].candidates.has(pick)
+      prove table.has_two_first_hand(pick)
+    }
+  }
+}
