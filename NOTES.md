@@ -1,20 +1,12 @@
 # Notes
 
 ## Open questions about the spec
-- Should a declared copier break an exact tie? The ticket says that it adds nothing to a value that
-  its original gave, but rule 9 puts the value with more sources first. I kept rule 9, so the copier
-  still counts as a source there. It moves no chance, and the answer is marked as tied.
-- May a first-hand source lose more than the mistakes that every source made are worth, if they
-  expose its only witnesses? Rule 1 makes them evidence, and I kept it. So if just one of eight
-  guides is first-hand, correcting forty of 2,000 subjects makes the others its copies. Nobody
-  checks it then, and it falls from 95% to 78%: the usual start, less the forty. With two it keeps
-  its witness.
-- Is a mistake one that "every source made" if only one source, or only its kin, mention the
-  subject? I took it to be. So confirmations can hardly lower the accuracy of a first-hand source
-  that lists many subjects which nobody else does, even if they're a fair sample.
-- Must declarations keep within twice the time if the estimate then needs more rounds? I let it
-  settle. A round costs up to about twice as much, and there are usually fewer. But a close contest
-  took three times as long in all, and copies that were wrongly declared first-hand five times.
+- Does rule 14 also limit what follows from a correction? I took it not to, since the ticket keeps
+  the way that common mistakes are weighed, and rule 1 makes them evidence. But they can leave a
+  source's other claims unwitnessed or less sure, and it then loses more than their part. Say that
+  one of the eight guides is first-hand, and so is a leaflet that lists just the forty outdated
+  values. The other guides still become its copies, it falls from 95% to 78%, and 98 of its slips
+  win. Should common mistakes stop counting against a first-hand source's witnesses?
 
 ## Rules that must always hold
 I can declare that a source *copies* others, or that it's *first-hand*. Two sources are *kin* if, by
@@ -23,6 +15,9 @@ my declarations, one copies the other or both copy a third, directly or through 
 Two sources *differ* if they give different values for some subject that both mention. A value is
 *opposed* if I confirmed another, or if the same other value is given by two first-hand sources, or
 by two that differ and aren't kin.
+
+A confirmed subject is a *common mistake* if no source gave the confirmed value, and two first-hand
+sources gave the same wrong value.
 
 1. A value that I confirmed is the answer, however many sources say otherwise. A wrong value that
    two sources share on that subject is always marked as a mistake, and counts as evidence.
@@ -52,10 +47,16 @@ by two that differ and aren't kin.
 9. An unconfirmed answer never has fewer sources than another value with exactly the same chance.
 10. A declared copier adds nothing to a value that its original gave, directly or through others.
     Of any two kin that give the same value, at least one's vote counts for nothing. Every value
-    that was given still has a whole vote.
+    that was given still has a whole vote. In an exact tie, a declared copier still counts as a
+    source, as in rule 9.
 11. A first-hand source never loses any of its vote.
 12. My declarations never contradict each other: no source copies itself, directly or through
     others, and none is both first-hand and a copier. One that's refused changes nothing.
+13. Being first-hand excuses a source from no mistake that I confirmed, unless it's a common
+    mistake. Every other confirmed subject counts in its record as in any other source's, from the
+    first vote on.
+14. Correcting common mistakes costs a first-hand source no more than they're worth. That's their
+    part of all its claims, checked or not, taken from the accuracy that its other claims give it.
 
 ## Other rules
 - Two sources differ even if they overlap too little to be judged.
@@ -64,7 +65,7 @@ by two that differ and aren't kin.
 - In weighing a pair, a source with fewer than ten witnessed claims is taken to be as accurate as it
   would be if nobody copied.
 - In the first vote, a source's accuracy comes from that start and from the confirmed subjects for
-  which some source gave another value. A first-hand source leaves out those that nobody got right.
+  which some source gave another value. A first-hand source leaves out the common mistakes.
 - A second opinion takes six confirmed subjects on which one source gave the true value and another
   didn't. It's used if the chance that it gives to wrong values on those adds up to under a third of
   the first estimate's, with half a subject to spare, and its vote hasn't collapsed. It gets only as
@@ -76,9 +77,10 @@ by two that differ and aren't kin.
 - Five or more shared mistakes about confirmed subjects are also weighed by themselves, against how
   often the two sources differ. It takes ten to twenty among 10,000 subjects that nobody else lists.
 - For accuracy, confirmed subjects are taken to be a fair sample. A source, or a family, that nobody
-  else checks gets a low accuracy if only its mistakes are confirmed, unless it's first-hand.
-- For a first-hand source, confirmed subjects that nobody got right are left out of that sample.
-  Its accuracy is then lowered by their part of all its claims, checked or not.
+  else checks gets a low accuracy if only its mistakes are confirmed, unless it's first-hand and
+  they're common mistakes.
+- A common mistake is weighed apart for every first-hand source that mentions the subject, even one
+  that gave another wrong value.
 - A shared value is a mistake if another value is confirmed, or is more than twice as likely.
 - Values whose chances are within 1% of each other are tied. The answer is then the likeliest. If
   the chances are exactly equal, it's the one with more sources, and then the one that sorts first.

@@ -139,6 +139,19 @@ test "a first-hand guide that loses all its witnesses goes back to the usual sta
   report = analyze(claims)
   expect pair(report, "guide0", "guide1").verdict == :dependent
   expect accuracy(report, "guide0").is_near(0.8 * (1.0 - 40.0 / 2004.0), 1e-9)
+  expect report.answers().count(answer => answer.value != "true{answer.subject}") == 98
+}
+
+// README.md gives this figure.
+test "many common mistakes also make the other claims of two first-hand sources less sure" {
+  var claims = Claims.new()
+  for source in ["a", "b"] {
+    claims.declare_first_hand(source)
+    for subject in 0..2000 { claims.add(source, "{subject}", "old") }
+  }
+
+  for subject in 0..1000 { claims.confirm("{subject}", "new") }
+  expect (accuracy(analyze(claims), "a") - 0.42).abs() < 0.005
 }
 
 test "a first-hand source that nobody else checks only loses what common mistakes are worth" {

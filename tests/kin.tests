@@ -183,7 +183,6 @@ test "a family that's partly declared has one vote, whichever of it ranks best" 
   }
 }
 
-// Rule 9 in NOTES.md comes first here.
 test "a declared copier moves no chance, but still counts as a source in an exact tie" {
   var claims = grid("atlas a\nfirst x\ncopy x")
   claims.declare_copier("copy", "first")
