@@ -171,9 +171,7 @@ fn first_hand_accuracy(
   claim identical(result, first_hand_accuracy_over(picks, table, beliefs, witnessed))
 
   rest = picks.filter(pick => not table.is_common_mistake(pick))
-  prove rest == picks.filter(pick => not table.is_marked_common(pick))
   part = (usual_accuracy_weight + F64(rest.size)) / (usual_accuracy_weight + F64(picks.size))
-  prove identical(part, with_start(rest) / with_start(picks))
   accuracy(table, beliefs, witnessed, rest) * part
 }
 

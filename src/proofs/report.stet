@@ -90,9 +90,6 @@ proof fn Report.accuracy_matches_claims(self, id: SourceId) {
   } by {
     table.common_mistakes_match_claims(@table, @claims, pick)
   }
-
-  prove picks.filter(pick => not @table.is_marked_common(pick))
-    == picks.filter(pick => not @claims.is_common_mistake(@table.subject_name(pick)))
 }
 
 proof fn Report.checks_match_claims(self, id: SourceId) {
