@@ -1,12 +1,12 @@
 # Notes
 
 ## Open questions about the spec
-- Does rule 14 also limit what follows from a correction? I took it not to, since the ticket keeps
-  the way that common mistakes are weighed, and rule 1 makes them evidence. But they can leave a
-  source's other claims unwitnessed or less sure, and it then loses more than their part. Say that
-  one of the eight guides is first-hand, and so is a leaflet that lists just the forty outdated
-  values. The other guides still become its copies, it falls from 95% to 78%, and 98 of its slips
-  win. Should common mistakes stop counting against a first-hand source's witnesses?
+- What if a rename would merge two sources whose declarations contradict each other? The ticket
+  gives the merged source the declarations of both, and only refuses different values. But if one
+  copies the other, directly or through others, it would copy itself, and if one is first-hand and
+  the other a copier, it would be both. I kept rule 12, so those renames are refused, and I can
+  withdraw a declaration and try again. Should a rename drop a declaration instead, at least where
+  one of the two directly copies the other?
 
 ## Rules that must always hold
 I can declare that a source *copies* others, or that it's *first-hand*. Two sources are *kin* if, by
@@ -51,12 +51,18 @@ sources gave the same wrong value.
     source, as in rule 9.
 11. A first-hand source never loses any of its vote.
 12. My declarations never contradict each other: no source copies itself, directly or through
-    others, and none is both first-hand and a copier. One that's refused changes nothing.
+    others, and none is both first-hand and a copier. A declaration or a rename that would break that
+    is refused. One that's refused changes nothing.
 13. Being first-hand excuses a source from no mistake that I confirmed, unless it's a common
     mistake. Every other confirmed subject counts in its record as in any other source's, from the
     first vote on.
-14. Correcting common mistakes costs a first-hand source no more than they're worth. That's their
+14. Common mistakes weigh no more in a first-hand source's accuracy than they're worth. That's their
     part of all its claims, checked or not, taken from the accuracy that its other claims give it.
+    This is only about how they're weighed. They still count as evidence against its witnesses, so
+    correcting them can cost it more, as README.md explains.
+15. A rename loses no claim and invents none, and leaves every other source's claims alone.
+16. After a rename, the report is the one that I'd have got by using the new name from the start.
+17. A rename that's refused changes nothing.
 
 ## Other rules
 - Two sources differ even if they overlap too little to be judged.
@@ -105,4 +111,7 @@ sources gave the same wrong value.
 - Two sources aren't kin just because a third copies both. If that third made no claim, it doesn't
   put them in one family either.
 - Withdrawing a source that has no declaration changes nothing.
+- If two sources give different values and their declarations clash too, a rename is refused for
+  the values. A refusal for the declarations gives the new name, and if both reasons apply, it says
+  that the source would copy itself.
 - A source compared with itself, or with one that made no claim, gives no pair.
