@@ -19,7 +19,7 @@ pub type Declarations {
   claim @originals.has_no_cycle()
   claim every source in @first_hand { not @originals.has_any(source) }
 
-// A declaration that would contradict the others.
+// A declaration or a rename that would make the declarations contradict each other.
 pub data Refusal { source: Text, reason: Reason }
 
 pub type Reason = copies_itself | first_hand_and_copier
@@ -92,6 +92,38 @@ pub fn Declarations.withdraw(edit self, source: Str) {
   proof @originals.no_new_cycle(old @originals, source, source)
 }
 
+// Puts `to` in place of `from` in every declaration. If `to` is in some already, the two names may
+// have declarations that one source can't.
+pub fn Declarations.rename(edit self, from: Str, to: Str) fails Refusal {
+  claim fails == (old self).refuses_rename(from, to)
+  claim if fails or from == to { identical(self, old self) }
+  claim if succeeds { @is_renamed(old self, from, to) }
+
+  if from == to { return }
+  if @would_copy_itself(from, to) or @would_copy_itself(to, from) {
+    fail Refusal { source: to, reason: :copies_itself }
+  }
+
+  is_first_hand = @first_hand.has(from) or @first_hand.has(to)
+  if is_first_hand and (@originals.has_any(from) or @originals.has_any(to)) {
+    fail Refusal { source: to, reason: :first_hand_and_copier }
+  }
+
+  if @first_hand.swap_remove(from) { @first_hand.add(to) }
+  move_links(edit @originals, edit @copiers, from, to)
+  move_links(edit @copiers, edit @originals, from, to)
+}
+
+// Makes the links that start at `from` start at `to`. `backward` has them the other way round.
+fn move_links(edit forward: Links, edit backward: Links, from: Str, to: Str) {
+  for end in forward.of(from) {
+    forward.remove(from, end)
+    forward.add(to, end)
+    backward.remove(end, from)
+    backward.add(end, to)
+  }
+}
+
 // Whether a name is declared as a copier or as an original.
 pub fn Declarations.links(self, name: Str) -> Bool {
   @originals.has_any(name) or @copiers.has_any(name)
@@ -125,6 +157,14 @@ pub spec fn Declarations.refuses_copier(self, source: Str, original: Str) -> Boo
   @originals.reaches(original, source) or @first_hand.has(source)
 }
 
+pub spec fn Declarations.refuses_rename(self, from: Str, to: Str) -> Bool {
+  from != to
+    and (@originals.reaches(from, to)
+      or @originals.reaches(to, from)
+      or (@first_hand.has(from) and @originals.has_any(to))
+      or (@first_hand.has(to) and @originals.has_any(from)))
+}
+
 // These say what each change does to the declarations that there were before it.
 
 pub spec fn Declarations.is_with_copier(
@@ -149,5 +189,13 @@ pub spec fn Declarations.is_without(self, before: Declarations, source: Str) -> 
       and every original: Text {
         @originals.has(name, original) == (name != source and before.originals.has(name, original))
       }
+  }
+}
+
+pub spec fn Declarations.is_renamed(self, before: Declarations, from: Str, to: Str) -> Bool {
+  @originals.is_renamed(before.originals, from, to) and every name: Text {
+    @first_hand.has(name) == any was: Text {
+      before.first_hand.has(was) and links.renamed(was, from, to) == name
+    }
   }
 }

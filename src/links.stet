@@ -82,6 +82,24 @@ pub spec fn Links.is_with(self, before: Links, from: Str, to: Str) -> Bool {
   }
 }
 
+// Whether these are the links in `before`, with `to` in place of `from` at both ends.
+pub spec fn Links.is_renamed(self, before: Links, from: Str, to: Str) -> Bool {
+  every a: Text {
+    every b: Text {
+      @has(a, b) == any start: Text {
+        any end: Text {
+          before.has(start, end) and renamed(start, from, to) == a and renamed(end, from, to) == b
+        }
+      }
+    }
+  }
+}
+
+// What a name becomes when `from` is renamed to `to`.
+pub spec fn renamed(name: Str, from: Str, to: Str) -> Str {
+  if name == from { to } else { name }
+}
+
 pub spec fn Links.has_no_cycle(self) -> Bool {
   every a: Text {
     every b: Text { not (@has(a, b) and @reaches(b, a)) }
