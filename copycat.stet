@@ -11,6 +11,7 @@ import ./src/report
 
 pub type Claims = input.Claims
 pub type Contradiction = input.Contradiction
+pub type Conflict = input.Conflict
 
 pub type Declarations = declarations.Declarations
 pub type Links = links.Links

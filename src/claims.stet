@@ -19,6 +19,21 @@ pub Contradiction is Shown {
   }
 }
 
+// A rename would make one source of two that give different values for a subject.
+pub data Conflict {
+  old_name: Text,
+  new_name: Text,
+  subject: Text,
+  old_value: Text,
+  new_value: Text,
+}
+
+pub Conflict is Shown {
+  fn text(self) -> Text {
+    "{@old_name} gives {@old_value} for {@subject}, but {@new_name} gives {@new_value}"
+  }
+}
+
 pub fn Claims.new() -> Claims {
   claim result.by_source.is_empty() and result.confirmed.is_empty()
   claim result.declared.first_hand.is_empty() and result.declared.originals.targets.is_empty()
@@ -100,6 +115,54 @@ pub fn Claims.withdraw_declarations(edit self, source: Str) {
   @declared.withdraw(source)
 }
 
+// Gives a source a new name, in its claims and in every declaration. If that name is in use, the
+// two become one source. It fails if they give different values for a subject, or else if that
+// source would copy itself, or be both first-hand and a copier.
+pub fn Claims.rename_source(edit self, old_name: Str, new_name: Str) fails Conflict | Refusal {
+  spec differ = (old self).differ(old_name, new_name)
+  claim fails == (differ or (old @declared).refuses_rename(old_name, new_name))
+  claim if differ {
+    fails Conflict(conflict) and (old self).is_first_conflict(conflict, old_name, new_name)
+  }
+
+  claim if fails or old_name == new_name { identical(self, old self) }
+  claim if succeeds { @is_renamed(old self, old_name, new_name) }
+  claim if succeeds { @declared.is_renamed(old @declared, old_name, new_name) }
+  claim identical(@confirmed, old @confirmed)
+
+  // No claim is lost.
+  claim every source: Text {
+    every subject: Text {
+      if (old self).value(source, subject) is some(value) {
+        @value(source, subject) == value
+          or (source == old_name and @value(new_name, subject) == value)
+      }
+    }
+  }
+
+  if old_name == new_name { return }
+  if @first_conflict(old_name, new_name) is some(conflict) { fail conflict }
+  @declared.rename(old_name, new_name)
+
+  moved = @by_source.swap_remove(old_name) else return
+  if edit @by_source.get(new_name) is some(values) {
+    for subject, value in moved { values[subject] = value }
+  } else {
+    @by_source[new_name] = moved
+  }
+}
+
+fn Claims.first_conflict(self, old_name: Str, new_name: Str) -> Conflict? {
+  claim (result is not none) == @differ(old_name, new_name)
+  claim if result is some(conflict) { @is_first_conflict(conflict, old_name, new_name) }
+
+  ours = try @by_source.get(old_name)
+  theirs = try @by_source.get(new_name)
+  disputed = ours.filter((subject, value) => theirs.get(subject) is some(other) and other != value)
+  subject = try disputed.keys().min()
+  Conflict { old_name, new_name, subject, old_value: ours[subject], new_value: theirs[subject] }
+}
+
 // Whether the user or any source has spoken about a subject.
 pub spec fn Claims.is_known(self, subject: Str) -> Bool {
   @confirmed.has(subject) or any source, _ in @by_source { @value(source, subject) is not none }
@@ -177,6 +240,36 @@ pub spec fn Claims.overlap(self, first: Str, second: Str) -> Int {
   ours = @by_source.get(first) else return 0
   theirs = @by_source.get(second) else return 0
   ours.count((subject, _) => theirs.has(subject))
+}
+
+// Whether two sources differ as a conflict says, and on no subject that sorts before its own.
+spec fn Claims.is_first_conflict(self, conflict: Conflict, old_name: Str, new_name: Str) -> Bool {
+  conflict.old_name == old_name
+    and conflict.new_name == new_name
+    and @value(old_name, conflict.subject) == conflict.old_value
+    and @value(new_name, conflict.subject) == conflict.new_value
+    and conflict.old_value != conflict.new_value
+    and every subject: Text {
+      if @value(old_name, subject) is some(ours) and @value(new_name, subject) is some(theirs) {
+        ours == theirs or conflict.subject <= subject
+      }
+    }
+}
+
+// Whether these are the sources and claims in `before`, with `to` in place of `from`.
+spec fn Claims.is_renamed(self, before: Claims, from: Str, to: Str) -> Bool {
+  every source: Text {
+    if source == to {
+      @by_source.has(to) == (before.by_source.has(from) or before.by_source.has(to))
+        and every subject: Text {
+          @value(to, subject) == (before.value(from, subject) else before.value(to, subject))
+        }
+    } else if source == from {
+      not @by_source.has(from)
+    } else {
+      identical(@by_source.get(source), before.by_source.get(source))
+    }
+  }
 }
 
 spec fn has_same_claims_apart_from(a: Claims, b: Claims, source: Str, subject: Str) -> Bool {
