@@ -46,3 +46,16 @@ test "ten thousand declarations are analyzed in good time, whatever their shape"
 
   expect analyze(claims).families().map(family => family.sources.size) == [10_000]
 }
+
+test "twenty thousand sources are renamed in good time, in a chain or with one original" {
+  is_chain = each(false, true)
+  var claims = Claims.new(), wanted = Claims.new()
+  for source in 1..=20_000 {
+    original = if is_chain { source - 1 } else { 0 }
+    claims.declare_copier("old {source}", "old {original}")
+    wanted.declare_copier("new {source}", "new {original}")
+  }
+
+  for source in 0..=20_000 { claims.rename_source("old {source}", "new {source}") }
+  expect claims == wanted
+}
