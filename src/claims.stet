@@ -146,9 +146,28 @@ pub fn Claims.rename_source(edit self, old_name: Str, new_name: Str) fails Confl
 
   moved = @by_source.swap_remove(old_name) else return
   if edit @by_source.get(new_name) is some(values) {
-    for subject, value in moved { values[subject] = value }
+    add_values(edit values, moved)
   } else {
     @by_source[new_name] = moved
+  }
+}
+
+fn add_values(edit values: Map<Text, Text>, more: Map<Text, Text>) {
+  claim every subject: Text {
+    values.get(subject) == (more.get(subject) else (old values).get(subject))
+  }
+
+  for subject, value in more {
+    invariant every what: Text {
+      values.get(what)
+        == if more.has(what) and not _rest.has(what) {
+          more.get(what)
+        } else {
+          (old values).get(what)
+        }
+    }
+
+    values[subject] = value
   }
 }
 

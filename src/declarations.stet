@@ -112,11 +112,34 @@ pub fn Declarations.rename(edit self, from: Str, to: Str) fails Refusal {
   if @first_hand.swap_remove(from) { @first_hand.add(to) }
   move_links(edit @originals, edit @copiers, from, to)
   move_links(edit @copiers, edit @originals, from, to)
+  proof @originals.no_cycle_from_renaming(old @originals, from, to)
 }
 
 // Makes the links that start at `from` start at `to`. `backward` has them the other way round.
 fn move_links(edit forward: Links, edit backward: Links, from: Str, to: Str) {
-  for end in forward.of(from) {
+  proved require from != to and are_opposite(forward, backward)
+  claim are_opposite(forward, backward)
+  claim every a: Text {
+    every b: Text {
+      forward.has(a, b)
+        == (a != from and ((old forward).has(a, b) or (a == to and (old forward).has(from, b))))
+    }
+  }
+
+  ends = forward.of(from)
+  for at, end in ends {
+    invariant are_opposite(forward, backward)
+    invariant every a: Text {
+      every b: Text {
+        forward.has(a, b)
+          == if ends[..at].has(b) and (a == from or a == to) {
+            a == to
+          } else {
+            (old forward).has(a, b)
+          }
+      }
+    }
+
     forward.remove(from, end)
     forward.add(to, end)
     backward.remove(end, from)
@@ -163,6 +186,12 @@ pub spec fn Declarations.refuses_rename(self, from: Str, to: Str) -> Bool {
       or @originals.reaches(to, from)
       or (@first_hand.has(from) and @originals.has_any(to))
       or (@first_hand.has(to) and @originals.has_any(from)))
+}
+
+spec fn are_opposite(forward: Links, backward: Links) -> Bool {
+  every a: Text {
+    every b: Text { forward.has(a, b) == backward.has(b, a) }
+  }
 }
 
 // These say what each change does to the declarations that there were before it.

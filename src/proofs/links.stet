@@ -215,3 +215,58 @@ pub proof fn Links.no_new_cycle(self, before: Links, start: Str, end: Str) {
     before.ways_join(end, a, start)
   }
 }
+
+// Making one name of two makes no cycle unless there was a way from one to the other.
+pub proof fn Links.no_cycle_from_renaming(self, before: Links, from: Str, to: Str) {
+  require @is_renamed(before, from, to), before.has_no_cycle()
+  require not before.reaches(from, to), not before.reaches(to, from)
+  claim @has_no_cycle()
+
+  prove every a: Text {
+    every b: Text {
+      if before.has(a, b) { not @reaches(renamed(b, from, to), renamed(a, from, to)) }
+    }
+  } by {
+    @renamed_ways(before, from, to, b, a)
+    before.first_step(a, from)
+    before.first_step(a, to)
+    before.ways_join(from, a, to)
+    before.ways_join(to, a, from)
+    before.ways_join(b, from, a)
+    before.ways_join(b, to, a)
+  }
+}
+
+// Any new way goes through the merged name.
+proof fn Links.renamed_ways(self, before: Links, from: Str, to: Str, start: Str, end: Str) {
+  require @is_renamed(before, from, to)
+  claim if @reaches(renamed(start, from, to), renamed(end, from, to)) {
+    before.reaches_if_merged(start, end, from, to)
+  }
+
+  before.first_step(start, start)
+  before.first_step(from, from)
+  before.first_step(to, to)
+  prove every a: Text {
+    every b: Text {
+      if before.has(a, b) and before.reaches_if_merged(start, a, from, to) {
+        before.reaches_if_merged(start, b, from, to)
+      }
+    }
+  } by {
+    before.last_step(start, b)
+    before.last_step(from, b)
+    before.last_step(to, b)
+  }
+
+  @stays_inside(
+    name => before.reaches_if_merged(start, name, from, to),
+    renamed(start, from, to),
+    renamed(end, from, to),
+  )
+}
+
+spec fn Links.reaches_if_merged(self, start: Str, end: Str, a: Str, b: Str) -> Bool {
+  @reaches(start, end)
+    or ((@reaches(start, a) or @reaches(start, b)) and (@reaches(a, end) or @reaches(b, end)))
+}
