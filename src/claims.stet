@@ -157,18 +157,7 @@ fn add_values(edit values: Map<Text, Text>, more: Map<Text, Text>) {
     values.get(subject) == (more.get(subject) else (old values).get(subject))
   }
 
-  for subject, value in more {
-    invariant every what: Text {
-      values.get(what)
-        == if more.has(what) and not _rest.has(what) {
-          more.get(what)
-        } else {
-          (old values).get(what)
-        }
-    }
-
-    values[subject] = value
-  }
+  for subject, value in more { values[subject] = value }
 }
 
 fn Claims.first_conflict(self, old_name: Str, new_name: Str) -> Conflict? {

@@ -128,7 +128,6 @@ fn move_links(edit forward: Links, edit backward: Links, from: Str, to: Str) {
 
   ends = forward.of(from)
   for at, end in ends {
-    invariant are_opposite(forward, backward)
     invariant every a: Text {
       every b: Text {
         forward.has(a, b)

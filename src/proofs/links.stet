@@ -244,9 +244,6 @@ proof fn Links.renamed_ways(self, before: Links, from: Str, to: Str, start: Str,
     before.reaches_if_merged(start, end, from, to)
   }
 
-  before.first_step(start, start)
-  before.first_step(from, from)
-  before.first_step(to, to)
   prove every a: Text {
     every b: Text {
       if before.has(a, b) and before.reaches_if_merged(start, a, from, to) {
@@ -255,8 +252,6 @@ proof fn Links.renamed_ways(self, before: Links, from: Str, to: Str, start: Str,
     }
   } by {
     before.last_step(start, b)
-    before.last_step(from, b)
-    before.last_step(to, b)
   }
 
   @stays_inside(
