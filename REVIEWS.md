@@ -96,3 +96,90 @@ These are documented, or follow from a rule. I saw each, and each could hurt a u
   families takes 4 s, and with 50,000 over 150 s. Merging each of 10,000 sources of twenty claims
   into the next takes 95 s, against under 1 s into one name. Declaring a chain of 20,000 takes 17 s
   if every second link comes first, which README.md doesn't mention.
+
+## 2027-01-09, of 6e8a58e
+The code is as it was for the review above, so its bugs still stand. This one looked at sources of
+very different sizes, and at subjects that differ in difficulty, from a program that isn't
+committed. Nothing panicked. Options are the defaults, unless they're given.
+
+I found no fault with up to ten families at once, snapshots of one directory over time, copies that
+correct some mistakes or mix several originals, mirrors with a few typos, mistakes that are all an
+hour off, national mirrors against local sources, thousands of tiny independent sources, 20,000
+undisputed subjects, evenly matched camps, extreme options, or README.md's two examples.
+
+In bugs 1 and 3, the subjects are 0 to 999, the truth is "trueK", and Good0, Good1 and Good2 list
+them all, and say "slipK" where K ends in their own number.
+
+### Bugs
+**1. Exact extracts of a directory win its mistakes for it, and confirming makes that worse.**
+- *Input.* CityList lists every subject, and says "wrongK" where K ends in 7, 8 or 9. For each M of
+  29, 31, 37 and 41, and each R below M, the source "PageM-R" repeats CityList on the subjects where
+  K % M is R. That's 138 pages of 24 to 35 claims. Analyze, and then confirm 0 to 19 too.
+- *Right answer.* All 1,000 are right, and CityList and its pages are a family. That's the result
+  with four whole mirrors in place of the pages, or without the pages of 29. The pages hardly
+  overlap each other, as in README.md's limit 5, but each overlaps its original far more than
+  `min_overlap` asks, and SPEC.md says that copied votes are discounted.
+- *What it did.* 132 answers are wrong. Subject 167 is "wrong167", `favored` at 99.97%. Three of its
+  pages are `dependent` with CityList, and each keeps a whole vote. With the twenty confirmed, 294
+  are wrong, which is every mistake that's left. There's then no family, every page is `independent`
+  of CityList, CityList is rated 99% and the good sources 61%. Both reports have settled. Declaring
+  the good sources first-hand doesn't help. Declaring CityList so does, or the pages its copiers.
+- *Drawn sets.* Three sources at 90% and one at 70% get 8 of 1,000 wrong, with 20 values. Add 180
+  pages that each repeat the last on 50 random subjects, and it's 303, and good sources are put in a
+  family in 19 sets of twenty. With 60 such pages, two sets are lost, but eighteen are once twenty
+  disputes are confirmed. Pages of 100 subjects did no harm.
+
+**2. If some subjects are hard, independent sources are called a family, and lose to a few.**
+- *Input.* `wrong_values` is 1, and the truth is "yes" for an even K and "no" for an odd one. Take
+  `rng = random.new(0)`. For each K from 0 to 999, and within it each of S0 to S19, the source is
+  right if `rng.chance(if K < 300 { 0.6 } else { 0.99 })`. Nobody copies.
+- *Right answer.* There's no family, and the answers are about as good as counting the votes, which
+  loses 45 and ties 35. The 300 hard subjects alone get no family and 71 wrong, so 700 subjects on
+  which nearly all agree shouldn't do harm. README.md says that independent sources keep their votes
+  on yes-or-no questions, and its limit 4 needs a family, or happens "now and then".
+- *What it did.* Nineteen of the twenty are a family, and 141 answers are wrong, each at over 90%.
+  Subject 28 is "no" at 99.8%, though fifteen say "yes". The report has settled. With 0.7 for 0.6,
+  counting loses 4 and ties 7, and the report gets 111 wrong. With 200 sources at 0.6, counting
+  misses one at most, and the report gets 124 wrong and has a family of 199.
+- *With 400 sources,* 531 are wrong, where counting gets all right. Subject 501 is "yes", `favored`
+  at 52%, by 2 sources against 398. That report hasn't settled, and lists no family.
+- *Drawn sets.* Seeds 0 to 19 of the twenty sources all have a family, and 128 wrong on average,
+  against 58 by counting. I saw no family with 0.8 for 0.6, or with four values.
+
+**3. A small source that's copied whole into larger ones wins, even once its family is found.**
+- *Input.* Leaflet only lists 0 to 99, and says "wrongK" where K ends in 7, 8 or 9. Big0 to Big3
+  repeat all of it. On 100 to 999 they work alone, and BigI says "ownK" where K ends in I + 3.
+- *Right answer.* All 1,000 are right, and the five are a family, as when there are only the first
+  hundred subjects. They copy all of their original, and list no more than the good sources do, so
+  no limit of rule 7 applies. It also says that twenty confirmed disputes settle most sets.
+- *What it did.* All 30 of the leaflet's mistakes win with a chance of 1, there's no family, and
+  it's rated 99%. Confirming 0 to 49, which has thirty disputes, finds the family, but the other 15
+  mistakes still win at 99%: each Big is `dependent` with Leaflet, and keeps a whole vote. With 0 to
+  89 confirmed, the last three still win. With 0 to 19, Leaflet is rated 93% and each Big 90%, yet
+  only Leaflet is discounted, where README.md says that the less accurate one is. Declaring Leaflet
+  first-hand settles it, and so does declaring its copiers.
+- *Drawn sets.* With three sources at 90%, a leaflet at 70% and 20 values, one of its hundred
+  subjects is wrong. With nine larger copies, at 85% elsewhere, it's 30. With twenty of its disputes
+  confirmed, the family is found in all twenty sets, and 17 are still wrong.
+
+**4. The claims of bug 2 take minutes, where README.md's table gives seconds.**
+- *Input.* Bug 2's, with 400 sources, or with 1,000.
+- *Right answer.* Under a minute. The table gives 17 s for 1,000 sources on 1,000 subjects, and they
+  took 19 s here with every subject easy. Nothing is confirmed or declared.
+- *What it did.* `analyze` took over three minutes for 400, and over two for each of seeds 1 to 3.
+  It took eleven minutes for 1,000, with other runs on the other cores. Those answers were right,
+  but 102 of the sources were put in families.
+
+### For the owner to decide
+- **A value can lose because one more source gives it.** On 100 confirmed subjects, Editor is always
+  right, Gazette 80% and Feed 50%, and Editor is declared to copy Feed. On another subject, Editor
+  beats Gazette at 96%. Add that Feed agrees with Editor, and Gazette wins at 67%. That follows from
+  rule 10. Should the vote that's kept have the weight of the better of the two?
+- **Thirty shared typos can be `independent`, with a chance of 1e-25.** Two sources of 2,000
+  subjects share one section of 100, with 30 wrong values that three good sources contradict.
+  Elsewhere each slips on its own tenth. The pair marks all 30 as mistakes. It's `dependent` once
+  the section is confirmed, or with `wrong_values` at a million. README.md only warns of copies that
+  repeat half of their original. Should copying a part be found?
+- **Declared pairs take quadratic memory.** 200,000 sources of three claims take 0.3 GB, and 2.9 GB
+  if every second one is declared to copy the one before. That follows from README.md's "a bit or
+  two" for each original and source, but its example is 30 MB.
