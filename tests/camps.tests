@@ -1,14 +1,10 @@
 // Many careful sources against a small family, which is limit 4 in README.md. What the user
 // confirms shows which camp to believe.
 import copycat { Claims, Options, Report, analyze }
-import ./helpers { accuracy, members }
+import ./helpers { accuracy, members, yes_or_no }
 import ./worlds { Clan, Plan }
 
 const mirrors: List<Text> = ["mirror0", "mirror1", "mirror2", "mirror3"]
-
-fn value(subject: Int, is_wrong: Bool = false) -> Str {
-  if (subject % 2 == 0) != is_wrong { "yes" } else { "no" }
-}
 
 // The mirrors are wrong on two subjects in seven. The careful sources take turns to slip, so no two
 // of them share a mistake.
@@ -20,21 +16,21 @@ fn contest(careful: Size, confirmed: Size, are_first_hand: Bool = false) -> Repo
 
   for subject in 0..1000 {
     for mirror in mirrors {
-      claims.add(mirror, "{subject}", value(subject, subject % 7 < 2))
+      claims.add(mirror, "{subject}", yes_or_no(subject, subject % 7 < 2))
     }
 
     for number in 0..careful {
-      claims.add("careful{number}", "{subject}", value(subject, subject % careful == number))
+      claims.add("careful{number}", "{subject}", yes_or_no(subject, subject % careful == number))
     }
 
-    if subject < confirmed { claims.confirm("{subject}", value(subject)) }
+    if subject < confirmed { claims.confirm("{subject}", yes_or_no(subject)) }
   }
 
   analyze(claims, Options { wrong_values: 1 })
 }
 
 fn expect_the_careful_to_win(report: Report) {
-  for subject in 0..1000 { expect report.answer("{subject}")?.value == value(subject) }
+  for subject in 0..1000 { expect report.answer("{subject}")?.value == yes_or_no(subject) }
   expect members(report) == [mirrors]
 }
 
@@ -61,7 +57,7 @@ test "forty beat them with nothing confirmed, if they're declared first-hand" {
   before = contest(careful: 40, confirmed: 0)
   expect List
       .filled_by(1000, at => at)
-      .count(subject => before.answer("{subject}")?.value != value(subject))
+      .count(subject => before.answer("{subject}")?.value != yes_or_no(subject))
     == 286
 
   after = contest(careful: 40, confirmed: 0, are_first_hand: true)

@@ -52,6 +52,11 @@ pub fn members(report: Report) -> List<List<Text>> {
   report.families().map(family => family.sources)
 }
 
+// The truth is "yes" for an even subject, and "no" for an odd one.
+pub fn yes_or_no(subject: Int, is_wrong: Bool = false) -> Str {
+  if (subject % 2 == 0) != is_wrong { "yes" } else { "no" }
+}
+
 type Small = u8 where it < 8
 type Value = u8 where it < 3
 

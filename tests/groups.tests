@@ -1,0 +1,98 @@
+// Sources are in one group if a subject or a declaration joins them, directly or through others.
+// Each group gets exactly the results that it gets alone.
+import copycat { Claims, Options, Report, analyze }
+import ./directories { mirrored_town, numbered, wrong_answers }
+import ./helpers { members, yes_or_no }
+
+// The towns have no name or subject in common.
+fn together(towns: [Claims]) -> Claims {
+  var all = Claims.new()
+  for town in towns { add_town(edit all, town, "") }
+  all
+}
+
+// Adds a town, with `suffix` after each of its names and subjects.
+fn add_town(edit all: Claims, town: Claims, suffix: Str) {
+  for source, values in town.by_source {
+    for subject, value in values { all.add(source + suffix, subject + suffix, value) }
+  }
+
+  for subject, value in town.confirmed { all.confirm(subject + suffix, value) }
+  for source in town.declared.first_hand { all.declare_first_hand(source + suffix) }
+  for source, originals in town.declared.originals.targets {
+    for original in originals { all.declare_copier(source + suffix, original + suffix) }
+  }
+}
+
+fn expect_the_results_of(towns: [Claims], report: Report) {
+  var has_settled = true
+  for town in towns {
+    alone = analyze(town, report.options)
+    has_settled = has_settled and alone.has_settled()
+    for answer in alone.answers() { expect report.answer(answer.subject) == answer }
+    sources = alone.sources()
+    for at, source in sources {
+      expect report.accuracy(source) == alone.accuracy(source)
+      for other in sources[..at] {
+        expect report.pair(source, other) == alone.pair(source, other)
+      }
+    }
+
+    expect report.families().filter(family => sources.has(family.sources[0])) == alone.families()
+    expect report.doubts().filter(doubt => sources.has(doubt.0)) == alone.doubts()
+  }
+
+  expect report.has_settled() == has_settled
+}
+
+// Twenty sources that are 70% right, and never make the same mistake.
+fn far_town() -> Claims {
+  var claims = Claims.new()
+  for subject in 0..200 {
+    for source in 0..20 {
+      is_slip = (subject + source) % 20 < 6
+      value = if is_slip { "slip{source}-{subject}" } else { "truefar{subject}" }
+      claims.add("Far{source}", "far{subject}", value)
+    }
+  }
+
+  claims
+}
+
+test "another town doesn't hand the vote to the mirrors" {
+  towns = [mirrored_town(), far_town()]
+  report = analyze(together(towns))
+  expect report.answers().size == 400 and wrong_answers(report) == 0
+  expect members(report) == [numbered("Mirror", 10)]
+  expect_the_results_of(towns, report)
+}
+
+test "confirming another town's values doesn't undo the confirmations in this one" {
+  set_time_limit(120s)
+  var near = Claims.new(), far = Claims.new()
+  for subject in 0..1000 {
+    for source in 0..20 {
+      near.add("Careful{source}", "{subject}", yes_or_no(subject, subject % 20 == source))
+    }
+
+    for mirror in numbered("Mirror", 4) {
+      near.add(mirror, "{subject}", yes_or_no(subject, subject % 7 < 2))
+    }
+  }
+
+  for subject in 1000..2000 {
+    for source in 0..3 {
+      far.add("Far{source}", "{subject}", yes_or_no(subject, subject / 5.pow(source) % 5 == 0))
+    }
+  }
+
+  for subject in 0..20 { near.confirm("{subject}", yes_or_no(subject)) }
+  for subject in 1001..=1020 { far.confirm("{subject}", yes_or_no(subject)) }
+  report = analyze(together([near, far]), Options { wrong_values: 1 })
+  for subject in 0..1000 {
+    expect report.answer("{subject}")?.value == yes_or_no(subject)
+  }
+
+  expect members(report) == [numbered("Mirror", 4)]
+  expect_the_results_of([near, far], report)
+}
