@@ -1,12 +1,7 @@
 # Notes
 
 ## Open questions about the spec
-- What if a rename would merge two sources whose declarations contradict each other? The ticket
-  gives the merged source the declarations of both, and only refuses different values. But if one
-  copies the other, directly or through others, it would copy itself, and if one is first-hand and
-  the other a copier, it would be both. I kept rule 12, so those renames are refused, and I can
-  withdraw a declaration and try again. Should a rename drop a declaration instead, at least where
-  one of the two directly copies the other?
+None.
 
 ## Rules that must always hold
 I can declare that a source *copies* others, or that it's *first-hand*. Two sources are *kin* if, by
@@ -18,6 +13,9 @@ by two that differ and aren't kin.
 
 A confirmed subject is a *common mistake* if no source gave the confirmed value, and two first-hand
 sources gave the same wrong value.
+
+Sources are in one *group* if they mention the same subject or a declaration joins them, directly or
+through others.
 
 1. A value that I confirmed is the answer, however many sources say otherwise. A wrong value that
    two sources share on that subject is always marked as a mistake, and counts as evidence.
@@ -63,6 +61,8 @@ sources gave the same wrong value.
 15. A rename loses no claim and invents none, and leaves every other source's claims alone.
 16. After a rename, the report is the one that I'd have got by using the new name from the start.
 17. A rename that's refused changes nothing.
+18. Each group gets exactly the results that it gets alone, whatever I add, confirm or declare in
+    another. The report has settled if every group has.
 
 ## Other rules
 - Two sources differ even if they overlap too little to be judged.
@@ -103,8 +103,10 @@ sources gave the same wrong value.
   a confirmed subject, under a seventh of what it shares is opposed, and it differs more than twice
   as often as it shares an opposed value. If confirmations start both sources above 88.5%, it's
   enough that they differ once.
-- Subjects that a source never mentioned still teach the package about other sources, such as
-  which of them differ, and about common mix-ups, so they can move its results indirectly.
+- Within a group, subjects that a source never mentioned still teach the package about other
+  sources, such as which of them differ, and about common mix-ups, so they can move its results
+  indirectly.
+- A declaration joins groups even through a name that made no claim.
 - Confirming a subject again replaces the earlier value. A confirmed value needs no source.
 - Two members of a family can be undecided or independent as a pair, if they're kin or a third
   links them. Two first-hand sources are only in one family through a third.

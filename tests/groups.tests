@@ -2,7 +2,9 @@
 // Each group gets exactly the results that it gets alone.
 import copycat { Claims, Options, Report, analyze }
 import ./directories { mirrored_town, numbered, wrong_answers }
-import ./helpers { members, yes_or_no }
+import ./helpers { Declared, members, yes_or_no }
+import ./plain
+import ./worlds { Clan, Plan }
 
 // The towns have no name or subject in common.
 fn together(towns: [Claims]) -> Claims {
@@ -95,4 +97,38 @@ test "confirming another town's values doesn't undo the confirmations in this on
 
   expect members(report) == [numbered("Mirror", 4)]
   expect_the_results_of([near, far], report)
+}
+
+test "each group gets the results that it gets alone" (first: Declared, second: Declared) {
+  var claims = Claims.new()
+  add_town(edit claims, first.claims(), "a")
+  add_town(edit claims, second.claims(), "b")
+  options = Options { min_overlap: 2, max_rounds: each(1, 2, 100) }
+  expect_the_results_of(plain.groups(claims), analyze(claims, options))
+}
+
+// These start in different ways and take different numbers of rounds, and all use the same values.
+const plans: List<Plan> = [
+  Plan { clans: [Clan {}] },
+  Plan { clans: [Clan { copy_rate: 1.0 }], values: 2 },
+  Plan { clans: [Clan { is_chain: true }], coverage: 0.6 },
+  Plan { loners: List.filled(15, 0.9) + [0.7], values: 2 },
+  Plan { loners: List.filled(12, 0.9), clans: [Clan { copiers: 3, copy_rate: 0.97 }], values: 2 },
+  Plan { loners: [0.85, 0.85, 0.85, 0.02, 0.02], clans: [Clan { copiers: 4 }] },
+]
+
+test "that holds for drawn towns of every kind, whatever is confirmed or declared in each" {
+  set_time_limit(120s)
+  seed = each(0..6)
+  var claims = Claims.new()
+  for at, plan in plans {
+    var world = plan.world(seed)
+    turn = seed + at
+    world.confirm_disputed([0, 3, 20][turn % 3])
+    if turn % 6 == 1 { world.declare_copiers() }
+    if turn % 6 == 3 { world.declare_first_hand() }
+    add_town(edit claims, world.claims, " of {at}")
+  }
+
+  expect_the_results_of(plain.groups(claims), analyze(claims, Options { max_rounds: each(2, 100) }))
 }

@@ -1,5 +1,5 @@
-// The rules on kin, common mistakes and opposed values, worked out from the claims in the plainest
-// way.
+// The rules on kin, groups, common mistakes and opposed values, worked out from the claims in the
+// plainest way.
 import copycat { Claims }
 
 // Returns all that a source copies, directly or through others.
@@ -22,6 +22,43 @@ pub fn are_both_first_hand(claims: Claims, first: Str, second: Str) -> Bool {
   first != second
     and claims.declared.first_hand.has(first)
     and claims.declared.first_hand.has(second)
+}
+
+fn are_joined(claims: Claims, first: Str, second: Str) -> Bool {
+  claims.declared.originals.has(first, second)
+    or claims.declared.originals.has(second, first)
+    or (claims.by_source.get(first) is some(ours)
+      and ours.any((subject, _) => claims.value(second, subject) is not none))
+}
+
+// Returns each group's own claims, confirmations and declarations.
+pub fn groups(claims: Claims) -> List<Claims> {
+  declared = claims.declared
+  names = claims.by_source.keys() + declared.originals.targets.keys() + declared.copiers.targets.keys()
+  var done = List<Text>(), all = List<Claims>()
+  for first in claims.by_source.keys() {
+    if done.has(first) { continue }
+    var members: List<Text> = [first], group = Claims.new()
+    while names.first_where(
+      name => not members.has(name) and members.any(each => are_joined(claims, name, each))
+    ) is some(next) {
+      members.push(next)
+    }
+
+    for name in members {
+      if declared.first_hand.has(name) { group.declare_first_hand(name) }
+      for original in declared.originals.of(name) { group.declare_copier(name, original) }
+      for subject, value in claims.by_source.get(name) else continue {
+        group.add(name, subject, value)
+        if claims.confirmed.get(subject) is some(truth) { group.confirm(subject, truth) }
+      }
+    }
+
+    done.append(members)
+    all.push(group)
+  }
+
+  all
 }
 
 pub fn is_common_mistake(claims: Claims, subject: Str) -> Bool {
