@@ -76,6 +76,8 @@ pub data Grounds {
   ranks: Ranks,
   hearing: Hearing,
   rarity: Rarity,
+  // For each source, whether the vote that it takes part in is still doubted.
+  in_opening: SideTable<SourceId, Bool>,
 }
 
 pub fn Grounds.suspect(self, id: SourceId) -> Suspect {
@@ -129,6 +131,10 @@ pub spec fn Grounds.silenced_over(
 
 spec fn Grounds.vouches_for(self, id: SourceId) -> Bool { @vouched.items.get(Int(id)) else false }
 
+spec fn Grounds.is_in_opening(self, id: SourceId) -> Bool {
+  @in_opening.items.get(Int(id)) else false
+}
+
 // Each claim that's heard is discounted once for each possible original that gave the same
 // value. A claim that no original shares is the source's own work, and keeps its whole vote.
 //
@@ -137,15 +143,10 @@ spec fn Grounds.vouches_for(self, id: SourceId) -> Bool { @vouched.items.get(Int
 // shared mistakes in every later round. So a thin case has to wait until the vote is trusted.
 //
 // Pairs aren't stored, so this also finds which subjects are witnessed, while they're at hand.
-pub fn estimate_shares(
-  table: Table,
-  grounds: Grounds,
-  is_opening: Bool,
-  options: Options,
-) -> (Shares, Witnessed) {
+pub fn estimate_shares(table: Table, grounds: Grounds, options: Options) -> (Shares, Witnessed) {
   proved require table.is_whole() and grounds.ranks_all(table) and grounds.hearing.is_fair(table)
-  claim are_shares(result.0, table, table.sources.size, grounds, is_opening, options)
-  claim are_witnessed(result.1, table, table.sources.size, grounds, is_opening, options)
+  claim are_shares(result.0, table, table.sources.size, grounds, options)
+  claim are_witnessed(result.1, table, table.sources.size, grounds, options)
 
   var comparer = Comparer.new(table), shares = Shares.new()
   var kept = Kept.filled(table.sources, 1.0), witnessed = Witnessed.filled(table.subjects, false)
@@ -153,23 +154,23 @@ pub fn estimate_shares(
     invariant comparer.fits(table) and is_blank(kept, table)
 
     // Both results are complete for the sources so far.
-    invariant are_shares(shares, table, copier, grounds, is_opening, options)
-    invariant are_witnessed(witnessed, table, copier, grounds, is_opening, options)
+    invariant are_shares(shares, table, copier, grounds, options)
+    invariant are_witnessed(witnessed, table, copier, grounds, options)
 
     var originals = comparer.originals(table, copier, grounds, options)
-    if is_opening { originals.retain(each => not each.is_thin) }
+    if grounds.in_opening[copier] { originals.retain(each => not each.is_thin) }
     note_discounts(edit kept, originals)
     prove every other: SourceId, _ in table.sources {
-      identical(kept[other], kept_against(table, grounds, copier, other, is_opening, options))
+      identical(kept[other], kept_against(table, grounds, copier, other, options))
     }
 
     prove every pick in table.picks_of(copier) {
       identical(
         share_by(kept, table, grounds, copier, pick),
-        share_of(table, grounds, copier, pick, is_opening, options),
+        share_of(table, grounds, copier, pick, options),
       )
     } by {
-      share_by_is_share_of(kept, table, grounds, copier, pick, is_opening, options)
+      share_by_is_share_of(kept, table, grounds, copier, pick, options)
     }
 
     shares.push(own_shares(table, grounds, copier, kept))
@@ -263,13 +264,12 @@ pub spec fn are_shares(
   table: Table,
   count: Int,
   grounds: Grounds,
-  is_opening: Bool,
   options: Options,
 ) -> Bool {
   shares.items.size == count and every copier: SourceId, source in table.sources {
     if Int(copier) < count {
       shares[copier].size == source.picks.size and every at, pick in source.picks {
-        identical(shares[copier][at], share_of(table, grounds, copier, pick, is_opening, options))
+        identical(shares[copier][at], share_of(table, grounds, copier, pick, options))
       }
     }
   }
@@ -280,21 +280,12 @@ pub spec fn share_of(
   grounds: Grounds,
   copier: SourceId,
   pick: CandidateId,
-  is_opening: Bool,
   options: Options,
 ) -> F64 {
   if grounds.hearing.leaves_out(table, copier, pick) { return 0.0 }
-  share =
-    share_left(table, grounds, copier, grounds.hearing.voters_of(table, pick), is_opening, options)
+  share = share_left(table, grounds, copier, grounds.hearing.voters_of(table, pick), options)
   if not grounds.hearing.silences_any(pick) { return share }
-  share * share_left(
-    table,
-    grounds,
-    copier,
-    grounds.silenced_over(table, copier, pick),
-    is_opening,
-    options,
-  )
+  share * share_left(table, grounds, copier, grounds.silenced_over(table, copier, pick), options)
 }
 
 // What's left of a vote, after the discount for each of the voters that agree with it.
@@ -303,12 +294,11 @@ pub spec fn share_left(
   grounds: Grounds,
   copier: SourceId,
   voters: [SourceId],
-  is_opening: Bool,
   options: Options,
 ) -> F64 {
   last = voters.last() else return 1.0
-  before = share_left(table, grounds, copier, voters[..voters.size - 1], is_opening, options)
-  before * kept_against(table, grounds, copier, last, is_opening, options)
+  before = share_left(table, grounds, copier, voters[..voters.size - 1], options)
+  before * kept_against(table, grounds, copier, last, options)
 }
 
 // The share of a vote that's kept where one other source agrees with it.
@@ -317,14 +307,14 @@ spec fn kept_against(
   grounds: Grounds,
   copier: SourceId,
   other: SourceId,
-  is_opening: Bool,
   options: Options,
 ) -> F64 {
   opaque
   seen = evidence_between(table, grounds, copier, other)
   if seen.overlap < options.min_overlap or seen.is_cleared() { return 1.0 }
   if not grounds.outranks(other, copier) { return 1.0 }
-  if is_opening and seen.is_thin(grounds.vouches_for(copier) and grounds.vouches_for(other)) {
+  if grounds.is_in_opening(copier)
+      and seen.is_thin(grounds.vouches_for(copier) and grounds.vouches_for(other)) {
     return 1.0
   }
 

@@ -43,12 +43,8 @@ pub spec fn Estimate.follows_from(self, table: Table, options: Options) -> Bool 
     and @grounds.hearing.is_fair(table)
     and voting.are_accuracies(@accuracies, table, @beliefs, @witnessed)
     and voting.honors_confirmations(@beliefs, table)
-    and any is_opening: Bool {
-      copying.are_shares(@shares, table, table.sources.size, @grounds, is_opening, options)
-        and copying.are_witnessed(
-          @witnessed, table, table.sources.size, @grounds, is_opening, options,
-        )
-    }
+    and copying.are_shares(@shares, table, table.sources.size, @grounds, options)
+    and copying.are_witnessed(@witnessed, table, table.sources.size, @grounds, options)
 }
 
 pub fn Estimate.new(table: Table, options: Options) -> Estimate {
@@ -148,7 +144,16 @@ fn Estimate.start(table: Table, options: Options) -> Estimate {
   peers = copying.count_peers(table, options)
   standings = opposition.standings(table)
   vouched = copying.vouch(accuracies)
-  grounds = Grounds { peers, standings, vouched, ranks, hearing, rarity: Rarity {} }
+  grounds = Grounds {
+    peers,
+    standings,
+    vouched,
+    ranks,
+    hearing,
+    rarity: Rarity {},
+    in_opening: SideTable.new(),
+  }
+
   Estimate { grounds, shares, witnessed: voting.mentioned_twice(table), beliefs, accuracies }
 }
 
@@ -181,8 +186,9 @@ fn Estimate.improve(
     @grounds.hearing = Hearing.new(table, @grounds.ranks)
   }
 
+  @grounds.in_opening = SideTable.filled(table.sources, is_opening)
   @grounds.rarity = Rarity.new(table, mixups, @beliefs, @shares, @witnessed, opening, round)
-  (shares, witnessed) = copying.estimate_shares(table, @grounds, is_opening, options)
+  (shares, witnessed) = copying.estimate_shares(table, @grounds, options)
   beliefs = voting.estimate_beliefs(table, @accuracies, shares, options)
   accuracies = voting.estimate_accuracies(table, beliefs, witnessed)
 

@@ -251,9 +251,7 @@ spec fn Report.describes(self, candidate: Candidate, id: CandidateId) -> Bool {
 
 spec fn Report.is_share(self, share: F64, voter: SourceId, id: CandidateId) -> Bool {
   if @table.kinship.is_first_hand(voter) { return identical(share, 1.0) }
-  any is_opening: Bool {
-    identical(share, copying.share_of(@table, @estimate.grounds, voter, id, is_opening, @options))
-  }
+  identical(share, copying.share_of(@table, @estimate.grounds, voter, id, @options))
 }
 
 // What every Answer promises, in terms of the claims that the user gave.

@@ -88,12 +88,11 @@ pub spec fn are_witnessed(
   table: Table,
   count: Int,
   grounds: Grounds,
-  is_opening: Bool,
   options: Options,
 ) -> Bool {
   witnessed.items.size == table.subjects.size and every id: SubjectId, _ in table.subjects {
     witnessed[id] == any copier: SourceId, _ in table.sources {
-      Int(copier) < count and has_witness(table, grounds, copier, id, is_opening, options)
+      Int(copier) < count and has_witness(table, grounds, copier, id, options)
     }
   }
 }
@@ -103,17 +102,11 @@ spec fn has_witness(
   grounds: Grounds,
   copier: SourceId,
   subject: SubjectId,
-  is_opening: Bool,
   options: Options,
 ) -> Bool {
   table.speaks_of(copier, subject) and any other: SourceId, _ in table.sources {
     table.speaks_of(other, subject)
       and grounds.outranks(other, copier)
-      and can_witness(
-        table,
-        copier,
-        other,
-        kept_against(table, grounds, copier, other, is_opening, options),
-      )
+      and can_witness(table, copier, other, kept_against(table, grounds, copier, other, options))
   }
 }

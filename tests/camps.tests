@@ -30,7 +30,10 @@ fn contest(careful: Size, confirmed: Size, are_first_hand: Bool = false) -> Repo
 }
 
 fn expect_the_careful_to_win(report: Report) {
-  for subject in 0..1000 { expect report.answer("{subject}")?.value == yes_or_no(subject) }
+  for subject in 0..1000 {
+    expect report.answer("{subject}")?.value == yes_or_no(subject)
+  }
+
   expect members(report) == [mirrors]
 }
 

@@ -34,7 +34,8 @@ fn are_joined(claims: Claims, first: Str, second: Str) -> Bool {
 // Returns each group's own claims, confirmations and declarations.
 pub fn groups(claims: Claims) -> List<Claims> {
   declared = claims.declared
-  names = claims.by_source.keys() + declared.originals.targets.keys() + declared.copiers.targets.keys()
+  names =
+    claims.by_source.keys() + declared.originals.targets.keys() + declared.copiers.targets.keys()
   var done = List<Text>(), all = List<Claims>()
   for first in claims.by_source.keys() {
     if done.has(first) { continue }

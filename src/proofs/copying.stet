@@ -168,30 +168,18 @@ proof fn product_is_share_left(
   grounds: Grounds,
   copier: SourceId,
   voters: [SourceId],
-  is_opening: Bool,
   options: Options,
   kept: Kept,
 ) {
   require every voter in voters {
     Int(voter) < kept.items.size
-      and identical(kept[voter], kept_against(table, grounds, copier, voter, is_opening, options))
+      and identical(kept[voter], kept_against(table, grounds, copier, voter, options))
   }
 
-  claim identical(
-    product(kept, voters),
-    share_left(table, grounds, copier, voters, is_opening, options),
-  )
+  claim identical(product(kept, voters), share_left(table, grounds, copier, voters, options))
 
   if voters.size > 0 {
-    product_is_share_left(
-      table,
-      grounds,
-      copier,
-      voters[..voters.size - 1],
-      is_opening,
-      options,
-      kept,
-    )
+    product_is_share_left(table, grounds, copier, voters[..voters.size - 1], options, kept)
   }
 }
 
@@ -201,24 +189,23 @@ proof fn share_by_is_share_of(
   grounds: Grounds,
   copier: SourceId,
   pick: CandidateId,
-  is_opening: Bool,
   options: Options,
 ) {
   require table.is_whole(), grounds.hearing.is_fair(table), Int(pick) < table.candidates.size
   require kept.items.size == table.sources.size,
     every other: SourceId, _ in table.sources {
-      identical(kept[other], kept_against(table, grounds, copier, other, is_opening, options))
+      identical(kept[other], kept_against(table, grounds, copier, other, options))
     }
 
   claim identical(
     share_by(kept, table, grounds, copier, pick),
-    share_of(table, grounds, copier, pick, is_opening, options),
+    share_of(table, grounds, copier, pick, options),
   )
 
   spec heard = grounds.hearing.voters_of(table, pick)
   spec silenced = grounds.silenced_over(table, copier, pick)
-  product_is_share_left(table, grounds, copier, heard, is_opening, options, kept)
-  product_is_share_left(table, grounds, copier, silenced, is_opening, options, kept)
+  product_is_share_left(table, grounds, copier, heard, options, kept)
+  product_is_share_left(table, grounds, copier, silenced, options, kept)
 }
 
 // A vote that's heard is whole if it's spared by everyone who gave the same value.
@@ -228,7 +215,6 @@ pub proof fn spared_vote_is_whole(
   grounds: Grounds,
   copier: SourceId,
   pick: CandidateId,
-  is_opening: Bool,
   options: Options,
 ) {
   require table.lists(claims), opposition.are_standings(grounds.standings, table)
@@ -239,7 +225,7 @@ pub proof fn spared_vote_is_whole(
   }
 
   claim if is_spared and not grounds.hearing.leaves_out(table, copier, pick) {
-    share_of(table, grounds, copier, pick, is_opening, options) == 1.0
+    share_of(table, grounds, copier, pick, options) == 1.0
   }
 
   spec heard = grounds.hearing.voters_of(table, pick)
@@ -252,15 +238,11 @@ pub proof fn spared_vote_is_whole(
   )
   prove every other in heard { Int(other) < table.sources.size }
   prove every other in silenced { Int(other) < table.sources.size }
-  spared_voters_take_nothing(table, claims, grounds, copier, heard, is_opening, options)
-  spared_voters_take_nothing(table, claims, grounds, copier, silenced, is_opening, options)
-  prove if is_spared {
-    share_left(table, grounds, copier, heard, is_opening, options) == 1.0
-  }
+  spared_voters_take_nothing(table, claims, grounds, copier, heard, options)
+  spared_voters_take_nothing(table, claims, grounds, copier, silenced, options)
+  prove if is_spared { share_left(table, grounds, copier, heard, options) == 1.0 }
 
-  prove if is_spared {
-    share_left(table, grounds, copier, silenced, is_opening, options) == 1.0
-  }
+  prove if is_spared { share_left(table, grounds, copier, silenced, options) == 1.0 }
 }
 
 // A voter that's undecided or cleared with the copier takes nothing from its vote, whoever else
@@ -271,13 +253,12 @@ pub proof fn spared_voter_takes_nothing(
   grounds: Grounds,
   copier: SourceId,
   other: SourceId,
-  is_opening: Bool,
   options: Options,
 ) {
   require table.lists(claims), opposition.are_standings(grounds.standings, table)
   require Int(copier) < table.sources.size, Int(other) < table.sources.size
   claim if are_spared(table.sources[copier].name, table.sources[other].name, claims, options) {
-    identical(kept_against(table, grounds, copier, other, is_opening, options), 1.0)
+    identical(kept_against(table, grounds, copier, other, options), 1.0)
   }
 
   evidence_matches_claims(table, claims, grounds, copier, other)
@@ -289,7 +270,6 @@ proof fn spared_voters_take_nothing(
   grounds: Grounds,
   copier: SourceId,
   voters: [SourceId],
-  is_opening: Bool,
   options: Options,
 ) {
   require table.lists(claims), opposition.are_standings(grounds.standings, table)
@@ -298,16 +278,16 @@ proof fn spared_voters_take_nothing(
   claim if every voter in voters {
     are_spared(table.sources[copier].name, table.sources[voter].name, claims, options)
   } {
-    share_left(table, grounds, copier, voters, is_opening, options) == 1.0
+    share_left(table, grounds, copier, voters, options) == 1.0
   }
 
   if every voter in voters {
     are_spared(table.sources[copier].name, table.sources[voter].name, claims, options)
   } {
     prove every voter in voters {
-      identical(kept_against(table, grounds, copier, voter, is_opening, options), 1.0)
+      identical(kept_against(table, grounds, copier, voter, options), 1.0)
     } by {
-      spared_voter_takes_nothing(table, claims, grounds, copier, voter, is_opening, options)
+      spared_voter_takes_nothing(table, claims, grounds, copier, voter, options)
     }
   }
 }
@@ -320,7 +300,6 @@ pub proof fn spared_pair_are_witnesses(
   second: SourceId,
   subject: SubjectId,
   witnessed: Witnessed,
-  is_opening: Bool,
   options: Options,
 ) {
   require table.lists(claims), opposition.are_standings(grounds.standings, table)
@@ -329,7 +308,7 @@ pub proof fn spared_pair_are_witnesses(
 
   spec ours = table.sources[first].name
   spec theirs = table.sources[second].name
-  claim if are_witnessed(witnessed, table, table.sources.size, grounds, is_opening, options)
+  claim if are_witnessed(witnessed, table, table.sources.size, grounds, options)
       and first != second
       and table.speaks_of(first, subject)
       and table.speaks_of(second, subject)
@@ -340,6 +319,6 @@ pub proof fn spared_pair_are_witnesses(
 
   tables.kinship_matches_claims(table, claims, first, second)
   evidence_matches_claims(table, claims, grounds, first, second)
-  spared_voter_takes_nothing(table, claims, grounds, first, second, is_opening, options)
-  spared_voter_takes_nothing(table, claims, grounds, second, first, is_opening, options)
+  spared_voter_takes_nothing(table, claims, grounds, first, second, options)
+  spared_voter_takes_nothing(table, claims, grounds, second, first, options)
 }

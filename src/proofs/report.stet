@@ -29,8 +29,7 @@ proof fn Report.spared_vote_is_whole(self, voter: SourceId, at: Size) {
 
   prove @table.votes_for(voter, pick)
   prove if is_spared { heard.has(voter) }
-  copying.spared_vote_is_whole(@table, @claims, @estimate.grounds, voter, pick, true, @options)
-  copying.spared_vote_is_whole(@table, @claims, @estimate.grounds, voter, pick, false, @options)
+  copying.spared_vote_is_whole(@table, @claims, @estimate.grounds, voter, pick, @options)
 }
 
 proof fn Report.shares_honor_declarations(
@@ -143,10 +142,7 @@ proof fn Report.check_matches_claims(self, id: SourceId, pick: CandidateId) {
     }
   } by {
     copying.spared_pair_are_witnesses(
-      @table, @claims, @estimate.grounds, id, other, subject, @estimate.witnessed, true, @options,
-    )
-    copying.spared_pair_are_witnesses(
-      @table, @claims, @estimate.grounds, id, other, subject, @estimate.witnessed, false, @options,
+      @table, @claims, @estimate.grounds, id, other, subject, @estimate.witnessed, @options,
     )
   }
 }
