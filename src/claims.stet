@@ -152,6 +152,19 @@ pub fn Claims.rename_source(edit self, old_name: Str, new_name: Str) fails Confl
   }
 }
 
+// Returns some sources' claims, the confirmations of their subjects, and these declarations.
+internal fn Claims.only(self, sources: [Text], take declared: Declarations) -> Claims {
+  by_source = Map.of(sources, source => (source, @by_source[source]))
+  var confirmed = Map<Text, Text>()
+  for _, values in by_source {
+    for subject, _ in values {
+      if @confirmed.get(subject) is some(truth) { confirmed[subject] = truth }
+    }
+  }
+
+  Claims { by_source, confirmed, declared }
+}
+
 fn add_values(edit values: Map<Text, Text>, more: Map<Text, Text>) {
   claim every subject: Text {
     values.get(subject) == (more.get(subject) else (old values).get(subject))

@@ -22,8 +22,14 @@ pub type Ranks = SideTable<SourceId, Int>
 pub fn rank(table: Table, accuracies: Accuracies) -> Ranks {
   claim result.items.size == table.sources.size and result.items.all_distinct(place => place)
 
+  rank_by(table, id => (not table.kinship.is_first_hand(id), -accuracies[id]))
+}
+
+pub fn rank_by<Key: Ordered>(table: Table, key: fn(SourceId) -> Key) -> Ranks {
+  claim result.items.size == table.sources.size and result.items.all_distinct(place => place)
+
   var order = List.filled_by(table.sources.size, at => SourceId.at(table.sources, at))
-  order.sort_by(id => (not table.kinship.is_first_hand(id), -accuracies[id]))
+  order.sort_by(key)
   var ranks = Ranks.filled(table.sources, 0)
   for place, id in order {
     invariant ranks.items.size == table.sources.size
@@ -78,6 +84,33 @@ pub data Grounds {
   rarity: Rarity,
   // For each source, whether the vote that it takes part in is still doubted.
   in_opening: SideTable<SourceId, Bool>,
+}
+
+// Returns grounds with room for every source, for `adopt` to fill.
+pub fn Grounds.blank(table: Table) -> Grounds {
+  Grounds {
+    peers: Peers.filled(table.sources, 0),
+    standings: Standings.new(),
+    vouched: Vouched.filled(table.sources, false),
+    ranks: Ranks.filled(table.sources, 0),
+    hearing: Hearing.empty(),
+    rarity: Rarity {
+      coincidences: SideTable.filled(table.sources, []),
+      are_right: SideTable.filled(table.candidates, false),
+      accuracies: Accuracies.filled(table.sources, 0.0),
+    },
+    in_opening: SideTable.filled(table.sources, false),
+  }
+}
+
+// Takes over all that `other` has about one source, whose id is `there` in its table.
+pub fn Grounds.adopt(edit self, here: SourceId, other: Grounds, there: SourceId) {
+  @peers[here] = other.peers[there]
+  @vouched[here] = other.vouched[there]
+  @ranks[here] = other.ranks[there]
+  @rarity.coincidences[here] = other.rarity.coincidences[there]
+  @rarity.accuracies[here] = other.rarity.accuracies[there]
+  @in_opening[here] = other.in_opening[there]
 }
 
 pub fn Grounds.suspect(self, id: SourceId) -> Suspect {

@@ -1,5 +1,9 @@
 // Alternates between the estimates, each of which depends on the others, until they settle.
+part merging
+
+import ./claims { Claims }
 import ./copying { Grounds }
+import ./groups { Group }
 import ./hearing { Hearing }
 import ./hindsight { Hindsight }
 import ./mixups { Mixups, estimate_mixups }
@@ -7,7 +11,7 @@ import ./opening { Opening }
 import ./opposition
 import ./options { Options, Positive }
 import ./rarity { Rarity }
-import ./table { Table }
+import ./table { SourceId, Table }
 import ./voting { Accuracies, Beliefs, Scores, Shares, Witnessed }
 
 // A round that moves no estimate by more than this is the last.
@@ -27,6 +31,8 @@ const least_lead = 0.7
 pub data Estimate {
   // What `shares` and `witnessed` were worked out from.
   grounds: Grounds,
+  // The accuracies that the votes were counted with, which are those of the round before.
+  weights: Accuracies,
   shares: Shares,
   witnessed: Witnessed,
   beliefs: Beliefs,
@@ -47,7 +53,17 @@ pub spec fn Estimate.follows_from(self, table: Table, options: Options) -> Bool 
     and copying.are_witnessed(@witnessed, table, table.sources.size, @grounds, options)
 }
 
-pub fn Estimate.new(table: Table, options: Options) -> Estimate {
+pub fn Estimate.new(claims: Claims, table: Table, options: Options) -> Estimate {
+  proved require table.is_whole()
+  claim result.follows_from(table, options)
+
+  all = groups.find(table, claims.declared)
+  if all.size > 1 { return Estimate.by_group(claims, table, all, options) }
+  Estimate.of_group(table, options)
+}
+
+// Much of this is decided once for the whole table, so that has to be a single group.
+fn Estimate.of_group(table: Table, options: Options) -> Estimate {
   proved require table.is_whole()
   claim result.follows_from(table, options)
 
@@ -107,7 +123,7 @@ fn Estimate.settled(
   claim result.follows_from(table, options) and result.rounds <= max_rounds
 
   for round in 0..max_rounds {
-    @improve(table, mixups, opening, round, options)
+    self = @improved(table, mixups, opening, round, options)
     if @has_settled { break }
   }
 
@@ -154,54 +170,66 @@ fn Estimate.start(table: Table, options: Options) -> Estimate {
     in_opening: SideTable.new(),
   }
 
-  Estimate { grounds, shares, witnessed: voting.mentioned_twice(table), beliefs, accuracies }
+  witnessed = voting.mentioned_twice(table)
+  Estimate { grounds, weights: accuracies, shares, witnessed, beliefs, accuracies }
 }
 
 // Goes back to the first vote, with these shares in place of whole votes.
-fn Estimate.restarted(self, table: Table, take weights: Shares, options: Options) -> Estimate {
+fn Estimate.restarted(self, table: Table, take given: Shares, options: Options) -> Estimate {
   proved require table.is_whole()
 
   accuracies = voting.starting_accuracies(table)
-  shares = @grounds.hearing.applied_to(table, weights)
+  shares = @grounds.hearing.applied_to(table, given)
   beliefs = voting.estimate_beliefs(table, accuracies, shares, options)
   witnessed = voting.mentioned_twice(table)
-  Estimate { grounds: @grounds, shares, witnessed, beliefs, accuracies }
+  Estimate { grounds: @grounds, weights: accuracies, shares, witnessed, beliefs, accuracies }
 }
 
-fn Estimate.improve(
-  edit self,
+fn Estimate.improved(
+  take self,
   table: Table,
   mixups: Mixups,
   opening: Opening,
   round: Int,
   options: Options,
-) {
+) -> Estimate {
   proved require table.is_whole() and opposition.are_standings(@grounds.standings, table)
   proved require round == 0 or (@grounds.ranks_all(table) and @grounds.hearing.is_fair(table))
-  claim @follows_from(table, options) and @rounds == round + 1
+  claim result.follows_from(table, options) and result.rounds == round + 1
 
-  is_opening = opening == :wary and round < opening_rounds
+  var grounds = take @grounds
   if round < ranking_rounds {
-    @grounds.ranks = copying.rank(table, @accuracies)
-    @grounds.hearing = Hearing.new(table, @grounds.ranks)
+    grounds.ranks = copying.rank(table, @accuracies)
+    grounds.hearing = Hearing.new(table, grounds.ranks)
   }
 
-  @grounds.in_opening = SideTable.filled(table.sources, is_opening)
-  @grounds.rarity = Rarity.new(table, mixups, @beliefs, @shares, @witnessed, opening, round)
-  (shares, witnessed) = copying.estimate_shares(table, @grounds, options)
-  beliefs = voting.estimate_beliefs(table, @accuracies, shares, options)
+  is_opening = opening == :wary and round < opening_rounds
+  grounds.in_opening = SideTable.filled(table.sources, is_opening)
+  grounds.rarity = Rarity.new(table, mixups, @beliefs, @shares, @witnessed, opening, round)
+  next = Estimate.from_grounds(table, grounds, @accuracies, options)
+  has_settled = not is_opening
+    and are_close(next.accuracies.items, @accuracies.items)
+    and are_close(next.beliefs.items, @beliefs.items)
+    and are_close(next.shares.items.flat_map(own => own), @shares.items.flat_map(own => own))
+
+  Estimate { ..next, has_settled, rounds: round + 1 }
+}
+
+// Discounts the votes, counts them, and rates the sources by the result.
+fn Estimate.from_grounds(
+  table: Table,
+  take grounds: Grounds,
+  take weights: Accuracies,
+  options: Options,
+) -> Estimate {
+  proved require table.is_whole() and opposition.are_standings(grounds.standings, table)
+  proved require grounds.ranks_all(table) and grounds.hearing.is_fair(table)
+  claim result.follows_from(table, options)
+
+  (shares, witnessed) = copying.estimate_shares(table, grounds, options)
+  beliefs = voting.estimate_beliefs(table, weights, shares, options)
   accuracies = voting.estimate_accuracies(table, beliefs, witnessed)
-
-  @has_settled = not is_opening
-    and are_close(accuracies.items, @accuracies.items)
-    and are_close(beliefs.items, @beliefs.items)
-    and are_close(shares.items.flat_map(own => own), @shares.items.flat_map(own => own))
-
-  @rounds = round + 1
-  @shares = shares
-  @witnessed = witnessed
-  @beliefs = beliefs
-  @accuracies = accuracies
+  Estimate { grounds, weights, shares, witnessed, beliefs, accuracies }
 }
 
 fn are_close(a: [F64], b: [F64]) -> Bool {

@@ -49,7 +49,7 @@ pub fn Report.new(take claims: Claims, options: Options) -> Report {
   claim identical(result.claims, old claims) and identical(result.options, options)
 
   table = Table.new(claims)
-  estimate = Estimate.new(table, options)
+  estimate = Estimate.new(claims, table, options)
   Report { claims, options, table, estimate }
 }
 

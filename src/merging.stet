@@ -1,0 +1,33 @@
+// Estimates each group by itself, and puts the results together.
+//
+// A round's results follow from its grounds and weights, and no vote reaches outside its group. So
+// those are gathered from each group's last round, which is then held once more for all of them.
+part of estimate
+
+fn Estimate.by_group(claims: Claims, table: Table, all: [Group], options: Options) -> Estimate {
+  proved require table.is_whole()
+  claim result.follows_from(table, options)
+
+  var grounds = Grounds.blank(table), weights = Accuracies.filled(table.sources, 0.0)
+  var has_settled = true
+  for group in all {
+    own = claims.only(group.sources.map(id => table.sources[id].name), group.declared)
+    part = Table.new(own)
+    alone = Estimate.of_group(part, options)
+    has_settled = has_settled and alone.has_settled
+    for there: SourceId, source in part.sources {
+      here = group.sources[Int(there)]
+      weights[here] = alone.weights[there]
+      grounds.adopt(here, alone.grounds, there)
+      for at, pick in table.sources[here].picks {
+        grounds.rarity.are_right[pick] = alone.grounds.rarity.are_right[source.picks[at]]
+      }
+    }
+  }
+
+  // Each group's ranks start at 0, so they're spread out.
+  grounds.ranks = copying.rank_by(table, id => grounds.ranks[id])
+  grounds.hearing = Hearing.new(table, grounds.ranks)
+  grounds.standings = opposition.standings(table)
+  Estimate { ..Estimate.from_grounds(table, grounds, weights, options), has_settled }
+}
