@@ -1,8 +1,8 @@
 // Sources that are no better than guessing don't hide a family.
-import copycat { analyze }
+import copycat { Options, analyze }
 import ./directories { mirrored_town, numbered, wrong_answers }
 import ./helpers { members }
-import ./worlds { Clan, Plan }
+import ./worlds { Clan, Plan, Useless }
 
 test "sources that write every value in a format of their own don't hand the vote to mirrors" {
   var claims = mirrored_town()
@@ -21,4 +21,46 @@ test "nor do five that are 5% right" {
   loners = List.filled(4, 0.85) + List.filled(5, 0.05)
   plan = Plan { loners, clans: [Clan { copy_rate: 1.0 }], subjects: 300, values: 11 }
   expect plan.score(worlds: 20).percent_right >= 95.0
+}
+
+// Compares the reports on four of a plan's worlds, with and without the useless sources.
+fn expect_no_harm(plan: Plan, kind: Useless, count: Size) {
+  options = Options { wrong_values: plan.values - 1 }
+  var lost = 0
+  for seed in 0..4 {
+    var world = plan.world(seed)
+    before = analyze(world.claims, options)
+    world.add_useless(kind, count, plan.values)
+    after = analyze(world.claims, options)
+    lost += world.right_answers(before) - world.right_answers(after)
+    for family in members(before) {
+      expect members(after).any(found => family.all(source => found.has(source)))
+    }
+  }
+
+  expect lost * 100 <= 4 * plan.subjects
+}
+
+test "however many there are, they cost under 1% of the answers, and hide no family" {
+  set_time_limit(120s)
+  loners = List.filled(3, each(0.85, 0.99))
+  clan = Clan { copy_rate: each(1.0, 0.9) }
+  (values, kind, count) = each(
+    (11, Useless.garbled, 2),
+    (11, Useless.garbled, 20),
+    (11, Useless.guessing, 10),
+    (11, Useless.wrong, 5),
+    (2, Useless.garbled, 3),
+    (2, Useless.guessing, 4),
+    (2, Useless.wrong, 1),
+  )
+
+  expect_no_harm(Plan { loners, clans: [clan], subjects: 300, values }, kind, count)
+}
+
+// Its rivals lose nearly every vote, so they look useless too, except that they agree.
+test "a family that's useless itself is still found, and loses" {
+  clan = Clan { accuracy: 0.05, copy_rate: each(1.0, 0.9) }
+  score = Plan { clans: [clan], subjects: 200 }.score(worlds: 5)
+  expect score.percent_right >= 98.0 and score.false_accusations == 0
 }

@@ -76,6 +76,23 @@ fn World.add_source(edit self, values: [Int], clan: Int, coverage: F64, edit rng
   }
 }
 
+// How a source can be of no use: it writes each value in a format of its own, or picks any value,
+// or picks any but the true one.
+pub type Useless = garbled | guessing | wrong
+
+pub fn World.add_useless(edit self, kind: Useless, count: Size, values: Size) {
+  var rng = random.new(@clan_of.size)
+  for number in 0..count {
+    given = @truth.map(truth => match kind {
+      :garbled => values * (number + 1) + truth
+      :guessing => rng.below(values)
+      :wrong => (truth + 1 + rng.below(values - 1)) % values
+    })
+
+    @add_source(given, -1 - @clan_of.size, 1.0, edit rng)
+  }
+}
+
 // Confirms the first subjects for which the sources give more than one value.
 pub fn World.confirm_disputed(edit self, count: Size) {
   for subject, value in @truth {
