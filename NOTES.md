@@ -26,8 +26,8 @@ through others.
 5. A reported dependence lists every claim that the two sources share, and nothing else.
 6. No verdict is dependent just because two sources are right, or are kin: it takes a shared
    mistake.
-7. In most sets of claims, a wrong value doesn't win by being copied, except within these limits,
-   which README.md explains:
+7. In most sets of claims, a wrong value doesn't win by being copied, and useless sources don't
+   change that. The exceptions are these limits, which README.md explains:
    - exact or loose copies face a single dissenter, or dissenters that never differ, or they copy
      only half of their original;
    - nearly perfect sources face a family that isn't exact;
@@ -80,6 +80,10 @@ through others.
   errors. It then gets no second opinion unless it was nearly as sure of those errors as of the
   other answers that would change.
 - A source that's worse than guessing is ignored. Its vote never counts against its own value.
+- A source is *useless* if a plain vote rates it less than five points above guessing, which
+  `wrong_values` sets, and it only sides with the other losers by luck. It's *set aside*: the
+  estimate settles without it, and then goes on with every source. So it still gets an accuracy,
+  pairs and votes. Nobody is set aside if `max_rounds` is 1.
 - Five or more shared mistakes about confirmed subjects are also weighed by themselves, against how
   often the two sources differ. It takes ten to twenty among 10,000 subjects that nobody else lists.
 - For accuracy, confirmed subjects are taken to be a fair sample. A source, or a family, that nobody

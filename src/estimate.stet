@@ -11,6 +11,7 @@ import ./opening { Opening }
 import ./opposition
 import ./options { Options, Positive }
 import ./rarity { Rarity }
+import ./screening
 import ./table { SourceId, Table }
 import ./voting { Accuracies, Beliefs, Scores, Shares, Witnessed }
 
@@ -59,30 +60,74 @@ pub fn Estimate.new(claims: Claims, table: Table, options: Options) -> Estimate 
 
   all = groups.find(table, claims.declared)
   if all.size > 1 { return Estimate.by_group(claims, table, all, options) }
-  Estimate.of_group(table, options)
+  Estimate.of_group(claims, table, options)
 }
 
 // Much of this is decided once for the whole table, so that has to be a single group.
-fn Estimate.of_group(table: Table, options: Options) -> Estimate {
+fn Estimate.of_group(claims: Claims, table: Table, options: Options) -> Estimate {
   proved require table.is_whole()
   claim result.follows_from(table, options)
 
   mixups = estimate_mixups(table, options)
-  first = Estimate.first(table, mixups, options)
+  start = Estimate.start(table, options)
+  core = screening.core(table, mixups, start.shares, start.accuracies, options)
+
+  // A single round is just the first vote.
+  first = if 0 < core.size < table.sources.size and options.max_rounds > 1 {
+    start.settled_from_core(
+      claims.only(names(table, core), claims.declared),
+      table,
+      mixups,
+      options,
+    )
+  } else {
+    start.opened(table, mixups, options)
+  }
+
   first.second_opinion(table, mixups, options) else first
 }
 
-fn Estimate.first(table: Table, mixups: Mixups, options: Options) -> Estimate {
-  proved require table.is_whole()
+fn names(table: Table, ids: [SourceId]) -> List<Text> { ids.map(id => table.sources[id].name) }
+
+// Settles an estimate from its first vote.
+fn Estimate.opened(take self, table: Table, mixups: Mixups, options: Options) -> Estimate {
+  proved require table.is_whole() and opposition.are_standings(@grounds.standings, table)
   claim result.follows_from(table, options)
 
-  start = Estimate.start(table, options)
-  if Opening.choose(table, start.grounds.hearing, mixups, start.beliefs) == :wary {
-    wary = start.settled(table, mixups, :wary, options.max_rounds, options)
+  if Opening.choose(table, @grounds.hearing, mixups, @beliefs) == :wary {
+    wary = @settled(table, mixups, :wary, options.max_rounds, options)
     if not wary.has_collapsed(table) { return wary }
   }
 
-  start.settled(table, mixups, :trusting, options.max_rounds, options)
+  @settled(table, mixups, :trusting, options.max_rounds, options)
+}
+
+// Settles an estimate of the core's claims alone, and goes on from its vote with every source.
+fn Estimate.settled_from_core(
+  take self,
+  claims: Claims,
+  table: Table,
+  mixups: Mixups,
+  options: Options,
+) -> Estimate {
+  proved require table.is_whole() and opposition.are_standings(@grounds.standings, table)
+  claim result.follows_from(table, options)
+
+  core = Table.new(claims)
+  alone = Estimate.start(core, options).opened(core, estimate_mixups(core, options), options)
+  for id: SourceId, source in table.sources {
+    if core.find_source(source.name) is some(there) {
+      @shares[id] = alone.shares[there]
+      @accuracies[id] = alone.accuracies[there]
+    } else {
+      @shares[id] = List.filled(source.picks.size, 0.0)
+    }
+  }
+
+  @beliefs = voting.estimate_beliefs(table, @accuracies, @shares, options)
+  @accuracies = voting.estimate_accuracies(table, @beliefs, @witnessed)
+  whole = @settled(table, mixups, :sure, options.max_rounds, options)
+  Estimate { ..whole, rounds: alone.rounds + whole.rounds }
 }
 
 // If this estimate's vote gets confirmed subjects wrong, starts again from the sources that got
@@ -102,7 +147,7 @@ fn Estimate.second_opinion(self, table: Table, mixups: Mixups, options: Options)
   if not ours.is_challenged_by(at_first, table) { return none }
 
   // It gets no more rounds than this one took, so that the time is doubled at most.
-  second = start.settled(table, mixups, :trusting, @rounds, options)
+  second = start.settled(table, mixups, :trusting, min(@rounds, options.max_rounds), options)
   theirs = Hindsight.new(table, disputes, second.scores(table, options))
   if ours.is_overturned_by(theirs) and not second.has_collapsed(table) { second } else { none }
 }
@@ -150,6 +195,7 @@ fn Estimate.has_collapsed(self, table: Table) -> Bool {
 // To begin with, only the user's word tells the sources apart, or makes any of them a copier.
 fn Estimate.start(table: Table, options: Options) -> Estimate {
   proved require table.is_whole()
+  claim opposition.are_standings(result.grounds.standings, table)
 
   accuracies = voting.starting_accuracies(table)
   ranks = copying.rank(table, accuracies)

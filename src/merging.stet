@@ -11,9 +11,9 @@ fn Estimate.by_group(claims: Claims, table: Table, all: [Group], options: Option
   var grounds = Grounds.blank(table), weights = Accuracies.filled(table.sources, 0.0)
   var has_settled = true
   for group in all {
-    own = claims.only(group.sources.map(id => table.sources[id].name), group.declared)
+    own = claims.only(names(table, group.sources), group.declared)
     part = Table.new(own)
-    alone = Estimate.of_group(part, options)
+    alone = Estimate.of_group(own, part, options)
     has_settled = has_settled and alone.has_settled
     for there: SourceId, source in part.sources {
       here = group.sources[Int(there)]

@@ -6,14 +6,14 @@
 // luck.
 import ./hearing { Hearing }
 import ./mixups { Mixups }
+import ./siding { luck_ratio }
 import ./table { Table }
 import ./voting { Beliefs }
 
-pub type Opening = wary | trusting
-
-// Losing values match by luck if they do so less than this many times as often as expected. In
-// simulations, 1.4 let very loose families keep their majority on yes-or-no questions.
-const luck_ratio = 1.25
+// - wary: the first rounds doubt the vote.
+// - trusting: they believe its answers, though copies may still have whole votes in it.
+// - sure: they believe its shares too, so a mistake that many sources made is no surprise.
+pub type Opening = wary | trusting | sure
 
 // `beliefs` are from a vote in which only kin are discounted. Their matches are no reason for
 // doubt, since a declared family doesn't have to be found.

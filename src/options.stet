@@ -13,6 +13,6 @@ pub data Options {
   // About how many wrong values a subject could be given. It's 1 for a yes-or-no question.
   wrong_values: Positive = 10,
   // The estimate stops after this many rounds, even if it hasn't settled. It may start again once,
-  // and once more if it gets confirmed subjects wrong.
+  // once more to take in the sources that were set aside, and if it gets confirmed subjects wrong.
   max_rounds: Positive = 100,
 }

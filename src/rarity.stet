@@ -63,8 +63,8 @@ pub fn Rarity.new(
     for at, pick in source.picks {
       var if_false = (1.0 - accuracy) * mixups[pick]
 
-      // In the first round no copy has been discounted, so a family would pass for a crowd.
-      if round > 0 {
+      // Until copies have been discounted, a family would pass for a crowd.
+      if round > 0 or opening == :sure {
         if_false = crowd.temptation(table, pick, shares[id][at], if_false)
       }
 

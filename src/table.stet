@@ -52,6 +52,10 @@ pub fn Table.new(claims: Claims) -> Table {
   table
 }
 
+pub fn Table.source_ids(self) -> List<SourceId> {
+  List.filled_by(@sources.size, at => SourceId.at(@sources, at))
+}
+
 pub fn Table.find_source(self, name: Str) -> SourceId? {
   claim if result is some(id) { Int(id) < @sources.size and @sources[id].name == name }
   claim if @has_ordered_names() and result is none {

@@ -1,0 +1,40 @@
+// Finds the core of a group: the sources that have something of their own to say.
+//
+// The first rounds decide whom to believe, and the rest can only mislead them. Useless sources
+// oppose true values, and make every mistake look like luck. So the estimate starts from the
+// core's.
+import ./mixups { Mixups }
+import ./options { Options }
+import ./siding
+import ./table { SourceId, Table }
+import ./voting { Accuracies, Shares }
+
+// A source is no better than guessing if it's right less than this much more often.
+const guessing_margin = 0.05
+
+// Many guesses outvote a few good sources, until the votes have been weighted a couple of times.
+const recounts = 2
+
+// `shares` and `starting` are those of the first vote.
+pub fn core(
+  table: Table,
+  mixups: Mixups,
+  shares: Shares,
+  starting: Accuracies,
+  options: Options,
+) -> List<SourceId> {
+  proved require table.is_whole()
+
+  witnessed = voting.mentioned_twice(table)
+  var beliefs = voting.estimate_beliefs(table, starting, shares, options)
+  var accuracies = voting.estimate_accuracies(table, beliefs, witnessed)
+  for _ in 0..recounts {
+    beliefs = voting.estimate_beliefs(table, accuracies, shares, options)
+    accuracies = voting.estimate_accuracies(table, beliefs, witnessed)
+  }
+
+  // A poor family's rivals seem no better than guessing either, but they agree with each other.
+  guessing = 1.0 / (F64(options.wrong_values) + 1.0) + guessing_margin
+  sidings = siding.measure(table, mixups, shares, beliefs, accuracies)
+  table.source_ids().filter(id => accuracies[id] >= guessing or sidings[id].is_beyond_luck())
+}
