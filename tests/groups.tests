@@ -69,6 +69,22 @@ test "another town doesn't hand the vote to the mirrors" {
   expect_the_results_of(towns, report)
 }
 
+test "nor does it once a source joins the two" {
+  var claims = together([mirrored_town(), far_town()])
+  for number in 0..200 {
+    for subject in ["{number}", "far{number}"] {
+      claims.add(
+        "Atlas",
+        subject,
+        if number % 10 == 4 { "atlas{subject}" } else { "true{subject}" },
+      )
+    }
+  }
+
+  report = analyze(claims)
+  expect wrong_answers(report) == 0 and members(report) == [numbered("Mirror", 10)]
+}
+
 test "confirming another town's values doesn't undo the confirmations in this one" {
   set_time_limit(120s)
   var near = Claims.new(), far = Claims.new()
