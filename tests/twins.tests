@@ -33,3 +33,24 @@ test "nor do they beat six drawn ones" {
   plan = Plan { loners: List.filled(6, 0.7), clans, subjects: 500, values: 2 }
   expect plan.score(worlds: 20, options: two_values).percent_right >= 85.0
 }
+
+// A plan's independent sources and its original are drawn first, so the copies are all that's
+// added.
+test "whatever their rivals, they're found, and cost under 1% more than their original alone" {
+  set_time_limit(120s)
+  (rivals, right) = each((2, 0.9), (4, 0.67), (6, 0.7), (6, 0.9), (20, 0.95))
+  (values, copiers) = (each(2, 5, 20), each(1, 9, 30))
+  options = Options { wrong_values: values - 1 }
+  var lost = 0
+  for seed in 0..3 {
+    plan = Plan { loners: List.filled(rivals, right), subjects: 200, values }
+    alone = Plan { ..plan, clans: [Clan { copiers: 0 }] }.world(seed)
+    world = Plan { ..plan, clans: [Clan { copiers, copy_rate: 1.0 }] }.world(seed)
+    report = analyze(world.claims, options)
+    lost += alone.right_answers(analyze(alone.claims, options)) - world.right_answers(report)
+    expect members(report)
+      .has(world.clan_of.keys().filter(name => world.clan_of[name] == 0).sorted())
+  }
+
+  expect lost <= 6
+}
