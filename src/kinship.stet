@@ -73,6 +73,8 @@ pub fn Kinship.has_two_first_hand(self, ids: [SourceId]) -> Bool {
 
 pub fn Kinship.is_linked(self, id: SourceId) -> Bool { @linked.has(Int(id)) }
 
+pub fn Kinship.is_declared(self, id: SourceId) -> Bool { @is_first_hand(id) or @is_linked(id) }
+
 pub fn Kinship.is_all_unlinked(self) -> Bool { @linked.first_from(0) is none }
 
 pub fn Kinship.copies(self, source: SourceId, original: SourceId) -> Bool {

@@ -1,10 +1,12 @@
 // Finds the core of a group: the sources that have something of their own to say.
 //
-// The first rounds decide whom to believe, and the rest can only mislead them. Useless sources
-// oppose true values, and make every mistake look like luck. So the estimate starts from the
-// core's.
+// The first rounds decide whom to believe, and the rest can only mislead them. Exact copies outvote
+// better sources. Useless ones oppose true values, and make every mistake look like luck. So the
+// estimate starts from the core's.
+import ./copying { Grounds }
 import ./mixups { Mixups }
 import ./options { Options }
+import ./repeats
 import ./siding
 import ./table { SourceId, Table }
 import ./voting { Accuracies, Shares }
@@ -19,11 +21,17 @@ const recounts = 2
 pub fn core(
   table: Table,
   mixups: Mixups,
-  shares: Shares,
+  grounds: Grounds,
+  take shares: Shares,
   starting: Accuracies,
   options: Options,
 ) -> List<SourceId> {
   proved require table.is_whole()
+
+  twins = repeats.find_twins(table, grounds.standings, options)
+  for id: SourceId, source in table.sources {
+    if twins[id] { shares[id] = List.filled(source.picks.size, 0.0) }
+  }
 
   witnessed = voting.mentioned_twice(table)
   var beliefs = voting.estimate_beliefs(table, starting, shares, options)
@@ -36,5 +44,8 @@ pub fn core(
   // A poor family's rivals seem no better than guessing either, but they agree with each other.
   guessing = 1.0 / (F64(options.wrong_values) + 1.0) + guessing_margin
   sidings = siding.measure(table, mixups, shares, beliefs, accuracies)
-  table.source_ids().filter(id => accuracies[id] >= guessing or sidings[id].is_beyond_luck())
+  table.source_ids().filter(id => {
+    is_useless = accuracies[id] < guessing and not sidings[id].is_beyond_luck()
+    not (is_useless or twins[id])
+  })
 }

@@ -7,16 +7,22 @@ import ./worlds { Clan, Plan }
 const mirrors: List<Text> = ["mirror0", "mirror1", "mirror2", "mirror3"]
 
 // The mirrors are wrong on two subjects in seven. The careful sources take turns to slip, so no two
-// of them share a mistake.
-fn contest(careful: Size, confirmed: Size, are_first_hand: Bool = false) -> Report {
+// of them share a mistake. With typos, each mirror has one more of its own.
+fn contest(
+  careful: Size,
+  confirmed: Size,
+  has_typos: Bool,
+  are_first_hand: Bool = false,
+) -> Report {
   var claims = Claims.new()
   if are_first_hand {
     for number in 0..careful { claims.declare_first_hand("careful{number}") }
   }
 
   for subject in 0..1000 {
-    for mirror in mirrors {
-      claims.add(mirror, "{subject}", yes_or_no(subject, subject % 7 < 2))
+    for at, mirror in mirrors {
+      is_wrong = subject % 7 < 2 or (has_typos and subject == 996 + at)
+      claims.add(mirror, "{subject}", yes_or_no(subject, is_wrong))
     }
 
     for number in 0..careful {
@@ -38,7 +44,7 @@ fn expect_the_careful_to_win(report: Report) {
 }
 
 test "twenty careful sources beat four mirrors once a hundred subjects are confirmed" {
-  report = contest(careful: 20, confirmed: 100)
+  report = contest(careful: 20, confirmed: 100, has_typos: each(false, true))
   expect_the_careful_to_win(report)
   for source in report.sources() {
     found = accuracy(report, source)
@@ -47,28 +53,34 @@ test "twenty careful sources beat four mirrors once a hundred subjects are confi
 }
 
 test "ten beat them once five are confirmed, and more confirmations don't undo that" {
-  expect_the_careful_to_win(contest(careful: 10, confirmed: each(5, 20, 50, 200)))
+  confirmed = each(5, 20, 50, 200)
+  expect_the_careful_to_win(contest(careful: 10, confirmed, has_typos: each(false, true)))
 }
 
 test "forty beat them once twenty are confirmed, and the report settles" {
-  report = contest(careful: 40, confirmed: 20)
+  report = contest(careful: 40, confirmed: 20, has_typos: each(false, true))
   expect_the_careful_to_win(report)
   expect report.has_settled()
 }
 
+test "forty beat them with nothing confirmed, if the mirrors are exact" {
+  expect_the_careful_to_win(contest(careful: 40, confirmed: 0, has_typos: false))
+}
+
 test "forty beat them with nothing confirmed, if they're declared first-hand" {
-  before = contest(careful: 40, confirmed: 0)
+  before = contest(careful: 40, confirmed: 0, has_typos: true)
   expect List
       .filled_by(1000, at => at)
       .count(subject => before.answer("{subject}")?.value != yes_or_no(subject))
     == 286
 
-  after = contest(careful: 40, confirmed: 0, are_first_hand: true)
+  after = contest(careful: 40, confirmed: 0, has_typos: each(false, true), are_first_hand: true)
   expect_the_careful_to_win(after)
   expect after.doubts().is_empty()
 }
 
 const four_mirrors = Clan { copiers: 3, copy_rate: 1.0 }
+const with_typos = Clan { ..four_mirrors, has_typos: true }
 
 fn crowd(size: Size, right: F64, clan: Clan, values: Size, subjects: Size = 200) -> Plan {
   Plan { loners: List.filled(size, right), clans: [clan], subjects, values }
@@ -76,7 +88,7 @@ fn crowd(size: Size, right: F64, clan: Clan, values: Size, subjects: Size = 200)
 
 test "twenty disputes settle forty drawn sources against four mirrors, and so do a hundred" {
   set_time_limit(300s)
-  plan = crowd(40, 0.95, four_mirrors, values: 2, subjects: 1000)
+  plan = crowd(40, 0.95, each(four_mirrors, with_typos), values: 2, subjects: 1000)
   score = plan.score(worlds: 20, confirmed: each(20, 100), options: Options { wrong_values: 1 })
   expect score.percent_right >= 97.0 and score.false_accusations <= 2
 }
@@ -102,15 +114,17 @@ test "they settle a crowd against several families at once" {
 // In a crowd this large, some source is right on all sixty by luck.
 test "a crowd's answers don't rest on its luckiest member" {
   set_time_limit(300s)
-  score = crowd(300, 0.95, four_mirrors, values: 20).score(worlds: 5, confirmed: 60)
+  score =
+    crowd(300, 0.95, each(four_mirrors, with_typos), values: 20).score(worlds: 5, confirmed: 60)
   expect score.percent_right == 100.0 and score.false_accusations == 0
 }
 
 test "correcting twenty wrong answers settles a crowd too, in nine sets of ten" {
   set_time_limit(120s)
+  clan = each(four_mirrors, with_typos)
   var settled = 0
   for seed in 0..10 {
-    var world = crowd(40, 0.95, four_mirrors, values: 2, subjects: 400).world(seed)
+    var world = crowd(40, 0.95, clan, values: 2, subjects: 400).world(seed)
     world.correct_answers(analyze(world.claims), 20)
     report = analyze(world.claims)
     if world.right_answers(report) == 400 and not world.has_false_accusation(report) {

@@ -46,16 +46,21 @@ test "five settle many nearly perfect sources on yes-or-no questions" {
   clan = Clan { copiers: each(0, 3), copy_rate: 1.0 }
   (subjects, twins) = each((200, 2), (1000, 0))
   plan = Plan { ..contest(10, 0.99, clan, subjects), values: 2 }
-  if clan.copiers > 0 {
-    expect_five_to_settle(plan, percent_right: 99.9, false_accusations: twins)
-    return
-  }
 
-  // A single sloppy source seldom wins even without them.
+  // A single sloppy source seldom wins even without them, and nor do its exact copies.
   worlds = 20_000 / subjects
   expect plan.score(worlds).percent_right >= 94.0
   after = plan.score(worlds, confirmed: 5)
   expect after.percent_right >= 99.9 and after.false_accusations <= twins
+}
+
+test "it takes twenty if each copy has a typo" {
+  set_time_limit(120s)
+  clan = Clan { copiers: 3, copy_rate: 1.0, has_typos: true }
+  plan = Plan { ..contest(10, 0.99, clan, subjects: 1000), values: 2 }
+  expect plan.score(worlds: 10).percent_right < 75.0
+  after = plan.score(worlds: 10, confirmed: 20)
+  expect after.percent_right >= 99.9 and after.false_accusations == 0
 }
 
 test "five settle a contest over few subjects" {

@@ -217,7 +217,7 @@ test "they settle and agree where there's a family, and gaps" {
 
 // Without the confirmations, the mirrors win each of these worlds.
 test "they agree in a second opinion too" {
-  clans: List<Clan> = [Clan { copiers: 3, copy_rate: 1.0 }]
+  clans: List<Clan> = [Clan { copiers: 3, copy_rate: 1.0, has_typos: true }]
   var world =
     Plan { loners: List.filled(20, 0.9), clans, subjects: 200, values: 2 }.world(each(0..3))
   expect world.right_answers(analyze(world.claims)) < 160

@@ -53,7 +53,7 @@ test "every chance is a number from 0 to 1, whatever the options" (sample: Sampl
 }
 
 test "that holds with enough confirmed disputes for a second opinion" {
-  clans: List<Clan> = [Clan { copiers: 3, copy_rate: 1.0 }]
+  clans: List<Clan> = [Clan { copiers: 3, copy_rate: 1.0, has_typos: each(false, true) }]
   plan = Plan { loners: List.filled(20, 0.9), clans, subjects: 100, values: 2, coverage: 0.9 }
   var world = plan.world(1)
   world.confirm_disputed(each(6, 20, 100))

@@ -80,17 +80,17 @@ test "careful sources beat a sloppy one and its exact copies, and aren't accused
 // With only one way to be wrong, every slip on a disputed subject seconds the sloppy source.
 test "on yes-or-no questions, ten careful sources can lose to a family until enough are confirmed" {
   set_time_limit(120s)
-  copiers = each(0, 3)
+  (copiers, has_typos) = each((0, false), (3, false), (3, true))
   plan = Plan {
     loners: List.filled(10, 0.99),
-    clans: [Clan { copiers, copy_rate: 1.0 }],
+    clans: [Clan { copiers, copy_rate: 1.0, has_typos }],
     subjects: 1000,
     values: 2,
   }
 
   var world = plan.world(each(0..2))
   before = analyze(world.claims)
-  if copiers == 0 {
+  if not has_typos {
     expect world.right_answers(before) == plan.subjects
   } else {
     expect world.right_answers(before) * 100 < 75 * plan.subjects

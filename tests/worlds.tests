@@ -10,6 +10,8 @@ pub data Clan {
   copy_rate: F64 = 0.9,
   is_hidden: Bool = false,
   is_chain: Bool = false,
+  // Each copier changes one of the last values, so that none of them is exact.
+  has_typos: Bool = false,
 }
 
 pub data Plan {
@@ -42,10 +44,15 @@ pub fn Plan.world(self, seed: Int) -> World {
   for number, clan in @clans {
     var original = @observe(truth, clan.accuracy, edit rng)
     if not clan.is_hidden { world.add_source(original, number, @coverage, edit rng) }
-    for _ in 0..clan.copiers {
+    for copier in 0..clan.copiers {
       var values = @observe(truth, 0.7, edit rng)
       for at, edit value in values {
         if rng.chance(clan.copy_rate) { value = original[at] }
+      }
+
+      if clan.has_typos {
+        edit value = values[values.size - 1 - copier]
+        value = (value + 1) % @values
       }
 
       world.add_source(values, number, @coverage, edit rng)
