@@ -12,6 +12,9 @@ pub data Clan {
   is_chain: Bool = false,
   // Each copier changes one of the last values, so that none of them is exact.
   has_typos: Bool = false,
+  // Each page repeats the original on `page_size` subjects, drawn at random.
+  pages: Size = 0,
+  page_size: Size = 50,
 }
 
 pub data Plan {
@@ -58,6 +61,8 @@ pub fn Plan.world(self, seed: Int) -> World {
       world.add_source(values, number, @coverage, edit rng)
       if clan.is_chain { original = values }
     }
+
+    for _ in 0..clan.pages { world.add_page(original, number, clan.page_size, edit rng) }
   }
 
   world
@@ -75,9 +80,22 @@ fn Plan.observe(self, truth: [Int], accuracy: F64, edit rng: random.Rng) -> List
 }
 
 // The name is random, so that its place in the alphabet gives nothing away.
-fn World.add_source(edit self, values: [Int], clan: Int, coverage: F64, edit rng: random.Rng) {
+fn World.new_name(edit self, clan: Int, edit rng: random.Rng) -> Text {
   name = "{rng.below(1000)}-{@clan_of.size}"
   @clan_of[name] = clan
+  name
+}
+
+fn World.add_page(edit self, values: [Int], clan: Int, size: Size, edit rng: random.Rng) {
+  name = @new_name(clan, edit rng)
+  while (@claims.by_source.get(name)?.size else 0) < size {
+    subject = rng.below(values.size)
+    @claims.add(name, "{subject}", "{values[subject]}")
+  }
+}
+
+fn World.add_source(edit self, values: [Int], clan: Int, coverage: F64, edit rng: random.Rng) {
+  name = @new_name(clan, edit rng)
   for subject, value in values {
     if rng.chance(coverage) { @claims.correct(name, "{subject}", "{value}") }
   }
