@@ -32,7 +32,7 @@ through others.
      only half of their original;
    - nearly perfect sources face a family that isn't exact;
    - many good sources face a small family, above all on questions with few possible values;
-   - there are few subjects, or the copies overlap too little to be judged;
+   - there are few subjects, or the copies overlap their original too little to be judged;
    - dozens of sources copy very loosely, or copy one that hardly errs;
    - a loose family lists far more subjects than anyone else;
    - each source lists under a third of the subjects.
@@ -102,8 +102,15 @@ through others.
   first-hand. That holds against a first-hand source too, even for a more accurate one.
 - A vote that counts for nothing because of its kin only silences its own copiers. It still
   discounts a source that isn't its kin, if the kin that kept its vote outranks that source too.
+- A source is an *extract* of a larger one that makes all of its claims, if it has at least
+  `min_overlap` of them, and no declaration.
+- A source's extracts are weighed together. If they repeat its mistakes twenty times in all, and at
+  least three quarters as often as it makes them, they're set aside as copies. If that still holds
+  once the rest have settled, each one's chance of dependence with it is 1. One that holds none of
+  its mistakes is then only suspected, by rule 6, and isn't in its family.
 - In weighing a pair, the possible copier is the less accurate source, unless only it is first-hand.
-  So that declaration can move the pair's chance.
+  So that declaration can move the pair's chance. But an extract of any source is the possible
+  copier of one that's no extract, and of a larger extract.
 - Two kin don't witness a subject, and two first-hand sources always do.
 - While the vote is doubted, a pair isn't discounted if its case is thin: it shares no mistake about
   a confirmed subject, under a seventh of what it shares is opposed, and it differs more than twice

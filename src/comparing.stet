@@ -72,7 +72,7 @@ pub fn Comparer.originals(
 
     seen = replace(edit tally.evidence[source], Evidence {})
     if grounds.ranks[source] >= grounds.ranks[copier] { continue }
-    if seen.judge(grounds.suspect(copier), options) is some(suspicion) {
+    if seen.judge(grounds.suspect(copier, source), options) is some(suspicion) {
       is_thin = seen.is_thin(are_vouched_for: grounds.vouched[copier] and grounds.vouched[source])
       originals.push(Original { source, suspicion, is_thin })
     }
@@ -92,7 +92,10 @@ pub spec fn is_original(
   seen = evidence_between(table, grounds, copier, original.source)
   Int(original.source) < table.sources.size
     and grounds.outranks(original.source, copier)
-    and identical(seen.judge(grounds.suspect_of(copier), options), some(original.suspicion))
+    and identical(
+      seen.judge(grounds.suspect_of(copier, original.source), options),
+      some(original.suspicion),
+    )
     and original.is_thin
       == seen.is_thin(grounds.vouches_for(copier) and grounds.vouches_for(original.source))
 }

@@ -3,7 +3,8 @@
 //
 // The data can't say who copied whom. So the sources are ranked by accuracy, and of any two, the
 // lower is treated as the possible copier. A family then votes with its best member's full weight.
-// First-hand sources come before all the rest, since they copy nobody.
+// First-hand sources come before all the rest, since they copy nobody. Extracts come last, or one
+// that happened to hold few of its original's mistakes would keep its vote for those.
 part comparing, witnesses, proofs/copying
 
 import ./claims { Claims }
@@ -12,17 +13,21 @@ import ./hearing { Hearing }
 import ./opposition { Standings }
 import ./options { Options }
 import ./rarity { Rarity }
+import ./repeats { Extracted, Extracts }
 import ./table as tables { CandidateId, SourceId, SubjectId, Table }
 import ./voting { Accuracies, Shares, Witnessed }
 
-// Each source's place in order of accuracy, first-hand ones first, where 0 is the best. Ties go by
-// name.
+// Each source's place in order of accuracy, where 0 is the best. First-hand ones are first, and
+// extracts are last, in order of size. Ties go by name.
 pub type Ranks = SideTable<SourceId, Int>
 
-pub fn rank(table: Table, accuracies: Accuracies) -> Ranks {
+pub fn rank(table: Table, extracts: Extracts, accuracies: Accuracies) -> Ranks {
   claim result.items.size == table.sources.size and result.items.all_distinct(place => place)
 
-  rank_by(table, id => (not table.kinship.is_first_hand(id), -accuracies[id]))
+  rank_by(table, id => {
+    as_extract = if extracts[id] is some(size) { (true, -size) } else { (false, 0) }
+    (not table.kinship.is_first_hand(id), as_extract, -accuracies[id])
+  })
 }
 
 pub fn rank_by<Key: Ordered>(table: Table, key: fn(SourceId) -> Key) -> Ranks {
@@ -79,6 +84,8 @@ pub data Grounds {
   peers: Peers,
   standings: Standings,
   vouched: Vouched,
+  extracts: Extracts,
+  extracted: Extracted,
   ranks: Ranks,
   hearing: Hearing,
   rarity: Rarity,
@@ -92,6 +99,8 @@ pub fn Grounds.blank(table: Table) -> Grounds {
     peers: Peers.filled(table.sources, 0),
     standings: Standings.new(),
     vouched: Vouched.filled(table.sources, false),
+    extracts: Extracts.filled(table.sources, none),
+    extracted: Extracted.filled(table.sources, false),
     ranks: Ranks.filled(table.sources, 0),
     hearing: Hearing.empty(),
     rarity: Rarity {
@@ -107,16 +116,19 @@ pub fn Grounds.blank(table: Table) -> Grounds {
 pub fn Grounds.adopt(edit self, here: SourceId, other: Grounds, there: SourceId) {
   @peers[here] = other.peers[there]
   @vouched[here] = other.vouched[there]
+  @extracts[here] = other.extracts[there]
+  @extracted[here] = other.extracted[there]
   @ranks[here] = other.ranks[there]
   @rarity.coincidences[here] = other.rarity.coincidences[there]
   @rarity.accuracies[here] = other.rarity.accuracies[there]
   @in_opening[here] = other.in_opening[there]
 }
 
-pub fn Grounds.suspect(self, id: SourceId) -> Suspect {
-  claim identical(result, @suspect_of(id))
+pub fn Grounds.suspect(self, id: SourceId, original: SourceId) -> Suspect {
+  claim identical(result, @suspect_of(id, original))
 
-  Suspect { peers: @peers[id], accuracy: @rarity.accuracies[id] }
+  as_extract = if @extracted[original] { @extracts[id] } else { none }
+  Suspect { peers: @peers[id], accuracy: @rarity.accuracies[id], as_extract }
 }
 
 // `pick` is the copier's claim at `at`.
@@ -139,10 +151,12 @@ pub spec fn Grounds.outranks(self, a: SourceId, b: SourceId) -> Bool {
   (@ranks.items.get(Int(a)) else 0) < (@ranks.items.get(Int(b)) else 0)
 }
 
-pub spec fn Grounds.suspect_of(self, id: SourceId) -> Suspect {
+pub spec fn Grounds.suspect_of(self, id: SourceId, original: SourceId) -> Suspect {
+  is_extracted = @extracted.items.get(Int(original)) == true
   Suspect {
     peers: @peers.items.get(Int(id)) else 0,
     accuracy: @rarity.accuracies.items.get(Int(id)) else 1.0,
+    as_extract: if is_extracted { @extracts.items.get(Int(id)) else none } else { none },
   }
 }
 
@@ -351,7 +365,7 @@ spec fn kept_against(
     return 1.0
   }
 
-  seen.judge(grounds.suspect_of(copier), options)?.kept_share() else 1.0
+  seen.judge(grounds.suspect_of(copier, other), options)?.kept_share() else 1.0
 }
 
 // Whether the rules forbid either source to lose any of its vote to the other.

@@ -11,6 +11,7 @@ import ./opening { Opening }
 import ./opposition
 import ./options { Options, Positive }
 import ./rarity { Rarity }
+import ./repeats
 import ./screening
 import ./table { SourceId, Table }
 import ./voting { Accuracies, Beliefs, Scores, Shares, Witnessed }
@@ -73,7 +74,7 @@ fn Estimate.of_group(claims: Claims, table: Table, options: Options) -> Estimate
   core = screening.core(table, mixups, start.grounds, copy start.shares, start.accuracies, options)
 
   // A single round is just the first vote.
-  first = if 0 < core.size < table.sources.size and options.max_rounds > 1 {
+  first = if core.size < table.sources.size and options.max_rounds > 1 {
     start.settled_from_core(
       claims.only(names(table, core), claims.declared),
       table,
@@ -126,6 +127,7 @@ fn Estimate.settled_from_core(
 
   @beliefs = voting.estimate_beliefs(table, @accuracies, @shares, options)
   @accuracies = voting.estimate_accuracies(table, @beliefs, @witnessed)
+  @grounds.extracted = repeats.find_extracted(table, @grounds.extracts, @beliefs)
   whole = @settled(table, mixups, :sure, options.max_rounds, options)
   Estimate { ..whole, rounds: alone.rounds + whole.rounds }
 }
@@ -198,7 +200,8 @@ fn Estimate.start(table: Table, options: Options) -> Estimate {
   claim opposition.are_standings(result.grounds.standings, table)
 
   accuracies = voting.starting_accuracies(table)
-  ranks = copying.rank(table, accuracies)
+  extracts = repeats.find_extracts(table, options)
+  ranks = copying.rank(table, extracts, accuracies)
   hearing = Hearing.new(table, ranks)
   whole = Shares.filled_by(table.sources, source => List.filled(source.picks.size, 1.0))
   shares = hearing.applied_to(table, whole)
@@ -210,6 +213,8 @@ fn Estimate.start(table: Table, options: Options) -> Estimate {
     peers,
     standings,
     vouched,
+    extracts,
+    extracted: SideTable.filled(table.sources, false),
     ranks,
     hearing,
     rarity: Rarity {},
@@ -245,7 +250,7 @@ fn Estimate.improved(
 
   var grounds = take @grounds
   if round < ranking_rounds {
-    grounds.ranks = copying.rank(table, @accuracies)
+    grounds.ranks = copying.rank(table, grounds.extracts, @accuracies)
     grounds.hearing = Hearing.new(table, grounds.ranks)
   }
 

@@ -49,7 +49,12 @@ pub data Clue {
 }
 
 // What's known of a possible copier: how many sources it overlaps enough, and how accurate it is.
-pub data Suspect { peers: Int, accuracy: F64 }
+pub data Suspect {
+  peers: Int,
+  accuracy: F64,
+  // The number of its claims, if it's an extract, and the other source's extracts were copied.
+  as_extract: Size? = none,
+}
 
 pub data Evidence {
   // The number of subjects that both sources mention, and of those on which they agree.
@@ -72,6 +77,9 @@ pub data Suspicion { chance: F64, log_odds: F64, copy_rate: F64 }
 
 // With no chance of dependence, the rate doesn't matter.
 const cleared = Suspicion { chance: 0.0, log_odds: -F64.infinity(), copy_rate: 0.0 }
+
+// An extract of a source whose extracts, taken together, leave no doubt.
+const copied = Suspicion { chance: 1.0, log_odds: F64.infinity(), copy_rate: copy_rates[2] }
 
 pub fn Evidence.add_agreement(edit self, clue: Clue) {
   @overlap += 1
@@ -135,6 +143,7 @@ pub fn Evidence.judge(self, suspect: Suspect, options: Options) -> Suspicion? {
 
   if @overlap < options.min_overlap { return none }
   if @is_cleared() { return cleared }
+  if suspect.as_extract == @agreements { return copied }
   from_each_right = agreement(@right_coincidence(suspect))
   var support = @from_rest
   for at in 0..3 {

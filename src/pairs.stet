@@ -66,7 +66,7 @@ pub fn Report.pair(self, first: Str, second: Str) -> Pair? {
   ours = try @claims.by_source.get(first)
   theirs = try @claims.by_source.get(second)
   (original, copier) = @by_rank(@source_id(first), @source_id(second))
-  suspect = @estimate.grounds.suspect(copier)
+  suspect = @estimate.grounds.suspect(copier, original)
   seen = copying.compare(@table, @estimate.grounds, copier, original)
   shared = @shared_claims(copier, ours, theirs, seen.right_coincidence(suspect))
   proof copying.evidence_matches_claims(@table, @claims, @estimate.grounds, copier, original)
@@ -197,7 +197,7 @@ spec fn Report.depends_on(self, copier: SourceId, original: SourceId) -> Bool {
   seen = copying.evidence_between(@table, grounds, copier, original)
   grounds.outranks(original, copier)
     and @share_a_mistake(copier, original)
-    and seen.judge(grounds.suspect_of(copier), @options) is some(suspicion)
+    and seen.judge(grounds.suspect_of(copier, original), @options) is some(suspicion)
     and suspicion.chance >= @options.dependent_at
 }
 

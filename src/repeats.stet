@@ -3,9 +3,17 @@
 import ./opposition { Standings }
 import ./options { Options }
 import ./table { CandidateId, SourceId, Table }
+import ./voting { Beliefs }
 
 // Twins that share fewer opposed values than this may simply be right.
 const enough_opposed = 2
+
+// It takes this many repeated mistakes to show that a source's extracts were copied from it.
+const enough_repeated = 20
+
+// Its mistakes also have to be this much as common in them as in itself. In simulations, that's 1
+// for copied extracts, and under 0.7 for independent sources that are 60% right on yes or no.
+const repeated_ratio = 0.75
 
 // For each source, whether it makes exactly the same claims as another, which stands for it.
 pub fn find_twins(
@@ -24,4 +32,68 @@ pub fn find_twins(
   }
 
   are_twins
+}
+
+// A source is an extract of a larger one that makes all of its claims, if those are enough to be
+// judged. For each extract, this has the number of its claims.
+pub type Extracts = SideTable<SourceId, Size?>
+
+pub fn find_extracts(table: Table, options: Options) -> Extracts {
+  var extracts = Extracts.filled(table.sources, none)
+  for id: SourceId, source in table.sources {
+    if source.picks.size < options.min_overlap or table.kinship.is_declared(id) { continue }
+    if not originals(table, id).is_empty() { extracts[id] = source.picks.size }
+  }
+
+  extracts
+}
+
+// For each source, whether its extracts were copied from it.
+//
+// A small extract is weak evidence, and the doubts about many of them add up to several votes. So
+// they're weighed together. Independent sources are mostly extracts where both are right, but
+// copied ones take the mistakes with the rest.
+pub type Extracted = SideTable<SourceId, Bool>
+
+data Record { claims: Int = 0, mistakes: Int = 0 }
+
+fn Record.rate(self) -> F64 { F64(@mistakes) / F64(@claims) }
+
+pub fn find_extracted(table: Table, extracts: Extracts, beliefs: Beliefs) -> Extracted {
+  var repeated = SideTable<SourceId, Record>.filled(table.sources, Record {})
+  for id: SourceId, _ in table.sources {
+    if extracts[id] is none { continue }
+    own = record(table, id, beliefs)
+    for original in originals(table, id) {
+      repeated[original].claims += own.claims
+      repeated[original].mistakes += own.mistakes
+    }
+  }
+
+  items = table.source_ids().map(id => {
+    repeated[id].mistakes >= enough_repeated
+      and repeated[id].rate() >= repeated_ratio * record(table, id, beliefs).rate()
+  })
+
+  Extracted { items }
+}
+
+fn record(table: Table, id: SourceId, beliefs: Beliefs) -> Record {
+  picks = table.sources[id].picks
+  mistakes = picks.count(pick => {
+    table.alternatives(pick).any(rival => beliefs[rival] > 2.0 * beliefs[pick])
+  })
+
+  Record { claims: picks.size, mistakes }
+}
+
+// Returns the larger sources that make all of one's claims.
+pub fn originals(table: Table, id: SourceId) -> List<SourceId> {
+  ours = table.sources[id].picks
+  rarest = ours.min_by(pick => table.candidates[pick].voters.size) else return []
+  table.candidates[rarest].voters.filter(other => {
+    theirs = table.sources[other].picks
+    theirs.size > ours.size
+      and ours.all(pick => theirs.get(theirs.partition_point(each => each < pick)) == pick)
+  })
 }
