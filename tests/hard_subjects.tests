@@ -2,6 +2,7 @@
 // votes.
 import copycat { Claims, Options, Report, analyze }
 import ./helpers { members, yes_or_no }
+import ./worlds { Clan, Plan }
 
 // Each source is `percent` right on the first 300 of 1,000 subjects, and 99% right on the rest.
 fn quiz(sources: Size, percent: Int) -> Report {
@@ -31,4 +32,47 @@ test "where they can't be told from loose copies, the answers are still about as
   set_time_limit(120s)
   (sources, most_wrong) = each((20, 75), (100, 15))
   expect wrong_answers(quiz(sources, percent: 60)) <= most_wrong
+}
+
+// Returns how many percent of the answers the reports lose against counting the independent
+// sources' votes, which gets its fair part of each tie.
+fn loss_against_counting(plan: Plan) -> F64 {
+  var lost = 0.0
+  for seed in 0..3 {
+    world = plan.world(seed)
+    report = analyze(world.claims, Options { wrong_values: plan.values - 1 })
+    lost -= F64(world.right_answers(report))
+    for subject, truth in world.truth {
+      var votes = Map<Text, Int>()
+      for source, values in world.claims.by_source {
+        if world.clan_of[source] < 0 { votes.increment(values["{subject}"]) }
+      }
+
+      leaders = votes.filter((_, count) => count == votes.values().max())
+      if leaders.has("{truth}") { lost += 1.0 / F64(leaders.size) }
+    }
+  }
+
+  100.0 * lost / F64(3 * plan.subjects)
+}
+
+// Sources that are 99% right on the easy subjects, and from `low` to `high` on the rest.
+fn crowd(size: Size, low: F64, high: F64) -> Plan {
+  when_hard = List.filled_by(size, at => low + (high - low) * F64(at) / F64(size))
+  Plan { loners: List.filled(size, 0.99), subjects: 500, hard: 150, when_hard, values: 2 }
+}
+
+test "a crowd does about as well as counting, however many of its subjects are how hard" {
+  set_time_limit(120s)
+  (low, high) = each((0.6, 0.6), (0.7, 0.7), (0.55, 0.85))
+  plan = crowd(each(10, 30), low, high)
+  (values, has_decoys) = each((2, false), (4, false), (20, true))
+  expect loss_against_counting(Plan { ..plan, values, has_decoys, hard: each(50, 150) }) < 2.0
+}
+
+test "a sloppy source doesn't change that, and nor do its exact copies or extracts" {
+  set_time_limit(120s)
+  clan = each(Clan { copiers: 0 }, Clan { copy_rate: 1.0 }, Clan { copiers: 0, pages: 40 })
+  expect loss_against_counting(Plan { ..crowd(20, 0.7, 0.7), clans: [clan], values: each(2, 4) })
+    < 2.0
 }

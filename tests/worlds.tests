@@ -30,6 +30,11 @@ pub data Plan {
   outdated: Size = 0,
   // The clans also mention this many more subjects, which nobody else does and which aren't marked.
   private: Size = 0,
+  // On this many of the subjects, the first independent sources only have these accuracies.
+  hard: Size = 0,
+  when_hard: List<F64> = [],
+  // Whether each hard subject has one wrong value that all of their mistakes give.
+  has_decoys: Bool = false,
 }
 
 // `clan_of` has a number for each source, which only the members of one clan share.
@@ -40,7 +45,13 @@ pub fn Plan.world(self, seed: Int) -> World {
   truth = List.filled_by(@subjects + @private, _ => rng.below(@values))
   var world = World { claims: Claims.new(), truth: truth[..@subjects], clan_of: Map() }
   for number, accuracy in @loners {
-    values = @observe(world.truth, accuracy, edit rng)
+    var values = @observe(world.truth, accuracy, edit rng)
+    if @when_hard.get(number) is some(lower) {
+      for at, value in @observe(truth[..@hard], lower, edit rng) {
+        values[at] = if @has_decoys and value != truth[at] { @decoy(truth, at) } else { value }
+      }
+    }
+
     world.add_source(values, -1 - number, @coverage, edit rng)
   }
 
@@ -68,9 +79,13 @@ pub fn Plan.world(self, seed: Int) -> World {
   world
 }
 
+fn Plan.decoy(self, truth: [Int], at: Size) -> Int {
+  (truth[at] + 1 + at % (@values - 1)) % @values
+}
+
 fn Plan.observe(self, truth: [Int], accuracy: F64, edit rng: random.Rng) -> List<Int> {
   List.filled_by(truth.size, at => {
-    if at < @outdated and rng.chance(0.35) { return (truth[at] + 1 + at % (@values - 1)) % @values }
+    if at < @outdated and rng.chance(0.35) { return @decoy(truth, at) }
     if rng.chance(accuracy) {
       truth[at]
     } else {
