@@ -63,6 +63,8 @@ through others.
 17. A rename that's refused changes nothing.
 18. Each group gets exactly the results that it gets alone, whatever I add, confirm or declare in
     another. The report has settled if every group has.
+19. In most sets of claims, independent sources do about as well as counting their votes, even if
+    some subjects are hard. They may still be called a family where they look like loose copies.
 
 ## Other rules
 - Two sources differ even if they overlap too little to be judged.

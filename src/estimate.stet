@@ -95,11 +95,13 @@ fn Estimate.opened(take self, table: Table, mixups: Mixups, options: Options) ->
   proved require table.is_whole() and opposition.are_standings(@grounds.standings, table)
   claim result.follows_from(table, options)
 
-  if Opening.choose(table, @grounds.hearing, mixups, @beliefs) == :wary {
-    wary = @settled(table, mixups, :wary, options.max_rounds, options)
-    if not wary.has_collapsed(table) { return wary }
+  opening = Opening.choose(table, @grounds.hearing, mixups, @shares, @beliefs, options)
+  if opening != :wary {
+    return @settled(table, mixups, opening, options.max_rounds, options)
   }
 
+  wary = @settled(table, mixups, :wary, options.max_rounds, options)
+  if not wary.has_collapsed(table) { return wary }
   @settled(table, mixups, :trusting, options.max_rounds, options)
 }
 

@@ -3,21 +3,55 @@
 // Doubt is how a family that has the majority gets found. But it also merges a crowd of good
 // sources into one vote, which any dissenter can then match. So it needs a reason. A family's
 // mistakes are opposed by sources that agree with each other, and a crowd's slips only match by
-// luck.
+// luck, or because the subject is hard.
 import ./hearing { Hearing }
 import ./mixups { Mixups }
+import ./options { Options }
 import ./siding { luck_ratio }
 import ./table { Table }
-import ./voting { Beliefs }
+import ./voting { Accuracies, Beliefs, Shares }
 
 // - wary: the first rounds doubt the vote.
 // - trusting: they believe its answers, though copies may still have whole votes in it.
 // - sure: they believe its shares too, so a mistake that many sources made is no surprise.
 pub type Opening = wary | trusting | sure
 
-// `beliefs` are from a vote in which only kin are discounted. Their matches are no reason for
-// doubt, since a declared family doesn't have to be found.
-pub fn Opening.choose(table: Table, hearing: Hearing, mixups: Mixups, beliefs: Beliefs) -> Opening {
+// If most sources lose less often than this, it's too little to tell a crowd from a family.
+const few_losses = 4
+
+// Some subjects are plainly hard if most sources lose in company this many times as often as by
+// luck. Loose copies reach about 1.5, on their original's mistakes.
+const hard_ratio = 1.6
+
+// Mistakes are tempting if sources that lose together match this many times as often as by luck.
+const tempting_ratio = 1.5
+
+// A rival sides with the losers this many times as often as other sources do. In simulations, a
+// crowd's weakest member reached about 1.7 on plainly hard subjects.
+table rival_ratio(are_hard: Bool, are_tempting: Bool) -> F64? {
+  true  | false => 1.8
+  true  | true  => 1.5
+  false | false => 1.3
+  false | true  => none  // That's how copies look, with or without a rival.
+}
+
+// `shares` and `beliefs` are from a vote in which only kin are discounted. Their matches are no
+// reason for doubt, since a declared family doesn't have to be found.
+pub fn Opening.choose(
+  table: Table,
+  hearing: Hearing,
+  mixups: Mixups,
+  shares: Shares,
+  beliefs: Beliefs,
+  options: Options,
+) -> Opening {
+  proved require table.is_whole()
+
+  if match_by_luck(table, hearing, mixups, beliefs) { return :trusting }
+  if match_where_hard(table, mixups, shares, options) { :sure } else { :wary }
+}
+
+fn match_by_luck(table: Table, hearing: Hearing, mixups: Mixups, beliefs: Beliefs) -> Bool {
   accuracies = voting.estimate_accuracies(table, beliefs, voting.mentioned_twice(table))
 
   // These count the pairs of sources that give the same losing value. Each is weighted by both
@@ -41,5 +75,29 @@ pub fn Opening.choose(table: Table, hearing: Hearing, mixups: Mixups, beliefs: B
   }
 
   // With no match at all, the rule on opposed values already protects the sources that differ.
-  if 0.0 < matches < luck_ratio * by_luck { :trusting } else { :wary }
+  0.0 < matches < luck_ratio * by_luck
+}
+
+// Whether the losers match because some subjects are hard. Then most sources lose on the same
+// subjects, and take turns to. A family's members slip anywhere, and it's the same rivals that lose
+// each time that it's wrong.
+fn match_where_hard(table: Table, mixups: Mixups, shares: Shares, options: Options) -> Bool {
+  proved require table.is_whole()
+
+  // A few confirmations can make the camps take turns to win, so the votes are weighted equally.
+  equal = Accuracies.filled(table.sources, voting.usual_accuracy)
+  beliefs = voting.estimate_beliefs(table, equal, shares, options)
+  accuracies = voting.estimate_accuracies(table, beliefs, voting.mentioned_twice(table))
+  sidings = siding.measure(table, mixups, shares, beliefs, accuracies).items
+
+  contested = sidings.filter(each => each.company_by_luck > 0.0)
+  matches = contested.sum(each => each.matches)
+  if matches == 0.0 or 2 * contested.count(each => each.losses < few_losses) > contested.size {
+    return false
+  }
+
+  in_company = contested.count(each => each.company > hard_ratio * each.company_by_luck)
+  are_tempting = matches >= tempting_ratio * contested.sum(each => each.by_luck_if_lost)
+  ratio = rival_ratio(2 * in_company >= contested.size, are_tempting) else return false
+  not contested.any(each => each.is_rival(ratio)) and not siding.has_allies(table, beliefs)
 }

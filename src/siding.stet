@@ -10,23 +10,39 @@ import ./voting { Accuracies, Beliefs, Shares }
 // simulations, 1.4 let very loose families keep their majority on yes-or-no questions.
 pub const luck_ratio = 1.25
 
-// These count the other sources' losing claims on one source's subjects. Each is weighted by its
-// own source's rate of error, since a family's rivals are the ones that lose most often.
+// What one source makes of the others' losing claims on its subjects.
 pub data Siding {
-  // Those that this source gave too, and how many its own rate of error would make it.
+  // The number of its own claims that lost.
+  losses: Int = 0,
+  // The others' on those subjects, and how many that would be if no subject were hard.
+  company: F64 = 0.0,
+  company_by_luck: F64 = 0.0,
+  // Those that it gave too. Each is weighted by its source's rate of error, since a family's rivals
+  // are the ones that lose most often.
   matches: F64 = 0.0,
+  // How many that would be by luck, by luck on just the subjects where it lost, and if it sided
+  // with them as often as the rest of the sources do.
   by_luck: F64 = 0.0,
+  by_luck_if_lost: F64 = 0.0,
+  as_others: F64 = 0.0,
 }
 
 pub fn Siding.is_beyond_luck(self) -> Bool { @matches > luck_ratio * @by_luck }
 
+// Whether it sides with the losers `ratio` times as often as the rest, with two deviations to
+// spare.
+pub fn Siding.is_rival(self, ratio: F64) -> Bool {
+  @is_beyond_luck() and @matches > (ratio + 2.0 / F64(@losses).sqrt()) * @as_others
+}
+
 pub type Sidings = SideTable<SourceId, Siding>
 
 // One candidate's votes that count. `errors` is the sum of their sources' rates of error.
-data Side { voters: Int = 0, errors: F64 = 0.0, has_lost: Bool = false }
+data Side { voters: Int = 0, errors: F64 = 0.0 }
 
-// One subject's votes. `mixups` is the sum over its losing claims of their weights and mix-ups.
-data Contest { voters: Int, mixups: F64 }
+// One subject's votes. The last two are weighted sums over its losing claims: of their mix-ups, and
+// of the number of other sources that gave the same value.
+data Contest { voters: Int = 0, losers: Int = 0, mixups: F64 = 0.0, allies: F64 = 0.0 }
 
 pub fn measure(
   table: Table,
@@ -35,11 +51,17 @@ pub fn measure(
   beliefs: Beliefs,
   accuracies: Accuracies,
 ) -> Sidings {
-  sides = find_sides(table, shares, beliefs, accuracies)
+  sides = find_sides(table, shares, accuracies)
+  lost = find_lost(table, beliefs)
   contests = SideTable<SubjectId, Contest>.filled_by(table.subjects, subject => {
-    var contest = Contest { voters: subject.candidates.sum(id => sides[id].voters), mixups: 0.0 }
+    var contest = Contest {}
     for id in subject.candidates {
-      if sides[id].has_lost { contest.mixups += sides[id].errors * mixups[id] }
+      side = sides[id]
+      contest.voters += side.voters
+      if not lost[id] { continue }
+      contest.losers += side.voters
+      contest.mixups += side.errors * mixups[id]
+      contest.allies += side.errors * F64(side.voters - 1)
     }
 
     contest
@@ -54,19 +76,66 @@ pub fn measure(
 
       // It takes a winner, a loser and a source that could side with either.
       if shares[id][at] == 0.0 or contest.voters < 3 { continue }
-      own = if side.has_lost { error } else { 0.0 }
-      siding.by_luck += error * (contest.mixups - own * mixups[pick])
-      if side.has_lost { siding.matches += side.errors - own }
+      var others = copy contest
+      if lost[pick] {
+        matches = side.errors - error
+        others.losers -= 1
+        others.mixups -= error * mixups[pick]
+        others.allies -= error * F64(side.voters - 1) + matches
+        siding.losses += 1
+        siding.matches += matches
+        siding.by_luck_if_lost += others.mixups
+        siding.company += F64(others.losers)
+      }
+
+      siding.by_luck += error * others.mixups
+      siding.as_others += others.allies / F64(contest.voters - 2)
+      siding.company_by_luck += error * F64(others.losers)
     }
   }
 
   sidings
 }
 
+// Whether one source sides with another in most of its losses, as the links of a chain do. On a
+// hard subject it sides with the winners more often than not. Kin are known, and don't count.
+pub fn has_allies(table: Table, beliefs: Beliefs) -> Bool {
+  lost = find_lost(table, beliefs)
+
+  // Among this many sources, luck can take the closest two this many deviations above a half.
+  deviations = 2.0 * F64(table.sources.size).ln().sqrt()
+  var together = SideTable<SourceId, Int>.filled(table.sources, 0)
+  for id: SourceId, source in table.sources {
+    losses = source.picks.filter(pick => lost[pick])
+    enough = (F64(losses.size) + deviations * F64(losses.size).sqrt()) / 2.0
+    others = losses.flat_map(pick => table.candidates[pick].voters)
+    for other in others {
+      together[other] += 1
+      if F64(together[other]) > enough and other != id and not table.kinship.are_kin(id, other) {
+        return true
+      }
+    }
+
+    for other in others { together[other] = 0 }
+  }
+
+  false
+}
+
+fn find_lost(table: Table, beliefs: Beliefs) -> SideTable<CandidateId, Bool> {
+  var lost = SideTable<CandidateId, Bool>.filled(table.candidates, false)
+  for subject in table.subjects {
+    if subject.confirmed is not none { continue }
+    highest = voting.highest_belief(subject, beliefs)
+    for id in subject.candidates { lost[id] = highest > 2.0 * beliefs[id] }
+  }
+
+  lost
+}
+
 fn find_sides(
   table: Table,
   shares: Shares,
-  beliefs: Beliefs,
   accuracies: Accuracies,
 ) -> SideTable<CandidateId, Side> {
   var sides = SideTable<CandidateId, Side>.filled(table.candidates, Side {})
@@ -76,12 +145,6 @@ fn find_sides(
       sides[pick].voters += 1
       sides[pick].errors += 1.0 - accuracies[id]
     }
-  }
-
-  for subject in table.subjects {
-    if subject.confirmed is not none { continue }
-    highest = voting.highest_belief(subject, beliefs)
-    for id in subject.candidates { sides[id].has_lost = highest > 2.0 * beliefs[id] }
   }
 
   sides

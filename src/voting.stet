@@ -4,7 +4,7 @@ import ./table { CandidateId, SourceId, Subject, SubjectId, Table }
 
 // What a source is taken to be before its claims are looked at. That guess is worth a few claims,
 // which keeps every accuracy above 0 and below 1.
-const usual_accuracy = 0.8
+pub const usual_accuracy = 0.8
 const usual_accuracy_weight = 4.0
 
 // For each source, the chance that one of its claims is true.

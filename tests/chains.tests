@@ -1,5 +1,6 @@
 // Copies of copies. The ends of a chain differ far more than its neighbors do, but they still share
 // the first source's mistakes.
+import copycat { Options }
 import ./worlds { Clan, Plan }
 
 fn chain_against(loners: Size) -> Plan {
@@ -18,4 +19,13 @@ test "so do two, and three on subjects with few possible values" {
     each((chain_against(2), 96.5), (Plan { ..chain_against(3), values: 5 }, 98.5))
   score = plan.score(worlds: 100)
   expect score.percent_right >= least_right and score.false_accusations <= 2
+}
+
+// Half of a chain slips on the same subjects, as if those were hard.
+test "a loose chain on yes-or-no questions isn't taken for a crowd" {
+  set_time_limit(120s)
+  clans: List<Clan> = [Clan { is_chain: true, copy_rate: 0.8 }]
+  plan = Plan { ..chain_against(3), clans, values: 2 }
+  score = plan.score(worlds: 30, options: Options { wrong_values: 1 })
+  expect score.percent_right >= 96.0 and score.false_accusations <= 1
 }

@@ -65,9 +65,12 @@ fn crowd(size: Size, low: F64, high: F64) -> Plan {
 test "a crowd does about as well as counting, however many of its subjects are how hard" {
   set_time_limit(120s)
   (low, high) = each((0.6, 0.6), (0.7, 0.7), (0.55, 0.85))
-  plan = crowd(each(10, 30), low, high)
   (values, has_decoys) = each((2, false), (4, false), (20, true))
-  expect loss_against_counting(Plan { ..plan, values, has_decoys, hard: each(50, 150) }) < 2.0
+  plan = Plan { ..crowd(each(10, 30), low, high), values, has_decoys, hard: each(50, 150) }
+
+  // README.md gives this limit. Sharing one wrong value of many is just what copies do.
+  most_lost = if has_decoys { 5.0 } else { 2.0 }
+  expect loss_against_counting(plan) < most_lost
 }
 
 test "a sloppy source doesn't change that, and nor do its exact copies or extracts" {
@@ -75,4 +78,12 @@ test "a sloppy source doesn't change that, and nor do its exact copies or extrac
   clan = each(Clan { copiers: 0 }, Clan { copy_rate: 1.0 }, Clan { copiers: 0, pages: 40 })
   expect loss_against_counting(Plan { ..crowd(20, 0.7, 0.7), clans: [clan], values: each(2, 4) })
     < 2.0
+}
+
+// Its slips match too often for luck, but hardly more than a loose family's do.
+test "nor does it matter if the hard subjects are only a little harder" {
+  set_time_limit(120s)
+  (easy, hard) = each((0.9, 100), (0.93, 250))
+  loners = List.filled(20, easy) + [0.7]
+  expect loss_against_counting(Plan { ..crowd(20, 0.65, 0.65), loners, hard }) < 2.0
 }
