@@ -54,3 +54,13 @@ test "whatever their rivals, they're found, and cost under 1% more than their or
 
   expect lost <= 6
 }
+
+test "they're found even if each of them leaves out some subjects" {
+  set_time_limit(120s)
+  (rivals, right, least) = each((6, 0.7, 82.0), (20, 0.95, 99.0))
+  loners = List.filled(rivals, right)
+  clans: List<Clan> = [Clan { copy_rate: 1.0 }]
+  plan = Plan { loners, clans, subjects: 400, values: 2, coverage: each(0.8, 0.95) }
+  score = plan.score(worlds: 10, options: two_values)
+  expect score.percent_right >= least and score.false_accusations == 0
+}
