@@ -86,8 +86,10 @@ through others.
   `wrong_values` sets, and it only sides with the other losers by luck. It's *set aside*: the
   estimate settles without it, and then goes on with every source. So it still gets an accuracy,
   pairs and votes. Nobody is set aside if `max_rounds` is 1.
-- Of sources that make exactly the same claims, at least `min_overlap` of them with two opposed, all
-  but one are set aside too. A source that has a declaration is never set aside as a copy.
+- Two sources are *twins* if they never differ, and share `min_overlap` claims and half of each
+  one's. Of twins, all but the largest or the declared are set aside too, if they have two opposed
+  values. Unless their claims are exactly the same, it takes three twins. A source that has a
+  declaration is never set aside as a copy.
 - Five or more shared mistakes about confirmed subjects are also weighed by themselves, against how
   often the two sources differ. It takes ten to twenty among 10,000 subjects that nobody else lists.
 - For accuracy, confirmed subjects are taken to be a fair sample. A source, or a family, that nobody

@@ -1,8 +1,9 @@
 // Finds the sources that only repeat what another one says. The user's word comes first, so none
 // of them is a source that has a declaration.
+import ./copying
 import ./opposition { Standings }
 import ./options { Options }
-import ./table { CandidateId, SourceId, Table }
+import ./table { SourceId, Table }
 import ./voting { Beliefs }
 
 // Twins that share fewer opposed values than this may simply be right.
@@ -15,23 +16,57 @@ const enough_repeated = 20
 // for copied extracts, and under 0.7 for independent sources that are 60% right on yes or no.
 const repeated_ratio = 0.75
 
-// For each source, whether it makes exactly the same claims as another, which stands for it.
+// Two sources with gaps now and then agree throughout by luck, so it takes this many others.
+const enough_twins = 3
+
+// Two sources are twins if they never differ, and each shares at least half of its claims with the
+// other. Returns, for each source, whether a twin stands for it. That's a declared one, or else the
+// largest.
 pub fn find_twins(
   table: Table,
   standings: Standings,
   options: Options,
 ) -> SideTable<SourceId, Bool> {
+  ranks =
+    copying.rank_by(table, id => (not table.kinship.is_declared(id), -table.sources[id].picks.size))
   var are_twins = SideTable<SourceId, Bool>.filled(table.sources, false)
-  var seen = Set<List<CandidateId>>()
-  for id in table.source_ids().sorted_by(id => not table.kinship.is_declared(id)) {
-    picks = table.sources[id].picks
-    opposed = picks.count(pick => standings[pick] != :unopposed)
-    if picks.size < options.min_overlap or opposed < enough_opposed { continue }
-    are_twins[id] = seen.has(picks) and not table.kinship.is_declared(id)
-    seen.add(picks)
+  var shared = SideTable<SourceId, Int>.filled(table.sources, 0), met = List<SourceId>()
+  for id: SourceId, source in table.sources {
+    opposed = source.picks.count(pick => standings[pick] != :unopposed)
+    if opposed < enough_opposed or table.kinship.is_declared(id) { continue }
+    for pick in source.picks {
+      for other in table.candidates[pick].voters {
+        if shared[other] == 0 { met.push(other) }
+        shared[other] += 1
+      }
+    }
+
+    var twins = 0, is_outranked = false
+    for other in met {
+      larger = max(source.picks.size, table.sources[other].picks.size)
+      if other == id or shared[other] < options.min_overlap or 2 * shared[other] < larger {
+        continue
+      }
+
+      if shared[other] < larger and differ(table, id, other) { continue }
+      twins += if shared[other] == larger { enough_twins } else { 1 }
+      is_outranked = is_outranked or ranks[other] < ranks[id]
+      are_twins[id] = twins >= enough_twins and is_outranked
+      if are_twins[id] { break }
+    }
+
+    for other in met { shared[other] = 0 }
+    met.clear()
   }
 
   are_twins
+}
+
+fn differ(table: Table, id: SourceId, other: SourceId) -> Bool {
+  table.sources[id].picks.any(pick => {
+    table.find_pick(other, table.candidates[pick].subject) is some(at)
+      and table.sources[other].picks[at] != pick
+  })
 }
 
 // A source is an extract of a larger one that makes all of its claims, if those are enough to be
