@@ -1,7 +1,7 @@
 // Small pages that each repeat part of one directory don't win its mistakes for it.
-import copycat { Options, analyze }
+import copycat { Options, Report, analyze }
 import ./directories { good_sources, wrong_answers }
-import ./helpers { members }
+import ./helpers { accuracy, members, pair, share }
 import ./worlds { Clan, Plan }
 
 test "pages that hardly overlap each other don't win their directory's mistakes" {
@@ -56,4 +56,33 @@ test "small independent sources aren't taken for a large one's extracts" {
   })
 
   expect accused <= 4 and world.right_answers(report) >= world.right_by_counting(report) - 10
+}
+
+// Each page has five subjects, of which the directory gets the last wrong. One more has no mistake.
+fn small_pages(count: Size) -> Report {
+  var claims = good_sources(200)
+  for subject in 0..200 {
+    value = if subject % 5 == 4 { "wrong{subject}" } else { "true{subject}" }
+    claims.add("CityList", "{subject}", value)
+    if subject / 5 < count { claims.add("Page{subject / 5}", "{subject}", value) }
+    if subject % 40 == 0 { claims.add("Lucky", "{subject}", value) }
+  }
+
+  analyze(claims)
+}
+
+test "extracts are weighed together once they repeat twenty mistakes" {
+  expect pair(small_pages(19), "CityList", "Page0").chance is some(chance) and chance < 0.99
+
+  report = small_pages(20)
+  page = pair(report, "CityList", "Page0")
+  expect page.chance == 1.0 and page.verdict == :dependent
+  expect pair(report, "CityList", "Lucky").verdict == :suspected
+  expect pair(report, "Good1", "Lucky").verdict == :independent
+}
+
+test "it's the extract that's discounted, even if it's more accurate" {
+  report = small_pages(20)
+  expect accuracy(report, "Lucky") > accuracy(report, "CityList")
+  expect share(report, "Lucky", "0") < 0.01 and share(report, "CityList", "0") > 0.99
 }

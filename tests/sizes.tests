@@ -59,3 +59,14 @@ test "twenty thousand sources are renamed in good time, in a chain or with one o
   for source in 0..=20_000 { claims.rename_source("old {source}", "new {source}") }
   expect claims == wanted
 }
+
+test "ten thousand groups are analyzed in good time, each with a declaration and a confirmation" {
+  var claims = Claims.new()
+  for group in 0..10_000 {
+    for source in ["hall {group}", "copy {group}"] { claims.add(source, "{group}", "x") }
+    claims.declare_copier("copy {group}", "hall {group}")
+    claims.confirm("{group}", "a")
+  }
+
+  expect analyze(claims).families().size == 10_000
+}
