@@ -64,3 +64,15 @@ test "a family that's useless itself is still found, and loses" {
   score = Plan { clans: [clan], subjects: 200 }.score(worlds: 5)
   expect score.percent_right >= 98.0 and score.false_accusations == 0
 }
+
+// With two values, the claims would be just the same if these were right and all the rest wrong.
+test "on yes-or-no questions, five that are nearly always wrong don't turn every answer round" {
+  loners = List.filled(4, 0.85) + List.filled(5, 0.05)
+  plan = Plan { loners, clans: [Clan { copy_rate: 1.0 }], subjects: 300, values: 2 }
+  expect plan.score(worlds: 5, options: Options { wrong_values: 1 }).percent_right >= 94.0
+}
+
+test "nor do exact copies of one that's mostly wrong" {
+  plan = Plan { clans: [Clan { accuracy: 0.2, copy_rate: 1.0 }], subjects: 300, values: 2 }
+  expect plan.score(worlds: 5, options: Options { wrong_values: 1 }).percent_right >= 92.0
+}
