@@ -86,6 +86,8 @@ through others.
   `wrong_values` sets, and it only sides with the other losers by luck. It's *set aside*: the
   estimate settles without it, and then goes on with every source. So it still gets an accuracy,
   pairs and votes. Nobody is set aside if `max_rounds` is 1.
+- On yes-or-no questions, the sources that are mostly wrong are taken to be the fewer. Copies don't
+  count in that, unless the two sides are within a third of each other.
 - Two sources are *twins* if they never differ, and share `min_overlap` claims and half of each
   one's. Of twins, all but the largest or the declared are set aside too, if they have two opposed
   values. Unless their claims are exactly the same, it takes three twins. A source that has a

@@ -71,7 +71,7 @@ fn Estimate.of_group(claims: Claims, table: Table, options: Options) -> Estimate
 
   mixups = estimate_mixups(table, options)
   start = Estimate.start(table, options)
-  core = screening.core(table, mixups, start.grounds, copy start.shares, start.accuracies, options)
+  core = screening.core(table, mixups, start.grounds, start.shares, start.accuracies, options)
 
   // A single round is just the first vote.
   first = if core.size < table.sources.size and options.max_rounds > 1 {

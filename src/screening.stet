@@ -9,7 +9,7 @@ import ./options { Options }
 import ./repeats
 import ./siding
 import ./table { SourceId, Table }
-import ./voting { Accuracies, Shares }
+import ./voting { Accuracies, Beliefs, Shares }
 
 // A source is no better than guessing if it's right less than this much more often.
 const guessing_margin = 0.05
@@ -17,42 +17,66 @@ const guessing_margin = 0.05
 // Many guesses outvote a few good sources, until the votes have been weighted a couple of times.
 const recounts = 2
 
-// `shares` and `starting` are those of the first vote.
+// `whole` and `starting` are the shares and accuracies of the first vote.
 pub fn core(
   table: Table,
   mixups: Mixups,
   grounds: Grounds,
-  take shares: Shares,
+  whole: Shares,
   starting: Accuracies,
   options: Options,
 ) -> List<SourceId> {
   proved require table.is_whole()
 
   twins = repeats.find_twins(table, grounds.standings, options)
-  for id: SourceId, source in table.sources {
-    if twins[id] or grounds.extracts[id] is not none {
-      shares[id] = List.filled(source.picks.size, 0.0)
-    }
-  }
+  repeating = table.source_ids().filter(id => twins[id] or grounds.extracts[id] is not none)
+  var shares = copy whole
+  for id in repeating { shares[id] = List.filled(shares[id].size, 0.0) }
 
-  witnessed = voting.mentioned_twice(table)
-  var beliefs = voting.estimate_beliefs(table, starting, shares, options)
-  var accuracies = voting.estimate_accuracies(table, beliefs, witnessed)
-  for _ in 0..recounts {
-    beliefs = voting.estimate_beliefs(table, accuracies, shares, options)
-    accuracies = voting.estimate_accuracies(table, beliefs, witnessed)
+  var count = Count.new(table, starting, shares, options).settled(table, shares, options)
+  if count.may_be_upside_down(repeating, options) {
+    count = Count.new(table, starting, whole, options).settled(table, shares, options)
   }
 
   // A poor family's rivals seem no better than guessing either, but they agree with each other.
   guessing = 1.0 / (F64(options.wrong_values) + 1.0) + guessing_margin
-  sidings = siding.measure(table, mixups, shares, beliefs, accuracies)
+  sidings = siding.measure(table, mixups, shares, count.beliefs, count.accuracies)
 
   // Without the extracts that aren't copied, a source would face only those that differ from it.
-  extracted = repeats.find_extracted(table, grounds.extracts, beliefs)
+  extracted = repeats.find_extracted(table, grounds.extracts, count.beliefs)
   table.source_ids().filter(id => {
     is_copied = grounds.extracts[id] is not none
       and repeats.originals(table, id).any(original => extracted[original])
-    is_useless = accuracies[id] < guessing and not sidings[id].is_beyond_luck()
+    is_useless = count.accuracies[id] < guessing and not sidings[id].is_beyond_luck()
     not (twins[id] or is_copied or is_useless)
   })
+}
+
+// A plain vote, and how it rates the sources.
+data Count { beliefs: Beliefs, accuracies: Accuracies }
+
+fn Count.new(table: Table, weights: Accuracies, shares: Shares, options: Options) -> Count {
+  proved require table.is_whole()
+
+  beliefs = voting.estimate_beliefs(table, weights, shares, options)
+  Count {
+    accuracies: voting.estimate_accuracies(table, beliefs, voting.mentioned_twice(table)),
+    beliefs,
+  }
+}
+
+fn Count.settled(take self, table: Table, shares: Shares, options: Options) -> Count {
+  proved require table.is_whole()
+
+  for _ in 0..recounts { self = Count.new(table, @accuracies, shares, options) }
+  self
+}
+
+// With two values, sources that are mostly wrong look just like ones that are mostly right. If the
+// two sides are near in number, and it's the losing one that's repeated, the repeats tip the scale.
+fn Count.may_be_upside_down(self, repeating: [SourceId], options: Options) -> Bool {
+  losing_repeats = repeating.count(id => @accuracies[id] < 0.5 - guessing_margin)
+  losers = @accuracies.items.count(each => each < 0.5 - guessing_margin) - losing_repeats
+  rest = @accuracies.items.size - repeating.size - losers
+  options.wrong_values == 1 and 2 * losing_repeats > repeating.size and 3 * losers > 2 * rest
 }
