@@ -1,7 +1,12 @@
 # Notes
 
 ## Open questions about the spec
-None.
+- Are these acceptable as limits? The ticket doesn't list them, but I saw each, and rules 7 and 19
+  only hold outside them. README.md gives them.
+  - On yes-or-no questions, copies with a typo each still beat sources that are only 70% right.
+  - Small extracts that each add or change a claim can still win their directory's mistakes.
+  - On yes-or-no questions, sources that are nearly always wrong turn every answer round if they
+    outweigh the rest.
 
 ## Rules that must always hold
 I can declare that a source *copies* others, or that it's *first-hand*. Two sources are *kin* if, by
@@ -31,7 +36,9 @@ through others.
    - exact or loose copies face a single dissenter, or dissenters that never differ, or they copy
      only half of their original;
    - nearly perfect sources face a family that isn't exact;
-   - many good sources face a small family, above all on questions with few possible values;
+   - many good sources face a small family that isn't exact, or now and then a single source, above
+     all on questions with few possible values;
+   - poor sources face a family that isn't exact, on yes-or-no questions;
    - there are few subjects, or the copies overlap their original too little to be judged;
    - dozens of sources copy very loosely, or copy one that hardly errs;
    - a loose family lists far more subjects than anyone else;
@@ -40,6 +47,9 @@ through others.
    In most sets of claims, about twenty confirmed disputed subjects for each source settle every
    one of these, except too little overlap, and dozens of copies that repeat only half of their
    original, which confirmations may not settle. Five do in most cases.
+
+   Copying only a section can also go unfound. A small source that's copied whole into larger ones
+   can win, and so can small extracts that each add or change a claim.
 8. Two sources that differ, and share no opposed value, are never suspected or dependent. Unless
    they're kin, neither loses any of its vote to the other.
 9. An unconfirmed answer never has fewer sources than another value with exactly the same chance.

@@ -75,12 +75,8 @@ fn Estimate.of_group(claims: Claims, table: Table, options: Options) -> Estimate
 
   // A single round is just the first vote.
   first = if core.size < table.sources.size and options.max_rounds > 1 {
-    start.settled_from_core(
-      claims.only(names(table, core), claims.declared),
-      table,
-      mixups,
-      options,
-    )
+    own = claims.only(names(table, core), claims.declared)
+    start.settled_from_core(own, table, mixups, options)
   } else {
     start.opened(table, mixups, options)
   }

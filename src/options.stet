@@ -12,7 +12,8 @@ pub data Options {
   dependent_at: LikelyChance = 0.9,
   // About how many wrong values a subject could be given. It's 1 for a yes-or-no question.
   wrong_values: Positive = 10,
-  // The estimate stops after this many rounds, even if it hasn't settled. It may start again once,
-  // once more to take in the sources that were set aside, and if it gets confirmed subjects wrong.
+  // A group's estimate stops after this many rounds, even if it hasn't settled. It may start again
+  // once, again to take in the sources that were set aside, and again if it gets confirmed subjects
+  // wrong.
   max_rounds: Positive = 100,
 }

@@ -53,8 +53,9 @@ pub fn Report.new(take claims: Claims, options: Options) -> Report {
   Report { claims, options, table, estimate }
 }
 
-// False if the estimates were still moving when their rounds ran out. That's after `max_rounds`, or
-// sooner for a second opinion, which gets only as many as the estimate that it replaced.
+// False if any group's estimates were still moving when their rounds ran out. That's after
+// `max_rounds`, or sooner for a second opinion, which gets only as many as the estimate that it
+// replaced.
 pub fn Report.has_settled(self) -> Bool { @estimate.has_settled }
 
 // Returns the sources' names, in order.
