@@ -155,7 +155,7 @@ test "renaming a source to itself, or a name that isn't in use, changes nothing"
   expect a.sources() == b.sources() and a.answers() == b.answers() and a.families() == b.families()
 }
 
-// Rule 12 in NOTES.md outranks the merge.
+// Rule 10 in NOTES.md outranks the merge.
 test "sources whose declarations clash aren't merged until one is withdrawn" {
   var claims = renamed_mirrors()
   claims.add("Wire", "bank", "9:00")
