@@ -28,6 +28,17 @@ test "a refusal names the source and the reason, and changes nothing" {
   expect "{Refusal { source: "b", reason: :copies_itself }}" == "b would copy itself"
 }
 
+test "a contradiction and a refusal read as sentences" {
+  var claims = Claims.new()
+  claims.add("Atlas", "bakery", "7:00")
+  expect claims.add("Atlas", "bakery", "8:00") fails contradiction
+    and "{contradiction}" == "Atlas gives both 7:00 and 8:00 for bakery"
+
+  claims.declare_first_hand("Atlas")
+  expect claims.declare_copier("Atlas", "Beacon") fails refusal
+    and "{refusal}" == "Atlas would be both first-hand and a copier"
+}
+
 test "a declaration can be repeated, and a source can copy its original's original" {
   var claims = chain()
   claims.declare_copier("c", "b")

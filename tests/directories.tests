@@ -32,3 +32,14 @@ pub fn mirrored_town() -> Claims {
 pub fn wrong_answers(report: Report) -> Int {
   report.answers().count(answer => answer.value != "true{answer.subject}")
 }
+
+// Adds sources that write every value in a format of their own.
+pub fn with_junk(take claims: Claims, sources: Size) -> Claims {
+  for source in 0..sources {
+    for subject in 0..200 {
+      claims.add("Junk{source}", "{subject}", "junk{source}-{subject}")
+    }
+  }
+
+  claims
+}

@@ -1,6 +1,6 @@
 // Small pages that each repeat part of one directory don't win its mistakes for it.
-import copycat { Options, Report, analyze }
-import ./directories { good_sources, wrong_answers }
+import copycat { Claims, Options, Report, Verdict, analyze }
+import ./directories { good_sources, numbered, wrong_answers }
 import ./helpers { accuracy, members, pair, share }
 import ./worlds { Clan, Plan }
 
@@ -58,31 +58,92 @@ test "small independent sources aren't taken for a large one's extracts" {
   expect accused <= 4 and world.right_answers(report) >= world.right_by_counting(report) - 10
 }
 
-// Each page has five subjects, of which the directory gets the last wrong. One more has no mistake.
-fn small_pages(count: Size) -> Report {
+// Each extract repeats CityList on five subjects. A Page has one of its mistakes, and a Clean none.
+fn small_pages(pages: Size, clean: Size) -> Claims {
   var claims = good_sources(200)
   for subject in 0..200 {
     value = if subject % 5 == 4 { "wrong{subject}" } else { "true{subject}" }
     claims.add("CityList", "{subject}", value)
-    if subject / 5 < count { claims.add("Page{subject / 5}", "{subject}", value) }
-    if subject % 40 == 0 { claims.add("Lucky", "{subject}", value) }
+    if subject / 5 < pages { claims.add("Page{subject / 5}", "{subject}", value) }
+    for number in 0..clean {
+      if subject % 40 == 5 * number { claims.add("Clean{number}", "{subject}", value) }
+    }
   }
 
-  analyze(claims)
+  claims
 }
 
 test "extracts are weighed together once they repeat twenty mistakes" {
-  expect pair(small_pages(19), "CityList", "Page0").chance is some(chance) and chance < 0.99
+  expect pair(analyze(small_pages(19, clean: 1)), "CityList", "Page0").chance is some(chance)
+    and chance < 0.99
 
-  report = small_pages(20)
+  report = analyze(small_pages(20, clean: 1))
   page = pair(report, "CityList", "Page0")
   expect page.chance == 1.0 and page.verdict == :dependent
-  expect pair(report, "CityList", "Lucky").verdict == :suspected
-  expect pair(report, "Good1", "Lucky").verdict == :independent
+  expect pair(report, "CityList", "Clean0").verdict == :suspected
+  expect pair(report, "Good1", "Clean0").verdict == :independent
 }
 
 test "it's the extract that's discounted, even if it's more accurate" {
-  report = small_pages(20)
-  expect accuracy(report, "Lucky") > accuracy(report, "CityList")
-  expect share(report, "Lucky", "0") < 0.01 and share(report, "CityList", "0") > 0.99
+  report = analyze(small_pages(20, clean: 1))
+  expect accuracy(report, "Clean0") > accuracy(report, "CityList")
+  expect share(report, "Clean0", "0") < 0.01 and share(report, "CityList", "0") > 0.99
+}
+
+fn expect_weak_cases_against(extracts: [Text], report: Report) {
+  for extract in extracts {
+    expect pair(report, "CityList", extract).chance is some(chance) and chance < 0.9
+  }
+}
+
+fn expect_certain(verdict: Verdict, extracts: [Text], report: Report) {
+  for extract in extracts {
+    found = pair(report, "CityList", extract)
+    expect found.chance == 1.0 and found.verdict == verdict
+  }
+}
+
+test "extracts are only taken for copies if they err three quarters as often as their directory" {
+  pages = numbered("Page", 20)
+
+  // CityList is wrong on a fifth of its claims, and these on 20 of 130.
+  above = analyze(small_pages(20, clean: 6))
+  expect_certain(:dependent, pages, above)
+  expect_certain(:suspected, numbered("Clean", 6), above)
+  expect members(above) == [["CityList"] + pages] and wrong_answers(above) == 0
+
+  // Now it's 20 of 135.
+  below = analyze(small_pages(20, clean: 7))
+  expect_weak_cases_against(pages + numbered("Clean", 7), below)
+  expect members(below).is_empty() and wrong_answers(below) == 0
+}
+
+// The other pages repeat only nineteen mistakes.
+test "a page that has a declaration is no extract" {
+  var claims = small_pages(20, clean: 0)
+  if each(false, true) {
+    claims.declare_first_hand("Page0")
+  } else {
+    claims.declare_copier("Page0", "CityList")
+  }
+
+  expect_weak_cases_against(numbered("Page", 20), analyze(claims))
+}
+
+test "a first-hand directory's extracts are still taken for copies" {
+  var claims = small_pages(20, clean: 0)
+  claims.declare_first_hand("CityList")
+  expect_certain(:dependent, numbered("Page", 20), analyze(claims))
+}
+
+test "pages that are too small to be judged stay undecided, and keep their votes" {
+  report = analyze(small_pages(20, clean: 0), Options { min_overlap: 6 })
+  expect members(report).is_empty()
+  for page in numbered("Page", 20) {
+    for other in report.sources() {
+      if other != page { expect pair(report, page, other).verdict == :undecided }
+    }
+
+    for subject, _ in report.claims.by_source[page] { expect share(report, page, subject) == 1.0 }
+  }
 }

@@ -2,7 +2,7 @@
 // Each group gets exactly the results that it gets alone.
 import copycat { Claims, Options, Report, analyze }
 import ./directories { mirrored_town, numbered, wrong_answers }
-import ./helpers { Declared, members, yes_or_no }
+import ./helpers { Declared, members, pair, yes_or_no }
 import ./plain
 import ./worlds { Clan, Plan }
 
@@ -147,4 +147,30 @@ test "that holds for drawn towns of every kind, whatever is confirmed or declare
   }
 
   expect_the_results_of(plain.groups(claims), analyze(claims, Options { max_rounds: each(2, 100) }))
+}
+
+test "sources that share no subject are answered apart, and a declaration still makes them kin" {
+  var claims = Claims.new()
+  claims.add("North", "bakery", "7:00")
+  claims.add("South", "bank", "9:00")
+  claims.confirm("pool", "6:30")
+  are_declared = each(false, true)
+  if are_declared {
+    for source in ["North", "South"] { claims.declare_copier(source, "Feed") }
+  }
+
+  report = analyze(claims)
+  [bakery, bank, pool] = report.answers() else panic("expected three answers")
+  expect [bakery.value, bank.value, pool.value] == ["7:00", "9:00", "6:30"]
+  expect [bakery, bank].all(answer => answer.basis == :favored and answer.chance.is_near(0.8, 1e-9))
+  expect pool.basis == :confirmed and pool.candidates is [only] and only.votes.is_empty()
+
+  found = pair(report, "North", "South")
+  expect found.verdict == :undecided and found.overlap == 0
+  if are_declared {
+    expect found.relation == :kin and members(report) == [["North", "South"]]
+    expect report.families()[0].links is [link] and link.shared.is_empty()
+  } else {
+    expect found.relation == :neither and members(report).is_empty()
+  }
 }

@@ -1,19 +1,38 @@
 // Sources that are no better than guessing don't hide a family.
-import copycat { Options, analyze }
-import ./directories { mirrored_town, numbered, wrong_answers }
-import ./helpers { members }
+import copycat { Claims, Options, analyze }
+import ./directories { mirrored_town, numbered, with_junk, wrong_answers }
+import ./helpers { accuracy, members, pair, share, yes_or_no }
 import ./worlds { Clan, Plan, Useless }
 
 test "sources that write every value in a format of their own don't hand the vote to mirrors" {
-  var claims = mirrored_town()
-  for source in 0..each(2, 5) {
-    for subject in 0..200 {
-      claims.add("Junk{source}", "{subject}", "junk{source}-{subject}")
-    }
+  report = analyze(with_junk(mirrored_town(), each(2, 5)))
+  expect wrong_answers(report) == 0 and members(report) == [numbered("Mirror", 10)]
+}
+
+test "a useless source is reported like any other" {
+  report = analyze(with_junk(mirrored_town(), 2))
+  expect (accuracy(report, "Junk0") - 3.2 / 204.0).abs() < 0.0001
+  for subject in 0..200 { expect share(report, "Junk0", "{subject}") == 1.0 }
+
+  others = report.sources().filter(source => source != "Junk0")
+  expect others.size == 14
+  for other in others {
+    found = pair(report, "Junk0", other)
+    expect found.verdict == :independent and found.chance == 0.0
+    expect found.overlap == 200 and found.shared.is_empty()
+  }
+}
+
+test "useless sources and mirrors are only set aside if there's more than one round" {
+  claims = with_junk(mirrored_town(), 2)
+  one = analyze(claims, Options { max_rounds: 1 })
+  expect wrong_answers(one) == 40 and members(one).is_empty() and not one.has_settled()
+  for subject in 0..200 {
+    if subject % 10 >= 8 { expect one.answer("{subject}")?.value == "wrong{subject}" }
   }
 
-  report = analyze(claims)
-  expect wrong_answers(report) == 0 and members(report) == [numbered("Mirror", 10)]
+  two = analyze(claims, Options { max_rounds: 2 })
+  expect wrong_answers(two) == 0 and members(two) == [numbered("Mirror", 10)]
 }
 
 test "nor do five that are 5% right" {
@@ -75,4 +94,28 @@ test "on yes-or-no questions, five that are nearly always wrong don't turn every
 test "nor do exact copies of one that's mostly wrong" {
   plan = Plan { clans: [Clan { accuracy: 0.2, copy_rate: 1.0 }], subjects: 300, values: 2 }
   expect plan.score(worlds: 5, options: Options { wrong_values: 1 }).percent_right >= 92.0
+}
+
+// README.md gives this limit.
+test "sources that are nearly always wrong turn every yes and no round, until five are confirmed" {
+  var claims = Claims.new()
+  for subject in 0..200 {
+    for good in 0..3 {
+      claims.add("Good{good}", "{subject}", yes_or_no(subject, subject % 10 == good))
+    }
+
+    for liar in 0..4 {
+      claims.add("Liar{liar}", "{subject}", yes_or_no(subject, subject % 20 != liar + 3))
+    }
+  }
+
+  before = analyze(claims, Options { wrong_values: 1 })
+  for subject in 0..5 { claims.confirm("{subject}", yes_or_no(subject)) }
+  after = analyze(claims, Options { wrong_values: 1 })
+  for subject in 0..200 {
+    expect before.answer("{subject}")?.value == yes_or_no(subject, is_wrong: true)
+    expect after.answer("{subject}")?.value == yes_or_no(subject)
+  }
+
+  expect members(after) == [numbered("Liar", 4)]
 }
