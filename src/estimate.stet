@@ -6,7 +6,7 @@ import ./copying { Grounds }
 import ./groups { Group }
 import ./hearing { Hearing }
 import ./hindsight { Hindsight }
-import ./mixups { Mixups, estimate_mixups }
+import ./inputs { Inputs }
 import ./opening { Opening }
 import ./opposition
 import ./options { Options, Positive }
@@ -69,53 +69,44 @@ fn Estimate.of_group(claims: Claims, table: Table, options: Options) -> Estimate
   proved require table.is_whole()
   claim result.follows_from(table, options)
 
-  mixups = estimate_mixups(table, options)
+  inputs = Inputs.new(table, options)
   start = Estimate.start(table, options)
-  core = screening.core(table, mixups, start.grounds, start.shares, start.accuracies, options)
+  core = screening.core(inputs, start.grounds, start.shares, start.accuracies)
 
   // A single round is just the first vote.
   first = if core.size < table.sources.size and options.max_rounds > 1 {
-    own = claims.only(names(table, core), claims.declared)
-    start.settled_from_core(own, table, mixups, options)
+    core_table = Table.new(claims.only(names(table, core), claims.declared))
+    start.settled_from_core(inputs, Inputs.new(core_table, options))
   } else {
-    start.opened(table, mixups, options)
+    start.opened(inputs)
   }
 
-  first.second_opinion(table, mixups, options) else first
+  first.second_opinion(inputs) else first
 }
 
 fn names(table: Table, ids: [SourceId]) -> List<Text> { ids.map(id => table.sources[id].name) }
 
 // Settles an estimate from its first vote.
-fn Estimate.opened(take self, table: Table, mixups: Mixups, options: Options) -> Estimate {
-  proved require table.is_whole() and opposition.are_standings(@grounds.standings, table)
-  claim result.follows_from(table, options)
+fn Estimate.opened(take self, inputs: Inputs) -> Estimate {
+  proved require opposition.are_standings(@grounds.standings, inputs.table)
+  claim result.follows_from(inputs.table, inputs.options)
 
-  opening = Opening.choose(table, @grounds.hearing, mixups, @shares, @beliefs, options)
-  if opening != :wary {
-    return @settled(table, mixups, opening, options.max_rounds, options)
-  }
+  opening = Opening.choose(inputs, @grounds.hearing, @shares, @beliefs)
+  if opening != :wary { return @settled(inputs, opening, inputs.options.max_rounds) }
 
-  wary = @settled(table, mixups, :wary, options.max_rounds, options)
-  if not wary.has_collapsed(table) { return wary }
-  @settled(table, mixups, :trusting, options.max_rounds, options)
+  wary = @settled(inputs, :wary, inputs.options.max_rounds)
+  if not wary.has_collapsed(inputs.table) { return wary }
+  @settled(inputs, :trusting, inputs.options.max_rounds)
 }
 
 // Settles an estimate of the core's claims alone, and goes on from its vote with every source.
-fn Estimate.settled_from_core(
-  take self,
-  claims: Claims,
-  table: Table,
-  mixups: Mixups,
-  options: Options,
-) -> Estimate {
-  proved require table.is_whole() and opposition.are_standings(@grounds.standings, table)
-  claim result.follows_from(table, options)
+fn Estimate.settled_from_core(take self, inputs: Inputs, core: Inputs) -> Estimate {
+  proved require opposition.are_standings(@grounds.standings, inputs.table)
+  claim result.follows_from(inputs.table, inputs.options)
 
-  core = Table.new(claims)
-  alone = Estimate.start(core, options).opened(core, estimate_mixups(core, options), options)
-  for id: SourceId, source in table.sources {
-    if core.find_source(source.name) is some(there) {
+  alone = Estimate.start(core.table, core.options).opened(core)
+  for id: SourceId, source in inputs.table.sources {
+    if core.table.find_source(source.name) is some(there) {
       @shares[id] = alone.shares[there]
       @accuracies[id] = alone.accuracies[there]
     } else {
@@ -123,52 +114,49 @@ fn Estimate.settled_from_core(
     }
   }
 
-  @beliefs = voting.estimate_beliefs(table, @accuracies, @shares, options)
-  @accuracies = voting.estimate_accuracies(table, @beliefs, @witnessed)
-  @grounds.extracted = repeats.find_extracted(table, @grounds.extracts, @beliefs)
-  whole = @settled(table, mixups, :sure, options.max_rounds, options)
+  @beliefs = voting.estimate_beliefs(inputs.table, @accuracies, @shares, inputs.options)
+  @accuracies = voting.estimate_accuracies(inputs.table, @beliefs, @witnessed)
+  @grounds.extracted = repeats.find_extracted(inputs.table, @grounds.extracts, @beliefs)
+  whole = @settled(inputs, :sure, inputs.options.max_rounds)
   Estimate { ..whole, rounds: alone.rounds + whole.rounds }
 }
 
 // If this estimate's vote gets confirmed subjects wrong, starts again from the sources that got
 // them right. Returns the new estimate if its vote does far better.
-fn Estimate.second_opinion(self, table: Table, mixups: Mixups, options: Options) -> Estimate? {
-  proved require table.is_whole() and opposition.are_standings(@grounds.standings, table)
-  claim if result is some(second) { second.follows_from(table, options) }
-  claim if table.subjects.all(subject => subject.confirmed is none) { result is none }
+fn Estimate.second_opinion(self, inputs: Inputs) -> Estimate? {
+  proved require opposition.are_standings(@grounds.standings, inputs.table)
+  claim if result is some(second) { second.follows_from(inputs.table, inputs.options) }
+  claim if inputs.table.subjects.all(subject => subject.confirmed is none) { result is none }
 
-  disputes = hindsight.settled_disputes(table)
+  disputes = hindsight.settled_disputes(inputs.table)
   if disputes.size < hindsight.enough_disputes { return none }
-  ours = Hindsight.new(table, disputes, @scores(table, options))
+  ours = Hindsight.new(inputs.table, disputes, @scores(inputs.table, inputs.options))
   if not ours.can_be_overturned() { return none }
 
-  start = @restarted(table, ours.better_shares(table), options)
-  at_first = Hindsight.new(table, disputes, start.scores(table, options))
-  if not ours.is_challenged_by(at_first, table) { return none }
+  start = @restarted(inputs.table, ours.better_shares(inputs.table), inputs.options)
+  at_first = Hindsight.new(inputs.table, disputes, start.scores(inputs.table, inputs.options))
+  if not ours.is_challenged_by(at_first, inputs.table) { return none }
 
   // It gets no more rounds than this one took, so that the time is doubled at most.
-  second = start.settled(table, mixups, :trusting, min(@rounds, options.max_rounds), options)
-  theirs = Hindsight.new(table, disputes, second.scores(table, options))
-  if ours.is_overturned_by(theirs) and not second.has_collapsed(table) { second } else { none }
+  second = start.settled(inputs, :trusting, min(@rounds, inputs.options.max_rounds))
+  theirs = Hindsight.new(inputs.table, disputes, second.scores(inputs.table, inputs.options))
+  if ours.is_overturned_by(theirs) and not second.has_collapsed(inputs.table) {
+    second
+  } else {
+    none
+  }
 }
 
 fn Estimate.scores(self, table: Table, options: Options) -> Scores {
   voting.count_votes(table, @accuracies, @shares, options)
 }
 
-fn Estimate.settled(
-  take self,
-  table: Table,
-  mixups: Mixups,
-  opening: Opening,
-  max_rounds: Positive,
-  options: Options,
-) -> Estimate {
-  proved require table.is_whole() and opposition.are_standings(@grounds.standings, table)
-  claim result.follows_from(table, options) and result.rounds <= max_rounds
+fn Estimate.settled(take self, inputs: Inputs, opening: Opening, max_rounds: Positive) -> Estimate {
+  proved require opposition.are_standings(@grounds.standings, inputs.table)
+  claim result.follows_from(inputs.table, inputs.options) and result.rounds <= max_rounds
 
   for round in 0..max_rounds {
-    self = @improved(table, mixups, opening, round, options)
+    self = @improved(inputs, opening, round)
     if @has_settled { break }
   }
 
@@ -234,28 +222,22 @@ fn Estimate.restarted(self, table: Table, take given: Shares, options: Options) 
   Estimate { grounds: @grounds, weights: accuracies, shares, witnessed, beliefs, accuracies }
 }
 
-fn Estimate.improved(
-  take self,
-  table: Table,
-  mixups: Mixups,
-  opening: Opening,
-  round: Int,
-  options: Options,
-) -> Estimate {
-  proved require table.is_whole() and opposition.are_standings(@grounds.standings, table)
-  proved require round == 0 or (@grounds.ranks_all(table) and @grounds.hearing.is_fair(table))
-  claim result.follows_from(table, options) and result.rounds == round + 1
+fn Estimate.improved(take self, inputs: Inputs, opening: Opening, round: Int) -> Estimate {
+  proved require opposition.are_standings(@grounds.standings, inputs.table)
+  proved require round == 0
+    or (@grounds.ranks_all(inputs.table) and @grounds.hearing.is_fair(inputs.table))
+  claim result.follows_from(inputs.table, inputs.options) and result.rounds == round + 1
 
   var grounds = take @grounds
   if round < ranking_rounds {
-    grounds.ranks = copying.rank(table, grounds.extracts, @accuracies)
-    grounds.hearing = Hearing.new(table, grounds.ranks)
+    grounds.ranks = copying.rank(inputs.table, grounds.extracts, @accuracies)
+    grounds.hearing = Hearing.new(inputs.table, grounds.ranks)
   }
 
   is_opening = opening == :wary and round < opening_rounds
-  grounds.in_opening = SideTable.filled(table.sources, is_opening)
-  grounds.rarity = Rarity.new(table, mixups, @beliefs, @shares, @witnessed, opening, round)
-  next = Estimate.from_grounds(table, grounds, @accuracies, options)
+  grounds.in_opening = SideTable.filled(inputs.table.sources, is_opening)
+  grounds.rarity = Rarity.new(inputs, @beliefs, @shares, @witnessed, opening, round)
+  next = Estimate.from_grounds(inputs.table, grounds, @accuracies, inputs.options)
   has_settled = not is_opening
     and are_close(next.accuracies.items, @accuracies.items)
     and are_close(next.beliefs.items, @beliefs.items)

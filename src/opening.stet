@@ -5,10 +5,8 @@
 // mistakes are opposed by sources that agree with each other, and a crowd's slips only match by
 // luck, or because the subject is hard.
 import ./hearing { Hearing }
-import ./mixups { Mixups }
-import ./options { Options }
+import ./inputs { Inputs }
 import ./siding { luck_ratio }
-import ./table { Table }
 import ./voting { Accuracies, Beliefs, Shares }
 
 // - wary: the first rounds doubt the vote.
@@ -38,20 +36,17 @@ table rival_ratio(are_hard: Bool, are_tempting: Bool) -> F64? {
 // `shares` and `beliefs` are from a vote in which only kin are discounted. Their matches are no
 // reason for doubt, since a declared family doesn't have to be found.
 pub fn Opening.choose(
-  table: Table,
+  inputs: Inputs,
   hearing: Hearing,
-  mixups: Mixups,
   shares: Shares,
   beliefs: Beliefs,
-  options: Options,
 ) -> Opening {
-  proved require table.is_whole()
-
-  if match_by_luck(table, hearing, mixups, beliefs) { return :trusting }
-  if match_where_hard(table, mixups, shares, options) { :sure } else { :wary }
+  if match_by_luck(inputs, hearing, beliefs) { return :trusting }
+  if match_where_hard(inputs, shares) { :sure } else { :wary }
 }
 
-fn match_by_luck(table: Table, hearing: Hearing, mixups: Mixups, beliefs: Beliefs) -> Bool {
+fn match_by_luck(inputs: Inputs, hearing: Hearing, beliefs: Beliefs) -> Bool {
+  table = inputs.table
   accuracies = voting.estimate_accuracies(table, beliefs, voting.mentioned_twice(table))
 
   // These count the pairs of sources that give the same losing value. Each is weighted by both
@@ -69,7 +64,7 @@ fn match_by_luck(table: Table, hearing: Hearing, mixups: Mixups, beliefs: Belief
       total = errors.sum()
       for error in errors {
         matches += error * (total - error)
-        by_luck += error * (all_slips - error.powi(2)) * mixups[id]
+        by_luck += error * (all_slips - error.powi(2)) * inputs.mixups[id]
       }
     }
   }
@@ -81,14 +76,14 @@ fn match_by_luck(table: Table, hearing: Hearing, mixups: Mixups, beliefs: Belief
 // Whether the losers match because some subjects are hard. Then most sources lose on the same
 // subjects, and take turns to. A family's members slip anywhere, and it's the same rivals that lose
 // each time that it's wrong.
-fn match_where_hard(table: Table, mixups: Mixups, shares: Shares, options: Options) -> Bool {
-  proved require table.is_whole()
+fn match_where_hard(inputs: Inputs, shares: Shares) -> Bool {
+  table = inputs.table
 
   // A few confirmations can make the camps take turns to win, so the votes are weighted equally.
   equal = Accuracies.filled(table.sources, voting.usual_accuracy)
-  beliefs = voting.estimate_beliefs(table, equal, shares, options)
+  beliefs = voting.estimate_beliefs(table, equal, shares, inputs.options)
   accuracies = voting.estimate_accuracies(table, beliefs, voting.mentioned_twice(table))
-  sidings = siding.measure(table, mixups, shares, beliefs, accuracies).items
+  sidings = siding.measure(inputs, shares, beliefs, accuracies).items
 
   contested = sidings.filter(each => each.company_by_luck > 0.0)
   matches = contested.sum(each => each.matches)

@@ -5,7 +5,7 @@
 // the vote, a family that has the majority looks as if it never makes a mistake. With too little,
 // honest sources look like copiers for agreeing on the truth. So a wary opening raises its trust
 // over three rounds.
-import ./mixups { Mixups }
+import ./inputs { Inputs }
 import ./opening { Opening }
 import ./table { CandidateId, SourceId, SubjectId, Table }
 import ./voting { Accuracies, Beliefs, PerClaim, Shares, Witnessed }
@@ -35,14 +35,14 @@ pub data Rarity {
 }
 
 pub fn Rarity.new(
-  table: Table,
-  mixups: Mixups,
+  inputs: Inputs,
   beliefs: Beliefs,
   shares: Shares,
   witnessed: Witnessed,
   opening: Opening,
   round: Int,
 ) -> Rarity {
+  table = inputs.table
   trusted = match (opening, round) {
     (:wary, 0) => doubted(table, beliefs)
     (:wary, 1) => beliefs
@@ -61,7 +61,7 @@ pub fn Rarity.new(
     accuracy = accuracies[id]
     var own = List<F64>()
     for at, pick in source.picks {
-      var if_false = (1.0 - accuracy) * mixups[pick]
+      var if_false = (1.0 - accuracy) * inputs.mixups[pick]
 
       // Until copies have been discounted, a family would pass for a crowd.
       if round > 0 or opening == :sure {

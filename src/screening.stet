@@ -4,7 +4,7 @@
 // extracts outvote better sources. Useless ones oppose true values, and make every mistake look
 // like luck. So the estimate starts from the core's.
 import ./copying { Grounds }
-import ./mixups { Mixups }
+import ./inputs { Inputs }
 import ./options { Options }
 import ./repeats
 import ./siding
@@ -19,15 +19,12 @@ const recounts = 2
 
 // `whole` and `starting` are the shares and accuracies of the first vote.
 pub fn core(
-  table: Table,
-  mixups: Mixups,
+  inputs: Inputs,
   grounds: Grounds,
   whole: Shares,
   starting: Accuracies,
-  options: Options,
 ) -> List<SourceId> {
-  proved require table.is_whole()
-
+  Inputs { table, options, .. } = inputs
   twins = repeats.find_twins(table, grounds.standings, options)
   repeating = table.source_ids().filter(id => twins[id] or grounds.extracts[id] is not none)
   var shares = copy whole
@@ -40,7 +37,7 @@ pub fn core(
 
   // A poor family's rivals seem no better than guessing either, but they agree with each other.
   guessing = 1.0 / (F64(options.wrong_values) + 1.0) + guessing_margin
-  sidings = siding.measure(table, mixups, shares, count.beliefs, count.accuracies)
+  sidings = siding.measure(inputs, shares, count.beliefs, count.accuracies)
 
   // Without the extracts that aren't copied, a source would face only those that differ from it.
   extracted = repeats.find_extracted(table, grounds.extracts, count.beliefs)

@@ -2,7 +2,7 @@
 //
 // A family's rivals lose together, and give the same value when they do. Sources that are just
 // wrong only match by luck. Confirmed subjects are left out, since no vote decided them.
-import ./mixups { Mixups }
+import ./inputs { Inputs }
 import ./table { CandidateId, SourceId, SubjectId, Table }
 import ./voting { Accuracies, Beliefs, Shares }
 
@@ -45,12 +45,12 @@ data Side { voters: Int = 0, errors: F64 = 0.0 }
 data Contest { voters: Int = 0, losers: Int = 0, mixups: F64 = 0.0, allies: F64 = 0.0 }
 
 pub fn measure(
-  table: Table,
-  mixups: Mixups,
+  inputs: Inputs,
   shares: Shares,
   beliefs: Beliefs,
   accuracies: Accuracies,
 ) -> Sidings {
+  table = inputs.table
   sides = find_sides(table, shares, accuracies)
   lost = find_lost(table, beliefs)
   contests = SideTable<SubjectId, Contest>.filled_by(table.subjects, subject => {
@@ -60,7 +60,7 @@ pub fn measure(
       contest.voters += side.voters
       if not lost[id] { continue }
       contest.losers += side.voters
-      contest.mixups += side.errors * mixups[id]
+      contest.mixups += side.errors * inputs.mixups[id]
       contest.allies += side.errors * F64(side.voters - 1)
     }
 
@@ -80,7 +80,7 @@ pub fn measure(
       if lost[pick] {
         matches = side.errors - error
         others.losers -= 1
-        others.mixups -= error * mixups[pick]
+        others.mixups -= error * inputs.mixups[pick]
         others.allies -= error * F64(side.voters - 1) + matches
         siding.losses += 1
         siding.matches += matches
