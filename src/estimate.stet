@@ -10,14 +10,12 @@ import ./inputs { Inputs }
 import ./opening { Opening }
 import ./opposition
 import ./options { Options, Positive }
+import ./poll { Poll }
 import ./rarity { Rarity }
 import ./repeats
 import ./screening
 import ./table { SourceId, Table }
-import ./voting { Accuracies, Beliefs, Scores, Shares, Witnessed }
-
-// A round that moves no estimate by more than this is the last.
-const tolerance = 0.0001
+import ./voting { Accuracies, Beliefs, Shares }
 
 // In a wary opening, these rounds don't trust the vote in full, so they can't be the last word.
 const opening_rounds = 2
@@ -31,14 +29,11 @@ const ranking_rounds = 10
 const least_lead = 0.7
 
 pub data Estimate {
-  // What `shares` and `witnessed` were worked out from.
+  // What the poll's shares and witnesses were worked out from.
   grounds: Grounds,
   // The accuracies that the votes were counted with, which are those of the round before.
   weights: Accuracies,
-  shares: Shares,
-  witnessed: Witnessed,
-  beliefs: Beliefs,
-  accuracies: Accuracies,
+  poll: Poll,
   has_settled: Bool = false,
   // How many rounds it took.
   rounds: Positive = 1,
@@ -49,10 +44,10 @@ pub spec fn Estimate.follows_from(self, table: Table, options: Options) -> Bool 
   opposition.are_standings(@grounds.standings, table)
     and @grounds.ranks_all(table)
     and @grounds.hearing.is_fair(table)
-    and voting.are_accuracies(@accuracies, table, @beliefs, @witnessed)
-    and voting.honors_confirmations(@beliefs, table)
-    and copying.are_shares(@shares, table, table.sources.size, @grounds, options)
-    and copying.are_witnessed(@witnessed, table, table.sources.size, @grounds, options)
+    and voting.are_accuracies(@poll.accuracies, table, @poll.beliefs, @poll.witnessed)
+    and voting.honors_confirmations(@poll.beliefs, table)
+    and copying.are_shares(@poll.shares, table, table.sources.size, @grounds, options)
+    and copying.are_witnessed(@poll.witnessed, table, table.sources.size, @grounds, options)
 }
 
 pub fn Estimate.new(claims: Claims, table: Table, options: Options) -> Estimate {
@@ -70,8 +65,8 @@ fn Estimate.of_group(claims: Claims, table: Table, options: Options) -> Estimate
   claim result.follows_from(table, options)
 
   inputs = Inputs.new(table, options)
-  start = Estimate.start(table, options)
-  core = screening.core(inputs, start.grounds, start.shares, start.accuracies)
+  start = Estimate.start(inputs)
+  core = screening.core(inputs, start.grounds, start.poll)
 
   // A single round is just the first vote.
   first = if core.size < table.sources.size and options.max_rounds > 1 {
@@ -91,7 +86,7 @@ fn Estimate.opened(take self, inputs: Inputs) -> Estimate {
   proved require opposition.are_standings(@grounds.standings, inputs.table)
   claim result.follows_from(inputs.table, inputs.options)
 
-  opening = Opening.choose(inputs, @grounds.hearing, @shares, @beliefs)
+  opening = Opening.choose(inputs, @grounds.hearing, @poll)
   if opening != :wary { return @settled(inputs, opening, inputs.options.max_rounds) }
 
   wary = @settled(inputs, :wary, inputs.options.max_rounds)
@@ -104,19 +99,19 @@ fn Estimate.settled_from_core(take self, inputs: Inputs, core: Inputs) -> Estima
   proved require opposition.are_standings(@grounds.standings, inputs.table)
   claim result.follows_from(inputs.table, inputs.options)
 
-  alone = Estimate.start(core.table, core.options).opened(core)
+  alone = Estimate.start(core).opened(core)
+  var shares = Shares.new(), weights = take @poll.accuracies
   for id: SourceId, source in inputs.table.sources {
     if core.table.find_source(source.name) is some(there) {
-      @shares[id] = alone.shares[there]
-      @accuracies[id] = alone.accuracies[there]
+      shares.push(alone.poll.shares[there])
+      weights[id] = alone.poll.accuracies[there]
     } else {
-      @shares[id] = List.filled(source.picks.size, 0.0)
+      shares.push(List.filled(source.picks.size, 0.0))
     }
   }
 
-  @beliefs = voting.estimate_beliefs(inputs.table, @accuracies, @shares, inputs.options)
-  @accuracies = voting.estimate_accuracies(inputs.table, @beliefs, @witnessed)
-  @grounds.extracted = repeats.find_extracted(inputs.table, @grounds.extracts, @beliefs)
+  @poll = Poll.plain(inputs, weights, shares)
+  @grounds.extracted = repeats.find_extracted(inputs.table, @grounds.extracts, @poll.beliefs)
   whole = @settled(inputs, :sure, inputs.options.max_rounds)
   Estimate { ..whole, rounds: alone.rounds + whole.rounds }
 }
@@ -130,25 +125,21 @@ fn Estimate.second_opinion(self, inputs: Inputs) -> Estimate? {
 
   disputes = hindsight.settled_disputes(inputs.table)
   if disputes.size < hindsight.enough_disputes { return none }
-  ours = Hindsight.new(inputs.table, disputes, @scores(inputs.table, inputs.options))
+  ours = Hindsight.new(inputs.table, disputes, @poll.scores(inputs))
   if not ours.can_be_overturned() { return none }
 
-  start = @restarted(inputs.table, ours.better_shares(inputs.table), inputs.options)
-  at_first = Hindsight.new(inputs.table, disputes, start.scores(inputs.table, inputs.options))
+  start = @restarted(inputs, ours.better_shares(inputs.table))
+  at_first = Hindsight.new(inputs.table, disputes, start.poll.scores(inputs))
   if not ours.is_challenged_by(at_first, inputs.table) { return none }
 
   // It gets no more rounds than this one took, so that the time is doubled at most.
   second = start.settled(inputs, :trusting, min(@rounds, inputs.options.max_rounds))
-  theirs = Hindsight.new(inputs.table, disputes, second.scores(inputs.table, inputs.options))
+  theirs = Hindsight.new(inputs.table, disputes, second.poll.scores(inputs))
   if ours.is_overturned_by(theirs) and not second.has_collapsed(inputs.table) {
     second
   } else {
     none
   }
-}
-
-fn Estimate.scores(self, table: Table, options: Options) -> Scores {
-  voting.count_votes(table, @accuracies, @shares, options)
 }
 
 fn Estimate.settled(take self, inputs: Inputs, opening: Opening, max_rounds: Positive) -> Estimate {
@@ -167,31 +158,30 @@ fn Estimate.settled(take self, inputs: Inputs, opening: Opening, max_rounds: Pos
 // counts for no more than any one's slip. That makes them all look inaccurate, and so all the more
 // like copies, and no later round recovers.
 fn Estimate.has_collapsed(self, table: Table) -> Bool {
-  if not @witnessed.items.has(true) { return true }
+  if not @poll.witnessed.items.has(true) { return true }
 
   // For each candidate, the chance of its subject's likeliest value.
   var leads = Beliefs.filled(table.candidates, 0.0)
   for subject in table.subjects {
-    lead = voting.highest_belief(subject, @beliefs)
+    lead = voting.highest_belief(subject, @poll.beliefs)
     for id in subject.candidates { leads[id] = lead }
   }
 
-  mean_leads = rarity.records(table, leads, @witnessed).items
+  mean_leads = rarity.records(table, leads, @poll.witnessed).items
   2 * mean_leads.count(lead => lead < least_lead) > mean_leads.size
 }
 
 // To begin with, only the user's word tells the sources apart, or makes any of them a copier.
-fn Estimate.start(table: Table, options: Options) -> Estimate {
-  proved require table.is_whole()
-  claim opposition.are_standings(result.grounds.standings, table)
+fn Estimate.start(inputs: Inputs) -> Estimate {
+  claim opposition.are_standings(result.grounds.standings, inputs.table)
 
+  Inputs { table, options, .. } = inputs
   accuracies = voting.starting_accuracies(table)
   extracts = repeats.find_extracts(table, options)
   ranks = copying.rank(table, extracts, accuracies)
   hearing = Hearing.new(table, ranks)
   whole = Shares.filled_by(table.sources, source => List.filled(source.picks.size, 1.0))
-  shares = hearing.applied_to(table, whole)
-  beliefs = voting.estimate_beliefs(table, accuracies, shares, options)
+  poll = Poll.first(inputs, accuracies, hearing, whole)
   peers = copying.count_peers(table, options)
   standings = opposition.standings(table)
   vouched = copying.vouch(accuracies)
@@ -207,19 +197,17 @@ fn Estimate.start(table: Table, options: Options) -> Estimate {
     in_opening: SideTable.new(),
   }
 
-  witnessed = voting.mentioned_twice(table)
-  Estimate { grounds, weights: accuracies, shares, witnessed, beliefs, accuracies }
+  Estimate { grounds, weights: accuracies, poll }
 }
 
 // Goes back to the first vote, with these shares in place of whole votes.
-fn Estimate.restarted(self, table: Table, take given: Shares, options: Options) -> Estimate {
-  proved require table.is_whole()
-
-  accuracies = voting.starting_accuracies(table)
-  shares = @grounds.hearing.applied_to(table, given)
-  beliefs = voting.estimate_beliefs(table, accuracies, shares, options)
-  witnessed = voting.mentioned_twice(table)
-  Estimate { grounds: @grounds, weights: accuracies, shares, witnessed, beliefs, accuracies }
+fn Estimate.restarted(self, inputs: Inputs, take given: Shares) -> Estimate {
+  weights = voting.starting_accuracies(inputs.table)
+  Estimate {
+    grounds: @grounds,
+    weights,
+    poll: Poll.first(inputs, weights, @grounds.hearing, given),
+  }
 }
 
 fn Estimate.improved(take self, inputs: Inputs, opening: Opening, round: Int) -> Estimate {
@@ -230,19 +218,15 @@ fn Estimate.improved(take self, inputs: Inputs, opening: Opening, round: Int) ->
 
   var grounds = take @grounds
   if round < ranking_rounds {
-    grounds.ranks = copying.rank(inputs.table, grounds.extracts, @accuracies)
+    grounds.ranks = copying.rank(inputs.table, grounds.extracts, @poll.accuracies)
     grounds.hearing = Hearing.new(inputs.table, grounds.ranks)
   }
 
   is_opening = opening == :wary and round < opening_rounds
   grounds.in_opening = SideTable.filled(inputs.table.sources, is_opening)
-  grounds.rarity = Rarity.new(inputs, @beliefs, @shares, @witnessed, opening, round)
-  next = Estimate.from_grounds(inputs.table, grounds, @accuracies, inputs.options)
-  has_settled = not is_opening
-    and are_close(next.accuracies.items, @accuracies.items)
-    and are_close(next.beliefs.items, @beliefs.items)
-    and are_close(next.shares.items.flat_map(own => own), @shares.items.flat_map(own => own))
-
+  grounds.rarity = Rarity.new(inputs, @poll, opening, round)
+  next = Estimate.from_grounds(inputs.table, grounds, @poll.accuracies, inputs.options)
+  has_settled = not is_opening and next.poll.is_close_to(@poll)
   Estimate { ..next, has_settled, rounds: round + 1 }
 }
 
@@ -258,15 +242,6 @@ fn Estimate.from_grounds(
   claim result.follows_from(table, options)
 
   (shares, witnessed) = copying.estimate_shares(table, grounds, options)
-  beliefs = voting.estimate_beliefs(table, weights, shares, options)
-  accuracies = voting.estimate_accuracies(table, beliefs, witnessed)
-  Estimate { grounds, weights, shares, witnessed, beliefs, accuracies }
-}
-
-fn are_close(a: [F64], b: [F64]) -> Bool {
-  for at, value in a {
-    if (value - b[at]).abs() > tolerance { return false }
-  }
-
-  true
+  poll = Poll.new(table, weights, shares, witnessed, options)
+  Estimate { grounds, weights, poll }
 }

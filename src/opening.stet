@@ -6,8 +6,9 @@
 // luck, or because the subject is hard.
 import ./hearing { Hearing }
 import ./inputs { Inputs }
+import ./poll { Poll }
 import ./siding { luck_ratio }
-import ./voting { Accuracies, Beliefs, Shares }
+import ./voting { Accuracies }
 
 // - wary: the first rounds doubt the vote.
 // - trusting: they believe its answers, though copies may still have whole votes in it.
@@ -33,21 +34,17 @@ table rival_ratio(are_hard: Bool, are_tempting: Bool) -> F64? {
   false | true  => none  // That's how copies look, with or without a rival.
 }
 
-// `shares` and `beliefs` are from a vote in which only kin are discounted. Their matches are no
-// reason for doubt, since a declared family doesn't have to be found.
-pub fn Opening.choose(
-  inputs: Inputs,
-  hearing: Hearing,
-  shares: Shares,
-  beliefs: Beliefs,
-) -> Opening {
-  if match_by_luck(inputs, hearing, beliefs) { return :trusting }
-  if match_where_hard(inputs, shares) { :sure } else { :wary }
+// Only kin are discounted in the first vote. Their matches are no reason for doubt, since a
+// declared family doesn't have to be found.
+pub fn Opening.choose(inputs: Inputs, hearing: Hearing, first: Poll) -> Opening {
+  if match_by_luck(inputs, hearing, first) { return :trusting }
+  if match_where_hard(inputs, first) { :sure } else { :wary }
 }
 
-fn match_by_luck(inputs: Inputs, hearing: Hearing, beliefs: Beliefs) -> Bool {
+fn match_by_luck(inputs: Inputs, hearing: Hearing, first: Poll) -> Bool {
   table = inputs.table
-  accuracies = voting.estimate_accuracies(table, beliefs, voting.mentioned_twice(table))
+  beliefs = first.beliefs
+  accuracies = voting.estimate_accuracies(table, beliefs, first.witnessed)
 
   // These count the pairs of sources that give the same losing value. Each is weighted by both
   // sources' rates of error, since a family's rivals are the ones that lose most often.
@@ -76,14 +73,11 @@ fn match_by_luck(inputs: Inputs, hearing: Hearing, beliefs: Beliefs) -> Bool {
 // Whether the losers match because some subjects are hard. Then most sources lose on the same
 // subjects, and take turns to. A family's members slip anywhere, and it's the same rivals that lose
 // each time that it's wrong.
-fn match_where_hard(inputs: Inputs, shares: Shares) -> Bool {
-  table = inputs.table
-
+fn match_where_hard(inputs: Inputs, first: Poll) -> Bool {
   // A few confirmations can make the camps take turns to win, so the votes are weighted equally.
-  equal = Accuracies.filled(table.sources, voting.usual_accuracy)
-  beliefs = voting.estimate_beliefs(table, equal, shares, inputs.options)
-  accuracies = voting.estimate_accuracies(table, beliefs, voting.mentioned_twice(table))
-  sidings = siding.measure(inputs, shares, beliefs, accuracies).items
+  equal = Accuracies.filled(inputs.table.sources, voting.usual_accuracy)
+  poll = Poll.plain(inputs, equal, first.shares)
+  sidings = siding.measure(inputs, poll).items
 
   contested = sidings.filter(each => each.company_by_luck > 0.0)
   matches = contested.sum(each => each.matches)
@@ -94,5 +88,6 @@ fn match_where_hard(inputs: Inputs, shares: Shares) -> Bool {
   in_company = contested.count(each => each.company > hard_ratio * each.company_by_luck)
   are_tempting = matches >= tempting_ratio * contested.sum(each => each.by_luck_if_lost)
   ratio = rival_ratio(2 * in_company >= contested.size, are_tempting) else return false
-  not contested.any(each => each.is_rival(ratio)) and not siding.has_allies(table, beliefs)
+  not contested.any(each => each.is_rival(ratio))
+    and not siding.has_allies(inputs.table, poll.beliefs)
 }

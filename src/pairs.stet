@@ -170,13 +170,13 @@ fn Report.is_mistake(self, id: CandidateId) -> Bool {
 
   claim result == @is_outvoted(id)
 
-  beliefs = @estimate.beliefs
+  beliefs = @estimate.poll.beliefs
   proof @rivals_were_given(id)
   @table.alternatives(id).any(rival => rival != id and beliefs[rival] > 2.0 * beliefs[id])
 }
 
 spec fn Report.is_outvoted(self, id: CandidateId) -> Bool {
-  beliefs = @estimate.beliefs.items
+  beliefs = @estimate.poll.beliefs.items
   @table.alternatives_of(id).any(
     rival => rival != id
       and (beliefs.get(Int(rival)) else 0.0) > 2.0 * (beliefs.get(Int(id)) else 0.0)

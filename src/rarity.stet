@@ -7,6 +7,7 @@
 // over three rounds.
 import ./inputs { Inputs }
 import ./opening { Opening }
+import ./poll { Poll }
 import ./table { CandidateId, SourceId, SubjectId, Table }
 import ./voting { Accuracies, Beliefs, PerClaim, Shares, Witnessed }
 
@@ -34,15 +35,9 @@ pub data Rarity {
   accuracies: Accuracies = Accuracies.new(),
 }
 
-pub fn Rarity.new(
-  inputs: Inputs,
-  beliefs: Beliefs,
-  shares: Shares,
-  witnessed: Witnessed,
-  opening: Opening,
-  round: Int,
-) -> Rarity {
+pub fn Rarity.new(inputs: Inputs, before: Poll, opening: Opening, round: Int) -> Rarity {
   table = inputs.table
+  Poll { shares, witnessed, beliefs, .. } = before
   trusted = match (opening, round) {
     (:wary, 0) => doubted(table, beliefs)
     (:wary, 1) => beliefs

@@ -86,7 +86,7 @@ pub fn Report.accuracy(self, source: Str) -> F64? {
   id = try @table.find_source(source)
   proof @accuracy_matches_claims(id)
   proof @checks_match_claims(id)
-  @estimate.accuracies[id]
+  @estimate.poll.accuracies[id]
 }
 
 // Returns the value to believe, or none if nobody has mentioned or confirmed the subject.
@@ -190,7 +190,7 @@ fn Report.candidate(self, id: CandidateId) -> Candidate {
     @shares_honor_declarations(id, candidate.voters[i], candidate.voters[j], vote, other)
   }
 
-  Candidate { value: candidate.value, chance: @estimate.beliefs[id], votes }
+  Candidate { value: candidate.value, chance: @estimate.poll.beliefs[id], votes }
 }
 
 fn Report.vote(self, voter: SourceId, id: CandidateId) -> Vote {
@@ -206,23 +206,23 @@ fn Report.vote(self, voter: SourceId, id: CandidateId) -> Vote {
     else panic("a voter has picked its candidate")
   prove @table.sources[voter].picks[at] == id
   proof @spared_vote_is_whole(voter, at)
-  share = voting.counted(@table.kinship.is_first_hand(voter), @estimate.shares[voter][at])
+  share = voting.counted(@table.kinship.is_first_hand(voter), @estimate.poll.shares[voter][at])
   Vote { source: @table.sources[voter].name, share }
 }
 
 spec fn Report.accuracy_of(self, source: Str, picks: [CandidateId]) -> F64 {
   if not @claims.declared.first_hand.has(source) {
-    checked = voting.checked(@table, @estimate.witnessed, picks)
-    return voting.accuracy_over(checked, @estimate.beliefs)
+    checked = voting.checked(@table, @estimate.poll.witnessed, picks)
+    return voting.accuracy_over(checked, @estimate.poll.beliefs)
   }
 
   rest = picks.filter(pick => not @claims.is_common_mistake(@table.subject_name(pick)))
-  voting.accuracy_by_part(rest, picks, @table, @estimate.beliefs, @estimate.witnessed)
+  voting.accuracy_by_part(rest, picks, @table, @estimate.poll.beliefs, @estimate.poll.witnessed)
 }
 
 spec fn Report.is_fairly_counted(self, source: Str, pick: CandidateId) -> Bool {
   subject = @table.subject_name(pick)
-  if voting.is_checked(@table, @estimate.witnessed, pick) { return @claims.can_check(subject) }
+  if voting.is_checked(@table, @estimate.poll.witnessed, pick) { return @claims.can_check(subject) }
 
   not @claims.confirmed.has(subject) and every other: Text {
     if other != source and @claims.value(other, subject) is not none {
@@ -242,7 +242,7 @@ spec fn Report.is_estimated(self, candidate: Candidate, subject: Str) -> Bool {
 spec fn Report.describes(self, candidate: Candidate, id: CandidateId) -> Bool {
   voters = @table.voters_of(id)
   @table.candidates.get(Int(id))?.value == candidate.value
-    and identical(candidate.chance, @estimate.beliefs.items.get(Int(id)) else 0.0)
+    and identical(candidate.chance, @estimate.poll.beliefs.items.get(Int(id)) else 0.0)
     and candidate.votes.size == voters.size
     and every at, vote in candidate.votes {
       @table.sources.get(Int(voters[at]))?.name == vote.source

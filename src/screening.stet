@@ -6,10 +6,11 @@
 import ./copying { Grounds }
 import ./inputs { Inputs }
 import ./options { Options }
+import ./poll { Poll }
 import ./repeats
 import ./siding
-import ./table { SourceId, Table }
-import ./voting { Accuracies, Beliefs, Shares }
+import ./table { SourceId }
+import ./voting { Accuracies }
 
 // A source is no better than guessing if it's right less than this much more often.
 const guessing_margin = 0.05
@@ -17,63 +18,45 @@ const guessing_margin = 0.05
 // Many guesses outvote a few good sources, until the votes have been weighted a couple of times.
 const recounts = 2
 
-// `whole` and `starting` are the shares and accuracies of the first vote.
-pub fn core(
-  inputs: Inputs,
-  grounds: Grounds,
-  whole: Shares,
-  starting: Accuracies,
-) -> List<SourceId> {
+pub fn core(inputs: Inputs, grounds: Grounds, first: Poll) -> List<SourceId> {
   Inputs { table, options, .. } = inputs
   twins = repeats.find_twins(table, grounds.standings, options)
   repeating = table.source_ids().filter(id => twins[id] or grounds.extracts[id] is not none)
-  var shares = copy whole
+  var shares = copy first.shares
   for id in repeating { shares[id] = List.filled(shares[id].size, 0.0) }
 
-  var count = Count.new(table, starting, shares, options).settled(table, shares, options)
-  if count.may_be_upside_down(repeating, options) {
-    count = Count.new(table, starting, whole, options).settled(table, shares, options)
+  var poll = recounted(inputs, Poll.plain(inputs, first.accuracies, shares))
+  if may_be_upside_down(poll.accuracies, repeating, options) {
+    // The repeats get a say in the first count, and none in the recounts.
+    tipped = Poll.plain(inputs, first.accuracies, first.shares)
+    poll = recounted(inputs, Poll { ..tipped, shares: poll.shares })
   }
 
   // A poor family's rivals seem no better than guessing either, but they agree with each other.
   guessing = 1.0 / (F64(options.wrong_values) + 1.0) + guessing_margin
-  sidings = siding.measure(inputs, shares, count.beliefs, count.accuracies)
+  sidings = siding.measure(inputs, poll)
 
   // Without the extracts that aren't copied, a source would face only those that differ from it.
-  extracted = repeats.find_extracted(table, grounds.extracts, count.beliefs)
+  extracted = repeats.find_extracted(table, grounds.extracts, poll.beliefs)
   table.source_ids().filter(id => {
     is_copied = grounds.extracts[id] is not none
       and repeats.originals(table, id).any(original => extracted[original])
-    is_useless = count.accuracies[id] < guessing and not sidings[id].is_beyond_luck()
+    is_useless = poll.accuracies[id] < guessing and not sidings[id].is_beyond_luck()
     not (twins[id] or is_copied or is_useless)
   })
 }
 
-// A plain vote, and how it rates the sources.
-data Count { beliefs: Beliefs, accuracies: Accuracies }
-
-fn Count.new(table: Table, weights: Accuracies, shares: Shares, options: Options) -> Count {
-  proved require table.is_whole()
-
-  beliefs = voting.estimate_beliefs(table, weights, shares, options)
-  Count {
-    accuracies: voting.estimate_accuracies(table, beliefs, voting.mentioned_twice(table)),
-    beliefs,
-  }
-}
-
-fn Count.settled(take self, table: Table, shares: Shares, options: Options) -> Count {
-  proved require table.is_whole()
-
-  for _ in 0..recounts { self = Count.new(table, @accuracies, shares, options) }
-  self
+// Counts the same votes again, each time weighted by the accuracies that the last count gave.
+fn recounted(inputs: Inputs, take poll: Poll) -> Poll {
+  for _ in 0..recounts { poll = Poll.plain(inputs, poll.accuracies, take poll.shares) }
+  poll
 }
 
 // With two values, sources that are mostly wrong look just like ones that are mostly right. If the
 // two sides are near in number, and it's the losing one that's repeated, the repeats tip the scale.
-fn Count.may_be_upside_down(self, repeating: [SourceId], options: Options) -> Bool {
-  losing_repeats = repeating.count(id => @accuracies[id] < 0.5 - guessing_margin)
-  losers = @accuracies.items.count(each => each < 0.5 - guessing_margin) - losing_repeats
-  rest = @accuracies.items.size - repeating.size - losers
+fn may_be_upside_down(accuracies: Accuracies, repeating: [SourceId], options: Options) -> Bool {
+  losing_repeats = repeating.count(id => accuracies[id] < 0.5 - guessing_margin)
+  losers = accuracies.items.count(each => each < 0.5 - guessing_margin) - losing_repeats
+  rest = accuracies.items.size - repeating.size - losers
   options.wrong_values == 1 and 2 * losing_repeats > repeating.size and 3 * losers > 2 * rest
 }

@@ -3,6 +3,7 @@
 // A family's rivals lose together, and give the same value when they do. Sources that are just
 // wrong only match by luck. Confirmed subjects are left out, since no vote decided them.
 import ./inputs { Inputs }
+import ./poll { Poll }
 import ./table { CandidateId, SourceId, SubjectId, Table }
 import ./voting { Accuracies, Beliefs, Shares }
 
@@ -44,13 +45,9 @@ data Side { voters: Int = 0, errors: F64 = 0.0 }
 // of the number of other sources that gave the same value.
 data Contest { voters: Int = 0, losers: Int = 0, mixups: F64 = 0.0, allies: F64 = 0.0 }
 
-pub fn measure(
-  inputs: Inputs,
-  shares: Shares,
-  beliefs: Beliefs,
-  accuracies: Accuracies,
-) -> Sidings {
-  table = inputs.table
+pub fn measure(inputs: Inputs, poll: Poll) -> Sidings {
+  Inputs { table, mixups, .. } = inputs
+  Poll { shares, beliefs, accuracies, .. } = poll
   sides = find_sides(table, shares, accuracies)
   lost = find_lost(table, beliefs)
   contests = SideTable<SubjectId, Contest>.filled_by(table.subjects, subject => {
@@ -60,7 +57,7 @@ pub fn measure(
       contest.voters += side.voters
       if not lost[id] { continue }
       contest.losers += side.voters
-      contest.mixups += side.errors * inputs.mixups[id]
+      contest.mixups += side.errors * mixups[id]
       contest.allies += side.errors * F64(side.voters - 1)
     }
 
@@ -80,7 +77,7 @@ pub fn measure(
       if lost[pick] {
         matches = side.errors - error
         others.losers -= 1
-        others.mixups -= error * inputs.mixups[pick]
+        others.mixups -= error * mixups[pick]
         others.allies -= error * F64(side.voters - 1) + matches
         siding.losses += 1
         siding.matches += matches

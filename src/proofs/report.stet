@@ -8,7 +8,7 @@ proof fn Report.spared_vote_is_whole(self, voter: SourceId, at: Size) {
   claim if every other in voters {
     copying.are_spared(@table.sources[voter].name, @table.sources[other].name, @claims, @options)
   } {
-    @estimate.shares[voter][at] == 1.0
+    @estimate.poll.shares[voter][at] == 1.0
   }
 
   spec pick = @table.sources[voter].picks[at]
@@ -81,7 +81,7 @@ proof fn Report.accuracy_matches_claims(self, id: SourceId) {
   require Int(id) < @table.sources.size
 
   spec picks = @table.picks_of(id)
-  claim identical(@estimate.accuracies[id], @accuracy_of(@table.sources[id].name, picks))
+  claim identical(@estimate.poll.accuracies[id], @accuracy_of(@table.sources[id].name, picks))
 
   table.kinship_matches_claims(@table, @claims, id, id)
   prove every pick in picks {
@@ -121,7 +121,7 @@ proof fn Report.check_matches_claims(self, id: SourceId, pick: CandidateId) {
     table.kinship_matches_claims(@table, @claims, a, b)
   }
 
-  prove if @estimate.witnessed[subject] {
+  prove if @estimate.poll.witnessed[subject] {
     any a: SourceId, _ in @table.sources {
       any b: SourceId, _ in @table.sources {
         a != b
@@ -132,17 +132,17 @@ proof fn Report.check_matches_claims(self, id: SourceId, pick: CandidateId) {
     }
   }
 
-  prove if @estimate.witnessed[subject] { @claims.can_check(name) }
+  prove if @estimate.poll.witnessed[subject] { @claims.can_check(name) }
   prove every other: SourceId, each in @table.sources {
     if other != id
         and @table.speaks_of(other, subject)
         and (copying.are_spared(source, each.name, @claims, @options)
           or @claims.declared.are_both_first_hand(source, each.name)) {
-      @estimate.witnessed[subject]
+      @estimate.poll.witnessed[subject]
     }
   } by {
     copying.spared_pair_are_witnesses(
-      @table, @claims, @estimate.grounds, id, other, subject, @estimate.witnessed, @options,
+      @table, @claims, @estimate.grounds, id, other, subject, @estimate.poll.witnessed, @options,
     )
   }
 }
