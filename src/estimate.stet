@@ -17,9 +17,6 @@ import ./screening
 import ./table { SourceId, Table }
 import ./voting { Accuracies, Beliefs, Shares }
 
-// In a wary opening, these rounds don't trust the vote in full, so they can't be the last word.
-const opening_rounds = 2
-
 // After this many rounds the ranks stay as they are, or two sources of nearly the same accuracy
 // could trade places forever.
 const ranking_rounds = 10
@@ -222,11 +219,11 @@ fn Estimate.improved(take self, inputs: Inputs, opening: Opening, round: Int) ->
     grounds.hearing = Hearing.new(inputs.table, grounds.ranks)
   }
 
-  is_opening = opening == :wary and round < opening_rounds
-  grounds.in_opening = SideTable.filled(inputs.table.sources, is_opening)
-  grounds.rarity = Rarity.new(inputs, @poll, opening, round)
+  trust = opening.trust(round)
+  grounds.in_opening = SideTable.filled(inputs.table.sources, trust.doubts_the_vote())
+  grounds.rarity = Rarity.new(inputs, @poll, trust)
   next = Estimate.from_grounds(inputs.table, grounds, @poll.accuracies, inputs.options)
-  has_settled = not is_opening and next.poll.is_close_to(@poll)
+  has_settled = not trust.doubts_the_vote() and next.poll.is_close_to(@poll)
   Estimate { ..next, has_settled, rounds: round + 1 }
 }
 

@@ -15,6 +15,30 @@ import ./voting { Accuracies }
 // - sure: they believe its shares too, so a mistake that many sources made is no surprise.
 pub type Opening = wary | trusting | sure
 
+// What a round believes of the vote before it.
+//
+// Which values are true isn't known yet, and either error feeds on itself. With too much trust in
+// the vote, a family that has the majority looks as if it never makes a mistake. With too little,
+// honest sources look like copiers for agreeing on the truth. So a wary opening raises its trust
+// over three rounds.
+pub data Trust { in_values: Confidence, in_shares: Bool }
+
+// - capped: no source and no unconfirmed value is given more than a modest chance.
+// - as_voted: each value has the chance that the vote gave it.
+// - sharpened: a clear favorite is taken to be true.
+pub type Confidence = capped | as_voted | sharpened
+
+// Until a round has discounted the copies, their whole shares would pass for a crowd's.
+pub table Opening.trust(self, round: Int) -> Trust {
+  :wary     | 0 => Trust { in_values: :capped, in_shares: false }
+  :wary     | 1 => Trust { in_values: :as_voted, in_shares: true }
+  :trusting | 0 => Trust { in_values: :sharpened, in_shares: false }
+  _         | _ => Trust { in_values: :sharpened, in_shares: true }
+}
+
+// A round that doubts the vote leaves thin cases for later, so it can't be the last word.
+pub fn Trust.doubts_the_vote(self) -> Bool { @in_values != :sharpened }
+
 // If most sources lose less often than this, it's too little to tell a crowd from a family.
 const few_losses = 4
 

@@ -1,18 +1,13 @@
 // Works out each claim's coincidence: the chance that its source would have made it without
 // copying. That's high for a true value, and low for an unusual mistake.
-//
-// Which values are true isn't known yet, and either error feeds on itself. With too much trust in
-// the vote, a family that has the majority looks as if it never makes a mistake. With too little,
-// honest sources look like copiers for agreeing on the truth. So a wary opening raises its trust
-// over three rounds.
 import ./inputs { Inputs }
-import ./opening { Opening }
+import ./opening { Trust }
 import ./poll { Poll }
 import ./table { CandidateId, SourceId, SubjectId, Table }
 import ./voting { Accuracies, Beliefs, PerClaim, Shares, Witnessed }
 
-// In a wary first round, no source and no unconfirmed value is given a better chance than this.
-const opening_trust = 0.7
+// While confidence is capped, no source and no unconfirmed value has a better chance than this.
+const highest_chance = 0.7
 
 // Once the vote is trusted, the odds between a subject's values are raised to this power.
 const sharpness = 4
@@ -35,19 +30,18 @@ pub data Rarity {
   accuracies: Accuracies = Accuracies.new(),
 }
 
-pub fn Rarity.new(inputs: Inputs, before: Poll, opening: Opening, round: Int) -> Rarity {
+pub fn Rarity.new(inputs: Inputs, before: Poll, trust: Trust) -> Rarity {
   table = inputs.table
   Poll { shares, witnessed, beliefs, .. } = before
-  trusted = match (opening, round) {
-    (:wary, 0) => doubted(table, beliefs)
-    (:wary, 1) => beliefs
-    else => sharpened(table, beliefs)
+  trusted = match trust.in_values {
+    :capped => capped(table, beliefs)
+    :as_voted => beliefs
+    :sharpened => sharpened(table, beliefs)
   }
 
-  accuracies = if opening == :wary and round == 0 {
-    Accuracies.filled(table.sources, opening_trust)
-  } else {
-    records(table, trusted, witnessed)
+  accuracies = match trust.in_values {
+    :capped => Accuracies.filled(table.sources, highest_chance)
+    :as_voted | :sharpened => records(table, trusted, witnessed)
   }
 
   crowd = Crowd.new(table, shares)
@@ -57,9 +51,7 @@ pub fn Rarity.new(inputs: Inputs, before: Poll, opening: Opening, round: Int) ->
     var own = List<F64>()
     for at, pick in source.picks {
       var if_false = (1.0 - accuracy) * inputs.mixups[pick]
-
-      // Until copies have been discounted, a family would pass for a crowd.
-      if round > 0 or opening == :sure {
+      if trust.in_shares {
         if_false = crowd.temptation(table, pick, shares[id][at], if_false)
       }
 
@@ -122,10 +114,10 @@ fn coincidence(belief: F64, accuracy: F64, if_false: F64) -> F64 {
   belief * accuracy + (1.0 - belief) * min(if_false, accuracy)
 }
 
-fn doubted(table: Table, take beliefs: Beliefs) -> Beliefs {
+fn capped(table: Table, take beliefs: Beliefs) -> Beliefs {
   for subject in table.subjects {
     if subject.confirmed is not none { continue }
-    for id in subject.candidates { beliefs[id] = min(beliefs[id], opening_trust) }
+    for id in subject.candidates { beliefs[id] = min(beliefs[id], highest_chance) }
   }
 
   beliefs
