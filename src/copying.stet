@@ -1,49 +1,19 @@
 // Compares every source with those that it overlaps, and discounts the votes that it may have
 // copied.
 //
-// The data can't say who copied whom. So the sources are ranked by accuracy, and of any two, the
-// lower is treated as the possible copier. A family then votes with its best member's full weight.
-// First-hand sources come before all the rest, since they copy nobody. Extracts come last, or one
-// that happened to hold few of its original's mistakes would keep its vote for those.
+// The data can't say who copied whom. So of any two sources, the lower in rank is treated as the
+// possible copier.
 part comparing, witnesses, proofs/copying
 
 import ./claims { Claims }
 import ./evidence { Clue, Evidence, Suspect, Suspicion }
-import ./hearing { Hearing }
 import ./opposition { Standings }
 import ./options { Options }
+import ./ranking { Ranking }
 import ./rarity { Rarity }
 import ./repeats { Extracted, Extracts }
 import ./table as tables { CandidateId, SourceId, SubjectId, Table }
 import ./voting { Accuracies, Shares, Witnessed }
-
-// Each source's place in order of accuracy, where 0 is the best. First-hand ones are first, and
-// extracts are last, in order of size. Ties go by name.
-pub type Ranks = SideTable<SourceId, Int>
-
-pub fn rank(table: Table, extracts: Extracts, accuracies: Accuracies) -> Ranks {
-  claim result.items.size == table.sources.size and result.items.all_distinct(place => place)
-
-  rank_by(table, id => {
-    as_extract = if extracts[id] is some(size) { (true, -size) } else { (false, 0) }
-    (not table.kinship.is_first_hand(id), as_extract, -accuracies[id])
-  })
-}
-
-pub fn rank_by<Key: Ordered>(table: Table, key: fn(SourceId) -> Key) -> Ranks {
-  claim result.items.size == table.sources.size and result.items.all_distinct(place => place)
-
-  var order = List.filled_by(table.sources.size, at => SourceId.at(table.sources, at))
-  order.sort_by(key)
-  var ranks = Ranks.filled(table.sources, 0)
-  for place, id in order {
-    invariant ranks.items.size == table.sources.size
-
-    ranks[id] = place
-  }
-
-  ranks
-}
 
 // For each source, the number of others that it overlaps enough to be judged against.
 pub type Peers = SideTable<SourceId, Int>
@@ -86,8 +56,7 @@ pub data Grounds {
   vouched: Vouched,
   extracts: Extracts,
   extracted: Extracted,
-  ranks: Ranks,
-  hearing: Hearing,
+  ranking: Ranking,
   rarity: Rarity,
   // For each source, whether the vote that it takes part in is still doubted.
   in_opening: SideTable<SourceId, Bool>,
@@ -101,8 +70,7 @@ pub fn Grounds.blank(table: Table) -> Grounds {
     vouched: Vouched.filled(table.sources, false),
     extracts: Extracts.filled(table.sources, none),
     extracted: Extracted.filled(table.sources, false),
-    ranks: Ranks.filled(table.sources, 0),
-    hearing: Hearing.empty(),
+    ranking: Ranking.by(table, id => Int(id)),
     rarity: Rarity {
       coincidences: SideTable.filled(table.sources, []),
       are_right: SideTable.filled(table.candidates, false),
@@ -118,7 +86,6 @@ pub fn Grounds.adopt(edit self, here: SourceId, other: Grounds, there: SourceId)
   @vouched[here] = other.vouched[there]
   @extracts[here] = other.extracts[there]
   @extracted[here] = other.extracted[there]
-  @ranks[here] = other.ranks[there]
   @rarity.coincidences[here] = other.rarity.coincidences[there]
   @rarity.accuracies[here] = other.rarity.accuracies[there]
   @in_opening[here] = other.in_opening[there]
@@ -142,13 +109,14 @@ fn Grounds.clue(self, copier: SourceId, at: Size, pick: CandidateId) -> Clue {
 
 // No two sources have the same rank.
 pub spec fn Grounds.ranks_all(self, table: Table) -> Bool {
-  @ranks.items.size == table.sources.size and @ranks.items.all_distinct(place => place)
+  @ranking.ranks.items.size == table.sources.size
+    and @ranking.ranks.items.all_distinct(place => place)
 }
 
 // These lookups give claims an answer for any id.
 
 pub spec fn Grounds.outranks(self, a: SourceId, b: SourceId) -> Bool {
-  (@ranks.items.get(Int(a)) else 0) < (@ranks.items.get(Int(b)) else 0)
+  (@ranking.ranks.items.get(Int(a)) else 0) < (@ranking.ranks.items.get(Int(b)) else 0)
 }
 
 pub spec fn Grounds.suspect_of(self, id: SourceId, original: SourceId) -> Suspect {
@@ -173,7 +141,7 @@ pub spec fn Grounds.silenced_over(
   voter: SourceId,
   id: CandidateId,
 ) -> [SourceId] {
-  @hearing.silenced_over(table, voter, @ranks.items.get(Int(voter)) else 0, id)
+  @ranking.hearing.silenced_over(table, voter, @ranking.ranks.items.get(Int(voter)) else 0, id)
 }
 
 spec fn Grounds.vouches_for(self, id: SourceId) -> Bool { @vouched.items.get(Int(id)) else false }
@@ -191,7 +159,9 @@ spec fn Grounds.is_in_opening(self, id: SourceId) -> Bool {
 //
 // Pairs aren't stored, so this also finds which subjects are witnessed, while they're at hand.
 pub fn estimate_shares(table: Table, grounds: Grounds, options: Options) -> (Shares, Witnessed) {
-  proved require table.is_whole() and grounds.ranks_all(table) and grounds.hearing.is_fair(table)
+  proved require table.is_whole()
+    and grounds.ranks_all(table)
+    and grounds.ranking.hearing.is_fair(table)
   claim are_shares(result.0, table, table.sources.size, grounds, options)
   claim are_witnessed(result.1, table, table.sources.size, grounds, options)
 
@@ -269,12 +239,13 @@ fn own_shares(table: Table, grounds: Grounds, copier: SourceId, kept: Kept) -> L
     identical(result[at], share_by(kept, table, grounds, copier, pick))
   }
 
-  hearing = grounds.hearing
+  hearing = grounds.ranking.hearing
   table.sources[copier].picks.map(pick => {
     if hearing.silences(table, copier, pick) { return 0.0 }
     share = multiply(kept, hearing.voters(table, pick))
     if not hearing.silences_any(pick) { return share }
-    share * multiply(kept, hearing.silenced_above(table, copier, grounds.ranks[copier], pick))
+    share
+      * multiply(kept, hearing.silenced_above(table, copier, grounds.ranking.ranks[copier], pick))
   })
 }
 
@@ -294,9 +265,9 @@ spec fn share_by(
   copier: SourceId,
   pick: CandidateId,
 ) -> F64 {
-  if grounds.hearing.leaves_out(table, copier, pick) { return 0.0 }
-  share = product(kept, grounds.hearing.voters_of(table, pick))
-  if not grounds.hearing.silences_any(pick) { return share }
+  if grounds.ranking.hearing.leaves_out(table, copier, pick) { return 0.0 }
+  share = product(kept, grounds.ranking.hearing.voters_of(table, pick))
+  if not grounds.ranking.hearing.silences_any(pick) { return share }
   share * product(kept, grounds.silenced_over(table, copier, pick))
 }
 
@@ -329,9 +300,10 @@ pub spec fn share_of(
   pick: CandidateId,
   options: Options,
 ) -> F64 {
-  if grounds.hearing.leaves_out(table, copier, pick) { return 0.0 }
-  share = share_left(table, grounds, copier, grounds.hearing.voters_of(table, pick), options)
-  if not grounds.hearing.silences_any(pick) { return share }
+  if grounds.ranking.hearing.leaves_out(table, copier, pick) { return 0.0 }
+  share =
+    share_left(table, grounds, copier, grounds.ranking.hearing.voters_of(table, pick), options)
+  if not grounds.ranking.hearing.silences_any(pick) { return share }
   share * share_left(table, grounds, copier, grounds.silenced_over(table, copier, pick), options)
 }
 

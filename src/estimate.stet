@@ -4,13 +4,13 @@ part merging
 import ./claims { Claims }
 import ./copying { Grounds }
 import ./groups { Group }
-import ./hearing { Hearing }
 import ./hindsight { Hindsight }
 import ./inputs { Inputs }
 import ./opening { Opening }
 import ./opposition
 import ./options { Options, Positive }
 import ./poll { Poll }
+import ./ranking { Ranking, Ranks }
 import ./rarity { Rarity }
 import ./repeats
 import ./screening
@@ -40,7 +40,7 @@ pub data Estimate {
 pub spec fn Estimate.follows_from(self, table: Table, options: Options) -> Bool {
   opposition.are_standings(@grounds.standings, table)
     and @grounds.ranks_all(table)
-    and @grounds.hearing.is_fair(table)
+    and @grounds.ranking.hearing.is_fair(table)
     and voting.are_accuracies(@poll.accuracies, table, @poll.beliefs, @poll.witnessed)
     and voting.honors_confirmations(@poll.beliefs, table)
     and copying.are_shares(@poll.shares, table, table.sources.size, @grounds, options)
@@ -83,7 +83,7 @@ fn Estimate.opened(take self, inputs: Inputs) -> Estimate {
   proved require opposition.are_standings(@grounds.standings, inputs.table)
   claim result.follows_from(inputs.table, inputs.options)
 
-  opening = Opening.choose(inputs, @grounds.hearing, @poll)
+  opening = Opening.choose(inputs, @grounds.ranking.hearing, @poll)
   if opening != :wary { return @settled(inputs, opening, inputs.options.max_rounds) }
 
   wary = @settled(inputs, :wary, inputs.options.max_rounds)
@@ -175,10 +175,9 @@ fn Estimate.start(inputs: Inputs) -> Estimate {
   Inputs { table, options, .. } = inputs
   accuracies = voting.starting_accuracies(table)
   extracts = repeats.find_extracts(table, options)
-  ranks = copying.rank(table, extracts, accuracies)
-  hearing = Hearing.new(table, ranks)
+  ranking = Ranking.new(table, extracts, accuracies)
   whole = Shares.filled_by(table.sources, source => List.filled(source.picks.size, 1.0))
-  poll = Poll.first(inputs, accuracies, hearing, whole)
+  poll = Poll.first(inputs, accuracies, ranking.hearing, whole)
   peers = copying.count_peers(table, options)
   standings = opposition.standings(table)
   vouched = copying.vouch(accuracies)
@@ -188,8 +187,7 @@ fn Estimate.start(inputs: Inputs) -> Estimate {
     vouched,
     extracts,
     extracted: SideTable.filled(table.sources, false),
-    ranks,
-    hearing,
+    ranking,
     rarity: Rarity {},
     in_opening: SideTable.new(),
   }
@@ -203,20 +201,19 @@ fn Estimate.restarted(self, inputs: Inputs, take given: Shares) -> Estimate {
   Estimate {
     grounds: @grounds,
     weights,
-    poll: Poll.first(inputs, weights, @grounds.hearing, given),
+    poll: Poll.first(inputs, weights, @grounds.ranking.hearing, given),
   }
 }
 
 fn Estimate.improved(take self, inputs: Inputs, opening: Opening, round: Int) -> Estimate {
   proved require opposition.are_standings(@grounds.standings, inputs.table)
   proved require round == 0
-    or (@grounds.ranks_all(inputs.table) and @grounds.hearing.is_fair(inputs.table))
+    or (@grounds.ranks_all(inputs.table) and @grounds.ranking.hearing.is_fair(inputs.table))
   claim result.follows_from(inputs.table, inputs.options) and result.rounds == round + 1
 
   var grounds = take @grounds
   if round < ranking_rounds {
-    grounds.ranks = copying.rank(inputs.table, grounds.extracts, @poll.accuracies)
-    grounds.hearing = Hearing.new(inputs.table, grounds.ranks)
+    grounds.ranking = Ranking.new(inputs.table, grounds.extracts, @poll.accuracies)
   }
 
   trust = opening.trust(round)
@@ -235,7 +232,7 @@ fn Estimate.from_grounds(
   options: Options,
 ) -> Estimate {
   proved require table.is_whole() and opposition.are_standings(grounds.standings, table)
-  proved require grounds.ranks_all(table) and grounds.hearing.is_fair(table)
+  proved require grounds.ranks_all(table) and grounds.ranking.hearing.is_fair(table)
   claim result.follows_from(table, options)
 
   (shares, witnessed) = copying.estimate_shares(table, grounds, options)

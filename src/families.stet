@@ -119,7 +119,7 @@ fn Report.join_dependents(self) -> (List<Size>, List<Edge>) {
   for (original, copier) in ties { @join(Edge { original, copier }, edit groups, edit edges) }
 
   var order = List.filled_by(@table.sources.size, at => SourceId.at(@table.sources, at))
-  order.sort_by(id => @estimate.grounds.ranks[id])
+  order.sort_by(id => @estimate.grounds.ranking.ranks[id])
   for at, copier in order {
     // Joining more groups never parts the kin that were joined first.
     invariant every tie in ties {

@@ -2,8 +2,8 @@
 //
 // It's decided for each value, since no one order of the sources would do: a copier gives way to
 // its original, however accurate it is, but only where that gave the same value.
-import ./copying { Ranks }
 import ./kinship { Kinship }
+import ./ranking { Ranks }
 import ./table { CandidateId, SourceId, Table }
 import ./voting { Shares }
 

@@ -9,7 +9,7 @@ fn Estimate.by_group(claims: Claims, table: Table, all: [Group], options: Option
   claim result.follows_from(table, options)
 
   var grounds = Grounds.blank(table), weights = Accuracies.filled(table.sources, 0.0)
-  var has_settled = true
+  var ranks = Ranks.filled(table.sources, 0), has_settled = true
   for group in all {
     own = claims.only(names(table, group.sources), group.declared)
     part = Table.new(own)
@@ -18,6 +18,7 @@ fn Estimate.by_group(claims: Claims, table: Table, all: [Group], options: Option
     for there: SourceId, source in part.sources {
       here = group.sources[Int(there)]
       weights[here] = alone.weights[there]
+      ranks[here] = alone.grounds.ranking.ranks[there]
       grounds.adopt(here, alone.grounds, there)
       for at, pick in table.sources[here].picks {
         grounds.rarity.are_right[pick] = alone.grounds.rarity.are_right[source.picks[at]]
@@ -26,8 +27,7 @@ fn Estimate.by_group(claims: Claims, table: Table, all: [Group], options: Option
   }
 
   // Each group's ranks start at 0, so they're spread out.
-  grounds.ranks = copying.rank_by(table, id => grounds.ranks[id])
-  grounds.hearing = Hearing.new(table, grounds.ranks)
+  grounds.ranking = Ranking.by(table, id => ranks[id])
   grounds.standings = opposition.standings(table)
   Estimate { ..Estimate.from_grounds(table, grounds, weights, options), has_settled }
 }

@@ -98,7 +98,11 @@ fn Report.relation(self, a: SourceId, b: SourceId) -> Relation {
 
 // Returns the possible original, and then the possible copier.
 fn Report.by_rank(self, a: SourceId, b: SourceId) -> (SourceId, SourceId) {
-  if @estimate.grounds.ranks[a] < @estimate.grounds.ranks[b] { (a, b) } else { (b, a) }
+  if @estimate.grounds.ranking.ranks[a] < @estimate.grounds.ranking.ranks[b] {
+    (a, b)
+  } else {
+    (b, a)
+  }
 }
 
 fn Report.shared_claims(

@@ -1,8 +1,8 @@
 // Finds the sources that only repeat what another one says. The user's word comes first, so none
 // of them is a source that has a declaration.
-import ./copying
 import ./opposition { Standings }
 import ./options { Options }
+import ./ranking
 import ./table { SourceId, Table }
 import ./voting { Beliefs }
 
@@ -28,7 +28,7 @@ pub fn find_twins(
   options: Options,
 ) -> SideTable<SourceId, Bool> {
   ranks =
-    copying.rank_by(table, id => (not table.kinship.is_declared(id), -table.sources[id].picks.size))
+    ranking.rank_by(table, id => (not table.kinship.is_declared(id), -table.sources[id].picks.size))
   var are_twins = SideTable<SourceId, Bool>.filled(table.sources, false)
   var shared = SideTable<SourceId, Int>.filled(table.sources, 0), met = List<SourceId>()
   for id: SourceId, source in table.sources {

@@ -56,7 +56,7 @@ fn finds_witness(
 
   table.subjects[subject].candidates.any(id => {
     table.candidates[id].voters.any(other => {
-      grounds.ranks[other] < grounds.ranks[copier]
+      grounds.ranking.ranks[other] < grounds.ranking.ranks[copier]
         and can_witness(table, copier, other, kept[other])
     })
   })

@@ -191,7 +191,9 @@ proof fn share_by_is_share_of(
   pick: CandidateId,
   options: Options,
 ) {
-  require table.is_whole(), grounds.hearing.is_fair(table), Int(pick) < table.candidates.size
+  require table.is_whole(),
+    grounds.ranking.hearing.is_fair(table),
+    Int(pick) < table.candidates.size
   require kept.items.size == table.sources.size,
     every other: SourceId, _ in table.sources {
       identical(kept[other], kept_against(table, grounds, copier, other, options))
@@ -202,7 +204,7 @@ proof fn share_by_is_share_of(
     share_of(table, grounds, copier, pick, options),
   )
 
-  spec heard = grounds.hearing.voters_of(table, pick)
+  spec heard = grounds.ranking.hearing.voters_of(table, pick)
   spec silenced = grounds.silenced_over(table, copier, pick)
   product_is_share_left(table, grounds, copier, heard, options, kept)
   product_is_share_left(table, grounds, copier, silenced, options, kept)
@@ -218,22 +220,22 @@ pub proof fn spared_vote_is_whole(
   options: Options,
 ) {
   require table.lists(claims), opposition.are_standings(grounds.standings, table)
-  require grounds.hearing.is_fair(table), table.votes_for(copier, pick)
+  require grounds.ranking.hearing.is_fair(table), table.votes_for(copier, pick)
 
   spec is_spared = every other in table.voters_of(pick) {
     are_spared(table.sources[copier].name, table.sources[other].name, claims, options)
   }
 
-  claim if is_spared and not grounds.hearing.leaves_out(table, copier, pick) {
+  claim if is_spared and not grounds.ranking.hearing.leaves_out(table, copier, pick) {
     share_of(table, grounds, copier, pick, options) == 1.0
   }
 
-  spec heard = grounds.hearing.voters_of(table, pick)
+  spec heard = grounds.ranking.hearing.voters_of(table, pick)
   spec silenced = grounds.silenced_over(table, copier, pick)
-  grounds.hearing.lists_only_voters(
+  grounds.ranking.hearing.lists_only_voters(
     table,
     copier,
-    grounds.ranks.items.get(Int(copier)) else 0,
+    grounds.ranking.ranks.items.get(Int(copier)) else 0,
     pick,
   )
   prove every other in heard { Int(other) < table.sources.size }

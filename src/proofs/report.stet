@@ -12,7 +12,7 @@ proof fn Report.spared_vote_is_whole(self, voter: SourceId, at: Size) {
   }
 
   spec pick = @table.sources[voter].picks[at]
-  spec heard = @estimate.grounds.hearing.voters_of(@table, pick)
+  spec heard = @estimate.grounds.ranking.hearing.voters_of(@table, pick)
   prove hearing.are_heard(heard, voters, @table.kinship)
   prove every other in voters {
     if @table.kinship.copies(voter, other) or @table.kinship.are_kin(voter, other) {
@@ -50,7 +50,7 @@ proof fn Report.shares_honor_declarations(
   @claims.declared.kin_facts(ours.source, theirs.source)
   @claims.declared.kin_facts(theirs.source, ours.source)
   prove hearing.are_heard(
-    @estimate.grounds.hearing.voters_of(@table, id),
+    @estimate.grounds.ranking.hearing.voters_of(@table, id),
     @table.voters_of(id),
     @table.kinship,
   )
