@@ -73,7 +73,9 @@ pub fn Comparer.originals(
     seen = replace(edit tally.evidence[source], Evidence {})
     if grounds.ranking.ranks[source] >= grounds.ranking.ranks[copier] { continue }
     if seen.judge(grounds.suspect(copier, source), options) is some(suspicion) {
-      is_thin = seen.is_thin(are_vouched_for: grounds.vouched[copier] and grounds.vouched[source])
+      is_thin = seen.is_thin(
+        are_vouched_for: grounds.background.vouched[copier] and grounds.background.vouched[source]
+      )
       originals.push(Original { source, suspicion, is_thin })
     }
   }

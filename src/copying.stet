@@ -5,57 +5,19 @@
 // possible copier.
 part comparing, witnesses, proofs/copying
 
+import ./background { Background }
 import ./claims { Claims }
 import ./evidence { Clue, Evidence, Suspect, Suspicion }
-import ./opposition { Standings }
+import ./opposition
 import ./options { Options }
 import ./ranking { Ranking }
 import ./rarity { Rarity }
-import ./repeats { Extracted, Extracts }
 import ./table as tables { CandidateId, SourceId, SubjectId, Table }
 import ./voting { Accuracies, Shares, Witnessed }
 
-// For each source, the number of others that it overlaps enough to be judged against.
-pub type Peers = SideTable<SourceId, Int>
-
-pub fn count_peers(table: Table, options: Options) -> Peers {
-  var overlaps = SideTable<SourceId, Int>.filled(table.sources, 0), met = List<SourceId>()
-  var peers = Peers.filled(table.sources, 0)
-  for id: SourceId, source in table.sources {
-    for pick in source.picks {
-      for candidate in table.alternatives(pick) {
-        for other in table.candidates[candidate].voters {
-          if overlaps[other] == 0 { met.push(other) }
-          overlaps[other] += 1
-        }
-      }
-    }
-
-    peers[id] = met.count(other => other != id and overlaps[other] >= options.min_overlap)
-    for other in met { overlaps[other] = 0 }
-    met.clear()
-  }
-
-  peers
-}
-
-// For each source, whether it has done well on the disputes that the user settled.
-pub type Vouched = SideTable<SourceId, Bool>
-
-// It takes three confirmed disputes without a miss to start above this, or twelve with one.
-const vouched_above = 0.885
-
-pub fn vouch(starting: Accuracies) -> Vouched {
-  Vouched { items: starting.items.map(accuracy => accuracy > vouched_above) }
-}
-
 // All that it takes to judge a pair, apart from their claims.
 pub data Grounds {
-  peers: Peers,
-  standings: Standings,
-  vouched: Vouched,
-  extracts: Extracts,
-  extracted: Extracted,
+  background: Background,
   ranking: Ranking,
   rarity: Rarity,
   // For each source, whether the vote that it takes part in is still doubted.
@@ -65,11 +27,13 @@ pub data Grounds {
 // Returns grounds with room for every source, for `adopt` to fill.
 pub fn Grounds.blank(table: Table) -> Grounds {
   Grounds {
-    peers: Peers.filled(table.sources, 0),
-    standings: Standings.new(),
-    vouched: Vouched.filled(table.sources, false),
-    extracts: Extracts.filled(table.sources, none),
-    extracted: Extracted.filled(table.sources, false),
+    background: Background {
+      standings: SideTable.new(),
+      peers: SideTable.filled(table.sources, 0),
+      vouched: SideTable.filled(table.sources, false),
+      extracts: SideTable.filled(table.sources, none),
+      extracted: SideTable.filled(table.sources, false),
+    },
     ranking: Ranking.by(table, id => Int(id)),
     rarity: Rarity {
       coincidences: SideTable.filled(table.sources, []),
@@ -82,10 +46,10 @@ pub fn Grounds.blank(table: Table) -> Grounds {
 
 // Takes over all that `other` has about one source, whose id is `there` in its table.
 pub fn Grounds.adopt(edit self, here: SourceId, other: Grounds, there: SourceId) {
-  @peers[here] = other.peers[there]
-  @vouched[here] = other.vouched[there]
-  @extracts[here] = other.extracts[there]
-  @extracted[here] = other.extracted[there]
+  @background.peers[here] = other.background.peers[there]
+  @background.vouched[here] = other.background.vouched[there]
+  @background.extracts[here] = other.background.extracts[there]
+  @background.extracted[here] = other.background.extracted[there]
   @rarity.coincidences[here] = other.rarity.coincidences[there]
   @rarity.accuracies[here] = other.rarity.accuracies[there]
   @in_opening[here] = other.in_opening[there]
@@ -94,15 +58,15 @@ pub fn Grounds.adopt(edit self, here: SourceId, other: Grounds, there: SourceId)
 pub fn Grounds.suspect(self, id: SourceId, original: SourceId) -> Suspect {
   claim identical(result, @suspect_of(id, original))
 
-  as_extract = if @extracted[original] { @extracts[id] } else { none }
-  Suspect { peers: @peers[id], accuracy: @rarity.accuracies[id], as_extract }
+  as_extract = if @background.extracted[original] { @background.extracts[id] } else { none }
+  Suspect { peers: @background.peers[id], accuracy: @rarity.accuracies[id], as_extract }
 }
 
 // `pick` is the copier's claim at `at`.
 fn Grounds.clue(self, copier: SourceId, at: Size, pick: CandidateId) -> Clue {
   claim identical(result, @clue_of(copier, at, pick))
 
-  standing = @standings[pick]
+  standing = @background.standings[pick]
   if @rarity.are_right[pick] { return Clue { standing, is_right: true } }
   Clue { support: evidence.agreement(@rarity.coincidences[copier][at]), standing }
 }
@@ -120,16 +84,16 @@ pub spec fn Grounds.outranks(self, a: SourceId, b: SourceId) -> Bool {
 }
 
 pub spec fn Grounds.suspect_of(self, id: SourceId, original: SourceId) -> Suspect {
-  is_extracted = @extracted.items.get(Int(original)) == true
+  is_extracted = @background.extracted.items.get(Int(original)) == true
   Suspect {
-    peers: @peers.items.get(Int(id)) else 0,
+    peers: @background.peers.items.get(Int(id)) else 0,
     accuracy: @rarity.accuracies.items.get(Int(id)) else 1.0,
-    as_extract: if is_extracted { @extracts.items.get(Int(id)) else none } else { none },
+    as_extract: if is_extracted { @background.extracts.items.get(Int(id)) else none } else { none },
   }
 }
 
 spec fn Grounds.clue_of(self, copier: SourceId, at: Int, pick: CandidateId) -> Clue {
-  standing = @standings.items.get(Int(pick)) else :unopposed
+  standing = @background.standings.items.get(Int(pick)) else :unopposed
   if @rarity.are_right.items.get(Int(pick)) == true { return Clue { standing, is_right: true } }
   coincidence = (@rarity.coincidences.items.get(Int(copier)) else []).get(at) else 1.0
   Clue { support: evidence.agreement(coincidence), standing }
@@ -144,7 +108,9 @@ pub spec fn Grounds.silenced_over(
   @ranking.hearing.silenced_over(table, voter, @ranking.ranks.items.get(Int(voter)) else 0, id)
 }
 
-spec fn Grounds.vouches_for(self, id: SourceId) -> Bool { @vouched.items.get(Int(id)) else false }
+spec fn Grounds.vouches_for(self, id: SourceId) -> Bool {
+  @background.vouched.items.get(Int(id)) else false
+}
 
 spec fn Grounds.is_in_opening(self, id: SourceId) -> Bool {
   @in_opening.items.get(Int(id)) else false

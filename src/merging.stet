@@ -2,9 +2,9 @@
 //
 // A round's results follow from its grounds and weights, and no vote reaches outside its group. So
 // those are gathered from each group's last round, which is then held once more for all of them.
-part of estimate
+part of strategy
 
-fn Estimate.by_group(claims: Claims, table: Table, all: [Group], options: Options) -> Estimate {
+fn estimate_apart(claims: Claims, table: Table, all: [Group], options: Options) -> Estimate {
   proved require table.is_whole()
   claim result.follows_from(table, options)
 
@@ -13,7 +13,7 @@ fn Estimate.by_group(claims: Claims, table: Table, all: [Group], options: Option
   for group in all {
     own = claims.only(names(table, group.sources), group.declared)
     part = Table.new(own)
-    alone = Estimate.of_group(own, part, options)
+    alone = estimate_group(own, part, options)
     has_settled = has_settled and alone.has_settled
     for there: SourceId, source in part.sources {
       here = group.sources[Int(there)]
@@ -28,6 +28,6 @@ fn Estimate.by_group(claims: Claims, table: Table, all: [Group], options: Option
 
   // Each group's ranks start at 0, so they're spread out.
   grounds.ranking = Ranking.by(table, id => ranks[id])
-  grounds.standings = opposition.standings(table)
+  grounds.background.standings = opposition.standings(table)
   Estimate { ..Estimate.from_grounds(table, grounds, weights, options), has_settled }
 }

@@ -23,11 +23,11 @@ const enough_witnessed = 10
 const right_at = 0.99
 
 pub data Rarity {
-  coincidences: PerClaim = PerClaim.new(),
+  coincidences: PerClaim,
   // For each candidate, whether it's taken to be a right answer.
-  are_right: SideTable<CandidateId, Bool> = SideTable.new(),
+  are_right: SideTable<CandidateId, Bool>,
   // The accuracy that each source is taken to have by itself.
-  accuracies: Accuracies = Accuracies.new(),
+  accuracies: Accuracies,
 }
 
 pub fn Rarity.new(inputs: Inputs, before: Poll, trust: Trust) -> Rarity {

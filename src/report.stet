@@ -9,6 +9,7 @@ import ./estimate { Estimate }
 import ./hearing
 import ./kinship
 import ./options { Options }
+import ./strategy
 import ./voting
 import ./table { CandidateId, SourceId, SubjectId, Table }
 
@@ -49,7 +50,7 @@ pub fn Report.new(take claims: Claims, options: Options) -> Report {
   claim identical(result.claims, old claims) and identical(result.options, options)
 
   table = Table.new(claims)
-  estimate = Estimate.new(claims, table, options)
+  estimate = strategy.estimate_all(claims, table, options)
   Report { claims, options, table, estimate }
 }
 

@@ -3,7 +3,7 @@
 // The first rounds decide whom to believe, and the rest can only mislead them. Exact copies and
 // extracts outvote better sources. Useless ones oppose true values, and make every mistake look
 // like luck. So the estimate starts from the core's.
-import ./copying { Grounds }
+import ./background { Background }
 import ./inputs { Inputs }
 import ./options { Options }
 import ./poll { Poll }
@@ -18,10 +18,10 @@ const guessing_margin = 0.05
 // Many guesses outvote a few good sources, until the votes have been weighted a couple of times.
 const recounts = 2
 
-pub fn core(inputs: Inputs, grounds: Grounds, first: Poll) -> List<SourceId> {
+pub fn core(inputs: Inputs, background: Background, first: Poll) -> List<SourceId> {
   Inputs { table, options, .. } = inputs
-  twins = repeats.find_twins(table, grounds.standings, options)
-  repeating = table.source_ids().filter(id => twins[id] or grounds.extracts[id] is not none)
+  twins = repeats.find_twins(table, background.standings, options)
+  repeating = table.source_ids().filter(id => twins[id] or background.extracts[id] is not none)
   var shares = copy first.shares
   for id in repeating { shares[id] = List.filled(shares[id].size, 0.0) }
 
@@ -37,9 +37,9 @@ pub fn core(inputs: Inputs, grounds: Grounds, first: Poll) -> List<SourceId> {
   sidings = siding.measure(inputs, poll)
 
   // Without the extracts that aren't copied, a source would face only those that differ from it.
-  extracted = repeats.find_extracted(table, grounds.extracts, poll.beliefs)
+  extracted = repeats.find_extracted(table, background.extracts, poll.beliefs)
   table.source_ids().filter(id => {
-    is_copied = grounds.extracts[id] is not none
+    is_copied = background.extracts[id] is not none
       and repeats.originals(table, id).any(original => extracted[original])
     is_useless = poll.accuracies[id] < guessing and not sidings[id].is_beyond_luck()
     not (twins[id] or is_copied or is_useless)

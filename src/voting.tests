@@ -1,5 +1,5 @@
+import ./background
 import ./claims { Claims }
-import ./copying
 
 // Each row is a source's values for subjects that are all confirmed as "a", with a dash for a gap.
 fn starting(rows: [Str]) -> Accuracies {
@@ -24,5 +24,5 @@ test "a source starts from the confirmed disputes that it took part in" {
 test "it's vouched for after three without a miss, or twelve with one" {
   (right, wrong, expected) = each((2, 0, false), (3, 0, true), (10, 1, false), (11, 1, true))
   found = starting(["a ".repeat(right) + "x ".repeat(wrong), "y ".repeat(right + wrong)])
-  expect copying.vouch(found).items == [expected, false]
+  expect background.vouch(found).items == [expected, false]
 }

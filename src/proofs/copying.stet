@@ -8,7 +8,7 @@ pub proof fn evidence_matches_claims(
   copier: SourceId,
   other: SourceId,
 ) {
-  require table.lists(claims), opposition.are_standings(grounds.standings, table)
+  require table.lists(claims), opposition.are_standings(grounds.background.standings, table)
   require Int(copier) < table.sources.size, Int(other) < table.sources.size
 
   spec seen = evidence_between(table, grounds, copier, other)
@@ -34,7 +34,7 @@ proof fn evidence_counts_picks(
   other: SourceId,
   count: Int,
 ) {
-  require table.is_whole(), opposition.are_standings(grounds.standings, table)
+  require table.is_whole(), opposition.are_standings(grounds.background.standings, table)
   require 0 <= count <= table.picks_of(copier).size
 
   spec seen = evidence_after(table, grounds, copier, other, count)
@@ -219,7 +219,7 @@ pub proof fn spared_vote_is_whole(
   pick: CandidateId,
   options: Options,
 ) {
-  require table.lists(claims), opposition.are_standings(grounds.standings, table)
+  require table.lists(claims), opposition.are_standings(grounds.background.standings, table)
   require grounds.ranking.hearing.is_fair(table), table.votes_for(copier, pick)
 
   spec is_spared = every other in table.voters_of(pick) {
@@ -257,7 +257,7 @@ pub proof fn spared_voter_takes_nothing(
   other: SourceId,
   options: Options,
 ) {
-  require table.lists(claims), opposition.are_standings(grounds.standings, table)
+  require table.lists(claims), opposition.are_standings(grounds.background.standings, table)
   require Int(copier) < table.sources.size, Int(other) < table.sources.size
   claim if are_spared(table.sources[copier].name, table.sources[other].name, claims, options) {
     identical(kept_against(table, grounds, copier, other, options), 1.0)
@@ -274,7 +274,7 @@ proof fn spared_voters_take_nothing(
   voters: [SourceId],
   options: Options,
 ) {
-  require table.lists(claims), opposition.are_standings(grounds.standings, table)
+  require table.lists(claims), opposition.are_standings(grounds.background.standings, table)
   require Int(copier) < table.sources.size,
     every voter in voters { Int(voter) < table.sources.size }
   claim if every voter in voters {
@@ -304,7 +304,7 @@ pub proof fn spared_pair_are_witnesses(
   witnessed: Witnessed,
   options: Options,
 ) {
-  require table.lists(claims), opposition.are_standings(grounds.standings, table)
+  require table.lists(claims), opposition.are_standings(grounds.background.standings, table)
   require Int(first) < table.sources.size, Int(second) < table.sources.size
   require grounds.ranks_all(table), Int(subject) < table.subjects.size
 
