@@ -3,118 +3,21 @@
 //
 // The data can't say who copied whom. So of any two sources, the lower in rank is treated as the
 // possible copier.
-part comparing, witnesses, proofs/copying
+part comparing, grounds, witnesses, proofs/copying
 
 import ./background { Background }
 import ./claims { Claims }
 import ./evidence { Clue, Evidence, Suspect, Suspicion }
+import ./groups { Layout }
+import ./inputs { Inputs }
+import ./opening { Trust }
 import ./opposition
 import ./options { Options }
+import ./poll { Poll }
 import ./ranking { Ranking }
 import ./rarity { Rarity }
 import ./table as tables { CandidateId, SourceId, SubjectId, Table }
-import ./voting { Accuracies, Shares, Witnessed }
-
-// All that it takes to judge a pair, apart from their claims.
-pub data Grounds {
-  background: Background,
-  ranking: Ranking,
-  rarity: Rarity,
-  // For each source, whether the vote that it takes part in is still doubted.
-  in_opening: SideTable<SourceId, Bool>,
-}
-
-// Returns grounds with room for every source, for `adopt` to fill.
-pub fn Grounds.blank(table: Table) -> Grounds {
-  Grounds {
-    background: Background {
-      standings: SideTable.new(),
-      peers: SideTable.filled(table.sources, 0),
-      vouched: SideTable.filled(table.sources, false),
-      extracts: SideTable.filled(table.sources, none),
-      extracted: SideTable.filled(table.sources, false),
-    },
-    ranking: Ranking.by(table, id => Int(id)),
-    rarity: Rarity {
-      coincidences: SideTable.filled(table.sources, []),
-      are_right: SideTable.filled(table.candidates, false),
-      accuracies: Accuracies.filled(table.sources, 0.0),
-    },
-    in_opening: SideTable.filled(table.sources, false),
-  }
-}
-
-// Takes over all that `other` has about one source, whose id is `there` in its table.
-pub fn Grounds.adopt(edit self, here: SourceId, other: Grounds, there: SourceId) {
-  @background.peers[here] = other.background.peers[there]
-  @background.vouched[here] = other.background.vouched[there]
-  @background.extracts[here] = other.background.extracts[there]
-  @background.extracted[here] = other.background.extracted[there]
-  @rarity.coincidences[here] = other.rarity.coincidences[there]
-  @rarity.accuracies[here] = other.rarity.accuracies[there]
-  @in_opening[here] = other.in_opening[there]
-}
-
-pub fn Grounds.suspect(self, id: SourceId, original: SourceId) -> Suspect {
-  claim identical(result, @suspect_of(id, original))
-
-  as_extract = if @background.extracted[original] { @background.extracts[id] } else { none }
-  Suspect { peers: @background.peers[id], accuracy: @rarity.accuracies[id], as_extract }
-}
-
-// `pick` is the copier's claim at `at`.
-fn Grounds.clue(self, copier: SourceId, at: Size, pick: CandidateId) -> Clue {
-  claim identical(result, @clue_of(copier, at, pick))
-
-  standing = @background.standings[pick]
-  if @rarity.are_right[pick] { return Clue { standing, is_right: true } }
-  Clue { support: evidence.agreement(@rarity.coincidences[copier][at]), standing }
-}
-
-// No two sources have the same rank.
-pub spec fn Grounds.ranks_all(self, table: Table) -> Bool {
-  @ranking.ranks.items.size == table.sources.size
-    and @ranking.ranks.items.all_distinct(place => place)
-}
-
-// These lookups give claims an answer for any id.
-
-pub spec fn Grounds.outranks(self, a: SourceId, b: SourceId) -> Bool {
-  (@ranking.ranks.items.get(Int(a)) else 0) < (@ranking.ranks.items.get(Int(b)) else 0)
-}
-
-pub spec fn Grounds.suspect_of(self, id: SourceId, original: SourceId) -> Suspect {
-  is_extracted = @background.extracted.items.get(Int(original)) == true
-  Suspect {
-    peers: @background.peers.items.get(Int(id)) else 0,
-    accuracy: @rarity.accuracies.items.get(Int(id)) else 1.0,
-    as_extract: if is_extracted { @background.extracts.items.get(Int(id)) else none } else { none },
-  }
-}
-
-spec fn Grounds.clue_of(self, copier: SourceId, at: Int, pick: CandidateId) -> Clue {
-  standing = @background.standings.items.get(Int(pick)) else :unopposed
-  if @rarity.are_right.items.get(Int(pick)) == true { return Clue { standing, is_right: true } }
-  coincidence = (@rarity.coincidences.items.get(Int(copier)) else []).get(at) else 1.0
-  Clue { support: evidence.agreement(coincidence), standing }
-}
-
-pub spec fn Grounds.silenced_over(
-  self,
-  table: Table,
-  voter: SourceId,
-  id: CandidateId,
-) -> [SourceId] {
-  @ranking.hearing.silenced_over(table, voter, @ranking.ranks.items.get(Int(voter)) else 0, id)
-}
-
-spec fn Grounds.vouches_for(self, id: SourceId) -> Bool {
-  @background.vouched.items.get(Int(id)) else false
-}
-
-spec fn Grounds.is_in_opening(self, id: SourceId) -> Bool {
-  @in_opening.items.get(Int(id)) else false
-}
+import ./voting { Shares, Witnessed }
 
 // Each claim that's heard is discounted once for each possible original that gave the same
 // value. A claim that no original shares is the source's own work, and keeps its whole vote.
@@ -141,7 +44,7 @@ pub fn estimate_shares(table: Table, grounds: Grounds, options: Options) -> (Sha
     invariant are_witnessed(witnessed, table, copier, grounds, options)
 
     var originals = comparer.originals(table, copier, grounds, options)
-    if grounds.in_opening[copier] { originals.retain(each => not each.is_thin) }
+    if grounds.in_doubt[copier] { originals.retain(each => not each.is_thin) }
     note_discounts(edit kept, originals)
     prove every other: SourceId, _ in table.sources {
       identical(kept[other], kept_against(table, grounds, copier, other, options))
@@ -298,7 +201,7 @@ spec fn kept_against(
   seen = evidence_between(table, grounds, copier, other)
   if seen.overlap < options.min_overlap or seen.is_cleared() { return 1.0 }
   if not grounds.outranks(other, copier) { return 1.0 }
-  if grounds.is_in_opening(copier)
+  if grounds.is_in_doubt(copier)
       and seen.is_thin(grounds.vouches_for(copier) and grounds.vouches_for(other)) {
     return 1.0
   }

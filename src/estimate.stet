@@ -8,9 +8,9 @@ import ./opposition
 import ./options { Options, Positive }
 import ./poll { Poll }
 import ./ranking { Ranking }
-import ./rarity { Rarity }
 import ./table { Table }
 import ./voting { Accuracies, Beliefs }
+import ./rarity
 
 // After this many rounds the ranks stay as they are, or two sources of nearly the same accuracy
 // could trade places forever.
@@ -84,13 +84,7 @@ fn hold_round(
   claim result.follows_from(inputs.table, inputs.options) and result.rounds == round + 1
 
   trust = opening.trust(round)
-  grounds = Grounds {
-    background,
-    ranking,
-    rarity: Rarity.new(inputs, before, trust),
-    in_opening: SideTable.filled(inputs.table.sources, trust.doubts_the_vote()),
-  }
-
+  grounds = Grounds.new(inputs, background, ranking, before, trust)
   next = Estimate.from_grounds(inputs.table, grounds, before.accuracies, inputs.options)
   has_settled = not trust.doubts_the_vote() and next.poll.is_close_to(before)
   Estimate { ..next, has_settled, rounds: round + 1 }

@@ -4,13 +4,11 @@
 // 2. Settle the rest, which are the core, with the opening that their own first vote calls for.
 // 3. If any were set aside, take them in, and settle again.
 // 4. If the result does badly on the confirmed subjects, get a second opinion.
-part merging
-
 import ./background { Background }
 import ./claims { Claims }
 import ./copying { Grounds }
 import ./estimate { Estimate }
-import ./groups { Group }
+import ./groups { Group, Layout }
 import ./hearing { Hearing }
 import ./hindsight { Hindsight }
 import ./inputs { Inputs }
@@ -18,7 +16,7 @@ import ./opening { Opening }
 import ./opposition
 import ./options { Options, Positive }
 import ./poll { Poll }
-import ./ranking { Ranking, Ranks }
+import ./ranking { Ranking }
 import ./repeats
 import ./screening
 import ./table { SourceId, Table }
@@ -31,6 +29,29 @@ pub fn estimate_all(claims: Claims, table: Table, options: Options) -> Estimate 
   all = groups.find(table, claims.declared)
   if all.size > 1 { return estimate_apart(claims, table, all, options) }
   estimate_group(claims, table, options)
+}
+
+// A round's results follow from its grounds and weights, and no vote reaches outside its group. So
+// those are gathered from each group's last round, which is then held once more for all of them.
+fn estimate_apart(claims: Claims, table: Table, all: [Group], options: Options) -> Estimate {
+  proved require table.is_whole()
+  claim result.follows_from(table, options)
+
+  var layout = Layout.new(table), has_settled = true
+  var grounds = List<Grounds>(), weights = List<Accuracies>()
+  for group in all {
+    own_claims = claims.only(names(table, group.sources), group.declared)
+    own_table = Table.new(own_claims)
+    alone = estimate_group(own_claims, own_table, options)
+    layout.add(table, group, own_table)
+    has_settled = has_settled and alone.has_settled
+    grounds.push(alone.grounds)
+    weights.push(alone.weights)
+  }
+
+  all_grounds = Grounds.gather(table, layout, grounds)
+  all_weights = layout.by_source(weights, (own, id) => own[id])
+  Estimate { ..Estimate.from_grounds(table, all_grounds, all_weights, options), has_settled }
 }
 
 // Much of this is decided once for the whole table, so that has to be a single group.
