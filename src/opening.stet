@@ -7,7 +7,7 @@
 import ./hearing { Hearing }
 import ./inputs { Inputs }
 import ./poll { Poll }
-import ./siding { luck_ratio }
+import ./siding
 import ./voting { Accuracies }
 
 // - wary: the first rounds doubt the vote.
@@ -61,37 +61,10 @@ table rival_ratio(are_hard: Bool, are_tempting: Bool) -> F64? {
 // Only kin are discounted in the first vote. Their matches are no reason for doubt, since a
 // declared family doesn't have to be found.
 pub fn Opening.choose(inputs: Inputs, hearing: Hearing, first: Poll) -> Opening {
-  if match_by_luck(inputs, hearing, first) { return :trusting }
-  if match_where_hard(inputs, first) { :sure } else { :wary }
-}
-
-fn match_by_luck(inputs: Inputs, hearing: Hearing, first: Poll) -> Bool {
-  table = inputs.table
-  beliefs = first.beliefs
-  accuracies = voting.estimate_accuracies(table, beliefs, first.witnessed)
-
-  // These count the pairs of sources that give the same losing value. Each is weighted by both
-  // sources' rates of error, since a family's rivals are the ones that lose most often.
-  var matches = 0.0, by_luck = 0.0
-  for subject in table.subjects {
-    highest = voting.highest_belief(subject, beliefs)
-    all_slips = subject.candidates.sum(id => {
-      hearing.voters(table, id).sum(voter => (1.0 - accuracies[voter]).powi(2))
-    })
-
-    for id in subject.candidates {
-      if highest <= 2.0 * beliefs[id] { continue }
-      errors = hearing.voters(table, id).map(voter => 1.0 - accuracies[voter])
-      total = errors.sum()
-      for error in errors {
-        matches += error * (total - error)
-        by_luck += error * (all_slips - error.powi(2)) * inputs.mixups[id]
-      }
-    }
-  }
-
   // With no match at all, the rule on opposed values already protects the sources that differ.
-  0.0 < matches < luck_ratio * by_luck
+  matches = siding.count_all_matches(inputs, hearing, first)
+  if matches.found > 0.0 and matches.are_within_luck() { return :trusting }
+  if match_where_hard(inputs, first) { :sure } else { :wary }
 }
 
 // Whether the losers match because some subjects are hard. Then most sources lose on the same
@@ -104,7 +77,7 @@ fn match_where_hard(inputs: Inputs, first: Poll) -> Bool {
   sidings = siding.measure(inputs, poll).items
 
   contested = sidings.filter(each => each.company_by_luck > 0.0)
-  matches = contested.sum(each => each.matches)
+  matches = contested.sum(each => each.matches.found)
   if matches == 0.0 or 2 * contested.count(each => each.losses < few_losses) > contested.size {
     return false
   }

@@ -167,16 +167,14 @@ fn Report.assess(self, source: SourceId, subject: Str, if_right: F64) -> (Bool, 
   )
 }
 
-// A value that only just lost isn't a mistake, since nobody should be accused over a toss-up.
 fn Report.is_mistake(self, id: CandidateId) -> Bool {
   proved require Int(id) < @table.candidates.size
   claim is_fairly_marked(result, @table.subject_name(id), @table.candidates[id].value, @claims)
 
   claim result == @is_outvoted(id)
 
-  beliefs = @estimate.poll.beliefs
   proof @rivals_were_given(id)
-  @table.alternatives(id).any(rival => rival != id and beliefs[rival] > 2.0 * beliefs[id])
+  voting.has_lost(@table, @estimate.poll.beliefs, id)
 }
 
 spec fn Report.is_outvoted(self, id: CandidateId) -> Bool {

@@ -115,10 +115,7 @@ pub fn find_extracted(table: Table, extracts: Extracts, beliefs: Beliefs) -> Ext
 
 fn record(table: Table, id: SourceId, beliefs: Beliefs) -> Record {
   picks = table.sources[id].picks
-  mistakes = picks.count(pick => {
-    table.alternatives(pick).any(rival => beliefs[rival] > 2.0 * beliefs[pick])
-  })
-
+  mistakes = picks.count(pick => voting.has_lost(table, beliefs, pick))
   Record { claims: picks.size, mistakes }
 }
 

@@ -41,7 +41,7 @@ pub fn core(inputs: Inputs, background: Background, first: Poll) -> List<SourceI
   table.source_ids().filter(id => {
     is_copied = background.extracts[id] is not none
       and repeats.originals(table, id).any(original => extracted[original])
-    is_useless = poll.accuracies[id] < guessing and not sidings[id].is_beyond_luck()
+    is_useless = poll.accuracies[id] < guessing and not sidings[id].matches.are_beyond_luck()
     not (twins[id] or is_copied or is_useless)
   })
 }

@@ -1,15 +1,56 @@
-// Measures how often each source sides with those that lose a vote.
+// Measures how often sources side with those that lose a vote.
 //
 // A family's rivals lose together, and give the same value when they do. Sources that are just
-// wrong only match by luck. Confirmed subjects are left out, since no vote decided them.
+// wrong only match by luck. So `count_all_matches` asks whether there may be a family at all, and
+// `measure` asks of each source whether it's a rival.
+import ./hearing { Hearing }
 import ./inputs { Inputs }
 import ./poll { Poll }
 import ./table { CandidateId, SourceId, SubjectId, Table }
-import ./voting { Accuracies, Beliefs, Shares }
+import ./voting { Accuracies, Beliefs, Lost, Shares }
 
 // Losing values match by luck if they do so less than this many times as often as expected. In
 // simulations, 1.4 let very loose families keep their majority on yes-or-no questions.
-pub const luck_ratio = 1.25
+const luck_ratio = 1.25
+
+// How often sources gave the same losing value, and how often they would by luck. Matches are
+// weighted by rates of error, since a family's rivals are the ones that lose most often.
+pub data Matches { found: F64 = 0.0, by_luck: F64 = 0.0 }
+
+// Neither of these holds right at the limit, as when nothing was found and nothing was expected.
+pub fn Matches.are_within_luck(self) -> Bool { @found < @limit() }
+pub fn Matches.are_beyond_luck(self) -> Bool { @found > @limit() }
+
+fn Matches.limit(self) -> F64 { luck_ratio * @by_luck }
+
+// Counts the matches of all the sources together, in the first vote. This isn't the sum of what
+// `measure` finds, in three ways:
+// - It takes in confirmed subjects, since a shared mistake there is as much a sign of a family.
+// - It's about pairs, so a match is weighted by both sources' rates of error, and not by one's.
+// - It keeps the subjects that have only two voters, since it compares no source with the rest.
+pub fn count_all_matches(inputs: Inputs, hearing: Hearing, first: Poll) -> Matches {
+  Inputs { table, mixups, .. } = inputs
+  accuracies = voting.estimate_accuracies(table, first.beliefs, first.witnessed)
+  lost = voting.find_lost(table, first.beliefs)
+  var matches = Matches {}
+  for subject in table.subjects {
+    all_slips = subject.candidates.sum(id => {
+      hearing.voters(table, id).sum(voter => (1.0 - accuracies[voter]).powi(2))
+    })
+
+    for id in subject.candidates {
+      if not lost[id] { continue }
+      errors = hearing.voters(table, id).map(voter => 1.0 - accuracies[voter])
+      total = errors.sum()
+      for error in errors {
+        matches.found += error * (total - error)
+        matches.by_luck += error * (all_slips - error.powi(2)) * mixups[id]
+      }
+    }
+  }
+
+  matches
+}
 
 // What one source makes of the others' losing claims on its subjects.
 pub data Siding {
@@ -18,22 +59,18 @@ pub data Siding {
   // The others' on those subjects, and how many that would be if no subject were hard.
   company: F64 = 0.0,
   company_by_luck: F64 = 0.0,
-  // Those that it gave too. Each is weighted by its source's rate of error, since a family's rivals
-  // are the ones that lose most often.
-  matches: F64 = 0.0,
-  // How many that would be by luck, by luck on just the subjects where it lost, and if it sided
-  // with them as often as the rest of the sources do.
-  by_luck: F64 = 0.0,
+  // Those that it gave too, each weighted by the other source's rate of error.
+  matches: Matches = Matches {},
+  // How many those would be by luck on just the subjects where it lost, and if it sided with the
+  // losers as often as the rest of the sources do.
   by_luck_if_lost: F64 = 0.0,
   as_others: F64 = 0.0,
 }
 
-pub fn Siding.is_beyond_luck(self) -> Bool { @matches > luck_ratio * @by_luck }
-
 // Whether it sides with the losers `ratio` times as often as the rest, with two deviations to
 // spare.
 pub fn Siding.is_rival(self, ratio: F64) -> Bool {
-  @is_beyond_luck() and @matches > (ratio + 2.0 / F64(@losses).sqrt()) * @as_others
+  @matches.are_beyond_luck() and @matches.found > (ratio + 2.0 / F64(@losses).sqrt()) * @as_others
 }
 
 pub type Sidings = SideTable<SourceId, Siding>
@@ -49,7 +86,7 @@ pub fn measure(inputs: Inputs, poll: Poll) -> Sidings {
   Inputs { table, mixups, .. } = inputs
   Poll { shares, beliefs, accuracies, .. } = poll
   sides = find_sides(table, shares, accuracies)
-  lost = find_lost(table, beliefs)
+  lost = find_lost_by_vote(table, beliefs)
   contests = SideTable<SubjectId, Contest>.filled_by(table.subjects, subject => {
     var contest = Contest {}
     for id in subject.candidates {
@@ -80,12 +117,12 @@ pub fn measure(inputs: Inputs, poll: Poll) -> Sidings {
         others.mixups -= error * mixups[pick]
         others.allies -= error * F64(side.voters - 1) + matches
         siding.losses += 1
-        siding.matches += matches
+        siding.matches.found += matches
         siding.by_luck_if_lost += others.mixups
         siding.company += F64(others.losers)
       }
 
-      siding.by_luck += error * others.mixups
+      siding.matches.by_luck += error * others.mixups
       siding.as_others += others.allies / F64(contest.voters - 2)
       siding.company_by_luck += error * F64(others.losers)
     }
@@ -97,7 +134,7 @@ pub fn measure(inputs: Inputs, poll: Poll) -> Sidings {
 // Whether one source sides with another in most of its losses, as the links of a chain do. On a
 // hard subject it sides with the winners more often than not. Kin are known, and don't count.
 pub fn has_allies(table: Table, beliefs: Beliefs) -> Bool {
-  lost = find_lost(table, beliefs)
+  lost = find_lost_by_vote(table, beliefs)
 
   // Among this many sources, luck can take the closest two this many deviations above a half.
   deviations = 2.0 * F64(table.sources.size).ln().sqrt()
@@ -119,12 +156,12 @@ pub fn has_allies(table: Table, beliefs: Beliefs) -> Bool {
   false
 }
 
-fn find_lost(table: Table, beliefs: Beliefs) -> SideTable<CandidateId, Bool> {
-  var lost = SideTable<CandidateId, Bool>.filled(table.candidates, false)
+// The values that lost a vote. A confirmed subject has none, since no vote decided it.
+fn find_lost_by_vote(table: Table, beliefs: Beliefs) -> Lost {
+  var lost = voting.find_lost(table, beliefs)
   for subject in table.subjects {
-    if subject.confirmed is not none { continue }
-    highest = voting.highest_belief(subject, beliefs)
-    for id in subject.candidates { lost[id] = highest > 2.0 * beliefs[id] }
+    if subject.confirmed is none { continue }
+    for id in subject.candidates { lost[id] = false }
   }
 
   lost

@@ -7,6 +7,10 @@ import ./table { CandidateId, SourceId, Subject, SubjectId, Table }
 pub const usual_accuracy = 0.8
 const usual_accuracy_weight = 4.0
 
+// A value has lost if another is more than this many times as likely. One that's only just behind
+// hasn't, since nobody should be accused over a toss-up.
+const losing_ratio = 2.0
+
 // For each source, the chance that one of its claims is true.
 pub type Accuracies = SideTable<SourceId, F64>
 
@@ -105,7 +109,28 @@ pub fn estimate_beliefs(
 }
 
 pub fn highest_belief(subject: Subject, beliefs: Beliefs) -> F64 {
-  subject.candidates.map(id => beliefs[id]).max() else panic("a subject has a candidate")
+  likeliest = subject.candidates.max_by(id => beliefs[id]) else panic("a subject has a candidate")
+  beliefs[likeliest]
+}
+
+fn loses_to(belief: F64, rival: F64) -> Bool { rival > losing_ratio * belief }
+
+// Whether a value has lost, which every rival of a confirmed one has.
+pub fn has_lost(table: Table, beliefs: Beliefs, id: CandidateId) -> Bool {
+  table.alternatives(id).any(rival => rival != id and loses_to(beliefs[id], beliefs[rival]))
+}
+
+pub type Lost = SideTable<CandidateId, Bool>
+
+// Gives `has_lost` for every candidate, without going through a subject's values once for each.
+pub fn find_lost(table: Table, beliefs: Beliefs) -> Lost {
+  var lost = Lost.filled(table.candidates, false)
+  for subject in table.subjects {
+    highest = highest_belief(subject, beliefs)
+    for id in subject.candidates { lost[id] = loses_to(beliefs[id], highest) }
+  }
+
+  lost
 }
 
 // A confirmed value is certain, and its rivals have no chance.
