@@ -52,8 +52,9 @@ pub data Clue {
 pub data Suspect {
   peers: Int,
   accuracy: F64,
-  // The number of its claims, if it's an extract, and the other source's extracts were copied.
-  as_extract: Size? = none,
+  // The number of its claims, if it's an extract of any source, and the other source of the pair is
+  // one whose extracts were copied.
+  extract_size: Size? = none,
 }
 
 pub data Evidence {
@@ -143,7 +144,7 @@ pub fn Evidence.judge(self, suspect: Suspect, options: Options) -> Suspicion? {
 
   if @overlap < options.min_overlap { return none }
   if @is_cleared() { return cleared }
-  if suspect.as_extract == @agreements { return copied }
+  if @is_copied_extract(suspect) { return copied }
   from_each_right = agreement(@right_coincidence(suspect))
   var support = @from_rest
   for at in 0..3 {
@@ -165,6 +166,12 @@ pub fn Evidence.judge(self, suspect: Suspect, options: Options) -> Suspicion? {
 
   log_odds = prior_log_odds(suspect.peers, options) + highest + (total / 3.0).ln()
   Suspicion { chance: 1.0 / (1.0 + (-log_odds).exp()), log_odds, copy_rate: weighted_rates / total }
+}
+
+// Pairs aren't stored, so nothing records whose extract the suspect is. It's the other source's if
+// that makes every one of its claims, and so they agree as often as it speaks.
+fn Evidence.is_copied_extract(self, suspect: Suspect) -> Bool {
+  suspect.extract_size is some(size) and @agreements == size
 }
 
 // Where nobody else has spoken, a shared mistake passes for a right answer, and only disagreements

@@ -62,8 +62,8 @@ pub fn Grounds.gather(table: Table, layout: Layout, take groups: List<Grounds>) 
 pub fn Grounds.suspect(self, id: SourceId, original: SourceId) -> Suspect {
   claim identical(result, @suspect_of(id, original))
 
-  as_extract = if @background.extracted[original] { @background.extracts[id] } else { none }
-  Suspect { peers: @background.peers[id], accuracy: @rarity.accuracies[id], as_extract }
+  extract_size = if @background.extracted[original] { @background.extracts[id] } else { none }
+  Suspect { peers: @background.peers[id], accuracy: @rarity.accuracies[id], extract_size }
 }
 
 // `pick` is the copier's claim at `at`.
@@ -92,7 +92,11 @@ pub spec fn Grounds.suspect_of(self, id: SourceId, original: SourceId) -> Suspec
   Suspect {
     peers: @background.peers.items.get(Int(id)) else 0,
     accuracy: @rarity.accuracies.items.get(Int(id)) else 1.0,
-    as_extract: if is_extracted { @background.extracts.items.get(Int(id)) else none } else { none },
+    extract_size: if is_extracted {
+      @background.extracts.items.get(Int(id)) else none
+    } else {
+      none
+    },
   }
 }
 

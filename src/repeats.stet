@@ -16,7 +16,8 @@ const enough_repeated = 20
 // for copied extracts, and under 0.7 for independent sources that are 60% right on yes or no.
 const repeated_ratio = 0.75
 
-// Two sources with gaps now and then agree throughout by luck, so it takes this many others.
+// Two sources with gaps now and then agree throughout by luck, so it takes this many twins, unless
+// one of them has exactly the same claims.
 const enough_twins = 3
 
 // Two sources are twins if they never differ, and each shares at least half of its claims with the
@@ -41,17 +42,19 @@ pub fn find_twins(
       }
     }
 
-    var twins = 0, is_outranked = false
+    var twins = 0, has_identical = false, is_outranked = false
     for other in met {
       larger = max(source.picks.size, table.sources[other].picks.size)
       if other == id or shared[other] < options.min_overlap or 2 * shared[other] < larger {
         continue
       }
 
-      if shared[other] < larger and differ(table, id, other) { continue }
-      twins += if shared[other] == larger { enough_twins } else { 1 }
+      is_identical = shared[other] == larger
+      if not is_identical and differ(table, id, other) { continue }
+      twins += 1
+      has_identical = has_identical or is_identical
       is_outranked = is_outranked or ranks[other] < ranks[id]
-      are_twins[id] = twins >= enough_twins and is_outranked
+      are_twins[id] = (has_identical or twins >= enough_twins) and is_outranked
       if are_twins[id] { break }
     }
 

@@ -18,6 +18,9 @@ const guessing_margin = 0.05
 // Many guesses outvote a few good sources, until the votes have been weighted a couple of times.
 const recounts = 2
 
+// On yes-or-no questions, a source is mostly wrong if it's clearly worse than guessing.
+const mostly_wrong_below = 0.5 - guessing_margin
+
 pub fn core(inputs: Inputs, background: Background, first: Poll) -> List<SourceId> {
   Inputs { table, options, .. } = inputs
   twins = repeats.find_twins(table, background.standings, options)
@@ -55,8 +58,14 @@ fn recounted(inputs: Inputs, take poll: Poll) -> Poll {
 // With two values, sources that are mostly wrong look just like ones that are mostly right. If the
 // two sides are near in number, and it's the losing one that's repeated, the repeats tip the scale.
 fn may_be_upside_down(accuracies: Accuracies, repeating: [SourceId], options: Options) -> Bool {
-  losing_repeats = repeating.count(id => accuracies[id] < 0.5 - guessing_margin)
-  losers = accuracies.items.count(each => each < 0.5 - guessing_margin) - losing_repeats
-  rest = accuracies.items.size - repeating.size - losers
-  options.wrong_values == 1 and 2 * losing_repeats > repeating.size and 3 * losers > 2 * rest
+  if options.wrong_values != 1 { return false }
+  losing_repeats = repeating.count(id => accuracies[id] < mostly_wrong_below)
+  are_most_repeats_losing = losing_repeats > repeating.size - losing_repeats
+
+  // The sides are counted without the repeats. Losers that are fewer than the winners by a third or
+  // more have plainly lost, however often they're copied.
+  losers = accuracies.items.count(each => each < mostly_wrong_below) - losing_repeats
+  winners = accuracies.items.size - repeating.size - losers
+  are_within_a_third = 3 * (winners - losers) < winners
+  are_most_repeats_losing and are_within_a_third
 }
