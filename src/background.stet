@@ -1,7 +1,7 @@
 // What's known about the values and the sources before the first round, which no round changes.
 import ./opposition { Standings }
 import ./options { Options }
-import ./repeats { Extracted, Extracts }
+import ./repeats { HasCopiedExtracts, ExtractSizes }
 import ./table { SourceId, Table }
 import ./voting { Accuracies }
 
@@ -9,8 +9,8 @@ pub data Background {
   standings: Standings,
   peers: Peers,
   vouched: Vouched,
-  extracts: Extracts,
-  extracted: Extracted,
+  extract_sizes: ExtractSizes,
+  has_copied_extracts: HasCopiedExtracts,
 }
 
 // `starting` has the accuracies of the first vote.
@@ -22,9 +22,9 @@ pub fn Background.new(table: Table, starting: Accuracies, options: Options) -> B
     standings: opposition.standings(table),
     peers: count_peers(table, options),
     vouched: vouch(starting),
-    extracts: repeats.find_extracts(table, options),
+    extract_sizes: repeats.find_extract_sizes(table, options),
     // It takes a vote to show mistakes, so this is only found once the core has settled.
-    extracted: Extracted.filled(table.sources, false),
+    has_copied_extracts: HasCopiedExtracts.filled(table.sources, false),
   }
 }
 

@@ -3,8 +3,8 @@
 // evidence.
 part of copying
 
-// A source that another one may have copied.
-pub data Original { source: SourceId, suspicion: Suspicion, is_thin: Bool }
+// What the claims show about whether a possible copier copied `source`.
+pub data Comparison { source: SourceId, suspicion: Suspicion, is_thin: Bool }
 
 // Scratch space for comparing one source with all the others. Pairs are never stored, so memory
 // grows with the number of claims and not with the square of the number of sources.
@@ -23,20 +23,20 @@ pub spec fn Comparer.fits(self, table: Table) -> Bool {
 }
 
 // Judges `copier` against each higher-ranked source that it overlaps enough.
-pub fn Comparer.originals(
+pub fn Comparer.comparisons(
   edit self,
   table: Table,
   copier: SourceId,
   grounds: Grounds,
   options: Options,
-) -> List<Original> {
+) -> List<Comparison> {
   proved require table.is_whole() and @fits(table)
   claim @fits(table)
-  claim every original in result { is_original(original, table, grounds, copier, options) }
+  claim every comparison in result { is_comparison(comparison, table, grounds, copier, options) }
   claim every other: SourceId, _ in table.sources {
     if evidence_between(table, grounds, copier, other).overlap >= options.min_overlap
         and grounds.outranks(other, copier) {
-      result.any(original => original.source == other)
+      result.any(comparison => comparison.source == other)
     }
   }
 
@@ -50,7 +50,7 @@ pub fn Comparer.originals(
     tally.add_claim(table, pick, grounds.clue(copier, at, pick))
   }
 
-  var originals = List<Original>()
+  var comparisons = List<Comparison>()
   for at, source in tally.met {
     invariant every other: SourceId, _ in table.sources {
       identical(
@@ -66,7 +66,7 @@ pub fn Comparer.originals(
     invariant every other in tally.met[..at] {
       if evidence_between(table, grounds, copier, other).overlap >= options.min_overlap
           and grounds.outranks(other, copier) {
-        originals.any(original => original.source == other)
+        comparisons.any(comparison => comparison.source == other)
       }
     }
 
@@ -76,30 +76,30 @@ pub fn Comparer.originals(
       is_thin = seen.is_thin(
         are_vouched_for: grounds.background.vouched[copier] and grounds.background.vouched[source]
       )
-      originals.push(Original { source, suspicion, is_thin })
+      comparisons.push(Comparison { source, suspicion, is_thin })
     }
   }
 
   tally.met.clear()
-  originals
+  comparisons
 }
 
-pub spec fn is_original(
-  original: Original,
+pub spec fn is_comparison(
+  comparison: Comparison,
   table: Table,
   grounds: Grounds,
   copier: SourceId,
   options: Options,
 ) -> Bool {
-  seen = evidence_between(table, grounds, copier, original.source)
-  Int(original.source) < table.sources.size
-    and grounds.outranks(original.source, copier)
+  seen = evidence_between(table, grounds, copier, comparison.source)
+  Int(comparison.source) < table.sources.size
+    and grounds.outranks(comparison.source, copier)
     and identical(
-      seen.judge(grounds.suspect_of(copier, original.source), options),
-      some(original.suspicion),
+      seen.judge(grounds.suspect_of(copier, comparison.source), options),
+      some(comparison.suspicion),
     )
-    and original.is_thin
-      == seen.is_thin(grounds.vouches_for(copier) and grounds.vouches_for(original.source))
+    and comparison.is_thin
+      == seen.is_thin(grounds.vouches_for(copier) and grounds.vouches_for(comparison.source))
 }
 
 // The evidence so far about each other source, and a list of those that have any.

@@ -43,9 +43,9 @@ pub fn estimate_shares(table: Table, grounds: Grounds, options: Options) -> (Sha
     invariant are_shares(shares, table, copier, grounds, options)
     invariant are_witnessed(witnessed, table, copier, grounds, options)
 
-    var originals = comparer.originals(table, copier, grounds, options)
-    if grounds.in_doubt[copier] { originals.retain(each => not each.is_thin) }
-    note_discounts(edit kept, originals)
+    var comparisons = comparer.comparisons(table, copier, grounds, options)
+    if grounds.in_doubt[copier] { comparisons.retain(each => not each.is_thin) }
+    note_discounts(edit kept, comparisons)
     prove every other: SourceId, _ in table.sources {
       identical(kept[other], kept_against(table, grounds, copier, other, options))
     }
@@ -61,7 +61,7 @@ pub fn estimate_shares(table: Table, grounds: Grounds, options: Options) -> (Sha
 
     shares.push(own_shares(table, grounds, copier, kept))
     note_witnesses(edit witnessed, table, grounds, copier, kept)
-    clear_discounts(edit kept, originals)
+    clear_discounts(edit kept, comparisons)
   }
 
   (shares, witnessed)
@@ -75,11 +75,11 @@ spec fn is_blank(kept: Kept, table: Table) -> Bool {
   kept.items.size == table.sources.size and every share in kept.items { identical(share, 1.0) }
 }
 
-fn note_discounts(edit kept: Kept, originals: [Original]) {
+fn note_discounts(edit kept: Kept, comparisons: [Comparison]) {
   claim kept.items.size == (old kept).items.size
   claim every other, share in kept.items {
-    if originals.any(each => Int(each.source) == other) {
-      originals.any(
+    if comparisons.any(each => Int(each.source) == other) {
+      comparisons.any(
         each => Int(each.source) == other and identical(share, each.suspicion.kept_share())
       )
     } else {
@@ -87,19 +87,23 @@ fn note_discounts(edit kept: Kept, originals: [Original]) {
     }
   }
 
-  for original in originals { kept[original.source] = original.suspicion.kept_share() }
+  for comparison in comparisons { kept[comparison.source] = comparison.suspicion.kept_share() }
 }
 
-fn clear_discounts(edit kept: Kept, originals: [Original]) {
+fn clear_discounts(edit kept: Kept, comparisons: [Comparison]) {
   claim kept.items.size == (old kept).items.size
   claim every other, share in kept.items {
     identical(
       share,
-      if originals.any(each => Int(each.source) == other) { 1.0 } else { (old kept).items[other] },
+      if comparisons.any(each => Int(each.source) == other) {
+        1.0
+      } else {
+        (old kept).items[other]
+      },
     )
   }
 
-  for original in originals { kept[original.source] = 1.0 }
+  for comparison in comparisons { kept[comparison.source] = 1.0 }
 }
 
 fn own_shares(table: Table, grounds: Grounds, copier: SourceId, kept: Kept) -> List<F64> {

@@ -50,15 +50,16 @@ fn Report.doubted_ids(self) -> List<(SourceId, SourceId)> {
 
     if not @table.kinship.is_first_hand(id) { continue }
     spec before = doubts
-    originals = @originals(id, edit comparer)
-    for at, other in originals {
+    dependencies = @dependencies(id, edit comparer)
+    for at, other in dependencies {
       invariant every a: SourceId {
         every b: SourceId {
           doubts.has((a, b))
             == (before.has((a, b))
               or (a < b
                 and @table.kinship.are_both_first_hand(a, b)
-                and ((a == id and originals[..at].has(b)) or (b == id and originals[..at].has(a)))))
+                and ((a == id and dependencies[..at].has(b))
+                  or (b == id and dependencies[..at].has(a)))))
         }
       }
 

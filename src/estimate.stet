@@ -54,13 +54,13 @@ pub fn Estimate.settle(
   proved require opposition.are_standings(background.standings, inputs.table)
   claim result.follows_from(inputs.table, inputs.options) and result.rounds <= max_rounds
 
-  first_ranking = Ranking.new(inputs.table, background.extracts, start.accuracies)
+  first_ranking = Ranking.new(inputs.table, background.extract_sizes, start.accuracies)
   var estimate = hold_round(inputs, background, first_ranking, start, opening, 0)
   for round in 1..max_rounds {
     if estimate.has_settled { break }
     Estimate { grounds, poll, .. } = take estimate
     ranking = if round < ranking_rounds {
-      Ranking.new(inputs.table, grounds.background.extracts, poll.accuracies)
+      Ranking.new(inputs.table, grounds.background.extract_sizes, poll.accuracies)
     } else {
       take grounds.ranking
     }

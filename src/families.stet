@@ -128,11 +128,11 @@ fn Report.join_dependents(self) -> (List<Size>, List<Edge>) {
 
     invariant every done in order[..at] { @is_joined(@labels(groups), done) }
 
-    originals = @originals(copier, edit comparer)
+    dependencies = @dependencies(copier, edit comparer)
       .filter(each => not @table.kinship.are_both_first_hand(copier, each))
-    for next, original in originals {
+    for next, original in dependencies {
       invariant every done in order[..at] { @is_joined(@labels(groups), done) }
-      invariant every done in originals[..next] {
+      invariant every done in dependencies[..next] {
         groups.smallest_in_set(Int(done)) == groups.smallest_in_set(Int(copier))
       }
 
@@ -168,7 +168,7 @@ fn Report.join(self, edge: Edge, edit groups: UnionFind, edit edges: List<Edge>)
 
 // Returns the higher-ranked sources that `pair` would call dependent, the likeliest first. This
 // saves time, since listing a pair's claims costs far more than ruling the pair out.
-fn Report.originals(self, copier: SourceId, edit comparer: Comparer) -> List<SourceId> {
+fn Report.dependencies(self, copier: SourceId, edit comparer: Comparer) -> List<SourceId> {
   proved require comparer.fits(@table)
   claim comparer.fits(@table)
   claim every other in result {
@@ -180,16 +180,16 @@ fn Report.originals(self, copier: SourceId, edit comparer: Comparer) -> List<Sou
   }
 
   accomplices = @share_a_mistake_with(copier)
-  var originals = comparer.originals(@table, copier, @estimate.grounds, @options)
-  originals.retain(
+  var comparisons = comparer.comparisons(@table, copier, @estimate.grounds, @options)
+  comparisons.retain(
     each => each.suspicion.chance >= @options.dependent_at and accomplices.has(each.source)
   )
   prove every other: SourceId, _ in @table.sources {
-    if @depends_on(copier, other) { originals.any(each => each.source == other) }
+    if @depends_on(copier, other) { comparisons.any(each => each.source == other) }
   }
 
-  originals.sort_by(each => -each.suspicion.log_odds)
-  originals.map(each => each.source)
+  comparisons.sort_by(each => -each.suspicion.log_odds)
+  comparisons.map(each => each.source)
 }
 
 fn Report.share_a_mistake_with(self, copier: SourceId) -> Set<SourceId> {

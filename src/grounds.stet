@@ -46,8 +46,11 @@ pub fn Grounds.gather(table: Table, layout: Layout, take groups: List<Grounds>) 
       standings: opposition.standings(table),
       peers: layout.by_source(groups, (own, id) => own.background.peers[id]),
       vouched: layout.by_source(groups, (own, id) => own.background.vouched[id]),
-      extracts: layout.by_source(groups, (own, id) => own.background.extracts[id]),
-      extracted: layout.by_source(groups, (own, id) => own.background.extracted[id]),
+      extract_sizes: layout.by_source(groups, (own, id) => own.background.extract_sizes[id]),
+      has_copied_extracts: layout.by_source(
+        groups,
+        (own, id) => own.background.has_copied_extracts[id],
+      ),
     },
     ranking: Ranking.by(table, id => ranks[id]),
     rarity: Rarity {
@@ -62,7 +65,12 @@ pub fn Grounds.gather(table: Table, layout: Layout, take groups: List<Grounds>) 
 pub fn Grounds.suspect(self, id: SourceId, original: SourceId) -> Suspect {
   claim identical(result, @suspect_of(id, original))
 
-  extract_size = if @background.extracted[original] { @background.extracts[id] } else { none }
+  extract_size = if @background.has_copied_extracts[original] {
+    @background.extract_sizes[id]
+  } else {
+    none
+  }
+
   Suspect { peers: @background.peers[id], accuracy: @rarity.accuracies[id], extract_size }
 }
 
@@ -88,12 +96,12 @@ pub spec fn Grounds.outranks(self, a: SourceId, b: SourceId) -> Bool {
 }
 
 pub spec fn Grounds.suspect_of(self, id: SourceId, original: SourceId) -> Suspect {
-  is_extracted = @background.extracted.items.get(Int(original)) == true
+  has_copied_extracts = @background.has_copied_extracts.items.get(Int(original)) == true
   Suspect {
     peers: @background.peers.items.get(Int(id)) else 0,
     accuracy: @rarity.accuracies.items.get(Int(id)) else 1.0,
-    extract_size: if is_extracted {
-      @background.extracts.items.get(Int(id)) else none
+    extract_size: if has_copied_extracts {
+      @background.extract_sizes.items.get(Int(id)) else none
     } else {
       none
     },

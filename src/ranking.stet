@@ -4,7 +4,7 @@
 // sources come before all the rest, since they copy nobody. Extracts come last, or one that
 // happened to hold few of its original's mistakes would keep its vote for those.
 import ./hearing { Hearing }
-import ./repeats { Extracts }
+import ./repeats { ExtractSizes }
 import ./table { SourceId, Table }
 import ./voting { Accuracies }
 
@@ -15,11 +15,11 @@ pub type Ranks = SideTable<SourceId, Int>
 pub type Ranking { pub readonly ranks: Ranks, pub readonly hearing: Hearing }
 
 // Larger extracts come before smaller ones. Ties go by name.
-pub fn Ranking.new(table: Table, extracts: Extracts, accuracies: Accuracies) -> Ranking {
+pub fn Ranking.new(table: Table, extract_sizes: ExtractSizes, accuracies: Accuracies) -> Ranking {
   claim result.covers(table)
 
   Ranking.by(table, id => {
-    as_extract = if extracts[id] is some(size) { (true, -size) } else { (false, 0) }
+    as_extract = if extract_sizes[id] is some(size) { (true, -size) } else { (false, 0) }
     (not table.kinship.is_first_hand(id), as_extract, -accuracies[id])
   })
 }

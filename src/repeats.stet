@@ -73,17 +73,17 @@ fn differ(table: Table, id: SourceId, other: SourceId) -> Bool {
 }
 
 // A source is an extract of a larger one that makes all of its claims, if those are enough to be
-// judged. For each extract, this has the number of its claims.
-pub type Extracts = SideTable<SourceId, Size?>
+// judged. This has the number of claims of each source that is an extract, and none for the rest.
+pub type ExtractSizes = SideTable<SourceId, Size?>
 
-pub fn find_extracts(table: Table, options: Options) -> Extracts {
-  var extracts = Extracts.filled(table.sources, none)
+pub fn find_extract_sizes(table: Table, options: Options) -> ExtractSizes {
+  var sizes = ExtractSizes.filled(table.sources, none)
   for id: SourceId, source in table.sources {
     if source.picks.size < options.min_overlap or table.kinship.is_declared(id) { continue }
-    if not originals(table, id).is_empty() { extracts[id] = source.picks.size }
+    if not supersets(table, id).is_empty() { sizes[id] = source.picks.size }
   }
 
-  extracts
+  sizes
 }
 
 // For each source, whether its extracts were copied from it.
@@ -91,20 +91,24 @@ pub fn find_extracts(table: Table, options: Options) -> Extracts {
 // A small extract is weak evidence, and the doubts about many of them add up to several votes. So
 // they're weighed together. Independent sources are mostly extracts where both are right, but
 // copied ones take the mistakes with the rest.
-pub type Extracted = SideTable<SourceId, Bool>
+pub type HasCopiedExtracts = SideTable<SourceId, Bool>
 
 data Record { claims: Int = 0, mistakes: Int = 0 }
 
 fn Record.rate(self) -> F64 { F64(@mistakes) / F64(@claims) }
 
-pub fn find_extracted(table: Table, extracts: Extracts, beliefs: Beliefs) -> Extracted {
+pub fn weigh_extracts(
+  table: Table,
+  extract_sizes: ExtractSizes,
+  beliefs: Beliefs,
+) -> HasCopiedExtracts {
   var repeated = SideTable<SourceId, Record>.filled(table.sources, Record {})
   for id: SourceId, _ in table.sources {
-    if extracts[id] is none { continue }
+    if extract_sizes[id] is none { continue }
     own = record(table, id, beliefs)
-    for original in originals(table, id) {
-      repeated[original].claims += own.claims
-      repeated[original].mistakes += own.mistakes
+    for superset in supersets(table, id) {
+      repeated[superset].claims += own.claims
+      repeated[superset].mistakes += own.mistakes
     }
   }
 
@@ -113,7 +117,7 @@ pub fn find_extracted(table: Table, extracts: Extracts, beliefs: Beliefs) -> Ext
       and repeated[id].rate() >= repeated_ratio * record(table, id, beliefs).rate()
   })
 
-  Extracted { items }
+  HasCopiedExtracts { items }
 }
 
 fn record(table: Table, id: SourceId, beliefs: Beliefs) -> Record {
@@ -123,7 +127,7 @@ fn record(table: Table, id: SourceId, beliefs: Beliefs) -> Record {
 }
 
 // Returns the larger sources that make all of one's claims.
-pub fn originals(table: Table, id: SourceId) -> List<SourceId> {
+pub fn supersets(table: Table, id: SourceId) -> List<SourceId> {
   ours = table.sources[id].picks
   rarest = ours.min_by(pick => table.candidates[pick].voters.size) else return []
   table.candidates[rarest].voters.filter(other => {

@@ -24,7 +24,7 @@ const mostly_wrong_below = 0.5 - guessing_margin
 pub fn core(inputs: Inputs, background: Background, first: Poll) -> List<SourceId> {
   Inputs { table, options, .. } = inputs
   twins = repeats.find_twins(table, background.standings, options)
-  repeating = table.source_ids().filter(id => twins[id] or background.extracts[id] is not none)
+  repeating = table.source_ids().filter(id => twins[id] or background.extract_sizes[id] is not none)
   var shares = copy first.shares
   for id in repeating { shares[id] = List.filled(shares[id].size, 0.0) }
 
@@ -40,10 +40,10 @@ pub fn core(inputs: Inputs, background: Background, first: Poll) -> List<SourceI
   sidings = siding.measure(inputs, poll)
 
   // Without the extracts that aren't copied, a source would face only those that differ from it.
-  extracted = repeats.find_extracted(table, background.extracts, poll.beliefs)
+  has_copied_extracts = repeats.weigh_extracts(table, background.extract_sizes, poll.beliefs)
   table.source_ids().filter(id => {
-    is_copied = background.extracts[id] is not none
-      and repeats.originals(table, id).any(original => extracted[original])
+    is_copied = background.extract_sizes[id] is not none
+      and repeats.supersets(table, id).any(superset => has_copied_extracts[superset])
     is_useless = poll.accuracies[id] < guessing and not sidings[id].matches.are_beyond_luck()
     not (twins[id] or is_copied or is_useless)
   })

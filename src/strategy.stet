@@ -87,7 +87,7 @@ fn Start.new(inputs: Inputs) -> Start {
   table = inputs.table
   starting = voting.starting_accuracies(table)
   background = Background.new(table, starting, inputs.options)
-  hearing = Ranking.new(table, background.extracts, starting).hearing
+  hearing = Ranking.new(table, background.extract_sizes, starting).hearing
   whole = Shares.filled_by(table.sources, source => List.filled(source.picks.size, 1.0))
   vote = Poll.first(inputs, starting, hearing, whole)
   Start { background, hearing, vote }
@@ -136,7 +136,8 @@ fn take_in_the_rest(inputs: Inputs, take start: Start, core: Table, of_core: Est
 
   vote = Poll.plain(inputs, weights, shares)
   var background = take start.background
-  background.extracted = repeats.find_extracted(inputs.table, background.extracts, vote.beliefs)
+  background.has_copied_extracts =
+    repeats.weigh_extracts(inputs.table, background.extract_sizes, vote.beliefs)
   whole = Estimate.settle(inputs, background, vote, :sure, inputs.options.max_rounds)
   Estimate { ..whole, rounds: of_core.rounds + whole.rounds }
 }

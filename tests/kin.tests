@@ -1,7 +1,7 @@
 // Sources that are declared to copy each other, or to copy the same original.
 import copycat { Claims, Options, analyze }
 import ./helpers { Declared, accuracy, grid, members, pair, share, with_copies }
-import ./plain { are_both_first_hand, are_kin, originals }
+import ./plain { ancestors, are_both_first_hand, are_kin }
 
 const mirrors: List<Text> = ["Mirror1", "Mirror2", "Mirror3"]
 
@@ -199,7 +199,7 @@ test "kin never both count for a value, and each value has a whole vote" (declar
       expect candidate.votes.is_empty() or candidate.votes.any(vote => vote.share == 1.0)
       for vote in candidate.votes {
         kin = candidate.votes.filter(other => are_kin(claims, vote.source, other.source))
-        copies_one = kin.any(other => originals(claims, vote.source).has(other.source))
+        copies_one = kin.any(other => ancestors(claims, vote.source).has(other.source))
         expect (vote.share == 0.0) == (copies_one or kin.any(other => other.share > 0.0))
       }
     }

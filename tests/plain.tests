@@ -3,7 +3,7 @@
 import copycat { Claims }
 
 // Returns all that a source copies, directly or through others.
-pub fn originals(claims: Claims, source: Str) -> List<Text> {
+pub fn ancestors(claims: Claims, source: Str) -> List<Text> {
   var found = claims.declared.originals.of(source), at = 0
   while at < found.size {
     for original in claims.declared.originals.of(found[at]) { found.push_unique(original) }
@@ -14,7 +14,7 @@ pub fn originals(claims: Claims, source: Str) -> List<Text> {
 }
 
 pub fn are_kin(claims: Claims, first: Str, second: Str) -> Bool {
-  (ours, theirs) = (originals(claims, first), originals(claims, second))
+  (ours, theirs) = (ancestors(claims, first), ancestors(claims, second))
   first != second and (ours.has(second) or theirs.has(first) or ours.any(each => theirs.has(each)))
 }
 

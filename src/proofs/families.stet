@@ -62,7 +62,7 @@ spec fn Report.labels(self, groups: UnionFind) -> [Int] {
   range_list(0, @table.sources.size).map(at => groups.smallest_in_set(at))
 }
 
-// Whether a source has the same label as all of its originals, unless both are first-hand.
+// Whether a source has the same label as all that it depends on, unless both are first-hand.
 spec fn Report.is_joined(self, labels: [Int], copier: SourceId) -> Bool {
   every other: SourceId, _ in @table.sources {
     if @depends_on(copier, other) and not @table.kinship.are_both_first_hand(copier, other) {
