@@ -1,4 +1,4 @@
-// Groups the sources that are kin or dependent, directly or through others.
+// Makes a family of the sources that are kin or dependent, directly or through others.
 part of report
 
 pub data Family {
@@ -33,21 +33,21 @@ pub fn Report.families(self) -> List<Family> {
   }
 
   (labels, edges) = @join_dependents()
-  groups = @groups(labels)
+  memberships = @memberships(labels)
   by_label = edges.group_by(edge => labels[Int(edge.copier)])
-  families = groups.map(group => {
-    label = labels[Int(group[0])]
+  families = memberships.map(members => {
+    label = labels[Int(members[0])]
     own = by_label[label]
     prove every edge in own { edges.has(edge) and labels[Int(edge.copier)] == label }
     prove every edge in edges {
       if labels[Int(edge.copier)] == label { own.has(edge) }
     }
 
-    proof @group_is_connected(labels, edges, group, own)
-    @family(group, own)
+    proof @members_are_connected(labels, edges, members, own)
+    @family(members, own)
   })
 
-  proof @families_are_apart(labels, groups, families)
+  proof @families_are_apart(labels, memberships, families)
   prove every first: Text {
     every second: Text {
       if @pair(first, second) returns some(pair) and can_link(pair) {
@@ -55,31 +55,31 @@ pub fn Report.families(self) -> List<Family> {
       }
     }
   } by {
-    @linked_pair_has_a_family(labels, groups, families, first, second)
+    @linked_pair_has_a_family(labels, memberships, families, first, second)
   }
 
   families
 }
 
-// Returns each group of two or more sources that have the same label.
-fn Report.groups(self, labels: [Size]) -> List<List<SourceId>> {
+// Returns the members of each family, who are two or more sources that have the same label.
+fn Report.memberships(self, labels: [Size]) -> List<List<SourceId>> {
   proved require labels.size == @table.sources.size
   claim @are_labeled(result, labels)
 
   ids = List.filled_by(@table.sources.size, at => SourceId.at(@table.sources, at))
   by_label = ids.group_by(id => labels[Int(id)])
-  prove every label, group in by_label {
-    @is_labeled(group, labels) and labels[Int(group[0])] == label
+  prove every label, members in by_label {
+    @is_labeled(members, labels) and labels[Int(members[0])] == label
   } by {
-    prove group == ids.filter(id => labels[Int(id)] == label)
+    prove members == ids.filter(id => labels[Int(id)] == label)
   }
 
-  var groups = by_label.values()
-  prove groups.all_distinct(group => label_of(group, labels))
-  prove every id: SourceId, _ in @table.sources { groups.any(group => group.has(id)) }
+  var memberships = by_label.values()
+  prove memberships.all_distinct(members => label_of(members, labels))
+  prove every id: SourceId, _ in @table.sources { memberships.any(members => members.has(id)) }
 
-  groups.retain(group => group.size > 1)
-  groups
+  memberships.retain(members => members.size > 1)
+  memberships
 }
 
 fn Report.family(self, members: [SourceId], edges: [Edge]) -> Family {
@@ -107,61 +107,61 @@ fn Report.link(self, edge: Edge) -> Pair {
 }
 
 // Joins kin, and then each source to those that it's dependent on, strongest first. Returns a label
-// for each source, which is the same throughout a group, and the pairs that joined two groups.
+// for each source, which is the same throughout a family, and the pairs that joined two families.
 fn Report.join_dependents(self) -> (List<Size>, List<Edge>) {
-  claim result.0.size == @table.sources.size and @are_groups(result.0, result.1)
+  claim result.0.size == @table.sources.size and @are_connected_by(result.0, result.1)
   claim every copier: SourceId, _ in @table.sources { @is_joined(result.0, copier) }
   claim kinship.agree_for_kin(result.0, @claims.declared, @table.names())
 
-  var comparer = Comparer.new(@table), groups = UnionFind.new(), edges = List<Edge>()
+  var comparer = Comparer.new(@table), joined = UnionFind.new(), edges = List<Edge>()
   ties = @table.kinship.ties
   proof @ties_are_edges()
-  for (original, copier) in ties { @join(Edge { original, copier }, edit groups, edit edges) }
+  for (original, copier) in ties { @join(Edge { original, copier }, edit joined, edit edges) }
 
   var order = List.filled_by(@table.sources.size, at => SourceId.at(@table.sources, at))
   order.sort_by(id => @estimate.grounds.ranking.ranks[id])
   for at, copier in order {
-    // Joining more groups never parts the kin that were joined first.
+    // Joining more sources never parts the kin that were joined first.
     invariant every tie in ties {
-      groups.smallest_in_set(Int(tie.0)) == groups.smallest_in_set(Int(tie.1))
+      joined.smallest_in_set(Int(tie.0)) == joined.smallest_in_set(Int(tie.1))
     }
 
-    invariant every done in order[..at] { @is_joined(@labels(groups), done) }
+    invariant every done in order[..at] { @is_joined(@labels(joined), done) }
 
     dependencies = @dependencies(copier, edit comparer)
       .filter(each => not @table.kinship.are_both_first_hand(copier, each))
     for next, original in dependencies {
-      invariant every done in order[..at] { @is_joined(@labels(groups), done) }
+      invariant every done in order[..at] { @is_joined(@labels(joined), done) }
       invariant every done in dependencies[..next] {
-        groups.smallest_in_set(Int(done)) == groups.smallest_in_set(Int(copier))
+        joined.smallest_in_set(Int(done)) == joined.smallest_in_set(Int(copier))
       }
 
-      @join(Edge { original, copier }, edit groups, edit edges)
+      @join(Edge { original, copier }, edit joined, edit edges)
     }
   }
 
-  labels = groups.labels(@table.sources.size)
+  labels = joined.labels(@table.sources.size)
   prove kinship.agree_across(labels, ties)
   (labels, edges)
 }
 
-// Merges the groups at an edge's ends, and keeps the edge if they were apart.
-fn Report.join(self, edge: Edge, edit groups: UnionFind, edit edges: List<Edge>) {
-  proved require @are_groups(@labels(groups), edges) and @is_edge(edge.copier, edge.original)
+// Joins the families at an edge's ends, and keeps the edge if they were apart.
+fn Report.join(self, edge: Edge, edit joined: UnionFind, edit edges: List<Edge>) {
+  proved require @are_connected_by(@labels(joined), edges) and @is_edge(edge.copier, edge.original)
   proved require Int(edge.original) < @table.sources.size and Int(edge.copier) < @table.sources.size
-  claim @are_groups(@labels(groups), edges)
-  claim groups.smallest_in_set(Int(edge.original)) == groups.smallest_in_set(Int(edge.copier))
+  claim @are_connected_by(@labels(joined), edges)
+  claim joined.smallest_in_set(Int(edge.original)) == joined.smallest_in_set(Int(edge.copier))
   claim every a: Int {
     every b: Int {
-      if (old groups).smallest_in_set(a) == (old groups).smallest_in_set(b) {
-        groups.smallest_in_set(a) == groups.smallest_in_set(b)
+      if (old joined).smallest_in_set(a) == (old joined).smallest_in_set(b) {
+        joined.smallest_in_set(a) == joined.smallest_in_set(b)
       }
     }
   }
 
-  spec before = @labels(groups)
-  if groups.union(Int(edge.original), Int(edge.copier)) {
-    proof @join_keeps_groups(before, @labels(groups), edges, edge)
+  spec before = @labels(joined)
+  if joined.union(Int(edge.original), Int(edge.copier)) {
+    proof @join_keeps_connected(before, @labels(joined), edges, edge)
     edges.push(edge)
   }
 }

@@ -30,16 +30,17 @@ test "a source that copies two others joins them, though their own pair stays un
   expect report.pair("east", "west")?.verdict == :undecided
 }
 
-// Merges the groups at the ends of each pair, and returns those of two or more.
+// Joins the families at the ends of each pair, and returns those of two or more.
 fn connect(sources: [Text], pairs: [(Text, Text)]) -> List<List<Text>> {
-  var groups: List<List<Text>> = sources.map(source => [source])
+  var families: List<List<Text>> = sources.map(source => [source])
   for (first, second) in pairs {
-    merged = groups.filter(group => group.has(first) or group.has(second)).flat_map(group => group)
-    groups.retain(group => not merged.has(group[0]))
-    groups.push(merged.sorted())
+    merged =
+      families.filter(family => family.has(first) or family.has(second)).flat_map(family => family)
+    families.retain(family => not merged.has(family[0]))
+    families.push(merged.sorted())
   }
 
-  groups.filter(group => group.size > 1).sorted()
+  families.filter(family => family.size > 1).sorted()
 }
 
 fn is_link(pair: Pair) -> Bool {
@@ -62,7 +63,7 @@ fn expect_families_to_match_pairs(report: Report) {
   }
 }
 
-test "the families are exactly the groups that dependent pairs connect" (sample: Sample) {
+test "the families are exactly the sets of sources that dependent pairs connect" (sample: Sample) {
   options = Options { min_overlap: 1, prior_dependence: 0.3, dependent_at: 0.6 }
   expect_families_to_match_pairs(analyze(sample.claims(), options))
 }
@@ -80,7 +81,7 @@ test "that holds for loose families too" {
 
 fn true_families(world: World) -> List<List<Text>> {
   by_clan = world.clan_of.keys().sorted().group_by(source => world.clan_of[source])
-  by_clan.values().filter(group => group.size > 1).sorted()
+  by_clan.values().filter(family => family.size > 1).sorted()
 }
 
 test "the families that are found are the real ones" {

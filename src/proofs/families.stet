@@ -1,4 +1,4 @@
-// Why the groups that kin and dependent pairs join are the families.
+// Why the sources that kin and dependent pairs join are the families.
 part of report
 
 spec fn Report.is_edge(self, copier: SourceId, original: SourceId) -> Bool {
@@ -6,32 +6,34 @@ spec fn Report.is_edge(self, copier: SourceId, original: SourceId) -> Bool {
     or (@depends_on(copier, original) and not @table.kinship.are_both_first_hand(copier, original))
 }
 
-spec fn Report.are_labeled(self, groups: [List<SourceId>], labels: [Int]) -> Bool {
+spec fn Report.are_labeled(self, memberships: [List<SourceId>], labels: [Int]) -> Bool {
   labels.size == @table.sources.size
-    and (every group in groups { group.size > 1 and @is_labeled(group, labels) })
-    and groups.all_distinct(group => label_of(group, labels))
+    and (every members in memberships { members.size > 1 and @is_labeled(members, labels) })
+    and memberships.all_distinct(members => label_of(members, labels))
     and every a: SourceId, _ in @table.sources {
       every b: SourceId, _ in @table.sources {
         if a != b and labels[Int(a)] == labels[Int(b)] {
-          groups.any(group => group.has(a) and group.has(b))
+          memberships.any(members => members.has(a) and members.has(b))
         }
       }
     }
 }
 
-// Whether a group has all the sources with one label, in order.
-spec fn Report.is_labeled(self, group: [SourceId], labels: [Int]) -> Bool {
-  group.size > 0
-    and group.strictly_sorted((a, b) => a < b)
-    and (every id in group {
-      Int(id) < labels.size and labels[Int(id)] == label_of(group, labels)
+// Whether `members` has all the sources with one label, in order.
+spec fn Report.is_labeled(self, members: [SourceId], labels: [Int]) -> Bool {
+  members.size > 0
+    and members.strictly_sorted((a, b) => a < b)
+    and (every id in members {
+      Int(id) < labels.size and labels[Int(id)] == label_of(members, labels)
     })
     and every id: SourceId, _ in @table.sources {
-      if labels.get(Int(id)) == label_of(group, labels) { group.has(id) }
+      if labels.get(Int(id)) == label_of(members, labels) { members.has(id) }
     }
 }
 
-spec fn label_of(group: [SourceId], labels: [Int]) -> Int? { labels.get(Int(try group.first())) }
+spec fn label_of(members: [SourceId], labels: [Int]) -> Int? {
+  labels.get(Int(try members.first()))
+}
 
 // Whether the edges are links among the members, and connect them.
 spec fn Report.is_spanned(self, members: [SourceId], edges: [Edge]) -> Bool {
@@ -55,11 +57,11 @@ spec fn Report.names(self, family: Family, members: [SourceId]) -> Bool {
     and every at, id in members { @table.sources.get(Int(id))?.name == family.sources[at] }
 }
 
-spec fn Report.labels(self, groups: UnionFind) -> [Int] {
+spec fn Report.labels(self, joined: UnionFind) -> [Int] {
   claim result.size == @table.sources.size
-    and every at, label in result { label == groups.smallest_in_set(at) }
+    and every at, label in result { label == joined.smallest_in_set(at) }
 
-  range_list(0, @table.sources.size).map(at => groups.smallest_in_set(at))
+  range_list(0, @table.sources.size).map(at => joined.smallest_in_set(at))
 }
 
 // Whether a source has the same label as all that it depends on, unless both are first-hand.
@@ -71,8 +73,9 @@ spec fn Report.is_joined(self, labels: [Int], copier: SourceId) -> Bool {
   }
 }
 
-// Each edge is a link inside a group, and each group's own edges connect it.
-spec fn Report.are_groups(self, labels: [Int], edges: [Edge]) -> Bool {
+// Each edge is a link between two sources with one label, and each label's own edges connect its
+// sources.
+spec fn Report.are_connected_by(self, labels: [Int], edges: [Edge]) -> Bool {
   labels.size == @table.sources.size
     and (every edge in edges {
       Int(edge.original) < labels.size
@@ -106,8 +109,8 @@ proof fn Report.ties_are_edges(self) {
   }
 }
 
-proof fn Report.join_keeps_groups(self, before: [Int], after: [Int], edges: [Edge], edge: Edge) {
-  require @are_groups(before, edges), after.size == before.size
+proof fn Report.join_keeps_connected(self, before: [Int], after: [Int], edges: [Edge], edge: Edge) {
+  require @are_connected_by(before, edges), after.size == before.size
   require Int(edge.original) < before.size,
     Int(edge.copier) < before.size,
     @is_edge(edge.copier, edge.original)
@@ -119,36 +122,36 @@ proof fn Report.join_keeps_groups(self, before: [Int], after: [Int], edges: [Edg
     after[at] == if label == x or label == y { min(x, y) } else { label }
   }
 
-  claim @are_groups(after, edges + [edge])
+  claim @are_connected_by(after, edges + [edge])
 }
 
-proof fn Report.group_is_connected(
+proof fn Report.members_are_connected(
   self,
   labels: [Int],
   edges: [Edge],
-  group: [SourceId],
+  members: [SourceId],
   own: [Edge],
 ) {
-  require @are_groups(labels, edges), @is_labeled(group, labels), group.size > 1
+  require @are_connected_by(labels, edges), @is_labeled(members, labels), members.size > 1
   require every edge in own {
-    edges.has(edge) and labels.get(Int(edge.copier)) == label_of(group, labels)
+    edges.has(edge) and labels.get(Int(edge.copier)) == label_of(members, labels)
   }
 
   require every edge in edges {
-    if labels.get(Int(edge.copier)) == label_of(group, labels) { own.has(edge) }
+    if labels.get(Int(edge.copier)) == label_of(members, labels) { own.has(edge) }
   }
 
-  claim @is_spanned(group, own)
+  claim @is_spanned(members, own)
 }
 
 proof fn Report.families_are_apart(
   self,
   labels: [Int],
-  groups: [List<SourceId>],
+  memberships: [List<SourceId>],
   families: [Family],
 ) {
-  require @are_labeled(groups, labels), families.size == groups.size
-  require every at, family in families { @names(family, groups[at]) }
+  require @are_labeled(memberships, labels), families.size == memberships.size
+  require every at, family in families { @names(family, memberships[at]) }
   claim every at, family in families {
     every other in families[..at] { not family.sources.any(source => other.sources.has(source)) }
   }
@@ -157,13 +160,13 @@ proof fn Report.families_are_apart(
 proof fn Report.label_has_a_family(
   self,
   labels: [Int],
-  groups: [List<SourceId>],
+  memberships: [List<SourceId>],
   families: [Family],
   a: SourceId,
   b: SourceId,
 ) {
-  require @are_labeled(groups, labels), families.size == groups.size
-  require every at, family in families { @names(family, groups[at]) }
+  require @are_labeled(memberships, labels), families.size == memberships.size
+  require every at, family in families { @names(family, memberships[at]) }
   require a != b, Int(a) < labels.size, Int(b) < labels.size, labels[Int(a)] == labels[Int(b)]
   claim any family in families {
     family.sources.has(@table.sources[a].name) and family.sources.has(@table.sources[b].name)
@@ -173,13 +176,13 @@ proof fn Report.label_has_a_family(
 proof fn Report.linked_pair_has_a_family(
   self,
   labels: [Int],
-  groups: [List<SourceId>],
+  memberships: [List<SourceId>],
   families: [Family],
   first: Text,
   second: Text,
 ) {
-  require @are_labeled(groups, labels), families.size == groups.size
-  require every at, family in families { @names(family, groups[at]) }
+  require @are_labeled(memberships, labels), families.size == memberships.size
+  require every at, family in families { @names(family, memberships[at]) }
   require every copier: SourceId, _ in @table.sources { @is_joined(labels, copier) }
   require kinship.agree_for_kin(labels, @claims.declared, @table.names())
   claim if @pair(first, second) returns some(pair) and can_link(pair) {
@@ -190,7 +193,7 @@ proof fn Report.linked_pair_has_a_family(
     if @table.sources.find_where(each => each.name == first) is some(a)
         and @table.sources.find_where(each => each.name == second) is some(b) {
       table.kinship_matches_claims(@table, @claims, SourceId(a), SourceId(b))
-      @label_has_a_family(labels, groups, families, SourceId(a), SourceId(b))
+      @label_has_a_family(labels, memberships, families, SourceId(a), SourceId(b))
     }
   }
 }
