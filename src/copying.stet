@@ -22,7 +22,7 @@ import ./voting { Shares, Witnessed }
 // Each claim that's heard is discounted once for each possible original that gave the same
 // value. A claim that no original shares is the source's own work, and keeps its whole vote.
 //
-// In the opening rounds, any long agreement looks like copying. Careful sources that were
+// While the vote is doubted, any long agreement looks like copying. Careful sources that were
 // discounted for it could lose to one sloppy source, and their right answers would then pass for
 // shared mistakes in every later round. So a thin case has to wait until the vote is trusted.
 //

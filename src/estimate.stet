@@ -8,9 +8,9 @@ import ./opposition
 import ./options { Options, Positive }
 import ./poll { Poll }
 import ./ranking { Ranking }
+import ./rarity
 import ./table { Table }
 import ./voting { Accuracies, Beliefs }
-import ./rarity
 
 // After this many rounds the ranks stay as they are, or two sources of nearly the same accuracy
 // could trade places forever.

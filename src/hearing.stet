@@ -16,12 +16,10 @@ data Roll { heard: List<SourceId>, silenced: List<Silenced> }
 // `place` is the rank of the best of its kin that's heard, whose vote stands for its own.
 data Silenced { source: SourceId, place: Int }
 
-pub fn Hearing.empty() -> Hearing { Hearing { rolls: SideTable.new() } }
-
 pub fn Hearing.new(table: Table, ranks: Ranks) -> Hearing {
   claim result.is_fair(table)
 
-  if table.kinship.is_all_unlinked() { return Hearing.empty() }
+  if table.kinship.is_all_unlinked() { return Hearing { rolls: SideTable.new() } }
   Hearing {
     rolls: SideTable.filled_by(
       table.candidates,
