@@ -2,13 +2,13 @@
 // confirms shows which camp to believe.
 import copycat { Claims, Options, Report, analyze }
 import ./helpers { accuracy, members, yes_or_no }
-import ./worlds { Clan, Plan }
+import ./worlds { Clan, Plan, contest }
 
 const mirrors: List<Text> = ["mirror0", "mirror1", "mirror2", "mirror3"]
 
 // The mirrors are wrong on two subjects in seven. The careful sources take turns to slip, so no two
 // of them share a mistake. With typos, each mirror has one more of its own.
-fn contest(
+fn against_mirrors(
   careful: Size,
   confirmed: Size,
   has_typos: Bool,
@@ -44,7 +44,7 @@ fn expect_the_careful_to_win(report: Report) {
 }
 
 test "twenty careful sources beat four mirrors once a hundred subjects are confirmed" {
-  report = contest(careful: 20, confirmed: 100, has_typos: each(false, true))
+  report = against_mirrors(careful: 20, confirmed: 100, has_typos: each(false, true))
   expect_the_careful_to_win(report)
   for source in report.sources() {
     found = accuracy(report, source)
@@ -54,27 +54,28 @@ test "twenty careful sources beat four mirrors once a hundred subjects are confi
 
 test "ten beat them once five are confirmed, and more confirmations don't undo that" {
   confirmed = each(5, 20, 50, 200)
-  expect_the_careful_to_win(contest(careful: 10, confirmed, has_typos: each(false, true)))
+  expect_the_careful_to_win(against_mirrors(careful: 10, confirmed, has_typos: each(false, true)))
 }
 
 test "forty beat them once twenty are confirmed, and the report settles" {
-  report = contest(careful: 40, confirmed: 20, has_typos: each(false, true))
+  report = against_mirrors(careful: 40, confirmed: 20, has_typos: each(false, true))
   expect_the_careful_to_win(report)
   expect report.has_settled()
 }
 
 test "forty beat them with nothing confirmed, if the mirrors are exact" {
-  expect_the_careful_to_win(contest(careful: 40, confirmed: 0, has_typos: false))
+  expect_the_careful_to_win(against_mirrors(careful: 40, confirmed: 0, has_typos: false))
 }
 
 test "forty beat them with nothing confirmed, if they're declared first-hand" {
-  before = contest(careful: 40, confirmed: 0, has_typos: true)
+  before = against_mirrors(careful: 40, confirmed: 0, has_typos: true)
   expect List
       .filled_by(1000, at => at)
       .count(subject => before.answer("{subject}")?.value != yes_or_no(subject))
     == 286
 
-  after = contest(careful: 40, confirmed: 0, has_typos: each(false, true), are_first_hand: true)
+  after =
+    against_mirrors(careful: 40, confirmed: 0, has_typos: each(false, true), are_first_hand: true)
   expect_the_careful_to_win(after)
   expect after.doubts().is_empty()
 }
@@ -82,13 +83,9 @@ test "forty beat them with nothing confirmed, if they're declared first-hand" {
 const four_mirrors = Clan { copiers: 3, copy_rate: 1.0 }
 const with_typos = Clan { ..four_mirrors, has_typos: true }
 
-fn crowd(size: Size, right: F64, clan: Clan, values: Size, subjects: Size = 200) -> Plan {
-  Plan { loners: List.filled(size, right), clans: [clan], subjects, values }
-}
-
 test "twenty disputes settle forty drawn sources against four mirrors, and so do a hundred" {
   set_time_limit(300s)
-  plan = crowd(40, 0.95, each(four_mirrors, with_typos), values: 2, subjects: 1000)
+  plan = contest(40, 0.95, each(four_mirrors, with_typos), subjects: 1000, values: 2)
   score = plan.score(worlds: 20, confirmed: each(20, 100), options: Options { wrong_values: 1 })
   expect score.percent_right >= 97.0 and score.false_accusations <= 2
 }
@@ -98,7 +95,7 @@ test "they settle crowds of any size, against any family" {
   set_time_limit(300s)
   (size, right) = each((15, 0.9), (40, 0.95), (100, 0.97))
   clan = each(four_mirrors, Clan {}, Clan { copiers: 40, copy_rate: 1.0 })
-  plan = crowd(size, right, clan, values: each(2, 5), subjects: 400)
+  plan = contest(size, right, clan, subjects: 400, values: each(2, 5))
   score = plan.score(worlds: 4, confirmed: each(20, 100))
   expect score.percent_right >= 99.5 and score.false_accusations <= 1
 }
@@ -115,7 +112,7 @@ test "they settle a crowd against several families at once" {
 test "a crowd's answers don't rest on its luckiest member" {
   set_time_limit(300s)
   score =
-    crowd(300, 0.95, each(four_mirrors, with_typos), values: 20).score(worlds: 5, confirmed: 60)
+    contest(300, 0.95, each(four_mirrors, with_typos), values: 20).score(worlds: 5, confirmed: 60)
   expect score.percent_right == 100.0 and score.false_accusations == 0
 }
 
@@ -124,7 +121,7 @@ test "correcting twenty wrong answers settles a crowd too, in nine sets of ten" 
   clan = each(four_mirrors, with_typos)
   var settled = 0
   for seed in 0..10 {
-    var world = crowd(40, 0.95, clan, values: 2, subjects: 400).world(seed)
+    var world = contest(40, 0.95, clan, subjects: 400, values: 2).world(seed)
     world.correct_answers(analyze(world.claims), 20)
     report = analyze(world.claims)
     if world.right_answers(report) == 400 and not world.has_false_accusation(report) {
@@ -139,7 +136,7 @@ test "correcting twenty wrong answers settles a crowd too, in nine sets of ten" 
 test "correcting a good report's few errors doesn't hand the rest to a family" {
   set_time_limit(120s)
   (size, right) = each((3, 0.9), (4, 0.8))
-  var world = crowd(size, right, Clan {}, values: each(5, 20), subjects: 1000).world(each(0..5))
+  var world = contest(size, right, Clan {}, subjects: 1000, values: each(5, 20)).world(each(0..5))
   before = analyze(world.claims)
   world.correct_answers(before, each(2, 8, 20))
   after = analyze(world.claims)

@@ -21,7 +21,7 @@ fn sloppy(mirrors: Size) -> List<Text> {
 }
 
 // Each careful source has one value that nobody else gives.
-fn contest(careful_sources: Size, wrong_to: Int, mirrors: Size) -> Claims {
+fn against_sloppy(careful_sources: Size, wrong_to: Int, mirrors: Size) -> Claims {
   var claims = Claims.new()
   for at, source in careful[..careful_sources] {
     add_source(edit claims, source, listing(0))
@@ -33,7 +33,7 @@ fn contest(careful_sources: Size, wrong_to: Int, mirrors: Size) -> Claims {
 }
 
 fn lone_dissenter(mirrors: Size) -> Claims {
-  var claims = contest(careful_sources: 0, wrong_to: 30, mirrors: mirrors)
+  var claims = against_sloppy(careful_sources: 0, wrong_to: 30, mirrors: mirrors)
   add_source(edit claims, "perfect", listing(0))
   claims
 }
@@ -47,7 +47,7 @@ fn answers(report: Report) -> List<Text> {
 }
 
 test "one sloppy source doesn't beat five careful ones" {
-  report = analyze(contest(careful_sources: 5, wrong_to: 35, mirrors: 0))
+  report = analyze(against_sloppy(careful_sources: 5, wrong_to: 35, mirrors: 0))
   expect answers(report) == listing(0) and members(report).is_empty()
   for at, first in report.sources() {
     for second in report.sources()[..at] {
@@ -57,25 +57,25 @@ test "one sloppy source doesn't beat five careful ones" {
 }
 
 test "a sloppy source and its mirror don't beat two careful ones" {
-  report = analyze(contest(careful_sources: 2, wrong_to: 30, mirrors: 1))
+  report = analyze(against_sloppy(careful_sources: 2, wrong_to: 30, mirrors: 1))
   expect answers(report) == listing(0) and members(report) == [sloppy(1)]
   expect report.pair("atlas", "beacon")?.verdict == :independent
 }
 
 test "a sloppy source and nine mirrors don't beat three careful ones" {
-  report = analyze(contest(careful_sources: 3, wrong_to: 40, mirrors: 9))
+  report = analyze(against_sloppy(careful_sources: 3, wrong_to: 40, mirrors: 9))
   expect answers(report) == listing(0) and members(report) == [sloppy(9)]
 }
 
 test "confirmations expose sources that only looked careful" {
-  var claims = contest(careful_sources: 5, wrong_to: 35, mirrors: 0)
+  var claims = against_sloppy(careful_sources: 5, wrong_to: 35, mirrors: 0)
   confirm_five(edit claims, "x")
   report = analyze(claims)
   expect answers(report) == listing(35) and members(report) == [careful]
 }
 
 test "they're exposed even if they differ far more often than they share a confirmed mistake" {
-  var claims = contest(careful_sources: 5, wrong_to: 35, mirrors: 0)
+  var claims = against_sloppy(careful_sources: 5, wrong_to: 35, mirrors: 0)
   for at, source in careful {
     for slip in 0..5 {
       claims.correct(source, "{50 + 5 * at + slip}", "{source}'s own")
@@ -111,7 +111,7 @@ test "ten sources that never differ beat a lone dissenter, until some subjects a
 }
 
 test "a copy with one slip is a second source's word, until some subjects are confirmed" {
-  var claims = contest(careful_sources: 3, wrong_to: 40, mirrors: 9)
+  var claims = against_sloppy(careful_sources: 3, wrong_to: 40, mirrors: 9)
   claims.correct("mirror1", "50", "a slip")
   before = analyze(claims)
   expect answers(before) == listing(40) and members(before) == [careful[..3]]
@@ -122,12 +122,12 @@ test "a copy with one slip is a second source's word, until some subjects are co
 }
 
 test "forty mirrors outvote three careful sources on their one mistake" {
-  report = analyze(contest(careful_sources: 3, wrong_to: 1, mirrors: 40))
+  report = analyze(against_sloppy(careful_sources: 3, wrong_to: 1, mirrors: 40))
   expect answers(report) == listing(1) and members(report).is_empty()
 }
 
 test "a second mistake gives them away, with or without a confirmation" {
-  var claims = contest(careful_sources: 3, wrong_to: 2, mirrors: 40)
+  var claims = against_sloppy(careful_sources: 3, wrong_to: 2, mirrors: 40)
   expect answers(analyze(claims)) == listing(0)
 
   claims.confirm("1", "t1")

@@ -1,10 +1,6 @@
 // Confirming the first few disputed subjects settles most of the limits in README.md.
 import copycat { analyze }
-import ./worlds { Clan, Plan }
-
-fn contest(loners: Size, accuracy: F64, clan: Clan, subjects: Size = 200) -> Plan {
-  Plan { loners: List.filled(loners, accuracy), clans: [clan], subjects }
-}
+import ./worlds { Clan, Plan, contest }
 
 // The first check is that the plan really is one of the limits.
 fn expect_five_to_settle(plan: Plan, percent_right: F64, false_accusations: Int) {
@@ -45,7 +41,7 @@ test "five settle many nearly perfect sources on yes-or-no questions" {
   set_time_limit(120s)
   clan = Clan { copiers: each(0, 3), copy_rate: 1.0 }
   (subjects, twins) = each((200, 2), (1000, 0))
-  plan = Plan { ..contest(10, 0.99, clan, subjects), values: 2 }
+  plan = contest(10, 0.99, clan, subjects, values: 2)
 
   // A single sloppy source seldom wins even without them, and nor do its exact copies.
   worlds = 20_000 / subjects
@@ -57,7 +53,7 @@ test "five settle many nearly perfect sources on yes-or-no questions" {
 test "it takes twenty if each copy has a typo" {
   set_time_limit(120s)
   clan = Clan { copiers: 3, copy_rate: 1.0, has_typos: true }
-  plan = Plan { ..contest(10, 0.99, clan, subjects: 1000), values: 2 }
+  plan = contest(10, 0.99, clan, subjects: 1000, values: 2)
   expect plan.score(worlds: 10).percent_right < 75.0
   after = plan.score(worlds: 10, confirmed: 20)
   expect after.percent_right >= 99.9 and after.false_accusations == 0
@@ -87,7 +83,7 @@ test "confirming what nobody disputes doesn't dilute the rest" {
   var world = contest(5, 0.99, Clan { copiers: 1, copy_rate: 0.8 }).world(each(0..20))
   world.confirm_disputed(5)
   for subject, value in world.truth {
-    if world.clan_of.all((source, _) => world.claims.value(source, "{subject}") == "{value}") {
+    if world.sources().all(source => world.claims.value(source, "{subject}") == "{value}") {
       world.claims.confirm("{subject}", "{value}")
     }
   }

@@ -71,10 +71,8 @@ test "an independent source's accuracy is recovered" {
   accuracies = [0.6, 0.7, 0.8, 0.9, 0.95]
   world = Plan { loners: accuracies, clans: [Clan {}], subjects: 500 }.world(1)
   report = analyze(world.claims)
-  for source, clan in world.clan_of {
-    if clan < 0 {
-      expect (accuracy(report, source) - accuracies[-1 - clan]).abs() < 0.06
-    }
+  for at, source in world.loners {
+    expect (accuracy(report, source) - accuracies[at]).abs() < 0.06
   }
 }
 

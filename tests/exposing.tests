@@ -38,7 +38,7 @@ test "they expose a drawn copy, however many subjects it lists" {
   clan = Clan { accuracy: each(0.7, 0.85), copiers: 1, copy_rate: each(1.0, 0.95, 0.9, 0.8) }
   var world =
     Plan { loners: [], clans: [clan], subjects: each(200, 2000, 10_000) }.world(each(0..2))
-  sources = world.clan_of.keys()
+  sources = world.clans[0]
   for subject, value in world.truth {
     given = sources.map(source => world.claims.by_source[source]["{subject}"])
     if world.claims.confirmed.size < 20

@@ -1,6 +1,6 @@
 import copycat { Claims, Options, Pair, Report, analyze }
 import ./helpers { Declared, Sample, grid, members, with_copies }
-import ./worlds { Clan, Plan, World }
+import ./worlds { Clan, Plan }
 
 test "ten directories make one family, linked by their three mistakes" {
   [family] = analyze(with_copies(9)).families() else panic("expected one family")
@@ -79,11 +79,6 @@ test "that holds for loose families too" {
   expect_families_to_match_pairs(analyze(world.claims))
 }
 
-fn true_families(world: World) -> List<List<Text>> {
-  by_clan = world.clan_of.keys().sorted().group_by(source => world.clan_of[source])
-  by_clan.values().filter(family => family.size > 1).sorted()
-}
-
 test "the families that are found are the real ones" {
   plan = each(
     Plan { clans: [Clan {}] },
@@ -94,7 +89,7 @@ test "the families that are found are the real ones" {
   )
 
   world = plan.world(each(0..10))
-  expect members(analyze(world.claims)) == true_families(world)
+  expect members(analyze(world.claims)) == world.clans.map(clan => clan.sorted()).sorted()
 }
 
 // Among half a million pairs, some share a few mistakes by luck.

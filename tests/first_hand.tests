@@ -80,10 +80,10 @@ test "the doubts are the dependent first-hand pairs, once each and in order" (sa
 // right answers pass for shared mistakes, and they can be doubted too.
 test "a loose family that's wrongly declared first-hand is doubted" {
   var world = Plan { clans: [Clan {}], subjects: 200 }.world(each(0..5))
-  for source in world.clan_of.keys() { world.claims.declare_first_hand(source) }
+  for source in world.sources() { world.claims.declare_first_hand(source) }
   world.confirm_disputed(40)
   report = analyze(world.claims)
-  inside = report.doubts().count(((a, b)) => world.clan_of[a] == 0 and world.clan_of[b] == 0)
+  inside = report.doubts().count(((a, b)) => world.clans[0].has(a) and world.clans[0].has(b))
   expect inside == 10 * 9 / 2
 }
 

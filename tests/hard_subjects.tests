@@ -45,7 +45,7 @@ fn loss_against_counting(plan: Plan) -> F64 {
     for subject, truth in world.truth {
       var votes = Map<Text, Int>()
       for source, values in world.claims.by_source {
-        if world.clan_of[source] < 0 { votes.increment(values["{subject}"]) }
+        if world.loners.has(source) { votes.increment(values["{subject}"]) }
       }
 
       leaders = votes.filter((_, count) => count == votes.values().max())
@@ -57,7 +57,7 @@ fn loss_against_counting(plan: Plan) -> F64 {
 }
 
 // Sources that are 99% right on the easy subjects, and from `low` to `high` on the rest.
-fn crowd(size: Size, low: F64, high: F64) -> Plan {
+fn with_hard_subjects(size: Size, low: F64, high: F64) -> Plan {
   when_hard = List.filled_by(size, at => low + (high - low) * F64(at) / F64(size))
   Plan { loners: List.filled(size, 0.99), subjects: 500, hard: 150, when_hard, values: 2 }
 }
@@ -66,7 +66,12 @@ test "a crowd does about as well as counting, however many of its subjects are h
   set_time_limit(120s)
   (low, high) = each((0.6, 0.6), (0.7, 0.7), (0.55, 0.85))
   (values, has_decoys) = each((2, false), (4, false), (20, true))
-  plan = Plan { ..crowd(each(10, 30), low, high), values, has_decoys, hard: each(50, 150) }
+  plan = Plan {
+    ..with_hard_subjects(each(10, 30), low, high),
+    values,
+    has_decoys,
+    hard: each(50, 150),
+  }
 
   // README.md gives this limit. Sharing one wrong value of many is just what copies do.
   most_lost = if has_decoys { 5.0 } else { 2.0 }
@@ -76,8 +81,11 @@ test "a crowd does about as well as counting, however many of its subjects are h
 test "a sloppy source doesn't change that, and nor do its exact copies or extracts" {
   set_time_limit(120s)
   clan = each(Clan { copiers: 0 }, Clan { copy_rate: 1.0 }, Clan { copiers: 0, pages: 40 })
-  expect loss_against_counting(Plan { ..crowd(20, 0.7, 0.7), clans: [clan], values: each(2, 4) })
-    < 2.0
+  expect loss_against_counting(Plan {
+    ..with_hard_subjects(20, 0.7, 0.7),
+    clans: [clan],
+    values: each(2, 4),
+  }) < 2.0
 }
 
 // Its slips match too often for luck, but hardly more than a loose family's do.
@@ -85,5 +93,5 @@ test "nor does it matter if the hard subjects are only a little harder" {
   set_time_limit(120s)
   (easy, hard) = each((0.9, 100), (0.93, 250))
   loners = List.filled(20, easy) + [0.7]
-  expect loss_against_counting(Plan { ..crowd(20, 0.65, 0.65), loners, hard }) < 2.0
+  expect loss_against_counting(Plan { ..with_hard_subjects(20, 0.65, 0.65), loners, hard }) < 2.0
 }

@@ -43,8 +43,7 @@ test "the discounts follow from the pairs that are reported" {
   var world = Plan { clans: [Clan { copy_rate: 0.7 }], subjects: 20 }.world(each(0..5))
 
   // Declaring part of the family silences some votes.
-  family = world.clan_of.keys().filter(source => world.clan_of[source] == 0)
-  kin = family[..each(1, 5)]
+  kin = world.clans[0][..each(1, 5)]
   for source in kin[1..] { world.claims.declare_copier(source, kin[0]) }
   report = analyze(world.claims)
   for answer in report.answers() {

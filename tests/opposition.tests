@@ -1,6 +1,6 @@
 // One source's word, however often it's copied exactly, doesn't make copiers of others.
 import copycat { Options, Report, analyze }
-import ./helpers { Declared, Sample, members }
+import ./helpers { Declared, Sample }
 import ./plain { are_kin, is_cleared }
 import ./worlds { Clan, Plan }
 
@@ -74,7 +74,7 @@ test "careful sources beat a sloppy one and its exact copies, and aren't accused
   world = plan.world(each(0..2))
   report = analyze(world.claims)
   expect world.right_answers(report) * 100 >= 99 * plan.subjects
-  expect members(report).all(family => family.all(source => world.clan_of[source] == 0))
+  expect not world.has_false_accusation(report)
 }
 
 // With only one way to be wrong, every slip on a disputed subject seconds the sloppy source.
@@ -104,5 +104,5 @@ test "on yes-or-no questions, ten careful sources can lose to a family until eno
 
   after = analyze(world.claims)
   expect world.right_answers(after) == plan.subjects
-  expect members(after).all(family => family.all(source => world.clan_of[source] == 0))
+  expect not world.has_false_accusation(after)
 }

@@ -1,10 +1,6 @@
 // Which of the limits in README.md each kind of declaration settles, with nothing confirmed.
 import copycat { Options, analyze }
-import ./worlds { Clan, Declaring, Plan }
-
-fn contest(loners: Size, accuracy: F64, clan: Clan, subjects: Size = 200) -> Plan {
-  Plan { loners: List.filled(loners, accuracy), clans: [clan], subjects }
-}
+import ./worlds { Clan, Declaring, Plan, contest }
 
 test "four first-hand sources beat a hundred declared copies that each repeat only half" {
   set_time_limit(120s)
@@ -23,7 +19,7 @@ test "five nearly perfect sources beat a sloppy one once its loose copy is decla
 // Doubting the vote would merge the crowd, and leave the family's one vote to match it.
 test "a crowd beats four declared mirrors on yes-or-no questions" {
   set_time_limit(120s)
-  plan = Plan { ..contest(40, 0.95, Clan { copiers: 3, copy_rate: 1.0 }), values: 2 }
+  plan = contest(40, 0.95, Clan { copiers: 3, copy_rate: 1.0 }, values: 2)
   score = plan.score(worlds: 10, options: Options { wrong_values: 1 }, declaring: :copiers)
   expect score.percent_right == 100.0 and score.false_accusations == 0
 }
@@ -32,10 +28,7 @@ test "declaring one family doesn't stop another from being found" {
   set_time_limit(120s)
   clans: List<Clan> = [Clan {}, Clan { copiers: 20, copy_rate: each(0.6, 1.0) }]
   var world = Plan { clans, subjects: 200 }.world(each(0..5))
-  for source, clan in world.clan_of {
-    if clan == 1 { world.claims.declare_copier(source, "unseen") }
-  }
-
+  for source in world.clans[1] { world.claims.declare_copier(source, "unseen") }
   report = analyze(world.claims)
   expect world.right_answers(report) >= 195 and not world.has_false_accusation(report)
 }

@@ -48,8 +48,7 @@ test "whatever their rivals, they're found, and cost under 1% more than their or
     world = Plan { ..plan, clans: [Clan { copiers, copy_rate: 1.0 }] }.world(seed)
     report = analyze(world.claims, options)
     lost += alone.right_answers(analyze(alone.claims, options)) - world.right_answers(report)
-    expect members(report)
-      .has(world.clan_of.keys().filter(name => world.clan_of[name] == 0).sorted())
+    expect members(report).has(world.clans[0].sorted())
   }
 
   expect lost <= 6

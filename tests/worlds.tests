@@ -37,13 +37,29 @@ pub data Plan {
   has_decoys: Bool = false,
 }
 
-// `clan_of` has a number for each source, which only the members of one clan share.
-pub data World { claims: Claims, truth: List<Int>, clan_of: Map<Text, Int> }
+// Independent sources that are all as accurate, against one clan.
+pub fn contest(
+  loners: Size,
+  accuracy: F64,
+  clan: Clan,
+  subjects: Size = 200,
+  values: Size = 20,
+) -> Plan {
+  Plan { loners: List.filled(loners, accuracy), clans: [clan], subjects, values }
+}
+
+pub data World {
+  claims: Claims,
+  truth: List<Int>,
+  // The names of the independent sources, and of each clan's members, in the plan's order.
+  loners: List<Text> = [],
+  clans: List<List<Text>> = [],
+}
 
 pub fn Plan.world(self, seed: Int) -> World {
   var rng = random.new(seed)
   truth = List.filled_by(@subjects + @private, _ => rng.below(@values))
-  var world = World { claims: Claims.new(), truth: truth[..@subjects], clan_of: Map() }
+  var world = World { claims: Claims.new(), truth: truth[..@subjects] }
   for number, accuracy in @loners {
     var values = @observe(world.truth, accuracy, edit rng)
     if @when_hard.get(number) is some(lower) {
@@ -52,12 +68,14 @@ pub fn Plan.world(self, seed: Int) -> World {
       }
     }
 
-    world.add_source(values, -1 - number, @coverage, edit rng)
+    world.add_source(values, :loner, @coverage, edit rng)
   }
 
   for number, clan in @clans {
+    world.clans.push([])
+    member: Role = :member(number)
     var original = @observe(truth, clan.accuracy, edit rng)
-    if not clan.is_hidden { world.add_source(original, number, @coverage, edit rng) }
+    if not clan.is_hidden { world.add_source(original, member, @coverage, edit rng) }
     for copier in 0..clan.copiers {
       var values = @observe(truth, 0.7, edit rng)
       for at, edit value in values {
@@ -69,11 +87,11 @@ pub fn Plan.world(self, seed: Int) -> World {
         value = (value + 1) % @values
       }
 
-      world.add_source(values, number, @coverage, edit rng)
+      world.add_source(values, member, @coverage, edit rng)
       if clan.is_chain { original = values }
     }
 
-    for _ in 0..clan.pages { world.add_page(original, number, clan.page_size, edit rng) }
+    for _ in 0..clan.pages { world.add_page(original, member, clan.page_size, edit rng) }
   }
 
   world
@@ -94,23 +112,32 @@ fn Plan.observe(self, truth: [Int], accuracy: F64, edit rng: random.Rng) -> List
   })
 }
 
+pub fn World.sources(self) -> List<Text> { @loners + @clans.flat_map(members => members) }
+
+// A source is independent, or is in the clan that has this number.
+type Role = loner | member(Size)
+
 // The name is random, so that its place in the alphabet gives nothing away.
-fn World.new_name(edit self, clan: Int, edit rng: random.Rng) -> Text {
-  name = "{rng.below(1000)}-{@clan_of.size}"
-  @clan_of[name] = clan
+fn World.new_name(edit self, role: Role, edit rng: random.Rng) -> Text {
+  name = "{rng.below(1000)}-{@loners.size + @clans.sum(members => members.size)}"
+  match role {
+    :loner => @loners.push(name)
+    :member(clan) => @clans[clan].push(name)
+  }
+
   name
 }
 
-fn World.add_page(edit self, values: [Int], clan: Int, size: Size, edit rng: random.Rng) {
-  name = @new_name(clan, edit rng)
+fn World.add_page(edit self, values: [Int], role: Role, size: Size, edit rng: random.Rng) {
+  name = @new_name(role, edit rng)
   while (@claims.by_source.get(name)?.size else 0) < size {
     subject = rng.below(values.size)
     @claims.add(name, "{subject}", "{values[subject]}")
   }
 }
 
-fn World.add_source(edit self, values: [Int], clan: Int, coverage: F64, edit rng: random.Rng) {
-  name = @new_name(clan, edit rng)
+fn World.add_source(edit self, values: [Int], role: Role, coverage: F64, edit rng: random.Rng) {
+  name = @new_name(role, edit rng)
   for subject, value in values {
     if rng.chance(coverage) { @claims.correct(name, "{subject}", "{value}") }
   }
@@ -121,7 +148,7 @@ fn World.add_source(edit self, values: [Int], clan: Int, coverage: F64, edit rng
 pub type Useless = garbled | guessing | wrong
 
 pub fn World.add_useless(edit self, kind: Useless, count: Size, values: Size) {
-  var rng = random.new(@clan_of.size)
+  var rng = random.new(@sources().size)
   for number in 0..count {
     given = @truth.map(truth => match kind {
       :garbled => values * (number + 1) + truth
@@ -129,7 +156,7 @@ pub fn World.add_useless(edit self, kind: Useless, count: Size, values: Size) {
       :wrong => (truth + 1 + rng.below(values - 1)) % values
     })
 
-    @add_source(given, -1 - @clan_of.size, 1.0, edit rng)
+    @add_source(given, :loner, 1.0, edit rng)
   }
 }
 
@@ -149,16 +176,13 @@ pub fn World.confirm_disputed(edit self, count: Size) {
 // Declares that each clan's copiers copy its first source, which is its original unless that's
 // hidden.
 pub fn World.declare_copiers(edit self) {
-  for clan, sources in @clan_of.keys().group_by(source => @clan_of[source]) {
-    if clan < 0 { continue }
+  for sources in @clans {
     for source in sources[1..] { @claims.declare_copier(source, sources[0]) }
   }
 }
 
 pub fn World.declare_first_hand(edit self) {
-  for source, clan in @clan_of {
-    if clan < 0 { @claims.declare_first_hand(source) }
-  }
+  for source in @loners { @claims.declare_first_hand(source) }
 }
 
 // Confirms the first subjects that a report got wrong.
@@ -174,7 +198,7 @@ pub fn World.correct_answers(edit self, report: Report, count: Size) {
 
 // Whether a report puts an independent source in a family.
 pub fn World.has_false_accusation(self, report: Report) -> Bool {
-  report.families().any(family => family.sources.any(source => @clan_of[source] < 0))
+  report.families().any(family => family.sources.any(source => @loners.has(source)))
 }
 
 pub fn World.right_answers(self, report: Report) -> Int {
