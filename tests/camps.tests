@@ -1,7 +1,7 @@
 // Many careful sources against a small family, which is limit 4 in README.md. What the user
 // confirms shows which camp to believe.
 import copycat { Claims, Options, Report, analyze }
-import ./helpers { accuracy, members, yes_or_no }
+import ./helpers { accuracy, members, wrong_answers, yes_or_no }
 import ./worlds { Clan, Plan, contest }
 
 const mirrors: List<Text> = ["mirror0", "mirror1", "mirror2", "mirror3"]
@@ -36,10 +36,7 @@ fn against_mirrors(
 }
 
 fn expect_the_careful_to_win(report: Report) {
-  for subject in 0..1000 {
-    expect report.answer("{subject}")?.value == yes_or_no(subject)
-  }
-
+  expect wrong_answers(report, 1000, subject => yes_or_no(subject)) == 0
   expect members(report) == [mirrors]
 }
 
@@ -69,10 +66,7 @@ test "forty beat them with nothing confirmed, if the mirrors are exact" {
 
 test "forty beat them with nothing confirmed, if they're declared first-hand" {
   before = against_mirrors(careful: 40, confirmed: 0, has_typos: true)
-  expect List
-      .filled_by(1000, at => at)
-      .count(subject => before.answer("{subject}")?.value != yes_or_no(subject))
-    == 286
+  expect wrong_answers(before, 1000, subject => yes_or_no(subject)) == 286
 
   after =
     against_mirrors(careful: 40, confirmed: 0, has_typos: each(false, true), are_first_hand: true)

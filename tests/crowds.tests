@@ -21,7 +21,8 @@ test "one sloppy source doesn't beat fifteen that are 90% right, on yes or no" {
 fn expect_a_fair_report(plan: Plan, seed: Int) {
   world = plan.world(seed)
   report = analyze(world.claims)
-  expect world.right_answers(report) * 100 >= world.right_by_counting(report) * 99
+  by_counting = world.right_by_counting(report.sources(), ties: :won)
+  expect F64(world.right_answers(report)) * 100.0 >= by_counting * 99.0
   for source in report.sources() {
     expect (accuracy(report, source) - world.record(source)).abs() < 0.03
   }

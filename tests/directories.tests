@@ -1,5 +1,7 @@
 // Directories whose true value for subject K is "trueK".
-import copycat { Claims, Report }
+import copycat { Claims }
+
+pub fn true_value(subject: Int) -> Text { "true{subject}" }
 
 pub fn numbered(name: Str, count: Size) -> List<Text> {
   List.filled_by(count, at => "{name}{at}").sorted()
@@ -29,10 +31,6 @@ pub fn mirrored_town() -> Claims {
   claims
 }
 
-pub fn wrong_answers(report: Report) -> Int {
-  report.answers().count(answer => answer.value != "true{answer.subject}")
-}
-
 // Adds sources that write every value in a format of their own.
 pub fn with_junk(take claims: Claims, sources: Size) -> Claims {
   for source in 0..sources {
@@ -41,5 +39,21 @@ pub fn with_junk(take claims: Claims, sources: Size) -> Claims {
     }
   }
 
+  claims
+}
+
+// Eight guides carry the same outdated value for forty subjects, and otherwise slip by turns. The
+// first `first_hand` of them are declared so.
+pub fn guides(first_hand: Size, corrected: Size) -> Claims {
+  var claims = Claims.new()
+  for guide in 0..8 {
+    if guide < first_hand { claims.declare_first_hand("guide{guide}") }
+    for subject in 0..2000 {
+      kind = if subject < 40 { "old" } else if subject % 20 == guide { "slip" } else { "true" }
+      claims.add("guide{guide}", "{subject}", "{kind}{subject}")
+    }
+  }
+
+  for subject in 0..corrected { claims.confirm("{subject}", "true{subject}") }
   claims
 }

@@ -56,15 +56,16 @@ test "a few independent sources beat a large family, where counting fails" {
     Plan { clans: [Clan {}], subjects: 150, coverage: 0.5, loners: List.filled(6, 0.85) },
   )
 
-  var right = 0, by_counting = 0
+  var right = 0, by_counting = 0.0
   for seed in 0..20 {
     world = plan.world(seed)
     report = analyze(world.claims)
     right += world.right_answers(report)
-    by_counting += world.right_by_counting(report)
+    by_counting += world.right_by_counting(report.sources(), ties: :won)
   }
 
-  expect right * 100 >= 95 * 20 * plan.subjects and by_counting * 100 <= 85 * 20 * plan.subjects
+  expect right * 100 >= 95 * 20 * plan.subjects
+  expect by_counting * 100.0 <= F64(85 * 20 * plan.subjects)
 }
 
 test "an independent source's accuracy is recovered" {

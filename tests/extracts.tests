@@ -1,7 +1,7 @@
 // Small pages that each repeat part of one directory don't win its mistakes for it.
 import copycat { Claims, Options, Report, Verdict, analyze }
-import ./directories { good_sources, numbered, wrong_answers }
-import ./helpers { accuracy, members, pair, share }
+import ./directories { good_sources, numbered, true_value }
+import ./helpers { accuracy, members, pair, share, wrong_answers }
 import ./worlds { Clan, Plan }
 
 test "pages that hardly overlap each other don't win their directory's mistakes" {
@@ -17,7 +17,9 @@ test "pages that hardly overlap each other don't win their directory's mistakes"
   for subject in 0..each(0, 20) { claims.confirm("{subject}", "true{subject}") }
   report = analyze(claims)
   family = report.sources().filter(source => not source.starts_with("Good"))
-  expect wrong_answers(report) == 0 and members(report) == [family] and family.size == 139
+  expect wrong_answers(report, 1000, true_value) == 0
+    and members(report) == [family]
+    and family.size == 139
 }
 
 test "nor do 180 drawn pages of fifty subjects" {
@@ -55,7 +57,8 @@ test "small independent sources aren't taken for a large one's extracts" {
     report.pair("large", source)?.verdict is some(:suspected | :dependent)
   })
 
-  expect accused <= 4 and world.right_answers(report) >= world.right_by_counting(report) - 10
+  by_counting = world.right_by_counting(report.sources(), ties: :won)
+  expect accused <= 4 and F64(world.right_answers(report)) >= by_counting - 10.0
 }
 
 // Each extract repeats CityList on five subjects. A Page has one of its mistakes, and a Clean none.
@@ -110,12 +113,12 @@ test "extracts are only taken for copies if they err three quarters as often as 
   above = analyze(small_pages(20, clean: 6))
   expect_certain(:dependent, pages, above)
   expect_certain(:suspected, numbered("Clean", 6), above)
-  expect members(above) == [["CityList"] + pages] and wrong_answers(above) == 0
+  expect members(above) == [["CityList"] + pages] and wrong_answers(above, 200, true_value) == 0
 
   // Now it's 20 of 135.
   below = analyze(small_pages(20, clean: 7))
   expect_weak_cases_against(pages + numbered("Clean", 7), below)
-  expect members(below).is_empty() and wrong_answers(below) == 0
+  expect members(below).is_empty() and wrong_answers(below, 200, true_value) == 0
 }
 
 // The other pages repeat only nineteen mistakes.

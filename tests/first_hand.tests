@@ -1,6 +1,7 @@
 // Sources that are declared to copy nobody.
 import copycat { Claims, Options, Report, analyze }
-import ./helpers { Declared, Sample, accuracy, members, pair, share }
+import ./directories { guides, true_value }
+import ./helpers { Declared, Sample, accuracy, members, pair, share, wrong_answers }
 import ./plain { are_both_first_hand }
 import ./worlds { Clan, Plan }
 
@@ -87,22 +88,6 @@ test "a loose family that's wrongly declared first-hand is doubted" {
   expect inside == 10 * 9 / 2
 }
 
-// Eight guides carry the same outdated value for forty subjects, and otherwise slip by turns. The
-// first `first_hand` of them are declared so.
-fn guides(first_hand: Size, corrected: Size) -> Claims {
-  var claims = Claims.new()
-  for guide in 0..8 {
-    if guide < first_hand { claims.declare_first_hand("guide{guide}") }
-    for subject in 0..2000 {
-      kind = if subject < 40 { "old" } else if subject % 20 == guide { "slip" } else { "true" }
-      claims.add("guide{guide}", "{subject}", "{kind}{subject}")
-    }
-  }
-
-  for subject in 0..corrected { claims.confirm("{subject}", "true{subject}") }
-  claims
-}
-
 test "correcting what every guide got wrong doesn't sink first-hand guides" {
   corrected = each(20, 40)
   expect accuracy(analyze(guides(first_hand: 0, corrected: corrected)), "guide0") < 0.14
@@ -126,7 +111,7 @@ test "it costs them no more than those mistakes are worth" {
 // README.md gives this limit.
 test "if only one guide is first-hand, the corrections sink it like the rest, and its slips lose" {
   report = analyze(guides(first_hand: 1, corrected: 40))
-  expect report.answers().count(answer => answer.value != "true{answer.subject}") == 0
+  expect wrong_answers(report, 2000, true_value) == 0
   expect report.sources().all(source => (accuracy(report, source) - 0.07).abs() < 0.005)
 }
 
@@ -139,7 +124,7 @@ test "a first-hand guide that loses all its witnesses goes back to the usual sta
   report = analyze(claims)
   expect pair(report, "guide0", "guide1").verdict == :dependent
   expect accuracy(report, "guide0").is_near(0.8 * (1.0 - 40.0 / 2004.0), 1e-9)
-  expect report.answers().count(answer => answer.value != "true{answer.subject}") == 98
+  expect wrong_answers(report, 2000, true_value) == 98
 }
 
 // README.md gives this figure.

@@ -1,8 +1,8 @@
 // Sources are in one group if a subject or a declaration joins them, directly or through others.
 // Each group gets exactly the results that it gets alone.
 import copycat { Claims, Options, Report, analyze }
-import ./directories { mirrored_town, numbered, wrong_answers }
-import ./helpers { Declared, members, pair, yes_or_no }
+import ./directories { mirrored_town, numbered, true_value }
+import ./helpers { Declared, members, pair, wrong_answers, yes_or_no }
 import ./plain
 import ./worlds { Clan, Plan }
 
@@ -61,10 +61,15 @@ fn far_town() -> Claims {
   claims
 }
 
+fn wrong_in_both_towns(report: Report) -> Int {
+  wrong_answers(report, 200, true_value)
+    + wrong_answers(report, 200, subject => "truefar{subject}", prefix: "far")
+}
+
 test "another town doesn't hand the vote to the mirrors" {
   towns = [mirrored_town(), far_town()]
   report = analyze(together(towns))
-  expect report.answers().size == 400 and wrong_answers(report) == 0
+  expect report.answers().size == 400 and wrong_in_both_towns(report) == 0
   expect members(report) == [numbered("Mirror", 10)]
   expect_the_results_of(towns, report)
 }
@@ -82,7 +87,7 @@ test "nor does it once a source joins the two" {
   }
 
   report = analyze(claims)
-  expect wrong_answers(report) == 0 and members(report) == [numbered("Mirror", 10)]
+  expect wrong_in_both_towns(report) == 0 and members(report) == [numbered("Mirror", 10)]
 }
 
 test "confirming another town's values doesn't undo the confirmations in this one" {
@@ -107,10 +112,7 @@ test "confirming another town's values doesn't undo the confirmations in this on
   for subject in 0..20 { near.confirm("{subject}", yes_or_no(subject)) }
   for subject in 1001..=1020 { far.confirm("{subject}", yes_or_no(subject)) }
   report = analyze(together([near, far]), Options { wrong_values: 1 })
-  for subject in 0..1000 {
-    expect report.answer("{subject}")?.value == yes_or_no(subject)
-  }
-
+  expect wrong_answers(report, 1000, subject => yes_or_no(subject)) == 0
   expect members(report) == [numbered("Mirror", 4)]
   expect_the_results_of([near, far], report)
 }

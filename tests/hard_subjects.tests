@@ -1,7 +1,7 @@
 // Independent sources all slip on the same subjects if those are hard. That doesn't cost them their
 // votes.
 import copycat { Claims, Options, Report, analyze }
-import ./helpers { members, yes_or_no }
+import ./helpers { members, wrong_answers, yes_or_no }
 import ./worlds { Clan, Plan }
 
 // Each source is `percent` right on the first 300 of 1,000 subjects, and 99% right on the rest.
@@ -18,39 +18,27 @@ fn quiz(sources: Size, percent: Int) -> Report {
   analyze(claims, Options { wrong_values: 1 })
 }
 
-fn wrong_answers(report: Report) -> Int {
-  subjects = List.filled_by(1000, at => at)
-  subjects.count(subject => report.answer("{subject}")?.value != yes_or_no(subject))
-}
-
 test "hard questions don't make twenty independent sources a family" {
   report = quiz(sources: 20, percent: 70)
-  expect members(report).is_empty() and wrong_answers(report) <= 15
+  expect members(report).is_empty()
+    and wrong_answers(report, 1000, subject => yes_or_no(subject)) <= 15
 }
 
 test "where they can't be told from loose copies, the answers are still about as good as counting" {
   set_time_limit(120s)
   (sources, most_wrong) = each((20, 75), (100, 15))
-  expect wrong_answers(quiz(sources, percent: 60)) <= most_wrong
+  report = quiz(sources, percent: 60)
+  expect wrong_answers(report, 1000, subject => yes_or_no(subject)) <= most_wrong
 }
 
 // Returns how many percent of the answers the reports lose against counting the independent
-// sources' votes, which gets its fair part of each tie.
+// sources' votes. Hard subjects are often tied, so counting only gets its fair part of those.
 fn loss_against_counting(plan: Plan) -> F64 {
   var lost = 0.0
   for seed in 0..3 {
     world = plan.world(seed)
     report = analyze(world.claims, Options { wrong_values: plan.values - 1 })
-    lost -= F64(world.right_answers(report))
-    for subject, truth in world.truth {
-      var votes = Map<Text, Int>()
-      for source, values in world.claims.by_source {
-        if world.loners.has(source) { votes.increment(values["{subject}"]) }
-      }
-
-      leaders = votes.filter((_, count) => count == votes.values().max())
-      if leaders.has("{truth}") { lost += 1.0 / F64(leaders.size) }
-    }
+    lost += world.right_by_counting(world.loners, ties: :split) - F64(world.right_answers(report))
   }
 
   100.0 * lost / F64(3 * plan.subjects)

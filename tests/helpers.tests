@@ -53,8 +53,23 @@ pub fn members(report: Report) -> List<List<Text>> {
 }
 
 // The truth is "yes" for an even subject, and "no" for an odd one.
-pub fn yes_or_no(subject: Int, is_wrong: Bool = false) -> Str {
+pub fn yes_or_no(subject: Int, is_wrong: Bool = false) -> Text {
   if (subject % 2 == 0) != is_wrong { "yes" } else { "no" }
+}
+
+// Counts the wrong and missing answers for the subjects that are numbered below `subjects`.
+pub fn wrong_answers(
+  report: Report,
+  subjects: Size,
+  truth: fn(Int) -> Text,
+  prefix: Str = "",
+) -> Int {
+  var wrong = 0
+  for subject in 0..subjects {
+    if report.answer("{prefix}{subject}")?.value != truth(subject) { wrong += 1 }
+  }
+
+  wrong
 }
 
 type Small = u8 where it < 8

@@ -1,39 +1,23 @@
 // Sources that are no better than guessing are ignored, so all of their values are equally likely.
 // The number of sources then decides the order.
 import copycat { Answer, Claims, analyze }
-import ./helpers { Sample, accuracy, members }
-
-// Eight guides all have the same outdated value for the first forty subjects. On the rest, at most
-// one of them slips.
-fn guides(corrected: Size) -> Claims {
-  var claims = Claims.new()
-  for subject in 0..2000 {
-    for guide in 0..8 {
-      value = if subject < 40 { "old" } else if subject % 20 == guide { "slip" } else { "true" }
-      claims.add("{guide}", "{subject}", "{value}{subject}")
-    }
-
-    if subject < corrected { claims.confirm("{subject}", "true{subject}") }
-  }
-
-  claims
-}
+import ./directories { guides, true_value }
+import ./helpers { Sample, accuracy, members, wrong_answers }
 
 test "correcting outdated values doesn't hand other answers to one guide's slip" {
-  answers = analyze(guides(corrected: 40)).answers()
-  expect answers.size == 2000
-  expect answers.count(answer => answer.value != "true{answer.subject}") == 0
+  report = analyze(guides(first_hand: 0, corrected: 40))
+  expect report.answers().size == 2000 and wrong_answers(report, 2000, true_value) == 0
 }
 
 // README.md gives this limit, with these figures.
 test "confirming only mistakes that every source made can have them taken for a poor family" {
   (corrected, accused, right, chance) =
     each((10, 0, 0.95, 1.0), (20, 8, 0.13, 0.16), (40, 8, 0.07, 0.09))
-  report = analyze(guides(corrected))
+  report = analyze(guides(first_hand: 0, corrected: corrected))
   expect members(report).sum(sources => sources.size) == accused
   expect report.sources().all(source => (accuracy(report, source) - right).abs() < 0.005)
   expect report.answer("50") is some(answer) and (answer.chance - chance).abs() < 0.005
-  expect report.answers().count(each => each.value != "true{each.subject}") == 40 - corrected
+  expect wrong_answers(report, 2000, true_value) == 40 - corrected
 }
 
 // Returns the answer about an opening time, from three sources that have always been wrong.

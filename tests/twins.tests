@@ -1,12 +1,12 @@
 // Exact copies do no more harm than their original alone.
 import copycat { Claims, Options, analyze }
 import ./directories { numbered }
-import ./helpers { accuracy, members }
+import ./helpers { accuracy, members, wrong_answers }
 import ./worlds { Clan, Plan }
 
 const two_values = Options { wrong_values: 1 }
 
-fn value(subject: Int, is_wrong: Bool = false) -> Str {
+fn value(subject: Int, is_wrong: Bool = false) -> Text {
   if (subject % 7 < 4) != is_wrong { "yes" } else { "no" }
 }
 
@@ -23,8 +23,7 @@ test "ten exact copies don't beat four ordinary sources on yes-or-no questions" 
   report = analyze(claims, two_values)
   expect members(report) == [numbered("Copy", 10)]
   expect numbered("Copy", 10).all(name => accuracy(report, name) < 0.75)
-  subjects = List.filled_by(243, at => at)
-  expect subjects.count(subject => report.answer("{subject}")?.value != value(subject)) <= 51
+  expect wrong_answers(report, 243, subject => value(subject)) <= 51
 }
 
 test "nor do they beat six drawn ones" {

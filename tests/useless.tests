@@ -1,12 +1,12 @@
 // Sources that are no better than guessing don't hide a family.
 import copycat { Claims, Options, analyze }
-import ./directories { mirrored_town, numbered, with_junk, wrong_answers }
-import ./helpers { accuracy, members, pair, share, yes_or_no }
+import ./directories { mirrored_town, numbered, true_value, with_junk }
+import ./helpers { accuracy, members, pair, share, wrong_answers, yes_or_no }
 import ./worlds { Clan, Plan, Useless }
 
 test "sources that write every value in a format of their own don't hand the vote to mirrors" {
   report = analyze(with_junk(mirrored_town(), each(2, 5)))
-  expect wrong_answers(report) == 0 and members(report) == [numbered("Mirror", 10)]
+  expect wrong_answers(report, 200, true_value) == 0 and members(report) == [numbered("Mirror", 10)]
 }
 
 test "a useless source is reported like any other" {
@@ -26,13 +26,15 @@ test "a useless source is reported like any other" {
 test "useless sources and mirrors are only set aside if there's more than one round" {
   claims = with_junk(mirrored_town(), 2)
   one = analyze(claims, Options { max_rounds: 1 })
-  expect wrong_answers(one) == 40 and members(one).is_empty() and not one.has_settled()
+  expect wrong_answers(one, 200, true_value) == 40
+    and members(one).is_empty()
+    and not one.has_settled()
   for subject in 0..200 {
     if subject % 10 >= 8 { expect one.answer("{subject}")?.value == "wrong{subject}" }
   }
 
   two = analyze(claims, Options { max_rounds: 2 })
-  expect wrong_answers(two) == 0 and members(two) == [numbered("Mirror", 10)]
+  expect wrong_answers(two, 200, true_value) == 0 and members(two) == [numbered("Mirror", 10)]
 }
 
 test "nor do five that are 5% right" {
@@ -112,10 +114,7 @@ test "sources that are nearly always wrong turn every yes and no round, until fi
   before = analyze(claims, Options { wrong_values: 1 })
   for subject in 0..5 { claims.confirm("{subject}", yes_or_no(subject)) }
   after = analyze(claims, Options { wrong_values: 1 })
-  for subject in 0..200 {
-    expect before.answer("{subject}")?.value == yes_or_no(subject, is_wrong: true)
-    expect after.answer("{subject}")?.value == yes_or_no(subject)
-  }
-
+  expect wrong_answers(before, 200, subject => yes_or_no(subject)) == 200
+  expect wrong_answers(after, 200, subject => yes_or_no(subject)) == 0
   expect members(after) == [numbered("Liar", 4)]
 }

@@ -1,6 +1,7 @@
 // Made-up sources whose truth is known, so that a report can be marked.
 import copycat { Claims, Options, Report, analyze }
 import random
+import ./helpers { wrong_answers }
 
 // One original, and copiers that each repeat it at `copy_rate` and otherwise work alone. In a
 // chain, each repeats the one before it.
@@ -202,12 +203,7 @@ pub fn World.has_false_accusation(self, report: Report) -> Bool {
 }
 
 pub fn World.right_answers(self, report: Report) -> Int {
-  var right = 0
-  for subject, value in @truth {
-    if report.answer("{subject}")?.value == "{value}" { right += 1 }
-  }
-
-  right
+  @truth.size - wrong_answers(report, @truth.size, subject => "{@truth[subject]}")
 }
 
 // The share of the marked subjects for which a source gives the true value.
@@ -220,14 +216,26 @@ pub fn World.record(self, source: Str) -> F64 {
   F64(right) / F64(@truth.size)
 }
 
-// The number of subjects on which the true value has as many votes as any other.
-pub fn World.right_by_counting(self, report: Report) -> Int {
-  var right = 0
-  for subject, value in @truth {
-    answer = report.answer("{subject}") else continue
-    most = answer.candidates.map(each => each.votes.size).max()
-    if answer.candidates.any(each => each.value == "{value}" and each.votes.size == most) {
-      right += 1
+// What counting gets for a subject on which the true value ties for the most votes.
+// - won: all of it. That's the best that counting could do, and so the stricter test of a report.
+// - split: its fair part, which is what counting would really get.
+pub type Ties = won | split
+
+// The number of subjects that counting some sources' votes gets right.
+pub fn World.right_by_counting(self, sources: [Text], ties: Ties) -> F64 {
+  var right = 0.0
+  for subject, truth in @truth {
+    var votes = Map<Text, Int>()
+    for source in sources {
+      if @claims.value(source, "{subject}") is some(value) { votes.increment(value) }
+    }
+
+    most = votes.values().max()
+    leaders = votes.filter((_, count) => count == most)
+    if not leaders.has("{truth}") { continue }
+    right += match ties {
+      :won => 1.0
+      :split => 1.0 / F64(leaders.size)
     }
   }
 
