@@ -19,7 +19,7 @@ test "two names become one, with the originals and copiers of both, each once" {
   expect all == declared([], [("b", "p"), ("b", "q"), ("x", "b"), ("y", "b")])
 }
 
-test "the merged source is first-hand if either was" {
+test "a merged source is first-hand if either of the two was" {
   var all = declared(each("a", "b", "a b").words().list(), [("c", "a")])
   all.rename("a", "b")
   expect all == declared(["b"], [("c", "b")])

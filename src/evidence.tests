@@ -8,7 +8,7 @@ fn chance(coincidences: [F64], disagreements: Size) -> F64? {
   evidence.judge(Suspect { peers: 1, accuracy: 0.8 }, Options {})?.chance
 }
 
-test "the chance follows Bayes' rule" {
+test "the chance of dependence follows Bayes' rule" {
   // Four agreements that each had a chance of a half, and one disagreement.
   ratio = (1.5.powi(4) * 0.5 + 1.8.powi(4) * 0.2 + 1.98.powi(4) * 0.02) / 3.0
   expect chance([0.5; 4], 1) is some(found)
@@ -35,7 +35,7 @@ test "right answers can't raise the odds by more than a factor of e, however man
   }
 }
 
-test "four subjects are too few, whatever they show" {
+test "four subjects are too few to judge a pair, whatever they show" {
   expect chance([0.0001; 4], 0) is none and chance([], 4) is none
 }
 
@@ -66,12 +66,12 @@ test "a thin case has over two disagreements for each disputed value, and none r
   expect not is_thin([], agreements: 1, disagreements: 0)
 }
 
-test "it also has over seven agreements for each disputed value" {
+test "a thin case has over seven agreements for each disputed value" {
   expect is_thin([:disputed, :disputed], agreements: 15, disagreements: 1000)
   expect not is_thin([:disputed, :disputed], agreements: 14, disagreements: 1000)
 }
 
-test "sources that are vouched for only have to differ once" {
+test "for a thin case, sources that are vouched for only have to differ once" {
   expect is_thin([:disputed, :disputed], agreements: 15, disagreements: 1, are_vouched_for: true)
   expect not is_thin([], agreements: 15, disagreements: 0, are_vouched_for: true)
   expect not is_thin([:disputed], agreements: 7, disagreements: 1, are_vouched_for: true)

@@ -15,7 +15,7 @@ fn last_mixup(subjects: [(Str, Str)]) -> F64 {
   estimate_mixups(table, Options {})[odd]
 }
 
-test "values that are seen nowhere else get the default" {
+test "values that are seen nowhere else get the default chance of a mix-up" {
   expect last_mixup([("a", "b"), ("c", "d"), ("e", "f")]) == 0.1
 }
 

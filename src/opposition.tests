@@ -28,7 +28,7 @@ test "two sources that differ oppose the other values" {
   expect first_subject(["a p", "a q", "x p", "x q"]) == [:disputed, :disputed]
 }
 
-test "they have to give the same other value" {
+test "two sources that differ only oppose a value if they give the same other one" {
   expect first_subject(["a p", "b q", "x p"]) == [:unopposed, :unopposed, :unopposed]
 }
 

@@ -21,7 +21,7 @@ test "a source starts from the confirmed disputes that it took part in" {
   }
 }
 
-test "it's vouched for after three without a miss, or twelve with one" {
+test "a source is vouched for after three confirmed disputes without a miss, or twelve with one" {
   (right, wrong, expected) = each((2, 0, false), (3, 0, true), (10, 1, false), (11, 1, true))
   found = starting(["a ".repeat(right) + "x ".repeat(wrong), "y ".repeat(right + wrong)])
   expect background.vouch(found).items == [expected, false]

@@ -49,22 +49,22 @@ test "twenty careful sources beat four mirrors once a hundred subjects are confi
   }
 }
 
-test "ten beat them once five are confirmed, and more confirmations don't undo that" {
+test "ten careful sources beat four mirrors once five subjects are confirmed, or more" {
   confirmed = each(5, 20, 50, 200)
   expect_the_careful_to_win(against_mirrors(careful: 10, confirmed, has_typos: each(false, true)))
 }
 
-test "forty beat them once twenty are confirmed, and the report settles" {
+test "forty careful sources beat four mirrors once twenty subjects are confirmed, and settle" {
   report = against_mirrors(careful: 40, confirmed: 20, has_typos: each(false, true))
   expect_the_careful_to_win(report)
   expect report.has_settled()
 }
 
-test "forty beat them with nothing confirmed, if the mirrors are exact" {
+test "forty careful sources beat four exact mirrors with nothing confirmed" {
   expect_the_careful_to_win(against_mirrors(careful: 40, confirmed: 0, has_typos: false))
 }
 
-test "forty beat them with nothing confirmed, if they're declared first-hand" {
+test "forty careful sources beat four mirrors with nothing confirmed, if they're first-hand" {
   before = against_mirrors(careful: 40, confirmed: 0, has_typos: true)
   expect wrong_answers(before, 1000, subject => yes_or_no(subject)) == 286
 
@@ -77,7 +77,7 @@ test "forty beat them with nothing confirmed, if they're declared first-hand" {
 const four_mirrors = Clan { copiers: 3, copy_rate: 1.0 }
 const with_typos = Clan { ..four_mirrors, has_typos: true }
 
-test "twenty disputes settle forty drawn sources against four mirrors, and so do a hundred" {
+test "twenty confirmed disputes settle forty drawn sources against four mirrors, as do a hundred" {
   set_time_limit(300s)
   plan = contest(40, 0.95, each(four_mirrors, with_typos), subjects: 1000, values: 2)
   score = plan.score(worlds: 20, confirmed: each(20, 100), options: Options { wrong_values: 1 })
@@ -85,7 +85,7 @@ test "twenty disputes settle forty drawn sources against four mirrors, and so do
 }
 
 // Now and then two of a crowd share enough slips by luck to be accused, even with no family there.
-test "they settle crowds of any size, against any family" {
+test "twenty confirmed disputes settle crowds of any size, against any family" {
   set_time_limit(300s)
   (size, right) = each((15, 0.9), (40, 0.95), (100, 0.97))
   clan = each(four_mirrors, Clan {}, Clan { copiers: 40, copy_rate: 1.0 })
@@ -94,7 +94,7 @@ test "they settle crowds of any size, against any family" {
   expect score.percent_right >= 99.5 and score.false_accusations <= 1
 }
 
-test "they settle a crowd against several families at once" {
+test "twenty confirmed disputes settle a crowd against several families at once" {
   set_time_limit(120s)
   clans: List<Clan> = [four_mirrors, Clan { copiers: 2, accuracy: 0.8 }, Clan { accuracy: 0.6 }]
   plan = Plan { loners: List.filled(40, 0.95), clans, subjects: 400, values: 2 }
@@ -110,7 +110,7 @@ test "a crowd's answers don't rest on its luckiest member" {
   expect score.percent_right == 100.0 and score.false_accusations == 0
 }
 
-test "correcting twenty wrong answers settles a crowd too, in nine sets of ten" {
+test "correcting twenty wrong answers settles a crowd against mirrors, in nine sets of ten" {
   set_time_limit(120s)
   clan = each(four_mirrors, with_typos)
   var settled = 0

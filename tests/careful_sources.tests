@@ -74,7 +74,7 @@ test "confirmations expose sources that only looked careful" {
   expect answers(report) == listing(35) and members(report) == [careful]
 }
 
-test "they're exposed even if they differ far more often than they share a confirmed mistake" {
+test "confirmations expose sources that differ far more often than they share a mistake" {
   var claims = against_sloppy(careful_sources: 5, wrong_to: 35, mirrors: 0)
   for at, source in careful {
     for slip in 0..5 {
@@ -126,7 +126,7 @@ test "forty mirrors outvote three careful sources on their one mistake" {
   expect answers(report) == listing(1) and members(report).is_empty()
 }
 
-test "a second mistake gives them away, with or without a confirmation" {
+test "a second mistake gives forty mirrors away, with or without a confirmation" {
   var claims = against_sloppy(careful_sources: 3, wrong_to: 2, mirrors: 40)
   expect answers(analyze(claims)) == listing(0)
 

@@ -11,7 +11,7 @@ test "three independent sources beat a chain of ten, and are seldom accused" {
   expect score.percent_right >= 99.1 and score.false_accusations <= 2
 }
 
-test "so do two, and three on subjects with few possible values" {
+test "two independent sources beat a chain of ten, as do three if there are few possible values" {
   set_time_limit(120s)
   (plan, least_right) =
     each((contest(2, 0.9, chain), 96.5), (contest(3, 0.9, chain, values: 5), 98.5))

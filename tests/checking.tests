@@ -33,7 +33,7 @@ test "a first-hand source that's the only one is rated by the checks" {
   expect answer.value == "wrong100" and answer.chance.is_near(by_the_checks, 1e-9)
 }
 
-test "a mirror doesn't excuse its mistakes" {
+test "a mirror doesn't excuse a first-hand source's mistakes" {
   var claims = checked_hall()
   add_register(edit claims, "Mirror", 1000)
   if each(false, true) { claims.declare_copier("Mirror", "Hall") }

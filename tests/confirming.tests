@@ -10,26 +10,26 @@ fn expect_five_to_settle(plan: Plan, percent_right: F64, false_accusations: Int)
   expect after.percent_right >= percent_right and after.false_accusations <= false_accusations
 }
 
-test "five settle exact copies against a single dissenter" {
+test "five confirmations settle exact copies against a single dissenter" {
   set_time_limit(120s)
   plan = contest(1, 1.0, Clan { copiers: 4, copy_rate: 1.0 }, subjects: each(200, 1000))
   expect_five_to_settle(plan, percent_right: 100.0, false_accusations: 0)
 }
 
-test "five settle loose copies against a single dissenter" {
+test "five confirmations settle loose copies against a single dissenter" {
   set_time_limit(120s)
   plan = contest(1, each(0.99, 1.0), Clan { copiers: 4 }, subjects: each(200, 1000))
   expect_five_to_settle(plan, percent_right: 98.0, false_accusations: 0)
 }
 
-test "five settle nearly perfect sources against a sloppy one and its loose copy" {
+test "five confirmations settle nearly perfect sources against a sloppy one and its loose copy" {
   set_time_limit(120s)
   clan = Clan { copiers: 1, copy_rate: each(0.95, 0.8) }
   plan = contest(5, 0.99, clan, subjects: each(200, 1000))
   expect_five_to_settle(plan, percent_right: 99.9, false_accusations: 0)
 }
 
-test "five settle nearly perfect sources against a chain" {
+test "five confirmations settle nearly perfect sources against a chain" {
   set_time_limit(120s)
   plan = contest(3, 0.97, Clan { is_chain: true })
   expect_five_to_settle(plan, percent_right: 99.5, false_accusations: 1)
@@ -37,7 +37,7 @@ test "five settle nearly perfect sources against a chain" {
 
 // In two of the smaller worlds, two careful sources happen to give all the same values, including
 // one slip. Nothing could tell those from copies.
-test "five settle many nearly perfect sources on yes-or-no questions" {
+test "five confirmations settle many nearly perfect sources on yes-or-no questions" {
   set_time_limit(120s)
   clan = Clan { copiers: each(0, 3), copy_rate: 1.0 }
   (subjects, twins) = each((200, 2), (1000, 0))
@@ -50,7 +50,7 @@ test "five settle many nearly perfect sources on yes-or-no questions" {
   expect after.percent_right >= 99.9 and after.false_accusations <= twins
 }
 
-test "it takes twenty if each copy has a typo" {
+test "twenty confirmations settle yes-or-no questions if each copy has a typo" {
   set_time_limit(120s)
   clan = Clan { copiers: 3, copy_rate: 1.0, has_typos: true }
   plan = contest(10, 0.99, clan, subjects: 1000, values: 2)
@@ -59,27 +59,27 @@ test "it takes twenty if each copy has a typo" {
   expect after.percent_right >= 99.9 and after.false_accusations == 0
 }
 
-test "five settle a contest over few subjects" {
+test "five confirmations settle a contest over few subjects" {
   set_time_limit(120s)
   plan = contest(4, 0.85, Clan {}, subjects: 15)
   expect_five_to_settle(plan, percent_right: 99.0, false_accusations: 4)
 }
 
-test "five don't bring back the accusations against a chain's rivals" {
+test "five confirmations don't get a chain's rivals accused" {
   set_time_limit(120s)
   score = contest(3, 0.9, Clan { is_chain: true }).score(worlds: 200, confirmed: 5)
   expect score.percent_right >= 99.3 and score.false_accusations <= 1
 }
 
 // These copies disagree on nearly every subject, so most disputes say nothing about their original.
-test "a large and very loose family takes twenty" {
+test "a large and very loose family takes twenty confirmations" {
   set_time_limit(120s)
   plan = contest(3, 0.99, Clan { copy_rate: 0.6 })
   expect plan.score(worlds: 100, confirmed: 5).percent_right < 95.0
   expect plan.score(worlds: 100, confirmed: 20).percent_right >= 99.0
 }
 
-test "confirming what nobody disputes doesn't dilute the rest" {
+test "confirming what nobody disputes doesn't dilute the confirmed disputes" {
   var world = contest(5, 0.99, Clan { copiers: 1, copy_rate: 0.8 }).world(each(0..20))
   world.confirm_disputed(5)
   for subject, value in world.truth {
@@ -91,7 +91,7 @@ test "confirming what nobody disputes doesn't dilute the rest" {
   expect world.right_answers(analyze(world.claims)) == 200
 }
 
-test "five settle a hundred loose copies" {
+test "five confirmations settle a hundred loose copies" {
   set_time_limit(120s)
   plan = contest(4, 0.85, Clan { copiers: 100, copy_rate: 0.7 }, subjects: 100)
   expect plan.score(worlds: 20).percent_right < 85.0
@@ -99,7 +99,7 @@ test "five settle a hundred loose copies" {
   expect after.percent_right >= 98.0 and after.false_accusations <= 1
 }
 
-test "twenty settle dozens of very loose copies, and a few that only copy half" {
+test "twenty confirmations settle dozens of very loose copies, and a few that only copy half" {
   set_time_limit(120s)
   (plan, percent_right) = each(
     (contest(3, 0.99, Clan { copiers: 30, copy_rate: 0.6 }), 97.5),
@@ -110,7 +110,7 @@ test "twenty settle dozens of very loose copies, and a few that only copy half" 
   expect score.percent_right >= percent_right and score.false_accusations <= 2
 }
 
-test "a loose family that lists twenty times as many subjects takes twenty" {
+test "a loose family that lists twenty times as many subjects takes twenty confirmations" {
   set_time_limit(120s)
   plan = Plan { ..contest(3, 0.85, Clan { copiers: 3 }, subjects: 100), private: 2000 }
   expect plan.score(worlds: 20).percent_right < 75.0
@@ -120,7 +120,7 @@ test "a loose family that lists twenty times as many subjects takes twenty" {
 }
 
 // Each source lists a fifth of the subjects, so a hundred in all is about twenty for each.
-test "sources that seldom meet take twenty for each source" {
+test "sources that seldom meet take twenty confirmations each" {
   set_time_limit(120s)
   plan = Plan { ..contest(4, 0.85, Clan {}, subjects: 1000), coverage: 0.2 }
   expect plan.score(worlds: 10, confirmed: 20).false_accusations >= 5
@@ -129,7 +129,7 @@ test "sources that seldom meet take twenty for each source" {
 }
 
 // README.md warns of this. If a change settles it, take it off the list.
-test "twenty don't settle a hundred copies that each repeat only half" {
+test "twenty confirmations don't settle a hundred copies that each repeat only half" {
   set_time_limit(120s)
   plan = contest(4, 0.85, Clan { copiers: 100, copy_rate: 0.5 })
   expect plan.score(worlds: 4, confirmed: 20).false_accusations == 4

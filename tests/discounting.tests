@@ -26,7 +26,7 @@ test "no vote is discounted when the overlap is too little" (sample: Sample) {
   }
 }
 
-test "the discount starts at exactly the least overlap" {
+test "copies are discounted from exactly the least overlap" {
   claims = with_copies(9)
   expect total_share(analyze(claims, Options { min_overlap: 12 }), "0", "x") < 1.1
   expect total_share(analyze(claims, Options { min_overlap: 13 }), "0", "x") == 10.0

@@ -33,7 +33,7 @@ test "twenty confirmed mistakes expose a copy, though nobody else speaks about 1
   expect analyze(claims).pair("first", "copy")?.verdict == :dependent
 }
 
-test "they expose a drawn copy, however many subjects it lists" {
+test "twenty confirmed mistakes expose a drawn copy, however many subjects it lists" {
   set_time_limit(120s)
   clan = Clan { accuracy: each(0.7, 0.85), copiers: 1, copy_rate: each(1.0, 0.95, 0.9, 0.8) }
   var world =

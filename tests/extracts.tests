@@ -22,7 +22,7 @@ test "pages that hardly overlap each other don't win their directory's mistakes"
     and family.size == 139
 }
 
-test "nor do 180 drawn pages of fifty subjects" {
+test "180 drawn pages of fifty subjects don't win their directory's mistakes" {
   set_time_limit(120s)
   clans: List<Clan> = [Clan { copiers: 0, pages: 180 }]
   plan = Plan { loners: [0.9, 0.9, 0.9], clans, subjects: 1000 }
@@ -87,7 +87,7 @@ test "extracts are weighed together once they repeat twenty mistakes" {
   expect pair(report, "Good1", "Clean0").verdict == :independent
 }
 
-test "it's the extract that's discounted, even if it's more accurate" {
+test "an extract is discounted to its directory, even if it's more accurate" {
   report = analyze(small_pages(20, clean: 1))
   expect accuracy(report, "Clean0") > accuracy(report, "CityList")
   expect share(report, "Clean0", "0") < 0.01 and share(report, "CityList", "0") > 0.99

@@ -68,12 +68,12 @@ test "the families are exactly the sets of sources that dependent pairs connect"
   expect_families_to_match_pairs(analyze(sample.claims(), options))
 }
 
-test "kin join them too, and two first-hand sources don't" (declared: Declared) {
+test "the families also join kin, and never link two first-hand sources" (declared: Declared) {
   options = Options { min_overlap: 1, prior_dependence: 0.3, dependent_at: 0.6 }
   expect_families_to_match_pairs(analyze(declared.claims(), options))
 }
 
-test "that holds for loose families too" {
+test "loose families are exactly the sets of sources that dependent pairs connect" {
   clans: List<Clan> = List.filled(3, Clan { copiers: 3, copy_rate: 0.6 })
   world = Plan { clans, subjects: 40, coverage: 0.7 }.world(each(0..10))
   expect_families_to_match_pairs(analyze(world.claims))

@@ -41,7 +41,7 @@ test "of two dependent sources, the one that isn't first-hand is discounted" {
     and shares(report, "a").all(each => each < 0.1)
 }
 
-test "that holds even if it's more accurate" {
+test "a source that's dependent with a first-hand one is discounted, even if it's more accurate" {
   var claims = twins(["b"])
   claims.correct("a", "0", "true0")
   report = analyze(claims)
@@ -101,7 +101,7 @@ test "correcting what every guide got wrong doesn't sink first-hand guides" {
   }
 }
 
-test "it costs them no more than those mistakes are worth" {
+test "correcting common mistakes costs first-hand guides no more than those are worth" {
   first_hand = each(2, 3, 8)
   before = accuracy(analyze(guides(first_hand, corrected: 0)), "guide0")
   after = accuracy(analyze(guides(first_hand, corrected: 40)), "guide0")
@@ -109,7 +109,7 @@ test "it costs them no more than those mistakes are worth" {
 }
 
 // README.md gives this limit.
-test "if only one guide is first-hand, the corrections sink it like the rest, and its slips lose" {
+test "if only one guide is first-hand, corrections sink it like the rest, and its slips lose" {
   report = analyze(guides(first_hand: 1, corrected: 40))
   expect wrong_answers(report, 2000, true_value) == 0
   expect report.sources().all(source => (accuracy(report, source) - 0.07).abs() < 0.005)
@@ -128,7 +128,7 @@ test "a first-hand guide that loses all its witnesses goes back to the usual sta
 }
 
 // README.md gives this figure.
-test "many common mistakes also make the other claims of two first-hand sources less sure" {
+test "many common mistakes make the other claims of two first-hand sources less sure" {
   var claims = Claims.new()
   for source in ["a", "b"] {
     claims.declare_first_hand(source)

@@ -74,7 +74,7 @@ test "another town doesn't hand the vote to the mirrors" {
   expect_the_results_of(towns, report)
 }
 
-test "nor does it once a source joins the two" {
+test "another town doesn't hand the vote to the mirrors, even if a source joins the two" {
   var claims = together([mirrored_town(), far_town()])
   for number in 0..200 {
     for subject in ["{number}", "far{number}"] {
@@ -135,7 +135,7 @@ const plans: List<Plan> = [
   Plan { loners: [0.85, 0.85, 0.85, 0.02, 0.02], clans: [Clan { copiers: 4 }] },
 ]
 
-test "that holds for drawn towns of every kind, whatever is confirmed or declared in each" {
+test "drawn towns get the results that they get alone, whatever is confirmed or declared in each" {
   set_time_limit(120s)
   seed = each(0..6)
   var claims = Claims.new()

@@ -24,7 +24,7 @@ test "hard questions don't make twenty independent sources a family" {
     and wrong_answers(report, 1000, subject => yes_or_no(subject)) <= 15
 }
 
-test "where they can't be told from loose copies, the answers are still about as good as counting" {
+test "independent sources that look like loose copies still do about as well as counting" {
   set_time_limit(120s)
   (sources, most_wrong) = each((20, 75), (100, 15))
   report = quiz(sources, percent: 60)
@@ -66,7 +66,7 @@ test "a crowd does about as well as counting, however many of its subjects are h
   expect loss_against_counting(plan) < most_lost
 }
 
-test "a sloppy source doesn't change that, and nor do its exact copies or extracts" {
+test "on hard subjects, a crowd does as well beside a sloppy source and its copies or extracts" {
   set_time_limit(120s)
   clan = each(Clan { copiers: 0 }, Clan { copy_rate: 1.0 }, Clan { copiers: 0, pages: 40 })
   expect loss_against_counting(Plan {
@@ -77,7 +77,7 @@ test "a sloppy source doesn't change that, and nor do its exact copies or extrac
 }
 
 // Its slips match too often for luck, but hardly more than a loose family's do.
-test "nor does it matter if the hard subjects are only a little harder" {
+test "a crowd does about as well as counting if its hard subjects are only a little harder" {
   set_time_limit(120s)
   (easy, hard) = each((0.9, 100), (0.93, 250))
   loners = List.filled(20, easy) + [0.7]

@@ -136,7 +136,7 @@ test "a copier gives way to its original, even if it's more accurate and they're
   expect share(report, "best", "6") == 0.0 and share(report, "middle", "6") == 1.0
 }
 
-test "of other kin the more accurate is kept, however poor its own original is" {
+test "of kin that don't copy each other the more accurate is kept, however poor its original is" {
   var claims = uneven()
   claims.declare_copier("best", "worst")
   for source in ["middle", "worst"] { claims.declare_copier(source, "unseen") }

@@ -90,11 +90,11 @@ test "a pair is weighed on its evidence, unless it's cleared" (sample: Sample) {
   expect_pairs_to_follow_from_evidence(sample.claims())
 }
 
-test "a declaration is no part of that evidence" (declared: Declared) {
+test "a declaration is no part of the evidence about a pair" (declared: Declared) {
   expect_pairs_to_follow_from_evidence(declared.claims())
 }
 
-test "that holds where confirmed mistakes are weighed by themselves" {
+test "a pair's chance follows from its evidence where confirmed mistakes are weighed apart" {
   var claims = Claims.new()
   for subject in 0..600 {
     claims.add("first", "{subject}", "x{subject}")
@@ -175,13 +175,13 @@ test "chances and accuracies agree with each other" (sample: Sample) {
   if report.has_settled() { expect_chances_to_follow_from_votes(report) }
 }
 
-test "they agree whatever is declared" (declared: Declared) {
+test "chances and accuracies agree whatever is declared" (declared: Declared) {
   report = analyze(declared.claims(), Options { min_overlap: 2 })
   expect_accuracies_to_follow_from_chances(report)
   if report.has_settled() { expect_chances_to_follow_from_votes(report) }
 }
 
-test "they agree where first-hand sources fail many checks" (checked: Checked) {
+test "chances and accuracies agree where first-hand sources fail many checks" (checked: Checked) {
   report = analyze(checked.claims(first_hand: each(1..=4)))
   expect_accuracies_to_follow_from_chances(report)
   if report.has_settled() { expect_chances_to_follow_from_votes(report) }
@@ -207,7 +207,7 @@ test "the first vote follows from the checks, whoever is first-hand" (checked: C
   expect_chances_to_follow_from(report, source => starting_accuracy(claims, source))
 }
 
-test "they settle and agree where there's a family, and gaps" {
+test "chances and accuracies settle and agree where there's a family, and gaps" {
   report = analyze(Plan { clans: [Clan {}], coverage: 0.6 }.world(each(0..5)).claims)
   expect report.has_settled()
   expect_accuracies_to_follow_from_chances(report)
@@ -215,7 +215,7 @@ test "they settle and agree where there's a family, and gaps" {
 }
 
 // Without the confirmations, the mirrors win each of these worlds.
-test "they agree in a second opinion too" {
+test "chances and accuracies agree in a second opinion" {
   clans: List<Clan> = [Clan { copiers: 3, copy_rate: 1.0, has_typos: true }]
   var world =
     Plan { loners: List.filled(20, 0.9), clans, subjects: 200, values: 2 }.world(each(0..3))

@@ -15,7 +15,7 @@ test "the order in which claims arrive changes nothing" {
   expect a.answers() == b.answers() and a.families() == b.families()
 }
 
-test "nor does the order of the declarations" (declared: Declared) {
+test "the order of the declarations changes nothing" (declared: Declared) {
   claims = declared.claims()
   var backward = declared.sample.claims()
   for source in claims.declared.originals.targets.keys().reversed() {
@@ -52,7 +52,7 @@ test "every chance is a number from 0 to 1, whatever the options" (sample: Sampl
   }
 }
 
-test "that holds with enough confirmed disputes for a second opinion" {
+test "every chance is from 0 to 1 with enough confirmed disputes for a second opinion" {
   clans: List<Clan> = [Clan { copiers: 3, copy_rate: 1.0, has_typos: each(false, true) }]
   plan = Plan { loners: List.filled(20, 0.9), clans, subjects: 100, values: 2, coverage: 0.9 }
   var world = plan.world(1)
@@ -103,8 +103,8 @@ test "a family gains nothing from subjects that only it mentions" {
 }
 
 // Sources that never make a mistake look just like copies of each other, so nothing in the claims
-// says which of these groups is the family, and the larger one wins.
-test "confirmations decide between two groups that each always agree" {
+// says which of these camps is the family, and the larger one wins.
+test "confirmations decide between two camps that each always agree" {
   var text = "atlas a a a a a a a a a a\nbeacon a a a a a a a a a a\ncompass a a a a a a a a a a"
   for number in 0..10 { text.add("\ncopy{number} v w x y z a a a a a") }
   var claims = grid(text)

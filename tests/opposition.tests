@@ -40,7 +40,9 @@ test "sources that differ and share no opposed value lose nothing to each other"
   expect_cleared_pairs_to_lose_nothing(analyze(sample.claims(), options))
 }
 
-test "that holds whatever is declared, unless they're kin" (declared: Declared) {
+test "cleared pairs lose nothing to each other whatever is declared, unless they're kin" (
+  declared: Declared,
+) {
   options = Options { min_overlap: 2, prior_dependence: each(0.05, 0.99), max_rounds: each(1, 100) }
 
   expect_cleared_pairs_to_lose_nothing(analyze(declared.claims(), options))
@@ -48,7 +50,11 @@ test "that holds whatever is declared, unless they're kin" (declared: Declared) 
 
 type Few = u8 where it < 4
 
-test "that holds among careful sources and copies" (seed: Int, loners: Few, copiers: Few) {
+test "cleared pairs lose nothing to each other among careful sources and copies" (
+  seed: Int,
+  loners: Few,
+  copiers: Few,
+) {
   plan = Plan {
     loners: List.filled(Size(loners) + 1, 0.95),
     clans: [Clan { copiers, copy_rate: each(0.9, 1.0) }],

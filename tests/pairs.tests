@@ -55,7 +55,7 @@ test "four shared mistakes are undecided, and a fifth subject decides" {
   expect pair(analyze(claims), "atlas", "beacon").verdict == :dependent
 }
 
-test "a higher bar turns a dependence into a suspicion" {
+test "a higher dependent_at turns a dependence into a suspicion" {
   var claims = grid("atlas x y a a a b\nbeacon x y a a a c")
   for subject in 0..6 { claims.confirm("{subject}", "a") }
   expect pair(analyze(claims), "atlas", "beacon").verdict == :dependent

@@ -34,12 +34,12 @@ test "declaring one family doesn't stop another from being found" {
 }
 
 // A single source is left, and its vote ties with the dissenter's.
-test "neither kind settles exact copies against a single dissenter" {
+test "no declaration settles exact copies against a single dissenter" {
   plan = contest(1, 1.0, Clan { copy_rate: 1.0 })
   expect plan.score(worlds: 10, declaring: each(Declaring.all)).percent_right < 75.0
 }
 
-test "either kind settles nearly perfect sources, few subjects, and dozens of copies" {
+test "either kind of declaration settles nearly perfect sources, few subjects, and many copies" {
   set_time_limit(120s)
   plan = each(
     contest(3, 0.99, Clan { copy_rate: 0.6 }),

@@ -39,7 +39,7 @@ test "of equally likely values, the one that more sources gave comes first, and 
   expect answer.chance.is_near(1.0 / 11.0, 1e-12) and answer.candidates[1].chance == answer.chance
 }
 
-test "if as many gave each, they're in order of value" {
+test "equally likely values that as many sources gave are in order of value" {
   (first, second) = each(("8:00", "9:00"), ("9:00", "8:00"))
   answer = opening_time([("a", first), ("b", second)])
   expect answer.value == "8:00" and answer.basis == :tied

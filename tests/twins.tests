@@ -26,7 +26,7 @@ test "ten exact copies don't beat four ordinary sources on yes-or-no questions" 
   expect wrong_answers(report, 243, subject => value(subject)) <= 51
 }
 
-test "nor do they beat six drawn ones" {
+test "ten exact copies don't beat six drawn sources on yes-or-no questions" {
   set_time_limit(120s)
   clans: List<Clan> = [Clan { copy_rate: 1.0 }]
   plan = Plan { loners: List.filled(6, 0.7), clans, subjects: 500, values: 2 }
@@ -35,7 +35,7 @@ test "nor do they beat six drawn ones" {
 
 // A plan's independent sources and its original are drawn first, so the copies are all that's
 // added.
-test "whatever their rivals, they're found, and cost under 1% more than their original alone" {
+test "exact copies are found, and cost under 1% more than their original, whatever their rivals" {
   set_time_limit(120s)
   (rivals, right) = each((2, 0.9), (4, 0.67), (6, 0.7), (6, 0.9), (20, 0.95))
   (values, copiers) = (each(2, 5, 20), each(1, 9, 30))
@@ -53,7 +53,7 @@ test "whatever their rivals, they're found, and cost under 1% more than their or
   expect lost <= 6
 }
 
-test "they're found even if each of them leaves out some subjects" {
+test "exact copies are found even if each of them leaves out some subjects" {
   set_time_limit(120s)
   (rivals, right, least) = each((6, 0.7, 82.0), (20, 0.95, 99.0))
   loners = List.filled(rivals, right)

@@ -37,7 +37,7 @@ test "useless sources and mirrors are only set aside if there's more than one ro
   expect wrong_answers(two, 200, true_value) == 0 and members(two) == [numbered("Mirror", 10)]
 }
 
-test "nor do five that are 5% right" {
+test "five sources that are 5% right don't hand the vote to mirrors" {
   set_time_limit(120s)
   loners = List.filled(4, 0.85) + List.filled(5, 0.05)
   plan = Plan { loners, clans: [Clan { copy_rate: 1.0 }], subjects: 300, values: 11 }
@@ -62,7 +62,7 @@ fn expect_no_harm(plan: Plan, kind: Useless, count: Size) {
   expect lost * 100 <= 4 * plan.subjects
 }
 
-test "however many there are, they cost under 1% of the answers, and hide no family" {
+test "any number of useless sources cost under 1% of the answers, and hide no family" {
   set_time_limit(120s)
   loners = List.filled(3, each(0.85, 0.99))
   clan = Clan { copy_rate: each(1.0, 0.9) }
@@ -87,13 +87,13 @@ test "a family that's useless itself is still found, and loses" {
 }
 
 // With two values, the claims would be just the same if these were right and all the rest wrong.
-test "on yes-or-no questions, five that are nearly always wrong don't turn every answer round" {
+test "beside mirrors, five sources that are nearly always wrong don't turn yes and no round" {
   loners = List.filled(4, 0.85) + List.filled(5, 0.05)
   plan = Plan { loners, clans: [Clan { copy_rate: 1.0 }], subjects: 300, values: 2 }
   expect plan.score(worlds: 5, options: Options { wrong_values: 1 }).percent_right >= 94.0
 }
 
-test "nor do exact copies of one that's mostly wrong" {
+test "exact copies of a source that's mostly wrong don't turn yes and no round" {
   plan = Plan { clans: [Clan { accuracy: 0.2, copy_rate: 1.0 }], subjects: 300, values: 2 }
   expect plan.score(worlds: 5, options: Options { wrong_values: 1 }).percent_right >= 92.0
 }
