@@ -1,5 +1,5 @@
 import copycat { Claims, Options, analyze }
-import ./helpers { Sample, accuracy, grid, values }
+import ./support/helpers { Sample, accuracy, grid, values }
 
 test "no claims give no answers" {
   report = analyze(Claims.new())

@@ -1,6 +1,6 @@
 import copycat { Claims, Options, Pair, Report, analyze }
-import ./helpers { Declared, Sample, grid, members, with_copies }
-import ./worlds { Clan, Plan }
+import ./support/helpers { Declared, Sample, grid, members, with_copies }
+import ./support/worlds { Clan, Plan }
 
 test "ten directories make one family, linked by their three mistakes" {
   [family] = analyze(with_copies(9)).families() else panic("expected one family")

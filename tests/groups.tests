@@ -1,10 +1,10 @@
 // Sources are in one group if a subject or a declaration joins them, directly or through others.
 // Each group gets exactly the results that it gets alone.
 import copycat { Claims, Options, Report, analyze }
-import ./directories { mirrored_town, numbered, true_value }
-import ./helpers { Declared, members, pair, wrong_answers, yes_or_no }
-import ./plain
-import ./worlds { Clan, Plan }
+import ./support/directories { mirrored_town, numbered, true_value }
+import ./support/helpers { Declared, members, pair, wrong_answers, yes_or_no }
+import ./support/plain
+import ./support/worlds { Clan, Plan }
 
 // The towns have no name or subject in common.
 fn together(towns: [Claims]) -> Claims {

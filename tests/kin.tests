@@ -1,7 +1,7 @@
 // Sources that are declared to copy each other, or to copy the same original.
 import copycat { Claims, Options, analyze }
-import ./helpers { Declared, accuracy, grid, members, pair, share, with_copies }
-import ./plain { ancestors, are_both_first_hand, are_kin }
+import ./support/helpers { Declared, accuracy, grid, members, pair, share, with_copies }
+import ./support/plain { ancestors, are_both_first_hand, are_kin }
 
 const mirrors: List<Text> = ["Mirror1", "Mirror2", "Mirror3"]
 

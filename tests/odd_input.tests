@@ -1,6 +1,6 @@
 import copycat { Claims, Options, analyze }
-import ./helpers { Declared, Sample, accuracy, grid, values, with_copies }
-import ./worlds { Clan, Plan }
+import ./support/helpers { Declared, Sample, accuracy, grid, values, with_copies }
+import ./support/worlds { Clan, Plan }
 
 test "the order in which claims arrive changes nothing" {
   claims = Plan { clans: [Clan {}], coverage: 0.8 }.world(1).claims

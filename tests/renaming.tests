@@ -1,6 +1,6 @@
 // Renaming a source, which merges it with any that has the new name already.
 import copycat { Claims, Conflict, Refusal, Report, analyze }
-import ./helpers { members, pair, share }
+import ./support/helpers { members, pair, share }
 
 const places: List<Text> = [
   "bakery", "bank", "barber", "chemist", "florist", "garage", "library", "pool",

@@ -1,7 +1,7 @@
 // A family's agreement on subjects that nobody else mentions says nothing about its accuracy.
 import copycat { analyze }
-import ./helpers { accuracy, members, with_copies }
-import ./worlds { Clan, Plan }
+import ./support/helpers { accuracy, members, with_copies }
+import ./support/worlds { Clan, Plan }
 
 test "a source isn't made accurate by a copy that repeats it where nobody else looks" {
   var claims = with_copies(1)

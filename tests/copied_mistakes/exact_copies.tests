@@ -1,8 +1,8 @@
 // Exact copies do no more harm than their original alone.
 import copycat { Claims, Options, analyze }
-import ./directories { numbered }
-import ./helpers { accuracy, members, wrong_answers }
-import ./worlds { Clan, Plan }
+import ../support/directories { numbered }
+import ../support/helpers { accuracy, members, wrong_answers }
+import ../support/worlds { Clan, Plan }
 
 const two_values = Options { wrong_values: 1 }
 

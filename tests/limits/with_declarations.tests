@@ -1,6 +1,6 @@
 // Which of the limits in README.md each kind of declaration settles, with nothing confirmed.
 import copycat { Options, analyze }
-import ./worlds { Clan, Declaring, Plan, contest }
+import ../support/worlds { Clan, Declaring, Plan, contest }
 
 test "four first-hand sources beat a hundred declared copies that each repeat only half" {
   set_time_limit(120s)

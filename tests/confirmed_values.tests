@@ -1,9 +1,9 @@
 // A shared mistake about a confirmed subject counts as evidence, and enough of them expose a copy.
 import copycat { Claims, Options, analyze }
-import ./helpers { Sample, members }
-import ./worlds { Clan, Plan }
+import ./support/helpers { Sample, members }
+import ./support/worlds { Clan, Plan }
 
-// model.tests checks that a pair's chance follows from the coincidences that it lists.
+// formulas.tests checks that a pair's chance follows from the coincidences that it lists.
 test "a shared wrong value on a confirmed subject is a mistake, and evidence" (sample: Sample) {
   report = analyze(sample.claims(), Options { min_overlap: 1 })
   for subject, truth in report.claims.confirmed {

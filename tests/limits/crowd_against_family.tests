@@ -1,8 +1,8 @@
 // Many careful sources against a small family, which is limit 4 in README.md. What the user
 // confirms shows which camp to believe.
 import copycat { Claims, Options, Report, analyze }
-import ./helpers { accuracy, members, wrong_answers, yes_or_no }
-import ./worlds { Clan, Plan, contest }
+import ../support/helpers { accuracy, members, wrong_answers, yes_or_no }
+import ../support/worlds { Clan, Plan, contest }
 
 const mirrors: List<Text> = ["mirror0", "mirror1", "mirror2", "mirror3"]
 

@@ -1,9 +1,9 @@
 // Sources that are declared to copy nobody.
 import copycat { Claims, Options, Report, analyze }
-import ./directories { guides, true_value }
-import ./helpers { Declared, Sample, accuracy, members, pair, share, wrong_answers }
-import ./plain { are_both_first_hand }
-import ./worlds { Clan, Plan }
+import ./support/directories { guides, true_value }
+import ./support/helpers { Declared, Sample, accuracy, members, pair, share, wrong_answers }
+import ./support/plain { are_both_first_hand }
+import ./support/worlds { Clan, Plan }
 
 // a and b give the same wrong value for ten of forty subjects, which are all confirmed.
 fn twins(first_hand: [Str]) -> Claims {

@@ -1,8 +1,8 @@
 // Many good sources, of which none copies. In a crowd, some two always make the same slip, so
 // nearly every true value is opposed.
 import copycat { analyze }
-import ./helpers { accuracy, members }
-import ./worlds { Plan }
+import ../support/helpers { accuracy, members }
+import ../support/worlds { Plan }
 
 test "a hundred independent sources that are 95% right are believed" {
   world = Plan { loners: List.filled(100, 0.95), subjects: 100 }.world(1)

@@ -1,9 +1,9 @@
 // Works each estimate out again in the plainest way, from the others as a report shows them. This
 // checks the tuned loops, and that the evidence which is listed is the evidence which was used.
 import copycat { Answer, Claims, Options, Pair, Report, Vote, analyze }
-import ./helpers { Checked, Declared, Sample, accuracy }
-import ./plain { are_both_first_hand, are_kin, is_cleared, is_common_mistake }
-import ./worlds { Clan, Plan }
+import ./support/helpers { Checked, Declared, Sample, accuracy }
+import ./support/plain { are_both_first_hand, are_kin, is_cleared, is_common_mistake }
+import ./support/worlds { Clan, Plan }
 
 // The likelihood from the confirmed mistakes and the disagreements alone, or 0 if it isn't used.
 fn by_confirmations(claims: Claims, pair: Pair) -> F64 {

@@ -1,8 +1,8 @@
 // Independent sources all slip on the same subjects if those are hard. That doesn't cost them their
 // votes.
 import copycat { Claims, Options, Report, analyze }
-import ./helpers { members, wrong_answers, yes_or_no }
-import ./worlds { Clan, Plan }
+import ../support/helpers { members, wrong_answers, yes_or_no }
+import ../support/worlds { Clan, Plan }
 
 // Each source is `percent` right on the first 300 of 1,000 subjects, and 99% right on the rest.
 fn quiz(sources: Size, percent: Int) -> Report {

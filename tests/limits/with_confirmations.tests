@@ -1,6 +1,6 @@
 // Confirming the first few disputed subjects settles most of the limits in README.md.
 import copycat { analyze }
-import ./worlds { Clan, Plan, contest }
+import ../support/worlds { Clan, Plan, contest }
 
 // The first check is that the plan really is one of the limits.
 fn expect_five_to_settle(plan: Plan, percent_right: F64, false_accusations: Int) {

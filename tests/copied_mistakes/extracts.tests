@@ -1,8 +1,8 @@
 // Small pages that each repeat part of one directory don't win its mistakes for it.
 import copycat { Claims, Options, Report, Verdict, analyze }
-import ./directories { good_sources, numbered, true_value }
-import ./helpers { accuracy, members, pair, share, wrong_answers }
-import ./worlds { Clan, Plan }
+import ../support/directories { good_sources, numbered, true_value }
+import ../support/helpers { accuracy, members, pair, share, wrong_answers }
+import ../support/worlds { Clan, Plan }
 
 test "pages that hardly overlap each other don't win their directory's mistakes" {
   var claims = good_sources(1000)

@@ -1,8 +1,8 @@
 // A few careful sources, against one sloppy source and its copies. The subjects are 1 to 100, and a
 // source gives subject k the value "tk" unless it has a reason not to.
 import copycat { Claims, Report, analyze }
-import ./helpers { members }
-import ./worlds { Plan }
+import ../support/helpers { members }
+import ../support/worlds { Plan }
 
 const careful: List<Text> = ["atlas", "beacon", "compass", "digest", "echo"]
 

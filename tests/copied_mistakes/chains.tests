@@ -1,7 +1,7 @@
 // Copies of copies. The ends of a chain differ far more than its neighbors do, but they still share
 // the first source's mistakes.
 import copycat { Options }
-import ./worlds { Clan, contest }
+import ../support/worlds { Clan, contest }
 
 const chain = Clan { is_chain: true }
 

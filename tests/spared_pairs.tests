@@ -1,8 +1,8 @@
 // One source's word, however often it's copied exactly, doesn't make copiers of others.
 import copycat { Options, Report, analyze }
-import ./helpers { Declared, Sample }
-import ./plain { are_kin, is_cleared }
-import ./worlds { Clan, Plan }
+import ./support/helpers { Declared, Sample }
+import ./support/plain { are_kin, is_cleared }
+import ./support/worlds { Clan, Plan }
 
 fn expect_cleared_pairs_to_lose_nothing(report: Report) {
   var unweighed = Set<(Text, Text)>()

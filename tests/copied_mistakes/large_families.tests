@@ -1,6 +1,6 @@
 import copycat { Options, Report, analyze }
-import ./helpers { Sample, accuracy, values, with_copies }
-import ./worlds { Clan, Plan }
+import ../support/helpers { Sample, accuracy, values, with_copies }
+import ../support/worlds { Clan, Plan }
 
 fn total_share(report: Report, subject: Str, value: Str) -> F64 {
   answer = report.answer(subject) else panic("no answer")

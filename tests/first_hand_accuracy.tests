@@ -1,7 +1,7 @@
 // What the user's checks do to the accuracy of a first-hand source.
 import copycat { Claims, Report, analyze }
 import random
-import ./helpers { Checked, accuracy, members }
+import ./support/helpers { Checked, accuracy, members }
 
 // The accuracy of a source that got thirty of fifty checks right, after the usual start.
 const by_the_checks = 33.2 / 54.0

@@ -1,8 +1,8 @@
 // Sources that are no better than guessing are ignored, so all of their values are equally likely.
 // The number of sources then decides the order.
 import copycat { Answer, Claims, analyze }
-import ./directories { guides, true_value }
-import ./helpers { Sample, accuracy, members, wrong_answers }
+import ./support/directories { guides, true_value }
+import ./support/helpers { Sample, accuracy, members, wrong_answers }
 
 test "correcting outdated values doesn't hand other answers to one guide's slip" {
   report = analyze(guides(first_hand: 0, corrected: 40))

@@ -1,5 +1,5 @@
 import copycat { Options, Pair, analyze }
-import ./helpers { Sample, grid, pair, with_copies }
+import ./support/helpers { Sample, grid, pair, with_copies }
 
 test "a copier is found, and its shared mistakes are listed first" {
   found = pair(analyze(with_copies(1)), "first", "copy0")

@@ -2,7 +2,7 @@
 // no surprise, and no reason to accuse those who give them too.
 import copycat { Claims, analyze }
 import random
-import ./helpers { members }
+import ./support/helpers { members }
 
 test "a source isn't accused because another is poor on subjects that it never mentioned" {
   var claims = Claims.new()

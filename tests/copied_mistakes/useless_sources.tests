@@ -1,8 +1,8 @@
 // Sources that are no better than guessing don't hide a family.
 import copycat { Claims, Options, analyze }
-import ./directories { mirrored_town, numbered, true_value, with_junk }
-import ./helpers { accuracy, members, pair, share, wrong_answers, yes_or_no }
-import ./worlds { Clan, Plan, Useless }
+import ../support/directories { mirrored_town, numbered, true_value, with_junk }
+import ../support/helpers { accuracy, members, pair, share, wrong_answers, yes_or_no }
+import ../support/worlds { Clan, Plan, Useless }
 
 test "sources that write every value in a format of their own don't hand the vote to mirrors" {
   report = analyze(with_junk(mirrored_town(), each(2, 5)))
