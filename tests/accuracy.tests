@@ -1,7 +1,17 @@
-// A family's agreement on subjects that nobody else mentions says nothing about its accuracy.
+// A source's accuracy is near its true record. A family's agreement on subjects that nobody else
+// mentions doesn't raise it.
 import copycat { analyze }
 import ./support/helpers { accuracy, members, with_copies }
 import ./support/worlds { Clan, Plan }
+
+test "an independent source's accuracy is recovered" {
+  accuracies = [0.6, 0.7, 0.8, 0.9, 0.95]
+  world = Plan { loners: accuracies, clans: [Clan {}], subjects: 500 }.world(1)
+  report = analyze(world.claims)
+  for at, source in world.loners {
+    expect (accuracy(report, source) - accuracies[at]).abs() < 0.06
+  }
+}
 
 test "a source isn't made accurate by a copy that repeats it where nobody else looks" {
   var claims = with_copies(1)
@@ -15,14 +25,6 @@ test "a source isn't made accurate by a copy that repeats it where nobody else l
   report = analyze(claims)
   expect members(report) == [["copy0", "first"]]
   expect accuracy(report, "first").is_near((9.0 + 3.2) / (12.0 + 4.0), 1e-9)
-}
-
-test "two independent sources aren't beaten and accused by a pair that lists more subjects" {
-  set_time_limit(120s)
-  clan = Clan { accuracy: 0.65, copiers: 1 }
-  plan = Plan { loners: [0.85, 0.85], clans: [clan], subjects: 100, private: 300 }
-  score = plan.score(worlds: 100)
-  expect score.percent_right >= 92.5 and score.false_accusations <= 1
 }
 
 test "an accuracy is near the source's true record, however many subjects only its family lists" {

@@ -1,3 +1,4 @@
+// Which value is the answer, by rule 2 in NOTES.md.
 import copycat { Claims, Options, analyze }
 import ./support/helpers { Sample, accuracy, grid, values }
 
@@ -25,24 +26,6 @@ test "a source with a good record outvotes one with a bad record" {
   expect values(report) == "a a a a a z"
   expect accuracy(report, "careful") > accuracy(report, "third")
   expect accuracy(report, "third") > accuracy(report, "sloppy")
-}
-
-test "a tie is reported as one" {
-  answer = analyze(grid("atlas b\nbeacon a")).answer("0") else panic("no answer")
-  expect answer.basis == :tied and answer.candidates.map(each => each.value) == ["a", "b"]
-}
-
-test "a confirmed value stands against everyone, and costs them accuracy" {
-  var claims = grid("atlas a\nbeacon a\ncompass a")
-  claims.confirm("0", "z")
-  claims.confirm("1", "y")
-  report = analyze(claims)
-  expect values(report) == "z y"
-  expect accuracy(report, "atlas").is_near(3.2 / 5.0, 1e-9)
-
-  answer = report.answer("0") else panic("no answer")
-  expect answer.candidates.map(each => (each.value, each.chance, each.votes.size))
-    == [("z", 1.0, 0), ("a", 0.0, 3)]
 }
 
 test "a report says when it was stopped early" {
@@ -76,13 +59,14 @@ test "an answer is confirmed, or else the likeliest value that was given" (sampl
   }
 }
 
-test "subjects that only one source mentions count for nobody" (sample: Sample) {
-  var claims = sample.claims()
-  claims.correct("s0", "0", "0")
-  before = analyze(claims)
-  for extra in 0..50 { claims.add("s0", "extra {extra}", "x") }
-  after = analyze(claims)
-  for source in before.sources() {
-    expect accuracy(after, source).is_near(accuracy(before, source), 0.001)
-  }
+test "an empty name or value is like any other" {
+  var claims = Claims.new()
+  claims.add("", "", "")
+  expect analyze(claims).answer("")?.value == ""
+}
+
+test "a subject can have more values than were expected" {
+  var claims = Claims.new()
+  for source in 0..50 { claims.add("{source}", "0", "{min(source, 47)}") }
+  expect values(analyze(claims)) == "47"
 }

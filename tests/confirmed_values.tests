@@ -1,7 +1,22 @@
-// A shared mistake about a confirmed subject counts as evidence, and enough of them expose a copy.
+// Rule 1 in NOTES.md: a confirmed value stands, and a shared mistake about it counts as evidence.
+// Enough of those expose a copy.
 import copycat { Claims, Options, analyze }
-import ./support/helpers { Sample, members }
+import ./support/helpers { Sample, accuracy, grid, members, pair, values }
+import ./support/listings { against_sloppy, answers, careful, confirm_five, listing }
 import ./support/worlds { Clan, Plan }
+
+test "a confirmed value stands against everyone, and costs them accuracy" {
+  var claims = grid("atlas a\nbeacon a\ncompass a")
+  claims.confirm("0", "z")
+  claims.confirm("1", "y")
+  report = analyze(claims)
+  expect values(report) == "z y"
+  expect accuracy(report, "atlas").is_near(3.2 / 5.0, 1e-9)
+
+  answer = report.answer("0") else panic("no answer")
+  expect answer.candidates.map(each => (each.value, each.chance, each.votes.size))
+    == [("z", 1.0, 0), ("a", 0.0, 3)]
+}
 
 // formulas.tests checks that a pair's chance follows from the coincidences that it lists.
 test "a shared wrong value on a confirmed subject is a mistake, and evidence" (sample: Sample) {
@@ -62,4 +77,31 @@ test "correcting every wrong answer doesn't expose sources that share mistakes b
   }
 
   expect members(analyze(world.claims)).is_empty()
+}
+
+test "a confirmation exposes two sources that nobody contradicts" {
+  var claims = grid("atlas a b c d e f\nbeacon a b c d e f")
+  expect pair(analyze(claims), "atlas", "beacon").verdict == :independent
+  claims.confirm("0", "y")
+  claims.confirm("1", "z")
+  expect pair(analyze(claims), "atlas", "beacon").verdict == :dependent
+}
+
+test "confirmations expose sources that only looked careful" {
+  var claims = against_sloppy(careful_sources: 5, wrong_to: 35, mirrors: 0)
+  confirm_five(edit claims, "x")
+  report = analyze(claims)
+  expect answers(report) == listing(35) and members(report) == [careful]
+}
+
+test "confirmations expose sources that differ far more often than they share a mistake" {
+  var claims = against_sloppy(careful_sources: 5, wrong_to: 35, mirrors: 0)
+  for at, source in careful {
+    for slip in 0..5 {
+      claims.correct(source, "{50 + 5 * at + slip}", "{source}'s own")
+    }
+  }
+
+  confirm_five(edit claims, "x")
+  expect members(analyze(claims)) == [careful]
 }

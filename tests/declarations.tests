@@ -1,4 +1,4 @@
-// Which declarations are accepted. They never contradict each other.
+// Which declarations are accepted. By rule 10 in NOTES.md, they never contradict each other.
 import copycat { Claims, Refusal }
 
 // a is first-hand, b copies a, and c copies b.
@@ -108,15 +108,4 @@ test "declarations match a plain list, in whatever order they were accepted" (st
   for (source, original) in links.reversed() { backward.declare_copier("{source}", "{original}") }
   for source in first_hand.reversed() { backward.declare_first_hand("{source}") }
   expect claims == backward
-}
-
-test "a chain of twenty thousand is declared in good time, from either end" {
-  var claims = Claims.new()
-  is_backward = each(false, true)
-  for step in 0..20_000 {
-    at = if is_backward { 19_999 - step } else { step }
-    claims.declare_copier("{at + 1}", "{at}")
-  }
-
-  expect claims.declare_copier("0", "20000") fails Refusal { source: "0", reason: :copies_itself }
 }

@@ -1,3 +1,4 @@
+// The families are the sources that kin and dependent pairs connect.
 import copycat { Claims, Options, Pair, Report, analyze }
 import ./support/helpers { Declared, Sample, grid, members, with_copies }
 import ./support/worlds { Clan, Plan }
@@ -90,17 +91,4 @@ test "the families that are found are the real ones" {
 
   world = plan.world(each(0..10))
   expect members(analyze(world.claims)) == world.clans.map(clan => clan.sorted()).sorted()
-}
-
-// Among half a million pairs, some share a few mistakes by luck.
-test "a crowd of independent sources has no families, and keeps its votes" {
-  set_time_limit(120s)
-  report = analyze(Plan { loners: List.filled(1000, 0.75), subjects: 10 }.world(1).claims)
-  expect members(report).is_empty()
-
-  shares = report.answers().sum(answer => {
-    answer.candidates.sum(candidate => candidate.votes.sum(vote => vote.share))
-  })
-
-  expect shares > 0.5 * 10_000.0
 }

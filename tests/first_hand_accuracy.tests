@@ -1,6 +1,7 @@
-// What the user's checks do to the accuracy of a first-hand source.
+// What the user's checks do to the accuracy of a first-hand source, by rule 9 in NOTES.md.
 import copycat { Claims, Report, analyze }
 import random
+import ./support/directories { guides }
 import ./support/helpers { Checked, accuracy, members }
 
 // The accuracy of a source that got thirty of fifty checks right, after the usual start.
@@ -109,4 +110,43 @@ test "declaring a single source first-hand never changes what its checks show" (
   before = accuracy(analyze(claims), "s0")
   claims.declare_first_hand("s0")
   expect accuracy(analyze(claims), "s0") == before
+}
+
+test "correcting what every guide got wrong doesn't sink first-hand guides" {
+  corrected = each(20, 40)
+  expect accuracy(analyze(guides(first_hand: 0, corrected: corrected)), "guide0") < 0.14
+
+  report = analyze(guides(first_hand: each(2, 8), corrected: corrected))
+  expect members(report).is_empty()
+  expect report.sources().all(source => accuracy(report, source) > 0.9)
+  for subject in 40..2000 {
+    answer = report.answer("{subject}") else panic("the subject has an answer")
+    expect answer.value == "true{subject}" and answer.chance > 0.99
+  }
+}
+
+test "correcting common mistakes costs first-hand guides no more than those are worth" {
+  first_hand = each(2, 3, 8)
+  before = accuracy(analyze(guides(first_hand, corrected: 0)), "guide0")
+  after = accuracy(analyze(guides(first_hand, corrected: 40)), "guide0")
+  expect before - 40.0 / 2000.0 <= after < before
+}
+
+test "a first-hand source that nobody else checks only loses what common mistakes are worth" {
+  var claims = Claims.new()
+  claims.declare_first_hand("hall")
+  claims.declare_copier("mirror", "hall")
+  for source in ["hall", "mirror"][..each(1, 2)] {
+    for subject in 0..2000 { claims.add(source, "{subject}", "old") }
+  }
+
+  before = accuracy(analyze(claims), "hall")
+  for subject in 0..40 { claims.confirm("{subject}", "new") }
+  expect accuracy(analyze(claims), "hall").is_near(3.2 / 44.0, 1e-9)
+
+  // It takes a second first-hand source to make them common.
+  claims.declare_first_hand("gazette")
+  for subject in 0..40 { claims.add("gazette", "{subject}", "old") }
+  after = accuracy(analyze(claims), "hall")
+  expect before - 40.0 / 2000.0 <= after < before
 }

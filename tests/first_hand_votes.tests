@@ -1,7 +1,7 @@
-// Sources that are declared to copy nobody.
+// Rule 8 in NOTES.md: a first-hand source keeps its vote. It's doubted if the claims say that it
+// copies.
 import copycat { Claims, Options, Report, analyze }
-import ./support/directories { guides, true_value }
-import ./support/helpers { Declared, Sample, accuracy, members, pair, share, wrong_answers }
+import ./support/helpers { Declared, Sample, accuracy, members, pair, share }
 import ./support/plain { are_both_first_hand }
 import ./support/worlds { Clan, Plan }
 
@@ -86,74 +86,4 @@ test "a loose family that's wrongly declared first-hand is doubted" {
   report = analyze(world.claims)
   inside = report.doubts().count(((a, b)) => world.clans[0].has(a) and world.clans[0].has(b))
   expect inside == 10 * 9 / 2
-}
-
-test "correcting what every guide got wrong doesn't sink first-hand guides" {
-  corrected = each(20, 40)
-  expect accuracy(analyze(guides(first_hand: 0, corrected: corrected)), "guide0") < 0.14
-
-  report = analyze(guides(first_hand: each(2, 8), corrected: corrected))
-  expect members(report).is_empty()
-  expect report.sources().all(source => accuracy(report, source) > 0.9)
-  for subject in 40..2000 {
-    answer = report.answer("{subject}") else panic("the subject has an answer")
-    expect answer.value == "true{subject}" and answer.chance > 0.99
-  }
-}
-
-test "correcting common mistakes costs first-hand guides no more than those are worth" {
-  first_hand = each(2, 3, 8)
-  before = accuracy(analyze(guides(first_hand, corrected: 0)), "guide0")
-  after = accuracy(analyze(guides(first_hand, corrected: 40)), "guide0")
-  expect before - 40.0 / 2000.0 <= after < before
-}
-
-// README.md gives this limit.
-test "if only one guide is first-hand, corrections sink it like the rest, and its slips lose" {
-  report = analyze(guides(first_hand: 1, corrected: 40))
-  expect wrong_answers(report, 2000, true_value) == 0
-  expect report.sources().all(source => (accuracy(report, source) - 0.07).abs() < 0.005)
-}
-
-// By rule 1 in NOTES.md the common mistakes are evidence, and they make the other guides its
-// copies.
-test "a first-hand guide that loses all its witnesses goes back to the usual start" {
-  var claims = guides(first_hand: 1, corrected: 40)
-  claims.declare_first_hand("leaflet")
-  for subject in 0..40 { claims.add("leaflet", "{subject}", "old{subject}") }
-  report = analyze(claims)
-  expect pair(report, "guide0", "guide1").verdict == :dependent
-  expect accuracy(report, "guide0").is_near(0.8 * (1.0 - 40.0 / 2004.0), 1e-9)
-  expect wrong_answers(report, 2000, true_value) == 98
-}
-
-// README.md gives this figure.
-test "many common mistakes make the other claims of two first-hand sources less sure" {
-  var claims = Claims.new()
-  for source in ["a", "b"] {
-    claims.declare_first_hand(source)
-    for subject in 0..2000 { claims.add(source, "{subject}", "old") }
-  }
-
-  for subject in 0..1000 { claims.confirm("{subject}", "new") }
-  expect (accuracy(analyze(claims), "a") - 0.42).abs() < 0.005
-}
-
-test "a first-hand source that nobody else checks only loses what common mistakes are worth" {
-  var claims = Claims.new()
-  claims.declare_first_hand("hall")
-  claims.declare_copier("mirror", "hall")
-  for source in ["hall", "mirror"][..each(1, 2)] {
-    for subject in 0..2000 { claims.add(source, "{subject}", "old") }
-  }
-
-  before = accuracy(analyze(claims), "hall")
-  for subject in 0..40 { claims.confirm("{subject}", "new") }
-  expect accuracy(analyze(claims), "hall").is_near(3.2 / 44.0, 1e-9)
-
-  // It takes a second first-hand source to make them common.
-  claims.declare_first_hand("gazette")
-  for subject in 0..40 { claims.add("gazette", "{subject}", "old") }
-  after = accuracy(analyze(claims), "hall")
-  expect before - 40.0 / 2000.0 <= after < before
 }

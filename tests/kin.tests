@@ -1,4 +1,5 @@
-// Sources that are declared to copy each other, or to copy the same original.
+// Sources that are declared to copy each other, or to copy the same original. Their votes follow
+// rule 8 in NOTES.md.
 import copycat { Claims, Options, analyze }
 import ./support/helpers { Declared, accuracy, grid, members, pair, share, with_copies }
 import ./support/plain { ancestors, are_both_first_hand, are_kin }
@@ -181,14 +182,6 @@ test "a family that's partly declared has one vote, whichever of it ranks best" 
   for subject in ["0", "3"] {
     expect 1.0 <= family.sum(source => share(report, source, subject)) < 1.1
   }
-}
-
-test "a declared copier moves no chance, but still counts as a source in an exact tie" {
-  var claims = grid("atlas a\nfirst x\ncopy x")
-  claims.declare_copier("copy", "first")
-  answer = analyze(claims).answer("0") else panic("the subject has an answer")
-  expect answer.candidates[0].chance == answer.candidates[1].chance
-  expect answer.basis == :tied and answer.value == "x"
 }
 
 test "kin never both count for a value, and each value has a whole vote" (declared: Declared) {

@@ -1,8 +1,31 @@
-// One source's word, however often it's copied exactly, doesn't make copiers of others.
+// Rule 4 in NOTES.md. Two sources lose nothing to each other if they overlap too little, or if
+// they're cleared, which means that they differ and share no opposed value.
 import copycat { Options, Report, analyze }
-import ./support/helpers { Declared, Sample }
+import ./support/helpers { Declared, Sample, grid, pair, total_share, with_copies }
 import ./support/plain { are_kin, is_cleared }
 import ./support/worlds { Clan, Plan }
+
+test "four shared mistakes are undecided, and a fifth subject decides" {
+  var claims = grid("atlas x x x x a a -\nbeacon x x x x - - a")
+  for subject in 0..4 { claims.confirm("{subject}", "a") }
+  found = pair(analyze(claims), "atlas", "beacon")
+  expect found.verdict == :undecided and found.chance is none and found.shared.size == 4
+
+  claims.add("beacon", "4", "a")
+  expect pair(analyze(claims), "atlas", "beacon").verdict == :dependent
+}
+
+test "no vote is discounted when the overlap is too little" (sample: Sample) {
+  for answer in analyze(sample.claims(), Options { min_overlap: 9 }).answers() {
+    expect answer.candidates.all(candidate => candidate.votes.all(vote => vote.share == 1.0))
+  }
+}
+
+test "copies are discounted from exactly the least overlap" {
+  claims = with_copies(9)
+  expect total_share(analyze(claims, Options { min_overlap: 12 }), "0", "x") < 1.1
+  expect total_share(analyze(claims, Options { min_overlap: 13 }), "0", "x") == 10.0
+}
 
 fn expect_cleared_pairs_to_lose_nothing(report: Report) {
   var unweighed = Set<(Text, Text)>()
@@ -63,52 +86,4 @@ test "cleared pairs lose nothing to each other among careful sources and copies"
   }
 
   expect_cleared_pairs_to_lose_nothing(analyze(plan.world(seed).claims))
-}
-
-// With this many subjects, a careful source now and then makes the sloppy one's mistake. The true
-// value is then opposed, so the other careful sources aren't cleared by the rule alone.
-test "careful sources beat a sloppy one and its exact copies, and aren't accused" {
-  set_time_limit(120s)
-  (careful, values) = each((3, 2), (3, 5), (3, 20), (5, 2), (5, 5), (5, 20), (10, 5), (10, 20))
-  plan = Plan {
-    loners: List.filled(careful, 0.99),
-    clans: [Clan { copiers: each(0, 3), copy_rate: 1.0 }],
-    subjects: 1000,
-    values,
-  }
-
-  world = plan.world(each(0..2))
-  report = analyze(world.claims)
-  expect world.right_answers(report) * 100 >= 99 * plan.subjects
-  expect not world.has_false_accusation(report)
-}
-
-// With only one way to be wrong, every slip on a disputed subject seconds the sloppy source.
-test "on yes-or-no questions, ten careful sources can lose to a family until enough are confirmed" {
-  set_time_limit(120s)
-  (copiers, has_typos) = each((0, false), (3, false), (3, true))
-  plan = Plan {
-    loners: List.filled(10, 0.99),
-    clans: [Clan { copiers, copy_rate: 1.0, has_typos }],
-    subjects: 1000,
-    values: 2,
-  }
-
-  var world = plan.world(each(0..2))
-  before = analyze(world.claims)
-  if not has_typos {
-    expect world.right_answers(before) == plan.subjects
-  } else {
-    expect world.right_answers(before) * 100 < 75 * plan.subjects
-  }
-
-  for subject, value in world.truth[..150] {
-    if before.answer("{subject}")?.value != "{value}" {
-      world.claims.confirm("{subject}", "{value}")
-    }
-  }
-
-  after = analyze(world.claims)
-  expect world.right_answers(after) == plan.subjects
-  expect not world.has_false_accusation(after)
 }

@@ -1,6 +1,6 @@
-// Sources of very different sizes. These tests run out of time if the work grows faster than the
-// claims do.
-import copycat { Claims, analyze }
+// Large inputs of awkward shapes. These tests run out of time if the work grows faster than the
+// input does.
+import copycat { Claims, Refusal, analyze }
 
 test "a directory with twenty thousand small copiers has its family listed in good time" {
   var claims = Claims.new()
@@ -69,4 +69,15 @@ test "ten thousand groups are analyzed in good time, each with a declaration and
   }
 
   expect analyze(claims).families().size == 10_000
+}
+
+test "a chain of twenty thousand is declared in good time, from either end" {
+  var claims = Claims.new()
+  is_backward = each(false, true)
+  for step in 0..20_000 {
+    at = if is_backward { 19_999 - step } else { step }
+    claims.declare_copier("{at + 1}", "{at}")
+  }
+
+  expect claims.declare_copier("0", "20000") fails Refusal { source: "0", reason: :copies_itself }
 }

@@ -1,23 +1,11 @@
-// Sources that are no better than guessing are ignored, so all of their values are equally likely.
-// The number of sources then decides the order.
+// The order of equally likely values, by rule 2 in NOTES.md. Sources that are no better than
+// guessing are ignored, so all of their values are equally likely.
 import copycat { Answer, Claims, analyze }
-import ./support/directories { guides, true_value }
-import ./support/helpers { Sample, accuracy, members, wrong_answers }
+import ./support/helpers { Sample, grid }
 
-test "correcting outdated values doesn't hand other answers to one guide's slip" {
-  report = analyze(guides(first_hand: 0, corrected: 40))
-  expect report.answers().size == 2000 and wrong_answers(report, 2000, true_value) == 0
-}
-
-// README.md gives this limit, with these figures.
-test "confirming only mistakes that every source made can have them taken for a poor family" {
-  (corrected, accused, right, chance) =
-    each((10, 0, 0.95, 1.0), (20, 8, 0.13, 0.16), (40, 8, 0.07, 0.09))
-  report = analyze(guides(first_hand: 0, corrected: corrected))
-  expect members(report).sum(sources => sources.size) == accused
-  expect report.sources().all(source => (accuracy(report, source) - right).abs() < 0.005)
-  expect report.answer("50") is some(answer) and (answer.chance - chance).abs() < 0.005
-  expect wrong_answers(report, 2000, true_value) == 40 - corrected
+test "a tie is reported as one" {
+  answer = analyze(grid("atlas b\nbeacon a")).answer("0") else panic("no answer")
+  expect answer.basis == :tied and answer.candidates.map(each => each.value) == ["a", "b"]
 }
 
 // Returns the answer about an opening time, from three sources that have always been wrong.
@@ -59,4 +47,25 @@ test "equal candidates go by their number of sources, and then by value" (sample
     order = answer.candidates.map(each => (-each.chance, -each.votes.size, each.value))
     expect order.is_sorted() and answer.value == answer.candidates[0].value
   }
+}
+
+test "a source that's always wrong doesn't count against a value" {
+  var claims = Claims.new()
+  for subject in 0..100 {
+    claims.add("liar", "{subject}", "x")
+    claims.confirm("{subject}", "a")
+  }
+
+  claims.add("liar", "open", "p")
+  claims.add("atlas", "open", "p")
+  claims.add("beacon", "open", "q")
+  expect analyze(claims).answer("open")?.basis == :tied
+}
+
+test "a declared copier moves no chance, but still counts as a source in an exact tie" {
+  var claims = grid("atlas a\nfirst x\ncopy x")
+  claims.declare_copier("copy", "first")
+  answer = analyze(claims).answer("0") else panic("the subject has an answer")
+  expect answer.candidates[0].chance == answer.candidates[1].chance
+  expect answer.basis == :tied and answer.value == "x"
 }

@@ -1,8 +1,33 @@
-// A source can be good on some subjects and poor on others. Its right answers on the first kind are
-// no surprise, and no reason to accuse those who give them too.
+// Rule 3 in NOTES.md: a source isn't judged by subjects that it never mentioned. Another source may
+// be poor on those and good on the rest, and that's no reason to accuse either.
 import copycat { Claims, analyze }
 import random
-import ./support/helpers { members }
+import ./support/helpers { Sample, accuracy, members, with_copies }
+
+test "subjects that only one source mentions count for nobody" (sample: Sample) {
+  var claims = sample.claims()
+  claims.correct("s0", "0", "0")
+  before = analyze(claims)
+  for extra in 0..50 { claims.add("s0", "extra {extra}", "x") }
+  after = analyze(claims)
+  for source in before.sources() {
+    expect accuracy(after, source).is_near(accuracy(before, source), 0.001)
+  }
+}
+
+test "what others say about other subjects doesn't move a source" {
+  before = analyze(with_copies(9))
+  var claims = with_copies(9)
+  for subject in 0..40 {
+    claims.add("north", "far {subject}", "p")
+    claims.add("south", "far {subject}", if subject < 30 { "p" } else { "q" })
+  }
+
+  after = analyze(claims)
+  for source in before.sources() {
+    expect accuracy(after, source).is_near(accuracy(before, source), 0.001)
+  }
+}
 
 test "a source isn't accused because another is poor on subjects that it never mentioned" {
   var claims = Claims.new()

@@ -1,3 +1,5 @@
+// What it takes to call two sources dependent, and the claims that are listed for it, by rule 5 in
+// NOTES.md.
 import copycat { Options, Pair, analyze }
 import ./support/helpers { Sample, grid, pair, with_copies }
 
@@ -24,14 +26,6 @@ test "sources that are always right aren't accused, however long they agree" {
   expect pair(report, "atlas", "beacon").verdict == :independent
 }
 
-test "a confirmation exposes two sources that nobody contradicts" {
-  var claims = grid("atlas a b c d e f\nbeacon a b c d e f")
-  expect pair(analyze(claims), "atlas", "beacon").verdict == :independent
-  claims.confirm("0", "y")
-  claims.confirm("1", "z")
-  expect pair(analyze(claims), "atlas", "beacon").verdict == :dependent
-}
-
 test "nobody is accused over a toss-up" {
   report = analyze(grid("""
     atlas   a a a a a a a a
@@ -43,16 +37,6 @@ test "nobody is accused over a toss-up" {
   for found in [pair(report, "atlas", "beacon"), pair(report, "compass", "digest")] {
     expect found.verdict == :suspected and not found.shared.any(each => each.is_mistake)
   }
-}
-
-test "four shared mistakes are undecided, and a fifth subject decides" {
-  var claims = grid("atlas x x x x a a -\nbeacon x x x x - - a")
-  for subject in 0..4 { claims.confirm("{subject}", "a") }
-  found = pair(analyze(claims), "atlas", "beacon")
-  expect found.verdict == :undecided and found.chance is none and found.shared.size == 4
-
-  claims.add("beacon", "4", "a")
-  expect pair(analyze(claims), "atlas", "beacon").verdict == :dependent
 }
 
 test "a higher dependent_at turns a dependence into a suspicion" {

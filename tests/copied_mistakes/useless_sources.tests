@@ -1,7 +1,7 @@
 // Sources that are no better than guessing don't hide a family.
-import copycat { Claims, Options, analyze }
+import copycat { Options, analyze }
 import ../support/directories { mirrored_town, numbered, true_value, with_junk }
-import ../support/helpers { accuracy, members, pair, share, wrong_answers, yes_or_no }
+import ../support/helpers { accuracy, members, pair, share, wrong_answers }
 import ../support/worlds { Clan, Plan, Useless }
 
 test "sources that write every value in a format of their own don't hand the vote to mirrors" {
@@ -96,25 +96,4 @@ test "beside mirrors, five sources that are nearly always wrong don't turn yes a
 test "exact copies of a source that's mostly wrong don't turn yes and no round" {
   plan = Plan { clans: [Clan { accuracy: 0.2, copy_rate: 1.0 }], subjects: 300, values: 2 }
   expect plan.score(worlds: 5, options: Options { wrong_values: 1 }).percent_right >= 92.0
-}
-
-// README.md gives this limit.
-test "sources that are nearly always wrong turn every yes and no round, until five are confirmed" {
-  var claims = Claims.new()
-  for subject in 0..200 {
-    for good in 0..3 {
-      claims.add("Good{good}", "{subject}", yes_or_no(subject, subject % 10 == good))
-    }
-
-    for liar in 0..4 {
-      claims.add("Liar{liar}", "{subject}", yes_or_no(subject, subject % 20 != liar + 3))
-    }
-  }
-
-  before = analyze(claims, Options { wrong_values: 1 })
-  for subject in 0..5 { claims.confirm("{subject}", yes_or_no(subject)) }
-  after = analyze(claims, Options { wrong_values: 1 })
-  expect wrong_answers(before, 200, subject => yes_or_no(subject)) == 200
-  expect wrong_answers(after, 200, subject => yes_or_no(subject)) == 0
-  expect members(after) == [numbered("Liar", 4)]
 }

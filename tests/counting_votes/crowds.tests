@@ -54,3 +54,37 @@ test "no crowd's vote collapses, whatever its members are drawn to" {
   expect report.answers().sum(answer => answer.chance) > 0.9 * 200.0
   expect report.sources().all(source => accuracy(report, source) > 0.7)
 }
+
+test "independent sources keep their votes, even when their mistakes often match" {
+  plan = each(
+    Plan { loners: [0.6, 0.7, 0.8, 0.9, 0.6, 0.7, 0.8, 0.9], subjects: 200 },
+    Plan { loners: [0.97, 0.97, 0.97, 0.7, 0.7], subjects: 200 },
+    Plan { loners: [0.7, 0.8, 0.9, 0.7, 0.8, 0.9, 0.7, 0.8, 0.9], subjects: 200, values: 2 },
+    Plan { loners: List.filled(15, 0.9), subjects: 150, outdated: 45 },
+  )
+
+  var votes = 0, shares = 0.0
+  for seed in 0..10 {
+    for answer in analyze(plan.world(seed).claims).answers() {
+      for candidate in answer.candidates {
+        votes += candidate.votes.size
+        shares += candidate.votes.sum(vote => vote.share)
+      }
+    }
+  }
+
+  expect shares > 0.97 * F64(votes)
+}
+
+// Among half a million pairs, some share a few mistakes by luck.
+test "a crowd of independent sources has no families, and keeps its votes" {
+  set_time_limit(120s)
+  report = analyze(Plan { loners: List.filled(1000, 0.75), subjects: 10 }.world(1).claims)
+  expect members(report).is_empty()
+
+  shares = report.answers().sum(answer => {
+    answer.candidates.sum(candidate => candidate.votes.sum(vote => vote.share))
+  })
+
+  expect shares > 0.5 * 10_000.0
+}

@@ -137,3 +137,33 @@ test "correcting a good report's few errors doesn't hand the rest to a family" {
   expect world.right_answers(after) >= world.right_answers(before)
   expect not world.has_false_accusation(after)
 }
+
+// With only one way to be wrong, every slip on a disputed subject seconds the sloppy source.
+test "on yes-or-no questions, ten careful sources can lose to a family until enough are confirmed" {
+  set_time_limit(120s)
+  (copiers, has_typos) = each((0, false), (3, false), (3, true))
+  plan = Plan {
+    loners: List.filled(10, 0.99),
+    clans: [Clan { copiers, copy_rate: 1.0, has_typos }],
+    subjects: 1000,
+    values: 2,
+  }
+
+  var world = plan.world(each(0..2))
+  before = analyze(world.claims)
+  if not has_typos {
+    expect world.right_answers(before) == plan.subjects
+  } else {
+    expect world.right_answers(before) * 100 < 75 * plan.subjects
+  }
+
+  for subject, value in world.truth[..150] {
+    if before.answer("{subject}")?.value != "{value}" {
+      world.claims.confirm("{subject}", "{value}")
+    }
+  }
+
+  after = analyze(world.claims)
+  expect world.right_answers(after) == plan.subjects
+  expect not world.has_false_accusation(after)
+}

@@ -48,6 +48,12 @@ pub fn share(report: Report, source: Str, subject: Str) -> F64 {
   votes.first_where(vote => vote.source == source)?.share else panic("{source} didn't vote")
 }
 
+pub fn total_share(report: Report, subject: Str, value: Str) -> F64 {
+  answer = report.answer(subject) else panic("no answer")
+  candidate = answer.candidates.first_where(each => each.value == value) else panic("no such value")
+  candidate.votes.sum(vote => vote.share)
+}
+
 pub fn members(report: Report) -> List<List<Text>> {
   report.families().map(family => family.sources)
 }

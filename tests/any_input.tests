@@ -1,5 +1,6 @@
+// No result depends on the order of the input, and every chance is in range whatever the options.
 import copycat { Claims, Options, analyze }
-import ./support/helpers { Declared, Sample, accuracy, grid, values, with_copies }
+import ./support/helpers { Declared, Sample, accuracy }
 import ./support/worlds { Clan, Plan }
 
 test "the order in which claims arrive changes nothing" {
@@ -65,54 +66,4 @@ test "every chance is from 0 to 1 with enough confirmed disputes for a second op
 
   expect report.answers().all(answer => answer.candidates.all(each => 0.0 <= each.chance <= 1.0))
   expect report.sources().all(source => 0.0 < accuracy(report, source) < 1.0)
-}
-
-test "an empty name or value is like any other" {
-  var claims = Claims.new()
-  claims.add("", "", "")
-  expect analyze(claims).answer("")?.value == ""
-}
-
-test "a subject can have more values than were expected" {
-  var claims = Claims.new()
-  for source in 0..50 { claims.add("{source}", "0", "{min(source, 47)}") }
-  expect values(analyze(claims)) == "47"
-}
-
-test "a source that's always wrong doesn't count against a value" {
-  var claims = Claims.new()
-  for subject in 0..100 {
-    claims.add("liar", "{subject}", "x")
-    claims.confirm("{subject}", "a")
-  }
-
-  claims.add("liar", "open", "p")
-  claims.add("atlas", "open", "p")
-  claims.add("beacon", "open", "q")
-  expect analyze(claims).answer("open")?.basis == :tied
-}
-
-test "a family gains nothing from subjects that only it mentions" {
-  var claims = with_copies(9)
-  for source in claims.by_source.keys().filter(name => name.starts_with("copy")) + ["first"] {
-    for subject in 0..200 { claims.add(source, "private {subject}", "v") }
-  }
-
-  report = analyze(claims)
-  for subject in 0..3 { expect report.answer("{subject}")?.value == "a" }
-}
-
-// Sources that never make a mistake look just like copies of each other, so nothing in the claims
-// says which of these camps is the family, and the larger one wins.
-test "confirmations decide between two camps that each always agree" {
-  var text = "atlas a a a a a a a a a a\nbeacon a a a a a a a a a a\ncompass a a a a a a a a a a"
-  for number in 0..10 { text.add("\ncopy{number} v w x y z a a a a a") }
-  var claims = grid(text)
-  expect values(analyze(claims)) == "v w x y z a a a a a"
-
-  claims.confirm("0", "a")
-  claims.confirm("1", "a")
-  report = analyze(claims)
-  expect values(report) == "a a a a a a a a a a"
-  expect report.families().map(family => family.sources.size) == [10]
 }
