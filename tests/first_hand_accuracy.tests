@@ -67,7 +67,7 @@ test "first-hand sources that give different wrong values aren't excused" {
   expect is_rated_by_the_checks(report, "Hall") and is_rated_by_the_checks(report, "Gazette")
 }
 
-// README.md gives this limit, with these figures.
+// README.md gives these figures in limit 21.
 test "a first-hand source is overrated if another repeats the very mistakes that were checked" {
   var claims = checked_hall()
   claims.declare_first_hand("Gazette")

@@ -61,7 +61,7 @@ test "a crowd does about as well as counting, however many of its subjects are h
     hard: each(50, 150),
   }
 
-  // README.md gives this limit. Sharing one wrong value of many is just what copies do.
+  // This is limit 12 in README.md. Sharing one wrong value of many is just what copies do.
   most_lost = if has_decoys { 5.0 } else { 2.0 }
   expect loss_against_counting(plan) < most_lost
 }

@@ -1,4 +1,4 @@
-// The limits in README.md on correcting only the mistakes that every source made.
+// Limits 18 and 20 in README.md, on correcting only the mistakes that every source made.
 import copycat { Claims, analyze }
 import ../support/directories { guides, true_value }
 import ../support/helpers { accuracy, members, pair, wrong_answers }
@@ -8,7 +8,7 @@ test "correcting outdated values doesn't hand other answers to one guide's slip"
   expect report.answers().size == 2000 and wrong_answers(report, 2000, true_value) == 0
 }
 
-// README.md gives this limit, with these figures.
+// README.md gives these figures in limit 18.
 test "confirming only mistakes that every source made can have them taken for a poor family" {
   (corrected, accused, right, chance) =
     each((10, 0, 0.95, 1.0), (20, 8, 0.13, 0.16), (40, 8, 0.07, 0.09))
@@ -19,7 +19,6 @@ test "confirming only mistakes that every source made can have them taken for a 
   expect wrong_answers(report, 2000, true_value) == 40 - corrected
 }
 
-// README.md gives this limit.
 test "if only one guide is first-hand, corrections sink it like the rest, and its slips lose" {
   report = analyze(guides(first_hand: 1, corrected: 40))
   expect wrong_answers(report, 2000, true_value) == 0
@@ -38,7 +37,7 @@ test "a first-hand guide that loses all its witnesses goes back to the usual sta
   expect wrong_answers(report, 2000, true_value) == 98
 }
 
-// README.md gives this figure.
+// README.md gives this figure in limit 20.
 test "many common mistakes make the other claims of two first-hand sources less sure" {
   var claims = Claims.new()
   for source in ["a", "b"] {

@@ -1,4 +1,4 @@
-// Confirming the first few disputed subjects settles most of the limits in README.md.
+// Confirming the first few disputed subjects settles most of limits 1 to 9 in README.md.
 import copycat { analyze }
 import ../support/worlds { Clan, Plan, contest }
 
@@ -128,7 +128,7 @@ test "sources that seldom meet take twenty confirmations each" {
   expect after.percent_right >= 78.0 and after.false_accusations == 0
 }
 
-// README.md warns of this. If a change settles it, take it off the list.
+// README.md warns of this in limit 6. If a change settles it, take it off the list.
 test "twenty confirmations don't settle a hundred copies that each repeat only half" {
   set_time_limit(120s)
   plan = contest(4, 0.85, Clan { copiers: 100, copy_rate: 0.5 })

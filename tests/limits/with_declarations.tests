@@ -1,4 +1,4 @@
-// Which of the limits in README.md each kind of declaration settles, with nothing confirmed.
+// Which of limits 1 to 9 in README.md each kind of declaration settles, with nothing confirmed.
 import copycat { Options, analyze }
 import ../support/worlds { Clan, Declaring, Plan, contest }
 
@@ -64,7 +64,7 @@ test "it takes declared copiers to settle loose copies that the first-hand don't
   expect score.percent_right >= percent_right and score.false_accusations == 0
 }
 
-// README.md warns of this.
+// This is limit 23 in README.md.
 test "loose copies that are declared no longer correct their original" {
   plan = contest(1, 0.7, Clan { copiers: 20, copy_rate: 0.7 })
   expect plan.score(worlds: 10).percent_right > 85.0

@@ -69,7 +69,7 @@ test "a second mistake gives forty mirrors away, with or without a confirmation"
   expect answers(analyze(claims)) == listing(0)
 }
 
-// README.md gives this limit.
+// This is limit 15 in README.md.
 test "sources that are nearly always wrong turn every yes and no round, until five are confirmed" {
   var claims = Claims.new()
   for subject in 0..200 {
