@@ -35,23 +35,38 @@ pub fn core(inputs: Inputs, background: Background, first: Poll) -> List<SourceI
     poll = recounted(inputs, Poll { ..tipped, shares: poll.shares })
   }
 
-  // A poor family's rivals seem no better than guessing either, but they agree with each other.
-  guessing = 1.0 / (F64(options.wrong_values) + 1.0) + guessing_margin
-  sidings = siding.measure(inputs, poll)
+  useless = find_useless(inputs, poll)
 
   // Without the extracts that aren't copied, a source would face only those that differ from it.
   has_copied_extracts = repeats.weigh_extracts(table, background.extract_sizes, poll.beliefs)
   table.source_ids().filter(id => {
     is_copied = background.extract_sizes[id] is not none
       and repeats.supersets(table, id).any(superset => has_copied_extracts[superset])
-    is_useless = poll.accuracies[id] < guessing and not sidings[id].matches.are_beyond_luck()
-    not (twins[id] or is_copied or is_useless)
+    not (twins[id] or is_copied or useless[id])
   })
+}
+
+fn find_useless(inputs: Inputs, poll: Poll) -> SideTable<SourceId, Bool> {
+  guessing = 1.0 / (F64(inputs.options.wrong_values) + 1.0) + guessing_margin
+  var useless = SideTable<SourceId, Bool>.filled_by(poll.accuracies.items, each => each < guessing)
+  if not useless.items.has(true) { return useless }
+
+  // A poor family's rivals seem no better than guessing either, but they agree with each other.
+  sidings = siding.measure(inputs, poll)
+  for id: SourceId, _ in inputs.table.sources {
+    if sidings[id].matches.are_beyond_luck() { useless[id] = false }
+  }
+
+  useless
 }
 
 // Counts the same votes again, each time weighted by the accuracies that the last count gave.
 fn recounted(inputs: Inputs, take poll: Poll) -> Poll {
-  for _ in 0..recounts { poll = Poll.plain(inputs, poll.accuracies, take poll.shares) }
+  for _ in 0..recounts {
+    Poll { shares, witnessed, accuracies, .. } = take poll
+    poll = Poll.new(inputs.table, accuracies, shares, witnessed, inputs.options)
+  }
+
   poll
 }
 
