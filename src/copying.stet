@@ -3,12 +3,12 @@
 //
 // The data can't say who copied whom. So of any two sources, the lower in rank is treated as the
 // possible copier.
-part comparing, grounds, witnesses, proofs/copying
+part comparing, gathering, grounds, witnesses, proofs/copying
 
 import ./background { Background }
 import ./claims { Claims }
 import ./evidence { Clue, Evidence, Suspect, Suspicion }
-import ./groups { Layout }
+import ./groups { Group }
 import ./inputs { Inputs }
 import ./opening { Trust }
 import ./opposition

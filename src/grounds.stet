@@ -3,7 +3,7 @@
 part of copying
 
 // No field here, or in the records inside, has a default. So a new one won't compile until both
-// `new` and `gather` have it.
+// `Grounds.new` and `Gathering.finish` have it.
 pub type Grounds {
   pub background: Background,
   pub ranking: Ranking,
@@ -29,36 +29,6 @@ pub fn Grounds.new(
     ranking,
     rarity: Rarity.new(inputs, before, trust),
     in_doubt: SideTable.filled(inputs.table.sources, trust.doubts_the_vote()),
-  }
-}
-
-// Returns the grounds for a whole table, from those of each of its groups.
-pub fn Grounds.gather(table: Table, layout: Layout, take groups: List<Grounds>) -> Grounds {
-  proved require table.is_whole()
-  claim opposition.are_standings(result.background.standings, table)
-  claim result.ranking.covers(table)
-
-  // Each group's ranks start at 0, so the whole table is ranked again in their order.
-  ranks = layout.by_source(groups, (own, id) => own.ranking.ranks[id])
-  Grounds {
-    background: Background {
-      // These are worked out again, since the proofs need them to fit the whole table.
-      standings: opposition.standings(table),
-      peers: layout.by_source(groups, (own, id) => own.background.peers[id]),
-      vouched: layout.by_source(groups, (own, id) => own.background.vouched[id]),
-      extract_sizes: layout.by_source(groups, (own, id) => own.background.extract_sizes[id]),
-      has_copied_extracts: layout.by_source(
-        groups,
-        (own, id) => own.background.has_copied_extracts[id],
-      ),
-    },
-    ranking: Ranking.by(table, id => ranks[id]),
-    rarity: Rarity {
-      coincidences: layout.by_source(groups, (own, id) => own.rarity.coincidences[id]),
-      are_right: layout.by_candidate(groups, (own, id) => own.rarity.are_right[id]),
-      accuracies: layout.by_source(groups, (own, id) => own.rarity.accuracies[id]),
-    },
-    in_doubt: layout.by_source(groups, (own, id) => own.in_doubt[id]),
   }
 }
 

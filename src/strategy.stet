@@ -6,9 +6,9 @@
 // 4. If the result does badly on the confirmed subjects, get a second opinion.
 import ./background { Background }
 import ./claims { Claims }
-import ./copying { Grounds }
+import ./copying { Gathering }
 import ./estimate { Estimate }
-import ./groups { Group, Layout }
+import ./groups { Group }
 import ./hearing { Hearing }
 import ./hindsight { Hindsight }
 import ./inputs { Inputs }
@@ -37,21 +37,21 @@ fn estimate_apart(claims: Claims, table: Table, all: [Group], options: Options) 
   proved require table.is_whole()
   claim result.follows_from(table, options)
 
-  var layout = Layout.new(table), has_settled = true
-  var grounds = List<Grounds>(), weights = List<Accuracies>()
+  var gathering = Gathering.new(table), weights = Accuracies.filled(table.sources, 0.0)
+  var has_settled = true
   for group in all {
     own_claims = claims.only(names(table, group.sources), group.declared)
     own_table = Table.new(own_claims)
     alone = estimate_group(own_claims, own_table, options)
-    layout.add(table, group, own_table)
+    gathering.add(table, group, own_table, alone.grounds)
+    for at, id in group.sources { weights[id] = alone.weights.items[at] }
     has_settled = has_settled and alone.has_settled
-    grounds.push(alone.grounds)
-    weights.push(alone.weights)
   }
 
-  all_grounds = Grounds.gather(table, layout, grounds)
-  all_weights = layout.by_source(weights, (own, id) => own[id])
-  Estimate { ..Estimate.from_grounds(table, all_grounds, all_weights, options), has_settled }
+  Estimate {
+    ..Estimate.from_grounds(table, gathering.finish(table), weights, options),
+    has_settled,
+  }
 }
 
 // Much of this is decided once for the whole table, so that has to be a single group.
